@@ -1,0 +1,31 @@
+# Notes
+
+## Open questions
+SPEC.md leaves these open. Each has the answer that the service gives today.
+
+1. **Does a discussion count if it came before the deficiency?** No. A call about scheduling in
+   week one isn't a discussion of a deadline missed in week five. For a withheld topic, it has to be
+   on or after the latest objection or recall that stands. For any other, it has to be after the
+   deadline, and not before the last time the topic was narrowed, was called complete, or had an
+   objection withdrawn. This errs toward one more discussion, and away from a premature motion.
+2. **Does a promised date move the deadline?** No, or one side could put off a motion for good by
+   promising. The date is shown. If the other side agrees to it, the clerk enters an extension.
+3. **Do some pages satisfy a topic?** Not until the responding side says that it has finished, since
+   productions are rolling. Until then the topic is promised.
+4. **What is a topic whose pages were recalled?** Withheld, until those pages are delivered again or
+   the requesting side accepts the recall.
+5. **What is a topic that the sides agreed to drop?** It has a fifth status, `dropped`, since calling
+   it satisfied would say that something was produced.
+6. **May everyone in the firm see every case?** Yes. There are no ethical walls between cases.
+
+## Rules that must always hold
+1. Nothing is called ready for a motion until its deadline has passed and a discussion of it is on
+   record.
+2. An extension moves only the requests that it names, and never makes one due sooner.
+3. An objection to part of a request leaves the rest due.
+4. Recalled pages don't count as produced, unless they're delivered again.
+5. Nothing that's still owed drops off the list of deficiencies once its deadline has passed.
+6. What a clerk entered on the docket is never lost or rewritten. A mistake is voided, and stays on
+   record.
+7. Only the firm's people see a case, and only its clerks change one, though an attorney may record
+   a discussion.
