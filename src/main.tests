@@ -1,0 +1,31 @@
+// These tests run the real server beside an empty database, on a simulated network and clock.
+// The clock starts on Monday 2027-03-01, at 09:00 UTC.
+import keys { FakeKeys }
+import server/db { Schema }
+import server/scenarios { anonymous }
+import server/test_db
+import ./firm { admin, admin_token, hire }
+
+with scenarios
+
+// The test database accepts any client, so its password is empty.
+with Keys, KeyChecks =
+  FakeKeys.with_keys([("DATABASE_URL", "".bytes), ("ADMIN_TOKEN", admin_token.bytes)])
+
+fn with_server(scene: fn()) { test_db.run(main, database.Migrations.steps, scene) }
+
+// ## Accounts
+
+test "only the admin manages accounts, and a replaced or revoked token stops working" {
+  with_server(() => {
+    (cleo, ada) = (hire("cleo", "clerk"), hire("ada", "attorney"))
+    expect anonymous().get("/accounts").status() == 401
+    expect cleo.get("/accounts").status() == 403 and ada.get("/accounts").status() == 403
+    expect cleo.post("/accounts/3/token", "").status() == 403
+    expect admin().get("/accounts").text_at("items.2.role") == "attorney"
+
+    expect admin().post("/accounts/2/token", "").status() == 201
+    expect admin().delete("/accounts/3/token").status() == 204
+    expect cleo.get("/accounts").status() == 401 and ada.get("/accounts").status() == 401
+  })
+}
