@@ -1,12 +1,16 @@
 // Who is calling, and which rows they may reach. A statement takes each table from one of these
 // functions, so a handler can't skip the check of its caller's role.
 
+import error
 import json { Json }
 import keys
 import sql { Row }
 import server/auth
-import server/http { Staff }
+import server/db { Tx }
+import server/http { SignedIn, Staff }
 import server/tables
+import server/verbs
+import ./cases { Case }
 
 // ## Callers
 
@@ -37,6 +41,39 @@ pub fn sign_in(request: http.SignInRequest, admin_token: keys.Key) -> auth.SignI
   })
 }
 
+pub type Clerk = verbs.HasRole<Text, 1>
+
+pub data InCase { case_id: Int }
+
+// Anyone in the firm, reading the case in the path.
+pub check Reader { pub readonly case: Case }
+
+pub Reader is verbs.Caller<Text> {
+  checks = ["firm"]
+  may_write = false
+  fn admit(take _by: SignedIn<Text>, given: InCase, edit tx: Tx) -> Reader {
+    Reader { case: error.found(tx.find<Case>(Cases.rows(), given.case_id)) }
+  }
+}
+
+// Every write to a case begins here. They take turns, so what one has checked is still true when it
+// commits.
+fn lock_case(edit tx: Tx, id: Int) -> Reader {
+  found = tx.one<Case>("select * from {Cases.rows()} where id = {id} for update")
+  Reader { case: error.found(found) }
+}
+
+// A clerk, changing the case in the path.
+pub check ClerkOnCase { pub readonly reader: Reader }
+
+pub ClerkOnCase is verbs.Caller<Text> {
+  checks = ["firm", "clerk"]
+  role = Int(Role.clerk)
+  fn admit(take _by: SignedIn<Text>, given: InCase, edit tx: Tx) -> ClerkOnCase {
+    ClerkOnCase { reader: lock_case(edit tx, given.case_id) }
+  }
+}
+
 // ## Tables
 
 pub type Accounts {}
@@ -48,4 +85,14 @@ Accounts is tables.OfMember {
 
 pub fn accounts(admin: Staff<Text>) -> sql.Writable<Accounts, sql.Everyone> {
   Accounts.whole().for_staff(admin)
+}
+
+pub type Cases {}
+Cases is tables.Shared { name = "lawsuit" }
+
+pub fn cases(_: SignedIn<Text>) -> sql.Rows<Cases> { Cases.rows().read_only() }
+pub fn cases_to_add(_: Clerk) -> sql.Writable<Cases, sql.Everyone> { Cases.rows() }
+
+pub fn ClerkOnCase.own_case(self) -> sql.Writable<Cases, sql.Everyone> {
+  Cases.rows().restrict_to("id = {@reader.case.id}")
 }

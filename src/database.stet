@@ -22,5 +22,15 @@ pub Migrations is db.Schema {
         insert into account (name, role) values ('admin', 'admin')
         """,
     ),
+    db.step(
+      "create_lawsuit",
+      """
+        create table lawsuit (
+          id bigserial primary key,
+          name text not null,
+          time_zone text not null,
+          rules jsonb not null)
+        """,
+    ),
   ]
 }

@@ -15,3 +15,13 @@ pub fn hire(name: Str, role: Str) -> TestClient {
   id = admin().post("/accounts", body).int_at("id")
   with_token(name, admin().post("/accounts/{id}/token", "").text_at("token"))
 }
+
+pub const smith_v_acme: Str = """
+  \{"name": "Smith v. Acme", "time_zone": "America/Los_Angeles",
+   "rules": \{"response_days": 30, "added_days": \{"mail": 3}, "rollover": "after_added_days"}}
+  """
+
+// Returns the new case's path.
+pub fn open_case(clerk: TestClient) -> Text {
+  "/cases/{clerk.post("/cases", smith_v_acme).int_at("id")}"
+}

@@ -4,7 +4,7 @@ import keys { FakeKeys }
 import server/db { Schema }
 import server/scenarios { anonymous }
 import server/test_db
-import ./firm { admin, admin_token, hire }
+import ./firm { admin, admin_token, hire, open_case, smith_v_acme }
 
 with scenarios
 
@@ -27,5 +27,30 @@ test "only the admin manages accounts, and a replaced or revoked token stops wor
     expect admin().post("/accounts/2/token", "").status() == 201
     expect admin().delete("/accounts/3/token").status() == 204
     expect cleo.get("/accounts").status() == 401 and ada.get("/accounts").status() == 401
+  })
+}
+
+// ## Cases
+
+test "a clerk opens and corrects a case, and an attorney can only read it" {
+  with_server(() => {
+    (cleo, ada) = (hire("cleo", "clerk"), hire("ada", "attorney"))
+    case = open_case(cleo)
+    expect cleo.put(case, smith_v_acme.replace("30", "45")).status() == 204
+    expect ada.get(case).int_at("rules.response_days") == 45
+    expect ada.get("/cases").text_at("items.0.name") == "Smith v. Acme"
+
+    expect ada.post("/cases", smith_v_acme).status() == 403
+    expect ada.put(case, smith_v_acme).status() == 403
+    expect anonymous().get(case).status() == 401
+    expect ada.get("/cases/99").status() == 404
+  })
+}
+
+test "a case's zone and rules are checked" {
+  with_server(() => {
+    for (good, bad) in [("America/", "Mars/"), ("30", "0"), ("mail", "fax"), ("after_", "")] {
+      expect admin().post("/cases", smith_v_acme.replace(good, bad)).status() == 400
+    }
   })
 }
