@@ -96,3 +96,18 @@ pub fn cases_to_add(_: Clerk) -> sql.Writable<Cases, sql.Everyone> { Cases.rows(
 pub fn ClerkOnCase.own_case(self) -> sql.Writable<Cases, sql.Everyone> {
   Cases.rows().restrict_to("id = {@reader.case.id}")
 }
+
+pub type Sets {}
+
+Sets is tables.Shared {
+  name = "request_set"
+  fixed = ["lawsuit_id", "code"]
+}
+
+pub fn Reader.sets(self) -> sql.Rows<Sets> {
+  Sets.rows().where("lawsuit_id = {@case.id}").read_only()
+}
+
+pub fn ClerkOnCase.sets(self) -> sql.Writable<Sets, sql.Everyone> {
+  Sets.rows().restrict_to("lawsuit_id = {@reader.case.id}")
+}

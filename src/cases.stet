@@ -1,6 +1,8 @@
 // The firm's cases, each with its own deadline rules.
+import error
 import json { Json }
 import sql { Row }
+import time { Date }
 import tzdata
 import server/db { Page, Tx }
 import server/http { Created, SignedIn }
@@ -21,6 +23,19 @@ pub type Title = Text where not it.is_blank() and it.size <= 500, "must be 1 to 
 type ZoneName = Text where tzdata.load(it) is not none, "must be a zone such as America/Chicago"
 
 pub data Case is Json, Row { id: Int, name: Text, time_zone: Text, rules: json.AsText<Rules> }
+
+// The date where the court sits, since a deadline runs until midnight there.
+pub fn Case.today(self, now: Moment) -> Date {
+  zone = tzdata.load(@time_zone) else panic("a case's zone was checked when it was saved")
+  zone.to_local(now).date
+}
+
+pub fn Case.refuse_future(self, date: Date, now: Moment) {
+  if date > @today(now) {
+    fail error.bad_request("only what has already happened can be entered", code: "future_date")
+  }
+}
+
 data Details is Json { name: Title, time_zone: ZoneName, rules: Rules }
 data Summary is Json, Row { id: Int, name: Text }
 data Added is Json, Row { id: Int }

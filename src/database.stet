@@ -32,5 +32,18 @@ pub Migrations is db.Schema {
           rules jsonb not null)
         """,
     ),
+    db.step(
+      "create_request_set",
+      """
+        create table request_set (
+          lawsuit_id bigint not null references lawsuit,
+          code text not null,
+          title text not null,
+          requested_by text not null,
+          served_on date not null,
+          served_by text not null,
+          primary key (lawsuit_id, code))
+        """,
+    ),
   ]
 }

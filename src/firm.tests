@@ -1,6 +1,6 @@
 // What the scenes share: the firm's people, and their usual calls.
 import json
-import server/scenarios { TestClient, as_user }
+import server/scenarios { Reply, TestClient, as_user }
 
 pub const admin_token: Str = "the admin's token for tests"
 
@@ -24,4 +24,15 @@ pub const smith_v_acme: Str = """
 // Returns the new case's path.
 pub fn open_case(clerk: TestClient) -> Text {
   "/cases/{clerk.post("/cases", smith_v_acme).int_at("id")}"
+}
+
+pub fn set_details(served_on: Str, served_by: Str = "hand", requested_by: Str = "us") -> Text {
+  """
+    "title": "First Requests", "requested_by": "{requested_by}", "served_on": "{served_on}",
+    "served_by": "{served_by}"
+    """
+}
+
+pub fn add_set(clerk: TestClient, case: Str, code: Str, details: Str) -> Reply {
+  clerk.post("{case}/sets", "\{\"code\": \"{code}\", {details}}")
 }

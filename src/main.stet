@@ -12,10 +12,12 @@ import ./access { Role }
 import ./accounts
 import ./cases
 import ./database
+import ./sets
 
 fn add_routes(edit router: http.Router<Text>) {
   accounts.add_routes(edit router)
   cases.add_routes(edit router)
+  sets.add_routes(edit router)
   router.health("/healthz", () => true)
 }
 

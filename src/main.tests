@@ -4,7 +4,7 @@ import keys { FakeKeys }
 import server/db { Schema }
 import server/scenarios { anonymous }
 import server/test_db
-import ./firm { admin, admin_token, hire, open_case, smith_v_acme }
+import ./firm { add_set, admin, admin_token, hire, open_case, set_details, smith_v_acme }
 
 with scenarios
 
@@ -52,5 +52,36 @@ test "a case's zone and rules are checked" {
     for (good, bad) in [("America/", "Mars/"), ("30", "0"), ("mail", "fax"), ("after_", "")] {
       expect admin().post("/cases", smith_v_acme.replace(good, bad)).status() == 400
     }
+  })
+}
+
+// ## Sets
+
+test "a set's due date follows the case's rules, and any correction" {
+  with_server(() => {
+    cleo = hire("cleo", "clerk")
+    case = open_case(cleo)
+    expect add_set(cleo, case, "P1", set_details("2027-01-04")).text_at("due_on") == "2027-02-03"
+
+    by_mail = "\{{set_details("2027-01-04", "mail")}}"
+    expect cleo.put("{case}/sets/P1", by_mail).status() == 204
+    expect cleo.put("{case}/sets/P2", by_mail).status() == 404
+    expect cleo.get("{case}/sets").text_at("items.0.due_on") == "2027-02-08"
+
+    with_holiday = smith_v_acme.replace(`"rollover"`, `"holidays": ["2027-02-08"], "rollover"`)
+    expect cleo.put(case, with_holiday).status() == 204
+    expect cleo.get("{case}/sets").text_at("items.0.due_on") == "2027-02-09"
+  })
+}
+
+test "a set needs a code that's new to its case, and can't be served tomorrow" {
+  with_server(() => {
+    (case, other, today) = (open_case(admin()), open_case(admin()), set_details("2027-03-01"))
+    expect add_set(admin(), case, "P1", today).status() == 201
+    expect add_set(admin(), case, "P1", today).text_at("code") == "code_taken"
+    expect add_set(admin(), other, "P1", today).status() == 201
+    expect add_set(admin(), case, "P/2", today).status() == 400
+    expect add_set(admin(), case, "P2", set_details("2027-03-02")).text_at("code") == "future_date"
+    expect admin().get("{case}/sets").int_at("items.size") == 1
   })
 }
