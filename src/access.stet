@@ -111,3 +111,18 @@ pub fn Reader.sets(self) -> sql.Rows<Sets> {
 pub fn ClerkOnCase.sets(self) -> sql.Writable<Sets, sql.Everyone> {
   Sets.rows().restrict_to("lawsuit_id = {@reader.case.id}")
 }
+
+pub type Requests {}
+
+Requests is tables.Shared {
+  name = "request"
+  fixed = ["lawsuit_id", "set_code", "number"]
+}
+
+pub fn Reader.requests(self) -> sql.Rows<Requests> {
+  Requests.rows().where("lawsuit_id = {@case.id}").read_only()
+}
+
+pub fn ClerkOnCase.requests(self) -> sql.Writable<Requests, sql.Everyone> {
+  Requests.rows().restrict_to("lawsuit_id = {@reader.case.id}")
+}

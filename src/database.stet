@@ -45,5 +45,18 @@ pub Migrations is db.Schema {
           primary key (lawsuit_id, code))
         """,
     ),
+    db.step(
+      "create_request",
+      """
+        create table request (
+          lawsuit_id bigint not null,
+          set_code text not null,
+          number bigint not null,
+          wording text not null,
+          topics jsonb not null,
+          primary key (lawsuit_id, set_code, number),
+          foreign key (lawsuit_id, set_code) references request_set)
+        """,
+    ),
   ]
 }

@@ -36,3 +36,16 @@ pub fn set_details(served_on: Str, served_by: Str = "hand", requested_by: Str = 
 pub fn add_set(clerk: TestClient, case: Str, code: Str, details: Str) -> Reply {
   clerk.post("{case}/sets", "\{\"code\": \"{code}\", {details}}")
 }
+
+// A request's wording, and a topic for each label.
+pub fn request_details(labels: [Str]) -> Text {
+  topics =
+    labels.map(label => json.object().text("label", label).text("wording", "On {label}").finish())
+  "\"wording\": \"All documents\", \"topics\": [{topics.join(", ")}]"
+}
+
+// Each has the topics a and b.
+pub fn add_requests(clerk: TestClient, set: Str, numbers: [Int]) -> Reply {
+  requests = numbers.map(number => "\{\"number\": {number}, {request_details(["a", "b"])}}")
+  clerk.post("{set}/requests", "\{\"requests\": [{requests.join(", ")}]}")
+}

@@ -4,7 +4,10 @@ import keys { FakeKeys }
 import server/db { Schema }
 import server/scenarios { anonymous }
 import server/test_db
-import ./firm { add_set, admin, admin_token, hire, open_case, set_details, smith_v_acme }
+import ./firm {
+  add_requests, add_set, admin, admin_token, hire, open_case, request_details, set_details,
+  smith_v_acme,
+}
 
 with scenarios
 
@@ -83,5 +86,35 @@ test "a set needs a code that's new to its case, and can't be served tomorrow" {
     expect add_set(admin(), case, "P/2", today).status() == 400
     expect add_set(admin(), case, "P2", set_details("2027-03-02")).text_at("code") == "future_date"
     expect admin().get("{case}/sets").int_at("items.size") == 1
+  })
+}
+
+// ## Requests
+
+test "a batch of requests is refused whole if a number is taken" {
+  with_server(() => {
+    case = open_case(admin())
+    _ = add_set(admin(), case, "P1", set_details("2027-01-04"))
+    set = "{case}/sets/P1"
+    expect add_requests(admin(), set, [1, 2]).int_at("added") == 2
+    expect add_requests(admin(), set, [3, 2]).text_at("code") == "number_taken"
+    expect add_requests(admin(), set, [3, 3]).text_at("code") == "number_taken"
+    expect add_requests(admin(), set, [3]).status() == 201
+    expect add_requests(admin(), "{case}/sets/P2", [1]).status() == 404
+
+    expect admin().delete("{set}/requests/3").status() == 204
+    expect admin().delete("{set}/requests/3").status() == 404
+  })
+}
+
+test "a request keeps at least one topic, and no label twice" {
+  with_server(() => {
+    case = open_case(admin())
+    _ = add_set(admin(), case, "P1", set_details("2027-01-04"))
+    _ = add_requests(admin(), "{case}/sets/P1", [1])
+    request = "{case}/sets/P1/requests/1"
+    expect admin().put(request, "\{{request_details(["a", "b", "c"])}}").status() == 204
+    expect admin().put(request, "\{{request_details(["a", "a"])}}").status() == 400
+    expect admin().put(request, "\{{request_details([])}}").status() == 400
   })
 }

@@ -1,0 +1,93 @@
+// The numbered requests in a set. A clerk divides each into topics, which are tracked separately.
+import error
+import json { Json }
+import sql { Row }
+import server/db { Tx }
+import server/http { Created }
+import server/row
+import server/verbs { Verbs }
+import ./access { ClerkOnCase, Reader }
+import ./sets { Code }
+
+pub fn add_routes(edit router: http.Router<Text>) {
+  router.change("POST /cases/:case_id/sets/:set/requests", add_requests)
+  router.change("PUT /cases/:case_id/sets/:set/requests/:number", correct_request)
+  router.change("DELETE /cases/:case_id/sets/:set/requests/:number", delete_request)
+}
+
+const max_topics_in_case = 5_000
+
+pub type Number = Int where 1 <= it <= 99_999
+
+type Wording = Text where not it.is_blank() and it.size <= 10_000, "must be 1 to 10,000 bytes"
+pub type Remark = Text where not it.is_blank() and it.size <= 2_000, "must be 1 to 2,000 bytes"
+
+pub data Topic { label: Code, wording: Remark }
+pub Topic is Json { is_saved = true }
+
+pub type Topics = List<Topic>
+  where 1 <= it.size <= 50 and has_unique_labels(it), "must be 1 to 50 topics with different labels"
+
+fn has_unique_labels(topics: [Topic]) -> Bool {
+  topics.all(topic => topics.count(other => other.label == topic.label) == 1)
+}
+
+pub data Request is Row {
+  set_code: Code,
+  number: Number,
+  wording: Text,
+  topics: json.AsText<Topics>,
+}
+
+pub fn Request.topic_list(self) -> [Topic] { @topics.value }
+
+fn check_quota(edit tx: Tx, reader: Reader) {
+  topics = row.required(
+    tx.one<Int>("select coalesce(sum(jsonb_array_length(topics)), 0) from {reader.requests()}")
+  )
+
+  if topics > max_topics_in_case {
+    fail error.conflict("a case can have {max_topics_in_case} topics", code: "case_full")
+  }
+}
+
+data NewRequest is Json { number: Number, wording: Wording, topics: Topics }
+data NewRequests is Json { requests: List<NewRequest> }
+data NewRow is Row { lawsuit_id: Int, request: Request }
+data Added is Json { added: Int }
+
+// Adds all of them, or none.
+fn add_requests(clerk: ClerkOnCase, edit tx: Tx, set: Code, new: NewRequests) -> Created<Added> {
+  _ = sets.find(edit tx, clerk.reader, set)
+  var taken =
+    Set.of(tx.all<Int>("select number from {clerk.reader.requests()} where set_code = {set}"))
+
+  var rows = List<NewRow>()
+  for NewRequest { number, wording, topics } in new.requests {
+    if taken.has(number) {
+      fail error.conflict("the set already has a request {number}", code: "number_taken")
+    }
+
+    taken.add(number)
+    request = Request { set_code: set, number, wording, topics: json.AsText(topics) }
+    rows.push(NewRow { lawsuit_id: clerk.reader.case.id, request })
+  }
+
+  added = tx.insert_all(clerk.requests(), rows)
+  check_quota(edit tx, clerk.reader)
+  Created(Added { added })
+}
+
+data Correction is Json { wording: Wording, topics: Topics }
+
+fn correct_request(clerk: ClerkOnCase, edit tx: Tx, set: Code, number: Number, new: Correction) {
+  tx.must_change("""
+    update {clerk.requests()} set wording = {new.wording}, topics = {json.AsText(new.topics)}
+    where set_code = {set} and number = {number}
+    """)
+  check_quota(edit tx, clerk.reader)
+}
+
+fn delete_request(clerk: ClerkOnCase, edit tx: Tx, set: Code, number: Number) {
+  tx.must_change("delete from {clerk.requests()} where set_code = {set} and number = {number}")
+}
