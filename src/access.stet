@@ -63,14 +63,18 @@ fn lock_case(edit tx: Tx, id: Int) -> Reader {
   Reader { case: error.found(found) }
 }
 
+fn account_id(caller: SignedIn<Text>) -> Int {
+  caller.id.to_int() else panic("sign_in gives each caller their account's number")
+}
+
 // A clerk, changing the case in the path.
-pub check ClerkOnCase { pub readonly reader: Reader }
+pub check ClerkOnCase { pub readonly reader: Reader, pub readonly account_id: Int }
 
 pub ClerkOnCase is verbs.Caller<Text> {
   checks = ["firm", "clerk"]
   role = Int(Role.clerk)
-  fn admit(take _by: SignedIn<Text>, given: InCase, edit tx: Tx) -> ClerkOnCase {
-    ClerkOnCase { reader: lock_case(edit tx, given.case_id) }
+  fn admit(take by: SignedIn<Text>, given: InCase, edit tx: Tx) -> ClerkOnCase {
+    ClerkOnCase { reader: lock_case(edit tx, given.case_id), account_id: account_id(by) }
   }
 }
 
@@ -125,4 +129,15 @@ pub fn Reader.requests(self) -> sql.Rows<Requests> {
 
 pub fn ClerkOnCase.requests(self) -> sql.Writable<Requests, sql.Everyone> {
   Requests.rows().restrict_to("lawsuit_id = {@reader.case.id}")
+}
+
+pub type Entries {}
+Entries is tables.Shared { name = "entry" }
+
+pub fn Reader.entries(self) -> sql.Rows<Entries> {
+  Entries.rows().where("lawsuit_id = {@case.id}").read_only()
+}
+
+pub fn ClerkOnCase.entries(self) -> sql.Writable<Entries, sql.Everyone> {
+  Entries.rows().restrict_to("lawsuit_id = {@reader.case.id}")
 }

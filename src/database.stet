@@ -1,5 +1,6 @@
 // The tables. Every statement in the program is checked against them.
 import server/db
+import server/db_rules
 import server/idempotency_sql
 
 pub type Migrations {}
@@ -56,6 +57,36 @@ pub Migrations is db.Schema {
           topics jsonb not null,
           primary key (lawsuit_id, set_code, number),
           foreign key (lawsuit_id, set_code) references request_set)
+        """,
+    ),
+    db.step(
+      "create_entry",
+      """
+        create table entry (
+          id bigserial primary key,
+          lawsuit_id bigint not null references lawsuit,
+          date date not null,
+          event jsonb not null,
+          bytes integer not null,
+          note text,
+          entered_by bigint not null references account,
+          entered_at timestamptz not null default now(),
+          voided_by bigint references account,
+          voided_at timestamptz,
+          void_reason text,
+          check (num_nulls(voided_by, voided_at, void_reason) in (0, 3)));
+        create index entry_by_lawsuit on entry (lawsuit_id, id)
+        """,
+    ),
+    db_rules.on_delete("entry_is_kept", "entry", "false"),
+    db_rules.on_update(
+      "entry_is_only_voided",
+      "entry",
+      """
+        old.voided_at is null
+          and (new.id, new.lawsuit_id, new.date, new.event, new.note, new.entered_by, new.entered_at)
+            is not distinct from
+            (old.id, old.lawsuit_id, old.date, old.event, old.note, old.entered_by, old.entered_at)
         """,
     ),
   ]

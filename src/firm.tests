@@ -49,3 +49,42 @@ pub fn add_requests(clerk: TestClient, set: Str, numbers: [Int]) -> Reply {
   requests = numbers.map(number => "\{\"number\": {number}, {request_details(["a", "b"])}}")
   clerk.post("{set}/requests", "\{\"requests\": [{requests.join(", ")}]}")
 }
+
+// A case in which we served the set P1 by hand on 2027-01-04, so it was due on 2027-02-03. That has
+// requests 1 and 2, each with the topics a and b.
+pub data Matter { clerk: TestClient, path: Text }
+
+pub fn Matter.open(take clerk: TestClient) -> Matter {
+  path = open_case(clerk)
+  expect add_set(clerk, path, "P1", set_details("2027-01-04")).status() == 201
+  expect add_requests(clerk, "{path}/sets/P1", [1, 2]).status() == 201
+  Matter { clerk, path }
+}
+
+// Turns "1a 2" into the citations of request 1's topic a, and all of request 2.
+pub fn cite(names: Str) -> Text {
+  citations = names.words().map(name => {
+    topics = if name.size > 1 { ", \"topics\": [\"{name[1..]}\"]" } else { "" }
+    "\{\"set\": \"P1\", \"request\": {name[..1]}{topics}}"
+  })
+
+  "[{citations.join(", ")}]"
+}
+
+pub fn event(kind: Str, fields: Str) -> Text { "\{\"kind\": \"{kind}\", {fields}}" }
+
+pub fn response(about: Str, answer: Str) -> Text {
+  event("response", "\"about\": {cite(about)}, \"answer\": \"{answer}\"")
+}
+
+// The date is a month and a day in 2027.
+pub fn Matter.send(self, date: Str, happened: Str) -> Reply {
+  @clerk.post("{@path}/entries", "\{\"date\": \"2027-{date}\", \"event\": {happened}}")
+}
+
+// Returns the new entry's id.
+pub fn Matter.enter(self, date: Str, happened: Str) -> Int { @send(date, happened).int_at("id") }
+
+pub fn Matter.void(self, id: Int) -> Reply {
+  @clerk.post("{@path}/entries/{id}/void", `{"reason": "Entered by mistake"}`)
+}

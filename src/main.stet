@@ -12,6 +12,7 @@ import ./access { Role }
 import ./accounts
 import ./cases
 import ./database
+import ./docket
 import ./requests
 import ./sets
 
@@ -20,6 +21,7 @@ fn add_routes(edit router: http.Router<Text>) {
   cases.add_routes(edit router)
   sets.add_routes(edit router)
   requests.add_routes(edit router)
+  docket.add_routes(edit router)
   router.health("/healthz", () => true)
 }
 

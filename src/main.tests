@@ -1,12 +1,13 @@
 // These tests run the real server beside an empty database, on a simulated network and clock.
 // The clock starts on Monday 2027-03-01, at 09:00 UTC.
 import keys { FakeKeys }
+import tasks
 import server/db { Schema }
-import server/scenarios { anonymous }
+import server/scenarios { anonymous, kill, start }
 import server/test_db
 import ./firm {
-  add_requests, add_set, admin, admin_token, hire, open_case, request_details, set_details,
-  smith_v_acme,
+  Matter, response, add_requests, add_set, admin, admin_token, hire, open_case, request_details,
+  set_details, smith_v_acme,
 }
 
 with scenarios
@@ -116,5 +117,101 @@ test "a request keeps at least one topic, and no label twice" {
     expect admin().put(request, "\{{request_details(["a", "b", "c"])}}").status() == 204
     expect admin().put(request, "\{{request_details(["a", "a"])}}").status() == 400
     expect admin().put(request, "\{{request_details([])}}").status() == 400
+  })
+}
+
+// ## The docket
+
+test "an entry has to cite what exists, and fall between its service and today" {
+  with_server(() => {
+    matter = Matter.open(admin())
+    expect matter.send("02-01", response("3", "complete")).text_at("code") == "unknown_request"
+    expect matter.send("02-01", response("1c", "complete")).text_at("code") == "unknown_topic"
+    expect matter.send("01-03", response("1", "complete")).text_at("code") == "before_service"
+    expect matter.send("03-02", response("1", "complete")).text_at("code") == "future_date"
+    expect matter.send("02-01", response("", "complete")).status() == 400
+    expect admin().get("{matter.path}/entries").int_at("items.size") == 0
+  })
+}
+
+test "a voided entry stays on record, even after a crash" {
+  with_server(() => {
+    (matter, other) = (Matter.open(hire("cleo", "clerk")), Matter.open(admin()))
+    id = matter.enter("02-01", response("1a", "complete"))
+    expect other.void(id).status() == 404
+    expect matter.void(id).status() == 204
+    expect matter.void(id).text_at("code") == "already_void"
+
+    kill()
+    start([])
+    docket = admin().get("{matter.path}/entries")
+    expect docket.text_at("items.0.event.answer") == "complete"
+    expect docket.text_at("items.0.void_reason") == "Entered by mistake"
+    expect docket.int_at("items.0.entered_by") == 2 and docket.int_at("items.0.voided_by") == 2
+  })
+}
+
+test "the database refuses to rewrite, delete or revive an entry" {
+  with_server(() => {
+    matter = Matter.open(admin())
+    _ = matter.enter("02-01", response("1", "complete"))
+    _ = matter.void(matter.enter("02-01", response("2", "complete")))
+    before = admin().get("{matter.path}/entries").body
+    with db.Pool = db.new_pool(), db.Db = test_db.of_scene() {
+      expect db.transaction(tx => tx.execute("delete from entry")) fails _
+      expect db.transaction(tx => tx.execute("update entry set note = 'x' where id = 1")) fails _
+      expect db.transaction(
+        tx => tx.execute(
+          "update entry set voided_by = null, voided_at = null, void_reason = null where id = 2"
+        )
+      ) fails _
+    }
+
+    expect admin().get("{matter.path}/entries").body == before
+
+    // The same connection may void one, so it was the rules that refused the others.
+    with db.Pool = db.new_pool(), db.Db = test_db.of_scene() {
+      db.transaction(
+        tx => tx.must_change(
+          "update entry set voided_by = 1, voided_at = now(), void_reason = 'x' where id = 1"
+        )
+      )
+    }
+  })
+}
+
+test "a topic that an entry cites can't be removed until that's void" {
+  with_server(() => {
+    matter = Matter.open(admin())
+    id = matter.enter("02-01", response("1b", "complete"))
+    request = "{matter.path}/sets/P1/requests/1"
+    expect admin().put(request, "\{{request_details(["a"])}}").text_at("code") == "cited"
+    expect admin().put(request, "\{{request_details(["b", "c"])}}").status() == 204
+    expect admin().delete(request).text_at("code") == "cited"
+    _ = matter.void(id)
+    expect admin().delete(request).status() == 204
+  })
+}
+
+test "when one clerk cites a request as another deletes it, only one succeeds" {
+  with_server(() => {
+    (matter, cy) = (Matter.open(hire("cleo", "clerk")), hire("cy", "clerk"))
+    statuses = simulate(only: [], () => tasks.map_index(2, i => if i == 0 {
+      matter.send("02-01", response("1", "complete")).status()
+    } else {
+      cy.delete("{matter.path}/sets/P1/requests/1").status()
+    }))
+
+    expect statuses == [201, 409] or statuses == [400, 204]
+  })
+}
+
+test "a retry doesn't enter an event twice, even if a reply is lost" {
+  with_server(() => {
+    opened = Matter.open(admin())
+    matter = Matter { ..opened, clerk: admin().with_header("idempotency-key", "k") }
+    _ = simulate(only: [:lost_reply], () => matter.send("02-01", response("1", "complete")))
+    expect matter.send("02-01", response("1", "complete")).status() == 201
+    expect admin().get("{matter.path}/entries").int_at("items.size") == 1
   })
 }

@@ -7,6 +7,8 @@ import server/http { Created }
 import server/row
 import server/verbs { Verbs }
 import ./access { ClerkOnCase, Reader }
+import ./docket
+import ./events { Citation }
 import ./sets { Code }
 
 pub fn add_routes(edit router: http.Router<Text>) {
@@ -40,6 +42,37 @@ pub data Request is Row {
 }
 
 pub fn Request.topic_list(self) -> [Topic] { @topics.value }
+
+data Labeled is Row { set_code: Text, number: Int, labels: List<Text> }
+
+// Returns the topics' labels by set and number, for at least those requests that are cited.
+pub fn labels_of(edit tx: Tx, reader: Reader, cited: [Citation]) -> Map<(Text, Int), List<Text>> {
+  codes = Set.of(cited.map(citation => copy citation.set))
+  numbers = Set.of(cited.map(citation => Int(citation.request)))
+  found = tx.all<Labeled>("""
+    select set_code, number,
+      array(select topic ->> 'label' from jsonb_array_elements(request.topics) topic) as labels
+    from {reader.requests()} where set_code = any({codes}) and number = any({numbers})
+    """)
+  Map.of(found, request => ((copy request.set_code, request.number), copy request.labels))
+}
+
+// Fails if the docket has a citation of this request for which `is_lost` is true.
+fn check_uncited(
+  edit tx: Tx,
+  reader: Reader,
+  set: Str,
+  number: Int,
+  is_lost: fn(Citation) -> Bool,
+) {
+  for entry in docket.load(edit tx, reader) {
+    for citation in entry.event.value.citations() {
+      if citation.set == set and citation.request == number and is_lost(citation) {
+        fail error.conflict("entry {entry.id} cites it, so void that first", code: "cited")
+      }
+    }
+  }
+}
 
 fn check_quota(edit tx: Tx, reader: Reader) {
   topics = row.required(
@@ -81,6 +114,8 @@ fn add_requests(clerk: ClerkOnCase, edit tx: Tx, set: Code, new: NewRequests) ->
 data Correction is Json { wording: Wording, topics: Topics }
 
 fn correct_request(clerk: ClerkOnCase, edit tx: Tx, set: Code, number: Number, new: Correction) {
+  labels: List<Text> = new.topics.map(topic => copy topic.label)
+  check_uncited(edit tx, clerk.reader, set, number, citation => not citation.fits(labels))
   tx.must_change("""
     update {clerk.requests()} set wording = {new.wording}, topics = {json.AsText(new.topics)}
     where set_code = {set} and number = {number}
@@ -89,5 +124,6 @@ fn correct_request(clerk: ClerkOnCase, edit tx: Tx, set: Code, number: Number, n
 }
 
 fn delete_request(clerk: ClerkOnCase, edit tx: Tx, set: Code, number: Number) {
+  check_uncited(edit tx, clerk.reader, set, number, _ => true)
   tx.must_change("delete from {clerk.requests()} where set_code = {set} and number = {number}")
 }

@@ -1,0 +1,115 @@
+// A case's docket is the list of what has happened to its requests. An entry is never changed or
+// deleted. A wrong one is voided, and then counts for nothing.
+import error
+import json { Json }
+import sql { Row }
+import time { Date }
+import server/db { Page, Tx }
+import server/http { Created }
+import server/owned
+import server/row
+import server/verbs { Verbs }
+import ./access { ClerkOnCase, Reader }
+import ./calendar { EnteredDate }
+import ./events { Citation, Event }
+import ./requests { Remark }
+import ./sets
+
+pub fn add_routes(edit router: http.Router<Text>) {
+  router.query("GET /cases/:case_id/entries", list_entries)
+  router.change("POST /cases/:case_id/entries", add_entry)
+  router.change("POST /cases/:case_id/entries/:id/void", void_entry)
+}
+
+// A report reads all of a case's entries at once.
+const max_bytes_in_case = 8_000_000
+
+pub data Entry is Row { id: Int, date: Date, event: json.AsText<Event> }
+
+// Returns the entries that aren't void, in the order that they were entered.
+pub fn load(edit tx: Tx, reader: Reader) -> List<Entry> {
+  tx.all<Entry>(
+    "select id, date, event from {reader.entries()} where voided_at is null order by id"
+  )
+}
+
+data Record is Json, Row {
+  id: Int,
+  date: Date,
+  event: json.AsText<Event>,
+  note: Text?,
+  entered_by: Int,
+  entered_at: Moment,
+  voided_by: Int?,
+  voided_at: Moment?,
+  void_reason: Text?,
+}
+
+fn list_entries(reader: Reader, edit tx: Tx, paging: owned.Wanted<100>) -> Page<Record> {
+  tx.page<Record>(reader.entries(), "id", paging.page())
+}
+
+// `date` is when it happened, which may be well before it's entered.
+data NewEntry is Json { date: EnteredDate, event: Event, note: Remark? = none }
+data Added is Json, Row { id: Int }
+
+fn add_entry(clerk: ClerkOnCase, edit tx: Tx, new: NewEntry) -> Created<Added> {
+  reader = clerk.reader
+  reader.case.refuse_future(new.date, Clock.now())
+  check_citations(edit tx, reader, new.event.citations())
+  check_served_by(edit tx, reader, new.event.citations(), new.date)
+
+  added = row.required(tx.execute_one<Added>("""
+    insert into {clerk.entries()} (lawsuit_id, date, event, bytes, note, entered_by)
+    values ({reader.case.id}, {new.date}, {json.AsText(new.event)}, {json.encode(new.event).size},
+      {new.note}, {clerk.account_id})
+    returning *
+    """))
+  check_quota(edit tx, reader)
+  Created(added)
+}
+
+fn check_citations(edit tx: Tx, reader: Reader, citations: [Citation]) {
+  labels = requests.labels_of(edit tx, reader, citations)
+  for citation in citations {
+    number = citation.request
+    known = labels.get((copy citation.set, number))
+      else fail error.bad_request("that set has no request {number}", code: "unknown_request")
+    if not citation.fits(known) {
+      fail error.bad_request("request {number} has no such topic", code: "unknown_topic")
+    }
+  }
+}
+
+fn check_served_by(edit tx: Tx, reader: Reader, citations: [Citation], date: Date) {
+  for set in sets.load(edit tx, reader) {
+    if set.served_on > date and citations.any(citation => citation.set == set.code) {
+      fail error.bad_request("it's dated before its request was served", code: "before_service")
+    }
+  }
+}
+
+fn check_quota(edit tx: Tx, reader: Reader) {
+  bytes = row.required(
+    tx.one<Int>("select coalesce(sum(bytes), 0) from {reader.entries()} where voided_at is null")
+  )
+
+  if bytes > max_bytes_in_case {
+    fail error.conflict("a case can have {max_bytes_in_case} bytes of events", code: "case_full")
+  }
+}
+
+data Voiding is Json { reason: Remark }
+
+fn void_entry(clerk: ClerkOnCase, edit tx: Tx, id: Int, voiding: Voiding) {
+  record = error.found(tx.find<Record>(clerk.reader.entries(), id))
+  if record.voided_at is not none {
+    fail error.conflict("it's already void", code: "already_void")
+  }
+
+  tx.must_change("""
+    update {clerk.entries()}
+    set voided_by = {clerk.account_id}, voided_at = now(), void_reason = {voiding.reason}
+    where id = {id}
+    """)
+}

@@ -1,0 +1,37 @@
+// What can happen to a request after it's served, as a clerk enters it and as it's saved.
+import json { Json }
+import ./calendar { EnteredDate }
+import ./requests { Number }
+import ./sets { Code }
+
+pub type Event = | response(Response)
+
+pub Event is Json {
+  tag = :member("kind")
+  is_saved = true
+}
+
+pub type Labels = List<Code> where 1 <= it.size <= 50
+
+// Names some topics of a request, or with no `topics`, all of them.
+pub data Citation { set: Code, request: Number, topics: Labels? = none }
+pub Citation is Json { null_is_none = false }
+
+// Whether a request with these labels has every topic that this names.
+pub fn Citation.fits(self, labels: [Text]) -> Bool {
+  named = @topics else return true
+  named.all(label => labels.has(label))
+}
+
+pub type Citations = List<Citation> where not it.is_empty(), "must name a request"
+
+pub type Answer = will_produce | complete | none_exist
+
+pub data Response { about: Citations, answer: Answer, promised_by: EnteredDate? = none }
+  where promised_by is none or answer is :will_produce, "only will_produce has a promised_by"
+
+pub fn Event.citations(self) -> List<Citation> {
+  match self {
+    :response(response) => response.about
+  }
+}
