@@ -88,3 +88,19 @@ pub fn Matter.enter(self, date: Str, happened: Str) -> Int { @send(date, happene
 pub fn Matter.void(self, id: Int) -> Reply {
   @clerk.post("{@path}/entries/{id}/void", `{"reason": "Entered by mistake"}`)
 }
+
+pub fn promise(about: Str, by: Str) -> Text {
+  event(
+    "response",
+    """
+      "about": {cite(about)}, "answer": "will_produce", "promised_by": "2027-{by}"
+      """,
+  )
+}
+
+// Returns one field of the topics 1a, 1b, 2a and 2b, with spaces between.
+pub fn Matter.column(self, field: Str) -> Text {
+  reply = @clerk.get("{@path}/sets/P1/requests")
+  places = ["0.topics.0", "0.topics.1", "1.topics.0", "1.topics.1"]
+  places.map(place => reply.json_at("items.{place}.{field}").replace("\"", "")).join(" ")
+}

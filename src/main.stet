@@ -13,6 +13,7 @@ import ./accounts
 import ./cases
 import ./database
 import ./docket
+import ./reports
 import ./requests
 import ./sets
 
@@ -22,6 +23,7 @@ fn add_routes(edit router: http.Router<Text>) {
   sets.add_routes(edit router)
   requests.add_routes(edit router)
   docket.add_routes(edit router)
+  reports.add_routes(edit router)
   router.health("/healthz", () => true)
 }
 

@@ -6,8 +6,8 @@ import server/db { Schema }
 import server/scenarios { anonymous, kill, start }
 import server/test_db
 import ./firm {
-  Matter, response, add_requests, add_set, admin, admin_token, hire, open_case, request_details,
-  set_details, smith_v_acme,
+  Matter, promise, response, add_requests, add_set, admin, admin_token, hire, open_case,
+  request_details, set_details, smith_v_acme,
 }
 
 with scenarios
@@ -213,5 +213,35 @@ test "a retry doesn't enter an event twice, even if a reply is lost" {
     _ = simulate(only: [:lost_reply], () => matter.send("02-01", response("1", "complete")))
     expect matter.send("02-01", response("1", "complete")).status() == 201
     expect admin().get("{matter.path}/entries").int_at("items.size") == 1
+  })
+}
+
+// ## Responses
+
+test "a response answers only the topics that it cites, until it's voided" {
+  with_server(() => {
+    matter = Matter.open(admin())
+    _ = matter.enter("02-01", promise("1a", by: "04-01"))
+    id = matter.enter("02-01", response("2", "none_exist"))
+    expect matter.column("status") == "promised unanswered satisfied satisfied"
+
+    request = admin().get("{matter.path}/sets/P1/requests/1")
+    expect request.text_at("topics.0.promised_by") == "2027-04-01"
+    expect request.text_at("topics.0.deadline") == "2027-02-03"
+    expect request.json_at("entries") == "[1]"
+
+    _ = matter.void(id)
+    expect matter.column("status") == "promised unanswered unanswered unanswered"
+  })
+}
+
+test "the response with the latest date counts, whichever was entered last" {
+  with_server(() => {
+    matter = Matter.open(admin())
+    _ = matter.enter("02-10", response("1a 1b 2a", "will_produce"))
+    _ = matter.enter("02-09", response("1a", "none_exist"))
+    _ = matter.enter("02-10", response("1b", "none_exist"))
+    _ = matter.enter("02-11", response("2a", "complete"))
+    expect matter.column("reason") == "will_produce none_exist nothing_produced no_response"
   })
 }

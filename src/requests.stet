@@ -43,6 +43,18 @@ pub data Request is Row {
 
 pub fn Request.topic_list(self) -> [Topic] { @topics.value }
 
+pub fn in_set(edit tx: Tx, reader: Reader, set: Str) -> List<Request> {
+  tx.all<Request>("select * from {reader.requests()} where set_code = {set} order by number")
+}
+
+pub fn find(edit tx: Tx, reader: Reader, set: Str, number: Int) -> Request {
+  error.found(
+    tx.one<Request>(
+      "select * from {reader.requests()} where set_code = {set} and number = {number}"
+    )
+  )
+}
+
 data Labeled is Row { set_code: Text, number: Int, labels: List<Text> }
 
 // Returns the topics' labels by set and number, for at least those requests that are cited.

@@ -1,0 +1,42 @@
+// Breaks the docket's entries down into facts, each of which is about one request.
+import ./calendar { Day }
+import ./docket { Entry }
+import ./events { Citation, Event }
+
+pub type What =
+  | promised(Day?)  // It holds the day by which, if one was given.
+  | completed
+  | none_exist
+
+pub data Act { entry: Int, day: Day, what: What }
+pub data Fact { about: Citation, act: Act }
+
+pub type Facts { by_request: Map<(Text, Int), List<Fact>> = Map() }
+
+pub fn Facts.of(entries: [Entry]) -> Facts {
+  var facts = Facts {}
+  for entry in entries { facts.add_entry(entry) }
+  facts
+}
+
+pub fn Facts.about(self, set: Str, request: Int) -> [Fact] {
+  found = @by_request.get((copy set, request)) else return []
+  found
+}
+
+fn Facts.add_entry(edit self, entry: Entry) {
+  match entry.event.value {
+    :response(response) => @add(entry, response.about, match response.answer {
+      :will_produce => :promised(response.promised_by.map(date => Int(date.day_number())))
+      :complete => :completed
+      :none_exist => :none_exist
+    })
+  }
+}
+
+fn Facts.add(edit self, entry: Entry, citations: [Citation], what: What) {
+  act = Act { entry: entry.id, day: entry.date.day_number(), what }
+  for about in citations {
+    @by_request.get_or_insert((copy about.set, Int(about.request)), []).push(Fact { about, act })
+  }
+}

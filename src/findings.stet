@@ -1,0 +1,67 @@
+// The rules that say where one topic stands. They go by the day on which each thing happened, and
+// not by the order in which it was entered.
+import json { Json }
+import ./calendar { Day }
+import ./facts { Act, Fact }
+
+pub type Status = satisfied | promised | unanswered
+pub Status is Json
+
+pub table Reason   | status: Status {
+  none_exist       | :satisfied
+  nothing_produced | :promised
+  will_produce     | :promised
+  no_response      | :unanswered
+}
+
+pub Reason is Json
+
+pub data TopicName { set: Text, request: Int, label: Text }
+
+pub data Finding { reason: Reason, deadline: Day, promised_by: Day? }
+
+fn is_about_request(fact: Fact, topic: TopicName) -> Bool {
+  fact.about.set == topic.set and fact.about.request == topic.request
+}
+
+fn is_about(fact: Fact, topic: TopicName) -> Bool {
+  if not is_about_request(fact, topic) { return false }
+  labels = fact.about.topics else return true
+  labels.has(topic.label)
+}
+
+fn last_day(acts: [Act], is_wanted: fn(Act) -> Bool) -> Day? {
+  acts.filter(is_wanted).map(act => act.day).max()
+}
+
+// A promise of more documents takes back what was said on an earlier day.
+fn is_last_word(said_on: Day?, promised_on: Day?) -> Bool {
+  said = said_on else return false
+  promised = promised_on else return true
+  said >= promised
+}
+
+fn reason_from(acts: [Act]) -> Reason {
+  promised_on = last_day(acts, act => act.what is :promised(_))
+  if is_last_word(last_day(acts, act => act.what is :none_exist), promised_on) {
+    return :none_exist
+  }
+
+  if is_last_word(last_day(acts, act => act.what is :completed), promised_on) {
+    return :nothing_produced
+  }
+
+  if promised_on is none { :no_response } else { :will_produce }
+}
+
+// The date in the latest promise that gave one.
+fn promised_by(acts: [Act]) -> Day? {
+  dated = acts.filter_map(act => if act.what is :promised(some(by)) { (act.day, by) } else { none })
+  dated.max().map(latest => latest.1)
+}
+
+// `due` is the day that the case's rules give the topic's set.
+pub fn assess(topic: TopicName, facts: [Fact], due: Day) -> Finding {
+  acts = facts.filter(fact => is_about(fact, topic)).map(fact => fact.act)
+  Finding { reason: reason_from(acts), deadline: due, promised_by: promised_by(acts) }
+}

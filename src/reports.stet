@@ -1,0 +1,74 @@
+// What attorneys read. Nothing here is stored: each report is worked out afresh from the docket.
+import json { Json }
+import time { Date }
+import server/db { Tx }
+import server/http
+import server/verbs { Verbs }
+import ./access { Reader }
+import ./calendar { Day, date_of }
+import ./docket
+import ./facts { Facts }
+import ./findings { Finding, Reason, Status, TopicName }
+import ./requests { Number, Request, Topic }
+import ./sets { Code }
+
+pub fn add_routes(edit router: http.Router<Text>) {
+  router.query("GET /cases/:case_id/sets/:set/requests", list_requests)
+  router.query("GET /cases/:case_id/sets/:set/requests/:number", show_request)
+}
+
+// All that has happened in a case.
+type History { facts: Facts }
+
+fn History.load(edit tx: Tx, reader: Reader) -> History {
+  History { facts: Facts.of(docket.load(edit tx, reader)) }
+}
+
+fn History.assess(self, request: Request, topic: Topic, due: Day) -> Finding {
+  name = TopicName { set: request.set_code, request: request.number, label: topic.label }
+  findings.assess(name, @facts.about(request.set_code, request.number), due)
+}
+
+data TopicView is Json {
+  label: Text,
+  wording: Text,
+  status: Status,
+  reason: Reason,
+  deadline: Date,
+  promised_by: Date?,
+}
+
+fn History.topic_view(self, topic: Topic, finding: Finding) -> TopicView {
+  TopicView {
+    label: topic.label,
+    wording: topic.wording,
+    status: finding.reason.status,
+    reason: finding.reason,
+    deadline: date_of(finding.deadline),
+    promised_by: finding.promised_by.map(day => date_of(day)),
+  }
+}
+
+// `entries` has the ids of the docket's entries that cite it.
+data RequestView is Json { number: Int, wording: Text, topics: List<TopicView>, entries: List<Int> }
+data RequestList is Json { items: List<RequestView> }
+
+fn History.request_view(self, request: Request, due: Day) -> RequestView {
+  topics = request.topic_list().map(topic => @topic_view(topic, @assess(request, topic, due)))
+  var entries = @facts.about(request.set_code, request.number).map(fact => fact.act.entry)
+  entries.dedup()
+  RequestView { number: request.number, wording: request.wording, topics, entries }
+}
+
+fn list_requests(reader: Reader, edit tx: Tx, set: Code) -> RequestList {
+  due = sets.find(edit tx, reader, set).due_day(reader.case)
+  history = History.load(edit tx, reader)
+  found = requests.in_set(edit tx, reader, set)
+  RequestList { items: found.map(request => history.request_view(request, due)) }
+}
+
+fn show_request(reader: Reader, edit tx: Tx, set: Code, number: Number) -> RequestView {
+  due = sets.find(edit tx, reader, set).due_day(reader.case)
+  request = requests.find(edit tx, reader, set, number)
+  History.load(edit tx, reader).request_view(request, due)
+}
