@@ -89,5 +89,12 @@ pub Migrations is db.Schema {
             (old.id, old.lawsuit_id, old.date, old.event, old.note, old.entered_by, old.entered_at)
         """,
     ),
+    db.step(
+      "add_entry_refers_to",
+      """
+        alter table entry add column refers_to bigint references entry;
+        create index entry_by_referent on entry (refers_to) where refers_to is not null
+        """,
+    ),
   ]
 }

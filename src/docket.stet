@@ -11,7 +11,7 @@ import server/row
 import server/verbs { Verbs }
 import ./access { ClerkOnCase, Reader }
 import ./calendar { EnteredDate }
-import ./events { Citation, Event }
+import ./events { Citation, Event, Withdrawal }
 import ./requests { Remark }
 import ./sets
 
@@ -58,11 +58,14 @@ fn add_entry(clerk: ClerkOnCase, edit tx: Tx, new: NewEntry) -> Created<Added> {
   reader.case.refuse_future(new.date, Clock.now())
   check_citations(edit tx, reader, new.event.citations())
   check_served_by(edit tx, reader, new.event.citations(), new.date)
+  if new.event is :withdrawal(withdrawal) {
+    check_withdrawal(edit tx, reader, withdrawal, new.date)
+  }
 
   added = row.required(tx.execute_one<Added>("""
-    insert into {clerk.entries()} (lawsuit_id, date, event, bytes, note, entered_by)
+    insert into {clerk.entries()} (lawsuit_id, date, event, bytes, note, entered_by, refers_to)
     values ({reader.case.id}, {new.date}, {json.AsText(new.event)}, {json.encode(new.event).size},
-      {new.note}, {clerk.account_id})
+      {new.note}, {clerk.account_id}, {new.event.refers_to()})
     returning *
     """))
   check_quota(edit tx, reader)
@@ -89,6 +92,28 @@ fn check_served_by(edit tx: Tx, reader: Reader, citations: [Citation], date: Dat
   }
 }
 
+// Returns what the entry `id` says, if it's in this case, isn't void, and isn't after `date`.
+fn earlier_event(edit tx: Tx, reader: Reader, id: Int, date: Date) -> Event? {
+  entry = try tx.find<Entry>(reader.entries().where("voided_at is null and date <= {date}"), id)
+  entry.event.value
+}
+
+fn check_withdrawal(edit tx: Tx, reader: Reader, withdrawal: Withdrawal, date: Date) {
+  id = withdrawal.objection
+  some(:objection(objection)) = earlier_event(edit tx, reader, id, date)
+    else fail error.bad_request("entry {id} isn't an objection made by then", code: "unknown_entry")
+
+  objected_to = Set.of(objection.about.map(citation => (copy citation.set, citation.request)))
+  for citation in withdrawal.about {
+    if not objected_to.has((copy citation.set, citation.request)) {
+      fail error.bad_request(
+        "entry {id} isn't about request {citation.request}",
+        code: "not_objected_to",
+      )
+    }
+  }
+}
+
 fn check_quota(edit tx: Tx, reader: Reader) {
   bytes = row.required(
     tx.one<Int>("select coalesce(sum(bytes), 0) from {reader.entries()} where voided_at is null")
@@ -105,6 +130,14 @@ fn void_entry(clerk: ClerkOnCase, edit tx: Tx, id: Int, voiding: Voiding) {
   record = error.found(tx.find<Record>(clerk.reader.entries(), id))
   if record.voided_at is not none {
     fail error.conflict("it's already void", code: "already_void")
+  }
+
+  dependent = tx.one<Int>(
+    "select id from {clerk.reader.entries()} where refers_to = {id} and voided_at is null order by id limit 1"
+  )
+
+  if dependent is some(other) {
+    fail error.conflict("entry {other} refers to it, so void that first", code: "cited")
   }
 
   tx.must_change("""

@@ -4,7 +4,7 @@ import ./calendar { EnteredDate }
 import ./requests { Number }
 import ./sets { Code }
 
-pub type Event = | response(Response)
+pub type Event = response(Response) | objection(Objection) | withdrawal(Withdrawal)
 
 pub Event is Json {
   tag = :member("kind")
@@ -30,8 +30,35 @@ pub type Answer = will_produce | complete | none_exist
 pub data Response { about: Citations, answer: Answer, promised_by: EnteredDate? = none }
   where promised_by is none or answer is :will_produce, "only will_produce has a promised_by"
 
+pub type Ground =
+  | privilege
+  | work_product
+  | relevance
+  | overbreadth
+  | burden
+  | vagueness
+  | privacy
+  | other
+
+pub Ground is Json
+
+pub type Grounds = List<Ground> where 1 <= it.size <= 20
+
+// A side may object for the record, and say that it's holding nothing back.
+pub data Objection { about: Citations, grounds: Grounds, is_withholding: Bool = true }
+
+// The objection in the entry `objection` was withdrawn or overruled, for the topics cited.
+pub data Withdrawal { objection: Int, about: Citations }
+
+// The id of the earlier entry that this one depends on.
+pub fn Event.refers_to(self) -> Int? {
+  if self is :withdrawal(withdrawal) { withdrawal.objection } else { none }
+}
+
 pub fn Event.citations(self) -> List<Citation> {
   match self {
     :response(response) => response.about
+    :objection(objection) => objection.about
+    :withdrawal(withdrawal) => withdrawal.about
   }
 }

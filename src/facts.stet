@@ -7,6 +7,9 @@ pub type What =
   | promised(Day?)  // It holds the day by which, if one was given.
   | completed
   | none_exist
+  | objected
+  | objected_for_the_record
+  | withdrew(Int)  // It holds the objection's entry.
 
 pub data Act { entry: Int, day: Day, what: What }
 pub data Fact { about: Citation, act: Act }
@@ -31,6 +34,12 @@ fn Facts.add_entry(edit self, entry: Entry) {
       :complete => :completed
       :none_exist => :none_exist
     })
+    :objection(objection) => @add(
+      entry,
+      objection.about,
+      if objection.is_withholding { :objected } else { :objected_for_the_record },
+    )
+    :withdrawal(withdrawal) => @add(entry, withdrawal.about, :withdrew(withdrawal.objection))
   }
 }
 

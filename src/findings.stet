@@ -4,10 +4,11 @@ import json { Json }
 import ./calendar { Day }
 import ./facts { Act, Fact }
 
-pub type Status = satisfied | promised | unanswered
+pub type Status = satisfied | promised | withheld | unanswered
 pub Status is Json
 
 pub table Reason   | status: Status {
+  objection        | :withheld
   none_exist       | :satisfied
   nothing_produced | :promised
   will_produce     | :promised
@@ -18,7 +19,7 @@ pub Reason is Json
 
 pub data TopicName { set: Text, request: Int, label: Text }
 
-pub data Finding { reason: Reason, deadline: Day, promised_by: Day? }
+pub data Finding { reason: Reason, deadline: Day, promised_by: Day?, objections: List<Act> }
 
 fn is_about_request(fact: Fact, topic: TopicName) -> Bool {
   fact.about.set == topic.set and fact.about.request == topic.request
@@ -41,7 +42,14 @@ fn is_last_word(said_on: Day?, promised_on: Day?) -> Bool {
   said >= promised
 }
 
-fn reason_from(acts: [Act]) -> Reason {
+fn standing_objections(acts: [Act]) -> List<Act> {
+  withdrawn = Set.of(acts.filter_map(act => if act.what is :withdrew(id) { id } else { none }))
+  acts.filter(act => act.what is :objected and not withdrawn.has(act.entry))
+}
+
+fn reason_from(acts: [Act], objections: [Act]) -> Reason {
+  if not objections.is_empty() { return :objection }
+
   promised_on = last_day(acts, act => act.what is :promised(_))
   if is_last_word(last_day(acts, act => act.what is :none_exist), promised_on) {
     return :none_exist
@@ -63,5 +71,7 @@ fn promised_by(acts: [Act]) -> Day? {
 // `due` is the day that the case's rules give the topic's set.
 pub fn assess(topic: TopicName, facts: [Fact], due: Day) -> Finding {
   acts = facts.filter(fact => is_about(fact, topic)).map(fact => fact.act)
-  Finding { reason: reason_from(acts), deadline: due, promised_by: promised_by(acts) }
+  objections = standing_objections(acts)
+  reason = reason_from(acts, objections)
+  Finding { reason, deadline: due, promised_by: promised_by(acts), objections }
 }

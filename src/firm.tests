@@ -104,3 +104,16 @@ pub fn Matter.column(self, field: Str) -> Text {
   places = ["0.topics.0", "0.topics.1", "1.topics.0", "1.topics.1"]
   places.map(place => reply.json_at("items.{place}.{field}").replace("\"", "")).join(" ")
 }
+
+pub fn objection(about: Str, ground: Str, is_withholding: Bool = true) -> Text {
+  event(
+    "objection",
+    """
+      "about": {cite(about)}, "grounds": ["{ground}"], "is_withholding": {is_withholding}
+      """,
+  )
+}
+
+pub fn withdrawal(id: Int, about: Str) -> Text {
+  event("withdrawal", "\"objection\": {id}, \"about\": {cite(about)}")
+}

@@ -6,8 +6,8 @@ import server/db { Schema }
 import server/scenarios { anonymous, kill, start }
 import server/test_db
 import ./firm {
-  Matter, promise, response, add_requests, add_set, admin, admin_token, hire, open_case,
-  request_details, set_details, smith_v_acme,
+  Matter, objection, withdrawal, promise, response, add_requests, add_set, admin, admin_token, hire,
+  open_case, request_details, set_details, smith_v_acme,
 }
 
 with scenarios
@@ -243,5 +243,47 @@ test "the response with the latest date counts, whichever was entered last" {
     _ = matter.enter("02-10", response("1b", "none_exist"))
     _ = matter.enter("02-11", response("2a", "complete"))
     expect matter.column("reason") == "will_produce none_exist nothing_produced no_response"
+  })
+}
+
+// ## Objections
+
+test "an objection to part of a request leaves the rest due" {
+  with_server(() => {
+    matter = Matter.open(admin())
+    _ = matter.enter("02-01", objection("1a", "privilege"))
+    _ = matter.enter("02-01", objection("2", "vagueness", is_withholding: false))
+    expect matter.column("status") == "withheld unanswered unanswered unanswered"
+    expect matter.column("deadline") == "2027-02-03 2027-02-03 2027-02-03 2027-02-03"
+  })
+}
+
+test "a withdrawal lifts one objection, from the topics that it cites" {
+  with_server(() => {
+    matter = Matter.open(admin())
+    burden = matter.enter("02-01", objection("1 2", "burden"))
+    _ = matter.enter("02-01", objection("1a", "privilege"))
+    _ = matter.enter("02-01", response("1", "none_exist"))
+    id = matter.enter("02-10", withdrawal(burden, "1 2a"))
+    expect matter.column("status") == "withheld satisfied unanswered withheld"
+    expect matter.column("grounds") == "[privilege] [] [] [burden]"
+
+    expect matter.void(burden).text_at("code") == "cited"
+    expect matter.void(id).status() == 204
+    expect matter.column("grounds") == "[burden,privilege] [burden] [burden] [burden]"
+  })
+}
+
+test "a withdrawal needs an earlier objection to that request, in its own case" {
+  with_server(() => {
+    (matter, other) = (Matter.open(admin()), Matter.open(admin()))
+    id = matter.enter("02-01", objection("1", "burden"))
+    answer = matter.enter("02-01", response("1", "complete"))
+    expect other.send("02-10", withdrawal(id, "1")).text_at("code") == "unknown_entry"
+    expect matter.send("01-31", withdrawal(id, "1")).text_at("code") == "unknown_entry"
+    expect matter.send("02-10", withdrawal(answer, "1")).text_at("code") == "unknown_entry"
+    expect matter.send("02-10", withdrawal(id, "2")).text_at("code") == "not_objected_to"
+    _ = matter.void(id)
+    expect matter.send("02-10", withdrawal(id, "1")).text_at("code") == "unknown_entry"
   })
 }

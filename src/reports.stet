@@ -7,6 +7,7 @@ import server/verbs { Verbs }
 import ./access { Reader }
 import ./calendar { Day, date_of }
 import ./docket
+import ./events { Event, Ground }
 import ./facts { Facts }
 import ./findings { Finding, Reason, Status, TopicName }
 import ./requests { Number, Request, Topic }
@@ -18,10 +19,24 @@ pub fn add_routes(edit router: http.Router<Text>) {
 }
 
 // All that has happened in a case.
-type History { facts: Facts }
+type History { facts: Facts, events: Map<Int, Event> }
 
 fn History.load(edit tx: Tx, reader: Reader) -> History {
-  History { facts: Facts.of(docket.load(edit tx, reader)) }
+  entries = docket.load(edit tx, reader)
+  History {
+    facts: Facts.of(entries),
+    events: Map.of(entries, entry => (entry.id, copy entry.event.value)),
+  }
+}
+
+fn History.grounds(self, finding: Finding) -> List<Ground> {
+  var grounds = List<Ground>()
+  for act in finding.objections {
+    some(:objection(objection)) = @events.get(act.entry) else panic("it came from an objection")
+    for ground in objection.grounds { grounds.push_unique(ground) }
+  }
+
+  grounds
 }
 
 fn History.assess(self, request: Request, topic: Topic, due: Day) -> Finding {
@@ -36,6 +51,7 @@ data TopicView is Json {
   reason: Reason,
   deadline: Date,
   promised_by: Date?,
+  grounds: List<Ground>,
 }
 
 fn History.topic_view(self, topic: Topic, finding: Finding) -> TopicView {
@@ -46,6 +62,7 @@ fn History.topic_view(self, topic: Topic, finding: Finding) -> TopicView {
     reason: finding.reason,
     deadline: date_of(finding.deadline),
     promised_by: finding.promised_by.map(day => date_of(day)),
+    grounds: @grounds(finding),
   }
 }
 
