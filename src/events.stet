@@ -4,7 +4,11 @@ import ./calendar { EnteredDate }
 import ./requests { Number }
 import ./sets { Code }
 
-pub type Event = response(Response) | objection(Objection) | withdrawal(Withdrawal)
+pub type Event =
+  | response(Response)
+  | objection(Objection)
+  | withdrawal(Withdrawal)
+  | extension(Extension)
 
 pub Event is Json {
   tag = :member("kind")
@@ -50,6 +54,11 @@ pub data Objection { about: Citations, grounds: Grounds, is_withholding: Bool = 
 // The objection in the entry `objection` was withdrawn or overruled, for the topics cited.
 pub data Withdrawal { objection: Int, about: Citations }
 
+// A request has one deadline, so an extension can't name a topic.
+pub data RequestName { set: Code, request: Number }
+pub type RequestNames = List<RequestName> where not it.is_empty(), "must name a request"
+pub data Extension { requests: RequestNames, until: EnteredDate }
+
 // The id of the earlier entry that this one depends on.
 pub fn Event.refers_to(self) -> Int? {
   if self is :withdrawal(withdrawal) { withdrawal.objection } else { none }
@@ -60,5 +69,7 @@ pub fn Event.citations(self) -> List<Citation> {
     :response(response) => response.about
     :objection(objection) => objection.about
     :withdrawal(withdrawal) => withdrawal.about
+    :extension(extension) =>
+      extension.requests.map(name => Citation { set: name.set, request: name.request })
   }
 }

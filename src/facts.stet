@@ -10,6 +10,7 @@ pub type What =
   | objected
   | objected_for_the_record
   | withdrew(Int)  // It holds the objection's entry.
+  | extended(Day)
 
 pub data Act { entry: Int, day: Day, what: What }
 pub data Fact { about: Citation, act: Act }
@@ -40,6 +41,8 @@ fn Facts.add_entry(edit self, entry: Entry) {
       if objection.is_withholding { :objected } else { :objected_for_the_record },
     )
     :withdrawal(withdrawal) => @add(entry, withdrawal.about, :withdrew(withdrawal.objection))
+    :extension(extension) =>
+      @add(entry, entry.event.value.citations(), :extended(extension.until.day_number()))
   }
 }
 

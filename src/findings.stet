@@ -68,10 +68,19 @@ fn promised_by(acts: [Act]) -> Day? {
   dated.max().map(latest => latest.1)
 }
 
+fn deadline_from(acts: [Act], due: Day) -> Day {
+  var deadline = due
+  for act in acts {
+    if act.what is :extended(until) { deadline = max(deadline, until) }
+  }
+
+  deadline
+}
+
 // `due` is the day that the case's rules give the topic's set.
 pub fn assess(topic: TopicName, facts: [Fact], due: Day) -> Finding {
   acts = facts.filter(fact => is_about(fact, topic)).map(fact => fact.act)
   objections = standing_objections(acts)
   reason = reason_from(acts, objections)
-  Finding { reason, deadline: due, promised_by: promised_by(acts), objections }
+  Finding { reason, deadline: deadline_from(acts, due), promised_by: promised_by(acts), objections }
 }

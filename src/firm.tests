@@ -117,3 +117,7 @@ pub fn objection(about: Str, ground: Str, is_withholding: Bool = true) -> Text {
 pub fn withdrawal(id: Int, about: Str) -> Text {
   event("withdrawal", "\"objection\": {id}, \"about\": {cite(about)}")
 }
+
+pub fn extension(about: Str, until: Str) -> Text {
+  event("extension", "\"requests\": {cite(about)}, \"until\": \"2027-{until}\"")
+}

@@ -6,8 +6,8 @@ import server/db { Schema }
 import server/scenarios { anonymous, kill, start }
 import server/test_db
 import ./firm {
-  Matter, objection, withdrawal, promise, response, add_requests, add_set, admin, admin_token, hire,
-  open_case, request_details, set_details, smith_v_acme,
+  Matter, extension, objection, withdrawal, promise, response, add_requests, add_set, admin,
+  admin_token, hire, open_case, request_details, set_details, smith_v_acme,
 }
 
 with scenarios
@@ -285,5 +285,27 @@ test "a withdrawal needs an earlier objection to that request, in its own case" 
     expect matter.send("02-10", withdrawal(id, "2")).text_at("code") == "not_objected_to"
     _ = matter.void(id)
     expect matter.send("02-10", withdrawal(id, "1")).text_at("code") == "unknown_entry"
+  })
+}
+
+// ## Extensions
+
+test "an extension moves only the request that it names, and only later" {
+  with_server(() => {
+    (matter, other) = (Matter.open(admin()), Matter.open(admin()))
+    _ = add_set(admin(), matter.path, "P2", set_details("2027-01-04"))
+    _ = add_requests(admin(), "{matter.path}/sets/P2", [1])
+
+    id = matter.enter("02-01", extension("1", until: "03-15"))
+    _ = matter.enter("02-02", extension("1", until: "02-20"))
+    _ = matter.enter("01-20", extension("2", until: "01-25"))
+    expect matter.column("deadline") == "2027-03-15 2027-03-15 2027-02-03 2027-02-03"
+    expect other.column("deadline") == "2027-02-03 2027-02-03 2027-02-03 2027-02-03"
+    same_number = admin().get("{matter.path}/sets/P2/requests/1")
+    expect same_number.text_at("topics.0.deadline") == "2027-02-03"
+
+    _ = matter.void(id)
+    expect matter.column("deadline") == "2027-02-20 2027-02-20 2027-02-03 2027-02-03"
+    expect matter.send("02-01", extension("1a", until: "03-15")).status() == 400
   })
 }
