@@ -1,7 +1,7 @@
 // What can happen to a request after it's served, as a clerk enters it and as it's saved.
 import json { Json }
 import ./calendar { EnteredDate }
-import ./requests { Number }
+import ./requests { Number, Remark }
 import ./sets { Code }
 
 pub type Event =
@@ -9,6 +9,7 @@ pub type Event =
   | objection(Objection)
   | withdrawal(Withdrawal)
   | extension(Extension)
+  | narrowing(Narrowing)
 
 pub Event is Json {
   tag = :member("kind")
@@ -59,6 +60,10 @@ pub data RequestName { set: Code, request: Number }
 pub type RequestNames = List<RequestName> where not it.is_empty(), "must name a request"
 pub data Extension { requests: RequestNames, until: EnteredDate }
 
+// The sides agreed to drop these topics, or to limit them to `scope`, which is still owed.
+pub data Narrowing { about: Citations, drops: Bool = false, scope: Remark? = none }
+  where drops == (scope is none), "needs either drops or a scope"
+
 // The id of the earlier entry that this one depends on.
 pub fn Event.refers_to(self) -> Int? {
   if self is :withdrawal(withdrawal) { withdrawal.objection } else { none }
@@ -69,6 +74,7 @@ pub fn Event.citations(self) -> List<Citation> {
     :response(response) => response.about
     :objection(objection) => objection.about
     :withdrawal(withdrawal) => withdrawal.about
+    :narrowing(narrowing) => narrowing.about
     :extension(extension) =>
       extension.requests.map(name => Citation { set: name.set, request: name.request })
   }

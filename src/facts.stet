@@ -11,6 +11,8 @@ pub type What =
   | objected_for_the_record
   | withdrew(Int)  // It holds the objection's entry.
   | extended(Day)
+  | narrowed
+  | dropped
 
 pub data Act { entry: Int, day: Day, what: What }
 pub data Fact { about: Citation, act: Act }
@@ -41,6 +43,8 @@ fn Facts.add_entry(edit self, entry: Entry) {
       if objection.is_withholding { :objected } else { :objected_for_the_record },
     )
     :withdrawal(withdrawal) => @add(entry, withdrawal.about, :withdrew(withdrawal.objection))
+    :narrowing(narrowing) =>
+      @add(entry, narrowing.about, if narrowing.drops { :dropped } else { :narrowed })
     :extension(extension) =>
       @add(entry, entry.event.value.citations(), :extended(extension.until.day_number()))
   }

@@ -4,10 +4,11 @@ import json { Json }
 import ./calendar { Day }
 import ./facts { Act, Fact }
 
-pub type Status = satisfied | promised | withheld | unanswered
+pub type Status = satisfied | promised | withheld | unanswered | dropped
 pub Status is Json
 
 pub table Reason   | status: Status {
+  agreement        | :dropped
   objection        | :withheld
   none_exist       | :satisfied
   nothing_produced | :promised
@@ -19,7 +20,13 @@ pub Reason is Json
 
 pub data TopicName { set: Text, request: Int, label: Text }
 
-pub data Finding { reason: Reason, deadline: Day, promised_by: Day?, objections: List<Act> }
+pub data Finding {
+  reason: Reason,
+  deadline: Day,
+  promised_by: Day?,
+  objections: List<Act>,
+  narrowing: Act?,
+}
 
 fn is_about_request(fact: Fact, topic: TopicName) -> Bool {
   fact.about.set == topic.set and fact.about.request == topic.request
@@ -48,6 +55,7 @@ fn standing_objections(acts: [Act]) -> List<Act> {
 }
 
 fn reason_from(acts: [Act], objections: [Act]) -> Reason {
+  if acts.any(act => act.what is :dropped) { return :agreement }
   if not objections.is_empty() { return :objection }
 
   promised_on = last_day(acts, act => act.what is :promised(_))
@@ -82,5 +90,12 @@ pub fn assess(topic: TopicName, facts: [Fact], due: Day) -> Finding {
   acts = facts.filter(fact => is_about(fact, topic)).map(fact => fact.act)
   objections = standing_objections(acts)
   reason = reason_from(acts, objections)
-  Finding { reason, deadline: deadline_from(acts, due), promised_by: promised_by(acts), objections }
+  narrowing = acts.filter(act => act.what is :narrowed).max_by(act => (act.day, act.entry))
+  Finding {
+    reason,
+    deadline: deadline_from(acts, due),
+    promised_by: promised_by(acts),
+    objections,
+    narrowing,
+  }
 }

@@ -121,3 +121,7 @@ pub fn withdrawal(id: Int, about: Str) -> Text {
 pub fn extension(about: Str, until: Str) -> Text {
   event("extension", "\"requests\": {cite(about)}, \"until\": \"2027-{until}\"")
 }
+
+pub fn narrowing(about: Str, terms: Str) -> Text {
+  event("narrowing", "\"about\": {cite(about)}, {terms}")
+}

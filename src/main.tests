@@ -6,8 +6,8 @@ import server/db { Schema }
 import server/scenarios { anonymous, kill, start }
 import server/test_db
 import ./firm {
-  Matter, extension, objection, withdrawal, promise, response, add_requests, add_set, admin,
-  admin_token, hire, open_case, request_details, set_details, smith_v_acme,
+  Matter, narrowing, extension, objection, withdrawal, promise, response, add_requests, add_set,
+  admin, admin_token, hire, open_case, request_details, set_details, smith_v_acme,
 }
 
 with scenarios
@@ -307,5 +307,24 @@ test "an extension moves only the request that it names, and only later" {
     _ = matter.void(id)
     expect matter.column("deadline") == "2027-02-20 2027-02-20 2027-02-03 2027-02-03"
     expect matter.send("02-01", extension("1a", until: "03-15")).status() == 400
+  })
+}
+
+// ## Narrowings
+
+test "a narrowing drops a topic, or leaves it owed in its latest scope" {
+  with_server(() => {
+    matter = Matter.open(admin())
+    _ = matter.enter("02-01", objection("1", "overbreadth"))
+    _ = matter.enter("02-05", narrowing("1a", `"drops": true`))
+    _ = matter.enter("02-09", narrowing("2a", `"scope": "Since 2025"`))
+    _ = matter.enter("02-05", narrowing("1b 2a", `"scope": "Since 2020"`))
+    expect matter.column("status") == "dropped withheld unanswered unanswered"
+    request = admin().get("{matter.path}/sets/P1/requests/2")
+    expect request.text_at("topics.0.narrowed_to") == "Since 2025"
+
+    for terms in [`"drops": false`, `"drops": true, "scope": "Less"`] {
+      expect matter.send("02-05", narrowing("2b", terms)).status() == 400
+    }
   })
 }

@@ -39,6 +39,12 @@ fn History.grounds(self, finding: Finding) -> List<Ground> {
   grounds
 }
 
+fn History.scope(self, finding: Finding) -> Text? {
+  act = try finding.narrowing
+  some(:narrowing(narrowing)) = @events.get(act.entry) else panic("it came from a narrowing")
+  narrowing.scope
+}
+
 fn History.assess(self, request: Request, topic: Topic, due: Day) -> Finding {
   name = TopicName { set: request.set_code, request: request.number, label: topic.label }
   findings.assess(name, @facts.about(request.set_code, request.number), due)
@@ -47,6 +53,7 @@ fn History.assess(self, request: Request, topic: Topic, due: Day) -> Finding {
 data TopicView is Json {
   label: Text,
   wording: Text,
+  narrowed_to: Text?,
   status: Status,
   reason: Reason,
   deadline: Date,
@@ -58,6 +65,7 @@ fn History.topic_view(self, topic: Topic, finding: Finding) -> TopicView {
   TopicView {
     label: topic.label,
     wording: topic.wording,
+    narrowed_to: @scope(finding),
     status: finding.reason.status,
     reason: finding.reason,
     deadline: date_of(finding.deadline),
