@@ -96,5 +96,9 @@ pub Migrations is db.Schema {
         create index entry_by_referent on entry (refers_to) where refers_to is not null
         """,
     ),
+    db.step(
+      "add_entry_page_ranges",
+      "alter table entry add column page_ranges integer not null default 0",
+    ),
   ]
 }

@@ -23,6 +23,7 @@ pub fn add_routes(edit router: http.Router<Text>) {
 
 // A report reads all of a case's entries at once.
 const max_bytes_in_case = 8_000_000
+const max_page_ranges_in_case = 20_000
 
 pub data Entry is Row { id: Int, date: Date, event: json.AsText<Event> }
 
@@ -57,15 +58,21 @@ fn add_entry(clerk: ClerkOnCase, edit tx: Tx, new: NewEntry) -> Created<Added> {
   reader = clerk.reader
   reader.case.refuse_future(new.date, Clock.now())
   check_citations(edit tx, reader, new.event.citations())
-  check_served_by(edit tx, reader, new.event.citations(), new.date)
+
+  // Pages that were produced earlier may respond to a later request.
+  if new.event is not :production(_) {
+    check_served_by(edit tx, reader, new.event.citations(), new.date)
+  }
+
   if new.event is :withdrawal(withdrawal) {
     check_withdrawal(edit tx, reader, withdrawal, new.date)
   }
 
   added = row.required(tx.execute_one<Added>("""
-    insert into {clerk.entries()} (lawsuit_id, date, event, bytes, note, entered_by, refers_to)
-    values ({reader.case.id}, {new.date}, {json.AsText(new.event)}, {json.encode(new.event).size},
-      {new.note}, {clerk.account_id}, {new.event.refers_to()})
+    insert into {clerk.entries()}
+      (lawsuit_id, date, event, note, entered_by, refers_to, bytes, page_ranges)
+    values ({reader.case.id}, {new.date}, {json.AsText(new.event)}, {new.note}, {clerk.account_id},
+      {new.event.refers_to()}, {json.encode(new.event).size}, {new.event.page_range_count()})
     returning *
     """))
   check_quota(edit tx, reader)
@@ -114,13 +121,20 @@ fn check_withdrawal(edit tx: Tx, reader: Reader, withdrawal: Withdrawal, date: D
   }
 }
 
-fn check_quota(edit tx: Tx, reader: Reader) {
-  bytes = row.required(
-    tx.one<Int>("select coalesce(sum(bytes), 0) from {reader.entries()} where voided_at is null")
-  )
+data Usage is Row { bytes: Int, page_ranges: Int }
 
-  if bytes > max_bytes_in_case {
+fn check_quota(edit tx: Tx, reader: Reader) {
+  usage = row.required(tx.one<Usage>("""
+    select coalesce(sum(bytes), 0) as bytes, coalesce(sum(page_ranges), 0) as page_ranges
+    from {reader.entries()} where voided_at is null
+    """))
+
+  if usage.bytes > max_bytes_in_case {
     fail error.conflict("a case can have {max_bytes_in_case} bytes of events", code: "case_full")
+  }
+
+  if usage.page_ranges > max_page_ranges_in_case {
+    fail error.conflict("a case can have {max_page_ranges_in_case} page ranges", code: "case_full")
   }
 }
 

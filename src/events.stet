@@ -1,5 +1,6 @@
 // What can happen to a request after it's served, as a clerk enters it and as it's saved.
 import json { Json }
+import ./bates { PageRange }
 import ./calendar { EnteredDate }
 import ./requests { Number, Remark }
 import ./sets { Code }
@@ -10,6 +11,7 @@ pub type Event =
   | withdrawal(Withdrawal)
   | extension(Extension)
   | narrowing(Narrowing)
+  | production(Production)
 
 pub Event is Json {
   tag = :member("kind")
@@ -64,6 +66,17 @@ pub data Extension { requests: RequestNames, until: EnteredDate }
 pub data Narrowing { about: Citations, drops: Bool = false, scope: Remark? = none }
   where drops == (scope is none), "needs either drops or a scope"
 
+// `about` is what these pages respond to, which may be nothing.
+pub data Delivery { pages: PageRange, about: List<Citation> }
+pub type Deliveries = List<Delivery> where not it.is_empty(), "must have some pages"
+
+// One installment. `completes` is what the responding side says that it has now finished.
+pub data Production { deliveries: Deliveries, completes: List<Citation> = [] }
+
+pub fn Event.page_range_count(self) -> Int {
+  if self is :production(production) { production.deliveries.size } else { 0 }
+}
+
 // The id of the earlier entry that this one depends on.
 pub fn Event.refers_to(self) -> Int? {
   if self is :withdrawal(withdrawal) { withdrawal.objection } else { none }
@@ -74,6 +87,8 @@ pub fn Event.citations(self) -> List<Citation> {
     :response(response) => response.about
     :objection(objection) => objection.about
     :withdrawal(withdrawal) => withdrawal.about
+    :production(production) =>
+      production.deliveries.flat_map(delivery => copy delivery.about) + production.completes
     :narrowing(narrowing) => narrowing.about
     :extension(extension) =>
       extension.requests.map(name => Citation { set: name.set, request: name.request })

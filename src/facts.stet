@@ -1,7 +1,10 @@
-// Breaks the docket's entries down into facts, each of which is about one request.
+// Breaks the docket's entries down into facts, each of which is about one request, and into
+// a ledger of the case's pages.
+import ./bates { Numbering }
 import ./calendar { Day }
 import ./docket { Entry }
 import ./events { Citation, Event }
+import ./pages { Ledger, Mark, Run, Span }
 
 pub type What =
   | promised(Day?)  // It holds the day by which, if one was given.
@@ -13,15 +16,21 @@ pub type What =
   | extended(Day)
   | narrowed
   | dropped
+  | delivered(Span)
 
 pub data Act { entry: Int, day: Day, what: What }
 pub data Fact { about: Citation, act: Act }
 
-pub type Facts { by_request: Map<(Text, Int), List<Fact>> = Map() }
+pub type Facts {
+  by_request: Map<(Text, Int), List<Fact>> = Map(),
+  pub readonly numbering: Numbering = Numbering.new(),
+  pub readonly ledger: Ledger = Ledger.of([]),
+}
 
 pub fn Facts.of(entries: [Entry]) -> Facts {
-  var facts = Facts {}
-  for entry in entries { facts.add_entry(entry) }
+  var facts = Facts {}, history = List<Run>()
+  for entry in entries { facts.add_entry(entry, edit history) }
+  facts.ledger = Ledger.of(history)
   facts
 }
 
@@ -30,7 +39,8 @@ pub fn Facts.about(self, set: Str, request: Int) -> [Fact] {
   found
 }
 
-fn Facts.add_entry(edit self, entry: Entry) {
+fn Facts.add_entry(edit self, entry: Entry, edit history: List<Run>) {
+  day = entry.date.day_number()
   match entry.event.value {
     :response(response) => @add(entry, response.about, match response.answer {
       :will_produce => :promised(response.promised_by.map(date => Int(date.day_number())))
@@ -43,6 +53,15 @@ fn Facts.add_entry(edit self, entry: Entry) {
       if objection.is_withholding { :objected } else { :objected_for_the_record },
     )
     :withdrawal(withdrawal) => @add(entry, withdrawal.about, :withdrew(withdrawal.objection))
+    :production(production) => {
+      for delivery in production.deliveries {
+        span = @numbering.span_of(delivery.pages)
+        history.push(Run { span, mark: Mark { day, state: :delivered } })
+        @add(entry, delivery.about, :delivered(span))
+      }
+
+      @add(entry, production.completes, :completed)
+    }
     :narrowing(narrowing) =>
       @add(entry, narrowing.about, if narrowing.drops { :dropped } else { :narrowed })
     :extension(extension) =>

@@ -3,6 +3,7 @@
 import json { Json }
 import ./calendar { Day }
 import ./facts { Act, Fact }
+import ./pages { Ledger, Span }
 
 pub type Status = satisfied | promised | withheld | unanswered | dropped
 pub Status is Json
@@ -11,6 +12,8 @@ pub table Reason   | status: Status {
   agreement        | :dropped
   objection        | :withheld
   none_exist       | :satisfied
+  fully_produced   | :satisfied
+  partly_produced  | :promised
   nothing_produced | :promised
   will_produce     | :promised
   no_response      | :unanswered
@@ -26,6 +29,7 @@ pub data Finding {
   promised_by: Day?,
   objections: List<Act>,
   narrowing: Act?,
+  produced: List<Span>,
 }
 
 fn is_about_request(fact: Fact, topic: TopicName) -> Bool {
@@ -54,7 +58,7 @@ fn standing_objections(acts: [Act]) -> List<Act> {
   acts.filter(act => act.what is :objected and not withdrawn.has(act.entry))
 }
 
-fn reason_from(acts: [Act], objections: [Act]) -> Reason {
+fn reason_from(acts: [Act], objections: [Act], has_pages: Bool) -> Reason {
   if acts.any(act => act.what is :dropped) { return :agreement }
   if not objections.is_empty() { return :objection }
 
@@ -64,9 +68,10 @@ fn reason_from(acts: [Act], objections: [Act]) -> Reason {
   }
 
   if is_last_word(last_day(acts, act => act.what is :completed), promised_on) {
-    return :nothing_produced
+    return if has_pages { :fully_produced } else { :nothing_produced }
   }
 
+  if has_pages { return :partly_produced }
   if promised_on is none { :no_response } else { :will_produce }
 }
 
@@ -86,10 +91,13 @@ fn deadline_from(acts: [Act], due: Day) -> Day {
 }
 
 // `due` is the day that the case's rules give the topic's set.
-pub fn assess(topic: TopicName, facts: [Fact], due: Day) -> Finding {
+pub fn assess(topic: TopicName, facts: [Fact], ledger: Ledger, due: Day) -> Finding {
   acts = facts.filter(fact => is_about(fact, topic)).map(fact => fact.act)
   objections = standing_objections(acts)
-  reason = reason_from(acts, objections)
+  own_pages =
+    ledger.within(acts.filter_map(act => if act.what is :delivered(span) { span } else { none }))
+  produced = own_pages.in_hand()
+  reason = reason_from(acts, objections, has_pages: not produced.is_empty())
   narrowing = acts.filter(act => act.what is :narrowed).max_by(act => (act.day, act.entry))
   Finding {
     reason,
@@ -97,5 +105,6 @@ pub fn assess(topic: TopicName, facts: [Fact], due: Day) -> Finding {
     promised_by: promised_by(acts),
     objections,
     narrowing,
+    produced,
   }
 }

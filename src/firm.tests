@@ -125,3 +125,16 @@ pub fn extension(about: Str, until: Str) -> Text {
 pub fn narrowing(about: Str, terms: Str) -> Text {
   event("narrowing", "\"about\": {cite(about)}, {terms}")
 }
+
+pub fn page_range(first: Int, last: Int, prefix: Str = "ACME") -> Text {
+  json.object().text("prefix", prefix).int("first", first).int("last", last).finish()
+}
+
+pub fn production(range: Str, about: Str, completes: Str = "") -> Text {
+  event(
+    "production",
+    """
+      "deliveries": [\{"pages": {range}, "about": {cite(about)}}], "completes": {cite(completes)}
+      """,
+  )
+}

@@ -6,8 +6,9 @@ import server/db { Schema }
 import server/scenarios { anonymous, kill, start }
 import server/test_db
 import ./firm {
-  Matter, narrowing, extension, objection, withdrawal, promise, response, add_requests, add_set,
-  admin, admin_token, hire, open_case, request_details, set_details, smith_v_acme,
+  Matter, page_range, production, narrowing, extension, objection, withdrawal, promise, response,
+  add_requests, add_set, admin, admin_token, hire, open_case, request_details, set_details,
+  smith_v_acme,
 }
 
 with scenarios
@@ -326,5 +327,39 @@ test "a narrowing drops a topic, or leaves it owed in its latest scope" {
     for terms in [`"drops": false`, `"drops": true, "scope": "Less"`] {
       expect matter.send("02-05", narrowing("2b", terms)).status() == 400
     }
+  })
+}
+
+// ## Productions
+
+test "a rolling production satisfies a topic once it's called complete" {
+  with_server(() => {
+    matter = Matter.open(admin())
+    _ = matter.enter("02-01", production(page_range(1, 100), "1"))
+    expect matter.column("reason") == "partly_produced partly_produced no_response no_response"
+
+    _ = matter.enter("02-08", production(page_range(51, 120), "1a", completes: "1a 2a"))
+    _ = matter.enter("02-08", production(page_range(1, 10, "ACME-EMAIL"), "1a"))
+    expect matter.column("status") == "satisfied promised promised unanswered"
+    expect matter.column("pages_produced") == "130 100 0 0"
+    expect admin().get("{matter.path}/sets/P1/requests/1/topics/a/pages").json_at("produced")
+      == "[{page_range(1, 120)},{page_range(1, 10, "ACME-EMAIL")}]"
+
+    _ = matter.enter("02-15", response("1b", "complete"))
+    _ = matter.enter("02-15", response("1a", "will_produce"))
+    expect matter.column("status") == "promised satisfied promised unanswered"
+  })
+}
+
+test "pages may predate their request, but a range has to make sense" {
+  with_server(() => {
+    matter = Matter.open(admin())
+    expect matter.send("01-01", production(page_range(1, 5), "1")).status() == 201
+    for range in [page_range(5, 4), page_range(-1, 4), page_range(1, 4, "acme")] {
+      expect matter.send("02-01", production(range, "1")).status() == 400
+    }
+
+    unknown = production(page_range(1, 5), "1", completes: "1c")
+    expect matter.send("02-01", unknown).text_at("code") == "unknown_topic"
   })
 }

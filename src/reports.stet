@@ -1,10 +1,12 @@
 // What attorneys read. Nothing here is stored: each report is worked out afresh from the docket.
+import error
 import json { Json }
 import time { Date }
 import server/db { Tx }
 import server/http
 import server/verbs { Verbs }
 import ./access { Reader }
+import ./bates { PageRange }
 import ./calendar { Day, date_of }
 import ./docket
 import ./events { Event, Ground }
@@ -16,6 +18,7 @@ import ./sets { Code }
 pub fn add_routes(edit router: http.Router<Text>) {
   router.query("GET /cases/:case_id/sets/:set/requests", list_requests)
   router.query("GET /cases/:case_id/sets/:set/requests/:number", show_request)
+  router.query("GET /cases/:case_id/sets/:set/requests/:number/topics/:label/pages", show_pages)
 }
 
 // All that has happened in a case.
@@ -47,7 +50,7 @@ fn History.scope(self, finding: Finding) -> Text? {
 
 fn History.assess(self, request: Request, topic: Topic, due: Day) -> Finding {
   name = TopicName { set: request.set_code, request: request.number, label: topic.label }
-  findings.assess(name, @facts.about(request.set_code, request.number), due)
+  findings.assess(name, @facts.about(request.set_code, request.number), @facts.ledger, due)
 }
 
 data TopicView is Json {
@@ -59,6 +62,7 @@ data TopicView is Json {
   deadline: Date,
   promised_by: Date?,
   grounds: List<Ground>,
+  pages_produced: Int,
 }
 
 fn History.topic_view(self, topic: Topic, finding: Finding) -> TopicView {
@@ -71,6 +75,7 @@ fn History.topic_view(self, topic: Topic, finding: Finding) -> TopicView {
     deadline: date_of(finding.deadline),
     promised_by: finding.promised_by.map(day => date_of(day)),
     grounds: @grounds(finding),
+    pages_produced: finding.produced.sum(span => span.size()),
   }
 }
 
@@ -96,4 +101,16 @@ fn show_request(reader: Reader, edit tx: Tx, set: Code, number: Number) -> Reque
   due = sets.find(edit tx, reader, set).due_day(reader.case)
   request = requests.find(edit tx, reader, set, number)
   History.load(edit tx, reader).request_view(request, due)
+}
+
+data PagesView is Json { produced: List<PageRange> }
+
+fn show_pages(reader: Reader, edit tx: Tx, set: Code, number: Number, label: Code) -> PagesView {
+  due = sets.find(edit tx, reader, set).due_day(reader.case)
+  request = requests.find(edit tx, reader, set, number)
+  topic = error.found(request.topic_list().first_where(topic => topic.label == label))
+  history = History.load(edit tx, reader)
+  finding = history.assess(request, topic, due)
+  numbering = history.facts.numbering
+  PagesView { produced: finding.produced.map(span => numbering.range_of(span)) }
 }
