@@ -10,8 +10,10 @@ import server/owned
 import server/row
 import server/verbs { Verbs }
 import ./access { ClerkOnCase, Reader }
+import ./bates { Numbering }
 import ./calendar { EnteredDate }
-import ./events { Citation, Event, Withdrawal }
+import ./events { Citation, Event, Recall, Withdrawal }
+import ./pages { Span }
 import ./requests { Remark }
 import ./sets
 
@@ -64,8 +66,11 @@ fn add_entry(clerk: ClerkOnCase, edit tx: Tx, new: NewEntry) -> Created<Added> {
     check_served_by(edit tx, reader, new.event.citations(), new.date)
   }
 
-  if new.event is :withdrawal(withdrawal) {
-    check_withdrawal(edit tx, reader, withdrawal, new.date)
+  match new.event {
+    :withdrawal(withdrawal) => check_withdrawal(edit tx, reader, withdrawal, new.date)
+    :recall(recall) => check_recall(edit tx, reader, recall, new.date)
+    :acceptance(acceptance) => check_acceptance(edit tx, reader, acceptance.recall, new.date)
+    else => {}
   }
 
   added = row.required(tx.execute_one<Added>("""
@@ -118,6 +123,34 @@ fn check_withdrawal(edit tx: Tx, reader: Reader, withdrawal: Withdrawal, date: D
         code: "not_objected_to",
       )
     }
+  }
+}
+
+// A mistyped range would leave the real pages counted, so each has to have a delivered page.
+fn check_recall(edit tx: Tx, reader: Reader, recall: Recall, date: Date) {
+  var numbering = Numbering.new(), spans = List<Span>()
+  for entry in load(edit tx, reader) {
+    if entry.date <= date and entry.event.value is :production(production) {
+      for delivery in production.deliveries { spans.push(numbering.span_of(delivery.pages)) }
+    }
+  }
+
+  delivered = pages.union(spans)
+  for range in recall.pages {
+    wanted = numbering.span_of(range)
+    next = delivered.get(delivered.partition_point(span => span.last < wanted.first))
+    if not (next is some(span) and span.first <= wanted.last) {
+      fail error.bad_request(
+        "none of pages {range.first} to {range.last} had been delivered by then",
+        code: "not_delivered",
+      )
+    }
+  }
+}
+
+fn check_acceptance(edit tx: Tx, reader: Reader, id: Int, date: Date) {
+  if earlier_event(edit tx, reader, id, date) is not some(:recall(_)) {
+    fail error.bad_request("entry {id} isn't a recall made by then", code: "unknown_entry")
   }
 }
 

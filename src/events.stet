@@ -12,6 +12,8 @@ pub type Event =
   | extension(Extension)
   | narrowing(Narrowing)
   | production(Production)
+  | recall(Recall)
+  | acceptance(Acceptance)
 
 pub Event is Json {
   tag = :member("kind")
@@ -73,13 +75,29 @@ pub type Deliveries = List<Delivery> where not it.is_empty(), "must have some pa
 // One installment. `completes` is what the responding side says that it has now finished.
 pub data Production { deliveries: Deliveries, completes: List<Citation> = [] }
 
+pub type PageRanges = List<PageRange> where not it.is_empty(), "must have some pages"
+
+// The producing side took these pages back, from every request that they respond to.
+pub data Recall { pages: PageRanges }
+
+// The requesting side doesn't contest the recall in the entry `recall`.
+pub data Acceptance { recall: Int }
+
 pub fn Event.page_range_count(self) -> Int {
-  if self is :production(production) { production.deliveries.size } else { 0 }
+  match self {
+    :production(production) => production.deliveries.size
+    :recall(recall) => recall.pages.size
+    else => 0
+  }
 }
 
 // The id of the earlier entry that this one depends on.
 pub fn Event.refers_to(self) -> Int? {
-  if self is :withdrawal(withdrawal) { withdrawal.objection } else { none }
+  match self {
+    :withdrawal(withdrawal) => withdrawal.objection
+    :acceptance(acceptance) => acceptance.recall
+    else => none
+  }
 }
 
 pub fn Event.citations(self) -> List<Citation> {
@@ -87,6 +105,7 @@ pub fn Event.citations(self) -> List<Citation> {
     :response(response) => response.about
     :objection(objection) => objection.about
     :withdrawal(withdrawal) => withdrawal.about
+    :recall(_) | :acceptance(_) => []
     :production(production) =>
       production.deliveries.flat_map(delivery => copy delivery.about) + production.completes
     :narrowing(narrowing) => narrowing.about

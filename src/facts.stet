@@ -4,7 +4,7 @@ import ./bates { Numbering }
 import ./calendar { Day }
 import ./docket { Entry }
 import ./events { Citation, Event }
-import ./pages { Ledger, Mark, Run, Span }
+import ./pages { Ledger, Mark, Run, Span, State }
 
 pub type What =
   | promised(Day?)  // It holds the day by which, if one was given.
@@ -28,8 +28,14 @@ pub type Facts {
 }
 
 pub fn Facts.of(entries: [Entry]) -> Facts {
+  accepted = Set.of(entries.filter_map(entry => if entry.event.value is :acceptance(acceptance) {
+    acceptance.recall
+  } else {
+    none
+  }))
+
   var facts = Facts {}, history = List<Run>()
-  for entry in entries { facts.add_entry(entry, edit history) }
+  for entry in entries { facts.add_entry(entry, accepted, edit history) }
   facts.ledger = Ledger.of(history)
   facts
 }
@@ -39,7 +45,7 @@ pub fn Facts.about(self, set: Str, request: Int) -> [Fact] {
   found
 }
 
-fn Facts.add_entry(edit self, entry: Entry, edit history: List<Run>) {
+fn Facts.add_entry(edit self, entry: Entry, accepted_recalls: Set<Int>, edit history: List<Run>) {
   day = entry.date.day_number()
   match entry.event.value {
     :response(response) => @add(entry, response.about, match response.answer {
@@ -53,6 +59,13 @@ fn Facts.add_entry(edit self, entry: Entry, edit history: List<Run>) {
       if objection.is_withholding { :objected } else { :objected_for_the_record },
     )
     :withdrawal(withdrawal) => @add(entry, withdrawal.about, :withdrew(withdrawal.objection))
+    :recall(recall) => {
+      state: State = if accepted_recalls.has(entry.id) { :recall_accepted } else { :recalled }
+      for range in recall.pages {
+        history.push(Run { span: @numbering.span_of(range), mark: Mark { day, state } })
+      }
+    }
+    :acceptance(_) => {}
     :production(production) => {
       for delivery in production.deliveries {
         span = @numbering.span_of(delivery.pages)

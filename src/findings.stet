@@ -11,6 +11,7 @@ pub Status is Json
 pub table Reason   | status: Status {
   agreement        | :dropped
   objection        | :withheld
+  pages_recalled   | :withheld
   none_exist       | :satisfied
   fully_produced   | :satisfied
   partly_produced  | :promised
@@ -30,6 +31,7 @@ pub data Finding {
   objections: List<Act>,
   narrowing: Act?,
   produced: List<Span>,
+  recalled: List<Span>,
 }
 
 fn is_about_request(fact: Fact, topic: TopicName) -> Bool {
@@ -58,9 +60,10 @@ fn standing_objections(acts: [Act]) -> List<Act> {
   acts.filter(act => act.what is :objected and not withdrawn.has(act.entry))
 }
 
-fn reason_from(acts: [Act], objections: [Act], has_pages: Bool) -> Reason {
+fn reason_from(acts: [Act], objections: [Act], has_pages: Bool, has_open_recall: Bool) -> Reason {
   if acts.any(act => act.what is :dropped) { return :agreement }
   if not objections.is_empty() { return :objection }
+  if has_open_recall { return :pages_recalled }
 
   promised_on = last_day(acts, act => act.what is :promised(_))
   if is_last_word(last_day(acts, act => act.what is :none_exist), promised_on) {
@@ -97,7 +100,13 @@ pub fn assess(topic: TopicName, facts: [Fact], ledger: Ledger, due: Day) -> Find
   own_pages =
     ledger.within(acts.filter_map(act => if act.what is :delivered(span) { span } else { none }))
   produced = own_pages.in_hand()
-  reason = reason_from(acts, objections, has_pages: not produced.is_empty())
+  recalled_on = own_pages.last_open_recall()
+  reason = reason_from(
+    acts,
+    objections,
+    has_pages: not produced.is_empty(),
+    has_open_recall: recalled_on is not none,
+  )
   narrowing = acts.filter(act => act.what is :narrowed).max_by(act => (act.day, act.entry))
   Finding {
     reason,
@@ -106,5 +115,6 @@ pub fn assess(topic: TopicName, facts: [Fact], ledger: Ledger, due: Day) -> Find
     objections,
     narrowing,
     produced,
+    recalled: own_pages.taken_back(),
   }
 }

@@ -138,3 +138,6 @@ pub fn production(range: Str, about: Str, completes: Str = "") -> Text {
       """,
   )
 }
+
+pub fn recall(range: Str) -> Text { event("recall", "\"pages\": [{range}]") }
+pub fn acceptance(id: Int) -> Text { event("acceptance", "\"recall\": {id}") }

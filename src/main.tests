@@ -6,9 +6,9 @@ import server/db { Schema }
 import server/scenarios { anonymous, kill, start }
 import server/test_db
 import ./firm {
-  Matter, page_range, production, narrowing, extension, objection, withdrawal, promise, response,
-  add_requests, add_set, admin, admin_token, hire, open_case, request_details, set_details,
-  smith_v_acme,
+  Matter, acceptance, recall, page_range, production, narrowing, extension, objection, withdrawal,
+  promise, response, add_requests, add_set, admin, admin_token, hire, open_case, request_details,
+  set_details, smith_v_acme,
 }
 
 with scenarios
@@ -361,5 +361,58 @@ test "pages may predate their request, but a range has to make sense" {
 
     unknown = production(page_range(1, 5), "1", completes: "1c")
     expect matter.send("02-01", unknown).text_at("code") == "unknown_topic"
+  })
+}
+
+// ## Recalls
+
+test "recalled pages stop counting for every topic, until they're delivered on a later day" {
+  with_server(() => {
+    matter = Matter.open(admin())
+    _ = matter.enter("02-01", production(page_range(1, 100), "1a", completes: "1a"))
+    _ = matter.enter("02-01", production(page_range(1, 100, "SMITH"), "1b", completes: "1b"))
+    _ = matter.enter("02-10", recall(page_range(41, 60)))
+
+    // Entering the pages again, as to cite another topic, doesn't bring them back.
+    _ = matter.enter("02-01", production(page_range(41, 50), "2a", completes: "2a"))
+    _ = matter.enter("02-10", production(page_range(41, 60), ""))
+    expect matter.column("status") == "withheld satisfied withheld unanswered"
+    expect matter.column("pages_produced") == "80 100 0 0"
+    expect matter.column("pages_recalled") == "20 0 10 0"
+
+    _ = matter.enter("02-11", production(page_range(41, 50), ""))
+    expect matter.column("reason") == "pages_recalled fully_produced fully_produced no_response"
+    stamped = admin().get("{matter.path}/sets/P1/requests/1/topics/a/pages")
+    expect stamped.json_at("produced") == "[{page_range(1, 50)},{page_range(61, 100)}]"
+    expect stamped.json_at("recalled") == "[{page_range(51, 60)}]"
+  })
+}
+
+test "an accepted recall isn't a withholding, but its pages still don't count" {
+  with_server(() => {
+    matter = Matter.open(admin())
+    delivery = matter.enter("02-01", production(page_range(1, 10), "1a", completes: "1a"))
+    _ = matter.enter("02-01", production(page_range(10, 10), "1b", completes: "1b"))
+    id = matter.enter("02-10", recall(page_range(10, 10)))
+    expect matter.send("02-12", acceptance(delivery)).text_at("code") == "unknown_entry"
+    _ = matter.enter("02-12", acceptance(id))
+    expect matter.column("reason") == "fully_produced nothing_produced no_response no_response"
+    expect matter.column("pages_produced") == "9 0 0 0"
+    expect matter.void(id).text_at("code") == "cited"
+  })
+}
+
+test "a recall has to name pages that had been delivered" {
+  with_server(() => {
+    matter = Matter.open(admin())
+    _ = matter.enter("02-01", production(page_range(10, 20), "1"))
+    for range in [page_range(1, 9), page_range(21, 30), page_range(10, 20, "ACNE")] {
+      expect matter.send("02-10", recall(range)).text_at("code") == "not_delivered"
+    }
+
+    expect matter.send("01-31", recall(page_range(10, 20))).text_at("code") == "not_delivered"
+    expect matter.send("02-01", recall(page_range(1, 10))).status() == 201
+    expect matter.send("02-01", recall(page_range(20, 30))).status() == 201
+    expect matter.column("pages_produced") == "9 9 0 0"
   })
 }

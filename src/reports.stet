@@ -63,6 +63,7 @@ data TopicView is Json {
   promised_by: Date?,
   grounds: List<Ground>,
   pages_produced: Int,
+  pages_recalled: Int,
 }
 
 fn History.topic_view(self, topic: Topic, finding: Finding) -> TopicView {
@@ -76,6 +77,7 @@ fn History.topic_view(self, topic: Topic, finding: Finding) -> TopicView {
     promised_by: finding.promised_by.map(day => date_of(day)),
     grounds: @grounds(finding),
     pages_produced: finding.produced.sum(span => span.size()),
+    pages_recalled: finding.recalled.sum(span => span.size()),
   }
 }
 
@@ -103,7 +105,7 @@ fn show_request(reader: Reader, edit tx: Tx, set: Code, number: Number) -> Reque
   History.load(edit tx, reader).request_view(request, due)
 }
 
-data PagesView is Json { produced: List<PageRange> }
+data PagesView is Json { produced: List<PageRange>, recalled: List<PageRange> }
 
 fn show_pages(reader: Reader, edit tx: Tx, set: Code, number: Number, label: Code) -> PagesView {
   due = sets.find(edit tx, reader, set).due_day(reader.case)
@@ -112,5 +114,8 @@ fn show_pages(reader: Reader, edit tx: Tx, set: Code, number: Number, label: Cod
   history = History.load(edit tx, reader)
   finding = history.assess(request, topic, due)
   numbering = history.facts.numbering
-  PagesView { produced: finding.produced.map(span => numbering.range_of(span)) }
+  PagesView {
+    produced: finding.produced.map(span => numbering.range_of(span)),
+    recalled: finding.recalled.map(span => numbering.range_of(span)),
+  }
 }
