@@ -6,8 +6,9 @@ SPEC.md leaves these open. Each has the answer that the service gives today.
 1. **Does a discussion count if it came before the deficiency?** No. A call about scheduling in
    week one isn't a discussion of a deadline missed in week five. For a withheld topic, it has to be
    on or after the latest objection or recall that stands. For any other, it has to be after the
-   deadline, and not before the last time the topic was narrowed, was called complete, or had an
-   objection withdrawn. This errs toward one more discussion, and away from a premature motion.
+   deadline, and not before the topic was last narrowed, called finished or reopened, or had pages
+   recalled or an objection withdrawn. This errs toward one more discussion, and away from a
+   premature motion.
 2. **Does a promised date move the deadline?** No, or one side could put off a motion for good by
    promising. The date is shown. If the other side agrees to it, the clerk enters an extension.
 3. **Do some pages satisfy a topic?** Not until the responding side says that it has finished, since

@@ -11,6 +11,7 @@ import server/http { SignedIn, Staff }
 import server/tables
 import server/verbs
 import ./cases { Case }
+import ./events { Event }
 
 // ## Callers
 
@@ -78,6 +79,20 @@ pub ClerkOnCase is verbs.Caller<Text> {
   }
 }
 
+// Anyone in the firm, adding to the docket of the case in the path.
+pub check Recorder { pub readonly reader: Reader, pub readonly account_id: Int, is_clerk: Bool }
+
+pub Recorder is verbs.Caller<Text> {
+  checks = ["firm"]
+  fn admit(take by: SignedIn<Text>, given: InCase, edit tx: Tx) -> Recorder {
+    Recorder {
+      reader: lock_case(edit tx, given.case_id),
+      account_id: account_id(by),
+      is_clerk: by.role >= Int(Role.clerk),
+    }
+  }
+}
+
 // ## Tables
 
 pub type Accounts {}
@@ -139,5 +154,11 @@ pub fn Reader.entries(self) -> sql.Rows<Entries> {
 }
 
 pub fn ClerkOnCase.entries(self) -> sql.Writable<Entries, sql.Everyone> {
+  Entries.rows().restrict_to("lawsuit_id = {@reader.case.id}")
+}
+
+// Attorneys hold the discussions, so they may record those, but nothing else.
+pub fn Recorder.entries_for(self, event: Event) -> sql.Writable<Entries, sql.Everyone> {
+  if not @is_clerk and event is not :discussion(_) { fail error.forbidden() }
   Entries.rows().restrict_to("lawsuit_id = {@reader.case.id}")
 }

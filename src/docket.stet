@@ -9,7 +9,7 @@ import server/http { Created }
 import server/owned
 import server/row
 import server/verbs { Verbs }
-import ./access { ClerkOnCase, Reader }
+import ./access { ClerkOnCase, Reader, Recorder }
 import ./bates { Numbering }
 import ./calendar { EnteredDate }
 import ./events { Citation, Event, Recall, Withdrawal }
@@ -56,8 +56,9 @@ fn list_entries(reader: Reader, edit tx: Tx, paging: owned.Wanted<100>) -> Page<
 data NewEntry is Json { date: EnteredDate, event: Event, note: Remark? = none }
 data Added is Json, Row { id: Int }
 
-fn add_entry(clerk: ClerkOnCase, edit tx: Tx, new: NewEntry) -> Created<Added> {
-  reader = clerk.reader
+fn add_entry(recorder: Recorder, edit tx: Tx, new: NewEntry) -> Created<Added> {
+  entries = recorder.entries_for(new.event)
+  reader = recorder.reader
   reader.case.refuse_future(new.date, Clock.now())
   check_citations(edit tx, reader, new.event.citations())
 
@@ -74,10 +75,11 @@ fn add_entry(clerk: ClerkOnCase, edit tx: Tx, new: NewEntry) -> Created<Added> {
   }
 
   added = row.required(tx.execute_one<Added>("""
-    insert into {clerk.entries()}
+    insert into {entries}
       (lawsuit_id, date, event, note, entered_by, refers_to, bytes, page_ranges)
-    values ({reader.case.id}, {new.date}, {json.AsText(new.event)}, {new.note}, {clerk.account_id},
-      {new.event.refers_to()}, {json.encode(new.event).size}, {new.event.page_range_count()})
+    values ({reader.case.id}, {new.date}, {json.AsText(new.event)}, {new.note},
+      {recorder.account_id}, {new.event.refers_to()}, {json.encode(new.event).size},
+      {new.event.page_range_count()})
     returning *
     """))
   check_quota(edit tx, reader)

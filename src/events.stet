@@ -14,6 +14,7 @@ pub type Event =
   | production(Production)
   | recall(Recall)
   | acceptance(Acceptance)
+  | discussion(Discussion)
 
 pub Event is Json {
   tag = :member("kind")
@@ -83,6 +84,9 @@ pub data Recall { pages: PageRanges }
 // The requesting side doesn't contest the recall in the entry `recall`.
 pub data Acceptance { recall: Int }
 
+// The sides conferred about these topics.
+pub data Discussion { about: Citations, participants: Remark }
+
 pub fn Event.page_range_count(self) -> Int {
   match self {
     :production(production) => production.deliveries.size
@@ -105,6 +109,7 @@ pub fn Event.citations(self) -> List<Citation> {
     :response(response) => response.about
     :objection(objection) => objection.about
     :withdrawal(withdrawal) => withdrawal.about
+    :discussion(discussion) => discussion.about
     :recall(_) | :acceptance(_) => []
     :production(production) =>
       production.deliveries.flat_map(delivery => copy delivery.about) + production.completes

@@ -17,6 +17,7 @@ pub type What =
   | narrowed
   | dropped
   | delivered(Span)
+  | discussed
 
 pub data Act { entry: Int, day: Day, what: What }
 pub data Fact { about: Citation, act: Act }
@@ -66,6 +67,7 @@ fn Facts.add_entry(edit self, entry: Entry, accepted_recalls: Set<Int>, edit his
       }
     }
     :acceptance(_) => {}
+    :discussion(discussion) => @add(entry, discussion.about, :discussed)
     :production(production) => {
       for delivery in production.deliveries {
         span = @numbering.span_of(delivery.pages)

@@ -8,6 +8,8 @@ import ./pages { Ledger, Span }
 pub type Status = satisfied | promised | withheld | unanswered | dropped
 pub Status is Json
 
+fn Status.is_open(self) -> Bool { self is :promised | :withheld | :unanswered }
+
 pub table Reason   | status: Status {
   agreement        | :dropped
   objection        | :withheld
@@ -22,11 +24,18 @@ pub table Reason   | status: Status {
 
 pub Reason is Json
 
+// How far a topic is from a motion. One that's satisfied or dropped is closed.
+pub type Stage = closed | not_yet_due | needs_discussion | ready
+pub Stage is Json
+
 pub data TopicName { set: Text, request: Int, label: Text }
 
 pub data Finding {
   reason: Reason,
+  stage: Stage,
   deadline: Day,
+  discuss_from: Day,   // An earlier discussion doesn't count.
+  discussed_on: Day?,  // The latest that does
   promised_by: Day?,
   objections: List<Act>,
   narrowing: Act?,
@@ -93,27 +102,60 @@ fn deadline_from(acts: [Act], due: Day) -> Day {
   deadline
 }
 
+// The day on which the topic came to be withheld as it is now, or none if it isn't.
+fn withheld_since(objections: [Act], own_pages: Ledger) -> Day? {
+  var days = objections.map(act => act.day)
+  if own_pages.last_open_recall() is some(day) { days.push(day) }
+  days.max()
+}
+
+// The first day on which a topic that isn't withheld was late as it is now. A further promise
+// doesn't move that, or a side could keep a motion off by making one after each discussion.
+fn late_since(acts: [Act], own_pages: Ledger, deadline: Day) -> Day {
+  var days: List<Day> = [deadline + 1]
+  if last_day(acts, act => act.what is :withdrew(_) | :narrowed) is some(day) { days.push(day) }
+  if own_pages.last_recall() is some(day) { days.push(day) }
+  if last_day(acts, act => act.what is :completed | :none_exist) is some(finished) {
+    promises = acts.filter(act => act.what is :promised(_) and act.day > finished)
+    days.push(promises.map(act => act.day).min() else finished)
+  }
+
+  days.max() else panic("it has the deadline")
+}
+
+// The deadline's own day is still in time.
+fn stage_of(status: Status, deadline: Day, is_discussed: Bool, today: Day) -> Stage {
+  if not status.is_open() { return :closed }
+  if today <= deadline { return :not_yet_due }
+  if is_discussed { :ready } else { :needs_discussion }
+}
+
 // `due` is the day that the case's rules give the topic's set.
-pub fn assess(topic: TopicName, facts: [Fact], ledger: Ledger, due: Day) -> Finding {
+pub fn assess(topic: TopicName, facts: [Fact], ledger: Ledger, due: Day, today: Day) -> Finding {
   acts = facts.filter(fact => is_about(fact, topic)).map(fact => fact.act)
   objections = standing_objections(acts)
   own_pages =
     ledger.within(acts.filter_map(act => if act.what is :delivered(span) { span } else { none }))
   produced = own_pages.in_hand()
-  recalled_on = own_pages.last_open_recall()
   reason = reason_from(
     acts,
     objections,
     has_pages: not produced.is_empty(),
-    has_open_recall: recalled_on is not none,
+    has_open_recall: own_pages.last_open_recall() is not none,
   )
-  narrowing = acts.filter(act => act.what is :narrowed).max_by(act => (act.day, act.entry))
+
+  deadline = deadline_from(acts, due)
+  discuss_from = withheld_since(objections, own_pages) else late_since(acts, own_pages, deadline)
+  discussed_on = last_day(acts, act => act.what is :discussed and discuss_from <= act.day <= today)
   Finding {
     reason,
-    deadline: deadline_from(acts, due),
+    stage: stage_of(reason.status, deadline, is_discussed: discussed_on is not none, today),
+    deadline,
+    discuss_from,
+    discussed_on,
     promised_by: promised_by(acts),
     objections,
-    narrowing,
+    narrowing: acts.filter(act => act.what is :narrowed).max_by(act => (act.day, act.entry)),
     produced,
     recalled: own_pages.taken_back(),
   }

@@ -141,3 +141,7 @@ pub fn production(range: Str, about: Str, completes: Str = "") -> Text {
 
 pub fn recall(range: Str) -> Text { event("recall", "\"pages\": [{range}]") }
 pub fn acceptance(id: Int) -> Text { event("acceptance", "\"recall\": {id}") }
+
+pub fn discussion(about: Str) -> Text {
+  event("discussion", "\"about\": {cite(about)}, \"participants\": \"Ada, and Otto for Acme\"")
+}

@@ -3,12 +3,12 @@
 import keys { FakeKeys }
 import tasks
 import server/db { Schema }
-import server/scenarios { anonymous, kill, start }
+import server/scenarios { anonymous, kill, start, wait }
 import server/test_db
 import ./firm {
-  Matter, acceptance, recall, page_range, production, narrowing, extension, objection, withdrawal,
-  promise, response, add_requests, add_set, admin, admin_token, hire, open_case, request_details,
-  set_details, smith_v_acme,
+  Matter, discussion, acceptance, recall, page_range, production, narrowing, extension, objection,
+  withdrawal, promise, response, add_requests, add_set, admin, admin_token, hire, open_case,
+  request_details, set_details, smith_v_acme,
 }
 
 with scenarios
@@ -414,5 +414,74 @@ test "a recall has to name pages that had been delivered" {
     expect matter.send("02-01", recall(page_range(1, 10))).status() == 201
     expect matter.send("02-01", recall(page_range(20, 30))).status() == 201
     expect matter.column("pages_produced") == "9 9 0 0"
+  })
+}
+
+// ## Discussions
+
+test "a late topic is ready once it has been discussed after its deadline" {
+  with_server(() => {
+    matter = Matter.open(admin())
+    _ = matter.enter("02-01", response("2b", "none_exist"))
+    _ = matter.enter("02-03", discussion("1b"))
+    id = matter.enter("02-04", discussion("1a 2"))
+    expect matter.column("stage") == "ready needs_discussion ready closed"
+
+    // A promise doesn't undo the discussion, but an agreed extension does.
+    _ = matter.enter("02-05", promise("1a", by: "12-31"))
+    _ = matter.enter("02-05", extension("2", until: "02-20"))
+    expect matter.column("stage") == "ready needs_discussion needs_discussion closed"
+    expect admin().get("{matter.path}/sets/P1/requests/2").text_at("topics.0.discuss_from")
+      == "2027-02-21"
+
+    _ = matter.void(id)
+    expect not matter.column("stage").contains("ready")
+  })
+}
+
+test "a discussed objection is ready when its deadline ends at the court, and no sooner" {
+  with_server(() => {
+    matter = Matter.open(admin())
+    _ = matter.enter("02-01", extension("1 2", until: "03-01"))
+    _ = matter.enter("02-10", objection("1", "burden"))
+    _ = matter.enter("02-09", discussion("1b"))
+    _ = matter.enter("02-10", discussion("1a 2"))
+
+    // Midnight in Los Angeles is 23 hours after the scene began.
+    kill()
+    wait(22h + 55m)
+    start([])
+    expect matter.column("stage") == "not_yet_due not_yet_due not_yet_due not_yet_due"
+    wait(10m)
+    expect matter.column("stage") == "ready needs_discussion needs_discussion needs_discussion"
+  })
+}
+
+test "a discussion doesn't cover a deficiency that came after it" {
+  with_server(() => {
+    matter = Matter.open(admin())
+    _ = matter.enter("02-01", production(page_range(1, 9), "1a", completes: "1a"))
+    _ = matter.enter("02-01", response("1b", "none_exist"))
+    id = matter.enter("02-01", objection("2a", "burden"))
+    _ = matter.enter("02-05", discussion("1 2"))
+    expect matter.column("stage") == "closed closed ready ready"
+
+    _ = matter.enter("02-10", recall(page_range(1, 1)))
+    _ = matter.enter("02-10", response("1b", "will_produce"))
+    _ = matter.enter("02-10", withdrawal(id, "2a"))
+    _ = matter.enter("02-10", narrowing("2b", `"scope": "Since 2025"`))
+    expect not matter.column("stage").contains("ready")
+    _ = matter.enter("02-10", discussion("1 2"))
+    expect matter.column("stage") == "ready ready ready ready"
+  })
+}
+
+test "an attorney may record a discussion, and nothing else" {
+  with_server(() => {
+    matter = Matter { ..Matter.open(admin()), clerk: hire("ada", "attorney") }
+    id = matter.enter("02-05", discussion("1"))
+    expect matter.send("02-05", extension("1", until: "04-01")).status() == 403
+    expect matter.void(id).status() == 403
+    expect matter.column("stage") == "ready ready needs_discussion needs_discussion"
   })
 }

@@ -155,6 +155,11 @@ pub fn Ledger.taken_back(self) -> List<Span> {
   union(@runs.filter(run => run.mark.state is not :delivered).map(run => run.span))
 }
 
+// The day of the latest recall that's keeping a page back.
+pub fn Ledger.last_recall(self) -> Day? {
+  @runs.filter(run => run.mark.state is not :delivered).map(run => run.mark.day).max()
+}
+
 // The day of the latest recall that's keeping a page back, and hasn't been accepted.
 pub fn Ledger.last_open_recall(self) -> Day? {
   @runs.filter(run => run.mark.state is :recalled).map(run => run.mark.day).max()

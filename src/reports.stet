@@ -11,7 +11,7 @@ import ./calendar { Day, date_of }
 import ./docket
 import ./events { Event, Ground }
 import ./facts { Facts }
-import ./findings { Finding, Reason, Status, TopicName }
+import ./findings { Finding, Reason, Stage, Status, TopicName }
 import ./requests { Number, Request, Topic }
 import ./sets { Code }
 
@@ -22,13 +22,14 @@ pub fn add_routes(edit router: http.Router<Text>) {
 }
 
 // All that has happened in a case.
-type History { facts: Facts, events: Map<Int, Event> }
+type History { facts: Facts, events: Map<Int, Event>, today: Day }
 
 fn History.load(edit tx: Tx, reader: Reader) -> History {
   entries = docket.load(edit tx, reader)
   History {
     facts: Facts.of(entries),
     events: Map.of(entries, entry => (entry.id, copy entry.event.value)),
+    today: reader.case.today(Clock.now()).day_number(),
   }
 }
 
@@ -50,7 +51,7 @@ fn History.scope(self, finding: Finding) -> Text? {
 
 fn History.assess(self, request: Request, topic: Topic, due: Day) -> Finding {
   name = TopicName { set: request.set_code, request: request.number, label: topic.label }
-  findings.assess(name, @facts.about(request.set_code, request.number), @facts.ledger, due)
+  findings.assess(name, @facts.about(request.set_code, request.number), @facts.ledger, due, @today)
 }
 
 data TopicView is Json {
@@ -59,7 +60,10 @@ data TopicView is Json {
   narrowed_to: Text?,
   status: Status,
   reason: Reason,
+  stage: Stage,
   deadline: Date,
+  discuss_from: Date?,
+  discussed_on: Date?,
   promised_by: Date?,
   grounds: List<Ground>,
   pages_produced: Int,
@@ -67,13 +71,17 @@ data TopicView is Json {
 }
 
 fn History.topic_view(self, topic: Topic, finding: Finding) -> TopicView {
+  is_open = finding.stage is not :closed
   TopicView {
     label: topic.label,
     wording: topic.wording,
     narrowed_to: @scope(finding),
     status: finding.reason.status,
     reason: finding.reason,
+    stage: finding.stage,
     deadline: date_of(finding.deadline),
+    discuss_from: if is_open { date_of(finding.discuss_from) } else { none },
+    discussed_on: finding.discussed_on.map(day => date_of(day)),
     promised_by: finding.promised_by.map(day => date_of(day)),
     grounds: @grounds(finding),
     pages_produced: finding.produced.sum(span => span.size()),
