@@ -43,6 +43,11 @@ pub data Finding {
   recalled: List<Span>,
 }
 
+// A topic that's still open is a deficiency once it's late, or as soon as it's withheld.
+pub fn Finding.is_deficiency(self) -> Bool {
+  @stage is :needs_discussion | :ready or @reason.status is :withheld
+}
+
 fn is_about_request(fact: Fact, topic: TopicName) -> Bool {
   fact.about.set == topic.set and fact.about.request == topic.request
 }

@@ -145,3 +145,14 @@ pub fn acceptance(id: Int) -> Text { event("acceptance", "\"recall\": {id}") }
 pub fn discussion(about: Str) -> Text {
   event("discussion", "\"about\": {cite(about)}, \"participants\": \"Ada, and Otto for Acme\"")
 }
+
+// Returns the list in short, as in "P1/2a:ready P1/2b:needs_discussion".
+pub fn Matter.deficiencies(self, query: Str = "") -> Text {
+  reply = @clerk.get("{@path}/deficiencies{query}")
+  items = List.filled_by(reply.int_at("items.size"), i => {
+    (set, number) = (reply.text_at("items.{i}.set"), reply.int_at("items.{i}.request"))
+    "{set}/{number}{reply.text_at("items.{i}.topic.label")}:{reply.text_at("items.{i}.topic.stage")}"
+  })
+
+  items.join(" ")
+}

@@ -2,6 +2,7 @@
 // The clock starts on Monday 2027-03-01, at 09:00 UTC.
 import keys { FakeKeys }
 import tasks
+import server/access_test { Customer }
 import server/db { Schema }
 import server/scenarios { anonymous, kill, start, wait }
 import server/test_db
@@ -484,4 +485,64 @@ test "an attorney may record a discussion, and nothing else" {
     expect matter.void(id).status() == 403
     expect matter.column("stage") == "ready ready needs_discussion needs_discussion"
   })
+}
+
+// ## Deficiencies
+
+test "the list has what's late or withheld, for both sides, and can be filtered" {
+  with_server(() => {
+    matter = Matter.open(admin())
+    _ = add_set(admin(), matter.path, "D1", set_details("2027-01-05", requested_by: "them"))
+    _ = add_requests(admin(), "{matter.path}/sets/D1", [7])
+    _ = matter.enter("02-01", response("1a", "none_exist"))
+    _ = matter.enter("02-01", extension("2", until: "04-01"))
+    _ = matter.enter("02-01", objection("2b", "privacy"))
+    _ = matter.enter("02-05", discussion("1 2"))
+
+    ours = "P1/1b:ready P1/2b:not_yet_due"
+    theirs = "D1/7a:needs_discussion D1/7b:needs_discussion"
+    expect matter.deficiencies() == "{ours} {theirs}"
+    expect matter.deficiencies("?requested_by=us") == ours
+    expect matter.deficiencies("?set=D1") == theirs
+    expect matter.deficiencies("?stage=ready") == "P1/1b:ready"
+    expect admin().get("{matter.path}/deficiencies?set=D2").status() == 404
+    expect admin().get("{matter.path}/deficiencies").text_at("as_of") == "2027-03-01"
+  })
+}
+
+// ## Roles
+
+fn set_up_firm(name: Str) -> Customer {
+  (clerk, attorney) = (hire("{name} clerk", "clerk"), hire("{name} attorney", "attorney"))
+  matter = Matter.open(clerk)
+  _ = clerk.put(matter.path, smith_v_acme)
+  _ = add_requests(clerk, "{matter.path}/sets/P1", [3, 4])
+  _ = clerk.delete("{matter.path}/sets/P1/requests/4")
+  _ = matter.enter("02-01", production(page_range(1, 9), "1a"))
+  _ = matter.enter("02-02", acceptance(matter.enter("02-02", recall(page_range(1, 2)))))
+  _ = matter.enter("02-02", withdrawal(matter.enter("02-01", objection("1b", "burden")), "1b"))
+  _ = matter.enter("02-02", narrowing("2a", `"drops": true`))
+  _ = matter.enter("02-02", extension("2", until: "02-20"))
+  _ = matter.enter("02-05", discussion("1"))
+  _ = matter.void(matter.enter("02-01", response("2", "complete")))
+  _ = clerk.put("{matter.path}/sets/P1/requests/3", "\{{request_details(["a", "c"])}}")
+  _ = clerk.get("{matter.path}/sets/P1/requests/1/topics/a/pages")
+  Customer {
+    people: [clerk, attorney],
+    staff: [admin()],
+    staff_only: ["/accounts/*"],
+    never_changes: [
+      ([clerk, attorney], "select account::text from account"),
+      ([attorney], "select lawsuit::text from lawsuit"),
+      ([attorney], "select request_set::text from request_set"),
+      ([attorney], "select request::text from request"),
+      ([attorney], "select entry::text from entry where event ->> 'kind' <> 'discussion'"),
+    ],
+  }
+}
+
+// This finds each route by itself, including any that's added later.
+test "each route keeps out strangers, and keeps each role to its own work" {
+  set_time_limit(5m)
+  access_test.run(with_server, set_up_firm, [:shared("/cases/*")], read_rows: test_db.rows)
 }

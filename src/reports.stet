@@ -13,12 +13,13 @@ import ./events { Event, Ground }
 import ./facts { Facts }
 import ./findings { Finding, Reason, Stage, Status, TopicName }
 import ./requests { Number, Request, Topic }
-import ./sets { Code }
+import ./sets { Code, Side }
 
 pub fn add_routes(edit router: http.Router<Text>) {
   router.query("GET /cases/:case_id/sets/:set/requests", list_requests)
   router.query("GET /cases/:case_id/sets/:set/requests/:number", show_request)
   router.query("GET /cases/:case_id/sets/:set/requests/:number/topics/:label/pages", show_pages)
+  router.query("GET /cases/:case_id/deficiencies", list_deficiencies)
 }
 
 // All that has happened in a case.
@@ -126,4 +127,40 @@ fn show_pages(reader: Reader, edit tx: Tx, set: Code, number: Number, label: Cod
     produced: finding.produced.map(span => numbering.range_of(span)),
     recalled: finding.recalled.map(span => numbering.range_of(span)),
   }
+}
+
+data Filter is http.Query { set: Code? = none, requested_by: Side? = none, stage: Stage? = none }
+
+data Deficiency is Json { set: Text, requested_by: Side, request: Int, topic: TopicView }
+data DeficiencyList is Json { as_of: Date, items: List<Deficiency> }
+
+// They're in the order that a motion would list them: by set, request and topic.
+fn list_deficiencies(reader: Reader, edit tx: Tx, filter: Filter) -> DeficiencyList {
+  history = History.load(edit tx, reader)
+  chosen = if filter.set is some(code) {
+    [sets.find(edit tx, reader, code)]
+  } else {
+    sets.load(edit tx, reader)
+  }
+
+  var items = List<Deficiency>()
+  for set in chosen {
+    if filter.requested_by is some(side) and side != set.requested_by { continue }
+    due = set.due_day(reader.case)
+    for request in requests.in_set(edit tx, reader, set.code) {
+      for topic in request.topic_list() {
+        finding = history.assess(request, topic, due)
+        if not finding.is_deficiency() { continue }
+        if filter.stage is some(stage) and stage != finding.stage { continue }
+        items.push(Deficiency {
+          set: set.code,
+          requested_by: set.requested_by,
+          request: request.number,
+          topic: history.topic_view(topic, finding),
+        })
+      }
+    }
+  }
+
+  DeficiencyList { as_of: date_of(history.today), items }
 }
