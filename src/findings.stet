@@ -4,6 +4,7 @@ import json { Json }
 import ./calendar { Day }
 import ./facts { Act, Fact }
 import ./pages { Ledger, Span }
+import ./sets { Code }
 
 pub type Status = satisfied | promised | withheld | unanswered | dropped
 pub Status is Json
@@ -28,7 +29,7 @@ pub Reason is Json
 pub type Stage = closed | not_yet_due | needs_discussion | ready
 pub Stage is Json
 
-pub data TopicName { set: Text, request: Int, label: Text }
+pub data TopicName { set: Text, request: Int, label: Code }
 
 pub data Finding {
   reason: Reason,
@@ -48,12 +49,8 @@ pub fn Finding.is_deficiency(self) -> Bool {
   @stage is :needs_discussion | :ready or @reason.status is :withheld
 }
 
-fn is_about_request(fact: Fact, topic: TopicName) -> Bool {
-  fact.about.set == topic.set and fact.about.request == topic.request
-}
-
 fn is_about(fact: Fact, topic: TopicName) -> Bool {
-  if not is_about_request(fact, topic) { return false }
+  if fact.about.set != topic.set or fact.about.request != topic.request { return false }
   labels = fact.about.topics else return true
   labels.has(topic.label)
 }
@@ -69,12 +66,32 @@ fn is_last_word(said_on: Day?, promised_on: Day?) -> Bool {
   said >= promised
 }
 
+spec fn stands(acts: [Act], objection: Act) -> Bool {
+  objection.what is :objected and not any act in acts { act.what == :withdrew(objection.entry) }
+}
+
 fn standing_objections(acts: [Act]) -> List<Act> {
+  claim every act in result { acts.has(act) and stands(acts, act) }
+  claim every act in acts {
+    if stands(acts, act) { result.has(act) }
+  }
+
   withdrawn = Set.of(acts.filter_map(act => if act.what is :withdrew(id) { id } else { none }))
   acts.filter(act => act.what is :objected and not withdrawn.has(act.entry))
 }
 
 fn reason_from(acts: [Act], objections: [Act], has_pages: Bool, has_open_recall: Bool) -> Reason {
+  spec is_dropped = any act in acts { act.what is :dropped }
+  claim (result.status is :dropped) == is_dropped
+  claim (result is :objection) == (not is_dropped and not objections.is_empty())
+  claim (result.status is :withheld)
+    == (not is_dropped and (not objections.is_empty() or has_open_recall))
+  claim if result.status is :satisfied {
+    any act in acts {
+      act.what is :none_exist or (act.what is :completed and has_pages)
+    }
+  }
+
   if acts.any(act => act.what is :dropped) { return :agreement }
   if not objections.is_empty() { return :objection }
   if has_open_recall { return :pages_recalled }
@@ -99,6 +116,13 @@ fn promised_by(acts: [Act]) -> Day? {
 }
 
 fn deadline_from(acts: [Act], due: Day) -> Day {
+  claim result >= due
+  claim every act in acts {
+    if act.what is :extended(until) { result >= until }
+  }
+
+  claim result == due or any act in acts { act.what == :extended(result) }
+
   var deadline = due
   for act in acts {
     if act.what is :extended(until) { deadline = max(deadline, until) }
@@ -109,6 +133,11 @@ fn deadline_from(acts: [Act], due: Day) -> Day {
 
 // The day on which the topic came to be withheld as it is now, or none if it isn't.
 fn withheld_since(objections: [Act], own_pages: Ledger) -> Day? {
+  claim (result is none) == (objections.is_empty() and own_pages.last_open_recall() is none)
+  claim if result is some(since) {
+    every act in objections { act.day <= since }
+  }
+
   var days = objections.map(act => act.day)
   if own_pages.last_open_recall() is some(day) { days.push(day) }
   days.max()
@@ -117,6 +146,8 @@ fn withheld_since(objections: [Act], own_pages: Ledger) -> Day? {
 // The first day on which a topic that isn't withheld was late as it is now. A further promise
 // doesn't move that, or a side could keep a motion off by making one after each discussion.
 fn late_since(acts: [Act], own_pages: Ledger, deadline: Day) -> Day {
+  claim result > deadline
+
   var days: List<Day> = [deadline + 1]
   if last_day(acts, act => act.what is :withdrew(_) | :narrowed) is some(day) { days.push(day) }
   if own_pages.last_recall() is some(day) { days.push(day) }
@@ -135,12 +166,85 @@ fn stage_of(status: Status, deadline: Day, is_discussed: Bool, today: Day) -> St
   if is_discussed { :ready } else { :needs_discussion }
 }
 
-// `due` is the day that the case's rules give the topic's set.
-pub fn assess(topic: TopicName, facts: [Fact], ledger: Ledger, due: Day, today: Day) -> Finding {
-  acts = facts.filter(fact => is_about(fact, topic)).map(fact => fact.act)
+fn last_discussion(acts: [Act], from: Day, today: Day) -> Day? {
+  claim (result is not none)
+    == any act in acts { act.what is :discussed and from <= act.day <= today }
+
+  last_day(acts, act => act.what is :discussed and from <= act.day <= today)
+}
+
+spec fn was_delivered(acts: [Act], page: Int) -> Bool {
+  any act in acts {
+    act.what is :delivered(span) and span.first <= page <= span.last
+  }
+}
+
+fn pages_delivered(acts: [Act], ledger: Ledger) -> Ledger {
+  claim every page: Int {
+    result.has_in_hand(page) == (ledger.has_in_hand(page) and was_delivered(acts, page))
+  }
+
+  spans = acts.filter_map(act => if act.what is :delivered(span) { span } else { none })
+  prove every page: Int { pages.covers(spans, page) == was_delivered(acts, page) }
+  ledger.within(spans)
+}
+
+// `acts` is all that has happened to one topic.
+fn weigh(acts: [Act], ledger: Ledger, due: Day, today: Day) -> Finding {
+  // The deadline is the latest of the set's own and the extensions.
+  claim result.deadline >= due
+  claim every act in acts {
+    if act.what is :extended(until) { result.deadline >= until }
+  }
+
+  claim result.deadline == due or any act in acts { act.what == :extended(result.deadline) }
+
+  // No motion is premature.
+  claim if result.stage is :ready {
+    today > result.deadline and result.reason.status is :promised | :withheld | :unanswered
+  }
+
+  claim if result.stage is :ready {
+    any talk in acts {
+      talk.what is :discussed
+        and talk.day <= today
+        and (result.reason.status is :withheld or talk.day > result.deadline)
+        and every act in acts {
+          if stands(acts, act) { act.day <= talk.day }
+        }
+    }
+  }
+
+  // Nor is one kept waiting, once there has been a discussion from the day that's shown.
+  claim if result.stage is :needs_discussion {
+    not any talk in acts {
+      talk.what is :discussed and result.discuss_from <= talk.day <= today
+    }
+  }
+
+  // Only an agreement drops a topic. Otherwise, an objection withholds it until that's withdrawn.
+  spec is_dropped = any act in acts { act.what is :dropped }
+  claim (result.reason.status is :dropped) == is_dropped
+  claim (result.reason is :objection) == (not is_dropped and any act in acts { stands(acts, act) })
+
+  // Nothing that's owed goes unlisted.
+  claim if result.reason.status is :satisfied {
+    any act in acts {
+      act.what is :none_exist or (act.what is :completed and not result.produced.is_empty())
+    }
+  }
+
+  claim if today > result.deadline and result.reason.status is not :satisfied | :dropped {
+    result.stage is :needs_discussion | :ready and result.is_deficiency()
+  }
+
+  // Its pages are those that were delivered for it, and that the ledger has in hand.
+  claim every page: Int {
+    pages.covers(result.produced, page) == (ledger.has_in_hand(page) and was_delivered(acts, page))
+  }
+
   objections = standing_objections(acts)
-  own_pages =
-    ledger.within(acts.filter_map(act => if act.what is :delivered(span) { span } else { none }))
+  own_pages = pages_delivered(acts, ledger)
   produced = own_pages.in_hand()
   reason = reason_from(
     acts,
@@ -151,7 +255,7 @@ pub fn assess(topic: TopicName, facts: [Fact], ledger: Ledger, due: Day, today: 
 
   deadline = deadline_from(acts, due)
   discuss_from = withheld_since(objections, own_pages) else late_since(acts, own_pages, deadline)
-  discussed_on = last_day(acts, act => act.what is :discussed and discuss_from <= act.day <= today)
+  discussed_on = last_discussion(acts, discuss_from, today)
   Finding {
     reason,
     stage: stage_of(reason.status, deadline, is_discussed: discussed_on is not none, today),
@@ -164,4 +268,21 @@ pub fn assess(topic: TopicName, facts: [Fact], ledger: Ledger, due: Day, today: 
     produced,
     recalled: own_pages.taken_back(),
   }
+}
+
+spec fn cites(fact: Fact, topic: TopicName) -> Bool {
+  fact.about.set == topic.set
+    and fact.about.request == topic.request
+    and (fact.about.topics is none
+      or (fact.about.topics is some(labels) and labels.has(topic.label)))
+}
+
+// `due` is the day that the case's rules give the topic's set.
+pub fn assess(topic: TopicName, facts: [Fact], ledger: Ledger, due: Day, today: Day) -> Finding {
+  // Every fact that cites the topic is weighed, and no other. So an extension of another request,
+  // or an objection to another topic, changes nothing here.
+  claim result
+    == weigh(facts.filter(fact => cites(fact, topic)).map(fact => fact.act), ledger, due, today)
+
+  weigh(facts.filter(fact => is_about(fact, topic)).map(fact => fact.act), ledger, due, today)
 }

@@ -142,11 +142,12 @@ fn Ledger.clipped_to(self, span: Span) -> List<Run> {
   })
 }
 
+pub spec fn Ledger.has_in_hand(self, page: Int) -> Bool {
+  any run in @runs { has_page(run.span, page) and run.mark.state is :delivered }
+}
+
 pub fn Ledger.in_hand(self) -> List<Span> {
-  claim every page: Int {
-    covers(result, page)
-      == any run in @runs { has_page(run.span, page) and run.mark.state is :delivered }
-  }
+  claim every page: Int { covers(result, page) == @has_in_hand(page) }
 
   union(@runs.filter(run => run.mark.state is :delivered).map(run => run.span))
 }
@@ -165,7 +166,7 @@ pub fn Ledger.last_open_recall(self) -> Day? {
   @runs.filter(run => run.mark.state is :recalled).map(run => run.mark.day).max()
 }
 
-spec fn covers(spans: [Span], page: Int) -> Bool {
+pub spec fn covers(spans: [Span], page: Int) -> Bool {
   any span in spans { has_page(span, page) }
 }
 
