@@ -37,7 +37,8 @@ fn main() {
     fail config.invalid("ADMIN_TOKEN", "it's under 16 bytes, so it could be guessed")
   }
 
-  http_config = http.Config { max_body: 1 << 20, staff_role: Int(Role.admin) }
+  // Some writes read a case's whole docket, which takes a few tenths of a second when it's full.
+  http_config = http.Config { max_body: 1 << 20, cpu: 2s, staff_role: Int(Role.admin) }
 
   // Check the settings first, since a migration can't be undone.
   http_config.validate(host)

@@ -8,30 +8,46 @@ import server/verbs { Verbs }
 import ./access { Reader }
 import ./bates { PageRange }
 import ./calendar { Day, date_of }
-import ./docket
+import ./cases { Case }
+import ./docket { Entry }
 import ./events { Event, Ground }
 import ./facts { Facts }
 import ./findings { Finding, Reason, Stage, Status, TopicName }
 import ./requests { Number, Request, Topic }
-import ./sets { Code, Side }
+import ./sets { Code, RequestSet, Side }
 
 pub fn add_routes(edit router: http.Router<Text>) {
-  router.query("GET /cases/:case_id/sets/:set/requests", list_requests)
-  router.query("GET /cases/:case_id/sets/:set/requests/:number", show_request)
-  router.query("GET /cases/:case_id/sets/:set/requests/:number/topics/:label/pages", show_pages)
-  router.query("GET /cases/:case_id/deficiencies", list_deficiencies)
+  // A case that's at all of its limits takes some seconds, and a few hundred MB.
+  router.with(http.Options { cpu: 25s, memory: 768 << 20 }, group => {
+    group.read("GET /cases/:case_id/sets/:set/requests", list_requests)
+    group.read("GET /cases/:case_id/sets/:set/requests/:number", show_request)
+    group.read("GET /cases/:case_id/sets/:set/requests/:number/topics/:label/pages", show_pages)
+    group.read("GET /cases/:case_id/deficiencies", list_deficiencies)
+  })
 }
 
 // All that has happened in a case.
 type History { facts: Facts, events: Map<Int, Event>, today: Day }
 
-fn History.load(edit tx: Tx, reader: Reader) -> History {
-  entries = docket.load(edit tx, reader)
+fn History.of(entries: [Entry], today: Date) -> History {
   History {
     facts: Facts.of(entries),
     events: Map.of(entries, entry => (entry.id, copy entry.event.value)),
-    today: reader.case.today(Clock.now()).day_number(),
+    today: today.day_number(),
   }
+}
+
+// Reads the docket and whatever `load` does as of one moment, and then makes a report of them. That
+// can take seconds in the largest cases, so it holds neither a connection nor the request's core.
+fn report<T: Owned, R: Copy + Owned>(
+  reader: Reader,
+  call: http.Request,
+  load: fn(edit Tx) -> T fails error.Error,
+  make: pure fn(History, T) -> R,
+) -> R {
+  (entries, loaded) = db.snapshot(tx => (docket.load(edit tx, reader), load(edit tx)))
+  today = reader.case.today(Clock.now())
+  call.compute(() => make(History.of(entries, today), loaded))
 }
 
 fn History.grounds(self, finding: Finding) -> List<Ground> {
@@ -101,32 +117,55 @@ fn History.request_view(self, request: Request, due: Day) -> RequestView {
   RequestView { number: request.number, wording: request.wording, topics, entries }
 }
 
-fn list_requests(reader: Reader, edit tx: Tx, set: Code) -> RequestList {
-  due = sets.find(edit tx, reader, set).due_day(reader.case)
-  history = History.load(edit tx, reader)
-  found = requests.in_set(edit tx, reader, set)
-  RequestList { items: found.map(request => history.request_view(request, due)) }
+fn list_requests(reader: Reader, call: http.Request, set: Code) -> RequestList {
+  report(
+    reader,
+    call,
+    tx => (sets.find(edit tx, reader, set), requests.in_set(edit tx, reader, set)),
+    (history, (served, found)) => {
+      due = served.due_day(reader.case)
+      RequestList { items: found.map(request => history.request_view(request, due)) }
+    },
+  )
 }
 
-fn show_request(reader: Reader, edit tx: Tx, set: Code, number: Number) -> RequestView {
-  due = sets.find(edit tx, reader, set).due_day(reader.case)
-  request = requests.find(edit tx, reader, set, number)
-  History.load(edit tx, reader).request_view(request, due)
+fn show_request(reader: Reader, call: http.Request, set: Code, number: Number) -> RequestView {
+  report(
+    reader,
+    call,
+    tx => (sets.find(edit tx, reader, set), requests.find(edit tx, reader, set, number)),
+    (history, (served, request)) => history.request_view(request, served.due_day(reader.case)),
+  )
 }
 
 data PagesView is Json { produced: List<PageRange>, recalled: List<PageRange> }
 
-fn show_pages(reader: Reader, edit tx: Tx, set: Code, number: Number, label: Code) -> PagesView {
-  due = sets.find(edit tx, reader, set).due_day(reader.case)
-  request = requests.find(edit tx, reader, set, number)
-  topic = error.found(request.topic_list().first_where(topic => topic.label == label))
-  history = History.load(edit tx, reader)
-  finding = history.assess(request, topic, due)
-  numbering = history.facts.numbering
+fn History.pages_view(self, finding: Finding) -> PagesView {
   PagesView {
-    produced: finding.produced.map(span => numbering.range_of(span)),
-    recalled: finding.recalled.map(span => numbering.range_of(span)),
+    produced: finding.produced.map(span => @facts.numbering.range_of(span)),
+    recalled: finding.recalled.map(span => @facts.numbering.range_of(span)),
   }
+}
+
+fn show_pages(
+  reader: Reader,
+  call: http.Request,
+  set: Code,
+  number: Number,
+  label: Code,
+) -> PagesView {
+  error.found(
+    report(
+      reader,
+      call,
+      tx => (sets.find(edit tx, reader, set), requests.find(edit tx, reader, set, number)),
+      (history, (served, request)) => request.topic_list()
+        .first_where(topic => topic.label == label)
+        .map(
+          topic => history.pages_view(history.assess(request, topic, served.due_day(reader.case)))
+        ),
+    )
+  )
 }
 
 data Filter is http.Query { set: Code? = none, requested_by: Side? = none, stage: Stage? = none }
@@ -134,33 +173,54 @@ data Filter is http.Query { set: Code? = none, requested_by: Side? = none, stage
 data Deficiency is Json { set: Text, requested_by: Side, request: Int, topic: TopicView }
 data DeficiencyList is Json { as_of: Date, items: List<Deficiency> }
 
-// They're in the order that a motion would list them: by set, request and topic.
-fn list_deficiencies(reader: Reader, edit tx: Tx, filter: Filter) -> DeficiencyList {
-  history = History.load(edit tx, reader)
+data Served { set: RequestSet, requests: List<Request> }
+
+fn load_served(edit tx: Tx, reader: Reader, filter: Filter) -> List<Served> {
   chosen = if filter.set is some(code) {
     [sets.find(edit tx, reader, code)]
   } else {
     sets.load(edit tx, reader)
   }
 
-  var items = List<Deficiency>()
+  var served = List<Served>()
   for set in chosen {
     if filter.requested_by is some(side) and side != set.requested_by { continue }
-    due = set.due_day(reader.case)
-    for request in requests.in_set(edit tx, reader, set.code) {
+    served.push(Served { set, requests: requests.in_set(edit tx, reader, set.code) })
+  }
+
+  served
+}
+
+// They're in the order that a motion would list them: by set, request and topic.
+fn History.deficiencies(self, case: Case, served: [Served], stage: Stage?) -> DeficiencyList {
+  var items = List<Deficiency>()
+  for Served { set, requests: found } in served {
+    due = set.due_day(case)
+    for request in found {
       for topic in request.topic_list() {
-        finding = history.assess(request, topic, due)
-        if not finding.is_deficiency() { continue }
-        if filter.stage is some(stage) and stage != finding.stage { continue }
+        finding = @assess(request, topic, due)
+        if not finding.is_deficiency() or (stage is not none and stage != finding.stage) {
+          continue
+        }
+
         items.push(Deficiency {
           set: set.code,
           requested_by: set.requested_by,
           request: request.number,
-          topic: history.topic_view(topic, finding),
+          topic: @topic_view(topic, finding),
         })
       }
     }
   }
 
-  DeficiencyList { as_of: date_of(history.today), items }
+  DeficiencyList { as_of: date_of(@today), items }
+}
+
+fn list_deficiencies(reader: Reader, call: http.Request, filter: Filter) -> DeficiencyList {
+  report(
+    reader,
+    call,
+    tx => load_served(edit tx, reader, filter),
+    (history, served) => history.deficiencies(reader.case, served, filter.stage),
+  )
 }

@@ -1,0 +1,133 @@
+#!/usr/bin/env python3
+"""Fills cases to their limits on the built program, and checks the refusals and the reports."""
+import json
+import os
+import subprocess
+import time
+import urllib.error
+import urllib.request
+from concurrent.futures import ThreadPoolExecutor
+
+TOKEN = "a token for this script alone"
+SERVED, LATER, LAST = "2020-01-06", "2020-06-01", "2020-07-01"
+slowest = {}
+
+
+def call(method, path, body=None, status=None):
+    data = None if body is None else json.dumps(body, separators=(",", ":")).encode()
+    headers = {"authorization": f"Bearer {TOKEN}", "content-type": "application/json"}
+    request = urllib.request.Request(os.environ["URL"] + path, data, headers, method=method)
+    start = time.monotonic()
+    try:
+        reply = urllib.request.urlopen(request, timeout=60)
+    except urllib.error.HTTPError as refusal:
+        reply = refusal
+    text = reply.read()
+    name = f"{method} {path} {(body or {}).get('event', {}).get('kind', '')}"
+    slowest[name] = max(slowest.get(name, 0), time.monotonic() - start)
+    assert reply.status == status if status else reply.status < 300, (name, reply.status, text[:300])
+    return json.loads(text) if text else None
+
+
+def new_case(requests, topics, long_wording=False):
+    rules = {"response_days": 30, "rollover": "off"}
+    details = {"name": "Large", "time_zone": "UTC", "rules": rules}
+    case = f"/cases/{call('POST', '/cases', details)['id']}"
+    add_set(case, "P1")
+    wording, remark = ("w" * 10_000, "t" * 2_000) if long_wording else ("w", "t")
+    details = {"wording": wording, "topics": [{"label": f"t{i}", "wording": remark} for i in range(topics)]}
+    for first in range(1, requests + 1, 50):
+        batch = [{"number": number, **details} for number in range(first, first + 50)]
+        call("POST", f"{case}/sets/P1/requests", {"requests": batch})
+    extra = {"requests": [{"number": requests + 1, **details}]}
+    assert call("POST", f"{case}/sets/P1/requests", extra, 409)["code"] == "case_full"
+    return case
+
+
+def add_set(case, code, status=None):
+    details = {"title": "First", "requested_by": "us", "served_on": SERVED, "served_by": "hand"}
+    return call("POST", f"{case}/sets", {"code": code, **details}, status)
+
+
+def enter(case, date, kind, status=None, **fields):
+    return call("POST", f"{case}/entries", {"date": date, "event": {"kind": kind, **fields}}, status)
+
+
+def whole(numbers):
+    return [{"set": "P1", "request": number} for number in numbers]
+
+
+def pages(first, last):
+    return {"prefix": "ACME", "first": first, "last": last}
+
+
+def read_everything(case):
+    call("GET", f"{case}/sets")
+    call("GET", f"{case}/entries")
+    call("GET", f"{case}/sets/P1/requests")
+    call("GET", f"{case}/sets/P1/requests/1")
+    call("GET", f"{case}/sets/P1/requests/1/topics/t0/pages")
+    return [item["topic"] for item in call("GET", f"{case}/deficiencies")["items"]]
+
+
+def most_text():
+    """The most sets and requests, with the longest wording, and several clerks at work at once."""
+    case = new_case(requests=5_000, topics=1, long_wording=True)
+    for number in range(2, 201):
+        add_set(case, f"P{number}")
+    assert add_set(case, "P201", 409)["code"] == "case_full"
+    enter(case, LATER, "narrowing", about=whole(range(1, 5_001)), scope="s" * 2_000)
+
+    def discuss(first):
+        enter(case, LAST, "discussion", about=whole(range(first, first + 100)), participants="Both")
+
+    with ThreadPoolExecutor(8) as clerks:
+        list(clerks.map(discuss, range(1, 5_001, 100)))
+    assert [topic["stage"] for topic in read_everything(case)] == ["ready"] * 5_000
+
+
+def most_pages():
+    """Every topic cites one production, which the most recalls cut into the most pieces."""
+    case = new_case(requests=100, topics=50)
+    enter(case, LATER, "production", deliveries=[{"pages": pages(1, 10**9), "about": whole(range(1, 101))}])
+    recalled = [pages(page, page) for page in range(39_998, 0, -2)]
+    enter(case, LAST, "recall", pages=recalled[:10_000])
+    enter(case, LAST, "recall", pages=recalled[10_000:])
+    assert enter(case, LAST, "recall", 409, pages=[pages(1, 1)])["code"] == "case_full"
+    counts = [(topic["pages_produced"], topic["pages_recalled"]) for topic in read_everything(case)]
+    assert counts == [(10**9 - 19_999, 19_999)] * 5_000
+
+
+def most_citations():
+    """The docket is full of objections, each of which cites every topic many times."""
+    case = new_case(requests=100, topics=50)
+    objection = {"about": whole(range(1, 101)) * 360, "grounds": ["burden"]}
+    for _ in range(8):
+        last = enter(case, LATER, "objection", **objection)["id"]
+    assert enter(case, LATER, "objection", 409, **objection)["code"] == "case_full"
+    assert [topic["grounds"] for topic in read_everything(case)] == [["burden"]] * 5_000
+    assert call("DELETE", f"{case}/sets/P1/requests/1", status=409)["code"] == "cited"
+    call("POST", f"{case}/entries/{last}/void", {"reason": "To make room"})
+    enter(case, LAST, "withdrawal", objection=last - 1, about=objection["about"])
+
+
+def wait_for_server():
+    for _ in range(300):
+        try:
+            return urllib.request.urlopen(os.environ["URL"] + "/healthz")
+        except OSError:
+            time.sleep(0.1)
+    raise SystemExit("the server didn't start")
+
+
+server = subprocess.Popen([os.environ["PROGRAM"]], env={**os.environ, "ADMIN_TOKEN": TOKEN})
+try:
+    wait_for_server()
+    most_text()
+    most_pages()
+    most_citations()
+finally:
+    server.terminate()
+    server.wait()
+    for name in sorted(slowest, key=slowest.get, reverse=True)[:12]:
+        print(f"{slowest[name]:6.2f} s  {name}")
