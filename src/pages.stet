@@ -149,22 +149,27 @@ pub spec fn Ledger.has_in_hand(self, page: Int) -> Bool {
 pub fn Ledger.in_hand(self) -> List<Span> {
   claim every page: Int { covers(result, page) == @has_in_hand(page) }
 
-  union(@runs.filter(run => run.mark.state is :delivered).map(run => run.span))
+  union(@runs.filter_map(run => if run.mark.state is :delivered { run.span } else { none }))
 }
 
 pub fn Ledger.taken_back(self) -> List<Span> {
-  union(@runs.filter(run => run.mark.state is not :delivered).map(run => run.span))
+  union(@runs.filter_map(run => if run.mark.state is not :delivered { run.span } else { none }))
+}
+
+fn Ledger.last_day_of(self, is_wanted: fn(State) -> Bool) -> Day? {
+  var last: Day? = none
+  for run in @runs {
+    if is_wanted(run.mark.state) { last = max(last else run.mark.day, run.mark.day) }
+  }
+
+  last
 }
 
 // The day of the latest recall that's keeping a page back.
-pub fn Ledger.last_recall(self) -> Day? {
-  @runs.filter(run => run.mark.state is not :delivered).map(run => run.mark.day).max()
-}
+pub fn Ledger.last_recall(self) -> Day? { @last_day_of(state => state is not :delivered) }
 
 // The day of the latest recall that's keeping a page back, and hasn't been accepted.
-pub fn Ledger.last_open_recall(self) -> Day? {
-  @runs.filter(run => run.mark.state is :recalled).map(run => run.mark.day).max()
-}
+pub fn Ledger.last_open_recall(self) -> Day? { @last_day_of(state => state is :recalled) }
 
 pub spec fn covers(spans: [Span], page: Int) -> Bool {
   any span in spans { has_page(span, page) }
