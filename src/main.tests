@@ -481,7 +481,18 @@ test "an attorney may record a discussion, and nothing else" {
   with_server(() => {
     matter = Matter { ..Matter.open(admin()), clerk: hire("ada", "attorney") }
     id = matter.enter("02-05", discussion("1"))
-    expect matter.send("02-05", extension("1", until: "04-01")).status() == 403
+    others = [
+      response("1", "complete"),
+      objection("1", "burden"),
+      withdrawal(id, "1"),
+      extension("1", until: "04-01"),
+      narrowing("1", `"drops": true`),
+      production(page_range(1, 9), "1"),
+      recall(page_range(1, 9)),
+      acceptance(id),
+    ]
+
+    for other in others { expect matter.send("02-05", other).status() == 403 }
     expect matter.void(id).status() == 403
     expect matter.column("stage") == "ready ready needs_discussion needs_discussion"
   })
