@@ -30,3 +30,22 @@ SPEC.md leaves these open. Each has the answer that the service gives today.
    record.
 7. Only the firm's people see a case, and only its clerks change one, though an attorney may record
    a discussion.
+
+## Other rules
+- Results go by each entry's `date`, and not by the order of entry. Within one day, a recall comes
+  after a delivery, and `complete` or `none_exist` comes after `will_produce`.
+- A later `will_produce` reopens a satisfied topic. More pages alone don't.
+- `complete` with no pages in hand leaves a topic promised. Having nothing is said by `none_exist`.
+- A standing objection withholds a topic even if pages were produced for it, or its scope was
+  narrowed. With `is_withholding: false`, it's only on record, and isn't an answer either.
+- A topic is the smallest thing that can be objected to. For an objection to less, the clerk first
+  splits the topic by correcting the request.
+- A citation of a whole request also covers topics that are added to it later.
+- An extension's date is taken as it is, even on a weekend. With several, the latest date counts.
+- A Bates prefix names the same pages throughout a case, so a recall reaches every set.
+- Nothing may be dated after today at the court. Only a production may be dated before the request
+  that it cites was served.
+- Each recalled range has to have at least one page that had been delivered by then.
+- A request or topic that an entry cites can't be removed, nor an objection or recall voided while
+  an entry refers to it. Void that entry first.
+- Correcting a case, a set or a request replaces it, with no history, and applies at once.

@@ -2,3 +2,115 @@
 
 A law firm's HTTP service, on Postgres, that matches numbered document requests to responses,
 objections and rolling productions, and shows which are ready to raise with the court.
+
+## Running it
+Postgres 14 or later has to be installed. This builds the service, and serves it on port 8080 with a
+development database:
+
+    export ADMIN_TOKEN=$(openssl rand -hex 16)
+    stet run
+
+`stet release` builds it for production, where `DATABASE_URL` names the database, and `HOST`, `PORT`
+and `HOSTS` say where it listens and which names it answers to.
+
+In another shell with the same `ADMIN_TOKEN`:
+
+```sh
+api() { path=$1; shift; curl -sS "${URL:-http://127.0.0.1:8080}$path" -H "Authorization: Bearer $ADMIN_TOKEN" "$@"; echo; }
+
+api /cases --json '{"name": "Smith v. Acme", "time_zone": "America/Chicago",
+  "rules": {"response_days": 30, "added_days": {"mail": 3},
+            "rollover": "before_and_after_added_days", "holidays": ["2026-07-03"]}}'
+api /cases/1/sets --json '{"code": "P1", "title": "First Requests to Acme",
+  "requested_by": "us", "served_on": "2026-06-01", "served_by": "mail"}'
+api /cases/1/sets/P1/requests --json '{"requests": [{"number": 1,
+  "wording": "All documents about the recall.",
+  "topics": [{"label": "a", "wording": "Test reports"}, {"label": "b", "wording": "Board minutes"}]}]}'
+
+api /cases/1/entries --json '{"date": "2026-07-01", "event": {"kind": "objection",
+  "about": [{"set": "P1", "request": 1, "topics": ["b"]}], "grounds": ["privilege"]}}'
+api /cases/1/entries --json '{"date": "2026-07-02", "event": {"kind": "production",
+  "deliveries": [{"pages": {"prefix": "ACME", "first": 1, "last": 250},
+                  "about": [{"set": "P1", "request": 1, "topics": ["a"]}]}]}}'
+api /cases/1/entries --json '{"date": "2026-07-10", "event": {"kind": "discussion",
+  "about": [{"set": "P1", "request": 1, "topics": ["b"]}], "participants": "A. Ruiz, O. Berg"}}'
+
+api /cases/1/deficiencies
+```
+
+That lists topic a as `promised`, with 250 pages so far and the stage `needs_discussion`, and topic
+b as `withheld` and `ready`. Both were due on 2026-07-06.
+
+## The API
+Each call has a bearer token. An `attorney` reads everything and records discussions, a `clerk` also
+enters everything else, and an `admin` also manages accounts. A write that's retried with the same
+`Idempotency-Key` header isn't done twice. The lists of accounts, cases and entries are paged by
+`after` and `limit`.
+
+| Route | What it's for |
+|-|-|
+| `GET`, `POST /accounts` | The firm's people: `name`, `role` |
+| `POST`, `DELETE /accounts/:id/token` | Issuing and revoking someone's token |
+| `GET`, `POST /cases`, and `GET`, `PUT /cases/:id` | Cases and their deadline rules |
+| `GET`, `POST /cases/:id/sets`, and `PUT …/sets/:code` | Sets that were served by `us` or `them` |
+| `GET`, `POST …/sets/:code/requests` | A set's requests, with where each topic stands |
+| `GET`, `PUT`, `DELETE …/requests/:number` | One request |
+| `GET …/requests/:number/topics/:label/pages` | A topic's produced and recalled page ranges |
+| `GET`, `POST /cases/:id/entries` | The docket: `date`, `event`, and an optional `note` |
+| `POST /cases/:id/entries/:entry/void` | Voiding a mistake: `reason` |
+| `GET /cases/:id/deficiencies` | Each topic that's withheld, or open and late. Filters: `set`, `requested_by`, `stage` |
+
+A set is `served_by` `hand`, `electronic`, `overnight` or `mail`, and `added_days` may give days for
+the last three. `rollover` says when a period runs on past a weekend or a holiday: `off`,
+`after_added_days` or `before_and_after_added_days`.
+
+In an event, `about` lists citations, and one with no `topics` is about the whole request.
+
+| `kind` | Its fields |
+|-|-|
+| `response` | `about`, and an `answer` of `will_produce` (perhaps with `promised_by`), `complete` or `none_exist` |
+| `objection` | `about`, `grounds`, and perhaps `is_withholding: false`. The grounds are `privilege`, `work_product`, `relevance`, `overbreadth`, `burden`, `vagueness`, `privacy` and `other` |
+| `withdrawal` | `objection` (its entry's id), `about`. It's also for one that's overruled |
+| `narrowing` | `about`, and either `drops: true` or the new `scope` |
+| `extension` | `requests` (each a `set` and a `request`), `until` |
+| `production` | `deliveries` (each `pages` and `about`), and perhaps `completes`, which cites what's now finished |
+| `recall` | `pages`, a list of ranges |
+| `acceptance` | `recall` (its entry's id), when that isn't contested |
+| `discussion` | `about`, `participants` |
+
+A topic has the first `status` here that fits, and a `reason`.
+
+| `status` | `reason` |
+|-|-|
+| `dropped` | `agreement` |
+| `withheld` | `objection`, `pages_recalled` |
+| `satisfied` | `none_exist`, `fully_produced` |
+| `promised` | `partly_produced`, `nothing_produced` (though called complete), `will_produce` |
+| `unanswered` | `no_response` |
+
+Its `stage` is `closed` if it's dropped or satisfied, and otherwise `not_yet_due` until its
+`deadline` ends at the court. Then it's `needs_discussion`, or `ready` if there has been one on or
+after `discuss_from`. NOTES.md has the finer rules.
+
+A case holds up to 200 sets, 5,000 topics (50 in a request), 20,000 page ranges and 8 MB of events.
+
+## What's proved, and what's tested
+These are proved, for the functions that work out a topic's standing:
+- A topic is only ready if it's open, its deadline has passed, and it has been discussed since each
+  objection that stands. Unless it's withheld, that discussion was after the deadline.
+- A topic's standing uses just the facts that cite it or its whole request, besides recalls and
+  deliveries of its pages. So another request's extension or another topic's objection changes
+  nothing.
+- Its deadline is the latest of its set's due date and its extensions.
+- It's withheld for an objection exactly when one hasn't been withdrawn and it isn't dropped. It's
+  only dropped by agreement, and only satisfied if it was said that nothing exists, or it was called
+  complete and has pages in hand. Any other topic is a deficiency once its deadline has passed.
+- Its produced pages are exactly those that were delivered for it and are in hand. A recalled page
+  is only in hand if it was delivered on a later day.
+- A set's due date allows at least the rules' full number of days.
+
+The rest is only tested. That includes turning entries into those facts and Bates numbers into
+pages, which of several responses counts, the exact day from which a discussion counts, the days
+that each manner of service adds, weekends and holidays, today's date, page totals, the routes and
+the roles. Random dockets are compared with a plain model, and test/full_case.py fills cases to
+their limits. The database itself refuses to delete or rewrite an entry.
