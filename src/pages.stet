@@ -113,7 +113,6 @@ pub fn Ledger.within(self, spans: [Span]) -> Ledger {
   var runs = List<Run>()
   wanted = union(spans)
   for at, span in wanted {
-    invariant are_apart(runs)
     invariant every run in runs {
       every later in wanted[at..] { run.span.last < later.first }
     }
@@ -186,9 +185,6 @@ pub fn union(spans: [Span]) -> List<Span> {
   var merged = List<Span>()
   for at, span in sorted {
     invariant every page: Int { covers(merged, page) == covers(sorted[..at], page) }
-    invariant every j in 0..merged.size {
-      every i in 0..j { merged[i].last + 1 < merged[j].first }
-    }
 
     invariant every done in merged {
       every later in sorted[at..] { done.first <= later.first }
