@@ -50,15 +50,15 @@ pub fn add_requests(clerk: TestClient, set: Str, numbers: [Int]) -> Reply {
   clerk.post("{set}/requests", "\{\"requests\": [{requests.join(", ")}]}")
 }
 
-// A case in which we served the set P1 by hand on 2027-01-04, so it was due on 2027-02-03. That has
-// requests 1 and 2, each with the topics a and b.
-pub data Matter { clerk: TestClient, path: Text }
+// A case in which we served the set P1 by hand, by default on 2027-01-04, which makes it due on
+// 2027-02-03. That has requests 1 and 2, each with the topics a and b.
+pub data Matter { clerk: TestClient, path: Text, year: Text }
 
-pub fn Matter.open(take clerk: TestClient) -> Matter {
+pub fn Matter.open(take clerk: TestClient, served_on: Str = "2027-01-04") -> Matter {
   path = open_case(clerk)
-  expect add_set(clerk, path, "P1", set_details("2027-01-04")).status() == 201
+  expect add_set(clerk, path, "P1", set_details(served_on)).status() == 201
   expect add_requests(clerk, "{path}/sets/P1", [1, 2]).status() == 201
-  Matter { clerk, path }
+  Matter { clerk, path, year: served_on[..4] }
 }
 
 // Turns "1a 2" into the citations of request 1's topic a, and all of request 2.
@@ -77,9 +77,9 @@ pub fn response(about: Str, answer: Str) -> Text {
   event("response", "\"about\": {cite(about)}, \"answer\": \"{answer}\"")
 }
 
-// The date is a month and a day in 2027.
+// The date is a month and a day, in the year that the set was served.
 pub fn Matter.send(self, date: Str, happened: Str) -> Reply {
-  @clerk.post("{@path}/entries", "\{\"date\": \"2027-{date}\", \"event\": {happened}}")
+  @clerk.post("{@path}/entries", "\{\"date\": \"{@year}-{date}\", \"event\": {happened}}")
 }
 
 // Returns the new entry's id.
@@ -103,6 +103,21 @@ pub fn Matter.column(self, field: Str) -> Text {
   reply = @clerk.get("{@path}/sets/P1/requests")
   places = ["0.topics.0", "0.topics.1", "1.topics.0", "1.topics.1"]
   places.map(place => reply.json_at("items.{place}.{field}").replace("\"", "")).join(" ")
+}
+
+// Returns where a topic of request 1 stands, as in "unanswered ready from 07-02 on 07-10". The
+// dates are its `discuss_from` and any `discussed_on`.
+pub fn Matter.standing(self, label: Str) -> Text {
+  request = json.parse(@clerk.get("{@path}/sets/P1/requests/1").body)
+  for topic in request.at("topics").items() {
+    if topic.at("label").text() != label { continue }
+    from = topic.at("discuss_from").text()
+    on = if topic.at("discussed_on").opt_text() is some(date) { " on {date}" } else { "" }
+    summary = "{topic.at("status").text()} {topic.at("stage").text()} from {from}{on}"
+    return summary.replace("{@year}-", "")
+  }
+
+  panic("it has no such topic")
 }
 
 pub fn objection(about: Str, ground: Str, is_withholding: Bool = true) -> Text {

@@ -290,6 +290,55 @@ test "a withdrawal needs an earlier objection to that request, in its own case" 
   })
 }
 
+// ## Withdrawals
+
+// The requests were due on 07-01. There's an objection of 06-20, whose id this returns, and all of
+// request 1 was discussed on 07-10.
+fn discussed_objection(about: Str, is_withholding: Bool = true) -> (Matter, Int) {
+  matter = Matter.open(admin(), served_on: "2026-06-01")
+  id = matter.enter("06-20", objection(about, "burden", is_withholding))
+  _ = matter.enter("07-10", discussion("1"))
+  (matter, id)
+}
+
+test "withdrawing one topic's objection leaves another topic ready" {
+  with_server(() => {
+    for about in ["1", "1b"] {
+      (matter, id) = discussed_objection("1b")
+      _ = matter.enter("07-15", withdrawal(id, about))
+      expect matter.standing("a") == "unanswered ready from 07-02 on 07-10"
+      expect matter.standing("b") == "unanswered needs_discussion from 07-15"
+      expect matter.deficiencies("?stage=ready") == "P1/1a:ready"
+    }
+  })
+}
+
+test "an objection is lifted by its earliest withdrawal that isn't void, in any order of entry" {
+  with_server(() => {
+    for is_in_order in [true, false] {
+      (matter, id) = discussed_objection("1")
+      if not is_in_order { _ = matter.enter("07-15", withdrawal(id, "1")) }
+      earliest = matter.enter("07-05", withdrawal(id, "1a"))
+      if is_in_order { _ = matter.enter("07-15", withdrawal(id, "1")) }
+      expect matter.standing("a") == "unanswered ready from 07-05 on 07-10"
+      expect matter.standing("b") == "unanswered needs_discussion from 07-15"
+
+      expect matter.void(earliest).status() == 204
+      expect matter.standing("a") == "unanswered needs_discussion from 07-15"
+      expect matter.standing("b") == "unanswered needs_discussion from 07-15"
+    }
+  })
+}
+
+test "withdrawing an objection that's only on record moves nothing" {
+  with_server(() => {
+    (matter, id) = discussed_objection("1", is_withholding: false)
+    expect matter.send("07-15", withdrawal(id, "1")).status() == 201
+    expect matter.standing("a") == "unanswered ready from 07-02 on 07-10"
+    expect matter.standing("b") == "unanswered ready from 07-02 on 07-10"
+  })
+}
+
 // ## Extensions
 
 test "an extension moves only the request that it names, and only later" {
