@@ -70,6 +70,15 @@ spec fn stands(acts: [Act], objection: Act) -> Bool {
   objection.what is :objected and not any act in acts { act.what == :withdrew(objection.entry) }
 }
 
+// Whether `act` is the earliest withdrawal of an objection that was withholding the topic.
+spec fn lifts(acts: [Act], act: Act) -> Bool {
+  act.what is :withdrew(id)
+    and (any objection in acts { objection.what is :objected and objection.entry == id })
+    and every other in acts {
+      if other.what == act.what { act.day <= other.day }
+    }
+}
+
 fn standing_objections(acts: [Act]) -> List<Act> {
   claim every act in result { acts.has(act) and stands(acts, act) }
   claim every act in acts {
@@ -215,11 +224,40 @@ fn weigh(acts: [Act], ledger: Ledger, due: Day, today: Day) -> Finding {
     }
   }
 
+  claim if result.stage is :ready {
+    any talk in acts {
+      talk.what is :discussed and result.discuss_from <= talk.day <= today
+    }
+  }
+
   // Nor is one kept waiting, once there has been a discussion from the day that's shown.
   claim if result.stage is :needs_discussion {
     not any talk in acts {
       talk.what is :discussed and result.discuss_from <= talk.day <= today
     }
+  }
+
+  // A topic that's owed and not withheld needs a discussion after its deadline and each lifting.
+  // That day is only put off by something that changed the topic.
+  claim if result.reason.status is :promised | :unanswered {
+    result.discuss_from > result.deadline and every act in acts {
+      if lifts(acts, act) { act.day <= result.discuss_from }
+    }
+  }
+
+  claim if result.reason.status is :promised | :unanswered {
+    result.discuss_from == result.deadline + 1
+      or pages_delivered(acts, ledger).last_recall() == result.discuss_from
+      or any act in acts {
+        act.day == result.discuss_from
+          and (lifts(acts, act) or act.what is :narrowed | :completed | :none_exist | :promised(_))
+      }
+  }
+
+  // For one that's withheld, that day is only set by what still withholds it.
+  claim if result.reason.status is :withheld {
+    pages_delivered(acts, ledger).last_open_recall() == result.discuss_from
+      or any act in acts { stands(acts, act) and act.day == result.discuss_from }
   }
 
   // Only an agreement drops a topic. Otherwise, an objection withholds it until that's withdrawn.

@@ -109,19 +109,25 @@ fn holdings(steps: [Step]) -> Holdings {
   held
 }
 
-fn model(steps: [Step], due: Int, today: Int) -> (Status, Stage, Int, Int) {
+data Standing { status: Status, stage: Stage, deadline: Int, discuss_from: Int, produced: Int }
+
+fn model(steps: [Step], due: Int, today: Int) -> Standing {
   ours = steps.filter(step => step.is_ours())
   held = holdings(steps)
 
-  var deadline = due, withheld_days = copy held.contested_days
+  var deadline = due, withheld_days = copy held.contested_days, lifted_days = List<Int>()
   for id, step in steps {
     if step.kind is :extend(until) and step.target is :first_a | :first_b | :first_whole {
       deadline = max(deadline, until)
     }
 
-    is_withdrawn = ours.any(other => other.kind is :withdraw(objection) and objection == id)
-    if step.is_ours() and step.kind is :object(true) and not is_withdrawn {
-      withheld_days.push(step.day)
+    if step.is_ours() and step.kind is :object(true) {
+      withdrawals = ours.filter(other => other.kind is :withdraw(objection) and objection == id)
+      if withdrawals.min_by(other => other.day) is some(earliest) {
+        lifted_days.push(earliest.day)
+      } else {
+        withheld_days.push(step.day)
+      }
     }
   }
 
@@ -139,7 +145,8 @@ fn model(steps: [Step], due: Int, today: Int) -> (Status, Stage, Int, Int) {
     if said.has(:answer(:complete)) { is_complete = true }
     if (was_finished and not has_none and not is_complete)
         or held.recall_days.has(day)
-        or said.any(kind => kind is :answer(:none_exist | :complete) | :narrow | :withdraw(_)) {
+        or lifted_days.has(day)
+        or said.any(kind => kind is :answer(:none_exist | :complete) | :narrow) {
       changed_on = day
     }
   }
@@ -176,10 +183,11 @@ fn model(steps: [Step], due: Int, today: Int) -> (Status, Stage, Int, Int) {
     :needs_discussion
   }
 
-  (status, stage, deadline, held.produced)
+  discuss_from = withheld_days.max() else max(deadline + 1, changed_on)
+  Standing { status, stage, deadline, discuss_from, produced: held.produced }
 }
 
-fn expect_agreement(steps: [Step], due: Int, today: Int) {
+fn finding_for(steps: [Step], due: Int, today: Int) -> Finding {
   entries = List.filled_by(steps.size, id => Entry {
     id,
     date: calendar.date_of(steps[id].day),
@@ -188,9 +196,18 @@ fn expect_agreement(steps: [Step], due: Int, today: Int) {
 
   known = Facts.of(entries)
   topic = TopicName { set: "P1", request: 1, label: "a" }
-  found = assess(topic, known.about("P1", 1), known.ledger, due, today)
-  produced = found.produced.sum(span => span.size())
-  expect (found.reason.status, found.stage, found.deadline, produced) == model(steps, due, today)
+  assess(topic, known.about("P1", 1), known.ledger, due, today)
+}
+
+fn expect_agreement(steps: [Step], due: Int, today: Int) {
+  found = finding_for(steps, due, today)
+  expect model(steps, due, today) == Standing {
+    status: found.reason.status,
+    stage: found.stage,
+    deadline: found.deadline,
+    discuss_from: found.discuss_from,
+    produced: found.produced.sum(span => span.size()),
+  }
 }
 
 // Each prefix is checked too, since a long docket nearly always ends up with the topic dropped.
@@ -230,5 +247,49 @@ test "findings agree with the model, whenever the discussion was" {
         )
       }
     }
+  }
+}
+
+// Random dockets seldom withdraw one objection twice, or each of two, so this tries all such ways.
+test "findings agree with the model, however two objections are withdrawn" {
+  targets: List<Target> = [:first_a, :first_b, :first_whole]
+  var objections = List<Step>(), withdrawals = List<Step>()
+  for target in targets {
+    objections.push(Step { day: 0, target, kind: :object(true) })
+    objections.push(Step { day: 0, target, kind: :object(false) })
+    for id in 0..2 {
+      withdrawals.push(Step { day: 2, target, kind: :withdraw(id) })
+      withdrawals.push(Step { day: 4, target, kind: :withdraw(id) })
+    }
+  }
+
+  talk = Step { day: 3, target: :first_whole, kind: :discuss }
+  for first in objections {
+    for second in objections {
+      for third in withdrawals {
+        for fourth in withdrawals {
+          expect_agreement([first, second, third, fourth, talk], due: 0, today: 5)
+        }
+      }
+    }
+  }
+}
+
+// This compares whole findings, and needs no model.
+test "a withdrawal changes nothing about a topic that its objection wasn't withholding" (
+  steps: [Step; 8],
+  day: FewDays,
+  target: Target,
+  due: FewDays,
+  today: FewDays,
+) {
+  before = finding_for(steps, due, today)
+  for id in 0..6 {
+    was_withholding = steps[id].kind is :object(true)
+      and steps[id].is_ours()
+      and not steps.any(step => step.is_ours() and step.kind == :withdraw(id) and step.day <= day)
+    if was_withholding { continue }
+    withdrawal = Step { day, target, kind: :withdraw(id) }
+    expect finding_for(steps[..] + [withdrawal], due, today) == before
   }
 }
