@@ -7,7 +7,7 @@ SPEC.md leaves these open. Each has the answer that the service gives today.
    week one isn't a discussion of a deadline missed in week five. For a withheld topic, it has to be
    on or after the latest objection or recall that stands. For any other, it has to be after the
    deadline, and not before the topic was last narrowed, called finished or reopened, or had pages
-   recalled or an objection withdrawn. This errs toward one more discussion, and away from a
+   recalled or an objection lifted. This errs toward one more discussion, and away from a
    premature motion.
 2. **Does a promised date move the deadline?** No, or one side could put off a motion for good by
    promising. The date is shown. If the other side agrees to it, the clerk enters an extension.
@@ -30,6 +30,7 @@ SPEC.md leaves these open. Each has the answer that the service gives today.
    record.
 7. Only the firm's people see a case, and only its clerks change one, though an attorney may record
    a discussion.
+8. A withdrawal changes nothing about a topic that its objection wasn't withholding.
 
 ## Other rules
 - Results go by each entry's `date`, and not by the order of entry. Within one day, a recall comes
@@ -38,6 +39,11 @@ SPEC.md leaves these open. Each has the answer that the service gives today.
 - `complete` with no pages in hand leaves a topic promised. Having nothing is said by `none_exist`.
 - A standing objection withholds a topic even if pages were produced for it, or its scope was
   narrowed. With `is_withholding: false`, it's only on record, and isn't an answer either.
+- A withdrawal affects only the topics that both it and its objection cover. It may cite a whole
+  request, and then means those topics.
+- An objection is lifted from a topic on the date of the earliest withdrawal that covers it and isn't
+  void. A later withdrawal of it is accepted, and doesn't move that topic's `discuss_from`.
+- Withdrawing an objection that's only on record is accepted, and moves nothing.
 - A topic is the smallest thing that can be objected to. For an objection to less, the clerk first
   splits the topic by correcting the request.
 - A citation of a whole request also covers topics that are added to it later.

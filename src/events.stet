@@ -57,7 +57,7 @@ pub type Grounds = List<Ground> where 1 <= it.size <= 20
 // A side may object for the record, and say that it's holding nothing back.
 pub data Objection { about: Citations, grounds: Grounds, is_withholding: Bool = true }
 
-// The objection in the entry `objection` was withdrawn or overruled, for the topics cited.
+// The objection in the entry `objection` was withdrawn or overruled, for the topics that both cite.
 pub data Withdrawal { objection: Int, about: Citations }
 
 // A request has one deadline, so an extension can't name a topic.

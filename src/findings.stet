@@ -79,6 +79,10 @@ spec fn lifts(acts: [Act], act: Act) -> Bool {
     }
 }
 
+spec fn changes_topic(acts: [Act], act: Act) -> Bool {
+  lifts(acts, act) or act.what is :narrowed | :completed | :none_exist | :promised(_)
+}
+
 fn standing_objections(acts: [Act]) -> List<Act> {
   claim every act in result { acts.has(act) and stands(acts, act) }
   claim every act in acts {
@@ -87,6 +91,46 @@ fn standing_objections(acts: [Act]) -> List<Act> {
 
   withdrawn = Set.of(acts.filter_map(act => if act.what is :withdrew(id) { id } else { none }))
   acts.filter(act => act.what is :objected and not withdrawn.has(act.entry))
+}
+
+// The day on which each objection was first withdrawn, by its entry.
+fn first_withdrawals(acts: [Act]) -> Map<Int, Day> {
+  claim every id, day in result {
+    any act in acts { act.what == :withdrew(id) and act.day == day }
+  }
+
+  claim every act in acts {
+    if act.what is :withdrew(id) { result.get(id) is some(day) and day <= act.day }
+  }
+
+  var days = Map<Int, Day>()
+  for at, act in acts {
+    invariant every id, day in days {
+      any seen in acts { seen.what == :withdrew(id) and seen.day == day }
+    }
+
+    invariant every seen in acts[..at] {
+      if seen.what is :withdrew(id) { days.get(id) is some(day) and day <= seen.day }
+    }
+
+    if act.what is :withdrew(id) { days[id] = min(days.get(id) else act.day, act.day) }
+  }
+
+  days
+}
+
+// The last day on which an objection stopped withholding the topic.
+fn last_lifting(acts: [Act]) -> Day? {
+  claim if result is some(day) {
+    any act in acts { lifts(acts, act) and act.day == day }
+  }
+
+  claim every act in acts {
+    if lifts(acts, act) { result is some(day) and act.day <= day }
+  }
+
+  withdrawn = first_withdrawals(acts)
+  acts.filter_map(act => if act.what is :objected { withdrawn.get(act.entry) } else { none }).max()
 }
 
 fn reason_from(acts: [Act], objections: [Act], has_pages: Bool, has_open_recall: Bool) -> Reason {
@@ -156,9 +200,13 @@ fn withheld_since(objections: [Act], own_pages: Ledger) -> Day? {
 // doesn't move that, or a side could keep a motion off by making one after each discussion.
 fn late_since(acts: [Act], own_pages: Ledger, deadline: Day) -> Day {
   claim result > deadline
+  claim result == deadline + 1
+    or own_pages.last_recall() == result
+    or any act in acts { act.day == result and changes_topic(acts, act) }
 
   var days: List<Day> = [deadline + 1]
-  if last_day(acts, act => act.what is :withdrew(_) | :narrowed) is some(day) { days.push(day) }
+  if last_lifting(acts) is some(day) { days.push(day) }
+  if last_day(acts, act => act.what is :narrowed) is some(day) { days.push(day) }
   if own_pages.last_recall() is some(day) { days.push(day) }
   if last_day(acts, act => act.what is :completed | :none_exist) is some(finished) {
     promises = acts.filter(act => act.what is :promised(_) and act.day > finished)
@@ -248,10 +296,7 @@ fn weigh(acts: [Act], ledger: Ledger, due: Day, today: Day) -> Finding {
   claim if result.reason.status is :promised | :unanswered {
     result.discuss_from == result.deadline + 1
       or pages_delivered(acts, ledger).last_recall() == result.discuss_from
-      or any act in acts {
-        act.day == result.discuss_from
-          and (lifts(acts, act) or act.what is :narrowed | :completed | :none_exist | :promised(_))
-      }
+      or any act in acts { act.day == result.discuss_from and changes_topic(acts, act) }
   }
 
   // For one that's withheld, that day is only set by what still withholds it.
@@ -282,6 +327,7 @@ fn weigh(acts: [Act], ledger: Ledger, due: Day, today: Day) -> Finding {
   }
 
   objections = standing_objections(acts)
+  prove objections.is_empty() or stands(acts, objections[0]) and acts.has(objections[0])
   own_pages = pages_delivered(acts, ledger)
   produced = own_pages.in_hand()
   reason = reason_from(
