@@ -61,10 +61,11 @@ pub fn Matter.open(take clerk: TestClient, served_on: Str = "2027-01-04") -> Mat
   Matter { clerk, path, year: served_on[..4] }
 }
 
-// Turns "1a 2" into the citations of request 1's topic a, and all of request 2.
+// Turns "1ab 2" into the citations of request 1's topics a and b, and all of request 2.
 pub fn cite(names: Str) -> Text {
   citations = names.words().map(name => {
-    topics = if name.size > 1 { ", \"topics\": [\"{name[1..]}\"]" } else { "" }
+    labels = name[1..].char_list().map(label => "\"{label}\"")
+    topics = if labels.is_empty() { "" } else { ", \"topics\": [{labels.join(", ")}]" }
     "\{\"set\": \"P1\", \"request\": {name[..1]}{topics}}"
   })
 

@@ -339,6 +339,39 @@ test "withdrawing an objection that's only on record moves nothing" {
   })
 }
 
+test "a withdrawal that names a topic outside its objection is refused whole" {
+  with_server(() => {
+    (matter, id) = discussed_objection("1b")
+    for about in ["1a", "1ab"] {
+      reply = matter.send("07-15", withdrawal(id, about))
+      expect reply.status() == 400 and reply.text_at("code") == "not_objected_to"
+    }
+
+    expect admin().get("{matter.path}/entries").int_at("items.size") == 2
+    expect matter.standing("a") == "unanswered ready from 07-02 on 07-10"
+    expect matter.standing("b") == "withheld ready from 06-20 on 07-10"
+  })
+}
+
+test "such a withdrawal that's already on a docket stays, and counts for what both cover" {
+  with_server(() => {
+    (matter, id) = discussed_objection("1b")
+    for (date, about) in [("2026-07-12", "1a"), ("2026-07-15", "1ab")] {
+      saved = withdrawal(id, about)
+      with db.Pool = db.new_pool(), db.Db = test_db.of_scene() {
+        db.transaction(tx => tx.must_change("""
+          insert into entry (lawsuit_id, date, event, entered_by, refers_to, bytes)
+          values (1, {date}::text::date, {saved}::text::jsonb, 1, {id}, {saved.size})
+          """))
+      }
+    }
+
+    expect admin().get("{matter.path}/entries").int_at("items.size") == 4
+    expect matter.standing("a") == "unanswered ready from 07-02 on 07-10"
+    expect matter.standing("b") == "unanswered needs_discussion from 07-15"
+  })
+}
+
 // ## Extensions
 
 test "an extension moves only the request that it names, and only later" {
