@@ -285,6 +285,14 @@ test "a withdrawal needs an earlier objection to that request, in its own case" 
     expect matter.send("01-31", withdrawal(id, "1")).text_at("code") == "unknown_entry"
     expect matter.send("02-10", withdrawal(answer, "1")).text_at("code") == "unknown_entry"
     expect matter.send("02-10", withdrawal(id, "2")).text_at("code") == "not_objected_to"
+
+    _ = add_set(admin(), matter.path, "P2", set_details("2027-01-04"))
+    _ = add_requests(admin(), "{matter.path}/sets/P2", [1])
+    for about in ["1", "1a"] {
+      in_other_set = withdrawal(id, about).replace("P1", "P2")
+      expect matter.send("02-10", in_other_set).text_at("code") == "not_objected_to"
+    }
+
     _ = matter.void(id)
     expect matter.send("02-10", withdrawal(id, "1")).text_at("code") == "unknown_entry"
   })
@@ -353,7 +361,46 @@ test "a withdrawal that names a topic outside its objection is refused whole" {
   })
 }
 
-test "such a withdrawal that's already on a docket stays, and counts for what both cover" {
+// Whether citations such as "1ab 2" take in a topic such as "2a".
+fn is_cited(topic: Str, about: Str) -> Bool {
+  about.words().any(name => name[0] == topic[0] and (name.size == 1 or name.has(topic[1])))
+}
+
+test "a withdrawal is accepted just if all that it names was objected to, and then lifts that" {
+  ways = ["1", "1a", "1b", "1ab", "2", "2a", "1a 1b", "1a 1", "1a 2b", "1b 2"]
+  topics = ["1a", "1b", "2a", "2b"]
+  with_server(() => {
+    for objected in ways {
+      matter = Matter.open(admin())
+      id = matter.enter("02-01", objection(objected, "burden"))
+      withheld = topics.filter(topic => is_cited(topic, objected))
+      for withdrawn in ways {
+        reply = matter.send("02-10", withdrawal(id, withdrawn))
+        is_right = withdrawn.words().all(name => if name.size == 1 {
+          withheld.any(topic => is_cited(topic, name))
+        } else {
+          topics.all(topic => withheld.has(topic) or not is_cited(topic, name))
+        })
+
+        expect (objected, withdrawn, reply.status())
+          == (objected, withdrawn, if is_right { 201 } else { 400 })
+        statuses = topics.map(topic => {
+          is_lifted = is_right and is_cited(topic, withdrawn)
+          if withheld.has(topic) and not is_lifted { "withheld" } else { "unanswered" }
+        })
+
+        expect matter.column("status") == statuses.join(" ")
+        if is_right {
+          expect matter.void(reply.int_at("id")).status() == 204
+        } else {
+          expect reply.text_at("code") == "not_objected_to"
+        }
+      }
+    }
+  })
+}
+
+test "a withdrawal that was saved with a wrong label stays, and counts for what both cover" {
   with_server(() => {
     (matter, id) = discussed_objection("1b")
     for (date, about) in [("2026-07-12", "1a"), ("2026-07-15", "1ab")] {
