@@ -41,6 +41,9 @@ SPEC.md leaves these open. Each has the answer that the service gives today.
   narrowed. With `is_withholding: false`, it's only on record, and isn't an answer either.
 - A withdrawal affects only the topics that both it and its objection cover. It may cite a whole
   request, and then means those topics.
+- A withdrawal that names, by label, a topic that its objection doesn't cover is refused whole, with
+  400 `not_objected_to`, as is one that cites a request that its objection doesn't. Any that's
+  already on a docket stays, and counts for the topics that both cover.
 - An objection is lifted from a topic on the date of the earliest withdrawal that covers it and isn't
   void. A later withdrawal of it is accepted, and doesn't move that topic's `discuss_from`.
 - Withdrawing an objection that's only on record is accepted, and moves nothing.

@@ -15,7 +15,7 @@ import ./calendar { EnteredDate }
 import ./events { Citation, Event, Recall, Withdrawal }
 import ./pages { Span }
 import ./requests { Remark }
-import ./sets
+import ./sets { Code }
 
 pub fn add_routes(edit router: http.Router<Text>) {
   router.query("GET /cases/:case_id/entries", list_entries)
@@ -112,16 +112,36 @@ fn earlier_event(edit tx: Tx, reader: Reader, id: Int, date: Date) -> Event? {
   entry.event.value
 }
 
+// The part of one request that an objection is about.
+data Coverage { is_whole: Bool = false, labels: Set<Code> = Set() }
+
 fn check_withdrawal(edit tx: Tx, reader: Reader, withdrawal: Withdrawal, date: Date) {
   id = withdrawal.objection
   some(:objection(objection)) = earlier_event(edit tx, reader, id, date)
     else fail error.bad_request("entry {id} isn't an objection made by then", code: "unknown_entry")
 
-  objected_to = Set.of(objection.about.map(citation => (copy citation.set, citation.request)))
+  // An objection may cite one request several times, and covers all that those name.
+  var objected_to = Map<(Text, Int), Coverage>()
+  for citation in objection.about {
+    edit covered = objected_to.get_or_insert((copy citation.set, citation.request), Coverage {})
+    if citation.topics is some(labels) {
+      covered.labels.extend(labels)
+    } else {
+      covered.is_whole = true
+    }
+  }
+
   for citation in withdrawal.about {
-    if not objected_to.has((copy citation.set, citation.request)) {
+    number = citation.request
+    covered = objected_to.get((copy citation.set, number)) else fail error.bad_request(
+      "entry {id} isn't about request {number}",
+      code: "not_objected_to",
+    )
+    if not covered.is_whole
+        and citation.topics is some(labels)
+        and labels.any(label => not covered.labels.has(label)) {
       fail error.bad_request(
-        "entry {id} isn't about request {citation.request}",
+        "entry {id} isn't about all of those topics of request {number}",
         code: "not_objected_to",
       )
     }

@@ -111,6 +111,21 @@ def most_citations():
     enter(case, LAST, "withdrawal", objection=last - 1, about=objection["about"])
 
 
+def most_labels():
+    """An objection names all topics but one by label, many times, and its withdrawals fill the docket."""
+    case = new_case(requests=100, topics=50)
+    labels = [f"t{i}" for i in range(50)]
+    every = [{**citation, "topics": labels} for citation in whole(range(1, 101))]
+    all_but_one = (every[:-1] + [{**every[-1], "topics": labels[:-1]}]) * 31
+    objection = enter(case, SERVED, "objection", about=all_but_one, grounds=["burden"])["id"]
+    slip = enter(case, LATER, "withdrawal", 400, objection=objection, about=all_but_one + every[-1:])
+    assert slip["code"] == "not_objected_to"
+    for date in [LAST] * 5 + [LATER]:
+        enter(case, date, "withdrawal", objection=objection, about=all_but_one)
+    assert enter(case, LAST, "withdrawal", 409, objection=objection, about=all_but_one)["code"] == "case_full"
+    assert [topic["discuss_from"] for topic in read_everything(case)] == [LATER] * 4_999 + ["2020-02-06"]
+
+
 def wait_for_server():
     for _ in range(300):
         try:
@@ -126,6 +141,7 @@ try:
     most_text()
     most_pages()
     most_citations()
+    most_labels()
 finally:
     server.terminate()
     server.wait()
