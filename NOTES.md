@@ -1,27 +1,11 @@
 # Notes
 
 ## Open questions
-SPEC.md leaves these open. Each has the answer that the service gives today.
-
-1. **Does a discussion count if it came before the deficiency?** No. A call about scheduling in
-   week one isn't a discussion of a deadline missed in week five. For a withheld topic, it has to be
-   on or after the latest objection or recall that stands. For any other, it has to be after the
-   deadline, and not before the topic was last narrowed, called finished or reopened, or had pages
-   recalled or an objection lifted. This errs toward one more discussion, and away from a
-   premature motion.
-2. **Does a promised date move the deadline?** No, or one side could put off a motion for good by
-   promising. The date is shown. If the other side agrees to it, the clerk enters an extension.
-3. **Do some pages satisfy a topic?** Not until the responding side says that it has finished, since
-   productions are rolling. Until then the topic is promised.
-4. **What is a topic whose pages were recalled?** Withheld, until those pages are delivered again or
-   the requesting side accepts the recall.
-5. **What is a topic that the sides agreed to drop?** It has a fifth status, `dropped`, since calling
-   it satisfied would say that something was produced.
-6. **May everyone in the firm see every case?** Yes. There are no ethical walls between cases.
+None.
 
 ## Rules that must always hold
-1. Nothing is called ready for a motion until its deadline has passed and a discussion of it is on
-   record.
+1. Nothing is called ready for a motion until its deadline has passed and a discussion that counts
+   is on record.
 2. An extension moves only the requests that it names, and never makes one due sooner.
 3. An objection to part of a request leaves the rest due.
 4. Recalled pages don't count as produced, unless they're delivered again.
@@ -33,6 +17,17 @@ SPEC.md leaves these open. Each has the answer that the service gives today.
 8. A withdrawal changes nothing about a topic that its objection wasn't withholding.
 
 ## Other rules
+- A discussion doesn't count if it came before the deficiency. For a withheld topic, it has to be on
+  or after the latest objection or recall that stands. For any other, it has to be after the
+  deadline, and not before the topic was last narrowed, called finished or reopened, or had pages
+  recalled or an objection lifted.
+- A promised date is shown, but doesn't move the deadline. If the other side agrees to it, the clerk
+  enters an extension.
+- Pages alone leave a topic promised, until the responding side says that it has finished.
+- A topic whose pages were recalled is withheld, until those pages are delivered again or the
+  requesting side accepts the recall.
+- A topic that the sides agreed to drop has a fifth status, `dropped`.
+- Everyone in the firm sees every case. There are no ethical walls between cases.
 - Results go by each entry's `date`, and not by the order of entry. Within one day, a recall comes
   after a delivery, and `complete` or `none_exist` comes after `will_produce`.
 - A later `will_produce` reopens a satisfied topic. More pages alone don't.
