@@ -70,7 +70,7 @@ In an event, `about` lists citations, and one with no `topics` is about the whol
 |-|-|
 | `response` | `about`, and an `answer` of `will_produce` (perhaps with `promised_by`), `complete` or `none_exist` |
 | `objection` | `about`, `grounds`, and perhaps `is_withholding: false`. The grounds are `privilege`, `work_product`, `relevance`, `overbreadth`, `burden`, `vagueness`, `privacy` and `other` |
-| `withdrawal` | `objection` (its entry's id), `about`. It's also for one that's overruled |
+| `withdrawal` | `objection` (its entry's id), `about`, which may only name topics that the objection covers, or their whole request. It's also for one that's overruled |
 | `narrowing` | `about`, and either `drops: true` or the new `scope` |
 | `extension` | `requests` (each a `set` and a `request`), `until` |
 | `production` | `deliveries` (each `pages` and `about`), and perhaps `completes`, which cites what's now finished |
@@ -96,8 +96,12 @@ A case holds up to 200 sets, 5,000 topics (50 in a request), 20,000 page ranges 
 
 ## What's proved, and what's tested
 These are proved, for the functions that work out a topic's standing:
-- A topic is only ready if it's open, its deadline has passed, and it has been discussed since each
-  objection that stands. Unless it's withheld, that discussion was after the deadline.
+- A topic is ready exactly when it's open, its deadline has passed, and it has been discussed on or
+  after its `discuss_from`. It's never ready without a discussion since each objection that stands.
+- If it's open and not withheld, `discuss_from` is after its deadline, and no earlier than any day on
+  which an objection was lifted from it.
+- A withdrawal's date only sets an open topic's `discuss_from` if it's the earliest withdrawal of an
+  objection that was withholding that topic.
 - A topic's standing uses just the facts that cite it or its whole request, besides recalls and
   deliveries of its pages. So another request's extension or another topic's objection changes
   nothing.
@@ -110,7 +114,9 @@ These are proved, for the functions that work out a topic's standing:
 - A set's due date allows at least the rules' full number of days.
 
 The rest is only tested. That includes turning entries into those facts and Bates numbers into
-pages, which of several responses counts, the exact day from which a discussion counts, the days
-that each manner of service adds, weekends and holidays, today's date, page totals, the routes and
-the roles. Random dockets are compared with a plain model, and test/full_case.py fills cases to
-their limits. The database itself refuses to delete or rewrite an entry.
+pages, which of several responses counts, how responses, narrowings and recalls move `discuss_from`,
+which withdrawals are refused, the days that each manner of service adds, weekends and holidays,
+today's date, page totals, the routes and the roles. Random dockets are compared with a plain model,
+and with themselves after a withdrawal that lifts nothing, which has to leave a topic's whole
+standing as it was. test/full_case.py fills cases to their limits. The database itself refuses to
+delete or rewrite an entry.
