@@ -100,5 +100,15 @@ pub Migrations is db.Schema {
       "add_entry_page_ranges",
       "alter table entry add column page_ranges integer not null default 0",
     ),
+
+    // A rule has to name its columns, so each that's added to `entry` needs one like this.
+    db_rules.on_update(
+      "entry_keeps_its_referent_and_size",
+      "entry",
+      """
+        (new.refers_to, new.bytes, new.page_ranges)
+          is not distinct from (old.refers_to, old.bytes, old.page_ranges)
+        """,
+    ),
   ]
 }

@@ -1,6 +1,7 @@
 // These tests run the real server beside an empty database, on a simulated network and clock.
 // The clock starts on Monday 2027-03-01, at 09:00 UTC.
 import keys { FakeKeys }
+import sql
 import tasks
 import server/access_test { Customer }
 import server/db { Schema }
@@ -179,6 +180,61 @@ test "the database refuses to rewrite, delete or revive an entry" {
         )
       )
     }
+  })
+}
+
+// These tell two kinds of SQL fragment apart.
+type Voiding {}
+type Rewrite {}
+
+// Whether the database takes a statement that doesn't come through the server.
+fn is_taken(statement: sql.Statement) -> Bool {
+  with db.Pool = db.new_pool(), db.Db = test_db.of_scene() {
+    _ = db.transaction(tx => tx.execute(statement)) catch _ { return false }
+  }
+
+  true
+}
+
+test "the database refuses a change to any column of an entry, even along with voiding it" {
+  with_server(() => {
+    (matter, _) = (Matter.open(hire("cleo", "clerk")), Matter.open(admin()))
+    _ = matter.enter("02-10", withdrawal(matter.enter("02-01", objection("1", "burden")), "1"))
+    voiding: sql.Fragment<Voiding> = "voided_by = 1, voided_at = now(), void_reason = 'x'"
+    changes: List<sql.Fragment<Rewrite>> = [
+      "id = 9",
+      "lawsuit_id = 2",
+      "date = date + 1",
+      "event = event - 'about'",
+      "note = 'x'",
+      "entered_by = 1",
+      "entered_at = entered_at - interval '1 day'",
+      "refers_to = null",
+      "bytes = 0",
+      "page_ranges = 1",
+    ]
+
+    // There's a change for each column but the three of `voiding`, so a new one can't be missed.
+    columns = test_db.rows("select 1 from information_schema.columns where table_name = 'entry'")
+    expect columns.size == changes.size + 3
+
+    for at, change in changes {
+      expect (at, is_taken("update entry set {change} where id = 2")) == (at, false)
+      expect (at, is_taken("update entry set {change}, {voiding} where id = 2")) == (at, false)
+    }
+
+    expect is_taken("update entry set {voiding} where id = 2")
+    expect not is_taken("update entry set void_reason = 'y' where id = 2")
+  })
+}
+
+test "the database refuses to empty the docket" {
+  with_server(() => {
+    matter = Matter.open(admin())
+    _ = matter.enter("02-01", response("1", "complete"))
+    expect not is_taken("truncate entry")
+    expect not is_taken("truncate lawsuit cascade")
+    expect admin().get("{matter.path}/entries").int_at("items.size") == 1
   })
 }
 
