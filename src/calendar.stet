@@ -48,9 +48,18 @@ fn Rules.is_closed(self, day: Day) -> Bool {
   is_weekend or @holidays.any(holiday => holiday.day_number() == day)
 }
 
+// Monday to Friday, unless it's a holiday. Day 4 was a Monday.
+spec fn Rules.is_court_day(self, day: Int) -> Bool {
+  (day - 4).floor_mod(7) < 5 and every holiday in @holidays { holiday.day_number() != day }
+}
+
+// Whether `end` is the first court day that's on or after `start`.
+spec fn Rules.runs_on_to(self, start: Int, end: Int) -> Bool {
+  start <= end and @is_court_day(end) and every skipped in start..end { not @is_court_day(skipped) }
+}
+
 fn Rules.court_day_from(self, start: Day) -> Day {
-  claim result >= start and not @is_closed(result)
-  claim every skipped in start..result { @is_closed(skipped) }
+  claim @runs_on_to(start, result)
 
   var day = start
   while @is_closed(day) { day += 1 }
@@ -59,9 +68,30 @@ fn Rules.court_day_from(self, start: Day) -> Day {
 
 // The last day to respond, before any extension. The day of service isn't counted.
 pub fn Rules.due_day(self, served: Day, service: Service) -> Day {
-  spec full_time = served + @response_days + @added_days.when_served_by(service)
-  claim result >= full_time
-  claim if @rollover is :off { result == full_time } else { not @is_closed(result) }
+  spec period_end = served + @response_days
+  spec added = match service {
+    :hand => 0
+    :electronic => @added_days.electronic
+    :overnight => @added_days.overnight
+    :mail => @added_days.mail
+  }
+
+  // It's exactly the day that the rules give.
+  claim match @rollover {
+    :off => result == period_end + added
+    :after_added_days => @runs_on_to(period_end + added, result)
+    :before_and_after_added_days => any rolled: Day {
+      @runs_on_to(period_end, rolled) and @runs_on_to(rolled + added, result)
+    }
+  }
+
+  // The responding side always has its full time.
+  claim result >= period_end + added
+
+  // The requesting side waits no longer than that, unless a period ends when the court is closed.
+  claim if @is_court_day(period_end) and @is_court_day(period_end + added) {
+    result == period_end + added
+  }
 
   var day = served + @response_days
   if @rollover is :before_and_after_added_days { day = @court_day_from(day) }
