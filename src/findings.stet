@@ -3,7 +3,7 @@
 import json { Json }
 import ./calendar { Day }
 import ./facts { Act, Fact }
-import ./pages { Ledger, Span }
+import ./pages { Ledger, Mark, Span }
 import ./sets { Code }
 
 pub type Status = satisfied | promised | withheld | unanswered | dropped
@@ -183,6 +183,8 @@ fn withheld_since(objections: [Act], own_pages: Ledger) -> Day? {
     every act in objections { act.day <= since }
   }
 
+  claim if own_pages.last_open_recall() is some(day) { result is some(since) and day <= since }
+
   var days = objections.map(act => act.day)
   if own_pages.last_open_recall() is some(day) { days.push(day) }
   days.max()
@@ -192,6 +194,7 @@ fn withheld_since(objections: [Act], own_pages: Ledger) -> Day? {
 // doesn't move that, or a side could keep a motion off by making one after each discussion.
 fn late_since(acts: [Act], own_pages: Ledger, deadline: Day) -> Day {
   claim result > deadline
+  claim if own_pages.last_recall() is some(day) { day <= result }
   claim result == deadline + 1
     or own_pages.last_recall() == result
     or any act in acts { act.day == result and changes_topic(acts, act) }
@@ -228,7 +231,20 @@ spec fn was_delivered(acts: [Act], page: Int) -> Bool {
   }
 }
 
+// Whether the page is one of the topic's, and `recall` is keeping it back.
+spec fn is_kept_back(acts: [Act], ledger: Ledger, page: Int, recall: Mark) -> Bool {
+  was_delivered(acts, page) and ledger.has_mark(page, recall) and recall.state is not :delivered
+}
+
+spec fn is_contested(acts: [Act], ledger: Ledger, page: Int, recall: Mark) -> Bool {
+  is_kept_back(acts, ledger, page, recall) and recall.state is :recalled
+}
+
 fn pages_delivered(acts: [Act], ledger: Ledger) -> Ledger {
+  claim every page: Int, mark: Mark {
+    result.has_mark(page, mark) == (ledger.has_mark(page, mark) and was_delivered(acts, page))
+  }
+
   claim every page: Int {
     result.has_in_hand(page) == (ledger.has_in_hand(page) and was_delivered(acts, page))
   }
@@ -286,20 +302,39 @@ fn weigh(acts: [Act], ledger: Ledger, due: Day, today: Day) -> Finding {
 
   claim if result.reason.status is :promised | :unanswered {
     result.discuss_from == result.deadline + 1
-      or pages_delivered(acts, ledger).last_recall() == result.discuss_from
+      or (any page: Int, recall: Mark {
+        is_kept_back(acts, ledger, page, recall) and recall.day == result.discuss_from
+      })
       or any act in acts { act.day == result.discuss_from and changes_topic(acts, act) }
   }
 
   // For one that's withheld, that day is only set by what still withholds it.
   claim if result.reason.status is :withheld {
-    pages_delivered(acts, ledger).last_open_recall() == result.discuss_from
-      or any act in acts { stands(acts, act) and act.day == result.discuss_from }
+    (any act in acts { stands(acts, act) and act.day == result.discuss_from })
+      or any page: Int, recall: Mark {
+        is_contested(acts, ledger, page, recall) and recall.day == result.discuss_from
+      }
+  }
+
+  // No discussion counts that's earlier than a contested recall, or if the topic isn't withheld,
+  // than an accepted one.
+  claim every page: Int, recall: Mark {
+    if is_kept_back(acts, ledger, page, recall)
+        and (recall.state is :recalled or result.reason.status is :promised | :unanswered) {
+      recall.day <= result.discuss_from
+    }
   }
 
   // Only an agreement drops a topic. Otherwise, an objection withholds it until that's withdrawn.
   spec is_dropped = any act in acts { act.what is :dropped }
   claim (result.reason.status is :dropped) == is_dropped
   claim (result.reason is :objection) == (not is_dropped and any act in acts { stands(acts, act) })
+
+  // So does a contested recall, and nothing else.
+  claim (result.reason.status is :withheld)
+    == (not is_dropped
+      and ((any act in acts { stands(acts, act) })
+        or any page: Int, recall: Mark { is_contested(acts, ledger, page, recall) }))
 
   // Nothing that's owed goes unlisted.
   claim if result.reason.status is :satisfied {
@@ -315,6 +350,11 @@ fn weigh(acts: [Act], ledger: Ledger, due: Day, today: Day) -> Finding {
   // Its pages are those that were delivered for it, and that the ledger has in hand.
   claim every page: Int {
     pages.covers(result.produced, page) == (ledger.has_in_hand(page) and was_delivered(acts, page))
+  }
+
+  claim every page: Int {
+    pages.covers(result.recalled, page)
+      == any recall: Mark { is_kept_back(acts, ledger, page, recall) }
   }
 
   objections = standing_objections(acts)

@@ -141,6 +141,8 @@ fn Ledger.clipped_to(self, span: Span) -> List<Run> {
   })
 }
 
+pub spec fn Ledger.has_mark(self, page: Int, mark: Mark) -> Bool { is_marked(@runs, page, mark) }
+
 pub spec fn Ledger.has_in_hand(self, page: Int) -> Bool {
   any run in @runs { has_page(run.span, page) and run.mark.state is :delivered }
 }
@@ -152,10 +154,19 @@ pub fn Ledger.in_hand(self) -> List<Span> {
 }
 
 pub fn Ledger.taken_back(self) -> List<Span> {
+  claim every page: Int {
+    covers(result, page)
+      == any mark: Mark { @has_mark(page, mark) and mark.state is not :delivered }
+  }
+
   union(@runs.filter_map(run => if run.mark.state is not :delivered { run.span } else { none }))
 }
 
 fn Ledger.last_day_of(self, is_wanted: fn(State) -> Bool) -> Day? {
+  claim every run in @runs {
+    if is_wanted(run.mark.state) { result is some(day) and run.mark.day <= day }
+  }
+
   var last: Day? = none
   for run in @runs {
     if is_wanted(run.mark.state) { last = max(last else run.mark.day, run.mark.day) }
@@ -165,10 +176,38 @@ fn Ledger.last_day_of(self, is_wanted: fn(State) -> Bool) -> Day? {
 }
 
 // The day of the latest recall that's keeping a page back.
-pub fn Ledger.last_recall(self) -> Day? { @last_day_of(state => state is not :delivered) }
+pub fn Ledger.last_recall(self) -> Day? {
+  claim every page: Int, mark: Mark {
+    if @has_mark(page, mark) and mark.state is not :delivered {
+      result is some(day) and mark.day <= day
+    }
+  }
+
+  claim if result is some(day) {
+    any page: Int, mark: Mark {
+      @has_mark(page, mark) and mark.state is not :delivered and mark.day == day
+    }
+  }
+
+  prove every run in @runs { @has_mark(run.span.first, run.mark) }
+  @last_day_of(state => state is not :delivered)
+}
 
 // The day of the latest recall that's keeping a page back, and hasn't been accepted.
-pub fn Ledger.last_open_recall(self) -> Day? { @last_day_of(state => state is :recalled) }
+pub fn Ledger.last_open_recall(self) -> Day? {
+  claim every page: Int, mark: Mark {
+    if @has_mark(page, mark) and mark.state is :recalled { result is some(day) and mark.day <= day }
+  }
+
+  claim if result is some(day) {
+    any page: Int, mark: Mark {
+      @has_mark(page, mark) and mark.state is :recalled and mark.day == day
+    }
+  }
+
+  prove every run in @runs { @has_mark(run.span.first, run.mark) }
+  @last_day_of(state => state is :recalled)
+}
 
 pub spec fn covers(spans: [Span], page: Int) -> Bool {
   any span in spans { has_page(span, page) }
