@@ -4,6 +4,7 @@ import ./bates { Numbering }
 import ./calendar { Day }
 import ./docket { Entry }
 import ./events { Citation, Event }
+import ./meaning { is_numbered, states }
 import ./pages { Ledger, Mark, Run, Span, State }
 
 pub type What =
@@ -28,7 +29,18 @@ pub type Facts {
   pub readonly ledger: Ledger = Ledger.of([]),
 }
 
+pub spec fn Facts.has(self, fact: Fact) -> Bool {
+  @by_request.get((fact.about.set, fact.about.request)) is some(found) and found.has(fact)
+}
+
 pub fn Facts.of(entries: [Entry]) -> Facts {
+  // No fact is lost, and none is made up.
+  claim every fact: Fact {
+    result.has(fact) == any entry in entries { states(entry, fact, result.numbering) }
+  }
+
+  claim every entry in entries { is_numbered(entry, result.numbering) }
+
   accepted = Set.of(entries.filter_map(entry => if entry.event.value is :acceptance(acceptance) {
     acceptance.recall
   } else {
@@ -36,17 +48,34 @@ pub fn Facts.of(entries: [Entry]) -> Facts {
   }))
 
   var facts = Facts {}, history = List<Run>()
-  for entry in entries { facts.add_entry(entry, accepted, edit history) }
+  for at, entry in entries {
+    invariant every done in entries[..at] { is_numbered(done, facts.numbering) }
+    invariant every fact: Fact {
+      facts.has(fact) == any done in entries[..at] { states(done, fact, facts.numbering) }
+    }
+
+    facts.add_entry(entry, accepted, edit history)
+  }
+
   facts.ledger = Ledger.of(history)
   facts
 }
 
 pub fn Facts.about(self, set: Str, request: Int) -> [Fact] {
+  claim every fact: Fact {
+    if fact.about.set == set and fact.about.request == request { result.has(fact) == @has(fact) }
+  }
+
   found = @by_request.get((copy set, request)) else return []
   found
 }
 
 fn Facts.add_entry(edit self, entry: Entry, accepted_recalls: Set<Int>, edit history: List<Run>) {
+  claim @numbering.extends(old @numbering) and is_numbered(entry, @numbering)
+  claim every fact: Fact {
+    @has(fact) == ((old self).has(fact) or states(entry, fact, @numbering))
+  }
+
   day = entry.date.day_number()
   match entry.event.value {
     :response(response) => @add(entry, response.about, match response.answer {
@@ -62,14 +91,30 @@ fn Facts.add_entry(edit self, entry: Entry, accepted_recalls: Set<Int>, edit his
     :withdrawal(withdrawal) => @add(entry, withdrawal.about, :withdrew(withdrawal.objection))
     :recall(recall) => {
       state: State = if accepted_recalls.has(entry.id) { :recall_accepted } else { :recalled }
-      for range in recall.pages {
+      for at, range in recall.pages {
+        invariant @numbering.extends(old @numbering)
+        invariant every done in recall.pages[..at] { @numbering.knows(done) }
+
         history.push(Run { span: @numbering.span_of(range), mark: Mark { day, state } })
       }
     }
     :acceptance(_) => {}
     :discussion(discussion) => @add(entry, discussion.about, :discussed)
     :production(production) => {
-      for delivery in production.deliveries {
+      for at, delivery in production.deliveries {
+        invariant @numbering.extends(old @numbering)
+        invariant every done in production.deliveries[..at] { @numbering.knows(done.pages) }
+        invariant every fact: Fact {
+          @has(fact)
+            == ((old self).has(fact)
+              or (fact.act.entry == entry.id
+                and fact.act.day == day
+                and fact.act.what is :delivered(placed)
+                and any done in production.deliveries[..at] {
+                  done.about.has(fact.about) and @numbering.places(done.pages, placed)
+                }))
+        }
+
         span = @numbering.span_of(delivery.pages)
         history.push(Run { span, mark: Mark { day, state: :delivered } })
         @add(entry, delivery.about, :delivered(span))
@@ -85,6 +130,13 @@ fn Facts.add_entry(edit self, entry: Entry, accepted_recalls: Set<Int>, edit his
 }
 
 fn Facts.add(edit self, entry: Entry, citations: [Citation], what: What) {
+  claim every fact: Fact {
+    @has(fact)
+      == ((old self).has(fact)
+        or (citations.has(fact.about)
+          and fact.act == Act { entry: entry.id, day: entry.date.day_number(), what }))
+  }
+
   act = Act { entry: entry.id, day: entry.date.day_number(), what }
   for about in citations {
     @by_request.get_or_insert((copy about.set, Int(about.request)), []).push(Fact { about, act })
