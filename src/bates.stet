@@ -34,13 +34,15 @@ pub type Numbering { prefixes: List<Prefix> = [], positions: Map<Text, Size> = M
 
 pub fn Numbering.new() -> Numbering { Numbering {} }
 
-pub spec fn Numbering.knows(self, range: PageRange) -> Bool { @positions.has(range.prefix) }
-
 // Whether `span` is where the range is on the number line.
 pub spec fn Numbering.places(self, range: PageRange, span: Span) -> Bool {
   @positions.get(range.prefix) is some(position)
     and span.first == position * pages_per_prefix + range.first
     and span.last == position * pages_per_prefix + range.last
+}
+
+pub spec fn Numbering.knows(self, range: PageRange) -> Bool {
+  any span: Span { @places(range, span) }
 }
 
 pub spec fn Numbering.places_page(self, stamp: Stamp, page: Int) -> Bool {

@@ -1,10 +1,12 @@
 // Breaks the docket's entries down into facts, each of which is about one request, and into
 // a ledger of the case's pages.
-import ./bates { Numbering }
+part proofs/facts
+
+import ./bates { Numbering, PageRange, Stamp }
 import ./calendar { Day }
 import ./docket { Entry }
-import ./events { Citation, Event }
-import ./meaning { is_numbered, states }
+import ./events { Citation, Delivery, Event }
+import ./meaning { happened, happened_last, is_accepted, is_numbered, lists_span, mark_of, states }
 import ./pages { Ledger, Mark, Run, Span, State }
 
 pub type What =
@@ -39,7 +41,13 @@ pub fn Facts.of(entries: [Entry]) -> Facts {
     result.has(fact) == any entry in entries { states(entry, fact, result.numbering) }
   }
 
+  // The ledger has every page, marked with the last thing that happened to it.
   claim every entry in entries { is_numbered(entry, result.numbering) }
+  claim every stamp: Stamp, page: Int, mark: Mark {
+    if result.numbering.places_page(stamp, page) {
+      result.ledger.has_mark(page, mark) == happened_last(entries, stamp, mark)
+    }
+  }
 
   accepted = Set.of(entries.filter_map(entry => if entry.event.value is :acceptance(acceptance) {
     acceptance.recall
@@ -54,7 +62,23 @@ pub fn Facts.of(entries: [Entry]) -> Facts {
       facts.has(fact) == any done in entries[..at] { states(done, fact, facts.numbering) }
     }
 
+    invariant every run: Run {
+      history.has(run) == any done in entries[..at] {
+        lists_span(done, run.span, facts.numbering)
+          and run.mark == mark_of(done, is_accepted(entries, done))
+      }
+    }
+
+    prove accepted.has(entry.id) == is_accepted(entries, entry)
     facts.add_entry(entry, accepted, edit history)
+  }
+
+  prove every stamp: Stamp, page: Int, mark: Mark {
+    if facts.numbering.places_page(stamp, page) {
+      pages.is_marked(history, page, mark) == happened(entries, stamp, mark)
+    }
+  } by {
+    history_has_what_happened(entries, history, facts.numbering, stamp, page, mark)
   }
 
   facts.ledger = Ledger.of(history)
@@ -76,7 +100,13 @@ fn Facts.add_entry(edit self, entry: Entry, accepted_recalls: Set<Int>, edit his
     @has(fact) == ((old self).has(fact) or states(entry, fact, @numbering))
   }
 
-  day = entry.date.day_number()
+  claim every run: Run {
+    history.has(run)
+      == ((old history).has(run)
+        or (lists_span(entry, run.span, @numbering)
+          and run.mark == mark_of(entry, accepted_recalls.has(entry.id))))
+  }
+
   match entry.event.value {
     :response(response) => @add(entry, response.about, match response.answer {
       :will_produce => :promised(response.promised_by.map(date => Int(date.day_number())))
@@ -91,41 +121,58 @@ fn Facts.add_entry(edit self, entry: Entry, accepted_recalls: Set<Int>, edit his
     :withdrawal(withdrawal) => @add(entry, withdrawal.about, :withdrew(withdrawal.objection))
     :recall(recall) => {
       state: State = if accepted_recalls.has(entry.id) { :recall_accepted } else { :recalled }
-      for at, range in recall.pages {
-        invariant @numbering.extends(old @numbering)
-        invariant every done in recall.pages[..at] { @numbering.knows(done) }
-
-        history.push(Run { span: @numbering.span_of(range), mark: Mark { day, state } })
-      }
+      @add_recall(recall.pages, Mark { day: entry.date.day_number(), state }, edit history)
     }
     :acceptance(_) => {}
     :discussion(discussion) => @add(entry, discussion.about, :discussed)
     :production(production) => {
-      for at, delivery in production.deliveries {
-        invariant @numbering.extends(old @numbering)
-        invariant every done in production.deliveries[..at] { @numbering.knows(done.pages) }
-        invariant every fact: Fact {
-          @has(fact)
-            == ((old self).has(fact)
-              or (fact.act.entry == entry.id
-                and fact.act.day == day
-                and fact.act.what is :delivered(placed)
-                and any done in production.deliveries[..at] {
-                  done.about.has(fact.about) and @numbering.places(done.pages, placed)
-                }))
-        }
-
-        span = @numbering.span_of(delivery.pages)
-        history.push(Run { span, mark: Mark { day, state: :delivered } })
-        @add(entry, delivery.about, :delivered(span))
-      }
-
+      @add_deliveries(entry, production.deliveries, edit history)
       @add(entry, production.completes, :completed)
     }
     :narrowing(narrowing) =>
       @add(entry, narrowing.about, if narrowing.drops { :dropped } else { :narrowed })
     :extension(extension) =>
       @add(entry, entry.event.value.citations(), :extended(extension.until.day_number()))
+  }
+}
+
+fn Facts.add_recall(edit self, ranges: [PageRange], mark: Mark, edit history: List<Run>) {
+  claim every range in ranges { @numbering.knows(range) }
+  claim every run: Run {
+    history.has(run)
+      == ((old history).has(run)
+        or (run.mark == mark and any range in ranges { @numbering.places(range, run.span) }))
+  }
+
+  for range in ranges { history.push(Run { span: @numbering.span_of(range), mark }) }
+}
+
+fn Facts.add_deliveries(edit self, entry: Entry, deliveries: [Delivery], edit history: List<Run>) {
+  spec day = entry.date.day_number()
+  claim every delivery in deliveries { @numbering.knows(delivery.pages) }
+  claim every run: Run {
+    history.has(run)
+      == ((old history).has(run)
+        or (run.mark == Mark { day, state: :delivered }
+          and any delivery in deliveries { @numbering.places(delivery.pages, run.span) }))
+  }
+
+  claim every fact: Fact {
+    @has(fact)
+      == ((old self).has(fact)
+        or (fact.act.entry == entry.id
+          and fact.act.day == day
+          and fact.act.what is :delivered(span)
+          and any delivery in deliveries {
+            delivery.about.has(fact.about) and @numbering.places(delivery.pages, span)
+          }))
+  }
+
+  mark = Mark { day: entry.date.day_number(), state: :delivered }
+  for delivery in deliveries {
+    span = @numbering.span_of(delivery.pages)
+    history.push(Run { span, mark })
+    @add(entry, delivery.about, :delivered(span))
   }
 }
 

@@ -1,9 +1,10 @@
 // What the docket's entries mean, for claims to use. None of this runs. It's what facts.stet is
 // checked against, so it calls none of that code.
-import ./bates { Numbering }
+import ./bates { Numbering, PageRange, Stamp }
 import ./docket { Entry }
 import ./events { Citation, Event }
 import ./facts { Fact, What }
+import ./pages { Mark, Span }
 
 // Whether the event says `what` about the citation.
 spec fn says(event: Event, about: Citation, what: What, numbering: Numbering) -> Bool {
@@ -49,13 +50,57 @@ pub spec fn states(entry: Entry, fact: Fact, numbering: Numbering) -> Bool {
     and says(entry.event.value, fact.about, fact.act.what, numbering)
 }
 
+// ## Pages
+
+// Whether the entry delivers or recalls this range.
+pub spec fn lists(entry: Entry, range: PageRange) -> Bool {
+  match entry.event.value {
+    :production(production) => any delivery in production.deliveries { delivery.pages == range }
+    :recall(recall) => recall.pages.has(range)
+    else => false
+  }
+}
+
 // Whether all of the entry's pages have a place on the number line.
 pub spec fn is_numbered(entry: Entry, numbering: Numbering) -> Bool {
-  match entry.event.value {
-    :production(production) => every delivery in production.deliveries {
-      numbering.knows(delivery.pages)
+  every range: PageRange {
+    if lists(entry, range) { numbering.knows(range) }
+  }
+}
+
+pub spec fn is_accepted(entries: [Entry], recall: Entry) -> Bool {
+  any entry in entries {
+    entry.event.value is :acceptance(acceptance) and acceptance.recall == recall.id
+  }
+}
+
+// What a production or a recall does to the pages that it lists.
+pub spec fn mark_of(entry: Entry, accepted: Bool) -> Mark {
+  day = entry.date.day_number()
+  if entry.event.value is :production(_) { return Mark { day, state: :delivered } }
+  Mark { day, state: if accepted { :recall_accepted } else { :recalled } }
+}
+
+pub spec fn lists_span(entry: Entry, span: Span, numbering: Numbering) -> Bool {
+  any range: PageRange { lists(entry, range) and numbering.places(range, span) }
+}
+
+pub spec fn lists_page(entry: Entry, stamp: Stamp) -> Bool {
+  any range: PageRange { lists(entry, range) and range.has(stamp) }
+}
+
+pub spec fn happened(entries: [Entry], stamp: Stamp, mark: Mark) -> Bool {
+  any entry in entries {
+    lists_page(entry, stamp) and mark == mark_of(entry, is_accepted(entries, entry))
+  }
+}
+
+// Within one day, a recall comes after a delivery, and a contested one after an accepted one.
+pub spec fn happened_last(entries: [Entry], stamp: Stamp, mark: Mark) -> Bool {
+  happened(entries, stamp, mark) and every other: Mark {
+    if happened(entries, stamp, other) and other != mark {
+      other.day < mark.day
+        or (other.day == mark.day and (other.state is :delivered or mark.state is :recalled))
     }
-    :recall(recall) => every range in recall.pages { numbering.knows(range) }
-    else => true
   }
 }

@@ -21,7 +21,7 @@ pub data Run { span: Span, mark: Mark }
 
 spec fn has_page(span: Span, page: Int) -> Bool { span.first <= page <= span.last }
 
-spec fn is_marked(runs: [Run], page: Int, mark: Mark) -> Bool {
+pub spec fn is_marked(runs: [Run], page: Int, mark: Mark) -> Bool {
   any run in runs { has_page(run.span, page) and run.mark == mark }
 }
 
