@@ -79,8 +79,27 @@ spec fn lifts(acts: [Act], act: Act) -> Bool {
     }
 }
 
+// Whether no promise of more documents came on a later day.
+spec fn is_final(acts: [Act], act: Act) -> Bool {
+  not any promise in acts { promise.what is :promised(_) and promise.day > act.day }
+}
+
+spec fn finishes(act: Act) -> Bool { act.what is :completed | :none_exist }
+
+// Whether `act` is a promise, and the work hasn't been called finished since.
+spec fn is_unkept(acts: [Act], act: Act) -> Bool {
+  act.what is :promised(_) and not any other in acts { finishes(other) and other.day >= act.day }
+}
+
+// Whether `act` is the first promise since the work was last called finished.
+spec fn reopens(acts: [Act], act: Act) -> Bool {
+  is_unkept(acts, act)
+    and (any other in acts { finishes(other) })
+    and not any other in acts { is_unkept(acts, other) and other.day < act.day }
+}
+
 spec fn changes_topic(acts: [Act], act: Act) -> Bool {
-  lifts(acts, act) or act.what is :narrowed | :completed | :none_exist | :promised(_)
+  lifts(acts, act) or reopens(acts, act) or finishes(act) or act.what is :narrowed
 }
 
 fn standing_objections(acts: [Act]) -> List<Act> {
@@ -131,10 +150,15 @@ fn reason_from(acts: [Act], objections: [Act], has_pages: Bool, has_open_recall:
   claim (result is :objection) == (not is_dropped and not objections.is_empty())
   claim (result.status is :withheld)
     == (not is_dropped and (not objections.is_empty() or has_open_recall))
-  claim if result.status is :satisfied {
-    any act in acts {
-      act.what is :none_exist or (act.what is :completed and has_pages)
+  claim if result.status is not :dropped | :withheld {
+    (result.status is :satisfied) == any act in acts {
+      is_final(acts, act) and (act.what is :none_exist or (act.what is :completed and has_pages))
     }
+  }
+
+  claim if result.status is not :dropped | :withheld {
+    (result.status is :unanswered)
+      == (not has_pages and not any act in acts { finishes(act) or act.what is :promised(_) })
   }
 
   if acts.any(act => act.what is :dropped) { return :agreement }
@@ -190,11 +214,34 @@ fn withheld_since(objections: [Act], own_pages: Ledger) -> Day? {
   days.max()
 }
 
-// The first day on which a topic that isn't withheld was late as it is now. A further promise
-// doesn't move that, or a side could keep a motion off by making one after each discussion.
+// The day on which the work was last called finished, or of the first promise since. A further
+// promise doesn't move that, or a side could keep a motion off by making one after each discussion.
+fn finished_or_reopened_on(acts: [Act]) -> Day? {
+  claim every act in acts {
+    if finishes(act) or reopens(acts, act) { result is some(day) and act.day <= day }
+  }
+
+  claim if result is some(day) {
+    any act in acts { act.day == day and (finishes(act) or reopens(acts, act)) }
+  }
+
+  finished = try last_day(acts, act => act.what is :completed | :none_exist)
+  prove every act in acts {
+    is_unkept(acts, act) == (act.what is :promised(_) and act.day > finished)
+  }
+
+  promises = acts.filter(act => act.what is :promised(_) and act.day > finished)
+  promises.map(act => act.day).min() else finished
+}
+
+// The first day on which a topic that isn't withheld was late as it is now.
 fn late_since(acts: [Act], own_pages: Ledger, deadline: Day) -> Day {
   claim result > deadline
   claim if own_pages.last_recall() is some(day) { day <= result }
+  claim every act in acts {
+    if changes_topic(acts, act) { act.day <= result }
+  }
+
   claim result == deadline + 1
     or own_pages.last_recall() == result
     or any act in acts { act.day == result and changes_topic(acts, act) }
@@ -203,11 +250,7 @@ fn late_since(acts: [Act], own_pages: Ledger, deadline: Day) -> Day {
   if last_lifting(acts) is some(day) { days.push(day) }
   if last_day(acts, act => act.what is :narrowed) is some(day) { days.push(day) }
   if own_pages.last_recall() is some(day) { days.push(day) }
-  if last_day(acts, act => act.what is :completed | :none_exist) is some(finished) {
-    promises = acts.filter(act => act.what is :promised(_) and act.day > finished)
-    days.push(promises.map(act => act.day).min() else finished)
-  }
-
+  if finished_or_reopened_on(acts) is some(day) { days.push(day) }
   days.max() else panic("it has the deadline")
 }
 
@@ -292,11 +335,11 @@ fn weigh(acts: [Act], ledger: Ledger, due: Day, today: Day) -> Finding {
     }
   }
 
-  // A topic that's owed and not withheld needs a discussion after its deadline and each lifting.
-  // That day is only put off by something that changed the topic.
+  // A topic that's owed and not withheld needs a discussion after its deadline and each change to
+  // it. Nothing else puts that day off.
   claim if result.reason.status is :promised | :unanswered {
     result.discuss_from > result.deadline and every act in acts {
-      if lifts(acts, act) { act.day <= result.discuss_from }
+      if changes_topic(acts, act) { act.day <= result.discuss_from }
     }
   }
 
@@ -336,13 +379,24 @@ fn weigh(acts: [Act], ledger: Ledger, due: Day, today: Day) -> Finding {
       and ((any act in acts { stands(acts, act) })
         or any page: Int, recall: Mark { is_contested(acts, ledger, page, recall) }))
 
-  // Nothing that's owed goes unlisted.
-  claim if result.reason.status is :satisfied {
-    any act in acts {
-      act.what is :none_exist or (act.what is :completed and not result.produced.is_empty())
+  // Otherwise it's satisfied just if that was the last word, and unanswered if there was no word.
+  spec has_pages = not result.produced.is_empty()
+  claim if result.reason.status is not :dropped | :withheld {
+    (result.reason.status is :satisfied) == any act in acts {
+      is_final(acts, act) and (act.what is :none_exist or (act.what is :completed and has_pages))
     }
   }
 
+  claim if result.reason.status is not :dropped | :withheld {
+    (result.reason.status is :unanswered)
+      == (not has_pages and not any act in acts { finishes(act) or act.what is :promised(_) })
+  }
+
+  // Nothing that's owed goes unlisted, and nothing else is listed unless it's withheld.
+  claim result.is_deficiency()
+    == (result.reason.status is :withheld
+      or (result.reason.status is :promised | :unanswered and today > result.deadline))
+  claim (result.stage is :closed) == (result.reason.status is :satisfied | :dropped)
   claim if today > result.deadline and result.reason.status is not :satisfied | :dropped {
     result.stage is :needs_discussion | :ready and result.is_deficiency()
   }
