@@ -64,6 +64,29 @@ pub proof fn span_has_just_its_pages(numbering: Numbering, stamp: Stamp, page: I
   }
 }
 
+pub proof fn page_has_a_stamp(numbering: Numbering, page: Int) {
+  claim every range: PageRange, span: Span {
+    if numbering.places(range, span) and span.first <= page <= span.last {
+      any stamp: Stamp { numbering.places_page(stamp, page) }
+    }
+  } by {
+    prove numbering.places_page(
+      Stamp { prefix: range.prefix, number: range.first + page - span.first },
+      page,
+    )
+  }
+}
+
+pub proof fn stamp_has_a_page(numbering: Numbering, stamp: Stamp) {
+  claim every range: PageRange, span: Span {
+    if numbering.places(range, span) and range.has(stamp) {
+      any page: Int { numbering.places_page(stamp, page) }
+    }
+  } by {
+    prove numbering.places_page(stamp, span.first + stamp.number - range.first)
+  }
+}
+
 pub fn Numbering.span_of(edit self, range: PageRange) -> Span {
   claim @places(range, result) and @extends(old self)
 

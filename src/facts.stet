@@ -35,19 +35,26 @@ pub spec fn Facts.has(self, fact: Fact) -> Bool {
   @by_request.get((fact.about.set, fact.about.request)) is some(found) and found.has(fact)
 }
 
-pub fn Facts.of(entries: [Entry]) -> Facts {
-  // No fact is lost, and none is made up.
-  claim every fact: Fact {
-    result.has(fact) == any entry in entries { states(entry, fact, result.numbering) }
+// No fact is lost, and none is made up.
+pub spec fn Facts.are_stated_by(self, entries: [Entry]) -> Bool {
+  every fact: Fact {
+    @has(fact) == any entry in entries { states(entry, fact, @numbering) }
   }
+}
 
-  // The ledger has every page, marked with the last thing that happened to it.
-  claim every entry in entries { is_numbered(entry, result.numbering) }
-  claim every stamp: Stamp, page: Int, mark: Mark {
-    if result.numbering.places_page(stamp, page) {
-      result.ledger.has_mark(page, mark) == happened_last(entries, stamp, mark)
+// Besides that, the ledger has every page, marked with the last thing that happened to it.
+pub spec fn Facts.are_from(self, entries: [Entry]) -> Bool {
+  @are_stated_by(entries)
+    and (every entry in entries { is_numbered(entry, @numbering) })
+    and every stamp: Stamp, page: Int, mark: Mark {
+      if @numbering.places_page(stamp, page) {
+        @ledger.has_mark(page, mark) == happened_last(entries, stamp, mark)
+      }
     }
-  }
+}
+
+pub fn Facts.of(entries: [Entry]) -> Facts {
+  claim result.are_from(entries)
 
   accepted = Set.of(entries.filter_map(entry => if entry.event.value is :acceptance(acceptance) {
     acceptance.recall

@@ -1,9 +1,16 @@
 // The rules that say where one topic stands. They go by the day on which each thing happened, and
 // not by the order in which it was entered.
+part proofs/findings
+
 import json { Json }
+import ./bates { Stamp }
 import ./calendar { Day }
-import ./facts { Act, Fact }
+import ./docket { Entry }
+import ./events { Citation }
+import ./facts { Act, Fact, Facts, What }
+import ./meaning
 import ./pages { Ledger, Mark, Span }
+import ./rules
 import ./sets { Code }
 
 pub type Status = satisfied | promised | withheld | unanswered | dropped
@@ -454,4 +461,67 @@ pub fn assess(topic: TopicName, facts: [Fact], ledger: Ledger, due: Day, today: 
     == weigh(facts.filter(fact => cites(fact, topic)).map(fact => fact.act), ledger, due, today)
 
   weigh(facts.filter(fact => is_about(fact, topic)).map(fact => fact.act), ledger, due, today)
+}
+
+// What a topic's finding says about the entries that its facts came from.
+pub proof fn finding_follows_the_docket(
+  entries: [Entry],
+  facts: Facts,
+  topic: TopicName,
+  due: Day,
+  today: Day,
+  found: Finding,
+) {
+  require facts.are_from(entries)
+  require found == assess(topic, facts.about(topic.set, topic.request), facts.ledger, due, today)
+
+  // Nothing is ready before its deadline and a discussion that counts.
+  claim if found.stage is :ready { rules.is_ripe(entries, topic, due, today) }
+
+  // An extension moves only the requests that it names, and only later.
+  claim rules.is_deadline(entries, topic, due, found.deadline)
+
+  // An objection withholds just the topics that it cites, and a recall those that had its pages.
+  claim (found.reason.status is :withheld) == rules.is_withheld(entries, topic)
+
+  // A page counts just if it was delivered for the topic, and that's the last that happened to it.
+  claim every stamp: Stamp, page: Int {
+    if facts.numbering.places_page(stamp, page) {
+      pages.covers(found.produced, page) == rules.is_produced(entries, topic, stamp)
+    }
+  }
+
+  // So a recalled page doesn't, unless it was delivered again.
+  claim every stamp: Stamp, page: Int {
+    if facts.numbering.places_page(stamp, page) and rules.is_taken_back(entries, stamp) {
+      not pages.covers(found.produced, page)
+    }
+  } by {
+    recalled_is_not_produced(entries, topic, stamp)
+  }
+
+  // All that's owed stays open, and is a deficiency once it's late.
+  claim (found.stage is not :closed) == rules.is_owed(entries, topic)
+  claim found.is_deficiency() == rules.is_deficient(entries, topic, due, today)
+
+  acts =
+    facts.about(topic.set, topic.request).filter(fact => cites(fact, topic)).map(fact => fact.act)
+  prove found == weigh(acts, facts.ledger, due, today)
+  prove are_acts_of(acts, facts, topic)
+  acts_match_entries(acts, facts, entries, topic)
+  pages_match_entries(acts, facts, entries, topic)
+  deadline_follows(acts, facts.ledger, entries, topic, due, today, found)
+  withholding_follows(acts, facts.ledger, entries, topic, due, today, found)
+  owing_follows(acts, facts.ledger, entries, topic, due, today, found)
+  if found.stage is :ready {
+    readiness_follows(acts, facts.ledger, entries, topic, due, today, found)
+  }
+
+  prove every stamp: Stamp, page: Int {
+    if facts.numbering.places_page(stamp, page) {
+      pages.covers(found.produced, page) == rules.is_produced(entries, topic, stamp)
+    }
+  } by {
+    page_follows(acts, facts, entries, topic, stamp, page)
+  }
 }

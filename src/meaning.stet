@@ -5,9 +5,14 @@ import ./docket { Entry }
 import ./events { Citation, Event }
 import ./facts { Fact, What }
 import ./pages { Mark, Span }
+import ./calendar { Day }
+
+pub spec fn day_of(entry: Entry) -> Day { entry.date.day_number() }
+
+// ## Facts
 
 // Whether the event says `what` about the citation.
-spec fn says(event: Event, about: Citation, what: What, numbering: Numbering) -> Bool {
+pub spec fn says(event: Event, about: Citation, what: What) -> Bool {
   match what {
     :promised(by) => event is :response(response)
       and response.about.has(about)
@@ -37,17 +42,25 @@ spec fn says(event: Event, about: Citation, what: What, numbering: Numbering) ->
     :narrowed =>
       event is :narrowing(narrowing) and narrowing.about.has(about) and not narrowing.drops
     :dropped => event is :narrowing(narrowing) and narrowing.about.has(about) and narrowing.drops
-    :delivered(span) => event is :production(production) and any delivery in production.deliveries {
-      delivery.about.has(about) and numbering.places(delivery.pages, span)
-    }
+    :delivered(_) => false  // A span needs a numbering, so `delivers` has this case.
     :discussed => event is :discussion(discussion) and discussion.about.has(about)
+  }
+}
+
+pub spec fn delivers(event: Event, about: Citation, span: Span, numbering: Numbering) -> Bool {
+  event is :production(production) and any delivery in production.deliveries {
+    delivery.about.has(about) and numbering.places(delivery.pages, span)
   }
 }
 
 pub spec fn states(entry: Entry, fact: Fact, numbering: Numbering) -> Bool {
   fact.act.entry == entry.id
-    and fact.act.day == entry.date.day_number()
-    and says(entry.event.value, fact.about, fact.act.what, numbering)
+    and fact.act.day == day_of(entry)
+    and if fact.act.what is :delivered(span) {
+      delivers(entry.event.value, fact.about, span, numbering)
+    } else {
+      says(entry.event.value, fact.about, fact.act.what)
+    }
 }
 
 // ## Pages
@@ -76,7 +89,7 @@ pub spec fn is_accepted(entries: [Entry], recall: Entry) -> Bool {
 
 // What a production or a recall does to the pages that it lists.
 pub spec fn mark_of(entry: Entry, accepted: Bool) -> Mark {
-  day = entry.date.day_number()
+  day = day_of(entry)
   if entry.event.value is :production(_) { return Mark { day, state: :delivered } }
   Mark { day, state: if accepted { :recall_accepted } else { :recalled } }
 }

@@ -1,0 +1,288 @@
+// These carry what's proved about a topic's acts over to the entries that they came from.
+part of findings
+
+spec fn are_acts_of(acts: [Act], facts: Facts, topic: TopicName) -> Bool {
+  (every fact: Fact {
+    if facts.has(fact) and cites(fact, topic) { acts.has(fact.act) }
+  })
+    and every act in acts {
+      any fact: Fact { facts.has(fact) and cites(fact, topic) and fact.act == act }
+    }
+}
+
+spec fn match_entries(acts: [Act], entries: [Entry], topic: TopicName) -> Bool {
+  (every act in acts {
+    act.what is :delivered(_) or any entry in entries {
+      rules.tells(entry, topic, act.what)
+        and act.entry == entry.id
+        and act.day == meaning.day_of(entry)
+    }
+  })
+    and every entry in entries {
+      every what: What {
+        if rules.tells(entry, topic, what) {
+          any act in acts {
+            act.what == what and act.entry == entry.id and act.day == meaning.day_of(entry)
+          }
+        }
+      }
+    }
+}
+
+proof fn acts_match_entries(acts: [Act], facts: Facts, entries: [Entry], topic: TopicName) {
+  require facts.are_stated_by(entries) and are_acts_of(acts, facts, topic)
+
+  claim match_entries(acts, entries, topic)
+
+  prove every entry: Entry, about: Citation, what: What {
+    if entries.has(entry)
+        and rules.covers(about, topic)
+        and meaning.says(entry.event.value, about, what) {
+      any act in acts {
+        act.what == what and act.entry == entry.id and act.day == meaning.day_of(entry)
+      }
+    }
+  } by {
+    prove facts.has(Fact { about, act: Act { entry: entry.id, day: meaning.day_of(entry), what } })
+  }
+}
+
+proof fn deliveries_match_entries(
+  acts: [Act],
+  facts: Facts,
+  entries: [Entry],
+  topic: TopicName,
+  stamp: Stamp,
+  page: Int,
+) {
+  require facts.are_stated_by(entries) and are_acts_of(acts, facts, topic)
+  require every entry in entries { meaning.is_numbered(entry, facts.numbering) }
+  require facts.numbering.places_page(stamp, page)
+
+  claim was_delivered(acts, page) == rules.responds_to(entries, topic, stamp)
+
+  bates.span_has_just_its_pages(facts.numbering, stamp, page)
+  prove every entry: Entry, about: Citation, span: Span {
+    if entries.has(entry)
+        and rules.covers(about, topic)
+        and meaning.delivers(entry.event.value, about, span, facts.numbering)
+        and span.first <= page <= span.last {
+      was_delivered(acts, page)
+    }
+  } by {
+    prove facts.has(Fact {
+      about,
+      act: Act { entry: entry.id, day: meaning.day_of(entry), what: :delivered(span) },
+    })
+  }
+}
+
+spec fn match_pages(acts: [Act], ledger: Ledger, entries: [Entry], topic: TopicName) -> Bool {
+  every mark: Mark {
+    (any page: Int { was_delivered(acts, page) and ledger.has_mark(page, mark) })
+      == any stamp: Stamp { rules.has_page(entries, topic, stamp, mark) }
+  }
+}
+
+proof fn pages_match_entries(acts: [Act], facts: Facts, entries: [Entry], topic: TopicName) {
+  require facts.are_from(entries) and are_acts_of(acts, facts, topic)
+
+  claim match_pages(acts, facts.ledger, entries, topic)
+
+  prove every stamp: Stamp, page: Int {
+    if facts.numbering.places_page(stamp, page) {
+      was_delivered(acts, page) == rules.responds_to(entries, topic, stamp)
+    }
+  } by {
+    deliveries_match_entries(acts, facts, entries, topic, stamp, page)
+  }
+
+  prove every page: Int {
+    if was_delivered(acts, page) {
+      any stamp: Stamp { facts.numbering.places_page(stamp, page) }
+    }
+  } by {
+    bates.page_has_a_stamp(facts.numbering, page)
+  }
+
+  prove every stamp: Stamp {
+    if rules.responds_to(entries, topic, stamp) {
+      any page: Int { facts.numbering.places_page(stamp, page) }
+    }
+  } by {
+    bates.stamp_has_a_page(facts.numbering, stamp)
+  }
+}
+
+// ## A lemma for each rule
+
+proof fn deadline_follows(
+  acts: [Act],
+  ledger: Ledger,
+  entries: [Entry],
+  topic: TopicName,
+  due: Day,
+  today: Day,
+  found: Finding,
+) {
+  require match_entries(acts, entries, topic) and found == weigh(acts, ledger, due, today)
+
+  claim rules.is_deadline(entries, topic, due, found.deadline)
+  claim every day: Day {
+    rules.is_late(entries, topic, due, day) == (day > found.deadline)
+  }
+}
+
+spec fn withholds_on(acts: [Act], ledger: Ledger, day: Day) -> Bool {
+  (any act in acts { stands(acts, act) and act.day == day }) or any page: Int, recall: Mark {
+    is_contested(acts, ledger, page, recall) and recall.day == day
+  }
+}
+
+proof fn withholdings_match_entries(
+  acts: [Act],
+  ledger: Ledger,
+  entries: [Entry],
+  topic: TopicName,
+) {
+  require match_entries(acts, entries, topic) and match_pages(acts, ledger, entries, topic)
+
+  claim every day: Day {
+    rules.was_withheld_on(entries, topic, day) == withholds_on(acts, ledger, day)
+  }
+
+  claim rules.is_dropped(entries, topic) == any act in acts { act.what is :dropped }
+}
+
+proof fn withholding_follows(
+  acts: [Act],
+  ledger: Ledger,
+  entries: [Entry],
+  topic: TopicName,
+  due: Day,
+  today: Day,
+  found: Finding,
+) {
+  require match_entries(acts, entries, topic) and match_pages(acts, ledger, entries, topic)
+  require found == weigh(acts, ledger, due, today)
+
+  claim (found.reason.status is :dropped) == rules.is_dropped(entries, topic)
+  claim (found.reason.status is :withheld) == rules.is_withheld(entries, topic)
+
+  withholdings_match_entries(acts, ledger, entries, topic)
+  prove if found.reason.status is :withheld { withholds_on(acts, ledger, found.discuss_from) }
+}
+
+proof fn last_word_matches_entries(
+  acts: [Act],
+  entries: [Entry],
+  topic: TopicName,
+  has_pages: Bool,
+) {
+  require match_entries(acts, entries, topic)
+  require has_pages == any stamp: Stamp { rules.is_produced(entries, topic, stamp) }
+
+  claim rules.is_finished(entries, topic) == any act in acts {
+    is_final(acts, act) and (act.what is :none_exist or (act.what is :completed and has_pages))
+  }
+
+  prove every act in acts {
+    is_final(acts, act) != rules.is_promised_after(entries, topic, act.day)
+  }
+}
+
+proof fn has_pages_follows(
+  acts: [Act],
+  ledger: Ledger,
+  entries: [Entry],
+  topic: TopicName,
+  produced: [Span],
+) {
+  require match_pages(acts, ledger, entries, topic)
+  require every page: Int {
+    pages.covers(produced, page) == (ledger.has_in_hand(page) and was_delivered(acts, page))
+  }
+
+  claim produced.is_empty() != any stamp: Stamp { rules.is_produced(entries, topic, stamp) }
+
+  prove produced.is_empty() or pages.covers(produced, produced[0].first)
+  prove every page: Int {
+    ledger.has_in_hand(page)
+      == any mark: Mark { ledger.has_mark(page, mark) and mark.state is :delivered }
+  }
+}
+
+proof fn owing_follows(
+  acts: [Act],
+  ledger: Ledger,
+  entries: [Entry],
+  topic: TopicName,
+  due: Day,
+  today: Day,
+  found: Finding,
+) {
+  require match_entries(acts, entries, topic) and match_pages(acts, ledger, entries, topic)
+  require found == weigh(acts, ledger, due, today)
+
+  claim (found.stage is not :closed) == rules.is_owed(entries, topic)
+  claim found.is_deficiency() == rules.is_deficient(entries, topic, due, today)
+
+  deadline_follows(acts, ledger, entries, topic, due, today, found)
+  withholding_follows(acts, ledger, entries, topic, due, today, found)
+  has_pages_follows(acts, ledger, entries, topic, found.produced)
+  last_word_matches_entries(acts, entries, topic, not found.produced.is_empty())
+}
+
+proof fn readiness_follows(
+  acts: [Act],
+  ledger: Ledger,
+  entries: [Entry],
+  topic: TopicName,
+  due: Day,
+  today: Day,
+  found: Finding,
+) {
+  require match_entries(acts, entries, topic) and match_pages(acts, ledger, entries, topic)
+  require found == weigh(acts, ledger, due, today) and found.stage is :ready
+
+  claim rules.is_ripe(entries, topic, due, today)
+
+  prove every day: Day {
+    if withholds_on(acts, ledger, day) { day <= found.discuss_from }
+  }
+
+  deadline_follows(acts, ledger, entries, topic, due, today, found)
+  withholdings_match_entries(acts, ledger, entries, topic)
+  withholding_follows(acts, ledger, entries, topic, due, today, found)
+  owing_follows(acts, ledger, entries, topic, due, today, found)
+}
+
+proof fn page_follows(
+  acts: [Act],
+  facts: Facts,
+  entries: [Entry],
+  topic: TopicName,
+  stamp: Stamp,
+  page: Int,
+) {
+  require facts.are_from(entries) and are_acts_of(acts, facts, topic)
+  require facts.numbering.places_page(stamp, page)
+
+  claim rules.is_produced(entries, topic, stamp)
+    == (facts.ledger.has_in_hand(page) and was_delivered(acts, page))
+
+  deliveries_match_entries(acts, facts, entries, topic, stamp, page)
+  prove facts.ledger.has_in_hand(page) == any mark: Mark {
+    facts.ledger.has_mark(page, mark) and mark.state is :delivered
+  }
+}
+
+proof fn recalled_is_not_produced(entries: [Entry], topic: TopicName, stamp: Stamp) {
+  claim if rules.is_taken_back(entries, stamp) { not rules.is_produced(entries, topic, stamp) }
+
+  prove every entry in entries {
+    if meaning.lists_page(entry, stamp) {
+      meaning.happened(entries, stamp, meaning.mark_of(entry, meaning.is_accepted(entries, entry)))
+    }
+  }
+}

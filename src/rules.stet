@@ -1,0 +1,141 @@
+// Rules 1 to 5 of NOTES.md, stated of a docket's entries, for claims to use. None of this runs.
+// `findings.finding_follows_the_docket` says that each finding keeps them.
+import ./bates { Stamp }
+import ./calendar { Day }
+import ./docket { Entry }
+import ./events { Citation }
+import ./facts { What }
+import ./findings { TopicName }
+import ./meaning { day_of, happened_last, lists_page, says }
+import ./pages { Mark }
+
+pub spec fn covers(about: Citation, topic: TopicName) -> Bool {
+  about.set == topic.set
+    and about.request == topic.request
+    and (about.topics is none or (about.topics is some(labels) and labels.has(topic.label)))
+}
+
+// Whether the entry says `what` about the topic, or about its whole request.
+pub spec fn tells(entry: Entry, topic: TopicName, what: What) -> Bool {
+  any about: Citation {
+    covers(about, topic) and says(entry.event.value, about, what)
+  }
+}
+
+// ## Extensions
+
+// It's the latest of the set's due day and the extensions that name the topic's request.
+pub spec fn is_deadline(entries: [Entry], topic: TopicName, due: Day, deadline: Day) -> Bool {
+  due <= deadline
+    and (deadline == due or any entry in entries { tells(entry, topic, :extended(deadline)) })
+    and every entry in entries {
+      every until: Day {
+        if tells(entry, topic, :extended(until)) { until <= deadline }
+      }
+    }
+}
+
+pub spec fn is_late(entries: [Entry], topic: TopicName, due: Day, today: Day) -> Bool {
+  due < today and every entry in entries {
+    every until: Day {
+      if tells(entry, topic, :extended(until)) { until < today }
+    }
+  }
+}
+
+// ## Pages
+
+pub spec fn responds_to(entries: [Entry], topic: TopicName, stamp: Stamp) -> Bool {
+  any entry in entries {
+    entry.event.value is :production(production) and any delivery in production.deliveries {
+      delivery.pages.has(stamp) and any about in delivery.about { covers(about, topic) }
+    }
+  }
+}
+
+// Whether the page was delivered for the topic, and `mark` is the last thing that happened to it.
+pub spec fn has_page(entries: [Entry], topic: TopicName, stamp: Stamp, mark: Mark) -> Bool {
+  responds_to(entries, topic, stamp) and happened_last(entries, stamp, mark)
+}
+
+pub spec fn is_produced(entries: [Entry], topic: TopicName, stamp: Stamp) -> Bool {
+  any mark: Mark {
+    has_page(entries, topic, stamp, mark) and mark.state is :delivered
+  }
+}
+
+// Whether the page was recalled, and hasn't been delivered on a later day.
+pub spec fn is_taken_back(entries: [Entry], stamp: Stamp) -> Bool {
+  any recall in entries {
+    recall.event.value is :recall(_) and lists_page(recall, stamp) and not any again in entries {
+      again.event.value is :production(_)
+        and lists_page(again, stamp)
+        and day_of(again) > day_of(recall)
+    }
+  }
+}
+
+// ## Withholding
+
+pub spec fn is_dropped(entries: [Entry], topic: TopicName) -> Bool {
+  any entry in entries { tells(entry, topic, :dropped) }
+}
+
+pub spec fn still_objects(entries: [Entry], objection: Entry, topic: TopicName) -> Bool {
+  tells(objection, topic, :objected)
+    and not any entry in entries { tells(entry, topic, :withdrew(objection.id)) }
+}
+
+// Whether an objection or a contested recall of that day still stands against the topic.
+pub spec fn was_withheld_on(entries: [Entry], topic: TopicName, day: Day) -> Bool {
+  (any entry in entries {
+    still_objects(entries, entry, topic) and day_of(entry) == day
+  })
+    or any stamp: Stamp, mark: Mark {
+      has_page(entries, topic, stamp, mark) and mark.state is :recalled and mark.day == day
+    }
+}
+
+pub spec fn is_withheld(entries: [Entry], topic: TopicName) -> Bool {
+  not is_dropped(entries, topic) and any day: Day { was_withheld_on(entries, topic, day) }
+}
+
+// ## What's owed
+
+pub spec fn is_promised_after(entries: [Entry], topic: TopicName, day: Day) -> Bool {
+  any entry in entries {
+    day_of(entry) > day and any by: Day? { tells(entry, topic, :promised(by)) }
+  }
+}
+
+// The last word was that nothing exists, or that it's complete and some pages are in hand.
+pub spec fn is_finished(entries: [Entry], topic: TopicName) -> Bool {
+  has_pages = any stamp: Stamp { is_produced(entries, topic, stamp) }
+  any entry in entries {
+    not is_promised_after(entries, topic, day_of(entry))
+      and (tells(entry, topic, :none_exist) or (tells(entry, topic, :completed) and has_pages))
+  }
+}
+
+pub spec fn is_owed(entries: [Entry], topic: TopicName) -> Bool {
+  is_withheld(entries, topic) or not (is_dropped(entries, topic) or is_finished(entries, topic))
+}
+
+pub spec fn is_deficient(entries: [Entry], topic: TopicName, due: Day, today: Day) -> Bool {
+  is_withheld(entries, topic) or (is_owed(entries, topic) and is_late(entries, topic, due, today))
+}
+
+// ## Motions
+
+// The topic is owed and late, and has been discussed since all that withholds it, or if nothing
+// does, since it was late. The claims on `weigh` say what else can call for a new discussion.
+pub spec fn is_ripe(entries: [Entry], topic: TopicName, due: Day, today: Day) -> Bool {
+  is_owed(entries, topic) and is_late(entries, topic, due, today) and any talk in entries {
+    tells(talk, topic, :discussed)
+      and day_of(talk) <= today
+      and (is_withheld(entries, topic) or is_late(entries, topic, due, day_of(talk)))
+      and every day: Day {
+        if was_withheld_on(entries, topic, day) { day <= day_of(talk) }
+      }
+  }
+}
