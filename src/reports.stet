@@ -14,6 +14,7 @@ import ./events { Event, Ground }
 import ./facts { Facts }
 import ./findings { Finding, Reason, Stage, Status, TopicName }
 import ./requests { Number, Request, Topic }
+import ./rules
 import ./sets { Code, RequestSet, Side }
 
 pub fn add_routes(edit router: http.Router<Text>) {
@@ -27,10 +28,14 @@ pub fn add_routes(edit router: http.Router<Text>) {
 }
 
 // All that has happened in a case.
-type History { facts: Facts, events: Map<Int, Event>, today: Day }
+type History { entries: ProofOnly<List<Entry>>, facts: Facts, events: Map<Int, Event>, today: Day }
+  claim @facts.are_from(@entries)
 
 fn History.of(entries: [Entry], today: Date) -> History {
+  claim result.entries == entries and result.today == today.day_number()
+
   History {
+    entries: proof_only(entries),
     facts: Facts.of(entries),
     events: Map.of(entries, entry => (entry.id, copy entry.event.value)),
     today: today.day_number(),
@@ -66,9 +71,27 @@ fn History.scope(self, finding: Finding) -> Text? {
   narrowing.scope
 }
 
+spec fn name_of(request: Request, topic: Topic) -> TopicName {
+  TopicName { set: request.set_code, request: request.number, label: topic.label }
+}
+
 fn History.assess(self, request: Request, topic: Topic, due: Day) -> Finding {
+  claim rules.is_standing(
+    @entries,
+    name_of(request, topic),
+    due,
+    @today,
+    result.reason.status,
+    result.stage,
+    result.deadline,
+  )
+  claim result.is_deficiency() == rules.is_deficient(@entries, name_of(request, topic), due, @today)
+
   name = TopicName { set: request.set_code, request: request.number, label: topic.label }
-  findings.assess(name, @facts.about(request.set_code, request.number), @facts.ledger, due, @today)
+  facts = @facts.about(request.set_code, request.number)
+  finding = findings.assess(name, facts, @facts.ledger, due, @today)
+  proof findings.finding_follows_the_docket(@entries, @facts, name, due, @today, finding)
+  finding
 }
 
 data TopicView is Json {
@@ -87,7 +110,19 @@ data TopicView is Json {
   pages_recalled: Int,
 }
 
+spec fn TopicView.shows(self, topic: Topic, finding: Finding) -> Bool {
+  @label == topic.label
+    and @status == finding.reason.status
+    and @reason == finding.reason
+    and @stage == finding.stage
+    and @deadline.day_number() == finding.deadline
+    and (@stage is :closed
+      or (@discuss_from is some(from) and from.day_number() == finding.discuss_from))
+}
+
 fn History.topic_view(self, topic: Topic, finding: Finding) -> TopicView {
+  claim result.shows(topic, finding)
+
   is_open = finding.stage is not :closed
   TopicView {
     label: topic.label,
@@ -106,11 +141,23 @@ fn History.topic_view(self, topic: Topic, finding: Finding) -> TopicView {
   }
 }
 
+spec fn History.is_shown_by(self, view: TopicView, topic: TopicName, due: Day) -> Bool {
+  deadline = view.deadline.day_number()
+  rules.is_standing(@entries, topic, due, @today, view.status, view.stage, deadline)
+}
+
 // `entries` has the ids of the docket's entries that cite it.
 data RequestView is Json { number: Int, wording: Text, topics: List<TopicView>, entries: List<Int> }
 data RequestList is Json { items: List<RequestView> }
 
 fn History.request_view(self, request: Request, due: Day) -> RequestView {
+  // It has each of the request's topics, and says where that really stands.
+  claim result.topics.size == request.topic_list().size
+    and every at, topic in request.topic_list() {
+      view = result.topics[at]
+      view.label == topic.label and @is_shown_by(view, name_of(request, topic), due)
+    }
+
   topics = request.topic_list().map(topic => @topic_view(topic, @assess(request, topic, due)))
   var entries = @facts.about(request.set_code, request.number).map(fact => fact.act.entry)
   entries.dedup()
@@ -191,8 +238,42 @@ fn load_served(edit tx: Tx, reader: Reader, filter: Filter) -> List<Served> {
   served
 }
 
+spec fn Deficiency.names(self, set: RequestSet, request: Request, topic: Topic) -> Bool {
+  @set == set.code
+    and @requested_by == set.requested_by
+    and @request == request.number
+    and @topic.label == topic.label
+}
+
 // They're in the order that a motion would list them: by set, request and topic.
 fn History.deficiencies(self, case: Case, served: [Served], stage: Stage?) -> DeficiencyList {
+  // No deficiency is left out, unless another stage was asked for.
+  claim every one in served {
+    every request in one.requests {
+      every topic in request.topic_list() {
+        due = one.set.due_day(case)
+        if rules.is_deficient(@entries, name_of(request, topic), due, @today)
+            and (stage is none or stage == @assess(request, topic, due).stage) {
+          any item in result.items { item.names(one.set, request, topic) }
+        }
+      }
+    }
+  }
+
+  // Nothing else is listed, and each item says where its topic really stands.
+  claim every item in result.items {
+    (stage is none or stage == item.topic.stage) and any one in served {
+      any request in one.requests {
+        any topic in request.topic_list() {
+          due = one.set.due_day(case)
+          item.names(one.set, request, topic)
+            and rules.is_deficient(@entries, name_of(request, topic), due, @today)
+            and @is_shown_by(item.topic, name_of(request, topic), due)
+        }
+      }
+    }
+  }
+
   var items = List<Deficiency>()
   for Served { set, requests: found } in served {
     due = set.due_day(case)

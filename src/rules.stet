@@ -1,11 +1,11 @@
 // Rules 1 to 5 of NOTES.md, stated of a docket's entries, for claims to use. None of this runs.
-// `findings.finding_follows_the_docket` says that each finding keeps them.
+// `finding_follows_the_docket`, and the claims in reports.stet, say that the reports keep them.
 import ./bates { Stamp }
 import ./calendar { Day }
 import ./docket { Entry }
 import ./events { Citation }
 import ./facts { What }
-import ./findings { TopicName }
+import ./findings { Stage, Status, TopicName }
 import ./meaning { day_of, happened_last, lists_page, says }
 import ./pages { Mark }
 
@@ -138,4 +138,20 @@ pub spec fn is_ripe(entries: [Entry], topic: TopicName, due: Day, today: Day) ->
         if was_withheld_on(entries, topic, day) { day <= day_of(talk) }
       }
   }
+}
+
+// Whether a report may show the topic with this status, stage and deadline.
+pub spec fn is_standing(
+  entries: [Entry],
+  topic: TopicName,
+  due: Day,
+  today: Day,
+  status: Status,
+  stage: Stage,
+  deadline: Day,
+) -> Bool {
+  (status is :withheld) == is_withheld(entries, topic)
+    and (stage is not :closed) == is_owed(entries, topic)
+    and (stage is not :ready or is_ripe(entries, topic, due, today))
+    and is_deadline(entries, topic, due, deadline)
 }
