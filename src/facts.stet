@@ -76,7 +76,6 @@ pub fn Facts.of(entries: [Entry]) -> Facts {
       }
     }
 
-    prove accepted.has(entry.id) == is_accepted(entries, entry)
     facts.add_entry(entry, accepted, edit history)
   }
 

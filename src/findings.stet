@@ -110,6 +110,7 @@ spec fn changes_topic(acts: [Act], act: Act) -> Bool {
 }
 
 fn standing_objections(acts: [Act]) -> List<Act> {
+  claim result == acts.filter(act => stands(acts, act))
   claim every act in result { acts.has(act) and stands(acts, act) }
   claim every act in acts {
     if stands(acts, act) { result.has(act) }
@@ -524,4 +525,42 @@ pub proof fn finding_follows_the_docket(
   } by {
     page_follows(acts, facts, entries, topic, stamp, page)
   }
+}
+
+// Whether `act` withdraws an objection that wasn't withholding the topic, or was already lifted.
+spec fn lifts_nothing(acts: [Act], act: Act) -> Bool {
+  act.what is :withdrew(id)
+    and ((not any objection in acts { objection.what is :objected and objection.entry == id })
+      or any earlier in acts { earlier.what == act.what and earlier.day <= act.day })
+}
+
+// Such a withdrawal changes no part of the topic's finding.
+pub proof fn idle_withdrawal_changes_nothing(
+  acts: [Act],
+  act: Act,
+  more: [Act],
+  ledger: Ledger,
+  due: Day,
+  today: Day,
+) {
+  require lifts_nothing(acts, act) and more == acts + [act]
+
+  claim if weigh(acts, ledger, due, today) returns found {
+    weigh(more, ledger, due, today) == found
+  }
+
+  (after, before) = (weigh(more, ledger, due, today), weigh(acts, ledger, due, today))
+  parts_of_a_finding(more, ledger, due, today, after)
+  parts_of_a_finding(acts, ledger, due, today, before)
+  objections_stay(acts, act, more)
+  pages_stay(acts, act, more, ledger)
+  dates_stay(acts, act, more, due, before.discuss_from, today)
+  has_open_recall = pages_delivered(acts, ledger).last_open_recall() is not none
+  reason_stays(acts, act, more, before.objections, not before.produced.is_empty(), has_open_recall)
+  prove after.objections == before.objections and after.produced == before.produced
+  prove after.reason == before.reason
+  prove after.deadline == before.deadline
+  prove after.discuss_from == before.discuss_from
+  prove after.discussed_on == before.discussed_on
+  prove after.narrowing == before.narrowing
 }

@@ -61,7 +61,6 @@ proof fn deliveries_match_entries(
 
   claim was_delivered(acts, page) == rules.responds_to(entries, topic, stamp)
 
-  bates.span_has_just_its_pages(facts.numbering, stamp, page)
   prove every entry: Entry, about: Citation, span: Span {
     if entries.has(entry)
         and rules.covers(about, topic)
@@ -206,10 +205,6 @@ proof fn has_pages_follows(
   claim produced.is_empty() != any stamp: Stamp { rules.is_produced(entries, topic, stamp) }
 
   prove produced.is_empty() or pages.covers(produced, produced[0].first)
-  prove every page: Int {
-    ledger.has_in_hand(page)
-      == any mark: Mark { ledger.has_mark(page, mark) and mark.state is :delivered }
-  }
 }
 
 proof fn owing_follows(
@@ -227,7 +222,6 @@ proof fn owing_follows(
   claim (found.stage is not :closed) == rules.is_owed(entries, topic)
   claim found.is_deficiency() == rules.is_deficient(entries, topic, due, today)
 
-  deadline_follows(acts, ledger, entries, topic, due, today, found)
   withholding_follows(acts, ledger, entries, topic, due, today, found)
   has_pages_follows(acts, ledger, entries, topic, found.produced)
   last_word_matches_entries(acts, entries, topic, not found.produced.is_empty())
@@ -272,9 +266,6 @@ proof fn page_follows(
     == (facts.ledger.has_in_hand(page) and was_delivered(acts, page))
 
   deliveries_match_entries(acts, facts, entries, topic, stamp, page)
-  prove facts.ledger.has_in_hand(page) == any mark: Mark {
-    facts.ledger.has_mark(page, mark) and mark.state is :delivered
-  }
 }
 
 proof fn recalled_is_not_produced(entries: [Entry], topic: TopicName, stamp: Stamp) {
@@ -285,4 +276,69 @@ proof fn recalled_is_not_produced(entries: [Entry], topic: TopicName, stamp: Sta
       meaning.happened(entries, stamp, meaning.mark_of(entry, meaning.is_accepted(entries, entry)))
     }
   }
+}
+
+// ## A withdrawal that lifts nothing
+
+proof fn objections_stay(acts: [Act], act: Act, more: [Act]) {
+  require lifts_nothing(acts, act) and more == acts + [act]
+
+  claim standing_objections(more) == standing_objections(acts)
+
+  prove every other in acts { stands(more, other) == stands(acts, other) }
+  prove more.filter(other => stands(more, other)) == acts.filter(other => stands(more, other))
+}
+
+proof fn pages_stay(acts: [Act], act: Act, more: [Act], ledger: Ledger) {
+  require act.what is :withdrew(_) and more == acts + [act]
+
+  claim pages_delivered(more, ledger) == pages_delivered(acts, ledger)
+}
+
+proof fn reason_stays(
+  acts: [Act],
+  act: Act,
+  more: [Act],
+  objections: [Act],
+  has_pages: Bool,
+  has_open_recall: Bool,
+) {
+  require act.what is :withdrew(_) and more == acts + [act]
+
+  claim reason_from(more, objections, has_pages, has_open_recall)
+    == reason_from(acts, objections, has_pages, has_open_recall)
+}
+
+proof fn dates_stay(acts: [Act], act: Act, more: [Act], due: Day, from: Day, today: Day) {
+  require lifts_nothing(acts, act) and more == acts + [act]
+
+  claim promised_by(more) == promised_by(acts)
+  claim last_lifting(more) == last_lifting(acts)
+  claim finished_or_reopened_on(more) == finished_or_reopened_on(acts)
+  claim more.filter(other => other.what is :narrowed)
+    == acts.filter(other => other.what is :narrowed)
+  claim deadline_from(more, due) == deadline_from(acts, due)
+  claim last_discussion(more, from, today) == last_discussion(acts, from, today)
+}
+
+proof fn parts_of_a_finding(acts: [Act], ledger: Ledger, due: Day, today: Day, found: Finding) {
+  require found == weigh(acts, ledger, due, today)
+
+  spec own_pages = pages_delivered(acts, ledger)
+  claim found.objections == standing_objections(acts)
+  claim found.produced == own_pages.in_hand() and found.recalled == own_pages.taken_back()
+  claim found.reason == reason_from(
+    acts,
+    found.objections,
+    not found.produced.is_empty(),
+    own_pages.last_open_recall() is not none,
+  )
+  claim found.deadline == deadline_from(acts, due)
+  claim found.discuss_from
+    == (withheld_since(found.objections, own_pages)
+      else late_since(acts, own_pages, found.deadline))
+  claim found.discussed_on == last_discussion(acts, found.discuss_from, today)
+  claim found.promised_by == promised_by(acts)
+  claim found.stage
+    == stage_of(found.reason.status, found.deadline, found.discussed_on is not none, today)
 }
