@@ -1,0 +1,246 @@
+// Small dockets, and a plain model of where they leave a topic. It reads a docket one day and one
+// page at a time, and shares no code with the rules.
+import json { Json }
+import time { Date }
+import ./bates { PageRange }
+import ./events {
+  Acceptance, Answer, Citation, Delivery, Discussion, Event, Extension, Ground, Narrowing,
+  Objection, Production, Recall, RequestName, Response, Withdrawal,
+}
+import ./findings { Reason, Stage, Status }
+import ./sets
+
+// With so few of each, entries often meet.
+pub type FewDays = Int where 0 <= it <= 5
+pub type FewPages = Int where 0 <= it <= 3
+pub type FewIds = Int where 0 <= it <= 5
+
+pub table Target | set: Str | request: Int | label: Str {
+  first_a        | "P1"     | 1            | "a"
+  first_b        | "P1"     | 1            | "b"
+  first_whole    | "P1"     | 1            | ""
+  second_a       | "P1"     | 2            | "a"
+  other_set      | "D1"     | 1            | ""
+}
+
+pub data Stamps { is_acme: Bool, from: FewPages, to: FewPages }
+
+pub type Kind =
+  | answer(Answer)
+  | promise_by(FewDays)
+  | object(Bool)
+  | withdraw(FewIds)
+  | extend(FewDays)
+  | narrow
+  | drop
+  | deliver(Stamps)
+  | recall(Stamps)
+  | accept(FewIds)
+  | discuss
+
+// Its entry's id is its position.
+pub data Step { day: FewDays, target: Target, kind: Kind }
+
+fn Stamps.range(self) -> PageRange {
+  prefix = if @is_acme { "ACME" } else { "SMITH" }
+  PageRange { prefix, first: min(@from, @to), last: max(@from, @to) }
+}
+
+// These depend on the entry, so that a report which takes them from the wrong one is caught.
+fn grounds_of(id: Int) -> List<Ground> { [Ground.all[id % 8], :burden] }
+fn scope_of(id: Int) -> Text { "Scope {id}" }
+
+fn date_of(day: Int) -> Date { Date.from_day_number(day) }
+
+pub fn Step.event(self, id: Int) -> Event {
+  (set, request, label) = (@target.set, @target.request, @target.label)
+  var citation = Citation { set, request }
+  if label != "" { citation.topics = some([sets.Code(label)]) }
+  about: List<Citation> = [citation]
+  match @kind {
+    :answer(answer) => :response(Response { about, answer })
+    :promise_by(day) =>
+      :response(Response { about, answer: :will_produce, promised_by: date_of(day) })
+    :object(is_withholding) =>
+      :objection(Objection { about, grounds: grounds_of(id), is_withholding })
+    :withdraw(objection) => :withdrawal(Withdrawal { objection, about })
+    :extend(until) =>
+      :extension(Extension { requests: [RequestName { set, request }], until: date_of(until) })
+    :narrow => :narrowing(Narrowing { about, scope: scope_of(id) })
+    :drop => :narrowing(Narrowing { about, drops: true })
+    :deliver(stamps) =>
+      :production(Production { deliveries: [Delivery { pages: stamps.range(), about }] })
+    :recall(stamps) => :recall(Recall { pages: [stamps.range()] })
+    :accept(recall) => :acceptance(Acceptance { recall })
+    :discuss => :discussion(Discussion { about, participants: "Both sides" })
+  }
+}
+
+// ## The model, for the topic P1, 1, a
+
+pub fn Step.is_ours(self) -> Bool { @target is :first_a | :first_whole }
+
+fn Stamps.has(self, is_acme: Bool, page: Int) -> Bool {
+  @is_acme == is_acme and (@from <= page <= @to or @to <= page <= @from)
+}
+
+data Holdings { produced: Int = 0, recall_days: List<Int> = [], contested_days: List<Int> = [] }
+
+fn holdings(steps: [Step]) -> Holdings {
+  var held = Holdings {}
+  for is_acme in [true, false] {
+    for page in 0..4 {
+      deliveries = steps.filter(step => step.kind is :deliver(stamps) and stamps.has(is_acme, page))
+      if not deliveries.any(step => step.is_ours()) { continue }
+
+      // Go through the days. Each day's deliveries come before its recalls.
+      var recalled_on: Int? = none, is_contested = false
+      for day in 0..6 {
+        if deliveries.any(step => step.day == day) { recalled_on = none }
+        for id, step in steps {
+          if step.day == day and step.kind is :recall(stamps) and stamps.has(is_acme, page) {
+            is_accepted = steps.any(other => other.kind is :accept(recall) and recall == id)
+            is_contested = not is_accepted or (is_contested and recalled_on == day)
+            recalled_on = day
+          }
+        }
+      }
+
+      if recalled_on is some(day) {
+        held.recall_days.push(day)
+        if is_contested { held.contested_days.push(day) }
+      } else {
+        held.produced += 1
+      }
+    }
+  }
+
+  held
+}
+
+// All that a report says of a topic.
+pub data Standing is Json {
+  label: Text,
+  wording: Text,
+  narrowed_to: Text?,
+  status: Status,
+  reason: Reason,
+  stage: Stage,
+  deadline: Date,
+  discuss_from: Date?,
+  discussed_on: Date?,
+  promised_by: Date?,
+  grounds: List<Ground>,
+  pages_produced: Int,
+  pages_recalled: Int,
+}
+
+pub fn standing(steps: [Step], due: Int, today: Int) -> Standing {
+  ours = steps.filter(step => step.is_ours())
+  held = holdings(steps)
+
+  var deadline = due, withheld_days = copy held.contested_days, lifted_days = List<Int>()
+  var grounds = List<Ground>()
+  for id, step in steps {
+    if step.kind is :extend(until) and step.target is :first_a | :first_b | :first_whole {
+      deadline = max(deadline, until)
+    }
+
+    if step.is_ours() and step.kind is :object(true) {
+      withdrawals = ours.filter(other => other.kind is :withdraw(objection) and objection == id)
+      if withdrawals.min_by(other => other.day) is some(earliest) {
+        lifted_days.push(earliest.day)
+      } else {
+        withheld_days.push(step.day)
+        for ground in grounds_of(id) {
+          if not grounds.has(ground) { grounds.push(ground) }
+        }
+      }
+    }
+  }
+
+  // Go through the days. Each day's promises come before its word that the work is finished.
+  var has_none = false, is_complete = false, changed_on = 0
+  var was_promised = false, promised_by: Int? = none, narrowed_to: Text? = none
+  for day in 0..6 {
+    said = ours.filter(step => step.day == day).map(step => step.kind)
+    was_finished = has_none or is_complete
+    if said.any(kind => kind is :answer(:will_produce) | :promise_by(_)) {
+      was_promised = true
+      has_none = false
+      is_complete = false
+    }
+
+    if said.has(:answer(:none_exist)) { has_none = true }
+    if said.has(:answer(:complete)) { is_complete = true }
+    if (was_finished and not has_none and not is_complete)
+        or held.recall_days.has(day)
+        or lifted_days.has(day)
+        or said.any(kind => kind is :answer(:none_exist | :complete) | :narrow) {
+      changed_on = day
+    }
+
+    for date in 0..6 {
+      if said.has(:promise_by(date)) { promised_by = date }
+    }
+
+    for id, step in steps {
+      if step.is_ours() and step.day == day and step.kind is :narrow { narrowed_to = scope_of(id) }
+    }
+  }
+
+  (status, reason) = if ours.any(step => step.kind is :drop) {
+    (Status.dropped, Reason.agreement)
+  } else if not grounds.is_empty() {
+    (:withheld, :objection)
+  } else if not held.contested_days.is_empty() {
+    (:withheld, :pages_recalled)
+  } else if has_none {
+    (:satisfied, :none_exist)
+  } else if held.produced > 0 {
+    if is_complete { (:satisfied, :fully_produced) } else { (:promised, :partly_produced) }
+  } else if is_complete {
+    (:promised, :nothing_produced)
+  } else if was_promised {
+    (:promised, :will_produce)
+  } else {
+    (:unanswered, :no_response)
+  }
+
+  talks = ours.filter(
+    talk => talk.kind is :discuss
+      and talk.day <= today
+      and if status is :withheld {
+        withheld_days.all(day => day <= talk.day)
+      } else {
+        talk.day > deadline and talk.day >= changed_on
+      }
+  )
+
+  stage: Stage = if status is :dropped | :satisfied {
+    :closed
+  } else if today <= deadline {
+    :not_yet_due
+  } else if not talks.is_empty() {
+    :ready
+  } else {
+    :needs_discussion
+  }
+
+  discuss_from = withheld_days.max() else max(deadline + 1, changed_on)
+  Standing {
+    label: "a",
+    wording: "On a",
+    narrowed_to,
+    status,
+    reason,
+    stage,
+    deadline: date_of(deadline),
+    discuss_from: if stage is :closed { none } else { date_of(discuss_from) },
+    discussed_on: talks.map(talk => talk.day).max().map(day => date_of(day)),
+    promised_by: promised_by.map(day => date_of(day)),
+    grounds,
+    pages_produced: held.produced,
+    pages_recalled: held.recall_days.size,
+  }
+}
