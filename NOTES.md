@@ -1,7 +1,9 @@
 # Notes
 
 ## Open questions
-None.
+1. What should a dropped topic show? Today it has the `grounds` and `discussed_on` that it would have
+   if it weren't dropped. So withdrawing an objection that covers it still changes those two, though
+   it stays dropped and closed. If rule 8 is meant to cover that, a dropped topic should show neither.
 
 ## Rules that must always hold
 1. Nothing is called ready for a motion until its deadline has passed and a discussion that counts

@@ -15,15 +15,28 @@ pub type FewDays = Int where 0 <= it <= 5
 pub type FewPages = Int where 0 <= it <= 3
 pub type FewIds = Int where 0 <= it <= 5
 
-pub table Target | set: Str | request: Int | label: Str {
+// What a citation names. With no labels, that's the whole request.
+pub table Target | set: Str | request: Int | labels: Str {
   first_a        | "P1"     | 1            | "a"
   first_b        | "P1"     | 1            | "b"
+  first_both     | "P1"     | 1            | "b a"
   first_whole    | "P1"     | 1            | ""
   second_a       | "P1"     | 2            | "a"
   other_set      | "D1"     | 1            | ""
 }
 
+pub type Targets = List<Target> where 1 <= it.size <= 3
+pub type AnyTargets = List<Target> where it.size <= 2
+
 pub data Stamps { is_acme: Bool, from: FewPages, to: FewPages }
+pub type Ranges = List<Stamps> where 1 <= it.size <= 2
+
+// `pages` respond to what the step is about.
+pub data Installment {
+  pages: Stamps,
+  more: (Stamps, AnyTargets)? = none,
+  completes: AnyTargets = [],
+}
 
 pub type Kind =
   | answer(Answer)
@@ -33,13 +46,13 @@ pub type Kind =
   | extend(FewDays)
   | narrow
   | drop
-  | deliver(Stamps)
-  | recall(Stamps)
+  | deliver(Installment)
+  | recall(Ranges)
   | accept(FewIds)
   | discuss
 
 // Its entry's id is its position.
-pub data Step { day: FewDays, target: Target, kind: Kind }
+pub data Step { day: FewDays, about: Targets, kind: Kind }
 
 fn Stamps.range(self) -> PageRange {
   prefix = if @is_acme { "ACME" } else { "SMITH" }
@@ -52,11 +65,26 @@ fn scope_of(id: Int) -> Text { "Scope {id}" }
 
 fn date_of(day: Int) -> Date { Date.from_day_number(day) }
 
+fn citations(targets: [Target]) -> List<Citation> {
+  targets.map(target => {
+    var citation = Citation { set: target.set, request: target.request }
+    if target.labels != "" {
+      citation.topics = some(target.labels.words().map(label => sets.Code(label)))
+    }
+
+    citation
+  })
+}
+
+pub fn Step.deliveries(self) -> List<(Stamps, List<Target>)> {
+  :deliver(installment) = @kind else return []
+  var deliveries: List<(Stamps, List<Target>)> = [(installment.pages, copy @about[..])]
+  if installment.more is some((stamps, about)) { deliveries.push((stamps, copy about[..])) }
+  deliveries
+}
+
 pub fn Step.event(self, id: Int) -> Event {
-  (set, request, label) = (@target.set, @target.request, @target.label)
-  var citation = Citation { set, request }
-  if label != "" { citation.topics = some([sets.Code(label)]) }
-  about: List<Citation> = [citation]
+  about = citations(@about)
   match @kind {
     :answer(answer) => :response(Response { about, answer })
     :promise_by(day) =>
@@ -64,21 +92,44 @@ pub fn Step.event(self, id: Int) -> Event {
     :object(is_withholding) =>
       :objection(Objection { about, grounds: grounds_of(id), is_withholding })
     :withdraw(objection) => :withdrawal(Withdrawal { objection, about })
-    :extend(until) =>
-      :extension(Extension { requests: [RequestName { set, request }], until: date_of(until) })
+    :extend(until) => :extension(Extension {
+      requests: @about.map(target => RequestName { set: target.set, request: target.request }),
+      until: date_of(until),
+    })
     :narrow => :narrowing(Narrowing { about, scope: scope_of(id) })
     :drop => :narrowing(Narrowing { about, drops: true })
-    :deliver(stamps) =>
-      :production(Production { deliveries: [Delivery { pages: stamps.range(), about }] })
-    :recall(stamps) => :recall(Recall { pages: [stamps.range()] })
+    :deliver(installment) => :production(Production {
+      deliveries: @deliveries()
+        .map(((stamps, cited)) => Delivery { pages: stamps.range(), about: citations(cited) }),
+      completes: citations(installment.completes),
+    })
+    :recall(ranges) => :recall(Recall { pages: ranges.map(stamps => stamps.range()) })
     :accept(recall) => :acceptance(Acceptance { recall })
     :discuss => :discussion(Discussion { about, participants: "Both sides" })
   }
 }
 
-// ## The model, for the topic P1, 1, a
+// ## The model
 
-pub fn Step.is_ours(self) -> Bool { @target is :first_a | :first_whole }
+// The case's topics.
+pub table Subject | set: Str | request: Int | label: Str {
+  first_a         | "P1"     | 1            | "a"
+  first_b         | "P1"     | 1            | "b"
+  second_a        | "P1"     | 2            | "a"
+  second_b        | "P1"     | 2            | "b"
+  other_a         | "D1"     | 1            | "a"
+  other_b         | "D1"     | 1            | "b"
+}
+
+fn Subject.is_in_request(self, target: Target) -> Bool {
+  @set == target.set and @request == target.request
+}
+
+pub fn Subject.is_in(self, targets: [Target]) -> Bool {
+  targets.any(
+    target => @is_in_request(target) and (target.labels == "" or target.labels.contains(@label))
+  )
+}
 
 fn Stamps.has(self, is_acme: Bool, page: Int) -> Bool {
   @is_acme == is_acme and (@from <= page <= @to or @to <= page <= @from)
@@ -86,19 +137,29 @@ fn Stamps.has(self, is_acme: Bool, page: Int) -> Bool {
 
 data Holdings { produced: Int = 0, recall_days: List<Int> = [], contested_days: List<Int> = [] }
 
-fn holdings(steps: [Step]) -> Holdings {
+fn holdings(steps: [Step], topic: Subject) -> Holdings {
   var held = Holdings {}
   for is_acme in [true, false] {
     for page in 0..4 {
-      deliveries = steps.filter(step => step.kind is :deliver(stamps) and stamps.has(is_acme, page))
-      if not deliveries.any(step => step.is_ours()) { continue }
+      var delivered_on = List<Int>(), is_ours = false
+      for step in steps {
+        for (stamps, about) in step.deliveries() {
+          if not stamps.has(is_acme, page) { continue }
+          delivered_on.push(step.day)
+          if topic.is_in(about) { is_ours = true }
+        }
+      }
+
+      if not is_ours { continue }
 
       // Go through the days. Each day's deliveries come before its recalls.
       var recalled_on: Int? = none, is_contested = false
       for day in 0..6 {
-        if deliveries.any(step => step.day == day) { recalled_on = none }
+        if delivered_on.has(day) { recalled_on = none }
         for id, step in steps {
-          if step.day == day and step.kind is :recall(stamps) and stamps.has(is_acme, page) {
+          if step.day == day
+              and step.kind is :recall(ranges)
+              and ranges.any(stamps => stamps.has(is_acme, page)) {
             is_accepted = steps.any(other => other.kind is :accept(recall) and recall == id)
             is_contested = not is_accepted or (is_contested and recalled_on == day)
             recalled_on = day
@@ -135,18 +196,18 @@ pub data Standing is Json {
   pages_recalled: Int,
 }
 
-pub fn standing(steps: [Step], due: Int, today: Int) -> Standing {
-  ours = steps.filter(step => step.is_ours())
-  held = holdings(steps)
+pub fn standing(steps: [Step], topic: Subject, due: Int, today: Int) -> Standing {
+  ours = steps.filter(step => topic.is_in(step.about))
+  held = holdings(steps, topic)
 
   var deadline = due, withheld_days = copy held.contested_days, lifted_days = List<Int>()
   var grounds = List<Ground>()
   for id, step in steps {
-    if step.kind is :extend(until) and step.target is :first_a | :first_b | :first_whole {
+    if step.kind is :extend(until) and step.about.any(target => topic.is_in_request(target)) {
       deadline = max(deadline, until)
     }
 
-    if step.is_ours() and step.kind is :object(true) {
+    if topic.is_in(step.about) and step.kind is :object(true) {
       withdrawals = ours.filter(other => other.kind is :withdraw(objection) and objection == id)
       if withdrawals.min_by(other => other.day) is some(earliest) {
         lifted_days.push(earliest.day)
@@ -163,7 +224,13 @@ pub fn standing(steps: [Step], due: Int, today: Int) -> Standing {
   var has_none = false, is_complete = false, changed_on = 0
   var was_promised = false, promised_by: Int? = none, narrowed_to: Text? = none
   for day in 0..6 {
-    said = ours.filter(step => step.day == day).map(step => step.kind)
+    var said = ours.filter(step => step.day == day).map(step => copy step.kind)
+    if steps.any(
+      step => step.day == day and step.kind is :deliver(sent) and topic.is_in(sent.completes)
+    ) {
+      said.push(:answer(:complete))
+    }
+
     was_finished = has_none or is_complete
     if said.any(kind => kind is :answer(:will_produce) | :promise_by(_)) {
       was_promised = true
@@ -185,7 +252,9 @@ pub fn standing(steps: [Step], due: Int, today: Int) -> Standing {
     }
 
     for id, step in steps {
-      if step.is_ours() and step.day == day and step.kind is :narrow { narrowed_to = scope_of(id) }
+      if topic.is_in(step.about) and step.day == day and step.kind is :narrow {
+        narrowed_to = scope_of(id)
+      }
     }
   }
 
@@ -207,10 +276,11 @@ pub fn standing(steps: [Step], due: Int, today: Int) -> Standing {
     (:unanswered, :no_response)
   }
 
+  // Dropping a topic doesn't change which discussions it shows.
   talks = ours.filter(
     talk => talk.kind is :discuss
       and talk.day <= today
-      and if status is :withheld {
+      and if not withheld_days.is_empty() {
         withheld_days.all(day => day <= talk.day)
       } else {
         talk.day > deadline and talk.day >= changed_on
@@ -229,8 +299,8 @@ pub fn standing(steps: [Step], due: Int, today: Int) -> Standing {
 
   discuss_from = withheld_days.max() else max(deadline + 1, changed_on)
   Standing {
-    label: "a",
-    wording: "On a",
+    label: topic.label,
+    wording: "On {topic.label}",
     narrowed_to,
     status,
     reason,

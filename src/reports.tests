@@ -1,5 +1,5 @@
 // Compares what the reports say of random dockets with the plain model in model.tests.
-import ./model { FewDays, Kind, Stamps, Standing, Step, Target }
+import ./model { FewDays, Installment, Kind, Stamps, Standing, Step, Subject, Target, Targets }
 
 fn history_of(steps: [Step], today: Int) -> History {
   entries = List.filled_by(steps.size, id => Entry {
@@ -11,31 +11,36 @@ fn history_of(steps: [Step], today: Int) -> History {
   History.of(entries, date_of(today))
 }
 
-fn topic_of(target: Target) -> Topic { Topic { label: target.label, wording: "On {target.label}" } }
+fn topic_of(subject: Subject) -> Topic {
+  Topic { label: subject.label, wording: "On {subject.label}" }
+}
 
-fn History.finding_for(self, target: Target, due: Int) -> Finding {
-  topics: requests.Topics = [topic_of(target)]
+fn History.finding_for(self, subject: Subject, due: Int) -> Finding {
+  topics: requests.Topics = [topic_of(subject)]
   request = Request {
-    set_code: target.set,
-    number: target.request,
+    set_code: subject.set,
+    number: subject.request,
     wording: "All",
     topics: json.AsText(topics),
   }
 
-  @assess(request, topic_of(target), due)
+  @assess(request, topic_of(subject), due)
 }
 
-fn expect_agreement(steps: [Step], due: Int, today: Int) {
+fn expect_agreement(steps: [Step], due: Int, today: Int, subjects: [Subject] = [:first_a]) {
   history = history_of(steps, today)
-  view = history.topic_view(topic_of(:first_a), history.finding_for(:first_a, due))
+  for subject in subjects {
+    view = history.topic_view(topic_of(subject), history.finding_for(subject, due))
 
-  // It's read strictly, so a field that's added to the view has to be added to the model.
-  expect json.decode_strict<Standing>(json.encode(view)) == model.standing(steps, due, today)
+    // It's read strictly, so a field that's added to the view has to be added to the model.
+    expect json.decode_strict<Standing>(json.encode(view))
+      == model.standing(steps, subject, due, today)
+  }
 }
 
 // Each prefix is checked too, since a long docket nearly always ends up with the topic dropped.
 test "findings agree with a plain model" (steps: [Step; 12], due: FewDays, today: FewDays) {
-  for size in 0..=steps.size { expect_agreement(steps[..size], due, today) }
+  for size in 0..=steps.size { expect_agreement(steps[..size], due, today, Subject.all) }
 }
 
 // Random dockets seldom discuss a topic just as it changes, so this tries every order of that.
@@ -45,25 +50,29 @@ test "findings agree with the model, whenever the discussion was" {
     :answer(:will_produce),
     :answer(:complete),
     :answer(:none_exist),
+    :promise_by(4),
+    :promise_by(5),
     :object(true),
     :withdraw(1),
     :extend(2),
     :narrow,
-    :deliver(page),
-    :recall(page),
+    :deliver(Installment { pages: page }),
+    :deliver(Installment { pages: page, completes: [:first_b, :first_a] }),
+    :deliver(Installment { pages: page, completes: [:first_b] }),
+    :recall([page]),
     :accept(1),
   ]
 
-  delivery = Step { day: 0, target: :first_a, kind: :deliver(page) }
+  delivery = Step { day: 0, about: [:first_a], kind: :deliver(Installment { pages: page }) }
   for first in kinds {
     for second in kinds {
       for days in 0..27 {
         expect_agreement(
           [
             delivery,
-            Step { day: 1 + days % 3, target: :first_a, kind: first },
-            Step { day: 1 + days / 3 % 3, target: :first_whole, kind: second },
-            Step { day: 1 + days / 9, target: :first_a, kind: :discuss },
+            Step { day: 1 + days % 3, about: [:first_a], kind: first },
+            Step { day: 1 + days / 3 % 3, about: [:first_whole], kind: second },
+            Step { day: 1 + days / 9, about: [:first_a], kind: :discuss },
           ],
           due: 1,
           today: 5,
@@ -78,15 +87,15 @@ test "findings agree with the model, however two objections are withdrawn" {
   targets: List<Target> = [:first_a, :first_b, :first_whole]
   var objections = List<Step>(), withdrawals = List<Step>()
   for target in targets {
-    objections.push(Step { day: 0, target, kind: :object(true) })
-    objections.push(Step { day: 0, target, kind: :object(false) })
+    objections.push(Step { day: 0, about: [target], kind: :object(true) })
+    objections.push(Step { day: 0, about: [target], kind: :object(false) })
     for id in 0..2 {
-      withdrawals.push(Step { day: 2, target, kind: :withdraw(id) })
-      withdrawals.push(Step { day: 4, target, kind: :withdraw(id) })
+      withdrawals.push(Step { day: 2, about: [target], kind: :withdraw(id) })
+      withdrawals.push(Step { day: 4, about: [target], kind: :withdraw(id) })
     }
   }
 
-  talk = Step { day: 3, target: :first_whole, kind: :discuss }
+  talk = Step { day: 3, about: [:first_whole], kind: :discuss }
   for first in objections {
     for second in objections {
       for third in withdrawals {
@@ -98,21 +107,47 @@ test "findings agree with the model, however two objections are withdrawn" {
   }
 }
 
+// Nor do they often accept one of two recalls of a page.
+test "findings agree with the model, however two recalls are accepted" {
+  both = Stamps { is_acme: true, from: 0, to: 1 }
+  delivery = Kind.deliver(Installment { pages: both })
+  for second in [both, Stamps { ..both, from: 1 }] {
+    for accepted in [(0, 0), (1, 1), (2, 2), (1, 2)] {
+      for days in 0..81 {
+        expect_agreement(
+          [
+            Step { day: days % 3, about: [:first_a], kind: delivery },
+            Step { day: 1 + days / 3 % 3, about: [:first_a], kind: :recall([both]) },
+            Step { day: 1 + days / 9 % 3, about: [:first_a], kind: :recall([second]) },
+            Step { day: 1 + days / 27, about: [:first_a], kind: :discuss },
+            Step { day: 4, about: [:first_a], kind: :accept(accepted.0) },
+            Step { day: 4, about: [:first_a], kind: :accept(accepted.1) },
+          ],
+          due: 0,
+          today: 5,
+        )
+      }
+    }
+  }
+}
+
 // This compares whole findings, and needs no model.
 test "a withdrawal changes nothing about a topic that its objection wasn't withholding" (
   steps: [Step; 8],
   day: FewDays,
-  target: Target,
+  about: Targets,
   due: FewDays,
   today: FewDays,
 ) {
   before = history_of(steps, today).finding_for(:first_a, due)
   for id in 0..6 {
     was_withholding = steps[id].kind is :object(true)
-      and steps[id].is_ours()
-      and not steps.any(step => step.is_ours() and step.kind == :withdraw(id) and step.day <= day)
+      and Subject.first_a.is_in(steps[id].about)
+      and not steps.any(
+        step => Subject.first_a.is_in(step.about) and step.kind == :withdraw(id) and step.day <= day
+      )
     if was_withholding { continue }
-    withdrawal = Step { day, target, kind: :withdraw(id) }
+    withdrawal = Step { day, about, kind: :withdraw(id) }
     expect history_of(steps[..] + [withdrawal], today).finding_for(:first_a, due) == before
   }
 }
