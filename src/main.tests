@@ -1,5 +1,6 @@
 // These tests run the real server beside an empty database, on a simulated network and clock.
 // The clock starts on Monday 2027-03-01, at 09:00 UTC.
+import json { Json }
 import keys { FakeKeys }
 import sql
 import tasks
@@ -12,6 +13,7 @@ import ./firm {
   withdrawal, promise, response, add_requests, add_set, admin, admin_token, hire, open_case,
   request_details, set_details, smith_v_acme,
 }
+import ./model { Docket, FewDays, FewIds, Installment, Stamps, Standing, Step, Subject }
 
 with scenarios
 
@@ -703,6 +705,91 @@ test "the list has what's late or withheld, for both sides, and can be filtered"
     expect matter.deficiencies("?stage=ready") == "P1/1b:ready"
     expect admin().get("{matter.path}/deficiencies?set=D2").status() == 404
     expect admin().get("{matter.path}/deficiencies").text_at("as_of") == "2027-03-01"
+  })
+}
+
+data Listed is Json { set: Text, requested_by: Text, request: Int, topic: Standing }
+
+// Compares both kinds of report, under each filter, with the model. P1 is ours, and D1 is theirs.
+fn expect_reports(case: Str, docket: Docket, our_due: Int, their_due: Int) {
+  topics = Subject.all.map(subject => {
+    (side, due) = if subject.set == "P1" { ("us", our_due) } else { ("them", their_due) }
+    topic = model.standing(docket.steps, subject, due, today: 5)
+    Listed { set: subject.set, requested_by: side, request: subject.request, topic }
+  })
+
+  var shown = List<Standing>()
+  for set in ["P1", "D1"] {
+    reply = json.parse(admin().get("{case}/sets/{set}/requests").body)
+    for request in reply.at("items").items() {
+      shown.append(request.at("topics").decode<List<Standing>>())
+    }
+  }
+
+  expect shown == topics.map(item => copy item.topic)
+
+  // The sets are listed in the order that they were served.
+  deficient = topics
+    .filter(
+      item => item.topic.status is :withheld or item.topic.stage is :needs_discussion | :ready
+    )
+    .sorted_by(item => (if item.set == "P1" { our_due - 30 } else { their_due - 33 }, item.set[..]))
+
+  for (query, wanted) in [
+    ("", copy deficient),
+    ("?set=P1", deficient.filter(item => item.set == "P1")),
+    ("?requested_by=them", deficient.filter(item => item.set == "D1")),
+    ("?set=P1&requested_by=them", []),
+    ("?stage=ready", deficient.filter(item => item.topic.stage is :ready)),
+    ("?stage=not_yet_due", deficient.filter(item => item.topic.stage is :not_yet_due)),
+  ] {
+    expect json.decode<List<Listed>>(admin().get("{case}/deficiencies{query}").json_at("items"))
+      == wanted
+  }
+}
+
+test "the server refuses, voids and reports as the plain model does" (
+  steps: [Step; 12],
+  voided: [FewIds; 2],
+  our_due: FewDays,
+  their_due: FewDays,
+) {
+  set_time_limit(120s)
+
+  // These give the random steps something to withdraw, recall and accept.
+  pages = Stamps { is_acme: true, from: 0, to: 2 }
+  opening = [
+    Step { day: 1, about: [:first_a, :other_set], kind: :object(true) },
+    Step { day: 0, about: [:second_a], kind: :deliver(Installment { pages }) },
+    Step { day: 1, about: [:second_a], kind: :recall([Stamps { ..pages, from: 2 }]) },
+  ]
+
+  with_server(() => {
+    matter = Matter.open(admin(), served_on: "{model.date_of(our_due - 30)}")
+    case = matter.path
+    _ = admin().put(case, smith_v_acme.replace("after_added_days", "off"))
+    _ = add_set(admin(), case, "D1", set_details("{model.date_of(their_due - 33)}", "mail", "them"))
+    _ = add_requests(admin(), "{case}/sets/D1", [1])
+
+    var docket = Docket {}
+    for step in opening[..] + steps[..] {
+      reply = admin().post("{case}/entries", docket.body_for(step))
+      if docket.refusal(step) is some(code) {
+        expect reply.status() == 400 and reply.text_at("code") == code
+      } else {
+        docket.ids.push(reply.int_at("id"))
+        docket.steps.push(step)
+      }
+    }
+
+    expect_reports(case, docket, our_due, their_due)
+    for at in voided {
+      some(some(id)) = docket.ids.get(at) else continue
+      expect matter.void(id).status() == if docket.refers_to(at) { 409 } else { 204 }
+      if not docket.refers_to(at) { docket.void(at) }
+    }
+
+    expect_reports(case, docket, our_due, their_due)
   })
 }
 

@@ -63,7 +63,8 @@ fn Stamps.range(self) -> PageRange {
 fn grounds_of(id: Int) -> List<Ground> { [Ground.all[id % 8], :burden] }
 fn scope_of(id: Int) -> Text { "Scope {id}" }
 
-fn date_of(day: Int) -> Date { Date.from_day_number(day) }
+// Day 5 is 2027-03-01, on which a scene begins.
+pub fn date_of(day: Int) -> Date { Date.from_day_number(20_873 + day) }
 
 fn citations(targets: [Target]) -> List<Citation> {
   targets.map(target => {
@@ -313,4 +314,80 @@ pub fn standing(steps: [Step], topic: Subject, due: Int, today: Int) -> Standing
     pages_produced: held.produced,
     pages_recalled: held.recall_days.size,
   }
+}
+
+// ## A docket that refuses what the server should
+
+// `ids` has the server's id for each step, or none if that's void.
+pub data Docket { steps: List<Step> = [], ids: List<Int?> = [] }
+
+fn Docket.earlier(self, at: Int, day: Int) -> Step? {
+  if at < @steps.size and @ids[at] is not none and @steps[at].day <= day {
+    @steps[at]
+  } else {
+    none
+  }
+}
+
+fn Docket.had_any_of(self, wanted: Stamps, day: Int) -> Bool {
+  delivered = @steps.filter(step => step.day <= day).flat_map(step => step.deliveries())
+  [0, 1, 2, 3].any(
+    page => wanted.has(wanted.is_acme, page)
+      and delivered.any(((stamps, _)) => stamps.has(wanted.is_acme, page))
+  )
+}
+
+fn Target.is_within(self, objected: [Target]) -> Bool {
+  named = Subject.all.filter(topic => topic.is_in([self]))
+  covered = named.filter(topic => topic.is_in(objected))
+  if @labels == "" { not covered.is_empty() } else { covered == named }
+}
+
+// Returns the code with which the step has to be refused, if it does.
+pub fn Docket.refusal(self, step: Step) -> Text? {
+  match step.kind {
+    :withdraw(at) => {
+      objection = @earlier(at, step.day) else return "unknown_entry"
+      if objection.kind is not :object(_) { return "unknown_entry" }
+      if not step.about.all(target => target.is_within(objection.about)) {
+        return "not_objected_to"
+      }
+    }
+    :accept(at) => if not (@earlier(at, step.day) is some(recall) and recall.kind is :recall(_)) {
+      return "unknown_entry"
+    }
+    :recall(ranges) => if not ranges.all(range => @had_any_of(range, step.day)) {
+      return "not_delivered"
+    }
+    else => {}
+  }
+
+  none
+}
+
+pub fn Docket.refers_to(self, at: Int) -> Bool {
+  @steps.any(step => step.kind is :withdraw(other) | :accept(other) and other == at)
+}
+
+// An objection for the record counts for nothing, so one keeps the void step's place.
+pub fn Docket.void(edit self, at: Int) {
+  @steps[at].kind = :object(false)
+  @ids[at] = none
+}
+
+// The step as a clerk would send it next, with the server's id for any entry that it refers to.
+pub fn Docket.body_for(self, step: Step) -> Text {
+  var event = step.event(@steps.size)
+  match edit event {
+    :withdrawal(withdrawal) => withdrawal.objection = @id_at(withdrawal.objection)
+    :acceptance(acceptance) => acceptance.recall = @id_at(acceptance.recall)
+    else => {}
+  }
+
+  "\{\"date\": \"{date_of(step.day)}\", \"event\": {json.encode(event)}}"
+}
+
+// No entry has the id 0.
+fn Docket.id_at(self, at: Int) -> Int {
+  if @ids.get(at) is some(some(id)) { id } else { 0 }
 }

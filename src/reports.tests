@@ -4,11 +4,11 @@ import ./model { FewDays, Installment, Kind, Stamps, Standing, Step, Subject, Ta
 fn history_of(steps: [Step], today: Int) -> History {
   entries = List.filled_by(steps.size, id => Entry {
     id,
-    date: date_of(steps[id].day),
+    date: model.date_of(steps[id].day),
     event: json.AsText(steps[id].event(id)),
   })
 
-  History.of(entries, date_of(today))
+  History.of(entries, model.date_of(today))
 }
 
 fn topic_of(subject: Subject) -> Topic {
@@ -24,7 +24,7 @@ fn History.finding_for(self, subject: Subject, due: Int) -> Finding {
     topics: json.AsText(topics),
   }
 
-  @assess(request, topic_of(subject), due)
+  @assess(request, topic_of(subject), model.date_of(due).day_number())
 }
 
 fn expect_agreement(steps: [Step], due: Int, today: Int, subjects: [Subject] = [:first_a]) {
