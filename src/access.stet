@@ -57,6 +57,11 @@ pub Reader is verbs.Caller<Text> {
   }
 }
 
+// The case as another transaction sees it, since a clerk may have corrected it after `admit`.
+pub fn Reader.reload_case(self, edit tx: Tx) -> Case {
+  error.found(tx.find<Case>(Cases.rows(), @case.id))
+}
+
 // Every write to a case begins here. They take turns, so what one has checked is still true when it
 // commits.
 fn lock_case(edit tx: Tx, id: Int) -> Reader {

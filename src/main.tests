@@ -708,6 +708,27 @@ test "the list has what's late or withheld, for both sides, and can be filtered"
   })
 }
 
+test "a report doesn't mix a case's old rules with its new entries" {
+  with_server(() => {
+    matter = Matter.open(admin())
+
+    // The requests are late and undiscussed before this, and not yet due after it. A clerk would
+    // make two calls, but one statement is likelier to fall in the middle of a report.
+    talk = discussion("1")
+    change: sql.Statement = """
+      with longer as (update lawsuit set rules = jsonb_set(rules, array['response_days'], '90'))
+      insert into entry (lawsuit_id, date, event, entered_by, bytes)
+      values (1, '2027-02-10', {talk}::text::jsonb, 1, {talk.size})
+      """
+
+    _ = simulate(only: [], () => tasks.map_index(3, i => if i == 0 {
+      expect is_taken(change)
+    } else {
+      expect matter.deficiencies("?stage=ready") == ""
+    }))
+  })
+}
+
 data Listed is Json { set: Text, requested_by: Text, request: Int, topic: Standing }
 
 // Compares both kinds of report, under each filter, with the model. P1 is ours, and D1 is theirs.

@@ -42,17 +42,19 @@ fn History.of(entries: [Entry], today: Date) -> History {
   }
 }
 
-// Reads the docket and whatever `load` does as of one moment, and then makes a report of them. That
-// can take seconds in the largest cases, so it holds neither a connection nor the request's core.
+// Reads the case, its docket and whatever `load` does as of one moment, and then makes a report of
+// them. That can take seconds in the largest cases, so it holds neither a connection nor the
+// request's core. `reader.case` is from an earlier moment, so `make` mustn't use it.
 fn report<T: Owned, R: Copy + Owned>(
   reader: Reader,
   call: http.Request,
   load: fn(edit Tx) -> T fails error.Error,
-  make: pure fn(History, T) -> R,
+  make: pure fn(History, Case, T) -> R,
 ) -> R {
-  (entries, loaded) = db.snapshot(tx => (docket.load(edit tx, reader), load(edit tx)))
-  today = reader.case.today(Clock.now())
-  call.compute(() => make(History.of(entries, today), loaded))
+  (case, entries, loaded) =
+    db.snapshot(tx => (reader.reload_case(edit tx), docket.load(edit tx, reader), load(edit tx)))
+  today = case.today(Clock.now())
+  call.compute(() => make(History.of(entries, today), case, loaded))
 }
 
 fn History.grounds(self, finding: Finding) -> List<Ground> {
@@ -169,8 +171,8 @@ fn list_requests(reader: Reader, call: http.Request, set: Code) -> RequestList {
     reader,
     call,
     tx => (sets.find(edit tx, reader, set), requests.in_set(edit tx, reader, set)),
-    (history, (served, found)) => {
-      due = served.due_day(reader.case)
+    (history, case, (served, found)) => {
+      due = served.due_day(case)
       RequestList { items: found.map(request => history.request_view(request, due)) }
     },
   )
@@ -181,7 +183,7 @@ fn show_request(reader: Reader, call: http.Request, set: Code, number: Number) -
     reader,
     call,
     tx => (sets.find(edit tx, reader, set), requests.find(edit tx, reader, set, number)),
-    (history, (served, request)) => history.request_view(request, served.due_day(reader.case)),
+    (history, case, (served, request)) => history.request_view(request, served.due_day(case)),
   )
 }
 
@@ -206,11 +208,9 @@ fn show_pages(
       reader,
       call,
       tx => (sets.find(edit tx, reader, set), requests.find(edit tx, reader, set, number)),
-      (history, (served, request)) => request.topic_list()
+      (history, case, (served, request)) => request.topic_list()
         .first_where(topic => topic.label == label)
-        .map(
-          topic => history.pages_view(history.assess(request, topic, served.due_day(reader.case)))
-        ),
+        .map(topic => history.pages_view(history.assess(request, topic, served.due_day(case)))),
     )
   )
 }
@@ -302,6 +302,6 @@ fn list_deficiencies(reader: Reader, call: http.Request, filter: Filter) -> Defi
     reader,
     call,
     tx => load_served(edit tx, reader, filter),
-    (history, served) => history.deficiencies(reader.case, served, filter.stage),
+    (history, case, served) => history.deficiencies(case, served, filter.stage),
   )
 }
