@@ -164,6 +164,8 @@ pub fn ClerkOnCase.entries(self) -> sql.Writable<Entries, sql.Everyone> {
 
 // Attorneys hold the discussions, so they may record those, but nothing else.
 pub fn Recorder.entries_for(self, event: Event) -> sql.Writable<Entries, sql.Everyone> {
+  claim fails == not (@is_clerk or event is :discussion(_))
+
   if not @is_clerk and event is not :discussion(_) { fail error.forbidden() }
   Entries.rows().restrict_to("lawsuit_id = {@reader.case.id}")
 }

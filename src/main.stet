@@ -18,6 +18,11 @@ import ./requests
 import ./sets
 
 fn add_routes(edit router: http.Router<Text>) {
+  // No route but the health check is open to a stranger.
+  claim before http.Router.adds(_, route, _) {
+    route.entry is :credential | :staff or route.text == "GET /healthz"
+  }
+
   accounts.add_routes(edit router)
   cases.add_routes(edit router)
   sets.add_routes(edit router)

@@ -266,6 +266,31 @@ test "when one clerk cites a request as another deletes it, only one succeeds" {
   })
 }
 
+test "when one clerk withdraws an objection as another voids it, only one succeeds" {
+  with_server(() => {
+    matter = Matter.open(admin())
+    other = Matter { ..copy matter, clerk: hire("cy", "clerk") }
+    id = matter.enter("02-01", objection("1", "burden"))
+    statuses = simulate(only: [], () => tasks.map_index(2, i => if i == 0 {
+      matter.send("02-10", withdrawal(id, "1")).status()
+    } else {
+      other.void(id).status()
+    }))
+
+    expect statuses == [201, 409] or statuses == [400, 204]
+  })
+}
+
+test "an entry that was confirmed is on the docket, whatever fails" {
+  set_time_limit(120s)
+  with_server(() => {
+    matter = Matter.open(admin())
+    reply = simulate(() => matter.send("02-01", response("1", "none_exist")))
+    count = admin().get("{matter.path}/entries").int_at("items.size")
+    expect if reply.end is :status(201) { count == 1 } else { count <= 1 }
+  })
+}
+
 test "a retry doesn't enter an event twice, even if a reply is lost" {
   with_server(() => {
     opened = Matter.open(admin())
