@@ -139,6 +139,49 @@ test "an entry has to cite what exists, and fall between its service and today" 
   })
 }
 
+// An event for each place in which topics can be cited. `id` is an objection's.
+fn events_about(about: Str, id: Int) -> List<Text> {
+  [
+    response(about, "complete"),
+    objection(about, "burden"),
+    withdrawal(id, about),
+    narrowing(about, `"drops": true`),
+    discussion(about),
+    production(page_range(1, 9), about),
+    production(page_range(1, 9), "", completes: about),
+  ]
+}
+
+test "each citation is checked, in every kind of entry" {
+  with_server(() => {
+    matter = Matter.open(admin())
+    id = matter.enter("02-01", objection("1 2", "burden"))
+    for happened in events_about("1 2 3", id) + [extension("1 2 3", until: "04-01")] {
+      expect matter.send("02-01", happened).text_at("code") == "unknown_request"
+    }
+
+    for happened in events_about("1 2 2ac", id) {
+      expect matter.send("02-01", happened).text_at("code") == "unknown_topic"
+    }
+
+    for happened in events_about("1 2 2ab", id) {
+      expect matter.send("02-01", happened).status() == 201
+    }
+  })
+}
+
+test "an entry may be dated on the day that the last of its sets was served, and no earlier" {
+  with_server(() => {
+    matter = Matter.open(admin())
+    _ = add_set(admin(), matter.path, "P2", set_details("2027-02-01"))
+    _ = add_requests(admin(), "{matter.path}/sets/P2", [2])
+    both = discussion("1 2").replace(`"P1", "request": 2`, `"P2", "request": 2`)
+    expect matter.send("01-31", both).text_at("code") == "before_service"
+    expect matter.send("01-31", discussion("1 2")).status() == 201
+    expect matter.send("02-01", both).status() == 201
+  })
+}
+
 test "a voided entry stays on record, even after a crash" {
   with_server(() => {
     (matter, other) = (Matter.open(hire("cleo", "clerk")), Matter.open(admin()))
@@ -248,6 +291,12 @@ test "a topic that an entry cites can't be removed until that's void" {
     expect admin().put(request, "\{{request_details(["a"])}}").text_at("code") == "cited"
     expect admin().put(request, "\{{request_details(["b", "c"])}}").status() == 204
     expect admin().delete(request).text_at("code") == "cited"
+
+    // That doesn't hold back another set's request of the same number.
+    _ = add_set(admin(), matter.path, "P2", set_details("2027-01-04"))
+    _ = add_requests(admin(), "{matter.path}/sets/P2", [1])
+    expect admin().delete(request.replace("P1", "P2")).status() == 204
+
     _ = matter.void(id)
     expect admin().delete(request).status() == 204
   })
@@ -630,6 +679,18 @@ test "a recall has to name pages that had been delivered" {
   })
 }
 
+test "each of a recall's ranges is checked, against all of a production's deliveries" {
+  with_server(() => {
+    matter = Matter.open(admin())
+    deliveries =
+      [page_range(1, 9), page_range(21, 29)].map(range => "\{\"pages\": {range}, \"about\": []}")
+    _ = matter.enter("02-01", firm.event("production", "\"deliveries\": [{deliveries.join(", ")}]"))
+    mistyped = recall("{page_range(5, 5)}, {page_range(15, 15)}")
+    expect matter.send("02-10", mistyped).text_at("code") == "not_delivered"
+    expect matter.send("02-10", mistyped.replace("15", "25")).status() == 201
+  })
+}
+
 // ## Discussions
 
 test "a late topic is ready once it has been discussed after its deadline" {
@@ -686,6 +747,18 @@ test "a discussion doesn't cover a deficiency that came after it" {
     expect not matter.column("stage").contains("ready")
     _ = matter.enter("02-10", discussion("1 2"))
     expect matter.column("stage") == "ready ready ready ready"
+  })
+}
+
+test "correcting a set's date takes back a readiness that rested on it" {
+  with_server(() => {
+    matter = Matter.open(admin())
+    _ = matter.enter("02-04", discussion("1"))
+    expect matter.deficiencies("?stage=ready") == "P1/1a:ready P1/1b:ready"
+    for (served_on, stage) in [("2027-01-05", "needs_discussion"), ("2027-02-05", "not_yet_due")] {
+      expect admin().put("{matter.path}/sets/P1", "\{{set_details(served_on)}}").status() == 204
+      expect matter.column("stage") == "{stage} {stage} {stage} {stage}"
+    }
   })
 }
 
