@@ -405,6 +405,7 @@ fn weigh(acts: [Act], ledger: Ledger, due: Day, today: Day) -> Finding {
     == (result.reason.status is :withheld
       or (result.reason.status is :promised | :unanswered and today > result.deadline))
   claim (result.stage is :closed) == (result.reason.status is :satisfied | :dropped)
+  claim if today <= result.deadline { result.stage is :closed | :not_yet_due }
   claim if today > result.deadline and result.reason.status is not :satisfied | :dropped {
     result.stage is :needs_discussion | :ready and result.is_deficiency()
   }

@@ -1,11 +1,11 @@
 // What the docket's entries mean, for claims to use. None of this runs. It's what facts.stet is
 // checked against, so it calls none of that code.
 import ./bates { Numbering, PageRange, Stamp }
+import ./calendar { Day }
 import ./docket { Entry }
 import ./events { Citation, Event }
 import ./facts { Fact, What }
 import ./pages { Mark, Span }
-import ./calendar { Day }
 
 pub spec fn day_of(entry: Entry) -> Day { entry.date.day_number() }
 
