@@ -4,6 +4,10 @@
 1. What should a dropped topic show? Today it has the `grounds` and `discussed_on` that it would have
    if it weren't dropped. So withdrawing an objection that covers it still changes those two, though
    it stays dropped and closed. If rule 8 is meant to cover that, a dropped topic should show neither.
+2. If a page is recalled twice, does accepting the later recall settle the earlier one too? Today it
+   does, so the topic stops being withheld though the first recall was never accepted.
+3. Should a correction be refused if it leaves an entry that couldn't be made now? Today a set's
+   `served_on` may be moved past entries that cite it, and a production may be voided under its recall.
 
 ## Rules that must always hold
 1. Nothing is called ready for a motion until its deadline has passed and a discussion that counts
@@ -27,7 +31,8 @@
   enters an extension.
 - Pages alone leave a topic promised, until the responding side says that it has finished.
 - A topic whose pages were recalled is withheld, until those pages are delivered again or the
-  requesting side accepts the recall.
+  requesting side accepts the recall. Of several recalls of a page, those of the latest day decide,
+  and all of those have to be accepted.
 - A topic that the sides agreed to drop has a fifth status, `dropped`.
 - Everyone in the firm sees every case. There are no ethical walls between cases.
 - Results go by each entry's `date`, and not by the order of entry. Within one day, a recall comes
@@ -54,4 +59,5 @@
 - Each recalled range has to have at least one page that had been delivered by then.
 - A request or topic that an entry cites can't be removed, nor an objection or recall voided while
   an entry refers to it. Void that entry first.
-- Correcting a case, a set or a request replaces it, with no history, and applies at once.
+- Correcting a case, a set or a request replaces it, with no history, and applies at once. An entry's
+  date and recalled ranges are only checked when it's made.

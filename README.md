@@ -95,28 +95,47 @@ after `discuss_from`. NOTES.md has the finer rules.
 A case holds up to 200 sets, 5,000 topics (50 in a request), 20,000 page ranges and 8 MB of events.
 
 ## What's proved, and what's tested
-These are proved, for the functions that work out a topic's standing:
-- A topic is ready exactly when it's open, its deadline has passed, and it has been discussed on or
-  after its `discuss_from`. It's never ready without a discussion since each objection that stands.
-- If it's open and not withheld, `discuss_from` is after its deadline, and no earlier than any day on
-  which an objection was lifted from it.
-- A withdrawal's date only sets an open topic's `discuss_from` if it's the earliest withdrawal of an
-  objection that was withholding that topic.
-- A topic's standing uses just the facts that cite it or its whole request, besides recalls and
-  deliveries of its pages. So another request's extension or another topic's objection changes
-  nothing.
-- Its deadline is the latest of its set's due date and its extensions.
-- It's withheld for an objection exactly when one hasn't been withdrawn and it isn't dropped. It's
-  only dropped by agreement, and only satisfied if it was said that nothing exists, or it was called
-  complete and has pages in hand. Any other topic is a deficiency once its deadline has passed.
-- Its produced pages are exactly those that were delivered for it and are in hand. A recalled page
-  is only in hand if it was delivered on a later day.
-- A set's due date allows at least the rules' full number of days.
+### Proved, from the docket's entries to the reports
+src/rules.stet states these rules. They hold of the list of deficiencies and of each request's report,
+for any entries, requests and date that those are given.
+- The list has every topic that's withheld, or is owed and late, and no other. Given a `stage`, it has
+  just those at that stage.
+- A topic is only ready if it's owed, its deadline has passed, and it has been discussed. That was on
+  or after each objection and contested recall that stands, or if none does, after the deadline.
+- Its deadline is the latest of its set's due date and the extensions that name its request.
+- Unless it was dropped by agreement, it's withheld exactly when an objection that covers it hasn't
+  been withdrawn from it, or the last thing that happened to one of its pages is a contested recall.
+- Otherwise it's owed, unless it was said that nothing exists, or it was called complete and has pages
+  in hand, with no promise of more on a later day.
 
-The rest is only tested. That includes turning entries into those facts and Bates numbers into
-pages, which of several responses counts, how responses, narrowings and recalls move `discuss_from`,
-which withdrawals are refused, the days that each manner of service adds, weekends and holidays,
-today's date, page totals, the routes and the roles. Random dockets are compared with a plain model,
-and with themselves after a withdrawal that lifts nothing, which has to leave a topic's whole
-standing as it was. test/full_case.py fills cases to their limits. The database itself refuses to
-delete or rewrite an entry.
+### Proved of one step
+The code that hands these answers on to a reply is only tested.
+- A set's due date is exactly the day that the rules give, for each manner of service and kind of
+  rollover, with weekends and holidays.
+- A topic's produced pages are exactly the Bates numbers that were delivered for it and are in hand. A
+  recalled page is only in hand if it was delivered on a later day.
+- An open topic that's late is ready exactly when it has been discussed on or after `discuss_from`.
+  For a withheld topic, that's the day of the latest objection or contested recall that stands. For
+  any other, it's the day after the deadline, or the last on which the topic was narrowed, called
+  finished or reopened, or had an objection lifted or pages recalled that are still out.
+- Adding to a topic's facts a withdrawal of an objection that didn't cover it, was only on record or
+  had been lifted by then changes no part of its standing.
+- Every route but `/healthz` asks for a token. Someone who isn't counted as a clerk is refused leave to
+  add any entry but a discussion.
+
+### Checked by the database
+It refuses to delete an entry, or to change any of its columns, except to void it once.
+
+### Only tested
+- Saving entries and requests and loading them, which includes leaving out void entries, and reading a
+  whole case as of one moment.
+- Today's date at the court, and giving each set its own case's rules and date of service.
+- The list's order, that it has no topic twice, its filters `set` and `requested_by`, and the JSON.
+- Page totals and the printed ranges, the choice among a status's reasons, `grounds`, `narrowed_to`,
+  `promised_by`, and which discussion `discussed_on` shows.
+- Which entries and corrections are refused, checking a token, and who has which role.
+
+Random dockets are compared with a plain model, src/model.tests, on every field of every topic. Some
+go through the server, and are also compared on refusals, voiding and the list. Simulations have clerks
+race each other and a reader, and make an entry during faults. test/full_case.py fills cases to their
+limits.
