@@ -479,6 +479,18 @@ test "withdrawing an objection that's only on record moves nothing" {
   })
 }
 
+test "withdrawing an objection changes nothing about a topic that was dropped" {
+  with_server(() => {
+    (matter, id) = discussed_objection("1")
+    _ = matter.enter("07-12", narrowing("1a", `"drops": true`))
+    request = "{matter.path}/sets/P1/requests/1"
+    before = admin().get(request).json_at("topics.0")
+    _ = matter.enter("07-15", withdrawal(id, "1"))
+    expect admin().get(request).json_at("topics.0") == before
+    expect matter.column("status") == "dropped unanswered unanswered unanswered"
+  })
+}
+
 test "a withdrawal that names a topic outside its objection is refused whole" {
   with_server(() => {
     (matter, id) = discussed_objection("1b")
