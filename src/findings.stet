@@ -535,7 +535,7 @@ spec fn lifts_nothing(acts: [Act], act: Act) -> Bool {
       or any earlier in acts { earlier.what == act.what and earlier.day <= act.day })
 }
 
-// Such a withdrawal changes no part of the topic's finding.
+// Such a withdrawal changes no part of the topic's finding. Nor does any, if the topic was dropped.
 pub proof fn idle_withdrawal_changes_nothing(
   acts: [Act],
   act: Act,
@@ -544,7 +544,8 @@ pub proof fn idle_withdrawal_changes_nothing(
   due: Day,
   today: Day,
 ) {
-  require lifts_nothing(acts, act) and more == acts + [act]
+  require act.what is :withdrew(_) and more == acts + [act]
+  require lifts_nothing(acts, act) or any other in acts { other.what is :dropped }
 
   claim if weigh(acts, ledger, due, today) returns found {
     weigh(more, ledger, due, today) == found

@@ -143,6 +143,7 @@ test "a withdrawal changes nothing about a topic that its objection wasn't withh
   for id in 0..6 {
     was_withholding = steps[id].kind is :object(true)
       and Subject.first_a.is_in(steps[id].about)
+      and not steps.any(step => Subject.first_a.is_in(step.about) and step.kind is :drop)
       and not steps.any(
         step => Subject.first_a.is_in(step.about) and step.kind == :withdraw(id) and step.day <= day
       )
