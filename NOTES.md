@@ -1,12 +1,9 @@
 # Notes
 
 ## Open questions
-1. What should a dropped topic show? Today it has the `grounds` and `discussed_on` that it would have
-   if it weren't dropped. So withdrawing an objection that covers it still changes those two, though
-   it stays dropped and closed. If rule 8 is meant to cover that, a dropped topic should show neither.
-2. If a page is recalled twice, does accepting the later recall settle the earlier one too? Today it
+1. If a page is recalled twice, does accepting the later recall settle the earlier one too? Today it
    does, so the topic stops being withheld though the first recall was never accepted.
-3. Should a correction be refused if it leaves an entry that couldn't be made now? Today a set's
+2. Should a correction be refused if it leaves an entry that couldn't be made now? Today a set's
    `served_on` may be moved past entries that cite it, and a production may be voided under its recall.
 
 ## Rules that must always hold
@@ -33,7 +30,8 @@
 - A topic whose pages were recalled is withheld, until those pages are delivered again or the
   requesting side accepts the recall. Of several recalls of a page, those of the latest day decide,
   and all of those have to be accepted.
-- A topic that the sides agreed to drop has a fifth status, `dropped`.
+- A topic that the sides agreed to drop has a fifth status, `dropped`. It shows no `grounds` and no
+  `discussed_on`.
 - Everyone in the firm sees every case. There are no ethical walls between cases.
 - Results go by each entry's `date`, and not by the order of entry. Within one day, a recall comes
   after a delivery, and `complete` or `none_exist` comes after `will_produce`.

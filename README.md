@@ -119,7 +119,7 @@ The code that hands these answers on to a reply is only tested.
   any other, it's the day after the deadline, or the last on which the topic was narrowed, called
   finished or reopened, or had an objection lifted or pages recalled that are still out.
 - Adding to a topic's facts a withdrawal of an objection that didn't cover it, was only on record or
-  had been lifted by then changes no part of its standing.
+  had been lifted by then changes no part of its standing. Nor does any withdrawal, if it was dropped.
 - Every route but `/healthz` asks for a token. Someone who isn't counted as a clerk is refused leave to
   add any entry but a discussion.
 

@@ -56,6 +56,11 @@ pub fn Finding.is_deficiency(self) -> Bool {
   @stage is :needs_discussion | :ready or @reason.status is :withheld
 }
 
+// No objection withholds a topic that was dropped, and there's nothing to discuss.
+fn Finding.without_dispute(take self) -> Finding {
+  Finding { ..self, objections: [], discuss_from: @deadline + 1, discussed_on: none }
+}
+
 fn is_about(fact: Fact, topic: TopicName) -> Bool {
   if fact.about.set != topic.set or fact.about.request != topic.request { return false }
   labels = fact.about.topics else return true
@@ -371,6 +376,7 @@ fn weigh(acts: [Act], ledger: Ledger, due: Day, today: Day) -> Finding {
   // than an accepted one.
   claim every page: Int, recall: Mark {
     if is_kept_back(acts, ledger, page, recall)
+        and result.stage is not :closed
         and (recall.state is :recalled or result.reason.status is :promised | :unanswered) {
       recall.day <= result.discuss_from
     }
@@ -434,7 +440,7 @@ fn weigh(acts: [Act], ledger: Ledger, due: Day, today: Day) -> Finding {
   deadline = deadline_from(acts, due)
   discuss_from = withheld_since(objections, own_pages) else late_since(acts, own_pages, deadline)
   discussed_on = last_discussion(acts, discuss_from, today)
-  Finding {
+  finding = Finding {
     reason,
     stage: stage_of(reason.status, deadline, is_discussed: discussed_on is not none, today),
     deadline,
@@ -446,6 +452,8 @@ fn weigh(acts: [Act], ledger: Ledger, due: Day, today: Day) -> Finding {
     produced,
     recalled: own_pages.taken_back(),
   }
+
+  if reason is :agreement { finding.without_dispute() } else { finding }
 }
 
 spec fn cites(fact: Fact, topic: TopicName) -> Bool {
@@ -554,11 +562,21 @@ pub proof fn idle_withdrawal_changes_nothing(
   (after, before) = (weigh(more, ledger, due, today), weigh(acts, ledger, due, today))
   parts_of_a_finding(more, ledger, due, today, after)
   parts_of_a_finding(acts, ledger, due, today, before)
-  objections_stay(acts, act, more)
   pages_stay(acts, act, more, ledger)
   dates_stay(acts, act, more, due, before.discuss_from, today)
-  has_open_recall = pages_delivered(acts, ledger).last_open_recall() is not none
-  reason_stays(acts, act, more, before.objections, not before.produced.is_empty(), has_open_recall)
+  if lifts_nothing(acts, act) {
+    objections_stay(acts, act, more)
+    has_open_recall = pages_delivered(acts, ledger).last_open_recall() is not none
+    reason_stays(
+      acts,
+      act,
+      more,
+      before.objections,
+      not before.produced.is_empty(),
+      has_open_recall,
+    )
+  }
+
   prove after.objections == before.objections and after.produced == before.produced
   prove after.reason == before.reason
   prove after.deadline == before.deadline

@@ -277,9 +277,10 @@ pub fn standing(steps: [Step], topic: Subject, due: Int, today: Int) -> Standing
     (:unanswered, :no_response)
   }
 
-  // Dropping a topic doesn't change which discussions it shows.
+  if status is :dropped { grounds.clear() }
   talks = ours.filter(
     talk => talk.kind is :discuss
+      and status is not :dropped
       and talk.day <= today
       and if not withheld_days.is_empty() {
         withheld_days.all(day => day <= talk.day)

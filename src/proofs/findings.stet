@@ -310,10 +310,10 @@ proof fn reason_stays(
 }
 
 proof fn dates_stay(acts: [Act], act: Act, more: [Act], due: Day, from: Day, today: Day) {
-  require lifts_nothing(acts, act) and more == acts + [act]
+  require act.what is :withdrew(_) and more == acts + [act]
 
   claim promised_by(more) == promised_by(acts)
-  claim last_lifting(more) == last_lifting(acts)
+  claim if lifts_nothing(acts, act) { last_lifting(more) == last_lifting(acts) }
   claim finished_or_reopened_on(more) == finished_or_reopened_on(acts)
   claim more.filter(other => other.what is :narrowed)
     == acts.filter(other => other.what is :narrowed)
@@ -325,19 +325,25 @@ proof fn parts_of_a_finding(acts: [Act], ledger: Ledger, due: Day, today: Day, f
   require found == weigh(acts, ledger, due, today)
 
   spec own_pages = pages_delivered(acts, ledger)
-  claim found.objections == standing_objections(acts)
+  spec is_dropped = found.reason is :agreement
+  claim found.objections == if is_dropped { [] } else { standing_objections(acts) }
   claim found.produced == own_pages.in_hand() and found.recalled == own_pages.taken_back()
   claim found.reason == reason_from(
     acts,
-    found.objections,
+    standing_objections(acts),
     not found.produced.is_empty(),
     own_pages.last_open_recall() is not none,
   )
   claim found.deadline == deadline_from(acts, due)
-  claim found.discuss_from
-    == (withheld_since(found.objections, own_pages)
-      else late_since(acts, own_pages, found.deadline))
-  claim found.discussed_on == last_discussion(acts, found.discuss_from, today)
+  claim if is_dropped {
+    found.discuss_from == found.deadline + 1 and found.discussed_on is none
+  } else {
+    found.discuss_from
+        == (withheld_since(found.objections, own_pages)
+          else late_since(acts, own_pages, found.deadline))
+      and found.discussed_on == last_discussion(acts, found.discuss_from, today)
+  }
+
   claim found.promised_by == promised_by(acts)
   claim found.stage
     == stage_of(found.reason.status, found.deadline, found.discussed_on is not none, today)
