@@ -762,6 +762,23 @@ test "a discussion doesn't cover a deficiency that came after it" {
   })
 }
 
+test "a discussion from before a recall doesn't count again when the pages come back" {
+  with_server(() => {
+    matter = Matter.open(admin(), served_on: "2026-06-01")
+    _ = matter.enter("06-20", production(page_range(1, 100), "1a"))
+    _ = matter.enter("07-10", discussion("1"))
+    _ = matter.enter("07-15", recall(page_range(41, 60)))
+    _ = matter.enter("07-20", production(page_range(41, 60), "1"))
+    expect matter.standing("a") == "promised needs_discussion from 07-15"
+
+    // The pages weren't yet b's when they were recalled.
+    expect matter.standing("b") == "promised ready from 07-02 on 07-10"
+
+    _ = matter.enter("07-16", discussion("1a"))
+    expect matter.standing("a") == "promised ready from 07-15 on 07-16"
+  })
+}
+
 test "correcting a set's date takes back a readiness that rested on it" {
   with_server(() => {
     matter = Matter.open(admin())
