@@ -136,22 +136,27 @@ fn Stamps.has(self, is_acme: Bool, page: Int) -> Bool {
   @is_acme == is_acme and (@from <= page <= @to or @to <= page <= @from)
 }
 
-data Holdings { produced: Int = 0, recall_days: List<Int> = [], contested_days: List<Int> = [] }
+data Holdings {
+  produced: Int = 0,
+  recalled: Int = 0,
+  recall_days: List<Int> = [],  // These include recalls whose pages came back.
+  contested_days: List<Int> = [],
+}
 
 fn holdings(steps: [Step], topic: Subject) -> Holdings {
   var held = Holdings {}
   for is_acme in [true, false] {
     for page in 0..4 {
-      var delivered_on = List<Int>(), is_ours = false
+      var delivered_on = List<Int>(), ours_on = List<Int>()
       for step in steps {
         for (stamps, about) in step.deliveries() {
           if not stamps.has(is_acme, page) { continue }
           delivered_on.push(step.day)
-          if topic.is_in(about) { is_ours = true }
+          if topic.is_in(about) { ours_on.push(step.day) }
         }
       }
 
-      if not is_ours { continue }
+      ours_since = ours_on.min() else continue
 
       // Go through the days. Each day's deliveries come before its recalls.
       var recalled_on: Int? = none, is_contested = false
@@ -164,12 +169,13 @@ fn holdings(steps: [Step], topic: Subject) -> Holdings {
             is_accepted = steps.any(other => other.kind is :accept(recall) and recall == id)
             is_contested = not is_accepted or (is_contested and recalled_on == day)
             recalled_on = day
+            if day >= ours_since { held.recall_days.push(day) }
           }
         }
       }
 
       if recalled_on is some(day) {
-        held.recall_days.push(day)
+        held.recalled += 1
         if is_contested { held.contested_days.push(day) }
       } else {
         held.produced += 1
@@ -313,7 +319,7 @@ pub fn standing(steps: [Step], topic: Subject, due: Int, today: Int) -> Standing
     promised_by: promised_by.map(day => date_of(day)),
     grounds,
     pages_produced: held.produced,
-    pages_recalled: held.recall_days.size,
+    pages_recalled: held.recalled,
   }
 }
 

@@ -131,6 +131,37 @@ test "findings agree with the model, however two recalls are accepted" {
   }
 }
 
+// Or deliver a recalled page again, for the same topic or another, around a discussion.
+test "findings agree with the model, whenever recalled pages come back" {
+  first = Stamps { is_acme: true, from: 0, to: 1 }
+  second = Stamps { ..first, from: 1, to: 2 }
+  for recalled in [Stamps { ..first, from: 1 }, Stamps { ..second, from: 2 }, first] {
+    for again in [Target.first_a, :first_b] {
+      for days in 0..256 {
+        expect_agreement(
+          [
+            Step {
+              day: 1 + days % 4,
+              about: [:first_a],
+              kind: :deliver(Installment { pages: first }),
+            },
+            Step { day: 1 + days / 4 % 4, about: [:first_a], kind: :recall([recalled]) },
+            Step {
+              day: 1 + days / 16 % 4,
+              about: [again],
+              kind: :deliver(Installment { pages: second }),
+            },
+            Step { day: 1 + days / 64, about: [:first_whole], kind: :discuss },
+          ],
+          due: 0,
+          today: 5,
+          [:first_a, :first_b],
+        )
+      }
+    }
+  }
+}
+
 // This compares whole findings, and needs no model.
 test "a withdrawal changes nothing about a topic that its objection wasn't withholding" (
   steps: [Step; 8],

@@ -45,12 +45,14 @@ pub spec fn is_late(entries: [Entry], topic: TopicName, due: Day, today: Day) ->
 
 // ## Pages
 
-pub spec fn responds_to(entries: [Entry], topic: TopicName, stamp: Stamp) -> Bool {
-  any entry in entries {
-    entry.event.value is :production(production) and any delivery in production.deliveries {
-      delivery.pages.has(stamp) and any about in delivery.about { covers(about, topic) }
-    }
+pub spec fn delivers_for(entry: Entry, topic: TopicName, stamp: Stamp) -> Bool {
+  entry.event.value is :production(production) and any delivery in production.deliveries {
+    delivery.pages.has(stamp) and any about in delivery.about { covers(about, topic) }
   }
+}
+
+pub spec fn responds_to(entries: [Entry], topic: TopicName, stamp: Stamp) -> Bool {
+  any entry in entries { delivers_for(entry, topic, stamp) }
 }
 
 // Whether the page was delivered for the topic, and `mark` is the last thing that happened to it.
@@ -71,6 +73,18 @@ pub spec fn is_taken_back(entries: [Entry], stamp: Stamp) -> Bool {
       again.event.value is :production(_)
         and lists_page(again, stamp)
         and day_of(again) > day_of(recall)
+    }
+  }
+}
+
+// Whether a recall of that day took a page that had been delivered for the topic by then. It makes
+// no difference what happened to the page later.
+pub spec fn lost_pages_on(entries: [Entry], topic: TopicName, day: Day) -> Bool {
+  any recall in entries {
+    recall.event.value is :recall(_) and day_of(recall) == day and any stamp: Stamp {
+      lists_page(recall, stamp) and any entry in entries {
+        day_of(entry) <= day and delivers_for(entry, topic, stamp)
+      }
     }
   }
 }
@@ -128,14 +142,18 @@ pub spec fn is_deficient(entries: [Entry], topic: TopicName, due: Day, today: Da
 // ## Motions
 
 // The topic is owed and late, and has been discussed since all that withholds it, or if nothing
-// does, since it was late. The claims on `weigh` say what else can call for a new discussion.
+// does, since it was late and last had pages recalled. The claims on `weigh` say what else can call
+// for a new discussion.
 pub spec fn is_ripe(entries: [Entry], topic: TopicName, due: Day, today: Day) -> Bool {
   is_owed(entries, topic) and is_late(entries, topic, due, today) and any talk in entries {
     tells(talk, topic, :discussed)
       and day_of(talk) <= today
       and (is_withheld(entries, topic) or is_late(entries, topic, due, day_of(talk)))
       and every day: Day {
-        if was_withheld_on(entries, topic, day) { day <= day_of(talk) }
+        if was_withheld_on(entries, topic, day)
+            or (lost_pages_on(entries, topic, day) and not is_withheld(entries, topic)) {
+          day <= day_of(talk)
+        }
       }
   }
 }
