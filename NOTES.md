@@ -23,7 +23,8 @@
 - A discussion doesn't count if it came before the deficiency. For a withheld topic, it has to be on
   or after the latest objection or recall that stands. For any other, it has to be after the
   deadline, and not before the topic was last narrowed, called finished or reopened, or had pages
-  recalled or an objection lifted.
+  recalled or an objection lifted. A recall counts for that even if its pages came back, but not if
+  they were only delivered for the topic afterward.
 - A promised date is shown, but doesn't move the deadline. If the other side agrees to it, the clerk
   enters an extension.
 - Pages alone leave a topic promised, until the responding side says that it has finished.

@@ -101,7 +101,8 @@ for any entries, requests and date that those are given.
 - The list has every topic that's withheld, or is owed and late, and no other. Given a `stage`, it has
   just those at that stage.
 - A topic is only ready if it's owed, its deadline has passed, and it has been discussed. That was on
-  or after each objection and contested recall that stands, or if none does, after the deadline.
+  or after each objection and contested recall that stands. If none does, it was after the deadline,
+  and on or after each recall of a page that had been delivered for the topic.
 - Its deadline is the latest of its set's due date and the extensions that name its request.
 - Unless it was dropped by agreement, it's withheld exactly when an objection that covers it hasn't
   been withdrawn from it, or the last thing that happened to one of its pages is a contested recall.
@@ -117,7 +118,7 @@ The code that hands these answers on to a reply is only tested.
 - An open topic that's late is ready exactly when it has been discussed on or after `discuss_from`.
   For a withheld topic, that's the day of the latest objection or contested recall that stands. For
   any other, it's the day after the deadline, or the last on which the topic was narrowed, called
-  finished or reopened, or had an objection lifted or pages recalled that are still out.
+  finished or reopened, or had an objection lifted or pages recalled.
 - Adding to a topic's facts a withdrawal of an objection that didn't cover it, was only on record or
   had been lifted by then changes no part of its standing. Nor does any withdrawal, if it was dropped.
 - Every route but `/healthz` asks for a token. Someone who isn't counted as a clerk is refused leave to

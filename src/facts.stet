@@ -8,6 +8,7 @@ import ./docket { Entry }
 import ./events { Citation, Delivery, Event }
 import ./meaning { happened, happened_last, is_accepted, is_numbered, lists_span, mark_of, states }
 import ./pages { Ledger, Mark, Run, Span, State }
+import ./recalls { Recalls }
 
 pub type What =
   | promised(Day?)  // It holds the day by which, if one was given.
@@ -29,6 +30,7 @@ pub type Facts {
   by_request: Map<(Text, Int), List<Fact>> = Map(),
   pub readonly numbering: Numbering = Numbering.new(),
   pub readonly ledger: Ledger = Ledger.of([]),
+  pub readonly recalls: Recalls = Recalls.of([]),
 }
 
 pub spec fn Facts.has(self, fact: Fact) -> Bool {
@@ -42,9 +44,25 @@ pub spec fn Facts.are_stated_by(self, entries: [Entry]) -> Bool {
   }
 }
 
+// Each delivery's last recall is no earlier than any that named one of its pages.
+pub spec fn Facts.has_recalls_of(self, entries: [Entry]) -> Bool {
+  every entry: Entry, span: Span, recall: Entry, taken: Span {
+    if entries.has(entry)
+        and entry.event.value is :production(_)
+        and lists_span(entry, span, @numbering)
+        and entries.has(recall)
+        and recall.event.value is :recall(_)
+        and lists_span(recall, taken, @numbering)
+        and taken.meets(span) {
+      @recalls.last_of(span) is some(day) and meaning.day_of(recall) <= day
+    }
+  }
+}
+
 // Besides that, the ledger has every page, marked with the last thing that happened to it.
 pub spec fn Facts.are_from(self, entries: [Entry]) -> Bool {
   @are_stated_by(entries)
+    and @has_recalls_of(entries)
     and (every entry in entries { is_numbered(entry, @numbering) })
     and every stamp: Stamp, page: Int, mark: Mark {
       if @numbering.places_page(stamp, page) {
@@ -88,6 +106,8 @@ pub fn Facts.of(entries: [Entry]) -> Facts {
   }
 
   facts.ledger = Ledger.of(history)
+  facts.recalls = Recalls.of(history)
+  proof recalls_are_complete(entries, history, facts)
   facts
 }
 

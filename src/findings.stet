@@ -10,6 +10,7 @@ import ./events { Citation }
 import ./facts { Act, Fact, Facts, What }
 import ./meaning
 import ./pages { Ledger, Mark, Span }
+import ./recalls { Recalls }
 import ./rules
 import ./sets { Code }
 
@@ -247,22 +248,44 @@ fn finished_or_reopened_on(acts: [Act]) -> Day? {
   promises.map(act => act.day).min() else finished
 }
 
+// Whether `day` is when one of the topic's deliveries last had pages recalled, since it was made.
+spec fn lost_pages_on(acts: [Act], recalls: Recalls, day: Day) -> Bool {
+  any act in acts {
+    act.what is :delivered(span) and recalls.last_of(span) == day and act.day <= day
+  }
+}
+
+fn last_recall(acts: [Act], recalls: Recalls) -> Day? {
+  claim if result is some(day) { lost_pages_on(acts, recalls, day) }
+  claim every day: Day {
+    if lost_pages_on(acts, recalls, day) { result is some(last) and day <= last }
+  }
+
+  days = acts.filter_map(act => {
+    :delivered(span) = act.what else return none
+    day = try recalls.last_of(span)
+    if act.day <= day { day } else { none }
+  })
+
+  days.max()
+}
+
 // The first day on which a topic that isn't withheld was late as it is now.
-fn late_since(acts: [Act], own_pages: Ledger, deadline: Day) -> Day {
+fn late_since(acts: [Act], recalls: Recalls, deadline: Day) -> Day {
   claim result > deadline
-  claim if own_pages.last_recall() is some(day) { day <= result }
+  claim if last_recall(acts, recalls) is some(day) { day <= result }
   claim every act in acts {
     if changes_topic(acts, act) { act.day <= result }
   }
 
   claim result == deadline + 1
-    or own_pages.last_recall() == result
+    or last_recall(acts, recalls) == result
     or any act in acts { act.day == result and changes_topic(acts, act) }
 
   var days: List<Day> = [deadline + 1]
   if last_lifting(acts) is some(day) { days.push(day) }
   if last_day(acts, act => act.what is :narrowed) is some(day) { days.push(day) }
-  if own_pages.last_recall() is some(day) { days.push(day) }
+  if last_recall(acts, recalls) is some(day) { days.push(day) }
   if finished_or_reopened_on(acts) is some(day) { days.push(day) }
   days.max() else panic("it has the deadline")
 }
@@ -310,7 +333,7 @@ fn pages_delivered(acts: [Act], ledger: Ledger) -> Ledger {
 }
 
 // `acts` is all that has happened to one topic.
-fn weigh(acts: [Act], ledger: Ledger, due: Day, today: Day) -> Finding {
+fn weigh(acts: [Act], ledger: Ledger, recalls: Recalls, due: Day, today: Day) -> Finding {
   // The deadline is the latest of the set's own and the extensions.
   claim result.deadline >= due
   claim every act in acts {
@@ -356,11 +379,15 @@ fn weigh(acts: [Act], ledger: Ledger, due: Day, today: Day) -> Finding {
     }
   }
 
+  claim every day: Day {
+    if result.reason.status is :promised | :unanswered and lost_pages_on(acts, recalls, day) {
+      day <= result.discuss_from
+    }
+  }
+
   claim if result.reason.status is :promised | :unanswered {
     result.discuss_from == result.deadline + 1
-      or (any page: Int, recall: Mark {
-        is_kept_back(acts, ledger, page, recall) and recall.day == result.discuss_from
-      })
+      or lost_pages_on(acts, recalls, result.discuss_from)
       or any act in acts { act.day == result.discuss_from and changes_topic(acts, act) }
   }
 
@@ -372,12 +399,9 @@ fn weigh(acts: [Act], ledger: Ledger, due: Day, today: Day) -> Finding {
       }
   }
 
-  // No discussion counts that's earlier than a contested recall, or if the topic isn't withheld,
-  // than an accepted one.
+  // No discussion counts that's earlier than a contested recall.
   claim every page: Int, recall: Mark {
-    if is_kept_back(acts, ledger, page, recall)
-        and result.stage is not :closed
-        and (recall.state is :recalled or result.reason.status is :promised | :unanswered) {
+    if result.reason.status is :withheld and is_contested(acts, ledger, page, recall) {
       recall.day <= result.discuss_from
     }
   }
@@ -438,7 +462,7 @@ fn weigh(acts: [Act], ledger: Ledger, due: Day, today: Day) -> Finding {
   )
 
   deadline = deadline_from(acts, due)
-  discuss_from = withheld_since(objections, own_pages) else late_since(acts, own_pages, deadline)
+  discuss_from = withheld_since(objections, own_pages) else late_since(acts, recalls, deadline)
   discussed_on = last_discussion(acts, discuss_from, today)
   finding = Finding {
     reason,
@@ -464,13 +488,31 @@ spec fn cites(fact: Fact, topic: TopicName) -> Bool {
 }
 
 // `due` is the day that the case's rules give the topic's set.
-pub fn assess(topic: TopicName, facts: [Fact], ledger: Ledger, due: Day, today: Day) -> Finding {
+pub fn assess(
+  topic: TopicName,
+  facts: [Fact],
+  ledger: Ledger,
+  recalls: Recalls,
+  due: Day,
+  today: Day,
+) -> Finding {
   // Every fact that cites the topic is weighed, and no other. So an extension of another request,
   // or an objection to another topic, changes nothing here.
-  claim result
-    == weigh(facts.filter(fact => cites(fact, topic)).map(fact => fact.act), ledger, due, today)
+  claim result == weigh(
+    facts.filter(fact => cites(fact, topic)).map(fact => fact.act),
+    ledger,
+    recalls,
+    due,
+    today,
+  )
 
-  weigh(facts.filter(fact => is_about(fact, topic)).map(fact => fact.act), ledger, due, today)
+  weigh(
+    facts.filter(fact => is_about(fact, topic)).map(fact => fact.act),
+    ledger,
+    recalls,
+    due,
+    today,
+  )
 }
 
 // What a topic's finding says about the entries that its facts came from.
@@ -483,7 +525,8 @@ pub proof fn finding_follows_the_docket(
   found: Finding,
 ) {
   require facts.are_from(entries)
-  require found == assess(topic, facts.about(topic.set, topic.request), facts.ledger, due, today)
+  require found
+    == assess(topic, facts.about(topic.set, topic.request), facts.ledger, facts.recalls, due, today)
 
   // Nothing is ready before its deadline and a discussion that counts.
   claim if found.stage is :ready { rules.is_ripe(entries, topic, due, today) }
@@ -516,15 +559,16 @@ pub proof fn finding_follows_the_docket(
 
   acts =
     facts.about(topic.set, topic.request).filter(fact => cites(fact, topic)).map(fact => fact.act)
-  prove found == weigh(acts, facts.ledger, due, today)
+  prove found == weigh(acts, facts.ledger, facts.recalls, due, today)
   prove are_acts_of(acts, facts, topic)
   acts_match_entries(acts, facts, entries, topic)
   pages_match_entries(acts, facts, entries, topic)
-  deadline_follows(acts, facts.ledger, entries, topic, due, today, found)
-  withholding_follows(acts, facts.ledger, entries, topic, due, today, found)
-  owing_follows(acts, facts.ledger, entries, topic, due, today, found)
+  deadline_follows(acts, facts.ledger, facts.recalls, entries, topic, due, today, found)
+  withholding_follows(acts, facts.ledger, facts.recalls, entries, topic, due, today, found)
+  owing_follows(acts, facts.ledger, facts.recalls, entries, topic, due, today, found)
   if found.stage is :ready {
-    readiness_follows(acts, facts.ledger, entries, topic, due, today, found)
+    recalls_match_entries(acts, facts, entries, topic)
+    readiness_follows(acts, facts.ledger, facts.recalls, entries, topic, due, today, found)
   }
 
   prove every stamp: Stamp, page: Int {
@@ -549,20 +593,22 @@ pub proof fn idle_withdrawal_changes_nothing(
   act: Act,
   more: [Act],
   ledger: Ledger,
+  recalls: Recalls,
   due: Day,
   today: Day,
 ) {
   require act.what is :withdrew(_) and more == acts + [act]
   require lifts_nothing(acts, act) or any other in acts { other.what is :dropped }
 
-  claim if weigh(acts, ledger, due, today) returns found {
-    weigh(more, ledger, due, today) == found
+  claim if weigh(acts, ledger, recalls, due, today) returns found {
+    weigh(more, ledger, recalls, due, today) == found
   }
 
-  (after, before) = (weigh(more, ledger, due, today), weigh(acts, ledger, due, today))
-  parts_of_a_finding(more, ledger, due, today, after)
-  parts_of_a_finding(acts, ledger, due, today, before)
-  pages_stay(acts, act, more, ledger)
+  (after, before) =
+    (weigh(more, ledger, recalls, due, today), weigh(acts, ledger, recalls, due, today))
+  parts_of_a_finding(more, ledger, recalls, due, today, after)
+  parts_of_a_finding(acts, ledger, recalls, due, today, before)
+  pages_stay(acts, act, more, ledger, recalls)
   dates_stay(acts, act, more, due, before.discuss_from, today)
   if lifts_nothing(acts, act) {
     objections_stay(acts, act, more)

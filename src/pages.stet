@@ -8,6 +8,8 @@ pub data Span { first: Page, last: Page } where first <= last
 
 pub fn Span.size(self) -> Int { @last - @first + 1 }
 
+pub spec fn Span.meets(self, other: Span) -> Bool { @first <= other.last and other.first <= @last }
+
 pub type State = delivered | recall_accepted | recalled
 
 // What happened to some pages, and when.
@@ -162,37 +164,6 @@ pub fn Ledger.taken_back(self) -> List<Span> {
   union(@runs.filter_map(run => if run.mark.state is not :delivered { run.span } else { none }))
 }
 
-fn Ledger.last_day_of(self, is_wanted: fn(State) -> Bool) -> Day? {
-  claim every run in @runs {
-    if is_wanted(run.mark.state) { result is some(day) and run.mark.day <= day }
-  }
-
-  var last: Day? = none
-  for run in @runs {
-    if is_wanted(run.mark.state) { last = max(last else run.mark.day, run.mark.day) }
-  }
-
-  last
-}
-
-// The day of the latest recall that's keeping a page back.
-pub fn Ledger.last_recall(self) -> Day? {
-  claim every page: Int, mark: Mark {
-    if @has_mark(page, mark) and mark.state is not :delivered {
-      result is some(day) and mark.day <= day
-    }
-  }
-
-  claim if result is some(day) {
-    any page: Int, mark: Mark {
-      @has_mark(page, mark) and mark.state is not :delivered and mark.day == day
-    }
-  }
-
-  prove every run in @runs { @has_mark(run.span.first, run.mark) }
-  @last_day_of(state => state is not :delivered)
-}
-
 // The day of the latest recall that's keeping a page back, and hasn't been accepted.
 pub fn Ledger.last_open_recall(self) -> Day? {
   claim every page: Int, mark: Mark {
@@ -206,7 +177,7 @@ pub fn Ledger.last_open_recall(self) -> Day? {
   }
 
   prove every run in @runs { @has_mark(run.span.first, run.mark) }
-  @last_day_of(state => state is :recalled)
+  @runs.filter_map(run => if run.mark.state is :recalled { run.mark.day } else { none }).max()
 }
 
 pub spec fn covers(spans: [Span], page: Int) -> Bool {

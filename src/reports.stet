@@ -91,7 +91,7 @@ fn History.assess(self, request: Request, topic: Topic, due: Day) -> Finding {
 
   name = TopicName { set: request.set_code, request: request.number, label: topic.label }
   facts = @facts.about(request.set_code, request.number)
-  finding = findings.assess(name, facts, @facts.ledger, due, @today)
+  finding = findings.assess(name, facts, @facts.ledger, @facts.recalls, due, @today)
   proof findings.finding_follows_the_docket(@entries, @facts, name, due, @today, finding)
   finding
 }

@@ -82,9 +82,8 @@ pub spec fn is_taken_back(entries: [Entry], stamp: Stamp) -> Bool {
 pub spec fn lost_pages_on(entries: [Entry], topic: TopicName, day: Day) -> Bool {
   any recall in entries {
     recall.event.value is :recall(_) and day_of(recall) == day and any stamp: Stamp {
-      lists_page(recall, stamp) and any entry in entries {
-        day_of(entry) <= day and delivers_for(entry, topic, stamp)
-      }
+      lists_page(recall, stamp)
+        and any entry in entries { day_of(entry) <= day and delivers_for(entry, topic, stamp) }
     }
   }
 }

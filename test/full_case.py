@@ -98,6 +98,20 @@ def most_pages():
     assert counts == [(10**9 - 19_999, 19_999)] * 5_000
 
 
+def most_deliveries():
+    """Half of the ranges are deliveries, which cite all that fits, and each has a page recalled."""
+    case = new_case(requests=100, topics=50)
+    starts = [number * 7_919 % 10_000 * 10 for number in range(10_000)]
+    for batch in range(0, 10_000, 1_000):
+        about = whole(range(batch // 2_500 * 25 + 1, batch // 2_500 * 25 + 26))
+        deliveries = [{"pages": pages(first, first + 4), "about": about} for first in starts[batch:batch + 1_000]]
+        enter(case, LATER, "production", deliveries=deliveries)
+    recall = enter(case, LAST, "recall", pages=[pages(first + 2, first + 2) for first in starts])["id"]
+    enter(case, LAST, "acceptance", recall=recall)
+    found = [(topic["discuss_from"], topic["pages_recalled"]) for topic in read_everything(case)]
+    assert found == ([(LAST, 3_000)] * 1_250 + [(LAST, 2_000)] * 1_250) * 2
+
+
 def most_citations():
     """The docket is full of objections, each of which cites every topic many times."""
     case = new_case(requests=100, topics=50)
@@ -140,6 +154,7 @@ try:
     wait_for_server()
     most_text()
     most_pages()
+    most_deliveries()
     most_citations()
     most_labels()
 finally:

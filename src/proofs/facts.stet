@@ -30,3 +30,31 @@ proof fn history_has_what_happened(
     prove history.has(Run { span, mark })
   }
 }
+
+proof fn recalls_are_complete(entries: [Entry], history: [Run], facts: Facts) {
+  require facts.recalls.are_from(history)
+  require every run: Run {
+    history.has(run) == any entry in entries {
+      lists_span(entry, run.span, facts.numbering)
+        and run.mark == mark_of(entry, is_accepted(entries, entry))
+    }
+  }
+
+  claim facts.has_recalls_of(entries)
+
+  prove every entry: Entry, span: Span, recall: Entry, taken: Span {
+    if entries.has(entry)
+        and entry.event.value is :production(_)
+        and lists_span(entry, span, facts.numbering)
+        and entries.has(recall)
+        and recall.event.value is :recall(_)
+        and lists_span(recall, taken, facts.numbering)
+        and taken.meets(span) {
+      facts.recalls.last_of(span) is some(day) and meaning.day_of(recall) <= day
+    }
+  } by {
+    prove history.has(Run { span, mark: mark_of(entry, is_accepted(entries, entry)) })
+    prove history.has(Run { span: taken, mark: mark_of(recall, is_accepted(entries, recall)) })
+    prove recalls.is_recalled_on(history, span, meaning.day_of(recall))
+  }
+}

@@ -113,18 +113,96 @@ proof fn pages_match_entries(acts: [Act], facts: Facts, entries: [Entry], topic:
   }
 }
 
+spec fn match_recalls(acts: [Act], recalls: Recalls, entries: [Entry], topic: TopicName) -> Bool {
+  every day: Day {
+    if rules.lost_pages_on(entries, topic, day) {
+      any last: Day { day <= last and lost_pages_on(acts, recalls, last) }
+    }
+  }
+}
+
+proof fn recall_reaches_delivery(
+  acts: [Act],
+  facts: Facts,
+  entries: [Entry],
+  topic: TopicName,
+  entry: Entry,
+  recall: Entry,
+  stamp: Stamp,
+) {
+  require facts.are_stated_by(entries) and are_acts_of(acts, facts, topic)
+  require facts.has_recalls_of(entries)
+  require entries.has(entry) and meaning.is_numbered(entry, facts.numbering)
+  require entries.has(recall) and meaning.is_numbered(recall, facts.numbering)
+  require recall.event.value is :recall(_) and meaning.lists_page(recall, stamp)
+  require rules.delivers_for(entry, topic, stamp)
+    and meaning.day_of(entry) <= meaning.day_of(recall)
+
+  claim any last: Day {
+    meaning.day_of(recall) <= last and lost_pages_on(acts, facts.recalls, last)
+  }
+
+  prove any about: Citation, span: Span, taken: Span {
+    rules.covers(about, topic)
+      and meaning.delivers(entry.event.value, about, span, facts.numbering)
+      and meaning.lists_span(recall, taken, facts.numbering)
+      and taken.meets(span)
+  }
+
+  prove every about: Citation, span: Span, taken: Span {
+    if rules.covers(about, topic)
+        and meaning.delivers(entry.event.value, about, span, facts.numbering)
+        and meaning.lists_span(recall, taken, facts.numbering)
+        and taken.meets(span) {
+      facts.recalls.last_of(span) is some(last)
+        and meaning.day_of(recall) <= last
+        and lost_pages_on(acts, facts.recalls, last)
+    }
+  } by {
+    prove meaning.lists_span(entry, span, facts.numbering)
+    prove facts.has(Fact {
+      about,
+      act: Act { entry: entry.id, day: meaning.day_of(entry), what: :delivered(span) },
+    })
+  }
+}
+
+proof fn recalls_match_entries(acts: [Act], facts: Facts, entries: [Entry], topic: TopicName) {
+  require facts.are_stated_by(entries) and are_acts_of(acts, facts, topic)
+  require facts.has_recalls_of(entries)
+  require every entry in entries { meaning.is_numbered(entry, facts.numbering) }
+
+  claim match_recalls(acts, facts.recalls, entries, topic)
+
+  prove every entry: Entry, recall: Entry, stamp: Stamp {
+    if entries.has(entry)
+        and entries.has(recall)
+        and recall.event.value is :recall(_)
+        and meaning.lists_page(recall, stamp)
+        and rules.delivers_for(entry, topic, stamp)
+        and meaning.day_of(entry) <= meaning.day_of(recall) {
+      any last: Day {
+        meaning.day_of(recall) <= last and lost_pages_on(acts, facts.recalls, last)
+      }
+    }
+  } by {
+    recall_reaches_delivery(acts, facts, entries, topic, entry, recall, stamp)
+  }
+}
+
 // ## A lemma for each rule
 
 proof fn deadline_follows(
   acts: [Act],
   ledger: Ledger,
+  recalls: Recalls,
   entries: [Entry],
   topic: TopicName,
   due: Day,
   today: Day,
   found: Finding,
 ) {
-  require match_entries(acts, entries, topic) and found == weigh(acts, ledger, due, today)
+  require match_entries(acts, entries, topic) and found == weigh(acts, ledger, recalls, due, today)
 
   claim rules.is_deadline(entries, topic, due, found.deadline)
   claim every day: Day {
@@ -156,6 +234,7 @@ proof fn withholdings_match_entries(
 proof fn withholding_follows(
   acts: [Act],
   ledger: Ledger,
+  recalls: Recalls,
   entries: [Entry],
   topic: TopicName,
   due: Day,
@@ -163,7 +242,7 @@ proof fn withholding_follows(
   found: Finding,
 ) {
   require match_entries(acts, entries, topic) and match_pages(acts, ledger, entries, topic)
-  require found == weigh(acts, ledger, due, today)
+  require found == weigh(acts, ledger, recalls, due, today)
 
   claim (found.reason.status is :dropped) == rules.is_dropped(entries, topic)
   claim (found.reason.status is :withheld) == rules.is_withheld(entries, topic)
@@ -210,6 +289,7 @@ proof fn has_pages_follows(
 proof fn owing_follows(
   acts: [Act],
   ledger: Ledger,
+  recalls: Recalls,
   entries: [Entry],
   topic: TopicName,
   due: Day,
@@ -217,12 +297,12 @@ proof fn owing_follows(
   found: Finding,
 ) {
   require match_entries(acts, entries, topic) and match_pages(acts, ledger, entries, topic)
-  require found == weigh(acts, ledger, due, today)
+  require found == weigh(acts, ledger, recalls, due, today)
 
   claim (found.stage is not :closed) == rules.is_owed(entries, topic)
   claim found.is_deficiency() == rules.is_deficient(entries, topic, due, today)
 
-  withholding_follows(acts, ledger, entries, topic, due, today, found)
+  withholding_follows(acts, ledger, recalls, entries, topic, due, today, found)
   has_pages_follows(acts, ledger, entries, topic, found.produced)
   last_word_matches_entries(acts, entries, topic, not found.produced.is_empty())
 }
@@ -230,6 +310,7 @@ proof fn owing_follows(
 proof fn readiness_follows(
   acts: [Act],
   ledger: Ledger,
+  recalls: Recalls,
   entries: [Entry],
   topic: TopicName,
   due: Day,
@@ -237,7 +318,8 @@ proof fn readiness_follows(
   found: Finding,
 ) {
   require match_entries(acts, entries, topic) and match_pages(acts, ledger, entries, topic)
-  require found == weigh(acts, ledger, due, today) and found.stage is :ready
+  require found == weigh(acts, ledger, recalls, due, today) and found.stage is :ready
+  require match_recalls(acts, recalls, entries, topic)
 
   claim rules.is_ripe(entries, topic, due, today)
 
@@ -245,10 +327,10 @@ proof fn readiness_follows(
     if withholds_on(acts, ledger, day) { day <= found.discuss_from }
   }
 
-  deadline_follows(acts, ledger, entries, topic, due, today, found)
+  deadline_follows(acts, ledger, recalls, entries, topic, due, today, found)
   withholdings_match_entries(acts, ledger, entries, topic)
-  withholding_follows(acts, ledger, entries, topic, due, today, found)
-  owing_follows(acts, ledger, entries, topic, due, today, found)
+  withholding_follows(acts, ledger, recalls, entries, topic, due, today, found)
+  owing_follows(acts, ledger, recalls, entries, topic, due, today, found)
 }
 
 proof fn page_follows(
@@ -289,10 +371,11 @@ proof fn objections_stay(acts: [Act], act: Act, more: [Act]) {
   prove more.filter(other => stands(more, other)) == acts.filter(other => stands(more, other))
 }
 
-proof fn pages_stay(acts: [Act], act: Act, more: [Act], ledger: Ledger) {
+proof fn pages_stay(acts: [Act], act: Act, more: [Act], ledger: Ledger, recalls: Recalls) {
   require act.what is :withdrew(_) and more == acts + [act]
 
   claim pages_delivered(more, ledger) == pages_delivered(acts, ledger)
+  claim last_recall(more, recalls) == last_recall(acts, recalls)
 }
 
 proof fn reason_stays(
@@ -321,8 +404,15 @@ proof fn dates_stay(acts: [Act], act: Act, more: [Act], due: Day, from: Day, tod
   claim last_discussion(more, from, today) == last_discussion(acts, from, today)
 }
 
-proof fn parts_of_a_finding(acts: [Act], ledger: Ledger, due: Day, today: Day, found: Finding) {
-  require found == weigh(acts, ledger, due, today)
+proof fn parts_of_a_finding(
+  acts: [Act],
+  ledger: Ledger,
+  recalls: Recalls,
+  due: Day,
+  today: Day,
+  found: Finding,
+) {
+  require found == weigh(acts, ledger, recalls, due, today)
 
   spec own_pages = pages_delivered(acts, ledger)
   spec is_dropped = found.reason is :agreement
@@ -340,7 +430,7 @@ proof fn parts_of_a_finding(acts: [Act], ledger: Ledger, due: Day, today: Day, f
   } else {
     found.discuss_from
         == (withheld_since(found.objections, own_pages)
-          else late_since(acts, own_pages, found.deadline))
+          else late_since(acts, recalls, found.deadline))
       and found.discussed_on == last_discussion(acts, found.discuss_from, today)
   }
 
