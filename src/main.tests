@@ -676,6 +676,22 @@ test "an accepted recall isn't a withholding, but its pages still don't count" {
   })
 }
 
+test "accepting one recall of a page doesn't settle another" {
+  with_server(() => {
+    matter = Matter.open(admin(), served_on: "2026-06-01")
+    _ = matter.enter("06-20", production(page_range(1, 100), "1a", completes: "1a"))
+    contested = matter.enter("07-05", recall(page_range(41, 60)))
+    _ = matter.enter("07-06", discussion("1a"))
+    _ = matter.enter("07-11", acceptance(matter.enter("07-10", recall(page_range(41, 70)))))
+    expect matter.deficiencies("?stage=ready") == "P1/1a:ready"
+    expect matter.standing("a") == "withheld ready from 07-05 on 07-06"
+
+    _ = matter.enter("07-12", acceptance(contested))
+    expect matter.column("reason") == "fully_produced no_response no_response no_response"
+    expect matter.column("pages_produced") == "70 0 0 0"
+  })
+}
+
 test "a recall has to name pages that had been delivered" {
   with_server(() => {
     matter = Matter.open(admin())
