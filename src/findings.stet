@@ -537,6 +537,11 @@ pub proof fn finding_follows_the_docket(
   // An objection withholds just the topics that it cites, and a recall those that had its pages.
   claim (found.reason.status is :withheld) == rules.is_withheld(entries, topic)
 
+  // Only its own acceptance, or its pages coming back, ends a recall's withholding.
+  claim if rules.has_contested_page(entries, topic) and not rules.is_dropped(entries, topic) {
+    found.reason.status is :withheld
+  }
+
   // A page counts just if it was delivered for the topic, and that's the last that happened to it.
   claim every stamp: Stamp, page: Int {
     if facts.numbering.places_page(stamp, page) {

@@ -159,27 +159,27 @@ fn holdings(steps: [Step], topic: Subject) -> Holdings {
       ours_since = ours_on.min() else continue
 
       // Go through the days. Each day's deliveries come before its recalls.
-      var recalled_on: Int? = none, is_contested = false
+      var is_out = false, contested_days = List<Int>()
       for day in 0..6 {
-        if delivered_on.has(day) { recalled_on = none }
+        if delivered_on.has(day) {
+          is_out = false
+          contested_days.clear()
+        }
+
         for id, step in steps {
           if step.day == day
               and step.kind is :recall(ranges)
               and ranges.any(stamps => stamps.has(is_acme, page)) {
             is_accepted = steps.any(other => other.kind is :accept(recall) and recall == id)
-            is_contested = not is_accepted or (is_contested and recalled_on == day)
-            recalled_on = day
+            is_out = true
+            if not is_accepted { contested_days.push(day) }
             if day >= ours_since { held.recall_days.push(day) }
           }
         }
       }
 
-      if recalled_on is some(day) {
-        held.recalled += 1
-        if is_contested { held.contested_days.push(day) }
-      } else {
-        held.produced += 1
-      }
+      if is_out { held.recalled += 1 } else { held.produced += 1 }
+      held.contested_days.append(contested_days)
     }
   }
 

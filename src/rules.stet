@@ -66,14 +66,26 @@ pub spec fn is_produced(entries: [Entry], topic: TopicName, stamp: Stamp) -> Boo
   }
 }
 
-// Whether the page was recalled, and hasn't been delivered on a later day.
+// Whether the entry recalled the page, and that hasn't been delivered on a later day.
+pub spec fn keeps_back(entries: [Entry], recall: Entry, stamp: Stamp) -> Bool {
+  recall.event.value is :recall(_) and lists_page(recall, stamp) and not any again in entries {
+    again.event.value is :production(_)
+      and lists_page(again, stamp)
+      and day_of(again) > day_of(recall)
+  }
+}
+
 pub spec fn is_taken_back(entries: [Entry], stamp: Stamp) -> Bool {
-  any recall in entries {
-    recall.event.value is :recall(_) and lists_page(recall, stamp) and not any again in entries {
-      again.event.value is :production(_)
-        and lists_page(again, stamp)
-        and day_of(again) > day_of(recall)
-    }
+  any recall in entries { keeps_back(entries, recall, stamp) }
+}
+
+// Whether a recall that nobody accepted is keeping back one of the topic's pages.
+pub spec fn has_contested_page(entries: [Entry], topic: TopicName) -> Bool {
+  any recall: Entry, stamp: Stamp {
+    entries.has(recall)
+      and keeps_back(entries, recall, stamp)
+      and responds_to(entries, topic, stamp)
+      and not meaning.is_accepted(entries, recall)
   }
 }
 
