@@ -1,9 +1,7 @@
 # Notes
 
 ## Open questions
-1. If a page is recalled twice, does accepting the later recall settle the earlier one too? Today it
-   does, so the topic stops being withheld though the first recall was never accepted.
-2. Should a correction be refused if it leaves an entry that couldn't be made now? Today a set's
+1. Should a correction be refused if it leaves an entry that couldn't be made now? Today a set's
    `served_on` may be moved past entries that cite it, and a production may be voided under its recall.
 
 ## Rules that must always hold
@@ -29,8 +27,8 @@
   enters an extension.
 - Pages alone leave a topic promised, until the responding side says that it has finished.
 - A topic whose pages were recalled is withheld, until those pages are delivered again or the
-  requesting side accepts the recall. Of several recalls of a page, those of the latest day decide,
-  and all of those have to be accepted.
+  requesting side accepts the recall. If a page was recalled several times since it was last
+  delivered, each of those recalls has to be accepted.
 - A topic that the sides agreed to drop has a fifth status, `dropped`. It shows no `grounds` and no
   `discussed_on`.
 - Everyone in the firm sees every case. There are no ethical walls between cases.

@@ -105,7 +105,8 @@ for any entries, requests and date that those are given.
   and on or after each recall of a page that had been delivered for the topic.
 - Its deadline is the latest of its set's due date and the extensions that name its request.
 - Unless it was dropped by agreement, it's withheld exactly when an objection that covers it hasn't
-  been withdrawn from it, or the last thing that happened to one of its pages is a contested recall.
+  been withdrawn from it, or one of its pages was recalled, and that recall hasn't been accepted nor
+  the page delivered on a later day.
 - Otherwise it's owed, unless it was said that nothing exists, or it was called complete and has pages
   in hand, with no promise of more on a later day.
 

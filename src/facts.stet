@@ -6,7 +6,7 @@ import ./bates { Numbering, PageRange, Stamp }
 import ./calendar { Day }
 import ./docket { Entry }
 import ./events { Citation, Delivery, Event }
-import ./meaning { happened, happened_last, is_accepted, is_numbered, lists_span, mark_of, states }
+import ./meaning { happened, governs, is_accepted, is_numbered, lists_span, mark_of, states }
 import ./pages { Ledger, Mark, Run, Span, State }
 import ./recalls { Recalls }
 
@@ -59,14 +59,16 @@ pub spec fn Facts.has_recalls_of(self, entries: [Entry]) -> Bool {
   }
 }
 
-// Besides that, the ledger has every page, marked with the last thing that happened to it.
+// Besides that, the ledger has every page, marked with the delivery or recall that governs it.
 pub spec fn Facts.are_from(self, entries: [Entry]) -> Bool {
   @are_stated_by(entries)
     and @has_recalls_of(entries)
     and (every entry in entries { is_numbered(entry, @numbering) })
     and every stamp: Stamp, page: Int, mark: Mark {
       if @numbering.places_page(stamp, page) {
-        @ledger.has_mark(page, mark) == happened_last(entries, stamp, mark)
+        @ledger.has_mark(page, mark) == governs(entries, stamp, mark)
+          and (not happened(entries, stamp, mark)
+            or any other: Mark { @ledger.has_mark(page, other) })
       }
     }
 }
@@ -103,6 +105,14 @@ pub fn Facts.of(entries: [Entry]) -> Facts {
     }
   } by {
     history_has_what_happened(entries, history, facts.numbering, stamp, page, mark)
+  }
+
+  prove every stamp: Stamp, page: Int, mark: Mark {
+    if facts.numbering.places_page(stamp, page) {
+      pages.decides(history, page, mark) == governs(entries, stamp, mark)
+    }
+  } by {
+    history_has_what_governs(entries, history, stamp, page, mark)
   }
 
   facts.ledger = Ledger.of(history)

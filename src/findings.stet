@@ -540,9 +540,11 @@ pub proof fn finding_follows_the_docket(
   // Only its own acceptance, or its pages coming back, ends a recall's withholding.
   claim if rules.has_contested_page(entries, topic) and not rules.is_dropped(entries, topic) {
     found.reason.status is :withheld
+  } by {
+    contested_page_withholds(facts, entries, topic)
   }
 
-  // A page counts just if it was delivered for the topic, and that's the last that happened to it.
+  // A page counts just if it was delivered for the topic, and no recall is keeping it back.
   claim every stamp: Stamp, page: Int {
     if facts.numbering.places_page(stamp, page) {
       pages.covers(found.produced, page) == rules.is_produced(entries, topic, stamp)

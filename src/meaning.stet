@@ -108,12 +108,23 @@ pub spec fn happened(entries: [Entry], stamp: Stamp, mark: Mark) -> Bool {
   }
 }
 
-// Within one day, a recall comes after a delivery, and a contested one after an accepted one.
-pub spec fn happened_last(entries: [Entry], stamp: Stamp, mark: Mark) -> Bool {
+// Whether it happened, and the page wasn't delivered on a later day.
+pub spec fn still_holds(entries: [Entry], stamp: Stamp, mark: Mark) -> Bool {
   happened(entries, stamp, mark) and every other: Mark {
-    if happened(entries, stamp, other) and other != mark {
-      other.day < mark.day
-        or (other.day == mark.day and (other.state is :delivered or mark.state is :recalled))
+    if happened(entries, stamp, other) and other.state is :delivered { other.day <= mark.day }
+  }
+}
+
+// Of what still holds, a page goes by its latest contested recall, or else by its latest accepted
+// one, or else by its delivery.
+pub spec fn governs(entries: [Entry], stamp: Stamp, mark: Mark) -> Bool {
+  still_holds(entries, stamp, mark) and every other: Mark {
+    if still_holds(entries, stamp, other) {
+      if other.state == mark.state {
+        other.day <= mark.day
+      } else {
+        other.state is :delivered or mark.state is :recalled
+      }
     }
   }
 }

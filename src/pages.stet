@@ -1,5 +1,7 @@
 // Which pages are in hand, after any number of overlapping deliveries and recalls. It works on
 // ranges, so a million pages cost no more than one.
+part proofs/pages
+
 import ./calendar { Day }
 
 pub type Page = Int where 0 <= it <= 1 << 60
@@ -15,8 +17,8 @@ pub type State = delivered | recall_accepted | recalled
 // What happened to some pages, and when.
 pub data Mark { day: Day, state: State }
 
-// The highest mark on a page decides its state. Within a day a recall comes last, so that the order
-// of entry can't bring a page back.
+// Puts marks in order of time. Within a day a recall comes last, so that the order of entry can't
+// bring a page back.
 fn Mark.rank(self) -> (Day, Int) { (@day, Int(@state)) }
 
 pub data Run { span: Span, mark: Mark }
@@ -71,10 +73,57 @@ fn Ledger.overwrite(edit self, new: Run) {
   @runs.replace_range(start, end, pieces)
 }
 
-// Whether `mark` is the highest that `history` gives the page.
-spec fn decides(history: [Run], page: Int, mark: Mark) -> Bool {
+// Whether `mark` is the last that `history` gives the page.
+spec fn is_last(history: [Run], page: Int, mark: Mark) -> Bool {
   is_marked(history, page, mark) and every run in history {
     if has_page(run.span, page) { run.mark.rank() <= mark.rank() }
+  }
+}
+
+pub spec fn Ledger.has_all_pages_of(self, history: [Run]) -> Bool {
+  every page: Int, mark: Mark {
+    if is_marked(history, page, mark) {
+      any last: Mark { is_marked(@runs, page, last) }
+    }
+  }
+}
+
+fn Ledger.of_last_marks(history: [Run]) -> Ledger {
+  claim every page: Int, mark: Mark {
+    is_marked(result.runs, page, mark) == is_last(history, page, mark)
+  }
+
+  claim result.has_all_pages_of(history)
+
+  sorted = history.sorted_by(run => run.mark.rank())
+  var ledger = Ledger {}
+  for at, run in sorted {
+    invariant every page: Int, mark: Mark {
+      is_marked(ledger.runs, page, mark) == is_last(sorted[..at], page, mark)
+    }
+
+    invariant ledger.has_all_pages_of(sorted[..at])
+
+    ledger.overwrite(run)
+  }
+
+  ledger
+}
+
+// Whether `history` gives the page this mark, and doesn't deliver it on a later day.
+pub spec fn stands(history: [Run], page: Int, mark: Mark) -> Bool {
+  is_marked(history, page, mark) and every run in history {
+    if has_page(run.span, page) and run.mark.state is :delivered { run.mark.day <= mark.day }
+  }
+}
+
+// Of the marks that stand, a contested recall decides before an accepted one, and that before a
+// delivery. After that, the latest does.
+pub spec fn decides(history: [Run], page: Int, mark: Mark) -> Bool {
+  stands(history, page, mark) and every other: Mark {
+    if stands(history, page, other) {
+      Int(other.state) < Int(mark.state) or (other.state == mark.state and other.day <= mark.day)
+    }
   }
 }
 
@@ -83,6 +132,8 @@ pub fn Ledger.of(history: [Run]) -> Ledger {
   claim every page: Int, mark: Mark {
     is_marked(result.runs, page, mark) == decides(history, page, mark)
   }
+
+  claim result.has_all_pages_of(history)
 
   // A page that was recalled is only in hand if it was delivered on a later day.
   claim every page: Int, day: Day {
@@ -93,14 +144,22 @@ pub fn Ledger.of(history: [Run]) -> Ledger {
     }
   }
 
-  sorted = history.sorted_by(run => run.mark.rank())
-  var ledger = Ledger {}
-  for at, run in sorted {
+  // An accepted recall doesn't settle an earlier one, so the contested ones are found without it.
+  unaccepted = Ledger.of_last_marks(history.filter(run => run.mark.state is not :recall_accepted))
+  var ledger = Ledger.of_last_marks(history)
+  spec last = ledger
+  for at, run in unaccepted.runs {
     invariant every page: Int, mark: Mark {
-      is_marked(ledger.runs, page, mark) == decides(sorted[..at], page, mark)
+      is_marked(ledger.runs, page, mark) == overrides(unaccepted.runs[..at], last.runs, page, mark)
     }
 
-    ledger.overwrite(run)
+    if run.mark.state is :recalled { ledger.overwrite(run) }
+  }
+
+  prove every page: Int, mark: Mark {
+    overrides(unaccepted.runs, last.runs, page, mark) == decides(history, page, mark)
+  } by {
+    contested_recall_decides(history, unaccepted, last, page, mark)
   }
 
   ledger

@@ -6,7 +6,7 @@ import ./docket { Entry }
 import ./events { Citation }
 import ./facts { What }
 import ./findings { Stage, Status, TopicName }
-import ./meaning { day_of, happened_last, lists_page, says }
+import ./meaning { day_of, governs, lists_page, says }
 import ./pages { Mark }
 
 pub spec fn covers(about: Citation, topic: TopicName) -> Bool {
@@ -55,9 +55,9 @@ pub spec fn responds_to(entries: [Entry], topic: TopicName, stamp: Stamp) -> Boo
   any entry in entries { delivers_for(entry, topic, stamp) }
 }
 
-// Whether the page was delivered for the topic, and `mark` is the last thing that happened to it.
+// Whether the page was delivered for the topic, and `mark` is what governs it.
 pub spec fn has_page(entries: [Entry], topic: TopicName, stamp: Stamp, mark: Mark) -> Bool {
-  responds_to(entries, topic, stamp) and happened_last(entries, stamp, mark)
+  responds_to(entries, topic, stamp) and governs(entries, stamp, mark)
 }
 
 pub spec fn is_produced(entries: [Entry], topic: TopicName, stamp: Stamp) -> Bool {

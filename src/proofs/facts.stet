@@ -58,3 +58,21 @@ proof fn recalls_are_complete(entries: [Entry], history: [Run], facts: Facts) {
     prove recalls.is_recalled_on(history, span, meaning.day_of(recall))
   }
 }
+
+proof fn history_has_what_governs(
+  entries: [Entry],
+  history: [Run],
+  stamp: Stamp,
+  page: Int,
+  mark: Mark,
+) {
+  require every other: Mark {
+    pages.is_marked(history, page, other) == happened(entries, stamp, other)
+  }
+
+  claim pages.decides(history, page, mark) == governs(entries, stamp, mark)
+
+  prove every other: Mark {
+    pages.stands(history, page, other) == meaning.still_holds(entries, stamp, other)
+  }
+}

@@ -360,6 +360,42 @@ proof fn recalled_is_not_produced(entries: [Entry], topic: TopicName, stamp: Sta
   }
 }
 
+proof fn contested_page_withholds(facts: Facts, entries: [Entry], topic: TopicName) {
+  require facts.are_from(entries)
+
+  claim if rules.has_contested_page(entries, topic) {
+    any day: Day { rules.was_withheld_on(entries, topic, day) }
+  }
+
+  prove every recall: Entry, stamp: Stamp {
+    if entries.has(recall)
+        and rules.keeps_back(entries, recall, stamp)
+        and not meaning.is_accepted(entries, recall) {
+      any mark: Mark {
+        meaning.governs(entries, stamp, mark) and mark.state is :recalled
+      }
+    }
+  } by {
+    bates.stamp_has_a_page(facts.numbering, stamp)
+    prove any page: Int { facts.numbering.places_page(stamp, page) }
+    prove meaning.happened(entries, stamp, meaning.mark_of(recall, false))
+    prove meaning.still_holds(entries, stamp, meaning.mark_of(recall, false))
+    prove any mark: Mark { meaning.governs(entries, stamp, mark) }
+  }
+
+  prove every stamp: Stamp, mark: Mark {
+    if rules.has_page(entries, topic, stamp, mark) and mark.state is :recalled {
+      rules.was_withheld_on(entries, topic, mark.day)
+    }
+  }
+
+  prove if rules.has_contested_page(entries, topic) {
+    any stamp: Stamp, mark: Mark {
+      rules.has_page(entries, topic, stamp, mark) and mark.state is :recalled
+    }
+  }
+}
+
 // ## A withdrawal that lifts nothing
 
 proof fn objections_stay(acts: [Act], act: Act, more: [Act]) {
