@@ -39,6 +39,29 @@ test "only the admin manages accounts, and a replaced or revoked token stops wor
   })
 }
 
+// Sends the call with a slow body, and runs `meanwhile` once its token has been looked up.
+fn send_around(call: fn() -> Int, meanwhile: fn() -> Int) -> List<Int> {
+  tasks.map_index(2, i => if i == 0 {
+    call()
+  } else {
+    wait(200ms)
+    meanwhile()
+  })
+}
+
+test "an admin can't give themselves a new token as theirs is revoked" {
+  with_server(() => {
+    eve = hire("eve", "admin").with_slow_body(800ms)
+    statuses = send_around(
+      () => eve.post("/accounts/2/token", "\{      }").status(),
+      () => admin().delete("/accounts/2/token").status(),
+    )
+
+    expect statuses == [401, 204]
+    expect test_db.rows("select 1 from account where token_hash is not null").is_empty()
+  })
+}
+
 // ## Cases
 
 test "a clerk opens and corrects a case, and an attorney can only read it" {
