@@ -62,6 +62,48 @@ test "an admin can't give themselves a new token as theirs is revoked" {
   })
 }
 
+test "no write is saved once its caller's token has been revoked or replaced" {
+  entry = "\{\"date\": \"2027-02-10\", \"event\": {discussion("1")}}"
+  writes = [
+    ("POST", "/accounts", `{"name": "Zed", "role": "admin"}`),
+    ("POST", "/accounts/1/token", "\{      }"),
+    ("DELETE", "/accounts/1/token", "\{      }"),
+    ("POST", "/cases", smith_v_acme),
+    ("PUT", "/cases/1", smith_v_acme),
+    ("POST", "/cases/1/sets", "\{\"code\": \"P2\", {set_details("2027-01-04")}}"),
+    ("PUT", "/cases/1/sets/P1", "\{{set_details("2027-01-05")}}"),
+    (
+      "POST",
+      "/cases/1/sets/P1/requests",
+      "\{\"requests\": [\{\"number\": 3, {request_details(["a"])}}]}",
+    ),
+    ("PUT", "/cases/1/sets/P1/requests/2", "\{{request_details(["a"])}}"),
+    ("DELETE", "/cases/1/sets/P1/requests/2", "\{      }"),
+    ("POST", "/cases/1/entries", entry),
+    ("POST", "/cases/1/entries/1/void", `{"reason": "A mistake"}`),
+  ]
+
+  with_server(() => {
+    _ = Matter.open(admin()).enter("02-01", response("1", "complete"))
+    for (method, path, body) in writes {
+      for ending in ["DELETE", "POST"] {
+        eve = hire("eve", "admin").with_slow_body(800ms)
+        id = admin().get("/accounts").int_at("items.size")
+        statuses = send_around(
+          () => eve.call(method, path, body).status(),
+          () => admin().call(ending, "/accounts/{id}/token", "").status(),
+        )
+
+        expect (method, path, statuses[0]) == (method, path, 401)
+      }
+
+      // The same slow call works if the token is left alone.
+      status = hire("cy", "admin").with_slow_body(800ms).call(method, path, body).status()
+      expect (method, path, status / 100) == (method, path, 2)
+    }
+  })
+}
+
 // ## Cases
 
 test "a clerk opens and corrects a case, and an attorney can only read it" {
