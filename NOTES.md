@@ -14,7 +14,7 @@
 6. What a clerk entered on the docket is never lost or rewritten. A mistake is voided, and stays on
    record.
 7. Only the firm's people see a case, and only its clerks change one, though an attorney may record
-   a discussion.
+   a discussion. No write is saved after its caller's token was revoked or replaced.
 8. A withdrawal changes nothing about a topic that its objection wasn't withholding.
 
 ## Other rules

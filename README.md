@@ -135,7 +135,8 @@ It refuses to delete an entry, or to change any of its columns, except to void i
 - The list's order, that it has no topic twice, its filters `set` and `requested_by`, and the JSON.
 - Page totals and the printed ranges, the choice among a status's reasons, `grounds`, `narrowed_to`,
   `promised_by`, and which discussion `discussed_on` shows.
-- Which entries and corrections are refused, checking a token, and who has which role.
+- Which entries and corrections are refused, checking a token, that one which ends during a write
+  stops it, and who has which role.
 
 Random dockets are compared with a plain model, src/model.tests, on every field of every topic. Some
 go through the server, and are also compared on refusals, voiding and the list. Simulations have clerks

@@ -22,37 +22,88 @@ pub Role is Json
 pub Role is Row
 
 // The first migration adds this account.
-const admin_id: Str = "1"
+const admin_id = 1
+
+// Whoever sent a request. They have no `token_hash` if they used the admin's token.
+pub type Person { account_id: Int, token_hash: [u8; 32]? }
+
+fn Person.name(self) -> Text { "{@account_id}" }
 
 data TokenOwner is Row { id: Int, role: Role }
 
 // The admin's token is a setting. Every other is stored, as its hash.
-pub fn sign_in(request: http.SignInRequest, admin_token: keys.Key) -> auth.SignIn<Text> {
+pub fn sign_in(request: http.SignInRequest, admin_token: keys.Key) -> auth.SignIn<Person> {
   proof = auth.verify_key("ADMIN_TOKEN", request.bearer(), admin_token) catch e {
     return auth.key_unavailable(e)
   }
 
   if proof is not none {
-    return auth.by_proof_lookup(proof, _ => :found(copy admin_id, Int(Role.admin)))
+    admin = Person { account_id: admin_id, token_hash: none }
+    return auth.by_proof_lookup_with_id(
+      proof,
+      _ => :found(admin, Int(Role.admin)),
+      who => who.name(),
+    )
   }
 
-  auth.by_hash(request.bearer(), hash => {
-    owner = Accounts.whole().find_by_token<TokenOwner>("token_hash", hash) else return :unknown
-    :found("{owner.id}", Int(owner.role))
-  })
+  auth.by_hash_with_id(
+    request.bearer(),
+    hash => {
+      owner = Accounts.whole().find_by_token<TokenOwner>("token_hash", hash) else return :unknown
+      :found(Person { account_id: owner.id, token_hash: hash }, Int(owner.role))
+    },
+    who => who.name(),
+  )
 }
 
-pub type Clerk = verbs.HasRole<Text, 1>
+// Someone whose token can't end before this transaction does. Each caller that can be given a table
+// to write has one of these.
+pub check Writer { pub readonly account_id: Int }
+
+// A token may have been revoked since `sign_in`. The lock isn't a shared one, since a stream of
+// those could keep a revocation waiting.
+fn hold_token(edit tx: Tx, by: SignedIn<Person>) -> Writer {
+  if by.id.token_hash is some(hash) {
+    own = Accounts.writable(by.owner())
+    if tx.one<Int>("select id from {own} where token_hash = {hash} for no key update") is none {
+      fail error.new(401, code: "token_revoked")
+    }
+  }
+
+  Writer { account_id: by.id.account_id }
+}
+
+// An admin, changing the firm's accounts.
+pub check Admin { staff: Staff<Person>, writer: Writer }
+
+pub Admin is verbs.Caller<Person> {
+  checks = ["admin"]
+  fn admit(take by: Staff<Person>, _given: (), edit tx: Tx) -> Admin {
+    writer = hold_token(edit tx, http.caller_of_staff(by))
+    Admin { staff: by, writer }
+  }
+}
+
+// A clerk, opening a case.
+pub check Clerk { writer: Writer }
+
+pub Clerk is verbs.Caller<Person> {
+  checks = ["firm", "clerk"]
+  role = Int(Role.clerk)
+  fn admit(take by: SignedIn<Person>, _given: (), edit tx: Tx) -> Clerk {
+    Clerk { writer: hold_token(edit tx, by) }
+  }
+}
 
 pub data InCase { case_id: Int }
 
 // Anyone in the firm, reading the case in the path.
 pub check Reader { pub readonly case: Case }
 
-pub Reader is verbs.Caller<Text> {
+pub Reader is verbs.Caller<Person> {
   checks = ["firm"]
   may_write = false
-  fn admit(take _by: SignedIn<Text>, given: InCase, edit tx: Tx) -> Reader {
+  fn admit(take _by: SignedIn<Person>, given: InCase, edit tx: Tx) -> Reader {
     Reader { case: error.found(tx.find<Case>(Cases.rows(), given.case_id)) }
   }
 }
@@ -69,30 +120,26 @@ fn lock_case(edit tx: Tx, id: Int) -> Reader {
   Reader { case: error.found(found) }
 }
 
-fn account_id(caller: SignedIn<Text>) -> Int {
-  caller.id.to_int() else panic("sign_in gives each caller their account's number")
-}
-
 // A clerk, changing the case in the path.
-pub check ClerkOnCase { pub readonly reader: Reader, pub readonly account_id: Int }
+pub check ClerkOnCase { pub readonly reader: Reader, pub readonly writer: Writer }
 
-pub ClerkOnCase is verbs.Caller<Text> {
+pub ClerkOnCase is verbs.Caller<Person> {
   checks = ["firm", "clerk"]
   role = Int(Role.clerk)
-  fn admit(take by: SignedIn<Text>, given: InCase, edit tx: Tx) -> ClerkOnCase {
-    ClerkOnCase { reader: lock_case(edit tx, given.case_id), account_id: account_id(by) }
+  fn admit(take by: SignedIn<Person>, given: InCase, edit tx: Tx) -> ClerkOnCase {
+    ClerkOnCase { reader: lock_case(edit tx, given.case_id), writer: hold_token(edit tx, by) }
   }
 }
 
 // Anyone in the firm, adding to the docket of the case in the path.
-pub check Recorder { pub readonly reader: Reader, pub readonly account_id: Int, is_clerk: Bool }
+pub check Recorder { pub readonly reader: Reader, pub readonly writer: Writer, is_clerk: Bool }
 
-pub Recorder is verbs.Caller<Text> {
+pub Recorder is verbs.Caller<Person> {
   checks = ["firm"]
-  fn admit(take by: SignedIn<Text>, given: InCase, edit tx: Tx) -> Recorder {
+  fn admit(take by: SignedIn<Person>, given: InCase, edit tx: Tx) -> Recorder {
     Recorder {
       reader: lock_case(edit tx, given.case_id),
-      account_id: account_id(by),
+      writer: hold_token(edit tx, by),
       is_clerk: by.role >= Int(Role.clerk),
     }
   }
@@ -107,14 +154,18 @@ Accounts is tables.OfMember {
   member_column = "id"
 }
 
-pub fn accounts(admin: Staff<Text>) -> sql.Writable<Accounts, sql.Everyone> {
-  Accounts.whole().for_staff(admin)
+pub fn accounts(admin: Staff<Person>) -> sql.Rows<Accounts> {
+  Accounts.whole().for_staff(admin).read_only()
+}
+
+pub fn Admin.accounts(self) -> sql.Writable<Accounts, sql.Everyone> {
+  Accounts.whole().for_staff(@staff)
 }
 
 pub type Cases {}
 Cases is tables.Shared { name = "lawsuit" }
 
-pub fn cases(_: SignedIn<Text>) -> sql.Rows<Cases> { Cases.rows().read_only() }
+pub fn cases(_: SignedIn<Person>) -> sql.Rows<Cases> { Cases.rows().read_only() }
 pub fn cases_to_add(_: Clerk) -> sql.Writable<Cases, sql.Everyone> { Cases.rows() }
 
 pub fn ClerkOnCase.own_case(self) -> sql.Writable<Cases, sql.Everyone> {

@@ -7,9 +7,9 @@ import server/http { Created, Staff }
 import server/owned
 import server/row
 import server/verbs { Verbs }
-import ./access { Role }
+import ./access { Admin, Person, Role }
 
-pub fn add_routes(edit router: http.Router<Text>) {
+pub fn add_routes(edit router: http.Router<Person>) {
   router.read("GET /accounts", list_accounts)
   router.change("POST /accounts", add_account)
 
@@ -20,7 +20,7 @@ pub fn add_routes(edit router: http.Router<Text>) {
 
 data Account is Json, Row { id: Int, name: Text, role: Role }
 
-fn list_accounts(admin: Staff<Text>, paging: owned.Wanted<100>) -> Page<Account> {
+fn list_accounts(admin: Staff<Person>, paging: owned.Wanted<100>) -> Page<Account> {
   db.page<Account>(access.accounts(admin), "id", paging.page())
 }
 
@@ -29,21 +29,21 @@ type Name = Text where 1 <= it.char_count() <= 100
 data NewAccount is Json { name: Name, role: Role }
 data Added is Json, Row { id: Int }
 
-fn add_account(admin: Staff<Text>, edit tx: Tx, new: NewAccount) -> Created<Added> {
+fn add_account(admin: Admin, edit tx: Tx, new: NewAccount) -> Created<Added> {
   Created(row.required(tx.execute_one<Added>("""
-    insert into {access.accounts(admin)} (name, role) values ({new.name}, {new.role})
+    insert into {admin.accounts()} (name, role) values ({new.name}, {new.role})
     returning *
     """)))
 }
 
 // The account's last token stops working. `must_change` fails with 404 if no row matches.
-fn replace_token(admin: Staff<Text>, edit tx: Tx, id: Int) -> http.Response {
+fn replace_token(admin: Admin, edit tx: Tx, id: Int) -> http.Response {
   token = auth.new_token()
-  tx.must_change("update {access.accounts(admin)} set token_hash = {token.hash} where id = {id}")
+  tx.must_change("update {admin.accounts()} set token_hash = {token.hash} where id = {id}")
   http.json_with_token(201, "token", token)
 }
 
 // The account stays, since the docket names whoever made each entry.
-fn revoke_token(admin: Staff<Text>, edit tx: Tx, id: Int) {
-  tx.must_change("update {access.accounts(admin)} set token_hash = null where id = {id}")
+fn revoke_token(admin: Admin, edit tx: Tx, id: Int) {
+  tx.must_change("update {admin.accounts()} set token_hash = null where id = {id}")
 }

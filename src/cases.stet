@@ -9,10 +9,10 @@ import server/http { Created, SignedIn }
 import server/owned
 import server/row
 import server/verbs { Verbs }
-import ./access { Clerk, ClerkOnCase, Reader }
+import ./access { Clerk, ClerkOnCase, Person, Reader }
 import ./calendar { Rules }
 
-pub fn add_routes(edit router: http.Router<Text>) {
+pub fn add_routes(edit router: http.Router<Person>) {
   router.read("GET /cases", list_cases)
   router.change("POST /cases", add_case)
   router.query("GET /cases/:case_id", show_case)
@@ -40,7 +40,7 @@ data Details is Json { name: Title, time_zone: ZoneName, rules: Rules }
 data Summary is Json, Row { id: Int, name: Text }
 data Added is Json, Row { id: Int }
 
-fn list_cases(caller: SignedIn<Text>, paging: owned.Wanted<100>) -> Page<Summary> {
+fn list_cases(caller: SignedIn<Person>, paging: owned.Wanted<100>) -> Page<Summary> {
   db.page<Summary>(access.cases(caller), "id", paging.page())
 }
 

@@ -9,7 +9,7 @@ import server/http { Created }
 import server/owned
 import server/row
 import server/verbs { Verbs }
-import ./access { ClerkOnCase, Reader, Recorder }
+import ./access { ClerkOnCase, Person, Reader, Recorder }
 import ./bates { Numbering }
 import ./calendar { EnteredDate }
 import ./events { Citation, Event, Recall, Withdrawal }
@@ -17,7 +17,7 @@ import ./pages { Span }
 import ./requests { Remark }
 import ./sets { Code }
 
-pub fn add_routes(edit router: http.Router<Text>) {
+pub fn add_routes(edit router: http.Router<Person>) {
   router.query("GET /cases/:case_id/entries", list_entries)
   router.change("POST /cases/:case_id/entries", add_entry)
   router.change("POST /cases/:case_id/entries/:id/void", void_entry)
@@ -78,7 +78,7 @@ fn add_entry(recorder: Recorder, edit tx: Tx, new: NewEntry) -> Created<Added> {
     insert into {entries}
       (lawsuit_id, date, event, note, entered_by, refers_to, bytes, page_ranges)
     values ({reader.case.id}, {new.date}, {json.AsText(new.event)}, {new.note},
-      {recorder.account_id}, {new.event.refers_to()}, {json.encode(new.event).size},
+      {recorder.writer.account_id}, {new.event.refers_to()}, {json.encode(new.event).size},
       {new.event.page_range_count()})
     returning *
     """))
@@ -211,7 +211,7 @@ fn void_entry(clerk: ClerkOnCase, edit tx: Tx, id: Int, voiding: Voiding) {
 
   tx.must_change("""
     update {clerk.entries()}
-    set voided_by = {clerk.account_id}, voided_at = now(), void_reason = {voiding.reason}
+    set voided_by = {clerk.writer.account_id}, voided_at = now(), void_reason = {voiding.reason}
     where id = {id}
     """)
 }

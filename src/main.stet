@@ -8,7 +8,7 @@ import system
 import server/config
 import server/db { Db, Tx }
 import server/http
-import ./access { Role }
+import ./access { Person, Role }
 import ./accounts
 import ./cases
 import ./database
@@ -17,7 +17,7 @@ import ./reports
 import ./requests
 import ./sets
 
-fn add_routes(edit router: http.Router<Text>) {
+fn add_routes(edit router: http.Router<Person>) {
   // No route but the health check is open to a stranger.
   claim before http.Router.adds(_, route, _) {
     route.entry is :credential | :staff or route.text == "GET /healthz"

@@ -104,6 +104,26 @@ test "no write is saved once its caller's token has been revoked or replaced" {
   })
 }
 
+test "when two admins revoke each other at once, only one succeeds" {
+  with_server(() => {
+    admins = [hire("eve", "admin"), hire("cy", "admin")]
+    statuses = simulate(only: [], () => tasks.map_index(2, i => {
+      admins[i].delete("/accounts/{3 - i}/token").status()
+    }))
+
+    expect statuses == [204, 401] or statuses == [401, 204]
+  })
+}
+
+test "a retry with a person's new token isn't done twice" {
+  with_server(() => {
+    cleo = hire("cleo", "clerk").with_header("idempotency-key", "k")
+    case = open_case(cleo)
+    token = admin().post("/accounts/2/token", "").text_at("token")
+    expect open_case(firm.with_token("cleo", token).with_header("idempotency-key", "k")) == case
+  })
+}
+
 // ## Cases
 
 test "a clerk opens and corrects a case, and an attorney can only read it" {

@@ -5,7 +5,7 @@ import time { Date }
 import server/db { Tx }
 import server/http
 import server/verbs { Verbs }
-import ./access { Reader }
+import ./access { Person, Reader }
 import ./bates { PageRange }
 import ./calendar { Day, date_of }
 import ./cases { Case }
@@ -17,7 +17,7 @@ import ./requests { Number, Request, Topic }
 import ./rules
 import ./sets { Code, RequestSet, Side }
 
-pub fn add_routes(edit router: http.Router<Text>) {
+pub fn add_routes(edit router: http.Router<Person>) {
   // A case that's at all of its limits takes some seconds, and a few hundred MB.
   router.with(http.Options { cpu: 25s, memory: 768 << 20 }, group => {
     group.read("GET /cases/:case_id/sets/:set/requests", list_requests)

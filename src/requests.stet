@@ -6,12 +6,12 @@ import server/db { Tx }
 import server/http { Created }
 import server/row
 import server/verbs { Verbs }
-import ./access { ClerkOnCase, Reader }
+import ./access { ClerkOnCase, Person, Reader }
 import ./docket
 import ./events { Citation }
 import ./sets { Code }
 
-pub fn add_routes(edit router: http.Router<Text>) {
+pub fn add_routes(edit router: http.Router<Person>) {
   router.change("POST /cases/:case_id/sets/:set/requests", add_requests)
   router.change("PUT /cases/:case_id/sets/:set/requests/:number", correct_request)
   router.change("DELETE /cases/:case_id/sets/:set/requests/:number", delete_request)

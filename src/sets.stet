@@ -7,11 +7,11 @@ import time { Date }
 import server/db { Tx }
 import server/http { Created }
 import server/verbs { Verbs }
-import ./access { ClerkOnCase, Reader }
+import ./access { ClerkOnCase, Person, Reader }
 import ./calendar { Day, EnteredDate, Service }
 import ./cases { Case, Title }
 
-pub fn add_routes(edit router: http.Router<Text>) {
+pub fn add_routes(edit router: http.Router<Person>) {
   router.query("GET /cases/:case_id/sets", list_sets)
   router.change("POST /cases/:case_id/sets", add_set)
   router.change("PUT /cases/:case_id/sets/:set", correct_set)
