@@ -109,6 +109,8 @@ for any entries, requests and date that those are given.
   the page delivered on a later day.
 - Otherwise it's owed, unless it was said that nothing exists, or it was called complete and has pages
   in hand, with no promise of more on a later day.
+- What's owed is never shown as satisfied, dropped or closed, and is `not_yet_due` exactly until its
+  deadline has passed.
 
 ### Proved of one step
 The code that hands these answers on to a reply is only tested.

@@ -399,7 +399,11 @@ fn weigh(acts: [Act], ledger: Ledger, recalls: Recalls, due: Day, today: Day) ->
       }
   }
 
-  // No discussion counts that's earlier than a contested recall.
+  // No discussion counts that's earlier than a standing objection or a contested recall.
+  claim every act in acts {
+    if result.reason.status is :withheld and stands(acts, act) { act.day <= result.discuss_from }
+  }
+
   claim every page: Int, recall: Mark {
     if result.reason.status is :withheld and is_contested(acts, ledger, page, recall) {
       recall.day <= result.discuss_from
@@ -563,6 +567,12 @@ pub proof fn finding_follows_the_docket(
   // All that's owed stays open, and is a deficiency once it's late.
   claim (found.stage is not :closed) == rules.is_owed(entries, topic)
   claim found.is_deficiency() == rules.is_deficient(entries, topic, due, today)
+
+  // Nothing that's owed is called satisfied or dropped, and nothing that's late not yet due.
+  claim (found.reason.status is :dropped) == rules.is_dropped(entries, topic)
+  claim (found.reason.status is :satisfied | :dropped) != rules.is_owed(entries, topic)
+  claim (found.stage is :not_yet_due)
+    == (rules.is_owed(entries, topic) and not rules.is_late(entries, topic, due, today))
 
   acts =
     facts.about(topic.set, topic.request).filter(fact => cites(fact, topic)).map(fact => fact.act)

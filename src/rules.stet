@@ -179,8 +179,12 @@ pub spec fn is_standing(
   stage: Stage,
   deadline: Day,
 ) -> Bool {
+  is_open = is_owed(entries, topic)
   (status is :withheld) == is_withheld(entries, topic)
-    and (stage is not :closed) == is_owed(entries, topic)
+    and (status is :dropped) == is_dropped(entries, topic)
+    and (status is :satisfied | :dropped) != is_open
+    and (stage is :closed) != is_open
+    and (stage is :not_yet_due) == (is_open and not is_late(entries, topic, due, today))
     and (stage is not :ready or is_ripe(entries, topic, due, today))
     and is_deadline(entries, topic, due, deadline)
 }
