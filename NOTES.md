@@ -1,8 +1,19 @@
 # Notes
 
 ## Open questions
-1. Should a correction be refused if it leaves an entry that couldn't be made now? Today a set's
-   `served_on` may be moved past entries that cite it, and a production may be voided under its recall.
+1. Should lifting an objection reopen a topic that was called complete while it stood? Today it
+   doesn't. If the other side produces some pages, calls that complete and withholds the rest, and the
+   court overrules it, the topic is `satisfied` and leaves the list, with no more pages delivered. A
+   clerk has to enter a `will_produce`. The alternative is that it's owed until it's called finished again.
+2. Should a later narrowing to a `scope` bring back a dropped topic? Today it's accepted and shown in
+   `narrowed_to`, but the topic stays dropped and off the list until the drop is voided. The
+   alternatives are that the latest narrowing decides, or that the entry is refused.
+3. Should a set's `served_on` be refused if it's moved past entries that cite the set? Today it isn't,
+   so a withheld topic can be ready on an objection and a discussion from before it was served.
+4. Should `completes` count in a production that's dated before the request was served? Today it
+   satisfies the topic, though a `complete` response of that date is refused.
+5. Should pages that arrive after `none_exist` take that answer back? Today the topic stays satisfied
+   with the reason `none_exist`, even if those pages are then called complete.
 
 ## Rules that must always hold
 1. Nothing is called ready for a motion until its deadline has passed and a discussion that counts
@@ -58,3 +69,8 @@
   an entry refers to it. Void that entry first.
 - Correcting a case, a set or a request replaces it, with no history, and applies at once. An entry's
   date and recalled ranges are only checked when it's made.
+- A production may be voided though a recall names its pages. The recall stays, and applies again if the
+  production is entered afresh.
+- Void entries don't count toward a case's limits. If a page of the docket has dozens of very large ones,
+  it gets 507, and has to be asked for with a smaller `limit`.
+- Revoking account 1's token doesn't end `ADMIN_TOKEN`. That takes a new setting and a restart.

@@ -44,7 +44,8 @@ b as `withheld` and `ready`. Both were due on 2026-07-06.
 ## The API
 Each call has a bearer token. An `attorney` reads everything and records discussions, a `clerk` also
 enters everything else, and an `admin` also manages accounts. A write that's retried with the same
-`Idempotency-Key` header isn't done twice. The lists of accounts, cases and entries are paged by
+`Idempotency-Key` header isn't done twice, except that issuing a token always makes a new one.
+The lists of accounts, cases and entries are paged by
 `after` and `limit`.
 
 | Route | What it's for |
