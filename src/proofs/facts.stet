@@ -71,8 +71,4 @@ proof fn history_has_what_governs(
   }
 
   claim pages.decides(history, page, mark) == governs(entries, stamp, mark)
-
-  prove every other: Mark {
-    pages.stands(history, page, other) == meaning.still_holds(entries, stamp, other)
-  }
 }

@@ -142,13 +142,6 @@ proof fn recall_reaches_delivery(
     meaning.day_of(recall) <= last and lost_pages_on(acts, facts.recalls, last)
   }
 
-  prove any about: Citation, span: Span, taken: Span {
-    rules.covers(about, topic)
-      and meaning.delivers(entry.event.value, about, span, facts.numbering)
-      and meaning.lists_span(recall, taken, facts.numbering)
-      and taken.meets(span)
-  }
-
   prove every about: Citation, span: Span, taken: Span {
     if rules.covers(about, topic)
         and meaning.delivers(entry.event.value, about, span, facts.numbering)
@@ -377,21 +370,12 @@ proof fn contested_page_withholds(facts: Facts, entries: [Entry], topic: TopicNa
     }
   } by {
     bates.stamp_has_a_page(facts.numbering, stamp)
-    prove any page: Int { facts.numbering.places_page(stamp, page) }
     prove meaning.happened(entries, stamp, meaning.mark_of(recall, false))
-    prove meaning.still_holds(entries, stamp, meaning.mark_of(recall, false))
-    prove any mark: Mark { meaning.governs(entries, stamp, mark) }
   }
 
   prove every stamp: Stamp, mark: Mark {
     if rules.has_page(entries, topic, stamp, mark) and mark.state is :recalled {
       rules.was_withheld_on(entries, topic, mark.day)
-    }
-  }
-
-  prove if rules.has_contested_page(entries, topic) {
-    any stamp: Stamp, mark: Mark {
-      rules.has_page(entries, topic, stamp, mark) and mark.state is :recalled
     }
   }
 }
