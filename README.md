@@ -45,8 +45,7 @@ b as `withheld` and `ready`. Both were due on 2026-07-06.
 Each call has a bearer token. An `attorney` reads everything and records discussions, a `clerk` also
 enters everything else, and an `admin` also manages accounts. A write that's retried with the same
 `Idempotency-Key` header isn't done twice, except that issuing a token always makes a new one.
-The lists of accounts, cases and entries are paged by
-`after` and `limit`.
+The lists of accounts, cases and entries are paged by `after` and `limit`.
 
 | Route | What it's for |
 |-|-|
@@ -143,5 +142,5 @@ It refuses to delete an entry, or to change any of its columns, except to void i
 
 Random dockets are compared with a plain model, src/model.tests, on every field of every topic. Some
 go through the server, and are also compared on refusals, voiding and the list. Simulations have clerks
-race each other and a reader, and make an entry during faults. test/full_case.py fills cases to their
-limits.
+race each other and a reader, admins revoke each other, and an entry made during faults.
+test/full_case.py fills cases to their limits.
