@@ -913,6 +913,70 @@ test "an attorney may record a discussion, and nothing else" {
   })
 }
 
+// ## Finishing and reopening
+
+// Request 1 was due on 07-01. Topic a was objected to and called complete, b has nothing, and a was
+// discussed. This returns the ids of the objection and of its withdrawal, on 07-15.
+fn overruled_objection() -> (Matter, Int, Int) {
+  matter = Matter.open(admin(), served_on: "2026-06-01")
+  id = matter.enter("06-20", objection("1a", "burden"))
+  _ = matter.enter("06-25", production(page_range(1, 9), "1a", completes: "1a"))
+  _ = matter.enter("06-25", response("1b", "none_exist"))
+  _ = matter.enter("07-10", discussion("1a"))
+  lifted = matter.enter("07-15", withdrawal(id, "1"))
+  (matter, id, lifted)
+}
+
+test "lifting an objection reopens a topic that was called complete while it stood" {
+  with_server(() => {
+    (matter, _, _) = overruled_objection()
+    expect matter.column("reason") == "partly_produced none_exist no_response no_response"
+    expect matter.standing("a") == "promised needs_discussion from 07-15"
+    expect matter.deficiencies()
+      == "P1/1a:needs_discussion P1/2a:needs_discussion P1/2b:needs_discussion"
+
+    _ = matter.enter("07-20", discussion("1a"))
+    expect matter.standing("a") == "promised ready from 07-15 on 07-20"
+
+    // It's open already, so a promise doesn't call for another discussion.
+    _ = matter.enter("07-25", response("1a", "will_produce"))
+    expect matter.standing("a") == "promised ready from 07-15 on 07-20"
+  })
+}
+
+test "an answer finishes a topic from the day that its objection was first lifted" {
+  with_server(() => {
+    (matter, id, lifted) = overruled_objection()
+    _ = matter.enter("07-15", response("1a", "complete"))
+    expect matter.column("reason") == "fully_produced none_exist no_response no_response"
+    _ = matter.enter("07-25", withdrawal(id, "1a"))
+    expect matter.column("reason") == "fully_produced none_exist no_response no_response"
+
+    expect matter.void(lifted).status() == 204
+    expect matter.column("reason") == "partly_produced none_exist no_response no_response"
+    expect matter.standing("a") == "promised needs_discussion from 07-25"
+  })
+}
+
+test "lifting an objection takes back `none_exist`, unless it was only on record" {
+  with_server(() => {
+    for is_withholding in [true, false] {
+      matter = Matter.open(admin(), served_on: "2026-06-01")
+      id = matter.enter("06-20", objection("1a", "burden", is_withholding))
+      _ = matter.enter("06-20", response("1a", "none_exist"))
+      _ = matter.enter("07-15", withdrawal(id, "1a"))
+      if is_withholding {
+        expect matter.column("reason") == "no_response no_response no_response no_response"
+        expect matter.standing("a") == "unanswered needs_discussion from 07-15"
+        _ = matter.enter("06-10", response("1a", "will_produce"))
+        expect matter.column("reason") == "will_produce no_response no_response no_response"
+      } else {
+        expect matter.column("reason") == "none_exist no_response no_response no_response"
+      }
+    }
+  })
+}
+
 // ## Deficiencies
 
 test "the list has what's late or withheld, for both sides, and can be filtered" {
