@@ -574,6 +574,9 @@ pub proof fn finding_follows_the_docket(
   claim (found.stage is :not_yet_due)
     == (rules.is_owed(entries, topic) and not rules.is_late(entries, topic, due, today))
 
+  // No topic is satisfied by an answer from before an objection that withheld it was lifted.
+  claim if found.reason.status is :satisfied { rules.is_answered_in_full(entries, topic) }
+
   acts =
     facts.about(topic.set, topic.request).filter(fact => cites(fact, topic)).map(fact => fact.act)
   prove found == weigh(acts, facts.ledger, facts.recalls, due, today)

@@ -227,7 +227,7 @@ pub fn standing(steps: [Step], topic: Subject, due: Int, today: Int) -> Standing
     }
   }
 
-  // Go through the days. Each day's promises come before its word that the work is finished.
+  // Go through the days. What reopens a topic comes before that day's word that it's finished.
   var has_none = false, is_complete = false, changed_on = 0
   var was_promised = false, promised_by: Int? = none, narrowed_to: Text? = none
   for day in 0..6 {
@@ -239,8 +239,9 @@ pub fn standing(steps: [Step], topic: Subject, due: Int, today: Int) -> Standing
     }
 
     was_finished = has_none or is_complete
-    if said.any(kind => kind is :answer(:will_produce) | :promise_by(_)) {
-      was_promised = true
+    is_promised = said.any(kind => kind is :answer(:will_produce) | :promise_by(_))
+    if is_promised { was_promised = true }
+    if is_promised or lifted_days.has(day) {
       has_none = false
       is_complete = false
     }

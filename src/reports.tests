@@ -82,6 +82,32 @@ test "findings agree with the model, whenever the discussion was" {
   }
 }
 
+// They seldom finish and reopen a topic several times either. This tries each run of up to five
+// such steps, each on the day of the one before it or the next.
+test "findings agree with the model, however a topic is finished and reopened" {
+  set_time_limit(120s)
+  expect_agreement_after([], day: 1, more: 5)
+}
+
+fn expect_agreement_after(steps: [Step], day: FewDays, more: Int) {
+  expect_agreement(steps, due: 0, today: 5)
+  if more == 0 { return }
+  ways: List<List<Kind>> = [
+    [:answer(:will_produce)],
+    [:answer(:complete)],
+    [:answer(:none_exist)],
+    [:deliver(Installment { pages: Stamps { is_acme: true, from: 0, to: 0 } })],
+    [:object(true), :withdraw(steps.size)],
+  ]
+
+  for kinds in ways {
+    for next in day..=if steps.is_empty() { day } else { day + 1 } {
+      added = kinds.map(kind => Step { day: next, about: [:first_a], kind })
+      expect_agreement_after(steps + added, next, more - 1)
+    }
+  }
+}
+
 // Random dockets seldom withdraw one objection twice, or each of two, so this tries all such ways.
 test "findings agree with the model, however two objections are withdrawn" {
   targets: List<Target> = [:first_a, :first_b, :first_whole]
@@ -96,11 +122,13 @@ test "findings agree with the model, however two objections are withdrawn" {
   }
 
   talk = Step { day: 3, about: [:first_whole], kind: :discuss }
+  answer = Step { ..talk, kind: :answer(:none_exist) }
   for first in objections {
     for second in objections {
       for third in withdrawals {
         for fourth in withdrawals {
           expect_agreement([first, second, third, fourth, talk], due: 0, today: 5)
+          expect_agreement([first, second, third, fourth, answer], due: 0, today: 5)
         }
       }
     }

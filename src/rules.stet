@@ -133,11 +133,23 @@ pub spec fn is_promised_after(entries: [Entry], topic: TopicName, day: Day) -> B
   }
 }
 
+// Whether an objection that withheld the topic was first withdrawn from it on a later day.
+pub spec fn is_lifted_after(entries: [Entry], topic: TopicName, day: Day) -> Bool {
+  any objection in entries {
+    tells(objection, topic, :objected)
+      and (any entry in entries { tells(entry, topic, :withdrew(objection.id)) })
+      and every entry in entries {
+        if tells(entry, topic, :withdrew(objection.id)) { day_of(entry) > day }
+      }
+  }
+}
+
 // The last word was that nothing exists, or that it's complete and some pages are in hand.
 pub spec fn is_finished(entries: [Entry], topic: TopicName) -> Bool {
   has_pages = any stamp: Stamp { is_produced(entries, topic, stamp) }
   any entry in entries {
     not is_promised_after(entries, topic, day_of(entry))
+      and not is_lifted_after(entries, topic, day_of(entry))
       and (tells(entry, topic, :none_exist) or (tells(entry, topic, :completed) and has_pages))
   }
 }
@@ -148,6 +160,23 @@ pub spec fn is_owed(entries: [Entry], topic: TopicName) -> Bool {
 
 pub spec fn is_deficient(entries: [Entry], topic: TopicName, due: Day, today: Day) -> Bool {
   is_withheld(entries, topic) or (is_owed(entries, topic) and is_late(entries, topic, due, today))
+}
+
+// ## Stale answers
+
+pub spec fn calls_finished(entry: Entry, topic: TopicName) -> Bool {
+  tells(entry, topic, :completed) or tells(entry, topic, :none_exist)
+}
+
+// Whether it was called finished on a day by which all its objections had been withdrawn.
+pub spec fn is_answered_in_full(entries: [Entry], topic: TopicName) -> Bool {
+  any answer in entries {
+    calls_finished(answer, topic) and every objection in entries {
+      not tells(objection, topic, :objected) or any entry in entries {
+        tells(entry, topic, :withdrew(objection.id)) and day_of(entry) <= day_of(answer)
+      }
+    }
+  }
 }
 
 // ## Motions
@@ -183,6 +212,7 @@ pub spec fn is_standing(
   (status is :withheld) == is_withheld(entries, topic)
     and (status is :dropped) == is_dropped(entries, topic)
     and (status is :satisfied | :dropped) != is_open
+    and (status is not :satisfied or is_answered_in_full(entries, topic))
     and (stage is :closed) != is_open
     and (stage is :not_yet_due) == (is_open and not is_late(entries, topic, due, today))
     and (stage is not :ready or is_ripe(entries, topic, due, today))
