@@ -1,18 +1,14 @@
 # Notes
 
 ## Open questions
-1. Should lifting an objection reopen a topic that was called complete while it stood? Today it
-   doesn't. If the other side produces some pages, calls that complete and withholds the rest, and the
-   court overrules it, the topic is `satisfied` and leaves the list, with no more pages delivered. A
-   clerk has to enter a `will_produce`. The alternative is that it's owed until it's called finished again.
-2. Should a later narrowing to a `scope` bring back a dropped topic? Today it's accepted and shown in
+1. Should a later narrowing to a `scope` bring back a dropped topic? Today it's accepted and shown in
    `narrowed_to`, but the topic stays dropped and off the list until the drop is voided. The
    alternatives are that the latest narrowing decides, or that the entry is refused.
-3. Should a set's `served_on` be refused if it's moved past entries that cite the set? Today it isn't,
+2. Should a set's `served_on` be refused if it's moved past entries that cite the set? Today it isn't,
    so a withheld topic can be ready on an objection and a discussion from before it was served.
-4. Should `completes` count in a production that's dated before the request was served? Today it
+3. Should `completes` count in a production that's dated before the request was served? Today it
    satisfies the topic, though a `complete` response of that date is refused.
-5. Should pages that arrive after `none_exist` take that answer back? Today the topic stays satisfied
+4. Should pages that arrive after `none_exist` take that answer back? Today the topic stays satisfied
    with the reason `none_exist`, even if those pages are then called complete.
 
 ## Rules that must always hold
@@ -27,6 +23,7 @@
 7. Only the firm's people see a case, and only its clerks change one, though an attorney may record
    a discussion. No write is saved after its caller's token was revoked or replaced.
 8. A withdrawal changes nothing about a topic that its objection wasn't withholding.
+9. A topic is never satisfied by an answer from before an objection that withheld it was lifted.
 
 ## Other rules
 - A discussion doesn't count if it came before the deficiency. For a withheld topic, it has to be on
@@ -46,6 +43,10 @@
 - Results go by each entry's `date`, and not by the order of entry. Within one day, a recall comes
   after a delivery, and `complete` or `none_exist` comes after `will_produce`.
 - A later `will_produce` reopens a satisfied topic. More pages alone don't.
+- Lifting an objection that withheld a topic reopens it. A `complete`, `completes` or `none_exist`
+  from an earlier day no longer finishes it, and one from that day or later does. Until then it's
+  `partly_produced` if it has pages in hand, else `will_produce` if that was ever answered, else
+  `no_response`.
 - `complete` with no pages in hand leaves a topic promised. Having nothing is said by `none_exist`.
 - A standing objection withholds a topic even if pages were produced for it, or its scope was
   narrowed. With `is_withholding: false`, it's only on record, and isn't an answer either.

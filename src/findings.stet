@@ -68,15 +68,17 @@ fn is_about(fact: Fact, topic: TopicName) -> Bool {
   labels.has(topic.label)
 }
 
-fn last_day(acts: [Act], is_wanted: fn(Act) -> Bool) -> Day? {
-  acts.filter(is_wanted).map(act => act.day).max()
+fn days_of(acts: [Act], is_wanted: fn(Act) -> Bool) -> List<Day> {
+  acts.filter(is_wanted).map(act => act.day)
 }
 
-// A promise of more documents takes back what was said on an earlier day.
-fn is_last_word(said_on: Day?, promised_on: Day?) -> Bool {
+fn last_day(acts: [Act], is_wanted: fn(Act) -> Bool) -> Day? { days_of(acts, is_wanted).max() }
+
+// What's said on the day that a topic is reopened still counts.
+fn is_last_word(said_on: Day?, reopened_on: Day?) -> Bool {
   said = said_on else return false
-  promised = promised_on else return true
-  said >= promised
+  reopened = reopened_on else return true
+  said >= reopened
 }
 
 spec fn stands(acts: [Act], objection: Act) -> Bool {
@@ -92,23 +94,25 @@ spec fn lifts(acts: [Act], act: Act) -> Bool {
     }
 }
 
-// Whether no promise of more documents came on a later day.
-spec fn is_final(acts: [Act], act: Act) -> Bool {
-  not any promise in acts { promise.what is :promised(_) and promise.day > act.day }
-}
-
 spec fn finishes(act: Act) -> Bool { act.what is :completed | :none_exist }
 
-// Whether `act` is a promise, and the work hasn't been called finished since.
-spec fn is_unkept(acts: [Act], act: Act) -> Bool {
-  act.what is :promised(_) and not any other in acts { finishes(other) and other.day >= act.day }
+// Whether `act` takes back any word from an earlier day that the work was finished.
+spec fn takes_back(acts: [Act], act: Act) -> Bool { act.what is :promised(_) or lifts(acts, act) }
+
+spec fn is_final(acts: [Act], act: Act) -> Bool {
+  not any other in acts { takes_back(acts, other) and other.day > act.day }
 }
 
-// Whether `act` is the first promise since the work was last called finished.
+// Whether `act` takes that word back, and the work hasn't been called finished since.
+spec fn is_outstanding(acts: [Act], act: Act) -> Bool {
+  takes_back(acts, act) and not any other in acts { finishes(other) and other.day >= act.day }
+}
+
+// Whether `act` is the first to take it back since the work was last called finished.
 spec fn reopens(acts: [Act], act: Act) -> Bool {
-  is_unkept(acts, act)
+  is_outstanding(acts, act)
     and (any other in acts { finishes(other) })
-    and not any other in acts { is_unkept(acts, other) and other.day < act.day }
+    and not any other in acts { is_outstanding(acts, other) and other.day < act.day }
 }
 
 spec fn changes_topic(acts: [Act], act: Act) -> Bool {
@@ -144,18 +148,23 @@ fn first_withdrawals(acts: [Act]) -> Map<Int, Day> {
   days
 }
 
-// The last day on which an objection stopped withholding the topic.
-fn last_lifting(acts: [Act]) -> Day? {
-  claim if result is some(day) {
-    any act in acts { lifts(acts, act) and act.day == day }
-  }
-
-  claim every act in acts {
-    if lifts(acts, act) { result is some(day) and act.day <= day }
+// The days on which an objection stopped withholding the topic.
+fn lifting_days(acts: [Act]) -> List<Day> {
+  claim every day: Day {
+    result.has(day) == any act in acts { lifts(acts, act) and act.day == day }
   }
 
   withdrawn = first_withdrawals(acts)
-  acts.filter_map(act => if act.what is :objected { withdrawn.get(act.entry) } else { none }).max()
+  acts.filter_map(act => if act.what is :objected { withdrawn.get(act.entry) } else { none })
+}
+
+// The days that reopen the topic, if it had been called finished before them.
+fn reopening_days(acts: [Act]) -> List<Day> {
+  claim every day: Day {
+    result.has(day) == any act in acts { takes_back(acts, act) and act.day == day }
+  }
+
+  lifting_days(acts) + days_of(acts, act => act.what is :promised(_))
 }
 
 fn reason_from(acts: [Act], objections: [Act], has_pages: Bool, has_open_recall: Bool) -> Reason {
@@ -172,24 +181,26 @@ fn reason_from(acts: [Act], objections: [Act], has_pages: Bool, has_open_recall:
 
   claim if result.status is not :dropped | :withheld {
     (result.status is :unanswered)
-      == (not has_pages and not any act in acts { finishes(act) or act.what is :promised(_) })
+      == (not has_pages and not any act in acts {
+        (finishes(act) and is_final(acts, act)) or act.what is :promised(_)
+      })
   }
 
   if acts.any(act => act.what is :dropped) { return :agreement }
   if not objections.is_empty() { return :objection }
   if has_open_recall { return :pages_recalled }
 
-  promised_on = last_day(acts, act => act.what is :promised(_))
-  if is_last_word(last_day(acts, act => act.what is :none_exist), promised_on) {
+  reopened_on = reopening_days(acts).max()
+  if is_last_word(last_day(acts, act => act.what is :none_exist), reopened_on) {
     return :none_exist
   }
 
-  if is_last_word(last_day(acts, act => act.what is :completed), promised_on) {
+  if is_last_word(last_day(acts, act => act.what is :completed), reopened_on) {
     return if has_pages { :fully_produced } else { :nothing_produced }
   }
 
   if has_pages { return :partly_produced }
-  if promised_on is none { :no_response } else { :will_produce }
+  if acts.any(act => act.what is :promised(_)) { :will_produce } else { :no_response }
 }
 
 // The date in the latest promise that gave one.
@@ -228,7 +239,7 @@ fn withheld_since(objections: [Act], own_pages: Ledger) -> Day? {
   days.max()
 }
 
-// The day on which the work was last called finished, or of the first promise since. A further
+// The day on which the work was last called finished, or was first reopened since. A further
 // promise doesn't move that, or a side could keep a motion off by making one after each discussion.
 fn finished_or_reopened_on(acts: [Act]) -> Day? {
   claim every act in acts {
@@ -241,11 +252,10 @@ fn finished_or_reopened_on(acts: [Act]) -> Day? {
 
   finished = try last_day(acts, act => act.what is :completed | :none_exist)
   prove every act in acts {
-    is_unkept(acts, act) == (act.what is :promised(_) and act.day > finished)
+    is_outstanding(acts, act) == (takes_back(acts, act) and act.day > finished)
   }
 
-  promises = acts.filter(act => act.what is :promised(_) and act.day > finished)
-  promises.map(act => act.day).min() else finished
+  reopening_days(acts).filter(day => day > finished).min() else finished
 }
 
 // Whether `day` is when one of the topic's deliveries last had pages recalled, since it was made.
@@ -283,7 +293,7 @@ fn late_since(acts: [Act], recalls: Recalls, deadline: Day) -> Day {
     or any act in acts { act.day == result and changes_topic(acts, act) }
 
   var days: List<Day> = [deadline + 1]
-  if last_lifting(acts) is some(day) { days.push(day) }
+  if lifting_days(acts).max() is some(day) { days.push(day) }
   if last_day(acts, act => act.what is :narrowed) is some(day) { days.push(day) }
   if last_recall(acts, recalls) is some(day) { days.push(day) }
   if finished_or_reopened_on(acts) is some(day) { days.push(day) }
@@ -421,7 +431,7 @@ fn weigh(acts: [Act], ledger: Ledger, recalls: Recalls, due: Day, today: Day) ->
       and ((any act in acts { stands(acts, act) })
         or any page: Int, recall: Mark { is_contested(acts, ledger, page, recall) }))
 
-  // Otherwise it's satisfied just if that was the last word, and unanswered if there was no word.
+  // Otherwise it's satisfied just if that was the last word, and unanswered if no word stands.
   spec has_pages = not result.produced.is_empty()
   claim if result.reason.status is not :dropped | :withheld {
     (result.reason.status is :satisfied) == any act in acts {
@@ -431,7 +441,9 @@ fn weigh(acts: [Act], ledger: Ledger, recalls: Recalls, due: Day, today: Day) ->
 
   claim if result.reason.status is not :dropped | :withheld {
     (result.reason.status is :unanswered)
-      == (not has_pages and not any act in acts { finishes(act) or act.what is :promised(_) })
+      == (not has_pages and not any act in acts {
+        (finishes(act) and is_final(acts, act)) or act.what is :promised(_)
+      })
   }
 
   // Nothing that's owed goes unlisted, and nothing else is listed unless it's withheld.

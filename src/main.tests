@@ -482,7 +482,7 @@ test "a withdrawal lifts one objection, from the topics that it cites" {
     matter = Matter.open(admin())
     burden = matter.enter("02-01", objection("1 2", "burden"))
     _ = matter.enter("02-01", objection("1a", "privilege"))
-    _ = matter.enter("02-01", response("1", "none_exist"))
+    _ = matter.enter("02-10", response("1", "none_exist"))
     id = matter.enter("02-10", withdrawal(burden, "1 2a"))
     expect matter.column("status") == "withheld satisfied unanswered withheld"
     expect matter.column("grounds") == "[privilege] [] [] [burden]"

@@ -90,20 +90,24 @@ test "findings agree with the model, however a topic is finished and reopened" {
 }
 
 fn expect_agreement_after(steps: [Step], day: FewDays, more: Int) {
-  expect_agreement(steps, due: 0, today: 5)
+  // Each withdrawal lifts an objection of its own.
+  lifted = steps.count(step => step.kind is :withdraw(_))
+  objections = List.filled(lifted, Step { day: 0, about: [:first_a], kind: :object(true) })
+  expect_agreement(objections + steps, due: 0, today: 5)
   if more == 0 { return }
-  ways: List<List<Kind>> = [
-    [:answer(:will_produce)],
-    [:answer(:complete)],
-    [:answer(:none_exist)],
-    [:deliver(Installment { pages: Stamps { is_acme: true, from: 0, to: 0 } })],
-    [:object(true), :withdraw(steps.size)],
+
+  kinds: List<Kind> = [
+    :answer(:will_produce),
+    :answer(:complete),
+    :answer(:none_exist),
+    :deliver(Installment { pages: Stamps { is_acme: true, from: 0, to: 0 } }),
+    :withdraw(lifted),
   ]
 
-  for kinds in ways {
-    for next in day..=if steps.is_empty() { day } else { day + 1 } {
-      added = kinds.map(kind => Step { day: next, about: [:first_a], kind })
-      expect_agreement_after(steps + added, next, more - 1)
+  last_day = if steps.is_empty() { day } else { day + 1 }
+  for kind in kinds {
+    for next in day..=last_day {
+      expect_agreement_after(steps + [Step { day: next, about: [:first_a], kind }], next, more - 1)
     }
   }
 }

@@ -406,7 +406,7 @@ proof fn reason_stays(
   has_pages: Bool,
   has_open_recall: Bool,
 ) {
-  require act.what is :withdrew(_) and more == acts + [act]
+  require lifts_nothing(acts, act) and more == acts + [act]
 
   claim reason_from(more, objections, has_pages, has_open_recall)
     == reason_from(acts, objections, has_pages, has_open_recall)
@@ -416,8 +416,11 @@ proof fn dates_stay(acts: [Act], act: Act, more: [Act], due: Day, from: Day, tod
   require act.what is :withdrew(_) and more == acts + [act]
 
   claim promised_by(more) == promised_by(acts)
-  claim if lifts_nothing(acts, act) { last_lifting(more) == last_lifting(acts) }
-  claim finished_or_reopened_on(more) == finished_or_reopened_on(acts)
+  claim if lifts_nothing(acts, act) {
+    lifting_days(more).max() == lifting_days(acts).max()
+      and finished_or_reopened_on(more) == finished_or_reopened_on(acts)
+  }
+
   claim more.filter(other => other.what is :narrowed)
     == acts.filter(other => other.what is :narrowed)
   claim deadline_from(more, due) == deadline_from(acts, due)
