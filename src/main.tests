@@ -977,6 +977,36 @@ test "lifting an objection takes back `none_exist`, unless it was only on record
   })
 }
 
+test "pages reopen a topic of which none were said to exist, until it's called finished again" {
+  with_server(() => {
+    matter = Matter.open(admin(), served_on: "2026-06-01")
+    _ = matter.enter("06-20", response("1", "none_exist"))
+    _ = matter.enter("07-20", production(page_range(1, 9), "1a"))
+    expect matter.column("reason") == "partly_produced none_exist no_response no_response"
+    expect matter.standing("a") == "promised needs_discussion from 07-20"
+
+    _ = matter.enter("07-22", discussion("1a"))
+    _ = matter.enter("07-25", production(page_range(10, 12), "1a"))
+    expect matter.standing("a") == "promised ready from 07-20 on 07-22"
+
+    _ = matter.enter("07-30", response("1a", "complete"))
+    expect matter.column("reason") == "fully_produced none_exist no_response no_response"
+    _ = matter.enter("08-05", production(page_range(13, 20), "1a"))
+    expect matter.column("reason") == "fully_produced none_exist no_response no_response"
+  })
+}
+
+test "`none_exist` outlasts that day's pages and a `complete`, but not a later day's pages" {
+  with_server(() => {
+    matter = Matter.open(admin(), served_on: "2026-06-01")
+    _ = matter.enter("06-20", response("1 2", "none_exist"))
+    _ = matter.enter("06-20", production(page_range(1, 9), "1a"))
+    _ = matter.enter("06-25", response("2", "complete"))
+    _ = matter.enter("07-20", production(page_range(10, 12), "1b 2a", completes: "1b"))
+    expect matter.column("reason") == "none_exist fully_produced partly_produced none_exist"
+  })
+}
+
 // ## Deficiencies
 
 test "the list has what's late or withheld, for both sides, and can be filtered" {
