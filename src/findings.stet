@@ -589,6 +589,9 @@ pub proof fn finding_follows_the_docket(
   // No topic is satisfied by an answer from before an objection that withheld it was lifted.
   claim if found.reason.status is :satisfied { rules.is_answered_in_full(entries, topic) }
 
+  // Nor does one say that nothing exists, if pages have come for it since that was last said.
+  claim if found.reason is :none_exist { rules.is_denied_since_its_pages(entries, topic) }
+
   acts =
     facts.about(topic.set, topic.request).filter(fact => cites(fact, topic)).map(fact => fact.act)
   prove found == weigh(acts, facts.ledger, facts.recalls, due, today)

@@ -241,7 +241,11 @@ pub fn standing(steps: [Step], topic: Subject, due: Int, today: Int) -> Standing
     was_finished = has_none or is_complete
     is_promised = said.any(kind => kind is :answer(:will_produce) | :promise_by(_))
     if is_promised { was_promised = true }
-    if is_promised or lifted_days.has(day) {
+    has_delivery = steps.any(
+      step => step.day == day and step.deliveries().any(((_, about)) => topic.is_in(about))
+    )
+
+    if is_promised or lifted_days.has(day) or (has_none and has_delivery) {
       has_none = false
       is_complete = false
     }

@@ -127,20 +127,42 @@ pub spec fn is_withheld(entries: [Entry], topic: TopicName) -> Bool {
 
 // ## What's owed
 
-pub spec fn is_promised_after(entries: [Entry], topic: TopicName, day: Day) -> Bool {
-  any entry in entries {
-    day_of(entry) > day and any by: Day? { tells(entry, topic, :promised(by)) }
+pub spec fn delivers_any_for(entry: Entry, topic: TopicName) -> Bool {
+  entry.event.value is :production(production) and any delivery in production.deliveries {
+    any about in delivery.about { covers(about, topic) }
   }
 }
 
-// Whether an objection that withheld the topic was first withdrawn from it on a later day.
-pub spec fn is_lifted_after(entries: [Entry], topic: TopicName, day: Day) -> Bool {
+// Whether the entry is the earliest withdrawal of an objection that withheld the topic.
+pub spec fn lifts(entries: [Entry], entry: Entry, topic: TopicName) -> Bool {
   any objection in entries {
     tells(objection, topic, :objected)
-      and (any entry in entries { tells(entry, topic, :withdrew(objection.id)) })
-      and every entry in entries {
-        if tells(entry, topic, :withdrew(objection.id)) { day_of(entry) > day }
+      and tells(entry, topic, :withdrew(objection.id))
+      and every other in entries {
+        if tells(other, topic, :withdrew(objection.id)) { day_of(entry) <= day_of(other) }
       }
+  }
+}
+
+pub spec fn calls_for_more(entries: [Entry], entry: Entry, topic: TopicName) -> Bool {
+  (any by: Day? { tells(entry, topic, :promised(by)) }) or lifts(entries, entry, topic)
+}
+
+// Whether, as `day` began, it had been said that nothing exists, and nothing had taken that back.
+pub spec fn is_denied_before(entries: [Entry], topic: TopicName, day: Day) -> Bool {
+  any denial in entries {
+    tells(denial, topic, :none_exist) and day_of(denial) < day and not any entry in entries {
+      day_of(denial) < day_of(entry) < day
+        and (calls_for_more(entries, entry, topic) or delivers_any_for(entry, topic))
+    }
+  }
+}
+
+pub spec fn is_reopened_after(entries: [Entry], topic: TopicName, day: Day) -> Bool {
+  any entry in entries {
+    day_of(entry) > day
+      and (calls_for_more(entries, entry, topic)
+        or (delivers_any_for(entry, topic) and is_denied_before(entries, topic, day_of(entry))))
   }
 }
 
@@ -148,8 +170,7 @@ pub spec fn is_lifted_after(entries: [Entry], topic: TopicName, day: Day) -> Boo
 pub spec fn is_finished(entries: [Entry], topic: TopicName) -> Bool {
   has_pages = any stamp: Stamp { is_produced(entries, topic, stamp) }
   any entry in entries {
-    not is_promised_after(entries, topic, day_of(entry))
-      and not is_lifted_after(entries, topic, day_of(entry))
+    not is_reopened_after(entries, topic, day_of(entry))
       and (tells(entry, topic, :none_exist) or (tells(entry, topic, :completed) and has_pages))
   }
 }
@@ -175,6 +196,15 @@ pub spec fn is_answered_in_full(entries: [Entry], topic: TopicName) -> Bool {
       not tells(objection, topic, :objected) or any entry in entries {
         tells(entry, topic, :withdrew(objection.id)) and day_of(entry) <= day_of(answer)
       }
+    }
+  }
+}
+
+// Whether it was said that nothing exists, and no pages were delivered for it on a later day.
+pub spec fn is_denied_since_its_pages(entries: [Entry], topic: TopicName) -> Bool {
+  any denial in entries {
+    tells(denial, topic, :none_exist) and every entry in entries {
+      if delivers_any_for(entry, topic) { day_of(entry) <= day_of(denial) }
     }
   }
 }

@@ -258,7 +258,7 @@ proof fn last_word_matches_entries(
   }
 
   prove every act in acts {
-    is_final(acts, act) != rules.is_promised_after(entries, topic, act.day)
+    is_final(acts, act) != rules.is_reopened_after(entries, topic, act.day)
   }
 }
 
