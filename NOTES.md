@@ -8,8 +8,6 @@
    so a withheld topic can be ready on an objection and a discussion from before it was served.
 3. Should `completes` count in a production that's dated before the request was served? Today it
    satisfies the topic, though a `complete` response of that date is refused.
-4. Should pages that arrive after `none_exist` take that answer back? Today the topic stays satisfied
-   with the reason `none_exist`, even if those pages are then called complete.
 
 ## Rules that must always hold
 1. Nothing is called ready for a motion until its deadline has passed and a discussion that counts
@@ -41,8 +39,12 @@
   `discussed_on`.
 - Everyone in the firm sees every case. There are no ethical walls between cases.
 - Results go by each entry's `date`, and not by the order of entry. Within one day, a recall comes
-  after a delivery, and `complete` or `none_exist` comes after `will_produce`.
-- A later `will_produce` reopens a satisfied topic. More pages alone don't.
+  after a delivery, and `complete` or `none_exist` comes after whatever reopens a topic.
+- A later `will_produce` reopens a topic that was called finished. It's then owed until it's called
+  finished again, that day or later.
+- While `none_exist` stands, a delivery for the topic on a later day reopens it in the same way. It
+  stands until the topic is reopened, even if `complete` is said too. Further deliveries don't move
+  `discuss_from`, and pages after a plain `complete` reopen nothing.
 - Lifting an objection that withheld a topic reopens it. A `complete`, `completes` or `none_exist`
   from an earlier day no longer finishes it, and one from that day or later does. Until then it's
   `partly_produced` if it has pages in hand, else `will_produce` if that was ever answered, else

@@ -96,8 +96,24 @@ spec fn lifts(acts: [Act], act: Act) -> Bool {
 
 spec fn finishes(act: Act) -> Bool { act.what is :completed | :none_exist }
 
+spec fn calls_for_more(acts: [Act], act: Act) -> Bool {
+  act.what is :promised(_) or lifts(acts, act)
+}
+
+// Whether `act` is a delivery, on a day that began with `none_exist` standing.
+spec fn contradicts(acts: [Act], act: Act) -> Bool {
+  act.what is :delivered(_) and any denial in acts {
+    denial.what is :none_exist and denial.day < act.day and not any other in acts {
+      denial.day < other.day < act.day
+        and (calls_for_more(acts, other) or other.what is :delivered(_))
+    }
+  }
+}
+
 // Whether `act` takes back any word from an earlier day that the work was finished.
-spec fn takes_back(acts: [Act], act: Act) -> Bool { act.what is :promised(_) or lifts(acts, act) }
+spec fn takes_back(acts: [Act], act: Act) -> Bool {
+  calls_for_more(acts, act) or contradicts(acts, act)
+}
 
 spec fn is_final(acts: [Act], act: Act) -> Bool {
   not any other in acts { takes_back(acts, other) and other.day > act.day }
@@ -164,7 +180,13 @@ fn reopening_days(acts: [Act]) -> List<Day> {
     result.has(day) == any act in acts { takes_back(acts, act) and act.day == day }
   }
 
-  lifting_days(acts) + days_of(acts, act => act.what is :promised(_))
+  days = lifting_days(acts) + days_of(acts, act => act.what is :promised(_))
+  denials = days_of(acts, act => act.what is :none_exist)
+  if denials.is_empty() { return days }
+
+  // Each `none_exist` stands until the next of those days, or the next delivery.
+  ends = (days + days_of(acts, act => act.what is :delivered(_))).sorted()
+  days + denials.filter_map(denied => ends.get(ends.partition_point(day => day <= denied)))
 }
 
 fn reason_from(acts: [Act], objections: [Act], has_pages: Bool, has_open_recall: Bool) -> Reason {
