@@ -1007,6 +1007,21 @@ test "`none_exist` outlasts that day's pages and a `complete`, but not a later d
   })
 }
 
+test "saying `complete` again leaves a topic ready, unless it was reopened in between" {
+  with_server(() => {
+    matter = Matter.open(admin(), served_on: "2026-06-01")
+    _ = matter.enter("06-20", response("1a", "complete"))
+    _ = matter.enter("07-10", discussion("1a"))
+    _ = matter.enter("07-15", response("1a", "complete"))
+    expect matter.column("reason") == "nothing_produced no_response no_response no_response"
+    expect matter.standing("a") == "promised ready from 07-02 on 07-10"
+
+    _ = matter.enter("07-12", response("1a", "will_produce"))
+    expect matter.column("reason") == "nothing_produced no_response no_response no_response"
+    expect matter.standing("a") == "promised needs_discussion from 07-15"
+  })
+}
+
 // ## Deficiencies
 
 test "the list has what's late or withheld, for both sides, and can be filtered" {
