@@ -131,8 +131,17 @@ spec fn reopens(acts: [Act], act: Act) -> Bool {
     and not any other in acts { is_outstanding(acts, other) and other.day < act.day }
 }
 
+// Whether `act` calls the work finished for the first time, or the first since it was reopened.
+spec fn finishes_anew(acts: [Act], act: Act) -> Bool {
+  finishes(act) and every earlier in acts {
+    not (finishes(earlier) and earlier.day < act.day) or any other in acts {
+      takes_back(acts, other) and earlier.day < other.day <= act.day
+    }
+  }
+}
+
 spec fn changes_topic(acts: [Act], act: Act) -> Bool {
-  lifts(acts, act) or reopens(acts, act) or finishes(act) or act.what is :narrowed
+  lifts(acts, act) or reopens(acts, act) or finishes_anew(acts, act) or act.what is :narrowed
 }
 
 fn standing_objections(acts: [Act]) -> List<Act> {
@@ -421,6 +430,17 @@ fn weigh(acts: [Act], ledger: Ledger, recalls: Recalls, due: Day, today: Day) ->
     result.discuss_from == result.deadline + 1
       or lost_pages_on(acts, recalls, result.discuss_from)
       or any act in acts { act.day == result.discuss_from and changes_topic(acts, act) }
+  }
+
+  // So once it has been called finished, and that stands, no later answer can put a motion off.
+  claim every answer in acts {
+    if result.reason.status is :promised | :unanswered
+        and finishes(answer)
+        and is_final(acts, answer) {
+      result.discuss_from <= max(answer.day, result.deadline + 1)
+        or lost_pages_on(acts, recalls, result.discuss_from)
+        or any act in acts { act.what is :narrowed and act.day == result.discuss_from }
+    }
   }
 
   // For one that's withheld, that day is only set by what still withholds it.

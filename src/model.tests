@@ -238,7 +238,6 @@ pub fn standing(steps: [Step], topic: Subject, due: Int, today: Int) -> Standing
       said.push(:answer(:complete))
     }
 
-    was_finished = has_none or is_complete
     is_promised = said.any(kind => kind is :answer(:will_produce) | :promise_by(_))
     if is_promised { was_promised = true }
     has_delivery = steps.any(
@@ -246,16 +245,18 @@ pub fn standing(steps: [Step], topic: Subject, due: Int, today: Int) -> Standing
     )
 
     if is_promised or lifted_days.has(day) or (has_none and has_delivery) {
+      if has_none or is_complete { changed_on = day }
       has_none = false
       is_complete = false
     }
 
+    was_open = not has_none and not is_complete
     if said.has(:answer(:none_exist)) { has_none = true }
     if said.has(:answer(:complete)) { is_complete = true }
-    if (was_finished and not has_none and not is_complete)
+    if (was_open and (has_none or is_complete))
         or held.recall_days.has(day)
         or lifted_days.has(day)
-        or said.any(kind => kind is :answer(:none_exist | :complete) | :narrow) {
+        or said.has(:narrow) {
       changed_on = day
     }
 
