@@ -29,6 +29,9 @@
   deadline, and not before the topic was last narrowed, called finished or reopened, or had pages
   recalled or an objection lifted. A recall counts for that even if its pages came back, but not if
   they were only delivered for the topic afterward.
+- Only the first time that a topic is called finished, or the first since it was last reopened, moves
+  `discuss_from`. A recall or a narrowing isn't a reopening. Nor is a `will_produce` for a topic
+  that's open already.
 - A promised date is shown, but doesn't move the deadline. If the other side agrees to it, the clerk
   enters an extension.
 - Pages alone leave a topic promised, until the responding side says that it has finished.

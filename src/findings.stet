@@ -270,23 +270,29 @@ fn withheld_since(objections: [Act], own_pages: Ledger) -> Day? {
   days.max()
 }
 
-// The day on which the work was last called finished, or was first reopened since. A further
-// promise doesn't move that, or a side could keep a motion off by making one after each discussion.
+// The day on which the topic last went from open to finished, or back. Saying the same again
+// doesn't move that, or a side could keep a motion off by doing so after each discussion.
 fn finished_or_reopened_on(acts: [Act]) -> Day? {
   claim every act in acts {
-    if finishes(act) or reopens(acts, act) { result is some(day) and act.day <= day }
+    if finishes_anew(acts, act) or reopens(acts, act) { result is some(day) and act.day <= day }
   }
 
   claim if result is some(day) {
-    any act in acts { act.day == day and (finishes(act) or reopens(acts, act)) }
+    any act in acts {
+      act.day == day and (finishes_anew(acts, act) or reopens(acts, act))
+    }
   }
 
-  finished = try last_day(acts, act => act.what is :completed | :none_exist)
+  finishings = days_of(acts, act => act.what is :completed | :none_exist)
+  last_finished = try finishings.max()
+  reopenings = reopening_days(acts)
   prove every act in acts {
-    is_outstanding(acts, act) == (takes_back(acts, act) and act.day > finished)
+    is_outstanding(acts, act) == (takes_back(acts, act) and act.day > last_finished)
   }
 
-  reopening_days(acts).filter(day => day > finished).min() else finished
+  reopened_on = reopenings.max()
+  finishings.filter(day => is_last_word(day, reopened_on)).min()
+    else reopenings.filter(day => day > last_finished).min()
 }
 
 // Whether `day` is when one of the topic's deliveries last had pages recalled, since it was made.
