@@ -90,6 +90,11 @@ pub fn Matter.void(self, id: Int) -> Reply {
   @clerk.post("{@path}/entries/{id}/void", `{"reason": "Entered by mistake"}`)
 }
 
+// Corrects the date on which P1 was served, which is written as for `send`.
+pub fn Matter.serve_on(self, date: Str) -> Reply {
+  @clerk.put("{@path}/sets/P1", "\{{set_details("{@year}-{date}")}}")
+}
+
 pub fn promise(about: Str, by: Str) -> Text {
   event(
     "response",

@@ -435,6 +435,28 @@ test "a retry doesn't enter an event twice, even if a reply is lost" {
   })
 }
 
+// ## Service
+
+test "a set's service can't be moved past an entry that cites it, until that's void" {
+  with_server(() => {
+    matter = Matter.open(admin(), served_on: "2026-06-01")
+    objected = matter.enter("06-05", objection("1a", "burden"))
+    discussed = matter.enter("06-06", discussion("1a"))
+    sets = "{matter.path}/sets"
+    before = admin().get(sets).body
+    reply = admin().put("{sets}/P1", "\{{set_details("2026-06-10", "mail", "them")}}")
+    expect reply.status() == 409 and reply.text_at("code") == "before_service"
+    expect reply.contains("entry {objected} ")
+    expect admin().get(sets).body == before
+    expect matter.serve_on("06-05").status() == 204
+
+    _ = matter.void(objected)
+    expect matter.serve_on("06-10").contains("entry {discussed} ")
+    _ = matter.void(discussed)
+    expect matter.serve_on("06-10").status() == 204
+  })
+}
+
 // ## Responses
 
 test "a response answers only the topics that it cites, until it's voided" {
