@@ -457,6 +457,43 @@ test "a set's service can't be moved past an entry that cites it, until that's v
   })
 }
 
+test "when one clerk makes an entry as another moves service past it, only one succeeds" {
+  with_server(() => {
+    matter = Matter.open(hire("cleo", "clerk"))
+    other = Matter { ..copy matter, clerk: hire("cy", "clerk") }
+    statuses = simulate(only: [], () => tasks.map_index(2, i => if i == 0 {
+      matter.send("02-01", discussion("1")).status()
+    } else {
+      other.serve_on("02-02").status()
+    }))
+
+    expect statuses == [201, 409] or statuses == [400, 204]
+  })
+}
+
+// Saves an entry in case 1 with none of the server's checks, as an earlier version may have.
+fn save_unchecked(date: Str, happened: Str, refers_to: Int? = none) {
+  expect is_taken("""
+    insert into entry (lawsuit_id, date, event, entered_by, refers_to, bytes)
+    values (1, {date}::text::date, {happened}::text::jsonb, 1, {refers_to}, {happened.size})
+    """)
+}
+
+test "entries that were saved from before service still count, and only stop a later date" {
+  with_server(() => {
+    matter = Matter.open(admin(), served_on: "2026-06-10")
+    save_unchecked("2026-06-05", objection("1a", "burden"))
+    save_unchecked("2026-06-06", discussion("1a"))
+    save_unchecked("2026-05-20", production(page_range(1, 9), "1b", completes: "1b"))
+    expect matter.standing("a") == "withheld ready from 06-05 on 06-06"
+    expect matter.column("reason") == "objection fully_produced no_response no_response"
+
+    for (date, status) in [("06-11", 409), ("06-10", 204), ("06-08", 204), ("06-09", 409)] {
+      expect (date, matter.serve_on(date).status()) == (date, status)
+    }
+  })
+}
+
 // ## Responses
 
 test "a response answers only the topics that it cites, until it's voided" {
@@ -655,13 +692,7 @@ test "a withdrawal that was saved with a wrong label stays, and counts for what 
   with_server(() => {
     (matter, id) = discussed_objection("1b")
     for (date, about) in [("2026-07-12", "1a"), ("2026-07-15", "1ab")] {
-      saved = withdrawal(id, about)
-      with db.Pool = db.new_pool(), db.Db = test_db.of_scene() {
-        db.transaction(tx => tx.must_change("""
-          insert into entry (lawsuit_id, date, event, entered_by, refers_to, bytes)
-          values (1, {date}::text::date, {saved}::text::jsonb, 1, {id}, {saved.size})
-          """))
-      }
+      save_unchecked(date, withdrawal(id, about), refers_to: id)
     }
 
     expect admin().get("{matter.path}/entries").int_at("items.size") == 4
@@ -1128,6 +1159,58 @@ fn expect_reports(case: Str, docket: Docket, our_due: Int, their_due: Int) {
   }
 }
 
+fn expect_entering(matter: Matter, edit docket: Docket, step: Step) {
+  reply = admin().post("{matter.path}/entries", docket.body_for(step))
+  if docket.refusal(step) is some(code) {
+    expect reply.status() == 400 and reply.text_at("code") == code
+  } else {
+    docket.ids.push(reply.int_at("id"))
+    docket.steps.push(step)
+  }
+}
+
+fn expect_voiding(matter: Matter, edit docket: Docket, at: Int) {
+  some(some(id)) = docket.ids.get(at) else return
+  expect matter.void(id).status() == if docket.refers_to(at) { 409 } else { 204 }
+  if not docket.refers_to(at) { docket.void(at) }
+}
+
+fn expect_correcting(matter: Matter, edit docket: Docket, set: Str, day: Int) {
+  reply = admin().put("{matter.path}/sets/{set}", "\{{set_details("{model.date_of(day)}")}}")
+  obstacles = docket.obstacles(set, day)
+  if obstacles.is_empty() {
+    expect reply.status() == 204
+    docket.served[set] = day
+  } else {
+    expect reply.status() == 409 and reply.text_at("code") == "before_service"
+    expect obstacles.any(id => reply.contains("entry {id} "))
+  }
+
+  listed = json.parse(admin().get("{matter.path}/sets").body)
+  for item in listed.at("items").items() {
+    expect item.at("served_on").text() == "{model.date_of(docket.served[item.at("code").text()])}"
+  }
+}
+
+// A clerk enters a step, corrects the service of both sets, and may void an entry.
+data Round { step: Step, ours: FewDays, theirs: FewDays, voided: FewIds? }
+
+test "the server keeps entries and service in order as the plain model does" (rounds: [Round; 6]) {
+  set_time_limit(120s)
+  with_server(() => {
+    matter = Matter.open(admin(), served_on: "{model.date_of(0)}")
+    _ = add_set(admin(), matter.path, "D1", set_details("{model.date_of(0)}"))
+    _ = add_requests(admin(), "{matter.path}/sets/D1", [1])
+    var docket = Docket { served: Map.of_pairs([("P1", 0), ("D1", 0)]) }
+    for round in rounds {
+      expect_entering(matter, edit docket, round.step)
+      expect_correcting(matter, edit docket, "P1", round.ours)
+      expect_correcting(matter, edit docket, "D1", round.theirs)
+      if round.voided is some(at) { expect_voiding(matter, edit docket, at) }
+    }
+  })
+}
+
 test "the server refuses, voids and reports as the plain model does" (
   steps: [Step; 12],
   voided: [FewIds; 2],
@@ -1151,24 +1234,10 @@ test "the server refuses, voids and reports as the plain model does" (
     _ = add_set(admin(), case, "D1", set_details("{model.date_of(their_due - 33)}", "mail", "them"))
     _ = add_requests(admin(), "{case}/sets/D1", [1])
 
-    var docket = Docket {}
-    for step in opening[..] + steps[..] {
-      reply = admin().post("{case}/entries", docket.body_for(step))
-      if docket.refusal(step) is some(code) {
-        expect reply.status() == 400 and reply.text_at("code") == code
-      } else {
-        docket.ids.push(reply.int_at("id"))
-        docket.steps.push(step)
-      }
-    }
-
+    var docket = Docket { served: Map.of_pairs([("P1", our_due - 30), ("D1", their_due - 33)]) }
+    for step in opening[..] + steps[..] { expect_entering(matter, edit docket, step) }
     expect_reports(case, docket, our_due, their_due)
-    for at in voided {
-      some(some(id)) = docket.ids.get(at) else continue
-      expect matter.void(id).status() == if docket.refers_to(at) { 409 } else { 204 }
-      if not docket.refers_to(at) { docket.void(at) }
-    }
-
+    for at in voided { expect_voiding(matter, edit docket, at) }
     expect_reports(case, docket, our_due, their_due)
   })
 }

@@ -331,8 +331,24 @@ pub fn standing(steps: [Step], topic: Subject, due: Int, today: Int) -> Standing
 
 // ## A docket that refuses what the server should
 
-// `ids` has the server's id for each step, or none if that's void.
-pub data Docket { steps: List<Step> = [], ids: List<Int?> = [] }
+// `ids` has the server's id for each step, or none if that's void. `served` has each set's day.
+pub data Docket { served: Map<Text, Int>, steps: List<Step> = [], ids: List<Int?> = [] }
+
+// Whether the step couldn't have happened, had the set been served on `day`.
+fn Step.precedes(self, set: Str, day: Int) -> Bool {
+  cited = if @kind is :deliver(installment) { installment.completes[..] } else { @about[..] }
+  @day < day and @kind is not :recall(_) | :accept(_) and cited.any(target => target.set == set)
+}
+
+// Returns the ids of the entries that keep the set's service from being corrected to `day`.
+pub fn Docket.obstacles(self, set: Str, day: Int) -> List<Int> {
+  var ids = List<Int>()
+  for at, step in @steps {
+    if @ids[at] is some(id) and step.precedes(set, day) { ids.push(id) }
+  }
+
+  if day > @served[set] { ids } else { [] }
+}
 
 fn Docket.earlier(self, at: Int, day: Int) -> Step? {
   if at < @steps.size and @ids[at] is not none and @steps[at].day <= day {
@@ -358,6 +374,10 @@ fn Target.is_within(self, objected: [Target]) -> Bool {
 
 // Returns the code with which the step has to be refused, if it does.
 pub fn Docket.refusal(self, step: Step) -> Text? {
+  if step.kind is not :deliver(_) and @served.any((set, day) => step.precedes(set, day)) {
+    return "before_service"
+  }
+
   match step.kind {
     :withdraw(at) => {
       objection = @earlier(at, step.day) else return "unknown_entry"
