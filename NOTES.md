@@ -4,9 +4,7 @@
 1. Should a later narrowing to a `scope` bring back a dropped topic? Today it's accepted and shown in
    `narrowed_to`, but the topic stays dropped and off the list until the drop is voided. The
    alternatives are that the latest narrowing decides, or that the entry is refused.
-2. Should a set's `served_on` be refused if it's moved past entries that cite the set? Today it isn't,
-   so a withheld topic can be ready on an objection and a discussion from before it was served.
-3. Should `completes` count in a production that's dated before the request was served? Today it
+2. Should `completes` count in a production that's dated before the request was served? Today it
    satisfies the topic, though a `complete` response of that date is refused.
 
 ## Rules that must always hold
@@ -70,11 +68,15 @@
 - A Bates prefix names the same pages throughout a case, so a recall reaches every set.
 - Nothing may be dated after today at the court. Only a production may be dated before the request
   that it cites was served.
+- A correction that moves a set's `served_on` later is refused whole, with 409 `before_service` and an
+  entry's id in the message, if an entry that isn't void cites the set and is dated before the new day.
+  A production counts only if its `completes` cites the set. Keeping the date, or moving it earlier,
+  is accepted.
 - Each recalled range has to have at least one page that had been delivered by then.
 - A request or topic that an entry cites can't be removed, nor an objection or recall voided while
   an entry refers to it. Void that entry first.
-- Correcting a case, a set or a request replaces it, with no history, and applies at once. An entry's
-  date and recalled ranges are only checked when it's made.
+- Correcting a case, a set or a request replaces it, with no history, and applies at once. That an
+  entry isn't in the future, and that its recalled ranges were delivered, is only checked when it's made.
 - A production may be voided though a recall names its pages. The recall stays, and applies again if the
   production is entered afresh.
 - Void entries don't count toward a case's limits. If a page of the docket has dozens of very large ones,

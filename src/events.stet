@@ -118,3 +118,9 @@ pub fn Event.citations(self) -> List<Citation> {
       extension.requests.map(name => Citation { set: name.set, request: name.request })
   }
 }
+
+// Cites the requests that had to be served before this could happen. Pages that were produced
+// earlier may respond to a later request, but can't finish it.
+pub fn Event.must_follow(self) -> List<Citation> {
+  if self is :production(production) { production.completes } else { @citations() }
+}

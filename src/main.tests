@@ -938,7 +938,7 @@ test "correcting a set's date takes back a readiness that rested on it" {
     matter = Matter.open(admin())
     _ = matter.enter("02-04", discussion("1"))
     expect matter.deficiencies("?stage=ready") == "P1/1a:ready P1/1b:ready"
-    for (served_on, stage) in [("2027-01-05", "needs_discussion"), ("2027-02-05", "not_yet_due")] {
+    for (served_on, stage) in [("2027-01-05", "needs_discussion"), ("2027-02-04", "not_yet_due")] {
       expect admin().put("{matter.path}/sets/P1", "\{{set_details(served_on)}}").status() == 204
       expect matter.column("stage") == "{stage} {stage} {stage} {stage}"
     }

@@ -10,6 +10,7 @@ import server/verbs { Verbs }
 import ./access { ClerkOnCase, Person, Reader }
 import ./calendar { Day, EnteredDate, Service }
 import ./cases { Case, Title }
+import ./docket
 
 pub fn add_routes(edit router: http.Router<Person>) {
   router.query("GET /cases/:case_id/sets", list_sets)
@@ -83,6 +84,14 @@ fn add_set(clerk: ClerkOnCase, edit tx: Tx, new: RequestSet) -> Created<Added> {
   Created(Added { due_on: calendar.date_of(new.due_day(case)) })
 }
 
+fn check_uncited_before(edit tx: Tx, reader: Reader, set: Str, date: Date) {
+  for entry in docket.load(edit tx, reader) {
+    if entry.date < date and entry.event.value.must_follow().any(citation => citation.set == set) {
+      fail error.conflict("entry {entry.id} cites it before that day", code: "before_service")
+    }
+  }
+}
+
 data Correction is Json {
   title: Title,
   requested_by: Side,
@@ -92,6 +101,10 @@ data Correction is Json {
 
 fn correct_set(clerk: ClerkOnCase, edit tx: Tx, set: Code, new: Correction) {
   clerk.reader.case.refuse_future(new.served_on, Clock.now())
+  if new.served_on > find(edit tx, clerk.reader, set).served_on {
+    check_uncited_before(edit tx, clerk.reader, set, new.served_on)
+  }
+
   tx.must_change("""
     update {clerk.sets()}
     set title = {new.title}, requested_by = {new.requested_by}, served_on = {new.served_on},
