@@ -457,6 +457,23 @@ test "a set's service can't be moved past an entry that cites it, until that's v
   })
 }
 
+test "pages may be delivered before service, but can't complete a request until then" {
+  with_server(() => {
+    matter = Matter.open(admin(), served_on: "2026-06-01")
+    reply = matter.send("05-20", production(page_range(1, 9), "1a", completes: "1a"))
+    expect reply.status() == 400 and reply.text_at("code") == "before_service"
+    expect admin().get("{matter.path}/entries").int_at("items.size") == 0
+
+    expect matter.send("05-20", production(page_range(1, 9), "1a")).status() == 201
+    expect matter.column("reason") == "partly_produced no_response no_response no_response"
+    expect matter.serve_on("06-10").status() == 204
+
+    _ = matter.enter("06-12", production(page_range(10, 12), "1a", completes: "1a"))
+    late = matter.serve_on("06-15")
+    expect late.status() == 409 and late.text_at("code") == "before_service"
+  })
+}
+
 test "when one clerk makes an entry as another moves service past it, only one succeeds" {
   with_server(() => {
     matter = Matter.open(hire("cleo", "clerk"))
