@@ -2,6 +2,8 @@
 import json { Json }
 import ./bates { PageRange }
 import ./calendar { EnteredDate }
+import ./facts { What }
+import ./meaning
 import ./requests { Number, Remark }
 import ./sets { Code }
 
@@ -122,5 +124,12 @@ pub fn Event.citations(self) -> List<Citation> {
 // Cites the requests that had to be served before this could happen. Pages that were produced
 // earlier may respond to a later request, but can't finish it.
 pub fn Event.must_follow(self) -> List<Citation> {
+  // It has each citation about which the event says anything but that pages respond to it.
+  claim every about: Citation, what: What {
+    if meaning.says(self, about, what) { result.has(about) }
+  }
+
+  claim if self is :production(production) { result == production.completes }
+
   if self is :production(production) { production.completes } else { @citations() }
 }

@@ -474,12 +474,43 @@ test "pages may be delivered before service, but can't complete a request until 
   })
 }
 
+test "no kind of entry but a delivery gets before its set's service, by its date or a correction" {
+  with_server(() => {
+    matter = Matter.open(admin(), served_on: "2026-06-01")
+    _ = add_set(admin(), matter.path, "P2", set_details("2026-05-01"))
+    _ = add_requests(admin(), "{matter.path}/sets/P2", [1, 2])
+    for happened in [
+      response("1", "will_produce"),
+      response("1a", "complete"),
+      response("1", "none_exist"),
+      objection("1", "burden"),
+      objection("1", "burden", is_withholding: false),
+      extension("1", until: "04-01"),
+      narrowing("1", `"drops": true`),
+      narrowing("1", `"scope": "Since 2025"`),
+      discussion("1"),
+      production(page_range(1, 9), "", completes: "1a"),
+    ] {
+      // Neither of these is held to P1's service.
+      _ = matter.enter("05-31", happened.replace("P1", "P2"))
+      _ = matter.enter("05-31", production(page_range(1, 9), "1"))
+
+      expect (happened, matter.send("05-31", happened).status()) == (happened, 400)
+      id = matter.enter("06-01", happened)
+      expect (happened, matter.serve_on("06-02").status()) == (happened, 409)
+      _ = matter.void(id)
+      expect matter.serve_on("06-02").status() == 204 and matter.serve_on("06-01").status() == 204
+    }
+  })
+}
+
 test "when one clerk makes an entry as another moves service past it, only one succeeds" {
+  happened = each(discussion("1"), production(page_range(1, 9), "1", completes: "1"))
   with_server(() => {
     matter = Matter.open(hire("cleo", "clerk"))
     other = Matter { ..copy matter, clerk: hire("cy", "clerk") }
     statuses = simulate(only: [], () => tasks.map_index(2, i => if i == 0 {
-      matter.send("02-01", discussion("1")).status()
+      matter.send("02-01", happened).status()
     } else {
       other.serve_on("02-02").status()
     }))

@@ -374,9 +374,7 @@ fn Target.is_within(self, objected: [Target]) -> Bool {
 
 // Returns the code with which the step has to be refused, if it does.
 pub fn Docket.refusal(self, step: Step) -> Text? {
-  if step.kind is not :deliver(_) and @served.any((set, day) => step.precedes(set, day)) {
-    return "before_service"
-  }
+  if @served.any((set, day) => step.precedes(set, day)) { return "before_service" }
 
   match step.kind {
     :withdraw(at) => {
