@@ -4,8 +4,6 @@
 1. Should a later narrowing to a `scope` bring back a dropped topic? Today it's accepted and shown in
    `narrowed_to`, but the topic stays dropped and off the list until the drop is voided. The
    alternatives are that the latest narrowing decides, or that the entry is refused.
-2. Should `completes` count in a production that's dated before the request was served? Today it
-   satisfies the topic, though a `complete` response of that date is refused.
 
 ## Rules that must always hold
 1. Nothing is called ready for a motion until its deadline has passed and a discussion that counts
@@ -20,6 +18,8 @@
    a discussion. No write is saved after its caller's token was revoked or replaced.
 8. A withdrawal changes nothing about a topic that its objection wasn't withholding.
 9. A topic is never satisfied by an answer from before an objection that withheld it was lifted.
+10. No new entry or correction puts an entry before the service of a request that it cites, except to
+    deliver pages, even when two clerks act at once.
 
 ## Other rules
 - A discussion doesn't count if it came before the deficiency. For a withheld topic, it has to be on
@@ -66,8 +66,10 @@
 - A citation of a whole request also covers topics that are added to it later.
 - An extension's date is taken as it is, even on a weekend. With several, the latest date counts.
 - A Bates prefix names the same pages throughout a case, so a recall reaches every set.
-- Nothing may be dated after today at the court. Only a production may be dated before the request
-  that it cites was served.
+- Nothing may be dated after today at the court.
+- An entry that's dated before the service of a request that it cites is refused whole, with 400
+  `before_service`. That includes a production's `completes`, but earlier pages may be delivered for a
+  later request. Any such entry that's already on a docket stays, and counts.
 - A correction that moves a set's `served_on` later is refused whole, with 409 `before_service` and an
   entry's id in the message, if an entry that isn't void cites the set and is dated before the new day.
   A production counts only if its `completes` cites the set. Keeping the date, or moving it earlier,

@@ -61,11 +61,7 @@ fn add_entry(recorder: Recorder, edit tx: Tx, new: NewEntry) -> Created<Added> {
   reader = recorder.reader
   reader.case.refuse_future(new.date, Clock.now())
   check_citations(edit tx, reader, new.event.citations())
-
-  // Pages that were produced earlier may respond to a later request.
-  if new.event is not :production(_) {
-    check_served_by(edit tx, reader, new.event.citations(), new.date)
-  }
+  check_served_by(edit tx, reader, new.event.must_follow(), new.date)
 
   match new.event {
     :withdrawal(withdrawal) => check_withdrawal(edit tx, reader, withdrawal, new.date)
