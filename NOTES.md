@@ -1,9 +1,10 @@
 # Notes
 
 ## Open questions
-1. Should a later narrowing to a `scope` bring back a dropped topic? Today it's accepted and shown in
-   `narrowed_to`, but the topic stays dropped and off the list until the drop is voided. The
-   alternatives are that the latest narrowing decides, or that the entry is refused.
+1. Should a side be able to put a motion off by reopening a topic itself? Repeating `complete` no
+   longer does, but `will_produce` and then `complete`, even on one day and with no pages, calls for a
+   new discussion each time. The alternative is that a promise only moves `discuss_from` if the topic
+   was satisfied.
 
 ## Rules that must always hold
 1. Nothing is called ready for a motion until its deadline has passed and a discussion that counts
@@ -34,10 +35,11 @@
   enters an extension.
 - Pages alone leave a topic promised, until the responding side says that it has finished.
 - A topic whose pages were recalled is withheld, until those pages are delivered again or the
-  requesting side accepts the recall. If a page was recalled several times since it was last
-  delivered, each of those recalls has to be accepted.
+  requesting side accepts the recall.
+- Each recall needs its own acceptance. Recalling the same pages again calls for a new discussion, as
+  a second objection does.
 - A topic that the sides agreed to drop has a fifth status, `dropped`. It shows no `grounds` and no
-  `discussed_on`.
+  `discussed_on`. A later narrowing to a `scope` is shown in `narrowed_to`, but doesn't bring it back.
 - Everyone in the firm sees every case. There are no ethical walls between cases.
 - Results go by each entry's `date`, and not by the order of entry. Within one day, a recall comes
   after a delivery, and `complete` or `none_exist` comes after whatever reopens a topic.

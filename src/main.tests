@@ -790,6 +790,17 @@ test "a narrowing drops a topic, or leaves it owed in its latest scope" {
   })
 }
 
+test "a later narrowing to a scope doesn't bring back a dropped topic" {
+  with_server(() => {
+    matter = Matter.open(admin())
+    id = matter.enter("02-05", narrowing("1a", `"drops": true`))
+    _ = matter.enter("02-09", narrowing("1a", `"scope": "Since 2025"`))
+    expect matter.column("status") == "dropped unanswered unanswered unanswered"
+    _ = matter.void(id)
+    expect matter.standing("a") == "unanswered needs_discussion from 02-09"
+  })
+}
+
 // ## Productions
 
 test "a rolling production satisfies a topic once it's called complete" {
@@ -875,6 +886,18 @@ test "accepting one recall of a page doesn't settle another" {
     _ = matter.enter("07-12", acceptance(contested))
     expect matter.column("reason") == "fully_produced no_response no_response no_response"
     expect matter.column("pages_produced") == "70 0 0 0"
+  })
+}
+
+test "recalling the same pages again calls for a new discussion" {
+  with_server(() => {
+    matter = Matter.open(admin(), served_on: "2026-06-01")
+    _ = matter.enter("06-20", production(page_range(1, 9), "1a"))
+    _ = matter.enter("07-05", recall(page_range(1, 2)))
+    _ = matter.enter("07-06", discussion("1a"))
+    expect matter.standing("a") == "withheld ready from 07-05 on 07-06"
+    _ = matter.enter("07-10", recall(page_range(1, 2)))
+    expect matter.standing("a") == "withheld needs_discussion from 07-10"
   })
 }
 
