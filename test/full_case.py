@@ -140,6 +140,27 @@ def most_labels():
     assert [topic["discuss_from"] for topic in read_everything(case)] == [LATER] * 4_999 + ["2020-02-06"]
 
 
+def most_reopenings():
+    """The docket is full of answers and what takes them back, each citing every topic many times."""
+    case = new_case(requests=100, topics=50)
+    about = whole(range(1, 101)) * 28
+    for month in range(1, 21):
+        date = f"{2021 + month * 7 % 20 // 4}-{1 + month * 7 % 4:02}"
+        objection = enter(case, f"{date}-01", "objection", about=about, grounds=["burden"])["id"]
+        enter(case, f"{date}-02", "response", about=about, answer="will_produce")
+        enter(case, f"{date}-03", "withdrawal", about=about, objection=objection)
+        enter(case, f"{date}-04", "response", about=about, answer="none_exist")
+        enter(case, f"{date}-05", "production", deliveries=[{"pages": pages(month, month), "about": about}])
+    found = [(topic["reason"], topic["discuss_from"]) for topic in read_everything(case)]
+    assert found == [("partly_produced", "2025-04-05")] * 5_000
+
+    details = {"title": "First", "requested_by": "us", "served_by": "hand"}
+    call("PUT", f"{case}/sets/P1", {**details, "served_on": "2021-01-01"})
+    assert call("PUT", f"{case}/sets/P1", {**details, "served_on": "2021-01-02"}, 409)["code"] == "before_service"
+    finish = {"deliveries": [{"pages": pages(1, 1), "about": []}], "completes": whole(range(1, 101)) * 360}
+    assert enter(case, LAST, "production", 400, **finish)["code"] == "before_service"
+
+
 def wait_for_server():
     for _ in range(300):
         try:
@@ -157,6 +178,7 @@ try:
     most_deliveries()
     most_citations()
     most_labels()
+    most_reopenings()
 finally:
     server.terminate()
     server.wait()
