@@ -6,7 +6,7 @@ import json { Json }
 import ./bates { Stamp }
 import ./calendar { Day }
 import ./docket { Entry }
-import ./events { Citation }
+import ./events { Citation, Delivery }
 import ./facts { Act, Fact, Facts, What }
 import ./meaning
 import ./pages { Ledger, Mark, Span }
@@ -112,6 +112,7 @@ spec fn contradicts(acts: [Act], act: Act) -> Bool {
 
 // Whether `act` takes back any word from an earlier day that the work was finished.
 spec fn takes_back(acts: [Act], act: Act) -> Bool {
+  opaque
   calls_for_more(acts, act) or contradicts(acts, act)
 }
 
@@ -173,35 +174,92 @@ fn first_withdrawals(acts: [Act]) -> Map<Int, Day> {
   days
 }
 
+spec fn lifted_on(acts: [Act], objection: Act) -> Day? {
+  if objection.what is not :objected { return none }
+  acts.filter(act => act.what == :withdrew(objection.entry)).map(act => act.day).min()
+}
+
 // The days on which an objection stopped withholding the topic.
 fn lifting_days(acts: [Act]) -> List<Day> {
+  claim result == acts.filter_map(act => lifted_on(acts, act))
   claim every day: Day {
     result.has(day) == any act in acts { lifts(acts, act) and act.day == day }
   }
 
   withdrawn = first_withdrawals(acts)
+  prove every act in acts {
+    if act.what is :objected { withdrawn.get(act.entry) == lifted_on(acts, act) }
+  }
+
   acts.filter_map(act => if act.what is :objected { withdrawn.get(act.entry) } else { none })
+}
+
+spec fn is_next(starts: [Day], days: [Day], day: Day) -> Bool {
+  days.has(day) and any start in starts {
+    start < day and not any other in days { start < other < day }
+  }
+}
+
+// Returns the first of `days` after each of `starts`, where there is one.
+fn next_days(starts: [Day], days: [Day]) -> List<Day> {
+  claim every day: Day { result.has(day) == is_next(starts, days, day) }
+
+  if starts.is_empty() { return [] }
+  sorted = days.sorted()
+  starts.filter_map(start => first_after(sorted, start))
+}
+
+fn first_after(sorted: [Day], start: Day) -> Day? {
+  claim if sorted.is_sorted() {
+    every day: Day {
+      (result == day)
+        == (sorted.has(day) and start < day and not any other in sorted { start < other < day })
+    }
+  }
+
+  sorted.get(sorted.partition_point(day => day <= start))
 }
 
 // The days that reopen the topic, if it had been called finished before them.
 fn reopening_days(acts: [Act]) -> List<Day> {
-  claim every day: Day {
-    result.has(day) == any act in acts { takes_back(acts, act) and act.day == day }
+  claim every day in result {
+    any act in acts { takes_back(acts, act) and act.day == day }
+  }
+
+  claim every act in acts {
+    if takes_back(acts, act) { result.has(act.day) }
   }
 
   days = lifting_days(acts) + days_of(acts, act => act.what is :promised(_))
-  denials = days_of(acts, act => act.what is :none_exist)
-  if denials.is_empty() { return days }
 
   // Each `none_exist` stands until the next of those days, or the next delivery.
-  ends = (days + days_of(acts, act => act.what is :delivered(_))).sorted()
-  days + denials.filter_map(denied => ends.get(ends.partition_point(day => day <= denied)))
+  denials = days_of(acts, act => act.what is :none_exist)
+  ends = days + days_of(acts, act => act.what is :delivered(_))
+  ended = next_days(denials, ends)
+  proof denials_end_when_taken_back(acts, denials, ends, ended)
+  days + ended
+}
+
+fn last_reopening(acts: [Act]) -> Day? {
+  claim if result is some(day) {
+    any act in acts { takes_back(acts, act) and act.day == day }
+  }
+
+  claim every act in acts {
+    if takes_back(acts, act) { result is some(day) and act.day <= day }
+  }
+
+  reopening_days(acts).max()
 }
 
 fn reason_from(acts: [Act], objections: [Act], has_pages: Bool, has_open_recall: Bool) -> Reason {
   spec is_dropped = any act in acts { act.what is :dropped }
   claim (result.status is :dropped) == is_dropped
   claim (result is :objection) == (not is_dropped and not objections.is_empty())
+  claim if result is :none_exist {
+    any act in acts { act.what is :none_exist and is_final(acts, act) }
+  }
+
   claim (result.status is :withheld)
     == (not is_dropped and (not objections.is_empty() or has_open_recall))
   claim if result.status is not :dropped | :withheld {
@@ -221,7 +279,8 @@ fn reason_from(acts: [Act], objections: [Act], has_pages: Bool, has_open_recall:
   if not objections.is_empty() { return :objection }
   if has_open_recall { return :pages_recalled }
 
-  reopened_on = reopening_days(acts).max()
+  reopened_on = last_reopening(acts)
+  prove every act in acts { is_final(acts, act) == is_last_word(act.day, reopened_on) }
   if is_last_word(last_day(acts, act => act.what is :none_exist), reopened_on) {
     return :none_exist
   }
@@ -291,8 +350,36 @@ fn finished_or_reopened_on(acts: [Act]) -> Day? {
   }
 
   reopened_on = reopenings.max()
-  finishings.filter(day => is_last_word(day, reopened_on)).min()
-    else reopenings.filter(day => day > last_finished).min()
+  prove every act in acts { is_final(acts, act) == is_last_word(act.day, reopened_on) }
+  standing = finishings.filter(day => is_last_word(day, reopened_on))
+  prove every day in standing {
+    any act in acts { finishes(act) and is_final(acts, act) and act.day == day }
+  }
+
+  prove every act in acts {
+    if finishes(act) and is_final(acts, act) { standing.has(act.day) }
+  }
+
+  if standing.min() is some(first) {
+    proof first_standing_answer_is_last_change(acts, first)
+    return first
+  }
+
+  prove every act in acts {
+    if finishes(act) { act.day <= last_finished }
+  }
+
+  prove any act in acts { takes_back(acts, act) and act.day > last_finished }
+  since = reopenings.filter(day => day > last_finished)
+  prove every day in since {
+    any act in acts { is_outstanding(acts, act) and act.day == day }
+  }
+
+  prove every act in acts {
+    if is_outstanding(acts, act) { since.has(act.day) }
+  }
+
+  since.min()
 }
 
 // Whether `day` is when one of the topic's deliveries last had pages recalled, since it was made.
@@ -494,6 +581,10 @@ fn weigh(acts: [Act], ledger: Ledger, recalls: Recalls, due: Day, today: Day) ->
       })
   }
 
+  claim if result.reason is :none_exist {
+    any act in acts { act.what is :none_exist and is_final(acts, act) }
+  }
+
   // Nothing that's owed goes unlisted, and nothing else is listed unless it's withheld.
   claim result.is_deficiency()
     == (result.reason.status is :withheld
@@ -645,10 +736,15 @@ pub proof fn finding_follows_the_docket(
   prove found == weigh(acts, facts.ledger, facts.recalls, due, today)
   prove are_acts_of(acts, facts, topic)
   acts_match_entries(acts, facts, entries, topic)
+  delivery_days_match_entries(acts, facts, entries, topic)
   pages_match_entries(acts, facts, entries, topic)
   deadline_follows(acts, facts.ledger, facts.recalls, entries, topic, due, today, found)
   withholding_follows(acts, facts.ledger, facts.recalls, entries, topic, due, today, found)
   owing_follows(acts, facts.ledger, facts.recalls, entries, topic, due, today, found)
+  if found.reason.status is :satisfied {
+    satisfaction_follows(acts, facts.ledger, facts.recalls, entries, topic, due, today, found)
+  }
+
   if found.stage is :ready {
     recalls_match_entries(acts, facts, entries, topic)
     readiness_follows(acts, facts.ledger, facts.recalls, entries, topic, due, today, found)
@@ -695,6 +791,8 @@ pub proof fn idle_withdrawal_changes_nothing(
   dates_stay(acts, act, more, due, before.discuss_from, today)
   if lifts_nothing(acts, act) {
     objections_stay(acts, act, more)
+    liftings_stay(acts, act, more)
+    reopenings_stay(acts, act, more)
     has_open_recall = pages_delivered(acts, ledger).last_open_recall() is not none
     reason_stays(
       acts,

@@ -76,6 +76,63 @@ proof fn deliveries_match_entries(
   }
 }
 
+spec fn match_delivery_days(acts: [Act], entries: [Entry], topic: TopicName) -> Bool {
+  (every act in acts {
+    act.what is not :delivered(_) or any entry in entries {
+      rules.delivers_any_for(entry, topic) and act.day == meaning.day_of(entry)
+    }
+  })
+    and every entry in entries {
+      not rules.delivers_any_for(entry, topic) or any act in acts {
+        act.what is :delivered(_) and act.day == meaning.day_of(entry)
+      }
+    }
+}
+
+proof fn delivery_days_match_entries(
+  acts: [Act],
+  facts: Facts,
+  entries: [Entry],
+  topic: TopicName,
+) {
+  require facts.are_stated_by(entries) and are_acts_of(acts, facts, topic)
+  require every entry in entries { meaning.is_numbered(entry, facts.numbering) }
+
+  claim match_delivery_days(acts, entries, topic)
+
+  prove every entry: Entry, delivery: Delivery {
+    if entries.has(entry)
+        and entry.event.value is :production(production)
+        and production.deliveries.has(delivery) {
+      meaning.lists(entry, delivery.pages) and facts.numbering.knows(delivery.pages)
+    }
+  }
+
+  prove every entry in entries {
+    if rules.delivers_any_for(entry, topic) {
+      any about: Citation, span: Span {
+        rules.covers(about, topic)
+          and meaning.delivers(entry.event.value, about, span, facts.numbering)
+      }
+    }
+  }
+
+  prove every entry: Entry, about: Citation, span: Span {
+    if entries.has(entry)
+        and rules.covers(about, topic)
+        and meaning.delivers(entry.event.value, about, span, facts.numbering) {
+      any act in acts {
+        act.what is :delivered(_) and act.day == meaning.day_of(entry)
+      }
+    }
+  } by {
+    prove facts.has(Fact {
+      about,
+      act: Act { entry: entry.id, day: meaning.day_of(entry), what: :delivered(span) },
+    })
+  }
+}
+
 spec fn match_pages(acts: [Act], ledger: Ledger, entries: [Entry], topic: TopicName) -> Bool {
   every mark: Mark {
     (any page: Int { was_delivered(acts, page) and ledger.has_mark(page, mark) })
@@ -244,22 +301,69 @@ proof fn withholding_follows(
   prove if found.reason.status is :withheld { withholds_on(acts, ledger, found.discuss_from) }
 }
 
+proof fn calls_for_more_match_entries(acts: [Act], entries: [Entry], topic: TopicName) {
+  require match_entries(acts, entries, topic)
+
+  claim every day: Day {
+    (any act in acts { calls_for_more(acts, act) and act.day == day }) == any entry in entries {
+      rules.calls_for_more(entries, entry, topic) and meaning.day_of(entry) == day
+    }
+  }
+
+  prove every act in acts {
+    if lifts(acts, act) {
+      any entry in entries {
+        rules.lifts(entries, entry, topic) and meaning.day_of(entry) == act.day
+      }
+    }
+  }
+
+  prove every entry in entries {
+    if rules.lifts(entries, entry, topic) {
+      any act in acts { lifts(acts, act) and meaning.day_of(entry) == act.day }
+    }
+  }
+}
+
+proof fn reopenings_match_entries(acts: [Act], entries: [Entry], topic: TopicName) {
+  require match_entries(acts, entries, topic) and match_delivery_days(acts, entries, topic)
+
+  claim every act in acts {
+    is_final(acts, act) != rules.is_reopened_after(entries, topic, act.day)
+  }
+
+  calls_for_more_match_entries(acts, entries, topic)
+  prove every from: Day, to: Day {
+    (any act in acts {
+      from < act.day < to and (calls_for_more(acts, act) or act.what is :delivered(_))
+    })
+      == any entry in entries {
+        from < meaning.day_of(entry) < to
+          and (rules.calls_for_more(entries, entry, topic) or rules.delivers_any_for(entry, topic))
+      }
+  }
+
+  prove every act in acts {
+    if act.what is :delivered(_) {
+      contradicts(acts, act) == rules.is_denied_before(entries, topic, act.day)
+    }
+  }
+}
+
 proof fn last_word_matches_entries(
   acts: [Act],
   entries: [Entry],
   topic: TopicName,
   has_pages: Bool,
 ) {
-  require match_entries(acts, entries, topic)
+  require match_entries(acts, entries, topic) and match_delivery_days(acts, entries, topic)
   require has_pages == any stamp: Stamp { rules.is_produced(entries, topic, stamp) }
 
   claim rules.is_finished(entries, topic) == any act in acts {
     is_final(acts, act) and (act.what is :none_exist or (act.what is :completed and has_pages))
   }
 
-  prove every act in acts {
-    is_final(acts, act) != rules.is_reopened_after(entries, topic, act.day)
-  }
+  reopenings_match_entries(acts, entries, topic)
 }
 
 proof fn has_pages_follows(
@@ -290,6 +394,7 @@ proof fn owing_follows(
   found: Finding,
 ) {
   require match_entries(acts, entries, topic) and match_pages(acts, ledger, entries, topic)
+  require match_delivery_days(acts, entries, topic)
   require found == weigh(acts, ledger, recalls, due, today)
 
   claim (found.stage is not :closed) == rules.is_owed(entries, topic)
@@ -298,6 +403,75 @@ proof fn owing_follows(
   withholding_follows(acts, ledger, recalls, entries, topic, due, today, found)
   has_pages_follows(acts, ledger, entries, topic, found.produced)
   last_word_matches_entries(acts, entries, topic, not found.produced.is_empty())
+}
+
+proof fn final_answer_follows_withdrawal(acts: [Act], answer: Act, objection: Act) {
+  require is_final(acts, answer) and acts.has(objection) and objection.what is :objected
+  require not stands(acts, objection)
+
+  claim any act in acts {
+    act.what == :withdrew(objection.entry) and act.day <= answer.day
+  }
+
+  withdrawals = acts.filter(act => act.what == :withdrew(objection.entry))
+  if withdrawals.min_by(act => act.day) is some(first) {
+    prove lifts(acts, first) and takes_back(acts, first)
+  }
+}
+
+proof fn final_denial_follows_deliveries(acts: [Act], denial: Act) {
+  require is_final(acts, denial) and acts.has(denial) and denial.what is :none_exist
+
+  claim every act in acts {
+    if act.what is :delivered(_) { act.day <= denial.day }
+  }
+
+  later = acts.filter(act => act.what is :delivered(_) and act.day > denial.day)
+  prove every act in acts {
+    if calls_for_more(acts, act) { takes_back(acts, act) }
+  }
+
+  if later.min_by(act => act.day) is some(first) {
+    prove contradicts(acts, first) and takes_back(acts, first)
+  }
+}
+
+proof fn satisfaction_follows(
+  acts: [Act],
+  ledger: Ledger,
+  recalls: Recalls,
+  entries: [Entry],
+  topic: TopicName,
+  due: Day,
+  today: Day,
+  found: Finding,
+) {
+  require match_entries(acts, entries, topic) and match_delivery_days(acts, entries, topic)
+  require found == weigh(acts, ledger, recalls, due, today) and found.reason.status is :satisfied
+
+  claim rules.is_answered_in_full(entries, topic)
+  claim if found.reason is :none_exist { rules.is_denied_since_its_pages(entries, topic) }
+
+  prove every objection in acts { not stands(acts, objection) }
+  prove every answer: Act, objection: Act {
+    if is_final(acts, answer) and acts.has(objection) and objection.what is :objected {
+      any act in acts {
+        act.what == :withdrew(objection.entry) and act.day <= answer.day
+      }
+    }
+  } by {
+    final_answer_follows_withdrawal(acts, answer, objection)
+  }
+
+  prove every denial in acts {
+    if is_final(acts, denial) and denial.what is :none_exist {
+      every act in acts {
+        if act.what is :delivered(_) { act.day <= denial.day }
+      }
+    }
+  } by {
+    final_denial_follows_deliveries(acts, denial)
+  }
 }
 
 proof fn readiness_follows(
@@ -312,7 +486,7 @@ proof fn readiness_follows(
 ) {
   require match_entries(acts, entries, topic) and match_pages(acts, ledger, entries, topic)
   require found == weigh(acts, ledger, recalls, due, today) and found.stage is :ready
-  require match_recalls(acts, recalls, entries, topic)
+  require match_recalls(acts, recalls, entries, topic) and match_delivery_days(acts, entries, topic)
 
   claim rules.is_ripe(entries, topic, due, today)
 
@@ -380,7 +554,78 @@ proof fn contested_page_withholds(facts: Facts, entries: [Entry], topic: TopicNa
   }
 }
 
+// ## Finishing and reopening
+
+proof fn denials_end_when_taken_back(acts: [Act], denials: [Day], ends: [Day], ended: [Day]) {
+  require every day in denials {
+    any act in acts { act.what is :none_exist and act.day == day }
+  }
+
+  require every act in acts {
+    if act.what is :none_exist { denials.has(act.day) }
+  }
+
+  require every day in ends {
+    any act in acts {
+      (calls_for_more(acts, act) or act.what is :delivered(_)) and act.day == day
+    }
+  }
+
+  require every act in acts {
+    if calls_for_more(acts, act) or act.what is :delivered(_) { ends.has(act.day) }
+  }
+
+  require every day: Day { ended.has(day) == is_next(denials, ends, day) }
+
+  claim every day in ended {
+    any act in acts { takes_back(acts, act) and act.day == day }
+  }
+
+  claim every act in acts {
+    if contradicts(acts, act) { ended.has(act.day) }
+  }
+
+  prove every act in acts {
+    if contradicts(acts, act) { is_next(denials, ends, act.day) }
+  }
+
+  prove every act in acts {
+    if act.what is :delivered(_) and is_next(denials, ends, act.day) { contradicts(acts, act) }
+  }
+}
+
+proof fn first_standing_answer_is_last_change(acts: [Act], first: Day) {
+  require any act in acts { finishes(act) and is_final(acts, act) and act.day == first }
+  require every act in acts {
+    if finishes(act) and is_final(acts, act) { first <= act.day }
+  }
+
+  claim any act in acts { finishes_anew(acts, act) and act.day == first }
+  claim every act in acts {
+    if finishes_anew(acts, act) or reopens(acts, act) { act.day <= first }
+  }
+}
+
 // ## A withdrawal that lifts nothing
+
+proof fn reopenings_stay(acts: [Act], act: Act, more: [Act]) {
+  require lifts_nothing(acts, act) and more == acts + [act]
+
+  claim reopening_days(more) == reopening_days(acts) by { liftings_stay(acts, act, more) }
+  claim finished_or_reopened_on(more) == finished_or_reopened_on(acts)
+}
+
+proof fn liftings_stay(acts: [Act], act: Act, more: [Act]) {
+  require lifts_nothing(acts, act) and more == acts + [act]
+
+  claim lifting_days(more) == lifting_days(acts)
+
+  prove every other in acts { lifted_on(more, other) == lifted_on(acts, other) }
+  prove more.filter_map(other => lifted_on(more, other))
+    == acts.filter_map(other => lifted_on(more, other))
+  prove acts.filter_map(other => lifted_on(more, other))
+    == acts.filter_map(other => lifted_on(acts, other))
+}
 
 proof fn objections_stay(acts: [Act], act: Act, more: [Act]) {
   require lifts_nothing(acts, act) and more == acts + [act]
@@ -410,17 +655,14 @@ proof fn reason_stays(
 
   claim reason_from(more, objections, has_pages, has_open_recall)
     == reason_from(acts, objections, has_pages, has_open_recall)
+
+  reopenings_stay(acts, act, more)
 }
 
 proof fn dates_stay(acts: [Act], act: Act, more: [Act], due: Day, from: Day, today: Day) {
   require act.what is :withdrew(_) and more == acts + [act]
 
   claim promised_by(more) == promised_by(acts)
-  claim if lifts_nothing(acts, act) {
-    lifting_days(more).max() == lifting_days(acts).max()
-      and finished_or_reopened_on(more) == finished_or_reopened_on(acts)
-  }
-
   claim more.filter(other => other.what is :narrowed)
     == acts.filter(other => other.what is :narrowed)
   claim deadline_from(more, due) == deadline_from(acts, due)
