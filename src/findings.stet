@@ -345,12 +345,10 @@ fn finished_or_reopened_on(acts: [Act]) -> Day? {
   finishings = days_of(acts, act => act.what is :completed | :none_exist)
   last_finished = try finishings.max()
   reopenings = reopening_days(acts)
-  prove every act in acts {
-    is_outstanding(acts, act) == (takes_back(acts, act) and act.day > last_finished)
-  }
-
   reopened_on = reopenings.max()
   prove every act in acts { is_final(acts, act) == is_last_word(act.day, reopened_on) }
+
+  // If any answers stand, the first of them finished it.
   standing = finishings.filter(day => is_last_word(day, reopened_on))
   prove every day in standing {
     any act in acts { finishes(act) and is_final(acts, act) and act.day == day }
@@ -360,16 +358,9 @@ fn finished_or_reopened_on(acts: [Act]) -> Day? {
     if finishes(act) and is_final(acts, act) { standing.has(act.day) }
   }
 
-  if standing.min() is some(first) {
-    proof first_standing_answer_is_last_change(acts, first)
-    return first
-  }
+  if standing.min() is some(first) { return first }
 
-  prove every act in acts {
-    if finishes(act) { act.day <= last_finished }
-  }
-
-  prove any act in acts { takes_back(acts, act) and act.day > last_finished }
+  // Otherwise, it has been open since the last one was first taken back.
   since = reopenings.filter(day => day > last_finished)
   prove every day in since {
     any act in acts { is_outstanding(acts, act) and act.day == day }

@@ -1,4 +1,4 @@
-// Rules 1 to 5 of NOTES.md, stated of a docket's entries, for claims to use. None of this runs.
+// Rules 1 to 5 and 9 of NOTES.md, stated of a docket's entries, for claims. None of this runs.
 // `finding_follows_the_docket`, and the claims in reports.stet, say that the reports keep them.
 import ./bates { Stamp }
 import ./calendar { Day }

@@ -108,15 +108,6 @@ proof fn delivery_days_match_entries(
     }
   }
 
-  prove every entry in entries {
-    if rules.delivers_any_for(entry, topic) {
-      any about: Citation, span: Span {
-        rules.covers(about, topic)
-          and meaning.delivers(entry.event.value, about, span, facts.numbering)
-      }
-    }
-  }
-
   prove every entry: Entry, about: Citation, span: Span {
     if entries.has(entry)
         and rules.covers(about, topic)
@@ -209,7 +200,6 @@ proof fn recall_reaches_delivery(
         and lost_pages_on(acts, facts.recalls, last)
     }
   } by {
-    prove meaning.lists_span(entry, span, facts.numbering)
     prove facts.has(Fact {
       about,
       act: Act { entry: entry.id, day: meaning.day_of(entry), what: :delivered(span) },
@@ -333,15 +323,6 @@ proof fn reopenings_match_entries(acts: [Act], entries: [Entry], topic: TopicNam
   }
 
   calls_for_more_match_entries(acts, entries, topic)
-  prove every from: Day, to: Day {
-    (any act in acts {
-      from < act.day < to and (calls_for_more(acts, act) or act.what is :delivered(_))
-    })
-      == any entry in entries {
-        from < meaning.day_of(entry) < to
-          and (rules.calls_for_more(entries, entry, topic) or rules.delivers_any_for(entry, topic))
-      }
-  }
 
   prove every act in acts {
     if act.what is :delivered(_) {
@@ -452,7 +433,6 @@ proof fn satisfaction_follows(
   claim rules.is_answered_in_full(entries, topic)
   claim if found.reason is :none_exist { rules.is_denied_since_its_pages(entries, topic) }
 
-  prove every objection in acts { not stands(acts, objection) }
   prove every answer: Act, objection: Act {
     if is_final(acts, answer) and acts.has(objection) and objection.what is :objected {
       any act in acts {
@@ -584,26 +564,6 @@ proof fn denials_end_when_taken_back(acts: [Act], denials: [Day], ends: [Day], e
   claim every act in acts {
     if contradicts(acts, act) { ended.has(act.day) }
   }
-
-  prove every act in acts {
-    if contradicts(acts, act) { is_next(denials, ends, act.day) }
-  }
-
-  prove every act in acts {
-    if act.what is :delivered(_) and is_next(denials, ends, act.day) { contradicts(acts, act) }
-  }
-}
-
-proof fn first_standing_answer_is_last_change(acts: [Act], first: Day) {
-  require any act in acts { finishes(act) and is_final(acts, act) and act.day == first }
-  require every act in acts {
-    if finishes(act) and is_final(acts, act) { first <= act.day }
-  }
-
-  claim any act in acts { finishes_anew(acts, act) and act.day == first }
-  claim every act in acts {
-    if finishes_anew(acts, act) or reopens(acts, act) { act.day <= first }
-  }
 }
 
 // ## A withdrawal that lifts nothing
@@ -623,8 +583,6 @@ proof fn liftings_stay(acts: [Act], act: Act, more: [Act]) {
   prove every other in acts { lifted_on(more, other) == lifted_on(acts, other) }
   prove more.filter_map(other => lifted_on(more, other))
     == acts.filter_map(other => lifted_on(more, other))
-  prove acts.filter_map(other => lifted_on(more, other))
-    == acts.filter_map(other => lifted_on(acts, other))
 }
 
 proof fn objections_stay(acts: [Act], act: Act, more: [Act]) {
