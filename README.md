@@ -62,7 +62,9 @@ The lists of accounts, cases and entries are paged by `after` and `limit`.
 
 A set is `served_by` `hand`, `electronic`, `overnight` or `mail`, and `added_days` may give days for
 the last three. `rollover` says when a period runs on past a weekend or a holiday: `off`,
-`after_added_days` or `before_and_after_added_days`.
+`after_added_days` or `before_and_after_added_days`. No entry may be dated before the service of a set
+that it cites, except to deliver pages. Such an entry gets 400 `before_service`, and a correction that
+moves `served_on` past one gets 409.
 
 In an event, `about` lists citations, and one with no `topics` is about the whole request.
 
@@ -88,6 +90,9 @@ A topic has the first `status` here that fits, and a `reason`.
 | `promised` | `partly_produced`, `nothing_produced` (though called complete), `will_produce` |
 | `unanswered` | `no_response` |
 
+A topic that was called finished is reopened by what comes on a later day: a `will_produce`, the
+lifting of an objection that withheld it, or a delivery for it while `none_exist` stands.
+
 Its `stage` is `closed` if it's dropped or satisfied, and otherwise `not_yet_due` until its
 `deadline` ends at the court. Then it's `needs_discussion`, or `ready` if there has been one on or
 after `discuss_from`. NOTES.md has the finer rules.
@@ -108,7 +113,9 @@ for any entries, requests and date that those are given.
   been withdrawn from it, or one of its pages was recalled, and that recall hasn't been accepted nor
   the page delivered on a later day.
 - Otherwise it's owed, unless it was said that nothing exists, or it was called complete and has pages
-  in hand, with no promise of more on a later day.
+  in hand, and nothing reopened it on a later day. Only a promise, the first withdrawal of an objection
+  that withheld it, or a delivery for it while `none_exist` stood does that.
+- It's only satisfied if it was called finished on or after the day that each such objection was lifted.
 - What's owed is never shown as satisfied, dropped or closed, and is `not_yet_due` exactly until its
   deadline has passed.
 
@@ -120,8 +127,9 @@ The code that hands these answers on to a reply is only tested.
   recalled page is only in hand if it was delivered on a later day.
 - An open topic that's late is ready exactly when it has been discussed on or after `discuss_from`.
   For a withheld topic, that's the day of the latest objection or contested recall that stands. For
-  any other, it's the day after the deadline, or the last on which the topic was narrowed, called
-  finished or reopened, or had an objection lifted or pages recalled.
+  any other, it's the day after the deadline, or the last on which the topic was narrowed or reopened,
+  had an objection lifted or pages recalled, or was first called finished, ever or since a reopening.
+- A topic only has the reason `none_exist` if that was said on or after the day of each delivery for it.
 - Adding to a topic's facts a withdrawal of an objection that didn't cover it, was only on record or
   had been lifted by then changes no part of its standing. Nor does any withdrawal, if it was dropped.
 - Every route but `/healthz` asks for a token. Someone who isn't counted as a clerk is refused leave to
@@ -135,12 +143,13 @@ It refuses to delete an entry, or to change any of its columns, except to void i
   whole case as of one moment.
 - Today's date at the court, and giving each set its own case's rules and date of service.
 - The list's order, that it has no topic twice, its filters `set` and `requested_by`, and the JSON.
-- Page totals and the printed ranges, the choice among a status's reasons, `grounds`, `narrowed_to`,
+- Page totals and the printed ranges, any other choice among a status's reasons, `grounds`, `narrowed_to`,
   `promised_by`, and which discussion `discussed_on` shows.
-- Which entries and corrections are refused, checking a token, that one which ends during a write
-  stops it, and who has which role.
+- Which entries and corrections are refused, including those that would put an entry before service.
+- Checking a token, that one which ends during a write stops it, and who has which role.
 
 Random dockets are compared with a plain model, src/model.tests, on every field of every topic. Some
-go through the server, and are also compared on refusals, voiding and the list. Simulations have clerks
-race each other and a reader, admins revoke each other, and an entry made during faults.
+go through the server, and are also compared on refusals, corrections of service, voiding and the list.
+Simulations have clerks race each other and a reader, admins revoke each other, and an entry made
+during faults.
 test/full_case.py fills cases to their limits.
