@@ -25,11 +25,11 @@
 ## Other rules
 - A discussion doesn't count if it came before the deficiency. For a withheld topic, it has to be on
   or after the latest objection or recall that stands. For any other, it has to be after the
-  deadline, and not before the topic was last narrowed, called finished or reopened, or had pages
-  recalled or an objection lifted. A recall counts for that even if its pages came back, but not if
-  they were only delivered for the topic afterward.
-- Only the first time that a topic is called finished, or the first since it was last reopened, moves
-  `discuss_from`. A recall or a narrowing isn't a reopening. Nor is a `will_produce` for a topic
+  deadline, and not before the topic was last narrowed or reopened, or had pages recalled or an
+  objection lifted. A recall counts for that even if its pages came back, but not if they were only
+  delivered for the topic afterward.
+- Calling a topic finished moves `discuss_from` too, but only the first time, or the first since it
+  was last reopened. A recall or a narrowing isn't a reopening. Nor is a `will_produce` for a topic
   that's open already.
 - A promised date is shown, but doesn't move the deadline. If the other side agrees to it, the clerk
   enters an extension.
