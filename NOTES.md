@@ -1,10 +1,10 @@
 # Notes
 
 ## Open questions
-1. Should a side be able to put a motion off by reopening a topic itself? Repeating `complete` no
-   longer does, but `will_produce` and then `complete`, even on one day and with no pages, calls for a
-   new discussion each time. The alternative is that a promise only moves `discuss_from` if the topic
-   was satisfied.
+1. Should withdrawing an objection while a denial is in force reopen the topic? It changes nothing
+   then, but it shows if a motion that was granted before the denial is granted again after it. For
+   now it does reopen it, so the topic stays on the list until it's called finished again. The
+   alternative is that an answer from before the withdrawal still satisfies it.
 
 ## Rules that must always hold
 1. Nothing is called ready for a motion until its deadline has passed and a discussion that counts
@@ -21,16 +21,22 @@
 9. A topic is never satisfied by an answer from before an objection that withheld it was lifted.
 10. No new entry or correction puts an entry before the service of a request that it cites, except to
     deliver pages, even when two clerks act at once.
+11. Once a motion is first granted for a topic, the topic stays on the list until it's called finished
+    that day or later, is dropped, or is denied by a later ruling.
+12. Only a ruling, or voiding one, moves `comply_by`.
+13. A motion or a ruling changes nothing about a topic that it doesn't cover.
 
 ## Other rules
 - A discussion doesn't count if it came before the deficiency. For a withheld topic, it has to be on
   or after the latest objection or recall that stands. For any other, it has to be after the
   deadline, and not before the topic was last narrowed or reopened, or had pages recalled or an
   objection lifted. A recall counts for that even if its pages came back, but not if they were only
-  delivered for the topic afterward.
+  delivered for the topic afterward. Either way, it can't be from before a `no_decision` on the topic.
 - Calling a topic finished moves `discuss_from` too, but only the first time, or the first since it
   was last reopened. A recall or a narrowing isn't a reopening. Nor is a `will_produce` for a topic
   that's open already.
+- A fresh promise that reopens a topic calls for a fresh discussion, however often that happens. An
+  attorney who sees stalling can move anyway.
 - A promised date is shown, but doesn't move the deadline. If the other side agrees to it, the clerk
   enters an extension.
 - Pages alone leave a topic promised, until the responding side says that it has finished.
@@ -60,9 +66,27 @@
 - A withdrawal that names, by label, a topic that its objection doesn't cover is refused whole, with
   400 `not_objected_to`, as is one that cites a request that its objection doesn't. Any that's
   already on a docket stays, and counts for the topics that both cover.
-- An objection is lifted from a topic on the date of the earliest withdrawal that covers it and isn't
-  void. A later withdrawal of it is accepted, and doesn't move that topic's `discuss_from`.
+- An objection is lifted from a topic on the date of the earliest withdrawal or grant that lifts it and
+  isn't void. A later withdrawal of it is accepted, and neither reopens that topic nor moves its
+  `discuss_from`.
 - Withdrawing an objection that's only on record is accepted, and moves nothing.
+- A motion is accepted whatever its topics' stage. It's pending for a topic until a ruling on it covers
+  that topic, and more rulings on it are accepted after that.
+- A ruling covers the topics that both it and its motion cover. It may cite a whole request, and then
+  means those topics. It's refused whole with 400 `unknown_entry` unless it names a motion made by then,
+  and with 400 `not_moved_on` if it cites a request, or names a topic, that the motion doesn't cover.
+- A grant whose `comply_by` is before its own date gets 400 `before_ruling`. That day is taken as it is,
+  even on a weekend.
+- Of a topic's grants and denials, on all its motions, the latest by date is in force. Within a day, a
+  grant beats a denial, and the later `comply_by` wins. A `no_decision` leaves that in force.
+- A motion's earliest grant for a topic lifts every objection to it dated that day or earlier, and
+  reopens it even if there was none. Later grants on that motion lift and reopen nothing. A contested
+  recall still withholds the topic, as does a later objection.
+- Any grant's `scope` counts as a narrowing's does, even once that grant is no longer in force.
+- While a denial is in force, no objection withholds the topic or shows in its `grounds`. Nor does a
+  recall from that day or earlier withhold it, though those pages stay recalled. The topic is excused,
+  whatever is answered or produced, unless it's dropped or a later recall withholds it.
+- A satisfied topic still shows `discussed_on` if a discussion counts, whatever motions it has had.
 - A topic is the smallest thing that can be objected to. For an objection to less, the clerk first
   splits the topic by correcting the request.
 - A citation of a whole request also covers topics that are added to it later.
@@ -77,8 +101,8 @@
   A production counts only if its `completes` cites the set. Keeping the date, or moving it earlier,
   is accepted.
 - Each recalled range has to have at least one page that had been delivered by then.
-- A request or topic that an entry cites can't be removed, nor an objection or recall voided while
-  an entry refers to it. Void that entry first.
+- A request or topic that an entry cites can't be removed, nor an objection, recall or motion voided
+  while an entry refers to it. Void that entry first.
 - Correcting a case, a set or a request replaces it, with no history, and applies at once. That an
   entry isn't in the future, and that its recalled ranges were delivered, is only checked when it's made.
 - A production may be voided though a recall names its pages. The recall stays, and applies again if the
