@@ -102,9 +102,9 @@ spec fn calls_for_more(acts: [Act], act: Act) -> Bool {
 
 // Whether `act` is a delivery, on a day that began with `none_exist` standing.
 spec fn contradicts(acts: [Act], act: Act) -> Bool {
-  act.what is :delivered(_) and any denial in acts {
-    denial.what is :none_exist and denial.day < act.day and not any other in acts {
-      denial.day < other.day < act.day
+  act.what is :delivered(_) and any disclaimer in acts {
+    disclaimer.what is :none_exist and disclaimer.day < act.day and not any other in acts {
+      disclaimer.day < other.day < act.day
         and (calls_for_more(acts, other) or other.what is :delivered(_))
     }
   }
@@ -233,10 +233,10 @@ fn reopening_days(acts: [Act]) -> List<Day> {
   days = lifting_days(acts) + days_of(acts, act => act.what is :promised(_))
 
   // Each `none_exist` stands until the next of those days, or the next delivery.
-  denials = days_of(acts, act => act.what is :none_exist)
+  disclaimers = days_of(acts, act => act.what is :none_exist)
   ends = days + days_of(acts, act => act.what is :delivered(_))
-  ended = next_days(denials, ends)
-  proof denials_end_when_taken_back(acts, denials, ends, ended)
+  ended = next_days(disclaimers, ends)
+  proof disclaimers_end_when_taken_back(acts, disclaimers, ends, ended)
   days + ended
 }
 
@@ -720,7 +720,7 @@ pub proof fn finding_follows_the_docket(
   claim if found.reason.status is :satisfied { rules.is_answered_in_full(entries, topic) }
 
   // Nor does one say that nothing exists, if pages have come for it since that was last said.
-  claim if found.reason is :none_exist { rules.is_denied_since_its_pages(entries, topic) }
+  claim if found.reason is :none_exist { rules.is_disclaimed_since_its_pages(entries, topic) }
 
   acts =
     facts.about(topic.set, topic.request).filter(fact => cites(fact, topic)).map(fact => fact.act)

@@ -149,12 +149,14 @@ pub spec fn calls_for_more(entries: [Entry], entry: Entry, topic: TopicName) -> 
 }
 
 // Whether, as `day` began, it had been said that nothing exists, and nothing had taken that back.
-pub spec fn is_denied_before(entries: [Entry], topic: TopicName, day: Day) -> Bool {
-  any denial in entries {
-    tells(denial, topic, :none_exist) and day_of(denial) < day and not any entry in entries {
-      day_of(denial) < day_of(entry) < day
-        and (calls_for_more(entries, entry, topic) or delivers_any_for(entry, topic))
-    }
+pub spec fn is_disclaimed_before(entries: [Entry], topic: TopicName, day: Day) -> Bool {
+  any disclaimer in entries {
+    tells(disclaimer, topic, :none_exist)
+      and day_of(disclaimer) < day
+      and not any entry in entries {
+        day_of(disclaimer) < day_of(entry) < day
+          and (calls_for_more(entries, entry, topic) or delivers_any_for(entry, topic))
+      }
   }
 }
 
@@ -162,7 +164,7 @@ pub spec fn is_reopened_after(entries: [Entry], topic: TopicName, day: Day) -> B
   any entry in entries {
     day_of(entry) > day
       and (calls_for_more(entries, entry, topic)
-        or (delivers_any_for(entry, topic) and is_denied_before(entries, topic, day_of(entry))))
+        or (delivers_any_for(entry, topic) and is_disclaimed_before(entries, topic, day_of(entry))))
   }
 }
 
@@ -201,10 +203,10 @@ pub spec fn is_answered_in_full(entries: [Entry], topic: TopicName) -> Bool {
 }
 
 // Whether it was said that nothing exists, and no pages were delivered for it on a later day.
-pub spec fn is_denied_since_its_pages(entries: [Entry], topic: TopicName) -> Bool {
-  any denial in entries {
-    tells(denial, topic, :none_exist) and every entry in entries {
-      if delivers_any_for(entry, topic) { day_of(entry) <= day_of(denial) }
+pub spec fn is_disclaimed_since_its_pages(entries: [Entry], topic: TopicName) -> Bool {
+  any disclaimer in entries {
+    tells(disclaimer, topic, :none_exist) and every entry in entries {
+      if delivers_any_for(entry, topic) { day_of(entry) <= day_of(disclaimer) }
     }
   }
 }

@@ -326,7 +326,7 @@ proof fn reopenings_match_entries(acts: [Act], entries: [Entry], topic: TopicNam
 
   prove every act in acts {
     if act.what is :delivered(_) {
-      contradicts(acts, act) == rules.is_denied_before(entries, topic, act.day)
+      contradicts(acts, act) == rules.is_disclaimed_before(entries, topic, act.day)
     }
   }
 }
@@ -400,14 +400,14 @@ proof fn final_answer_follows_withdrawal(acts: [Act], answer: Act, objection: Ac
   }
 }
 
-proof fn final_denial_follows_deliveries(acts: [Act], denial: Act) {
-  require is_final(acts, denial) and acts.has(denial) and denial.what is :none_exist
+proof fn final_disclaimer_follows_deliveries(acts: [Act], disclaimer: Act) {
+  require is_final(acts, disclaimer) and acts.has(disclaimer) and disclaimer.what is :none_exist
 
   claim every act in acts {
-    if act.what is :delivered(_) { act.day <= denial.day }
+    if act.what is :delivered(_) { act.day <= disclaimer.day }
   }
 
-  later = acts.filter(act => act.what is :delivered(_) and act.day > denial.day)
+  later = acts.filter(act => act.what is :delivered(_) and act.day > disclaimer.day)
   prove every act in acts {
     if calls_for_more(acts, act) { takes_back(acts, act) }
   }
@@ -431,7 +431,7 @@ proof fn satisfaction_follows(
   require found == weigh(acts, ledger, recalls, due, today) and found.reason.status is :satisfied
 
   claim rules.is_answered_in_full(entries, topic)
-  claim if found.reason is :none_exist { rules.is_denied_since_its_pages(entries, topic) }
+  claim if found.reason is :none_exist { rules.is_disclaimed_since_its_pages(entries, topic) }
 
   prove every answer: Act, objection: Act {
     if is_final(acts, answer) and acts.has(objection) and objection.what is :objected {
@@ -443,14 +443,14 @@ proof fn satisfaction_follows(
     final_answer_follows_withdrawal(acts, answer, objection)
   }
 
-  prove every denial in acts {
-    if is_final(acts, denial) and denial.what is :none_exist {
+  prove every disclaimer in acts {
+    if is_final(acts, disclaimer) and disclaimer.what is :none_exist {
       every act in acts {
-        if act.what is :delivered(_) { act.day <= denial.day }
+        if act.what is :delivered(_) { act.day <= disclaimer.day }
       }
     }
   } by {
-    final_denial_follows_deliveries(acts, denial)
+    final_disclaimer_follows_deliveries(acts, disclaimer)
   }
 }
 
@@ -536,13 +536,18 @@ proof fn contested_page_withholds(facts: Facts, entries: [Entry], topic: TopicNa
 
 // ## Finishing and reopening
 
-proof fn denials_end_when_taken_back(acts: [Act], denials: [Day], ends: [Day], ended: [Day]) {
-  require every day in denials {
+proof fn disclaimers_end_when_taken_back(
+  acts: [Act],
+  disclaimers: [Day],
+  ends: [Day],
+  ended: [Day],
+) {
+  require every day in disclaimers {
     any act in acts { act.what is :none_exist and act.day == day }
   }
 
   require every act in acts {
-    if act.what is :none_exist { denials.has(act.day) }
+    if act.what is :none_exist { disclaimers.has(act.day) }
   }
 
   require every day in ends {
@@ -555,7 +560,7 @@ proof fn denials_end_when_taken_back(acts: [Act], denials: [Day], ends: [Day], e
     if calls_for_more(acts, act) or act.what is :delivered(_) { ends.has(act.day) }
   }
 
-  require every day: Day { ended.has(day) == is_next(denials, ends, day) }
+  require every day: Day { ended.has(day) == is_next(disclaimers, ends, day) }
 
   claim every day in ended {
     any act in acts { takes_back(acts, act) and act.day == day }
