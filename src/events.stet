@@ -17,6 +17,7 @@ pub type Event =
   | recall(Recall)
   | acceptance(Acceptance)
   | discussion(Discussion)
+  | motion(Motion)
 
 pub Event is Json {
   tag = :member("kind")
@@ -89,6 +90,9 @@ pub data Acceptance { recall: Int }
 // The sides conferred about these topics.
 pub data Discussion { about: Citations, participants: Remark }
 
+// Either side asked the court to decide these topics.
+pub data Motion { about: Citations }
+
 pub fn Event.page_range_count(self) -> Int {
   match self {
     :production(production) => production.deliveries.size
@@ -112,6 +116,7 @@ pub fn Event.citations(self) -> List<Citation> {
     :objection(objection) => objection.about
     :withdrawal(withdrawal) => withdrawal.about
     :discussion(discussion) => discussion.about
+    :motion(motion) => motion.about
     :recall(_) | :acceptance(_) => []
     :production(production) =>
       production.deliveries.flat_map(delivery => copy delivery.about) + production.completes

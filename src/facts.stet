@@ -22,6 +22,7 @@ pub type What =
   | dropped
   | delivered(Span)
   | discussed
+  | moved
 
 pub data Act { entry: Int, day: Day, what: What }
 pub data Fact { about: Citation, act: Act }
@@ -161,6 +162,7 @@ fn Facts.add_entry(edit self, entry: Entry, accepted_recalls: Set<Int>, edit his
     }
     :acceptance(_) => {}
     :discussion(discussion) => @add(entry, discussion.about, :discussed)
+    :motion(motion) => @add(entry, motion.about, :moved)
     :production(production) => {
       @add_deliveries(entry, production.deliveries, edit history)
       @add(entry, production.completes, :completed)

@@ -9,6 +9,7 @@ import ./docket { Entry }
 import ./events { Citation, Delivery }
 import ./facts { Act, Fact, Facts, What }
 import ./meaning
+import ./motions
 import ./pages { Ledger, Mark, Span }
 import ./recalls { Recalls }
 import ./rules
@@ -33,9 +34,11 @@ pub table Reason   | status: Status {
 
 pub Reason is Json
 
-// How far a topic is from a motion. One that's satisfied or dropped is closed.
-pub type Stage = closed | not_yet_due | needs_discussion | ready
+// How far a topic has come toward a motion, or through one. One that isn't open is closed.
+pub type Stage = closed | not_yet_due | needs_discussion | ready | before_court
 pub Stage is Json
+
+pub fn Stage.is_with_court(self) -> Bool { self is :before_court }
 
 pub data TopicName { set: Text, request: Int, label: Code }
 
@@ -46,15 +49,17 @@ pub data Finding {
   discuss_from: Day,   // An earlier discussion doesn't count.
   discussed_on: Day?,  // The latest that does
   promised_by: Day?,
+  motion: Int?,  // The first that's pending
   objections: List<Act>,
   narrowing: Act?,
   produced: List<Span>,
   recalled: List<Span>,
 }
 
-// A topic that's still open is a deficiency once it's late, or as soon as it's withheld.
+// A topic that's still open is a deficiency once it's late, or as soon as it's withheld or with
+// the court.
 pub fn Finding.is_deficiency(self) -> Bool {
-  @stage is :needs_discussion | :ready or @reason.status is :withheld
+  @stage is :needs_discussion | :ready or @stage.is_with_court() or @reason.status is :withheld
 }
 
 // No objection withholds a topic that was dropped, and there's nothing to discuss.
@@ -416,8 +421,9 @@ fn late_since(acts: [Act], recalls: Recalls, deadline: Day) -> Day {
 }
 
 // The deadline's own day is still in time.
-fn stage_of(status: Status, deadline: Day, is_discussed: Bool, today: Day) -> Stage {
+fn stage_of(status: Status, motion: Int?, deadline: Day, is_discussed: Bool, today: Day) -> Stage {
   if not status.is_open() { return :closed }
+  if motion is not none { return :before_court }
   if today <= deadline { return :not_yet_due }
   if is_discussed { :ready } else { :needs_discussion }
 }
@@ -610,13 +616,15 @@ fn weigh(acts: [Act], ledger: Ledger, recalls: Recalls, due: Day, today: Day) ->
   deadline = deadline_from(acts, due)
   discuss_from = withheld_since(objections, own_pages) else late_since(acts, recalls, deadline)
   discussed_on = last_discussion(acts, discuss_from, today)
+  motion = motions.pending(acts)
   finding = Finding {
     reason,
-    stage: stage_of(reason.status, deadline, is_discussed: discussed_on is not none, today),
+    stage: stage_of(reason.status, motion, deadline, is_discussed: discussed_on is not none, today),
     deadline,
     discuss_from,
     discussed_on,
     promised_by: promised_by(acts),
+    motion,
     objections,
     narrowing: acts.filter(act => act.what is :narrowed).max_by(act => (act.day, act.entry)),
     produced,

@@ -126,6 +126,15 @@ pub fn Matter.standing(self, label: Str) -> Text {
   panic("it has no such topic")
 }
 
+// Returns some fields of a topic of request 1, with spaces between, and "-" for one that's left
+// out.
+pub fn Matter.fields(self, label: Str, names: Str) -> Text {
+  request = json.parse(@clerk.get("{@path}/sets/P1/requests/1").body)
+  topic = request.at("topics").item(Int(label[0] - 'a'))
+  values = names.words().map(name => topic.get(name).map(value => value.json()) else "-")
+  values.join(" ").replace("\"", "").replace("{@year}-", "")
+}
+
 pub fn objection(about: Str, ground: Str, is_withholding: Bool = true) -> Text {
   event(
     "objection",
@@ -166,6 +175,8 @@ pub fn acceptance(id: Int) -> Text { event("acceptance", "\"recall\": {id}") }
 pub fn discussion(about: Str) -> Text {
   event("discussion", "\"about\": {cite(about)}, \"participants\": \"Ada, and Otto for Acme\"")
 }
+
+pub fn motion(about: Str) -> Text { event("motion", "\"about\": {cite(about)}") }
 
 // Returns the list in short, as in "P1/2a:ready P1/2b:needs_discussion".
 pub fn Matter.deficiencies(self, query: Str = "") -> Text {

@@ -11,7 +11,7 @@ import server/test_db
 import ./firm {
   Matter, discussion, acceptance, recall, page_range, production, narrowing, extension, objection,
   withdrawal, promise, response, add_requests, add_set, admin, admin_token, hire, open_case,
-  request_details, set_details, smith_v_acme,
+  request_details, set_details, smith_v_acme, motion,
 }
 import ./model { Docket, FewDays, FewIds, Installment, Stamps, Standing, Step, Subject }
 
@@ -232,6 +232,7 @@ fn events_about(about: Str, id: Int) -> List<Text> {
     withdrawal(id, about),
     narrowing(about, `"drops": true`),
     discussion(about),
+    motion(about),
     production(page_range(1, 9), about),
     production(page_range(1, 9), "", completes: about),
   ]
@@ -489,6 +490,7 @@ test "no kind of entry but a delivery gets before its set's service, by its date
       narrowing("1", `"drops": true`),
       narrowing("1", `"scope": "Since 2025"`),
       discussion("1"),
+      motion("1"),
       production(page_range(1, 9), "", completes: "1a"),
     ] {
       // Neither of these is held to P1's service.
@@ -1029,6 +1031,7 @@ test "an attorney may record a discussion, and nothing else" {
       production(page_range(1, 9), "1"),
       recall(page_range(1, 9)),
       acceptance(id),
+      motion("1"),
     ]
 
     for other in others { expect matter.send("02-05", other).status() == 403 }
@@ -1146,6 +1149,45 @@ test "saying `complete` again leaves a topic ready, unless it was reopened in be
   })
 }
 
+// ## Motions
+
+// Request 1 was due on 07-01, and all of it was objected to, discussed and then moved on, on 07-20.
+// This returns the motion's id.
+fn usual_start() -> (Matter, Int) {
+  (matter, _) = discussed_objection("1")
+  id = matter.enter("07-20", motion("1"))
+  (matter, id)
+}
+
+test "a motion puts its topics before the court, until it's voided" {
+  with_server(() => {
+    (matter, first) = usual_start()
+    second = matter.enter("07-15", motion("1a"))
+    for label in ["a", "b"] {
+      expect matter.fields(label, "status stage motion discuss_from discussed_on")
+        == "withheld before_court {first} - -"
+    }
+
+    expect matter.deficiencies("?stage=before_court") == "P1/1a:before_court P1/1b:before_court"
+    expect matter.void(first).status() == 204
+    expect matter.fields("a", "stage motion") == "before_court {second}"
+    expect matter.fields("b", "stage motion discuss_from discussed_on") == "ready - 06-20 07-10"
+  })
+}
+
+test "a motion lists an open topic before its deadline, and leaves a closed one closed" {
+  with_server(() => {
+    matter = Matter.open(admin(), served_on: "2027-02-15")
+    _ = matter.enter("02-16", response("1a", "none_exist"))
+    _ = matter.enter("02-16", narrowing("1b", `"drops": true`))
+    id = matter.enter("02-20", motion("1 2a"))
+    expect matter.column("stage") == "closed closed before_court not_yet_due"
+    expect matter.deficiencies() == "P1/2a:before_court"
+    expect matter.fields("a", "status motion") == "satisfied {id}"
+    expect matter.fields("b", "status motion") == "dropped {id}"
+  })
+}
+
 // ## Deficiencies
 
 test "the list has what's late or withheld, for both sides, and can be filtered" {
@@ -1196,7 +1238,8 @@ data Listed is Json { set: Text, requested_by: Text, request: Int, topic: Standi
 fn expect_reports(case: Str, docket: Docket, our_due: Int, their_due: Int) {
   topics = Subject.all.map(subject => {
     (side, due) = if subject.set == "P1" { ("us", our_due) } else { ("them", their_due) }
-    topic = model.standing(docket.steps, subject, due, today: 5)
+    var topic = model.standing(docket.steps, subject, due, today: 5)
+    if topic.motion is some(at) { topic.motion = docket.ids[at] }
     Listed { set: subject.set, requested_by: side, request: subject.request, topic }
   })
 
@@ -1213,7 +1256,7 @@ fn expect_reports(case: Str, docket: Docket, our_due: Int, their_due: Int) {
   // The sets are listed in the order that they were served.
   deficient = topics
     .filter(
-      item => item.topic.status is :withheld or item.topic.stage is :needs_discussion | :ready
+      item => item.topic.status is :withheld or item.topic.stage is not :closed | :not_yet_due
     )
     .sorted_by(item => (if item.set == "P1" { our_due - 30 } else { their_due - 33 }, item.set[..]))
 
@@ -1224,6 +1267,7 @@ fn expect_reports(case: Str, docket: Docket, our_due: Int, their_due: Int) {
     ("?set=P1&requested_by=them", []),
     ("?stage=ready", deficient.filter(item => item.topic.stage is :ready)),
     ("?stage=not_yet_due", deficient.filter(item => item.topic.stage is :not_yet_due)),
+    ("?stage=before_court", deficient.filter(item => item.topic.stage is :before_court)),
   ] {
     expect json.decode<List<Listed>>(admin().get("{case}/deficiencies{query}").json_at("items"))
       == wanted
@@ -1327,6 +1371,7 @@ fn set_up_firm(name: Str) -> Customer {
   _ = matter.enter("02-02", narrowing("2a", `"drops": true`))
   _ = matter.enter("02-02", extension("2", until: "02-20"))
   _ = matter.enter("02-05", discussion("1"))
+  _ = matter.enter("02-06", motion("1"))
   _ = matter.void(matter.enter("02-01", response("2", "complete")))
   _ = clerk.put("{matter.path}/sets/P1/requests/3", "\{{request_details(["a", "c"])}}")
   _ = clerk.get("{matter.path}/sets/P1/requests/1/topics/a/pages")

@@ -44,6 +44,7 @@ pub spec fn says(event: Event, about: Citation, what: What) -> Bool {
     :dropped => event is :narrowing(narrowing) and narrowing.about.has(about) and narrowing.drops
     :delivered(_) => false  // A span needs a numbering, so `delivers` has this case.
     :discussed => event is :discussion(discussion) and discussion.about.has(about)
+    :moved => event is :motion(motion) and motion.about.has(about)
   }
 }
 

@@ -4,7 +4,7 @@ import json { Json }
 import time { Date }
 import ./bates { PageRange }
 import ./events {
-  Acceptance, Answer, Citation, Delivery, Discussion, Event, Extension, Ground, Narrowing,
+  Acceptance, Answer, Citation, Delivery, Discussion, Event, Extension, Ground, Motion, Narrowing,
   Objection, Production, Recall, RequestName, Response, Withdrawal,
 }
 import ./findings { Reason, Stage, Status }
@@ -50,6 +50,7 @@ pub type Kind =
   | recall(Ranges)
   | accept(FewIds)
   | discuss
+  | move
 
 // Its entry's id is its position.
 pub data Step { day: FewDays, about: Targets, kind: Kind }
@@ -107,6 +108,7 @@ pub fn Step.event(self, id: Int) -> Event {
     :recall(ranges) => :recall(Recall { pages: ranges.map(stamps => stamps.range()) })
     :accept(recall) => :acceptance(Acceptance { recall })
     :discuss => :discussion(Discussion { about, participants: "Both sides" })
+    :move => :motion(Motion { about })
   }
 }
 
@@ -186,6 +188,16 @@ fn holdings(steps: [Step], topic: Subject) -> Holdings {
   held
 }
 
+// In the order that they were entered.
+fn pending_motions(steps: [Step], topic: Subject) -> List<Int> {
+  var ids = List<Int>()
+  for id, step in steps {
+    if step.kind is :move and topic.is_in(step.about) { ids.push(id) }
+  }
+
+  ids
+}
+
 // All that a report says of a topic.
 pub data Standing is Json {
   label: Text,
@@ -198,6 +210,7 @@ pub data Standing is Json {
   discuss_from: Date?,
   discussed_on: Date?,
   promised_by: Date?,
+  motion: Int?,
   grounds: List<Ground>,
   pages_produced: Int,
   pages_recalled: Int,
@@ -206,6 +219,7 @@ pub data Standing is Json {
 pub fn standing(steps: [Step], topic: Subject, due: Int, today: Int) -> Standing {
   ours = steps.filter(step => topic.is_in(step.about))
   held = holdings(steps, topic)
+  pending = pending_motions(steps, topic)
 
   var deadline = due, withheld_days = copy held.contested_days, lifted_days = List<Int>()
   var grounds = List<Ground>()
@@ -290,7 +304,7 @@ pub fn standing(steps: [Step], topic: Subject, due: Int, today: Int) -> Standing
   }
 
   if status is :dropped { grounds.clear() }
-  talks = ours.filter(
+  var talks = ours.filter(
     talk => talk.kind is :discuss
       and status is not :dropped
       and talk.day <= today
@@ -303,6 +317,8 @@ pub fn standing(steps: [Step], topic: Subject, due: Int, today: Int) -> Standing
 
   stage: Stage = if status is :dropped | :satisfied {
     :closed
+  } else if not pending.is_empty() {
+    :before_court
   } else if today <= deadline {
     :not_yet_due
   } else if not talks.is_empty() {
@@ -311,6 +327,8 @@ pub fn standing(steps: [Step], topic: Subject, due: Int, today: Int) -> Standing
     :needs_discussion
   }
 
+  is_with_court = stage is :before_court
+  if is_with_court { talks.clear() }
   discuss_from = withheld_days.max() else max(deadline + 1, changed_on)
   Standing {
     label: topic.label,
@@ -320,9 +338,10 @@ pub fn standing(steps: [Step], topic: Subject, due: Int, today: Int) -> Standing
     reason,
     stage,
     deadline: date_of(deadline),
-    discuss_from: if stage is :closed { none } else { date_of(discuss_from) },
+    discuss_from: if stage is :closed or is_with_court { none } else { date_of(discuss_from) },
     discussed_on: talks.map(talk => talk.day).max().map(day => date_of(day)),
     promised_by: promised_by.map(day => date_of(day)),
+    motion: pending.first(),
     grounds,
     pages_produced: held.produced,
     pages_recalled: held.recalled,

@@ -107,6 +107,7 @@ data TopicView is Json {
   discuss_from: Date?,
   discussed_on: Date?,
   promised_by: Date?,
+  motion: Int?,
   grounds: List<Ground>,
   pages_produced: Int,
   pages_recalled: Int,
@@ -126,6 +127,7 @@ fn History.topic_view(self, topic: Topic, finding: Finding) -> TopicView {
   claim result.shows(topic, finding)
 
   is_open = finding.stage is not :closed
+  is_with_court = finding.stage.is_with_court()
   TopicView {
     label: topic.label,
     wording: topic.wording,
@@ -134,9 +136,10 @@ fn History.topic_view(self, topic: Topic, finding: Finding) -> TopicView {
     reason: finding.reason,
     stage: finding.stage,
     deadline: date_of(finding.deadline),
-    discuss_from: if is_open { date_of(finding.discuss_from) } else { none },
-    discussed_on: finding.discussed_on.map(day => date_of(day)),
+    discuss_from: if is_open and not is_with_court { date_of(finding.discuss_from) } else { none },
+    discussed_on: if is_with_court { none } else { finding.discussed_on.map(day => date_of(day)) },
     promised_by: finding.promised_by.map(day => date_of(day)),
+    motion: finding.motion,
     grounds: @grounds(finding),
     pages_produced: finding.produced.sum(span => span.size()),
     pages_recalled: finding.recalled.sum(span => span.size()),

@@ -663,6 +663,11 @@ proof fn parts_of_a_finding(
   }
 
   claim found.promised_by == promised_by(acts)
-  claim found.stage
-    == stage_of(found.reason.status, found.deadline, found.discussed_on is not none, today)
+  claim found.stage == stage_of(
+    found.reason.status,
+    found.motion,
+    found.deadline,
+    found.discussed_on is not none,
+    today,
+  )
 }
