@@ -12,7 +12,7 @@ import server/verbs { Verbs }
 import ./access { ClerkOnCase, Person, Reader, Recorder }
 import ./bates { Numbering }
 import ./calendar { EnteredDate }
-import ./events { Citation, Event, Recall, Withdrawal }
+import ./events { Citation, Event, Recall, Ruling, Withdrawal }
 import ./pages { Span }
 import ./requests { Remark }
 import ./sets { Code }
@@ -67,6 +67,7 @@ fn add_entry(recorder: Recorder, edit tx: Tx, new: NewEntry) -> Created<Added> {
     :withdrawal(withdrawal) => check_withdrawal(edit tx, reader, withdrawal, new.date)
     :recall(recall) => check_recall(edit tx, reader, recall, new.date)
     :acceptance(acceptance) => check_acceptance(edit tx, reader, acceptance.recall, new.date)
+    :ruling(ruling) => check_ruling(edit tx, reader, ruling, new.date)
     else => {}
   }
 
@@ -108,18 +109,15 @@ fn earlier_event(edit tx: Tx, reader: Reader, id: Int, date: Date) -> Event? {
   entry.event.value
 }
 
-// The part of one request that an objection is about.
+// The part of one request that an entry is about.
 data Coverage { is_whole: Bool = false, labels: Set<Code> = Set() }
 
-fn check_withdrawal(edit tx: Tx, reader: Reader, withdrawal: Withdrawal, date: Date) {
-  id = withdrawal.objection
-  some(:objection(objection)) = earlier_event(edit tx, reader, id, date)
-    else fail error.bad_request("entry {id} isn't an objection made by then", code: "unknown_entry")
-
-  // An objection may cite one request several times, and covers all that those name.
-  var objected_to = Map<(Text, Int), Coverage>()
-  for citation in objection.about {
-    edit covered = objected_to.get_or_insert((copy citation.set, citation.request), Coverage {})
+// Fails with `code` if `citations` name a request or a topic that the entry `id` isn't `about`.
+fn check_within(citations: [Citation], id: Int, about: [Citation], code: error.Sentence) {
+  // An entry may cite one request several times, and covers all that those name.
+  var coverage = Map<(Text, Int), Coverage>()
+  for citation in about {
+    edit covered = coverage.get_or_insert((copy citation.set, citation.request), Coverage {})
     if citation.topics is some(labels) {
       covered.labels.extend(labels)
     } else {
@@ -127,21 +125,30 @@ fn check_withdrawal(edit tx: Tx, reader: Reader, withdrawal: Withdrawal, date: D
     }
   }
 
-  for citation in withdrawal.about {
+  for citation in citations {
     number = citation.request
-    covered = objected_to.get((copy citation.set, number)) else fail error.bad_request(
-      "entry {id} isn't about request {number}",
-      code: "not_objected_to",
-    )
+    covered = coverage.get((copy citation.set, number))
+      else fail error.bad_request("entry {id} isn't about request {number}", code)
     if not covered.is_whole
         and citation.topics is some(labels)
         and labels.any(label => not covered.labels.has(label)) {
-      fail error.bad_request(
-        "entry {id} isn't about all of those topics of request {number}",
-        code: "not_objected_to",
-      )
+      fail error.bad_request("entry {id} isn't about all of those topics of request {number}", code)
     }
   }
+}
+
+fn check_withdrawal(edit tx: Tx, reader: Reader, withdrawal: Withdrawal, date: Date) {
+  id = withdrawal.objection
+  some(:objection(objection)) = earlier_event(edit tx, reader, id, date)
+    else fail error.bad_request("entry {id} isn't an objection made by then", code: "unknown_entry")
+  check_within(withdrawal.about, id, objection.about, code: "not_objected_to")
+}
+
+fn check_ruling(edit tx: Tx, reader: Reader, ruling: Ruling, date: Date) {
+  id = ruling.motion
+  some(:motion(motion)) = earlier_event(edit tx, reader, id, date)
+    else fail error.bad_request("entry {id} isn't a motion made by then", code: "unknown_entry")
+  check_within(ruling.about, id, motion.about, code: "not_moved_on")
 }
 
 // A mistyped range would leave the real pages counted, so each has to have a delivered page.

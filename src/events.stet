@@ -18,6 +18,7 @@ pub type Event =
   | acceptance(Acceptance)
   | discussion(Discussion)
   | motion(Motion)
+  | ruling(Ruling)
 
 pub Event is Json {
   tag = :member("kind")
@@ -93,6 +94,12 @@ pub data Discussion { about: Citations, participants: Remark }
 // Either side asked the court to decide these topics.
 pub data Motion { about: Citations }
 
+// A motion that's withdrawn or sent back has `no_decision`.
+pub type Outcome = no_decision
+
+// What came of the motion in the entry `motion`, for the topics that both cite.
+pub data Ruling { motion: Int, about: Citations, outcome: Outcome }
+
 pub fn Event.page_range_count(self) -> Int {
   match self {
     :production(production) => production.deliveries.size
@@ -106,6 +113,7 @@ pub fn Event.refers_to(self) -> Int? {
   match self {
     :withdrawal(withdrawal) => withdrawal.objection
     :acceptance(acceptance) => acceptance.recall
+    :ruling(ruling) => ruling.motion
     else => none
   }
 }
@@ -117,6 +125,7 @@ pub fn Event.citations(self) -> List<Citation> {
     :withdrawal(withdrawal) => withdrawal.about
     :discussion(discussion) => discussion.about
     :motion(motion) => motion.about
+    :ruling(ruling) => ruling.about
     :recall(_) | :acceptance(_) => []
     :production(production) =>
       production.deliveries.flat_map(delivery => copy delivery.about) + production.completes

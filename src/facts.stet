@@ -23,6 +23,9 @@ pub type What =
   | delivered(Span)
   | discussed
   | moved
+  | ruled(Int, Decision)  // It holds the motion's entry.
+
+pub type Decision = no_decision
 
 pub data Act { entry: Int, day: Day, what: What }
 pub data Fact { about: Citation, act: Act }
@@ -163,6 +166,7 @@ fn Facts.add_entry(edit self, entry: Entry, accepted_recalls: Set<Int>, edit his
     :acceptance(_) => {}
     :discussion(discussion) => @add(entry, discussion.about, :discussed)
     :motion(motion) => @add(entry, motion.about, :moved)
+    :ruling(ruling) => @add(entry, ruling.about, :ruled(ruling.motion, :no_decision))
     :production(production) => {
       @add_deliveries(entry, production.deliveries, edit history)
       @add(entry, production.completes, :completed)

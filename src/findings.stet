@@ -614,7 +614,8 @@ fn weigh(acts: [Act], ledger: Ledger, recalls: Recalls, due: Day, today: Day) ->
   )
 
   deadline = deadline_from(acts, due)
-  discuss_from = withheld_since(objections, own_pages) else late_since(acts, recalls, deadline)
+  since = withheld_since(objections, own_pages) else late_since(acts, recalls, deadline)
+  discuss_from = max(since, motions.last_sent_back(acts) else since)
   discussed_on = last_discussion(acts, discuss_from, today)
   motion = motions.pending(acts)
   finding = Finding {
@@ -660,13 +661,8 @@ pub fn assess(
     today,
   )
 
-  weigh(
-    facts.filter(fact => is_about(fact, topic)).map(fact => fact.act),
-    ledger,
-    recalls,
-    due,
-    today,
-  )
+  acts = facts.filter(fact => is_about(fact, topic)).map(fact => fact.act)
+  weigh(motions.without_stray_rulings(acts), ledger, recalls, due, today)
 }
 
 // What a topic's finding says about the entries that its facts came from.

@@ -178,6 +178,11 @@ pub fn discussion(about: Str) -> Text {
 
 pub fn motion(about: Str) -> Text { event("motion", "\"about\": {cite(about)}") }
 
+// `terms` are any more fields, each after a comma.
+pub fn ruling(id: Int, about: Str, outcome: Str, terms: Str = "") -> Text {
+  event("ruling", "\"motion\": {id}, \"about\": {cite(about)}, \"outcome\": \"{outcome}\"{terms}")
+}
+
 // Returns the list in short, as in "P1/2a:ready P1/2b:needs_discussion".
 pub fn Matter.deficiencies(self, query: Str = "") -> Text {
   reply = @clerk.get("{@path}/deficiencies{query}")

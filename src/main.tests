@@ -11,7 +11,7 @@ import server/test_db
 import ./firm {
   Matter, discussion, acceptance, recall, page_range, production, narrowing, extension, objection,
   withdrawal, promise, response, add_requests, add_set, admin, admin_token, hire, open_case,
-  request_details, set_details, smith_v_acme, motion,
+  request_details, set_details, smith_v_acme, motion, ruling,
 }
 import ./model { Docket, FewDays, FewIds, Installment, Stamps, Standing, Step, Subject }
 
@@ -224,15 +224,16 @@ test "an entry has to cite what exists, and fall between its service and today" 
   })
 }
 
-// An event for each place in which topics can be cited. `id` is an objection's.
-fn events_about(about: Str, id: Int) -> List<Text> {
+// An event for each place in which topics can be cited. The ids are an objection's and a motion's.
+fn events_about(about: Str, objected: Int, moved: Int) -> List<Text> {
   [
     response(about, "complete"),
     objection(about, "burden"),
-    withdrawal(id, about),
+    withdrawal(objected, about),
     narrowing(about, `"drops": true`),
     discussion(about),
     motion(about),
+    ruling(moved, about, "no_decision"),
     production(page_range(1, 9), about),
     production(page_range(1, 9), "", completes: about),
   ]
@@ -242,15 +243,16 @@ test "each citation is checked, in every kind of entry" {
   with_server(() => {
     matter = Matter.open(admin())
     id = matter.enter("02-01", objection("1 2", "burden"))
-    for happened in events_about("1 2 3", id) + [extension("1 2 3", until: "04-01")] {
+    moved = matter.enter("02-01", motion("1 2"))
+    for happened in events_about("1 2 3", id, moved) + [extension("1 2 3", until: "04-01")] {
       expect matter.send("02-01", happened).text_at("code") == "unknown_request"
     }
 
-    for happened in events_about("1 2 2ac", id) {
+    for happened in events_about("1 2 2ac", id, moved) {
       expect matter.send("02-01", happened).text_at("code") == "unknown_topic"
     }
 
-    for happened in events_about("1 2 2ab", id) {
+    for happened in events_about("1 2 2ab", id, moved) {
       expect matter.send("02-01", happened).status() == 201
     }
   })
@@ -1032,6 +1034,7 @@ test "an attorney may record a discussion, and nothing else" {
       recall(page_range(1, 9)),
       acceptance(id),
       motion("1"),
+      ruling(id, "1", "no_decision"),
     ]
 
     for other in others { expect matter.send("02-05", other).status() == 403 }
@@ -1188,6 +1191,65 @@ test "a motion lists an open topic before its deadline, and leaves a closed one 
   })
 }
 
+// ## Rulings
+
+test "a motion that ends with no decision calls for a new discussion" {
+  with_server(() => {
+    (matter, id) = usual_start()
+    _ = matter.enter("08-10", ruling(id, "1a", "no_decision"))
+    expect matter.standing("a") == "withheld needs_discussion from 08-10"
+    expect matter.fields("b", "stage motion") == "before_court {id}"
+    _ = matter.enter("08-10", discussion("1a"))
+    expect matter.standing("a") == "withheld ready from 08-10 on 08-10"
+  })
+}
+
+test "a ruling needs a motion made by then, in its own case, that covers all that it names" {
+  with_server(() => {
+    (matter, other) = (Matter.open(admin(), "2026-06-01"), Matter.open(admin(), "2026-06-01"))
+    talk = matter.enter("07-10", discussion("1"))
+    id = matter.enter("07-20", motion("1a"))
+    voided = matter.enter("07-20", motion("1a"))
+    _ = matter.void(voided)
+    for (reply, code) in [
+      (matter.send("08-10", ruling(id, "1b", "no_decision")), "not_moved_on"),
+      (matter.send("08-10", ruling(id, "1ab", "no_decision")), "not_moved_on"),
+      (matter.send("08-10", ruling(id, "1a 2", "no_decision")), "not_moved_on"),
+      (matter.send("07-19", ruling(id, "1a", "no_decision")), "unknown_entry"),
+      (matter.send("08-10", ruling(talk, "1a", "no_decision")), "unknown_entry"),
+      (matter.send("08-10", ruling(voided, "1a", "no_decision")), "unknown_entry"),
+      (other.send("08-10", ruling(id, "1a", "no_decision")), "unknown_entry"),
+      (matter.send("05-20", motion("1a")), "before_service"),
+    ] {
+      expect reply.status() == 400 and reply.text_at("code") == code
+    }
+
+    expect admin().get("{matter.path}/entries").int_at("items.size") == 3
+
+    // A whole request means the motion's topics.
+    ruled = matter.enter("07-20", ruling(id, "1", "no_decision"))
+    expect matter.standing("a") == "unanswered needs_discussion from 07-20"
+    expect matter.standing("b") == "unanswered ready from 07-02 on 07-10"
+
+    expect matter.void(id).text_at("code") == "cited"
+    expect matter.void(ruled).status() == 204 and matter.void(id).status() == 204
+  })
+}
+
+test "when one clerk enters a ruling as another voids its motion, only one succeeds" {
+  with_server(() => {
+    (matter, id) = usual_start()
+    other = Matter { ..copy matter, clerk: hire("cy", "clerk") }
+    statuses = simulate(only: [], () => tasks.map_index(2, i => if i == 0 {
+      matter.send("08-10", ruling(id, "1", "no_decision")).status()
+    } else {
+      other.void(id).status()
+    }))
+
+    expect statuses == [201, 409] or statuses == [400, 204]
+  })
+}
+
 // ## Deficiencies
 
 test "the list has what's late or withheld, for both sides, and can be filtered" {
@@ -1334,12 +1396,13 @@ test "the server refuses, voids and reports as the plain model does" (
 ) {
   set_time_limit(120s)
 
-  // These give the random steps something to withdraw, recall and accept.
+  // These give the random steps something to withdraw, recall, accept and rule on.
   pages = Stamps { is_acme: true, from: 0, to: 2 }
   opening = [
     Step { day: 1, about: [:first_a, :other_set], kind: :object(true) },
     Step { day: 0, about: [:second_a], kind: :deliver(Installment { pages }) },
     Step { day: 1, about: [:second_a], kind: :recall([Stamps { ..pages, from: 2 }]) },
+    Step { day: 1, about: [:first_a, :other_set], kind: :move },
   ]
 
   with_server(() => {
@@ -1371,7 +1434,8 @@ fn set_up_firm(name: Str) -> Customer {
   _ = matter.enter("02-02", narrowing("2a", `"drops": true`))
   _ = matter.enter("02-02", extension("2", until: "02-20"))
   _ = matter.enter("02-05", discussion("1"))
-  _ = matter.enter("02-06", motion("1"))
+  moved = matter.enter("02-06", motion("1"))
+  _ = matter.enter("02-07", ruling(moved, "1", "no_decision"))
   _ = matter.void(matter.enter("02-01", response("2", "complete")))
   _ = clerk.put("{matter.path}/sets/P1/requests/3", "\{{request_details(["a", "c"])}}")
   _ = clerk.get("{matter.path}/sets/P1/requests/1/topics/a/pages")

@@ -45,6 +45,7 @@ pub spec fn says(event: Event, about: Citation, what: What) -> Bool {
     :delivered(_) => false  // A span needs a numbering, so `delivers` has this case.
     :discussed => event is :discussion(discussion) and discussion.about.has(about)
     :moved => event is :motion(motion) and motion.about.has(about)
+    :ruled(id, _) => event is :ruling(ruling) and ruling.about.has(about) and ruling.motion == id
   }
 }
 

@@ -5,7 +5,7 @@ import time { Date }
 import ./bates { PageRange }
 import ./events {
   Acceptance, Answer, Citation, Delivery, Discussion, Event, Extension, Ground, Motion, Narrowing,
-  Objection, Production, Recall, RequestName, Response, Withdrawal,
+  Objection, Production, Recall, RequestName, Response, Ruling, Withdrawal,
 }
 import ./findings { Reason, Stage, Status }
 import ./sets
@@ -38,6 +38,8 @@ pub data Installment {
   completes: AnyTargets = [],
 }
 
+pub type Verdict = send_back
+
 pub type Kind =
   | answer(Answer)
   | promise_by(FewDays)
@@ -51,6 +53,7 @@ pub type Kind =
   | accept(FewIds)
   | discuss
   | move
+  | rule(FewIds, Verdict)
 
 // Its entry's id is its position.
 pub data Step { day: FewDays, about: Targets, kind: Kind }
@@ -109,6 +112,7 @@ pub fn Step.event(self, id: Int) -> Event {
     :accept(recall) => :acceptance(Acceptance { recall })
     :discuss => :discussion(Discussion { about, participants: "Both sides" })
     :move => :motion(Motion { about })
+    :rule(motion, :send_back) => :ruling(Ruling { motion, about, outcome: :no_decision })
   }
 }
 
@@ -188,14 +192,30 @@ fn holdings(steps: [Step], topic: Subject) -> Holdings {
   held
 }
 
-// In the order that they were entered.
-fn pending_motions(steps: [Step], topic: Subject) -> List<Int> {
-  var ids = List<Int>()
+data Proceedings {
+  pending: List<Int> = [],  // In the order that they were entered
+  sent_back_on: Int = 0,
+}
+
+fn proceedings(steps: [Step], topic: Subject) -> Proceedings {
+  var court = Proceedings {}
   for id, step in steps {
-    if step.kind is :move and topic.is_in(step.about) { ids.push(id) }
+    if step.kind is :move and topic.is_in(step.about) { court.pending.push(id) }
   }
 
-  ids
+  moved = copy court.pending
+  for day in 0..6 {
+    for step in steps {
+      :rule(motion, verdict) = step.kind else continue
+      if step.day != day or not topic.is_in(step.about) or not moved.has(motion) { continue }
+      court.pending.retain(id => id != motion)
+      match verdict {
+        :send_back => court.sent_back_on = day
+      }
+    }
+  }
+
+  court
 }
 
 // All that a report says of a topic.
@@ -219,7 +239,7 @@ pub data Standing is Json {
 pub fn standing(steps: [Step], topic: Subject, due: Int, today: Int) -> Standing {
   ours = steps.filter(step => topic.is_in(step.about))
   held = holdings(steps, topic)
-  pending = pending_motions(steps, topic)
+  court = proceedings(steps, topic)
 
   var deadline = due, withheld_days = copy held.contested_days, lifted_days = List<Int>()
   var grounds = List<Ground>()
@@ -307,7 +327,7 @@ pub fn standing(steps: [Step], topic: Subject, due: Int, today: Int) -> Standing
   var talks = ours.filter(
     talk => talk.kind is :discuss
       and status is not :dropped
-      and talk.day <= today
+      and court.sent_back_on <= talk.day <= today
       and if not withheld_days.is_empty() {
         withheld_days.all(day => day <= talk.day)
       } else {
@@ -317,7 +337,7 @@ pub fn standing(steps: [Step], topic: Subject, due: Int, today: Int) -> Standing
 
   stage: Stage = if status is :dropped | :satisfied {
     :closed
-  } else if not pending.is_empty() {
+  } else if not court.pending.is_empty() {
     :before_court
   } else if today <= deadline {
     :not_yet_due
@@ -329,7 +349,7 @@ pub fn standing(steps: [Step], topic: Subject, due: Int, today: Int) -> Standing
 
   is_with_court = stage is :before_court
   if is_with_court { talks.clear() }
-  discuss_from = withheld_days.max() else max(deadline + 1, changed_on)
+  discuss_from = max(court.sent_back_on, withheld_days.max() else max(deadline + 1, changed_on))
   Standing {
     label: topic.label,
     wording: "On {topic.label}",
@@ -341,7 +361,7 @@ pub fn standing(steps: [Step], topic: Subject, due: Int, today: Int) -> Standing
     discuss_from: if stage is :closed or is_with_court { none } else { date_of(discuss_from) },
     discussed_on: talks.map(talk => talk.day).max().map(day => date_of(day)),
     promised_by: promised_by.map(day => date_of(day)),
-    motion: pending.first(),
+    motion: court.pending.first(),
     grounds,
     pages_produced: held.produced,
     pages_recalled: held.recalled,
@@ -385,9 +405,9 @@ fn Docket.had_any_of(self, wanted: Stamps, day: Int) -> Bool {
   )
 }
 
-fn Target.is_within(self, objected: [Target]) -> Bool {
+fn Target.is_within(self, cited: [Target]) -> Bool {
   named = Subject.all.filter(topic => topic.is_in([self]))
-  covered = named.filter(topic => topic.is_in(objected))
+  covered = named.filter(topic => topic.is_in(cited))
   if @labels == "" { not covered.is_empty() } else { covered == named }
 }
 
@@ -403,6 +423,11 @@ pub fn Docket.refusal(self, step: Step) -> Text? {
         return "not_objected_to"
       }
     }
+    :rule(at, _) => {
+      motion = @earlier(at, step.day) else return "unknown_entry"
+      if motion.kind is not :move { return "unknown_entry" }
+      if not step.about.all(target => target.is_within(motion.about)) { return "not_moved_on" }
+    }
     :accept(at) => if not (@earlier(at, step.day) is some(recall) and recall.kind is :recall(_)) {
       return "unknown_entry"
     }
@@ -416,7 +441,9 @@ pub fn Docket.refusal(self, step: Step) -> Text? {
 }
 
 pub fn Docket.refers_to(self, at: Int) -> Bool {
-  @steps.any(step => step.kind is :withdraw(other) | :accept(other) and other == at)
+  @steps.any(
+    step => step.kind is :withdraw(other) | :accept(other) | :rule(other, _) and other == at
+  )
 }
 
 // An objection for the record counts for nothing, so one keeps the void step's place.
@@ -431,6 +458,7 @@ pub fn Docket.body_for(self, step: Step) -> Text {
   match edit event {
     :withdrawal(withdrawal) => withdrawal.objection = @id_at(withdrawal.objection)
     :acceptance(acceptance) => acceptance.recall = @id_at(acceptance.recall)
+    :ruling(ruling) => ruling.motion = @id_at(ruling.motion)
     else => {}
   }
 

@@ -1,5 +1,7 @@
 // Compares what the reports say of random dockets with the plain model in model.tests.
-import ./model { FewDays, Installment, Kind, Stamps, Standing, Step, Subject, Target, Targets }
+import ./model {
+  FewDays, Installment, Kind, Stamps, Standing, Step, Subject, Target, Targets, Verdict,
+}
 
 fn history_of(steps: [Step], today: Int) -> History {
   entries = List.filled_by(steps.size, id => Entry {
@@ -192,6 +194,29 @@ test "findings agree with the model, whenever recalled pages come back" {
       }
     }
   }
+}
+
+// Random dockets seldom rule on a motion, so these begin with two, and half of their steps do.
+type Which = Int where 0 <= it <= 1
+data Hearing { day: FewDays, about: Targets, motion: Which, verdict: Verdict, then: Step }
+
+fn litigated(moved: [Targets; 2], hearings: [Hearing]) -> List<Step> {
+  var steps = moved.map(about => Step { day: 0, about, kind: :move })
+  for Hearing { day, about, motion, verdict, then } in hearings {
+    steps.extend([Step { day, about, kind: :rule(motion, verdict) }, then])
+  }
+
+  steps
+}
+
+test "findings agree with the model, however two motions are ruled on" (
+  moved: [Targets; 2],
+  hearings: [Hearing; 6],
+  due: FewDays,
+  today: FewDays,
+) {
+  steps = litigated(moved, hearings)
+  for size in 3..=steps.size { expect_agreement(steps[..size], due, today, Subject.all) }
 }
 
 // This compares whole findings, and needs no model.
