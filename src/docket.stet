@@ -149,6 +149,9 @@ fn check_ruling(edit tx: Tx, reader: Reader, ruling: Ruling, date: Date) {
   some(:motion(motion)) = earlier_event(edit tx, reader, id, date)
     else fail error.bad_request("entry {id} isn't a motion made by then", code: "unknown_entry")
   check_within(ruling.about, id, motion.about, code: "not_moved_on")
+  if ruling.comply_by is some(last_day) and last_day < date {
+    fail error.bad_request("its comply_by is before its own date", code: "before_ruling")
+  }
 }
 
 // A mistyped range would leave the real pages counted, so each has to have a delivered page.

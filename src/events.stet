@@ -95,10 +95,21 @@ pub data Discussion { about: Citations, participants: Remark }
 pub data Motion { about: Citations }
 
 // A motion that's withdrawn or sent back has `no_decision`.
-pub type Outcome = no_decision
+pub type Outcome = granted | no_decision
 
 // What came of the motion in the entry `motion`, for the topics that both cite.
-pub data Ruling { motion: Int, about: Citations, outcome: Outcome }
+pub data Ruling {
+  motion: Int,
+  about: Citations,
+  outcome: Outcome,
+  comply_by: EnteredDate? = none,
+  scope: Remark? = none,
+}
+  where if outcome is :granted {
+    comply_by is not none
+  } else {
+    comply_by is none and scope is none
+  }, "a grant needs a comply_by, and only a grant has that or a scope"
 
 pub fn Event.page_range_count(self) -> Int {
   match self {

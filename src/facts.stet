@@ -5,7 +5,7 @@ part proofs/facts
 import ./bates { Numbering, PageRange, Stamp }
 import ./calendar { Day }
 import ./docket { Entry }
-import ./events { Citation, Delivery, Event }
+import ./events { Citation, Delivery, Event, Ruling }
 import ./meaning { happened, governs, is_accepted, is_numbered, lists_span, mark_of, states }
 import ./pages { Ledger, Mark, Run, Span, State }
 import ./recalls { Recalls }
@@ -25,7 +25,8 @@ pub type What =
   | moved
   | ruled(Int, Decision)  // It holds the motion's entry.
 
-pub type Decision = no_decision
+pub type Decision = granted(Order) | no_decision
+pub data Order { comply_by: Day, has_scope: Bool }
 
 pub data Act { entry: Int, day: Day, what: What }
 pub data Fact { about: Citation, act: Act }
@@ -166,7 +167,7 @@ fn Facts.add_entry(edit self, entry: Entry, accepted_recalls: Set<Int>, edit his
     :acceptance(_) => {}
     :discussion(discussion) => @add(entry, discussion.about, :discussed)
     :motion(motion) => @add(entry, motion.about, :moved)
-    :ruling(ruling) => @add(entry, ruling.about, :ruled(ruling.motion, :no_decision))
+    :ruling(ruling) => @add(entry, ruling.about, :ruled(ruling.motion, decision_in(ruling)))
     :production(production) => {
       @add_deliveries(entry, production.deliveries, edit history)
       @add(entry, production.completes, :completed)
@@ -175,6 +176,16 @@ fn Facts.add_entry(edit self, entry: Entry, accepted_recalls: Set<Int>, edit his
       @add(entry, narrowing.about, if narrowing.drops { :dropped } else { :narrowed })
     :extension(extension) =>
       @add(entry, entry.event.value.citations(), :extended(extension.until.day_number()))
+  }
+}
+
+fn decision_in(ruling: Ruling) -> Decision {
+  match ruling.outcome {
+    :granted => {
+      date = ruling.comply_by else panic("a grant has one")
+      :granted(Order { comply_by: date.day_number(), has_scope: ruling.scope is not none })
+    }
+    :no_decision => :no_decision
   }
 }
 

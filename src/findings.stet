@@ -35,10 +35,18 @@ pub table Reason   | status: Status {
 pub Reason is Json
 
 // How far a topic has come toward a motion, or through one. One that isn't open is closed.
-pub type Stage = closed | not_yet_due | needs_discussion | ready | before_court
+pub type Stage =
+  | closed
+  | not_yet_due
+  | needs_discussion
+  | ready
+  | before_court
+  | ordered
+  | order_overdue
+
 pub Stage is Json
 
-pub fn Stage.is_with_court(self) -> Bool { self is :before_court }
+pub fn Stage.is_with_court(self) -> Bool { self is :before_court | :ordered | :order_overdue }
 
 pub data TopicName { set: Text, request: Int, label: Code }
 
@@ -49,7 +57,8 @@ pub data Finding {
   discuss_from: Day,   // An earlier discussion doesn't count.
   discussed_on: Day?,  // The latest that does
   promised_by: Day?,
-  motion: Int?,  // The first that's pending
+  motion: Int?,     // The first that's pending
+  comply_by: Day?,  // From the grant that's in force
   objections: List<Act>,
   narrowing: Act?,
   produced: List<Span>,
@@ -78,6 +87,11 @@ fn days_of(acts: [Act], is_wanted: fn(Act) -> Bool) -> List<Day> {
 }
 
 fn last_day(acts: [Act], is_wanted: fn(Act) -> Bool) -> Day? { days_of(acts, is_wanted).max() }
+
+// A grant's scope counts as a narrowing's does.
+fn gives_scope(act: Act) -> Bool {
+  act.what is :narrowed or (act.what is :ruled(_, :granted(order)) and order.has_scope)
+}
 
 // What's said on the day that a topic is reopened still counts.
 fn is_last_word(said_on: Day?, reopened_on: Day?) -> Bool {
@@ -158,7 +172,12 @@ fn standing_objections(acts: [Act]) -> List<Act> {
   }
 
   withdrawn = Set.of(acts.filter_map(act => if act.what is :withdrew(id) { id } else { none }))
-  acts.filter(act => act.what is :objected and not withdrawn.has(act.entry))
+  granted_on = motions.first_grants(acts).max()
+  acts.filter(
+    act => act.what is :objected
+      and not withdrawn.has(act.entry)
+      and not (granted_on is some(day) and act.day <= day)
+  )
 }
 
 // The day on which each objection was first withdrawn, by its entry.
@@ -184,7 +203,7 @@ spec fn lifted_on(acts: [Act], objection: Act) -> Day? {
   acts.filter(act => act.what == :withdrew(objection.entry)).map(act => act.day).min()
 }
 
-// The days on which an objection stopped withholding the topic.
+// The days on which a withdrawal lifted an objection. One that a grant had lifted doesn't count.
 fn lifting_days(acts: [Act]) -> List<Day> {
   claim result == acts.filter_map(act => lifted_on(acts, act))
   claim every day: Day {
@@ -196,7 +215,16 @@ fn lifting_days(acts: [Act]) -> List<Day> {
     if act.what is :objected { withdrawn.get(act.entry) == lifted_on(acts, act) }
   }
 
-  acts.filter_map(act => if act.what is :objected { withdrawn.get(act.entry) } else { none })
+  grants = motions.first_grants(acts)
+  acts.filter_map(act => {
+    if act.what is not :objected { return none }
+    day = try withdrawn.get(act.entry)
+    if has_between(grants, act.day, day) { none } else { day }
+  })
+}
+
+fn has_between(sorted: [Day], first: Day, last: Day) -> Bool {
+  sorted.get(sorted.partition_point(day => day < first)) is some(next) and next <= last
 }
 
 spec fn is_next(starts: [Day], days: [Day], day: Day) -> Bool {
@@ -235,7 +263,8 @@ fn reopening_days(acts: [Act]) -> List<Day> {
     if takes_back(acts, act) { result.has(act.day) }
   }
 
-  days = lifting_days(acts) + days_of(acts, act => act.what is :promised(_))
+  days =
+    lifting_days(acts) + motions.first_grants(acts) + days_of(acts, act => act.what is :promised(_))
 
   // Each `none_exist` stands until the next of those days, or the next delivery.
   disclaimers = days_of(acts, act => act.what is :none_exist)
@@ -414,16 +443,27 @@ fn late_since(acts: [Act], recalls: Recalls, deadline: Day) -> Day {
 
   var days: List<Day> = [deadline + 1]
   if lifting_days(acts).max() is some(day) { days.push(day) }
-  if last_day(acts, act => act.what is :narrowed) is some(day) { days.push(day) }
+  if last_day(acts, act => gives_scope(act)) is some(day) { days.push(day) }
   if last_recall(acts, recalls) is some(day) { days.push(day) }
   if finished_or_reopened_on(acts) is some(day) { days.push(day) }
   days.max() else panic("it has the deadline")
 }
 
-// The deadline's own day is still in time.
-fn stage_of(status: Status, motion: Int?, deadline: Day, is_discussed: Bool, today: Day) -> Stage {
+// The deadline's own day is still in time, and so is the day to comply by.
+fn stage_of(
+  status: Status,
+  motion: Int?,
+  comply_by: Day?,
+  deadline: Day,
+  is_discussed: Bool,
+  today: Day,
+) -> Stage {
   if not status.is_open() { return :closed }
   if motion is not none { return :before_court }
+  if comply_by is some(day) {
+    return if today <= day { :ordered } else { :order_overdue }
+  }
+
   if today <= deadline { return :not_yet_due }
   if is_discussed { :ready } else { :needs_discussion }
 }
@@ -617,17 +657,25 @@ fn weigh(acts: [Act], ledger: Ledger, recalls: Recalls, due: Day, today: Day) ->
   since = withheld_since(objections, own_pages) else late_since(acts, recalls, deadline)
   discuss_from = max(since, motions.last_sent_back(acts) else since)
   discussed_on = last_discussion(acts, discuss_from, today)
-  motion = motions.pending(acts)
+  (motion, comply_by) = (motions.pending(acts), motions.comply_by(acts))
   finding = Finding {
     reason,
-    stage: stage_of(reason.status, motion, deadline, is_discussed: discussed_on is not none, today),
+    stage: stage_of(
+      reason.status,
+      motion,
+      comply_by,
+      deadline,
+      is_discussed: discussed_on is not none,
+      today,
+    ),
     deadline,
     discuss_from,
     discussed_on,
     promised_by: promised_by(acts),
     motion,
+    comply_by,
     objections,
-    narrowing: acts.filter(act => act.what is :narrowed).max_by(act => (act.day, act.entry)),
+    narrowing: acts.filter(act => gives_scope(act)).max_by(act => (act.day, act.entry)),
     produced,
     recalled: own_pages.taken_back(),
   }

@@ -183,6 +183,11 @@ pub fn ruling(id: Int, about: Str, outcome: Str, terms: Str = "") -> Text {
   event("ruling", "\"motion\": {id}, \"about\": {cite(about)}, \"outcome\": \"{outcome}\"{terms}")
 }
 
+// `by` has its year.
+pub fn grant(id: Int, about: Str, by: Str, terms: Str = "") -> Text {
+  ruling(id, about, "granted", ", \"comply_by\": \"{by}\"{terms}")
+}
+
 // Returns the list in short, as in "P1/2a:ready P1/2b:needs_discussion".
 pub fn Matter.deficiencies(self, query: Str = "") -> Text {
   reply = @clerk.get("{@path}/deficiencies{query}")

@@ -11,7 +11,7 @@ import server/test_db
 import ./firm {
   Matter, discussion, acceptance, recall, page_range, production, narrowing, extension, objection,
   withdrawal, promise, response, add_requests, add_set, admin, admin_token, hire, open_case,
-  request_details, set_details, smith_v_acme, motion, ruling,
+  request_details, set_details, smith_v_acme, motion, ruling, grant,
 }
 import ./model { Docket, FewDays, FewIds, Installment, Stamps, Standing, Step, Subject }
 
@@ -1250,6 +1250,125 @@ test "when one clerk enters a ruling as another voids its motion, only one succe
   })
 }
 
+// ## Grants
+
+test "a grant lifts an objection from the topics that it covers, and may narrow them" {
+  with_server(() => {
+    (matter, id) = usual_start()
+    _ = matter.enter("08-10", grant(id, "1a", by: "2026-08-31", `, "scope": "2024 only"`))
+    expect matter.fields("a", "status reason stage comply_by narrowed_to grounds motion")
+      == "unanswered no_response order_overdue 08-31 2024 only [] -"
+    expect matter.fields("b", "status stage comply_by narrowed_to grounds motion discuss_from")
+      == "withheld before_court - - [burden] {id} -"
+
+    _ = matter.enter("09-05", production(page_range(1, 9), "1a", completes: "1a"))
+    expect matter.fields("a", "status reason stage comply_by")
+      == "satisfied fully_produced closed 08-31"
+  })
+}
+
+test "a second grant on a motion moves `comply_by`, but lifts and reopens nothing" {
+  with_server(() => {
+    (matter, id) = usual_start()
+    _ = matter.enter("08-10", grant(id, "1", by: "2026-08-31"))
+    _ = matter.enter("08-20", production(page_range(1, 9), "1a", completes: "1a"))
+    _ = matter.enter("08-20", objection("1b", "privilege"))
+    _ = matter.enter("08-20", extension("1", until: "01-31").replace("2027", "2030"))
+    expect matter.fields("a", "status") == "satisfied"
+    expect matter.fields("b", "status reason grounds deadline comply_by")
+      == "withheld objection [privilege] 2030-01-31 08-31"
+    expect matter.deficiencies("?stage=order_overdue") == "P1/1b:order_overdue"
+
+    _ = matter.enter("08-25", grant(id, "1", by: "2029-06-30"))
+    expect matter.fields("a", "status") == "satisfied"
+    expect matter.fields("b", "status comply_by discuss_from") == "withheld 2029-06-30 -"
+    expect matter.deficiencies("?stage=ordered") == "P1/1b:ordered"
+  })
+}
+
+test "a grant reopens a topic that had no objection, but only if its motion covers it" {
+  with_server(() => {
+    matter = Matter.open(admin(), served_on: "2026-06-01")
+    _ = matter.enter("06-20", response("1a", "none_exist"))
+    id = matter.enter("07-20", motion("1a"))
+    expect matter.fields("a", "status stage motion") == "satisfied closed {id}"
+
+    _ = matter.enter("08-10", grant(id, "1", by: "2026-08-31"))
+    expect matter.fields("a", "status reason stage") == "unanswered no_response order_overdue"
+    expect matter.fields("b", "stage discuss_from comply_by") == "needs_discussion 07-02 -"
+    _ = matter.enter("08-10", response("1a", "none_exist"))
+    expect matter.fields("a", "status") == "satisfied"
+  })
+}
+
+// Topic a was complete, until three of its nine pages were recalled. This returns the id of the
+// motion that followed, on 07-20.
+fn contested_recall() -> (Matter, Int) {
+  matter = Matter.open(admin(), served_on: "2026-06-01")
+  _ = matter.enter("06-25", production(page_range(1, 9), "1a", completes: "1a"))
+  _ = matter.enter("07-05", recall(page_range(1, 3)))
+  id = matter.enter("07-20", motion("1a"))
+  (matter, id)
+}
+
+test "a grant doesn't lift a recall, and outlasts a second motion that isn't decided" {
+  with_server(() => {
+    (matter, id) = contested_recall()
+    _ = matter.enter("08-10", grant(id, "1a", by: "2026-08-31"))
+    expect matter.fields("a", "status reason stage") == "withheld pages_recalled order_overdue"
+    _ = matter.enter("08-20", production(page_range(1, 3), "1a"))
+    expect matter.fields("a", "status reason stage pages_produced")
+      == "promised partly_produced order_overdue 9"
+
+    second = matter.enter("09-10", motion("1a"))
+    expect matter.fields("a", "stage motion comply_by") == "before_court {second} 08-31"
+    _ = matter.enter("09-20", ruling(second, "1a", "no_decision"))
+    expect matter.fields("a", "stage motion comply_by") == "order_overdue - 08-31"
+  })
+}
+
+test "withdrawing an objection that a grant lifted doesn't reopen the topic" {
+  with_server(() => {
+    (matter, objected) = discussed_objection("1")
+    _ = matter.enter("08-10", grant(matter.enter("07-20", motion("1a")), "1a", by: "2026-08-31"))
+    _ = matter.enter("08-20", response("1", "none_exist"))
+    _ = matter.enter("08-25", withdrawal(objected, "1"))
+    expect matter.column("status") == "satisfied unanswered unanswered unanswered"
+  })
+}
+
+test "an order is overdue when its day ends at the court, even on a weekend" {
+  with_server(() => {
+    matter = Matter.open(admin())
+    id = matter.enter("02-10", motion("1"))
+    _ = matter.enter("02-20", grant(id, "1a", by: "2027-02-28"))
+    _ = matter.enter("02-20", grant(id, "1b", by: "2027-03-01"))
+
+    // Midnight in Los Angeles is 23 hours after the scene began, on a Monday.
+    kill()
+    wait(22h + 55m)
+    start([])
+    expect matter.column("stage") == "order_overdue ordered needs_discussion needs_discussion"
+    wait(10m)
+    expect matter.fields("b", "stage") == "order_overdue"
+  })
+}
+
+test "a grant needs a `comply_by` that isn't before it, and no other ruling has a grant's terms" {
+  with_server(() => {
+    (matter, id) = usual_start()
+    expect matter.send("08-10", ruling(id, "1a", "granted")).status() == 400
+    early = matter.send("08-10", grant(id, "1a", by: "2026-08-09"))
+    expect early.status() == 400 and early.text_at("code") == "before_ruling"
+    for terms in [`, "comply_by": "2026-08-31"`, `, "scope": "2024 only"`] {
+      expect matter.send("08-10", ruling(id, "1a", "no_decision", terms)).status() == 400
+    }
+
+    expect admin().get("{matter.path}/entries").int_at("items.size") == 3
+    expect matter.send("08-10", grant(id, "1a", by: "2026-08-10")).status() == 201
+  })
+}
+
 // ## Deficiencies
 
 test "the list has what's late or withheld, for both sides, and can be filtered" {
@@ -1330,6 +1449,8 @@ fn expect_reports(case: Str, docket: Docket, our_due: Int, their_due: Int) {
     ("?stage=ready", deficient.filter(item => item.topic.stage is :ready)),
     ("?stage=not_yet_due", deficient.filter(item => item.topic.stage is :not_yet_due)),
     ("?stage=before_court", deficient.filter(item => item.topic.stage is :before_court)),
+    ("?stage=ordered", deficient.filter(item => item.topic.stage is :ordered)),
+    ("?stage=order_overdue", deficient.filter(item => item.topic.stage is :order_overdue)),
   ] {
     expect json.decode<List<Listed>>(admin().get("{case}/deficiencies{query}").json_at("items"))
       == wanted

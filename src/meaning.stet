@@ -3,8 +3,8 @@
 import ./bates { Numbering, PageRange, Stamp }
 import ./calendar { Day }
 import ./docket { Entry }
-import ./events { Citation, Event }
-import ./facts { Fact, What }
+import ./events { Citation, Event, Ruling }
+import ./facts { Decision, Fact, What }
 import ./pages { Mark, Span }
 
 pub spec fn day_of(entry: Entry) -> Day { entry.date.day_number() }
@@ -45,7 +45,20 @@ pub spec fn says(event: Event, about: Citation, what: What) -> Bool {
     :delivered(_) => false  // A span needs a numbering, so `delivers` has this case.
     :discussed => event is :discussion(discussion) and discussion.about.has(about)
     :moved => event is :motion(motion) and motion.about.has(about)
-    :ruled(id, _) => event is :ruling(ruling) and ruling.about.has(about) and ruling.motion == id
+    :ruled(id, decision) => event is :ruling(ruling)
+      and ruling.about.has(about)
+      and ruling.motion == id
+      and decides(ruling, decision)
+  }
+}
+
+spec fn decides(ruling: Ruling, decision: Decision) -> Bool {
+  match decision {
+    :granted(order) => ruling.outcome is :granted
+      and ruling.comply_by is some(date)
+      and order.comply_by == date.day_number()
+      and order.has_scope == (ruling.scope is not none)
+    :no_decision => ruling.outcome is :no_decision
   }
 }
 

@@ -38,7 +38,8 @@ pub data Installment {
   completes: AnyTargets = [],
 }
 
-pub type Verdict = send_back
+// A grant holds the days that it allows, and whether it has a scope.
+pub type Verdict = grant(FewDays, Bool) | send_back
 
 pub type Kind =
   | answer(Answer)
@@ -112,6 +113,13 @@ pub fn Step.event(self, id: Int) -> Event {
     :accept(recall) => :acceptance(Acceptance { recall })
     :discuss => :discussion(Discussion { about, participants: "Both sides" })
     :move => :motion(Motion { about })
+    :rule(motion, :grant(days, has_scope)) => :ruling(Ruling {
+      motion,
+      about,
+      outcome: :granted,
+      comply_by: date_of(@day + days),
+      scope: if has_scope { scope_of(id) } else { none },
+    })
     :rule(motion, :send_back) => :ruling(Ruling { motion, about, outcome: :no_decision })
   }
 }
@@ -195,6 +203,9 @@ fn holdings(steps: [Step], topic: Subject) -> Holdings {
 data Proceedings {
   pending: List<Int> = [],  // In the order that they were entered
   sent_back_on: Int = 0,
+  first_grants: Map<Int, Int> = Map(),  // Each motion's day
+  scoped: List<Int> = [],               // The grants that have a scope
+  comply_by: Int? = none,
 }
 
 fn proceedings(steps: [Step], topic: Subject) -> Proceedings {
@@ -205,14 +216,22 @@ fn proceedings(steps: [Step], topic: Subject) -> Proceedings {
 
   moved = copy court.pending
   for day in 0..6 {
-    for step in steps {
+    var comply_days = List<Int>()
+    for id, step in steps {
       :rule(motion, verdict) = step.kind else continue
       if step.day != day or not topic.is_in(step.about) or not moved.has(motion) { continue }
-      court.pending.retain(id => id != motion)
+      court.pending.retain(other => other != motion)
       match verdict {
+        :grant(days, has_scope) => {
+          comply_days.push(day + days)
+          if has_scope { court.scoped.push(id) }
+          if not court.first_grants.has(motion) { court.first_grants[motion] = day }
+        }
         :send_back => court.sent_back_on = day
       }
     }
+
+    if not comply_days.is_empty() { court.comply_by = comply_days.max() }
   }
 
   court
@@ -231,6 +250,7 @@ pub data Standing is Json {
   discussed_on: Date?,
   promised_by: Date?,
   motion: Int?,
+  comply_by: Date?,
   grounds: List<Ground>,
   pages_produced: Int,
   pages_recalled: Int,
@@ -250,8 +270,9 @@ pub fn standing(steps: [Step], topic: Subject, due: Int, today: Int) -> Standing
 
     if topic.is_in(step.about) and step.kind is :object(true) {
       withdrawals = ours.filter(other => other.kind is :withdraw(objection) and objection == id)
-      if withdrawals.min_by(other => other.day) is some(earliest) {
-        lifted_days.push(earliest.day)
+      overruled = court.first_grants.values().filter(day => day >= step.day)
+      if (overruled + withdrawals.map(other => Int(other.day))).min() is some(earliest) {
+        lifted_days.push(earliest)
       } else {
         withheld_days.push(step.day)
         for ground in grounds_of(id) {
@@ -278,7 +299,8 @@ pub fn standing(steps: [Step], topic: Subject, due: Int, today: Int) -> Standing
       step => step.day == day and step.deliveries().any(((_, about)) => topic.is_in(about))
     )
 
-    if is_promised or lifted_days.has(day) or (has_none and has_delivery) {
+    is_granted = court.first_grants.values().has(day)
+    if is_promised or is_granted or lifted_days.has(day) or (has_none and has_delivery) {
       if has_none or is_complete { changed_on = day }
       has_none = false
       is_complete = false
@@ -289,8 +311,7 @@ pub fn standing(steps: [Step], topic: Subject, due: Int, today: Int) -> Standing
     if said.has(:answer(:complete)) { is_complete = true }
     if (was_open and (has_none or is_complete))
         or held.recall_days.has(day)
-        or lifted_days.has(day)
-        or said.has(:narrow) {
+        or lifted_days.has(day) {
       changed_on = day
     }
 
@@ -299,7 +320,10 @@ pub fn standing(steps: [Step], topic: Subject, due: Int, today: Int) -> Standing
     }
 
     for id, step in steps {
-      if topic.is_in(step.about) and step.day == day and step.kind is :narrow {
+      if topic.is_in(step.about)
+          and step.day == day
+          and (step.kind is :narrow or court.scoped.has(id)) {
+        changed_on = day
         narrowed_to = scope_of(id)
       }
     }
@@ -339,6 +363,8 @@ pub fn standing(steps: [Step], topic: Subject, due: Int, today: Int) -> Standing
     :closed
   } else if not court.pending.is_empty() {
     :before_court
+  } else if court.comply_by is some(last_day) {
+    if today > last_day { :order_overdue } else { :ordered }
   } else if today <= deadline {
     :not_yet_due
   } else if not talks.is_empty() {
@@ -347,7 +373,7 @@ pub fn standing(steps: [Step], topic: Subject, due: Int, today: Int) -> Standing
     :needs_discussion
   }
 
-  is_with_court = stage is :before_court
+  is_with_court = stage is :before_court | :ordered | :order_overdue
   if is_with_court { talks.clear() }
   discuss_from = max(court.sent_back_on, withheld_days.max() else max(deadline + 1, changed_on))
   Standing {
@@ -362,6 +388,7 @@ pub fn standing(steps: [Step], topic: Subject, due: Int, today: Int) -> Standing
     discussed_on: talks.map(talk => talk.day).max().map(day => date_of(day)),
     promised_by: promised_by.map(day => date_of(day)),
     motion: court.pending.first(),
+    comply_by: court.comply_by.map(day => date_of(day)),
     grounds,
     pages_produced: held.produced,
     pages_recalled: held.recalled,

@@ -19,3 +19,25 @@ pub fn pending(acts: [Act]) -> Int? {
 pub fn last_sent_back(acts: [Act]) -> Day? {
   acts.filter(act => act.what is :ruled(_, :no_decision)).map(act => act.day).max()
 }
+
+// The day of each motion's earliest grant, in order.
+pub fn first_grants(acts: [Act]) -> List<Day> {
+  var days = Map<Int, Day>()
+  for act in acts {
+    if act.what is :ruled(motion, :granted(_)) {
+      days[motion] = min(days.get(motion) else act.day, act.day)
+    }
+  }
+
+  days.values().sorted()
+}
+
+// The day to comply by, if a grant is in force. Of one day's grants, that's the most lenient.
+pub fn comply_by(acts: [Act]) -> Day? {
+  grants = acts.filter_map(act => {
+    :ruled(_, :granted(order)) = act.what else return none
+    (act.day, order.comply_by)
+  })
+
+  grants.max().map(latest => latest.1)
+}

@@ -69,8 +69,11 @@ fn History.grounds(self, finding: Finding) -> List<Ground> {
 
 fn History.scope(self, finding: Finding) -> Text? {
   act = try finding.narrowing
-  some(:narrowing(narrowing)) = @events.get(act.entry) else panic("it came from a narrowing")
-  narrowing.scope
+  match @events.get(act.entry) {
+    some(:narrowing(narrowing)) => narrowing.scope
+    some(:ruling(ruling)) => ruling.scope
+    else => panic("it came from a narrowing or a grant")
+  }
 }
 
 spec fn name_of(request: Request, topic: Topic) -> TopicName {
@@ -108,6 +111,7 @@ data TopicView is Json {
   discussed_on: Date?,
   promised_by: Date?,
   motion: Int?,
+  comply_by: Date?,
   grounds: List<Ground>,
   pages_produced: Int,
   pages_recalled: Int,
@@ -140,6 +144,7 @@ fn History.topic_view(self, topic: Topic, finding: Finding) -> TopicView {
     discussed_on: if is_with_court { none } else { finding.discussed_on.map(day => date_of(day)) },
     promised_by: finding.promised_by.map(day => date_of(day)),
     motion: finding.motion,
+    comply_by: finding.comply_by.map(day => date_of(day)),
     grounds: @grounds(finding),
     pages_produced: finding.produced.sum(span => span.size()),
     pages_recalled: finding.recalled.sum(span => span.size()),

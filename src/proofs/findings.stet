@@ -666,6 +666,7 @@ proof fn parts_of_a_finding(
   claim found.stage == stage_of(
     found.reason.status,
     found.motion,
+    found.comply_by,
     found.deadline,
     found.discussed_on is not none,
     today,
