@@ -94,8 +94,8 @@ pub data Discussion { about: Citations, participants: Remark }
 // Either side asked the court to decide these topics.
 pub data Motion { about: Citations }
 
-// A motion that's withdrawn or sent back has `no_decision`.
-pub type Outcome = granted | no_decision
+// After `denied`, nothing more is owed. A motion that's withdrawn or sent back has `no_decision`.
+pub type Outcome = granted | denied | no_decision
 
 // What came of the motion in the entry `motion`, for the topics that both cite.
 pub data Ruling {

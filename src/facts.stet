@@ -25,7 +25,7 @@ pub type What =
   | moved
   | ruled(Int, Decision)  // It holds the motion's entry.
 
-pub type Decision = granted(Order) | no_decision
+pub type Decision = granted(Order) | denied | no_decision
 pub data Order { comply_by: Day, has_scope: Bool }
 
 pub data Act { entry: Int, day: Day, what: What }
@@ -185,6 +185,7 @@ fn decision_in(ruling: Ruling) -> Decision {
       date = ruling.comply_by else panic("a grant has one")
       :granted(Order { comply_by: date.day_number(), has_scope: ruling.scope is not none })
     }
+    :denied => :denied
     :no_decision => :no_decision
   }
 }

@@ -15,7 +15,7 @@ import ./recalls { Recalls }
 import ./rules
 import ./sets { Code }
 
-pub type Status = satisfied | promised | withheld | unanswered | dropped
+pub type Status = satisfied | promised | withheld | unanswered | dropped | excused
 pub Status is Json
 
 fn Status.is_open(self) -> Bool { self is :promised | :withheld | :unanswered }
@@ -24,6 +24,7 @@ pub table Reason   | status: Status {
   agreement        | :dropped
   objection        | :withheld
   pages_recalled   | :withheld
+  motion_denied    | :excused
   none_exist       | :satisfied
   fully_produced   | :satisfied
   partly_produced  | :promised
@@ -71,7 +72,7 @@ pub fn Finding.is_deficiency(self) -> Bool {
   @stage is :needs_discussion | :ready or @stage.is_with_court() or @reason.status is :withheld
 }
 
-// No objection withholds a topic that was dropped, and there's nothing to discuss.
+// No objection withholds a topic that was dropped or excused, and there's nothing to discuss.
 fn Finding.without_dispute(take self) -> Finding {
   Finding { ..self, objections: [], discuss_from: @deadline + 1, discussed_on: none }
 }
@@ -171,6 +172,7 @@ fn standing_objections(acts: [Act]) -> List<Act> {
     if stands(acts, act) { result.has(act) }
   }
 
+  if motions.denied_on(acts) is not none { return [] }
   withdrawn = Set.of(acts.filter_map(act => if act.what is :withdrew(id) { id } else { none }))
   granted_on = motions.first_grants(acts).max()
   acts.filter(
@@ -312,6 +314,7 @@ fn reason_from(acts: [Act], objections: [Act], has_pages: Bool, has_open_recall:
   if acts.any(act => act.what is :dropped) { return :agreement }
   if not objections.is_empty() { return :objection }
   if has_open_recall { return :pages_recalled }
+  if motions.denied_on(acts) is not none { return :motion_denied }
 
   reopened_on = last_reopening(acts)
   prove every act in acts { is_final(acts, act) == is_last_word(act.day, reopened_on) }
@@ -349,17 +352,23 @@ fn deadline_from(acts: [Act], due: Day) -> Day {
   deadline
 }
 
+// The day of the latest recall that withholds the topic. A denial allows those made by then.
+fn withholding_recall(acts: [Act], own_pages: Ledger) -> Day? {
+  day = try own_pages.last_open_recall()
+  if motions.denied_on(acts) is some(denied) and day <= denied { none } else { day }
+}
+
 // The day on which the topic came to be withheld as it is now, or none if it isn't.
-fn withheld_since(objections: [Act], own_pages: Ledger) -> Day? {
-  claim (result is none) == (objections.is_empty() and own_pages.last_open_recall() is none)
+fn withheld_since(objections: [Act], recalled_on: Day?) -> Day? {
+  claim (result is none) == (objections.is_empty() and recalled_on is none)
   claim if result is some(since) {
     every act in objections { act.day <= since }
   }
 
-  claim if own_pages.last_open_recall() is some(day) { result is some(since) and day <= since }
+  claim if recalled_on is some(day) { result is some(since) and day <= since }
 
   var days = objections.map(act => act.day)
-  if own_pages.last_open_recall() is some(day) { days.push(day) }
+  if recalled_on is some(day) { days.push(day) }
   days.max()
 }
 
@@ -646,15 +655,16 @@ fn weigh(acts: [Act], ledger: Ledger, recalls: Recalls, due: Day, today: Day) ->
   prove objections.is_empty() or stands(acts, objections[0]) and acts.has(objections[0])
   own_pages = pages_delivered(acts, ledger)
   produced = own_pages.in_hand()
+  recalled_on = withholding_recall(acts, own_pages)
   reason = reason_from(
     acts,
     objections,
     has_pages: not produced.is_empty(),
-    has_open_recall: own_pages.last_open_recall() is not none,
+    has_open_recall: recalled_on is not none,
   )
 
   deadline = deadline_from(acts, due)
-  since = withheld_since(objections, own_pages) else late_since(acts, recalls, deadline)
+  since = withheld_since(objections, recalled_on) else late_since(acts, recalls, deadline)
   discuss_from = max(since, motions.last_sent_back(acts) else since)
   discussed_on = last_discussion(acts, discuss_from, today)
   (motion, comply_by) = (motions.pending(acts), motions.comply_by(acts))
@@ -680,7 +690,7 @@ fn weigh(acts: [Act], ledger: Ledger, recalls: Recalls, due: Day, today: Day) ->
     recalled: own_pages.taken_back(),
   }
 
-  if reason is :agreement { finding.without_dispute() } else { finding }
+  if reason is :agreement | :motion_denied { finding.without_dispute() } else { finding }
 }
 
 spec fn cites(fact: Fact, topic: TopicName) -> Bool {

@@ -1252,7 +1252,7 @@ test "when one clerk enters a ruling as another voids its motion, only one succe
 
 // ## Grants
 
-test "a grant lifts an objection from the topics that it covers, and may narrow them" {
+test "a grant lifts an objection and may narrow its topics, and a denial excuses the rest" {
   with_server(() => {
     (matter, id) = usual_start()
     _ = matter.enter("08-10", grant(id, "1a", by: "2026-08-31", `, "scope": "2024 only"`))
@@ -1260,6 +1260,12 @@ test "a grant lifts an objection from the topics that it covers, and may narrow 
       == "unanswered no_response order_overdue 08-31 2024 only [] -"
     expect matter.fields("b", "status stage comply_by narrowed_to grounds motion discuss_from")
       == "withheld before_court - - [burden] {id} -"
+
+    _ = matter.enter("08-10", ruling(id, "1b", "denied"))
+    expect matter.fields("b", "status reason stage grounds discuss_from discussed_on")
+      == "excused motion_denied closed [] - -"
+    expect matter.deficiencies()
+      == "P1/1a:order_overdue P1/2a:needs_discussion P1/2b:needs_discussion"
 
     _ = matter.enter("09-05", production(page_range(1, 9), "1a", completes: "1a"))
     expect matter.fields("a", "status reason stage comply_by")
@@ -1361,11 +1367,64 @@ test "a grant needs a `comply_by` that isn't before it, and no other ruling has 
     early = matter.send("08-10", grant(id, "1a", by: "2026-08-09"))
     expect early.status() == 400 and early.text_at("code") == "before_ruling"
     for terms in [`, "comply_by": "2026-08-31"`, `, "scope": "2024 only"`] {
+      expect matter.send("08-10", ruling(id, "1a", "denied", terms)).status() == 400
       expect matter.send("08-10", ruling(id, "1a", "no_decision", terms)).status() == 400
     }
 
     expect admin().get("{matter.path}/entries").int_at("items.size") == 3
     expect matter.send("08-10", grant(id, "1a", by: "2026-08-10")).status() == 201
+  })
+}
+
+// ## Denials
+
+test "a denial allows the recalls made by then, but not a later one" {
+  with_server(() => {
+    (matter, id) = contested_recall()
+    _ = matter.enter("08-10", ruling(id, "1a", "denied"))
+    expect matter.fields("a", "status pages_produced pages_recalled") == "excused 6 3"
+    expect matter.void(id).status() == 409 and matter.void(id).text_at("code") == "cited"
+
+    later = matter.enter("08-20", recall(page_range(4, 5)))
+    expect matter.fields("a", "reason") == "pages_recalled"
+    expect matter.standing("a") == "withheld needs_discussion from 08-20"
+    _ = matter.enter("08-25", acceptance(later))
+    expect matter.fields("a", "status pages_produced pages_recalled") == "excused 4 5"
+  })
+}
+
+test "a topic stays excused whatever is answered, produced or objected, until it's dropped" {
+  with_server(() => {
+    (matter, id) = usual_start()
+    _ = matter.enter("08-10", ruling(id, "1", "denied"))
+    for happened in [
+      response("1", "will_produce"),
+      production(page_range(1, 9), "1", completes: "1"),
+      objection("1", "privilege"),
+      discussion("1"),
+      ruling(id, "1", "no_decision"),
+      motion("1"),
+    ] {
+      _ = matter.enter("08-20", happened)
+      expect matter.fields("a", "status stage grounds discussed_on") == "excused closed [] -"
+    }
+
+    _ = matter.enter("08-25", narrowing("1a", `"drops": true`))
+    expect matter.column("status") == "dropped excused unanswered unanswered"
+  })
+}
+
+test "a grant beats that day's denial, until it's voided" {
+  with_server(() => {
+    (matter, id) = usual_start()
+    _ = matter.enter("08-10", ruling(id, "1a", "no_decision"))
+    granted = matter.enter("08-15", grant(id, "1b", by: "2026-08-31"))
+    denied = matter.enter("08-15", ruling(id, "1b", "denied"))
+    expect matter.fields("b", "status stage comply_by") == "unanswered order_overdue 08-31"
+    expect matter.void(granted).status() == 204
+    expect matter.fields("b", "status stage comply_by") == "excused closed -"
+    expect matter.void(denied).status() == 204
+    expect matter.fields("b", "status stage") == "withheld before_court"
   })
 }
 
@@ -1557,6 +1616,8 @@ fn set_up_firm(name: Str) -> Customer {
   _ = matter.enter("02-05", discussion("1"))
   moved = matter.enter("02-06", motion("1"))
   _ = matter.enter("02-07", ruling(moved, "1", "no_decision"))
+  _ = matter.enter("02-07", ruling(moved, "1a", "denied"))
+  _ = matter.enter("02-07", grant(moved, "1b", by: "2027-02-20"))
   _ = matter.void(matter.enter("02-01", response("2", "complete")))
   _ = clerk.put("{matter.path}/sets/P1/requests/3", "\{{request_details(["a", "c"])}}")
   _ = clerk.get("{matter.path}/sets/P1/requests/1/topics/a/pages")

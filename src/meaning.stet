@@ -58,6 +58,7 @@ spec fn decides(ruling: Ruling, decision: Decision) -> Bool {
       and ruling.comply_by is some(date)
       and order.comply_by == date.day_number()
       and order.has_scope == (ruling.scope is not none)
+    :denied => ruling.outcome is :denied
     :no_decision => ruling.outcome is :no_decision
   }
 }

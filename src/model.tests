@@ -39,7 +39,7 @@ pub data Installment {
 }
 
 // A grant holds the days that it allows, and whether it has a scope.
-pub type Verdict = grant(FewDays, Bool) | send_back
+pub type Verdict = grant(FewDays, Bool) | deny | send_back
 
 pub type Kind =
   | answer(Answer)
@@ -120,6 +120,7 @@ pub fn Step.event(self, id: Int) -> Event {
       comply_by: date_of(@day + days),
       scope: if has_scope { scope_of(id) } else { none },
     })
+    :rule(motion, :deny) => :ruling(Ruling { motion, about, outcome: :denied })
     :rule(motion, :send_back) => :ruling(Ruling { motion, about, outcome: :no_decision })
   }
 }
@@ -206,6 +207,7 @@ data Proceedings {
   first_grants: Map<Int, Int> = Map(),  // Each motion's day
   scoped: List<Int> = [],               // The grants that have a scope
   comply_by: Int? = none,
+  denied_on: Int? = none,
 }
 
 fn proceedings(steps: [Step], topic: Subject) -> Proceedings {
@@ -227,11 +229,19 @@ fn proceedings(steps: [Step], topic: Subject) -> Proceedings {
           if has_scope { court.scoped.push(id) }
           if not court.first_grants.has(motion) { court.first_grants[motion] = day }
         }
+        :deny => {
+          court.denied_on = day
+          court.comply_by = none
+        }
         :send_back => court.sent_back_on = day
       }
     }
 
-    if not comply_days.is_empty() { court.comply_by = comply_days.max() }
+    // Each day's grants come after its denials.
+    if not comply_days.is_empty() {
+      court.denied_on = none
+      court.comply_by = comply_days.max()
+    }
   }
 
   court
@@ -280,6 +290,11 @@ pub fn standing(steps: [Step], topic: Subject, due: Int, today: Int) -> Standing
         }
       }
     }
+  }
+
+  if court.denied_on is some(denied) {
+    grounds.clear()
+    withheld_days = held.contested_days.filter(day => day > denied)
   }
 
   // Go through the days. What reopens a topic comes before that day's word that it's finished.
@@ -333,8 +348,10 @@ pub fn standing(steps: [Step], topic: Subject, due: Int, today: Int) -> Standing
     (Status.dropped, Reason.agreement)
   } else if not grounds.is_empty() {
     (:withheld, :objection)
-  } else if not held.contested_days.is_empty() {
+  } else if not withheld_days.is_empty() {
     (:withheld, :pages_recalled)
+  } else if court.denied_on is not none {
+    (:excused, :motion_denied)
   } else if has_none {
     (:satisfied, :none_exist)
   } else if held.produced > 0 {
@@ -350,7 +367,7 @@ pub fn standing(steps: [Step], topic: Subject, due: Int, today: Int) -> Standing
   if status is :dropped { grounds.clear() }
   var talks = ours.filter(
     talk => talk.kind is :discuss
-      and status is not :dropped
+      and status is not :dropped | :excused
       and court.sent_back_on <= talk.day <= today
       and if not withheld_days.is_empty() {
         withheld_days.all(day => day <= talk.day)
@@ -359,7 +376,7 @@ pub fn standing(steps: [Step], topic: Subject, due: Int, today: Int) -> Standing
       }
   )
 
-  stage: Stage = if status is :dropped | :satisfied {
+  stage: Stage = if status is :dropped | :satisfied | :excused {
     :closed
   } else if not court.pending.is_empty() {
     :before_court

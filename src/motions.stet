@@ -32,8 +32,15 @@ pub fn first_grants(acts: [Act]) -> List<Day> {
   days.values().sorted()
 }
 
+// The day of the denial that's in force, if one is. Within a day, a grant beats it.
+pub fn denied_on(acts: [Act]) -> Day? {
+  day = try acts.filter(act => act.what is :ruled(_, :denied)).map(act => act.day).max()
+  if acts.any(act => act.what is :ruled(_, :granted(_)) and act.day >= day) { none } else { day }
+}
+
 // The day to comply by, if a grant is in force. Of one day's grants, that's the most lenient.
 pub fn comply_by(acts: [Act]) -> Day? {
+  if denied_on(acts) is not none { return none }
   grants = acts.filter_map(act => {
     :ruled(_, :granted(order)) = act.what else return none
     (act.day, order.comply_by)

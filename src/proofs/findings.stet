@@ -657,7 +657,7 @@ proof fn parts_of_a_finding(
     found.discuss_from == found.deadline + 1 and found.discussed_on is none
   } else {
     found.discuss_from
-        == (withheld_since(found.objections, own_pages)
+        == (withheld_since(found.objections, withholding_recall(acts, own_pages))
           else late_since(acts, recalls, found.deadline))
       and found.discussed_on == last_discussion(acts, found.discuss_from, today)
   }
