@@ -219,7 +219,60 @@ test "findings agree with the model, however two motions are ruled on" (
   for size in 3..=steps.size { expect_agreement(steps[..size], due, today, Subject.all) }
 }
 
-// This compares whole findings, and needs no model.
+// Rulings seldom fall among one topic's objections, answers and recalls. This tries each run of up
+// to four such steps, each on the day of the one before it or the next.
+test "findings agree with the model, whatever comes before and after a ruling" {
+  set_time_limit(120s)
+  page = Stamps { is_acme: true, from: 0, to: 0 }
+  opening: List<Kind> = [:move, :move, :object(true), :deliver(Installment { pages: page })]
+  kinds: List<Kind> = [
+    :rule(0, :grant(0, false)),
+    :rule(1, :grant(5, true)),
+    :rule(0, :deny),
+    :rule(1, :send_back),
+    :object(true),
+    :withdraw(2),
+    :answer(:complete),
+    :recall([page]),
+    :discuss,
+  ]
+
+  expect_agreement_on_runs(opening.map(kind => Step { day: 0, about: [:first_a], kind }), kinds, 4)
+}
+
+fn expect_agreement_on_runs(steps: [Step], kinds: [Kind], more: Int) {
+  expect_agreement(steps, due: 0, today: 5)
+  if more == 0 { return }
+  last_day = steps[steps.size - 1].day
+  for kind in kinds {
+    for day in max(last_day, 1)..=last_day + 1 {
+      expect_agreement_on_runs(steps + [Step { day, about: [:first_a], kind }], kinds, more - 1)
+    }
+  }
+}
+
+// The rest compare whole findings, or look at the steps alone, and need no model.
+test "a motion or a ruling changes nothing about a topic that it doesn't cover" (
+  moved: [Targets; 2],
+  hearings: [Hearing; 4],
+  next: Hearing,
+  due: FewDays,
+  today: FewDays,
+) {
+  steps = litigated(moved, hearings)
+  Hearing { day, about, motion, verdict, .. } = next
+  before = history_of(steps, today)
+  with_motion = history_of(steps + [Step { day, about, kind: :move }], today)
+  with_ruling = history_of(steps + [Step { day, about, kind: :rule(motion, verdict) }], today)
+  for subject in Subject.all {
+    found = before.finding_for(subject, due)
+    if not subject.is_in(about) { expect with_motion.finding_for(subject, due) == found }
+    if not (subject.is_in(about) and subject.is_in(moved[motion])) {
+      expect with_ruling.finding_for(subject, due) == found
+    }
+  }
+}
+
 test "a withdrawal changes nothing about a topic that its objection wasn't withholding" (
   steps: [Step; 8],
   day: FewDays,
