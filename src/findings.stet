@@ -7,7 +7,7 @@ import ./bates { Stamp }
 import ./calendar { Day }
 import ./docket { Entry }
 import ./events { Citation, Delivery }
-import ./facts { Act, Fact, Facts, What }
+import ./facts { Act, Decision, Fact, Facts, What }
 import ./meaning
 import ./motions
 import ./pages { Ledger, Mark, Span }
@@ -101,14 +101,33 @@ fn is_last_word(said_on: Day?, reopened_on: Day?) -> Bool {
   said >= reopened
 }
 
-spec fn stands(acts: [Act], objection: Act) -> Bool {
-  objection.what is :objected and not any act in acts { act.what == :withdrew(objection.entry) }
+spec fn narrows(act: Act) -> Bool {
+  match act.what {
+    :narrowed => true
+    :ruled(_, :granted(order)) => order.has_scope
+    else => false
+  }
 }
 
-// Whether `act` is the earliest withdrawal of an objection that was withholding the topic.
+// Whether the objection is withholding the topic.
+spec fn stands(acts: [Act], objection: Act) -> Bool {
+  objection.what is :objected
+    and not motions.is_denied(acts)
+    and not (any day: Day {
+      motions.is_first_granted_on(acts, day) and objection.day <= day
+    })
+    and not any act in acts { act.what == :withdrew(objection.entry) }
+}
+
+// Whether `act` is the earliest withdrawal of an objection that withheld the topic, and that no
+// grant had lifted.
 spec fn lifts(acts: [Act], act: Act) -> Bool {
   act.what is :withdrew(id)
-    and (any objection in acts { objection.what is :objected and objection.entry == id })
+    and (any objection in acts {
+      objection.what is :objected
+        and objection.entry == id
+        and not motions.is_granted_between(acts, objection.day, act.day)
+    })
     and every other in acts {
       if other.what == act.what { act.day <= other.day }
     }
@@ -116,8 +135,9 @@ spec fn lifts(acts: [Act], act: Act) -> Bool {
 
 spec fn finishes(act: Act) -> Bool { act.what is :completed | :none_exist }
 
+// Whether `act` is a promise or a lifting, or is from the day of a motion's earliest grant.
 spec fn calls_for_more(acts: [Act], act: Act) -> Bool {
-  act.what is :promised(_) or lifts(acts, act)
+  act.what is :promised(_) or lifts(acts, act) or motions.is_first_granted_on(acts, act.day)
 }
 
 // Whether `act` is a delivery, on a day that began with `none_exist` standing.
@@ -162,7 +182,7 @@ spec fn finishes_anew(acts: [Act], act: Act) -> Bool {
 }
 
 spec fn changes_topic(acts: [Act], act: Act) -> Bool {
-  lifts(acts, act) or reopens(acts, act) or finishes_anew(acts, act) or act.what is :narrowed
+  lifts(acts, act) or reopens(acts, act) or finishes_anew(acts, act) or narrows(act)
 }
 
 fn standing_objections(acts: [Act]) -> List<Act> {
@@ -175,6 +195,11 @@ fn standing_objections(acts: [Act]) -> List<Act> {
   if motions.denied_on(acts) is not none { return [] }
   withdrawn = Set.of(acts.filter_map(act => if act.what is :withdrew(id) { id } else { none }))
   granted_on = motions.first_grants(acts).max()
+  prove every act in acts {
+    (granted_on is some(last) and act.day <= last)
+      == any day: Day { motions.is_first_granted_on(acts, day) and act.day <= day }
+  }
+
   acts.filter(
     act => act.what is :objected
       and not withdrawn.has(act.entry)
@@ -202,7 +227,8 @@ fn first_withdrawals(acts: [Act]) -> Map<Int, Day> {
 
 spec fn lifted_on(acts: [Act], objection: Act) -> Day? {
   if objection.what is not :objected { return none }
-  acts.filter(act => act.what == :withdrew(objection.entry)).map(act => act.day).min()
+  day = try acts.filter(act => act.what == :withdrew(objection.entry)).map(act => act.day).min()
+  if motions.is_granted_between(acts, objection.day, day) { none } else { day }
 }
 
 // The days on which a withdrawal lifted an objection. One that a grant had lifted doesn't count.
@@ -213,11 +239,24 @@ fn lifting_days(acts: [Act]) -> List<Day> {
   }
 
   withdrawn = first_withdrawals(acts)
+  grants = motions.first_grants(acts)
   prove every act in acts {
-    if act.what is :objected { withdrawn.get(act.entry) == lifted_on(acts, act) }
+    if act.what is :objected {
+      withdrawn.get(act.entry)
+        == acts.filter(other => other.what == :withdrew(act.entry)).map(other => other.day).min()
+    }
   }
 
-  grants = motions.first_grants(acts)
+  prove every first: Day, last: Day {
+    has_between(grants, first, last) == motions.is_granted_between(acts, first, last)
+  }
+
+  prove every objection in acts {
+    if lifted_on(acts, objection) is some(day) {
+      any act in acts { lifts(acts, act) and act.day == day }
+    }
+  }
+
   acts.filter_map(act => {
     if act.what is not :objected { return none }
     day = try withdrawn.get(act.entry)
@@ -226,6 +265,10 @@ fn lifting_days(acts: [Act]) -> List<Day> {
 }
 
 fn has_between(sorted: [Day], first: Day, last: Day) -> Bool {
+  claim if sorted.is_sorted() {
+    result == any day in sorted { first <= day <= last }
+  }
+
   sorted.get(sorted.partition_point(day => day < first)) is some(next) and next <= last
 }
 
@@ -265,8 +308,21 @@ fn reopening_days(acts: [Act]) -> List<Day> {
     if takes_back(acts, act) { result.has(act.day) }
   }
 
-  days =
-    lifting_days(acts) + motions.first_grants(acts) + days_of(acts, act => act.what is :promised(_))
+  grants = motions.first_grants(acts)
+  prove every day in grants {
+    motions.is_first_granted_on(acts, day)
+      and any act in acts { calls_for_more(acts, act) and act.day == day }
+  }
+
+  days = lifting_days(acts) + grants + days_of(acts, act => act.what is :promised(_))
+
+  prove every day in days {
+    any act in acts { calls_for_more(acts, act) and act.day == day }
+  }
+
+  prove every act in acts {
+    if calls_for_more(acts, act) { days.has(act.day) }
+  }
 
   // Each `none_exist` stands until the next of those days, or the next delivery.
   disclaimers = days_of(acts, act => act.what is :none_exist)
@@ -298,13 +354,15 @@ fn reason_from(acts: [Act], objections: [Act], has_pages: Bool, has_open_recall:
 
   claim (result.status is :withheld)
     == (not is_dropped and (not objections.is_empty() or has_open_recall))
-  claim if result.status is not :dropped | :withheld {
+  claim (result.status is :excused)
+    == (result.status is not :dropped | :withheld and motions.is_denied(acts))
+  claim if result.status is not :dropped | :withheld | :excused {
     (result.status is :satisfied) == any act in acts {
       is_final(acts, act) and (act.what is :none_exist or (act.what is :completed and has_pages))
     }
   }
 
-  claim if result.status is not :dropped | :withheld {
+  claim if result.status is not :dropped | :withheld | :excused {
     (result.status is :unanswered)
       == (not has_pages and not any act in acts {
         (finishes(act) and is_final(acts, act)) or act.what is :promised(_)
@@ -495,8 +553,11 @@ spec fn is_kept_back(acts: [Act], ledger: Ledger, page: Int, recall: Mark) -> Bo
   was_delivered(acts, page) and ledger.has_mark(page, recall) and recall.state is not :delivered
 }
 
+// Whether that withholds the topic, since nobody accepted it and no denial allows it.
 spec fn is_contested(acts: [Act], ledger: Ledger, page: Int, recall: Mark) -> Bool {
-  is_kept_back(acts, ledger, page, recall) and recall.state is :recalled
+  is_kept_back(acts, ledger, page, recall)
+    and recall.state is :recalled
+    and not any day: Day { motions.is_denied_on(acts, day) and recall.day <= day }
 }
 
 fn pages_delivered(acts: [Act], ledger: Ledger) -> Ledger {
@@ -551,6 +612,13 @@ fn weigh(acts: [Act], ledger: Ledger, recalls: Recalls, due: Day, today: Day) ->
     }
   }
 
+  // No discussion counts that's from before a motion was sent back.
+  claim every day: Day {
+    if result.stage is not :closed and motions.is_sent_back_on(acts, day) {
+      day <= result.discuss_from
+    }
+  }
+
   // A topic that's owed and not withheld needs a discussion after its deadline and each change to
   // it. Nothing else puts that day off.
   claim if result.reason.status is :promised | :unanswered {
@@ -567,6 +635,7 @@ fn weigh(acts: [Act], ledger: Ledger, recalls: Recalls, due: Day, today: Day) ->
 
   claim if result.reason.status is :promised | :unanswered {
     result.discuss_from == result.deadline + 1
+      or motions.is_sent_back_on(acts, result.discuss_from)
       or lost_pages_on(acts, recalls, result.discuss_from)
       or any act in acts { act.day == result.discuss_from and changes_topic(acts, act) }
   }
@@ -578,13 +647,16 @@ fn weigh(acts: [Act], ledger: Ledger, recalls: Recalls, due: Day, today: Day) ->
         and is_final(acts, answer) {
       result.discuss_from <= max(answer.day, result.deadline + 1)
         or lost_pages_on(acts, recalls, result.discuss_from)
-        or any act in acts { act.what is :narrowed and act.day == result.discuss_from }
+        or motions.is_sent_back_on(acts, result.discuss_from)
+        or any act in acts { narrows(act) and act.day == result.discuss_from }
     }
   }
 
-  // For one that's withheld, that day is only set by what still withholds it.
+  // For one that's withheld, that day is only set by a motion that was sent back, and by
+  // what still withholds it.
   claim if result.reason.status is :withheld {
     (any act in acts { stands(acts, act) and act.day == result.discuss_from })
+      or motions.is_sent_back_on(acts, result.discuss_from)
       or any page: Int, recall: Mark {
         is_contested(acts, ledger, page, recall) and recall.day == result.discuss_from
       }
@@ -601,7 +673,8 @@ fn weigh(acts: [Act], ledger: Ledger, recalls: Recalls, due: Day, today: Day) ->
     }
   }
 
-  // Only an agreement drops a topic. Otherwise, an objection withholds it until that's withdrawn.
+  // Only an agreement drops a topic. Otherwise, an objection withholds it for as long as that
+  // stands.
   spec is_dropped = any act in acts { act.what is :dropped }
   claim (result.reason.status is :dropped) == is_dropped
   claim (result.reason is :objection) == (not is_dropped and any act in acts { stands(acts, act) })
@@ -612,15 +685,19 @@ fn weigh(acts: [Act], ledger: Ledger, recalls: Recalls, due: Day, today: Day) ->
       and ((any act in acts { stands(acts, act) })
         or any page: Int, recall: Mark { is_contested(acts, ledger, page, recall) }))
 
+  // Otherwise a denial excuses it, whatever else has happened.
+  claim (result.reason.status is :excused)
+    == (result.reason.status is not :dropped | :withheld and motions.is_denied(acts))
+
   // Otherwise it's satisfied just if that was the last word, and unanswered if no word stands.
   spec has_pages = not result.produced.is_empty()
-  claim if result.reason.status is not :dropped | :withheld {
+  claim if result.reason.status is not :dropped | :withheld | :excused {
     (result.reason.status is :satisfied) == any act in acts {
       is_final(acts, act) and (act.what is :none_exist or (act.what is :completed and has_pages))
     }
   }
 
-  claim if result.reason.status is not :dropped | :withheld {
+  claim if result.reason.status is not :dropped | :withheld | :excused {
     (result.reason.status is :unanswered)
       == (not has_pages and not any act in acts {
         (finishes(act) and is_final(acts, act)) or act.what is :promised(_)
@@ -631,14 +708,26 @@ fn weigh(acts: [Act], ledger: Ledger, recalls: Recalls, due: Day, today: Day) ->
     any act in acts { act.what is :none_exist and is_final(acts, act) }
   }
 
+  // An open topic is with the court just if a motion is pending or a grant is in force.
+  claim result.motion == motions.pending(acts) and result.comply_by == motions.comply_by(acts)
+  spec is_with_court = result.motion is not none or result.comply_by is not none
+  claim if result.stage is not :closed {
+    (result.stage is :before_court) == (result.motion is not none)
+      and (result.stage is :ordered)
+        == (result.motion is none and result.comply_by is some(by) and today <= by)
+      and (result.stage is :order_overdue)
+        == (result.motion is none and result.comply_by is some(day) and today > day)
+  }
+
   // Nothing that's owed goes unlisted, and nothing else is listed unless it's withheld.
   claim result.is_deficiency()
     == (result.reason.status is :withheld
-      or (result.reason.status is :promised | :unanswered and today > result.deadline))
-  claim (result.stage is :closed) == (result.reason.status is :satisfied | :dropped)
-  claim if today <= result.deadline { result.stage is :closed | :not_yet_due }
-  claim if today > result.deadline and result.reason.status is not :satisfied | :dropped {
-    result.stage is :needs_discussion | :ready and result.is_deficiency()
+      or (result.reason.status is :promised | :unanswered
+        and (today > result.deadline or is_with_court)))
+  claim (result.stage is :closed) == (result.reason.status is :satisfied | :dropped | :excused)
+  claim if today <= result.deadline and not is_with_court { result.stage is :closed | :not_yet_due }
+  claim if today > result.deadline and result.stage is not :closed {
+    (is_with_court or result.stage is :needs_discussion | :ready) and result.is_deficiency()
   }
 
   // Its pages are those that were delivered for it, and that the ledger has in hand.
@@ -656,6 +745,12 @@ fn weigh(acts: [Act], ledger: Ledger, recalls: Recalls, due: Day, today: Day) ->
   own_pages = pages_delivered(acts, ledger)
   produced = own_pages.in_hand()
   recalled_on = withholding_recall(acts, own_pages)
+  prove if recalled_on is some(day) {
+    any page: Int, recall: Mark {
+      is_contested(acts, ledger, page, recall) and recall.day == day
+    }
+  }
+
   reason = reason_from(
     acts,
     objections,
@@ -709,17 +804,15 @@ pub fn assess(
   due: Day,
   today: Day,
 ) -> Finding {
-  // Every fact that cites the topic is weighed, and no other. So an extension of another request,
-  // or an objection to another topic, changes nothing here.
-  claim result == weigh(
-    facts.filter(fact => cites(fact, topic)).map(fact => fact.act),
-    ledger,
-    recalls,
-    due,
-    today,
-  )
+  // Every fact that cites the topic is weighed, but for a ruling whose motion doesn't, and no
+  // other. So an extension of another request, or an objection or a motion on another topic,
+  // changes nothing.
+  spec cited = facts.filter(fact => cites(fact, topic)).map(fact => fact.act)
+  claim result
+    == weigh(cited.filter(act => not motions.is_stray(cited, act)), ledger, recalls, due, today)
 
   acts = facts.filter(fact => is_about(fact, topic)).map(fact => fact.act)
+  prove acts == cited
   weigh(motions.without_stray_rulings(acts), ledger, recalls, due, today)
 }
 
@@ -772,11 +865,22 @@ pub proof fn finding_follows_the_docket(
   claim (found.stage is not :closed) == rules.is_owed(entries, topic)
   claim found.is_deficiency() == rules.is_deficient(entries, topic, due, today)
 
-  // Nothing that's owed is called satisfied or dropped, and nothing that's late not yet due.
+  // Nothing that's owed is called satisfied, dropped or excused, and nothing that's late not yet
+  // due.
   claim (found.reason.status is :dropped) == rules.is_dropped(entries, topic)
-  claim (found.reason.status is :satisfied | :dropped) != rules.is_owed(entries, topic)
+  claim (found.reason.status is :excused) == rules.is_excused(entries, topic)
+  claim (found.reason.status is :satisfied | :dropped | :excused) != rules.is_owed(entries, topic)
   claim (found.stage is :not_yet_due)
-    == (rules.is_owed(entries, topic) and not rules.is_late(entries, topic, due, today))
+    == (rules.is_owed(entries, topic)
+      and not rules.is_late(entries, topic, due, today)
+      and not rules.is_with_court(entries, topic))
+
+  // Its motion, its day to comply by and its stage with the court go by the rulings that cover it.
+  claim rules.are_proceedings(entries, topic, found.motion, found.comply_by)
+  claim found.stage is :closed or rules.is_court_stage(entries, topic, today, found.stage)
+
+  // Once a motion is granted, it stays on the list until it's called finished, dropped or denied.
+  claim found.is_deficiency() or rules.are_grants_settled(entries, topic)
 
   // No topic is satisfied by an answer from before an objection that withheld it was lifted.
   claim if found.reason.status is :satisfied { rules.is_answered_in_full(entries, topic) }
@@ -784,16 +888,22 @@ pub proof fn finding_follows_the_docket(
   // Nor does one say that nothing exists, if pages have come for it since that was last said.
   claim if found.reason is :none_exist { rules.is_disclaimed_since_its_pages(entries, topic) }
 
-  acts =
+  cited =
     facts.about(topic.set, topic.request).filter(fact => cites(fact, topic)).map(fact => fact.act)
+  acts = cited.filter(act => not motions.is_stray(cited, act))
   prove found == weigh(acts, facts.ledger, facts.recalls, due, today)
-  prove are_acts_of(acts, facts, topic)
+  acts_are_cited(acts, cited, facts, topic)
   acts_match_entries(acts, facts, entries, topic)
   delivery_days_match_entries(acts, facts, entries, topic)
   pages_match_entries(acts, facts, entries, topic)
   deadline_follows(acts, facts.ledger, facts.recalls, entries, topic, due, today, found)
   withholding_follows(acts, facts.ledger, facts.recalls, entries, topic, due, today, found)
   owing_follows(acts, facts.ledger, facts.recalls, entries, topic, due, today, found)
+  proceedings_follow(acts, facts.ledger, facts.recalls, entries, topic, due, today, found)
+  if not found.is_deficiency() {
+    settlement_follows(acts, facts.ledger, facts.recalls, entries, topic, due, today, found)
+  }
+
   if found.reason.status is :satisfied {
     satisfaction_follows(acts, facts.ledger, facts.recalls, entries, topic, due, today, found)
   }
@@ -815,11 +925,15 @@ pub proof fn finding_follows_the_docket(
 // Whether `act` withdraws an objection that wasn't withholding the topic, or was already lifted.
 spec fn lifts_nothing(acts: [Act], act: Act) -> Bool {
   act.what is :withdrew(id)
-    and ((not any objection in acts { objection.what is :objected and objection.entry == id })
-      or any earlier in acts { earlier.what == act.what and earlier.day <= act.day })
+    and ((not any objection in acts {
+      objection.what is :objected
+        and objection.entry == id
+        and not motions.is_granted_between(acts, objection.day, act.day)
+    }) or any earlier in acts { earlier.what == act.what and earlier.day <= act.day })
 }
 
-// Such a withdrawal changes no part of the topic's finding. Nor does any, if the topic was dropped.
+// Such a withdrawal changes no part of the topic's finding. Nor does any, if the topic was dropped
+// or a denial is in force.
 pub proof fn idle_withdrawal_changes_nothing(
   acts: [Act],
   act: Act,
@@ -830,7 +944,9 @@ pub proof fn idle_withdrawal_changes_nothing(
   today: Day,
 ) {
   require act.what is :withdrew(_) and more == acts + [act]
-  require lifts_nothing(acts, act) or any other in acts { other.what is :dropped }
+  require lifts_nothing(acts, act)
+    or motions.is_denied(acts)
+    or any other in acts { other.what is :dropped }
 
   claim if weigh(acts, ledger, recalls, due, today) returns found {
     weigh(more, ledger, recalls, due, today) == found
@@ -840,13 +956,15 @@ pub proof fn idle_withdrawal_changes_nothing(
     (weigh(more, ledger, recalls, due, today), weigh(acts, ledger, recalls, due, today))
   parts_of_a_finding(more, ledger, recalls, due, today, after)
   parts_of_a_finding(acts, ledger, recalls, due, today, before)
+  rulings_stay(acts, act, more)
   pages_stay(acts, act, more, ledger, recalls)
   dates_stay(acts, act, more, due, before.discuss_from, today)
   if lifts_nothing(acts, act) {
     objections_stay(acts, act, more)
     liftings_stay(acts, act, more)
     reopenings_stay(acts, act, more)
-    has_open_recall = pages_delivered(acts, ledger).last_open_recall() is not none
+    prove late_since(more, recalls, before.deadline) == late_since(acts, recalls, before.deadline)
+    has_open_recall = withholding_recall(acts, pages_delivered(acts, ledger)) is not none
     reason_stays(
       acts,
       act,
@@ -857,10 +975,44 @@ pub proof fn idle_withdrawal_changes_nothing(
     )
   }
 
+  prove withholding_recall(more, pages_delivered(more, ledger))
+    == withholding_recall(acts, pages_delivered(acts, ledger))
   prove after.objections == before.objections and after.produced == before.produced
   prove after.reason == before.reason
   prove after.deadline == before.deadline
-  prove after.discuss_from == before.discuss_from
+  prove after.discuss_from == before.discuss_from by { cases lifts_nothing(acts, act) }
+
   prove after.discussed_on == before.discussed_on
   prove after.narrowing == before.narrowing
+}
+
+// A fact that doesn't cite the topic changes no part of its finding. Nor does a ruling that does,
+// unless its motion does too.
+pub proof fn stray_fact_changes_nothing(
+  topic: TopicName,
+  facts: [Fact],
+  fact: Fact,
+  more: [Fact],
+  ledger: Ledger,
+  recalls: Recalls,
+  due: Day,
+  today: Day,
+) {
+  require more == facts + [fact]
+  require not cites(fact, topic)
+    or (fact.act.what is :ruled(id, _) and not any motion in facts {
+      motion.act.what is :moved and motion.act.entry == id and cites(motion, topic)
+    })
+
+  claim if assess(topic, facts, ledger, recalls, due, today) returns found {
+    assess(topic, more, ledger, recalls, due, today) == found
+  }
+
+  before = facts.filter(other => cites(other, topic)).map(other => other.act)
+  after = more.filter(other => cites(other, topic)).map(other => other.act)
+  if cites(fact, topic) {
+    stray_ruling_is_left_out(before, fact.act, after)
+  } else {
+    prove after == before
+  }
 }

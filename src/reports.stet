@@ -90,7 +90,9 @@ fn History.assess(self, request: Request, topic: Topic, due: Day) -> Finding {
     result.stage,
     result.deadline,
   )
+  claim rules.are_proceedings(@entries, name_of(request, topic), result.motion, result.comply_by)
   claim result.is_deficiency() == rules.is_deficient(@entries, name_of(request, topic), due, @today)
+  claim result.is_deficiency() or rules.are_grants_settled(@entries, name_of(request, topic))
 
   name = TopicName { set: request.set_code, request: request.number, label: topic.label }
   facts = @facts.about(request.set_code, request.number)
@@ -123,8 +125,13 @@ spec fn TopicView.shows(self, topic: Topic, finding: Finding) -> Bool {
     and @reason == finding.reason
     and @stage == finding.stage
     and @deadline.day_number() == finding.deadline
-    and (@stage is :closed
-      or (@discuss_from is some(from) and from.day_number() == finding.discuss_from))
+    and @motion == finding.motion
+    and @comply_by.map(date => Int(date.day_number())) == finding.comply_by
+    and match @stage {
+      :closed => true
+      :before_court | :ordered | :order_overdue => @discuss_from is none and @discussed_on is none
+      else => @discuss_from is some(from) and from.day_number() == finding.discuss_from
+    }
 }
 
 fn History.topic_view(self, topic: Topic, finding: Finding) -> TopicView {
@@ -154,6 +161,12 @@ fn History.topic_view(self, topic: Topic, finding: Finding) -> TopicView {
 spec fn History.is_shown_by(self, view: TopicView, topic: TopicName, due: Day) -> Bool {
   deadline = view.deadline.day_number()
   rules.is_standing(@entries, topic, due, @today, view.status, view.stage, deadline)
+    and rules.are_proceedings(
+      @entries,
+      topic,
+      view.motion,
+      view.comply_by.map(date => Int(date.day_number())),
+    )
 }
 
 // `entries` has the ids of the docket's entries that cite it.
@@ -262,6 +275,17 @@ fn History.deficiencies(self, case: Case, served: [Served], stage: Stage?) -> De
         due = one.set.due_day(case)
         if rules.is_deficient(@entries, name_of(request, topic), due, @today)
             and (stage is none or stage == @assess(request, topic, due).stage) {
+          any item in result.items { item.names(one.set, request, topic) }
+        }
+      }
+    }
+  }
+
+  // Nor is a topic that a grant covers, until it's called finished, dropped or denied.
+  claim every one in served {
+    every request in one.requests {
+      every topic in request.topic_list() {
+        if stage is none and not rules.are_grants_settled(@entries, name_of(request, topic)) {
           any item in result.items { item.names(one.set, request, topic) }
         }
       }

@@ -3,16 +3,34 @@ part of findings
 
 spec fn are_acts_of(acts: [Act], facts: Facts, topic: TopicName) -> Bool {
   (every fact: Fact {
-    if facts.has(fact) and cites(fact, topic) { acts.has(fact.act) }
+    if facts.has(fact) and cites(fact, topic) and not motions.is_stray(acts, fact.act) {
+      acts.has(fact.act)
+    }
   })
     and every act in acts {
-      any fact: Fact { facts.has(fact) and cites(fact, topic) and fact.act == act }
+      not motions.is_stray(acts, act)
+        and any fact: Fact { facts.has(fact) and cites(fact, topic) and fact.act == act }
     }
+}
+
+proof fn acts_are_cited(acts: [Act], cited: [Act], facts: Facts, topic: TopicName) {
+  require cited == facts.about(topic.set, topic.request)
+    .filter(fact => cites(fact, topic))
+    .map(fact => fact.act)
+  require acts == cited.filter(act => not motions.is_stray(cited, act))
+
+  claim are_acts_of(acts, facts, topic)
+
+  prove every act in cited {
+    if act.what is :moved { acts.has(act) }
+  }
+
+  prove every act: Act { motions.is_stray(acts, act) == motions.is_stray(cited, act) }
 }
 
 spec fn match_entries(acts: [Act], entries: [Entry], topic: TopicName) -> Bool {
   (every act in acts {
-    act.what is :delivered(_) or any entry in entries {
+    act.what is :delivered(_) | :ruled(_, _) or any entry in entries {
       rules.tells(entry, topic, act.what)
         and act.entry == entry.id
         and act.day == meaning.day_of(entry)
@@ -20,13 +38,96 @@ spec fn match_entries(acts: [Act], entries: [Entry], topic: TopicName) -> Bool {
   })
     and every entry in entries {
       every what: What {
-        if rules.tells(entry, topic, what) {
+        if what is not :ruled(_, _) and rules.tells(entry, topic, what) {
           any act in acts {
             act.what == what and act.entry == entry.id and act.day == meaning.day_of(entry)
           }
         }
       }
     }
+    and match_rulings(acts, entries, topic)
+}
+
+spec fn match_rulings(acts: [Act], entries: [Entry], topic: TopicName) -> Bool {
+  (every day: Day {
+    motions.is_first_granted_on(acts, day) == rules.is_first_granted_on(entries, topic, day)
+  })
+    and (every day: Day {
+      motions.is_denied_on(acts, day) == rules.is_denied_on(entries, topic, day)
+    })
+    and (every day: Day {
+      motions.is_sent_back_on(acts, day) == rules.is_sent_back_on(entries, topic, day)
+    })
+    and (every by: Day {
+      motions.is_ordered_by(acts, by) == rules.is_ordered_by(entries, topic, by)
+    })
+    and (every first: Day, last: Day {
+      motions.is_granted_between(acts, first, last)
+        == rules.is_granted_between(entries, topic, first, last)
+    })
+    and every id: Int {
+      motions.is_pending(acts, id) == rules.is_pending(entries, topic, id)
+    }
+}
+
+spec fn match_motions(acts: [Act], entries: [Entry], topic: TopicName) -> Bool {
+  every id: Int {
+    rules.is_moved(entries, topic, id) == any act in acts { act.what is :moved and act.entry == id }
+  }
+}
+
+spec fn match_decisions(acts: [Act], entries: [Entry], topic: TopicName) -> Bool {
+  (every act in acts {
+    if act.what is :ruled(id, decision) { rules.was_ruled(entries, topic, act.day, id, decision) }
+  })
+    and every day: Day, id: Int, decision: Decision {
+      if rules.was_ruled(entries, topic, day, id, decision) {
+        any act in acts { act.what == :ruled(id, decision) and act.day == day }
+      }
+    }
+}
+
+proof fn decisions_match_entries(acts: [Act], facts: Facts, entries: [Entry], topic: TopicName) {
+  require facts.are_stated_by(entries) and are_acts_of(acts, facts, topic)
+
+  claim match_motions(acts, entries, topic)
+  claim match_decisions(acts, entries, topic)
+
+  prove every entry: Entry, about: Citation {
+    if entries.has(entry)
+        and rules.covers(about, topic)
+        and meaning.says(entry.event.value, about, :moved) {
+      any act in acts { act.what is :moved and act.entry == entry.id }
+    }
+  } by {
+    prove facts.has(Fact {
+      about,
+      act: Act { entry: entry.id, day: meaning.day_of(entry), what: :moved },
+    })
+  }
+
+  prove match_motions(acts, entries, topic)
+  prove every entry: Entry, about: Citation, id: Int, decision: Decision {
+    if entries.has(entry)
+        and rules.covers(about, topic)
+        and rules.is_moved(entries, topic, id)
+        and meaning.says(entry.event.value, about, :ruled(id, decision)) {
+      any act in acts {
+        act.what == :ruled(id, decision) and act.day == meaning.day_of(entry)
+      }
+    }
+  } by {
+    prove facts.has(Fact {
+      about,
+      act: Act { entry: entry.id, day: meaning.day_of(entry), what: :ruled(id, decision) },
+    })
+  }
+}
+
+proof fn rulings_match_entries(acts: [Act], entries: [Entry], topic: TopicName) {
+  require match_motions(acts, entries, topic) and match_decisions(acts, entries, topic)
+
+  claim match_rulings(acts, entries, topic)
 }
 
 proof fn acts_match_entries(acts: [Act], facts: Facts, entries: [Entry], topic: TopicName) {
@@ -34,8 +135,14 @@ proof fn acts_match_entries(acts: [Act], facts: Facts, entries: [Entry], topic: 
 
   claim match_entries(acts, entries, topic)
 
+  prove match_rulings(acts, entries, topic) by {
+    decisions_match_entries(acts, facts, entries, topic)
+    rulings_match_entries(acts, entries, topic)
+  }
+
   prove every entry: Entry, about: Citation, what: What {
     if entries.has(entry)
+        and what is not :ruled(_, _)
         and rules.covers(about, topic)
         and meaning.says(entry.event.value, about, what) {
       any act in acts {
@@ -286,9 +393,64 @@ proof fn withholding_follows(
 
   claim (found.reason.status is :dropped) == rules.is_dropped(entries, topic)
   claim (found.reason.status is :withheld) == rules.is_withheld(entries, topic)
+  claim (found.reason.status is :excused) == rules.is_excused(entries, topic)
 
   withholdings_match_entries(acts, ledger, entries, topic)
-  prove if found.reason.status is :withheld { withholds_on(acts, ledger, found.discuss_from) }
+  prove every act in acts {
+    if stands(acts, act) { withholds_on(acts, ledger, act.day) }
+  }
+
+  prove every page: Int, recall: Mark {
+    if is_contested(acts, ledger, page, recall) { withholds_on(acts, ledger, recall.day) }
+  }
+
+  prove if found.reason.status is :withheld {
+    any day: Day { withholds_on(acts, ledger, day) }
+  }
+}
+
+proof fn proceedings_follow(
+  acts: [Act],
+  ledger: Ledger,
+  recalls: Recalls,
+  entries: [Entry],
+  topic: TopicName,
+  due: Day,
+  today: Day,
+  found: Finding,
+) {
+  require match_rulings(acts, entries, topic) and found == weigh(acts, ledger, recalls, due, today)
+
+  claim rules.are_proceedings(entries, topic, found.motion, found.comply_by)
+  claim rules.is_with_court(entries, topic)
+    == (found.motion is not none or found.comply_by is not none)
+  claim found.stage is :closed or rules.is_court_stage(entries, topic, today, found.stage)
+
+  prove if found.comply_by is some(by) {
+    motions.is_ordered_by(acts, by) and rules.is_ordered_by(entries, topic, by)
+  }
+}
+
+proof fn settlement_follows(
+  acts: [Act],
+  ledger: Ledger,
+  recalls: Recalls,
+  entries: [Entry],
+  topic: TopicName,
+  due: Day,
+  today: Day,
+  found: Finding,
+) {
+  require match_entries(acts, entries, topic)
+  require found == weigh(acts, ledger, recalls, due, today) and not found.is_deficiency()
+
+  claim rules.are_grants_settled(entries, topic)
+
+  prove every day: Day {
+    if motions.is_first_granted_on(acts, day) {
+      any act in acts { takes_back(acts, act) and act.day == day }
+    }
+  }
 }
 
 proof fn calls_for_more_match_entries(acts: [Act], entries: [Entry], topic: TopicName) {
@@ -304,6 +466,23 @@ proof fn calls_for_more_match_entries(acts: [Act], entries: [Entry], topic: Topi
     if lifts(acts, act) {
       any entry in entries {
         rules.lifts(entries, entry, topic) and meaning.day_of(entry) == act.day
+      }
+    }
+  }
+
+  prove every act in acts {
+    if act.what is :promised(by) {
+      any entry in entries {
+        rules.tells(entry, topic, :promised(by)) and meaning.day_of(entry) == act.day
+      }
+    }
+  }
+
+  prove every act in acts {
+    if motions.is_first_granted_on(acts, act.day) {
+      any entry in entries {
+        rules.is_first_granted_on(entries, topic, meaning.day_of(entry))
+          and meaning.day_of(entry) == act.day
       }
     }
   }
@@ -382,21 +561,29 @@ proof fn owing_follows(
   claim found.is_deficiency() == rules.is_deficient(entries, topic, due, today)
 
   withholding_follows(acts, ledger, recalls, entries, topic, due, today, found)
+  proceedings_follow(acts, ledger, recalls, entries, topic, due, today, found)
   has_pages_follows(acts, ledger, entries, topic, found.produced)
   last_word_matches_entries(acts, entries, topic, not found.produced.is_empty())
 }
 
 proof fn final_answer_follows_withdrawal(acts: [Act], answer: Act, objection: Act) {
   require is_final(acts, answer) and acts.has(objection) and objection.what is :objected
-  require not stands(acts, objection)
+  require not stands(acts, objection) and not motions.is_denied(acts)
 
-  claim any act in acts {
+  claim motions.is_granted_between(acts, objection.day, answer.day) or any act in acts {
     act.what == :withdrew(objection.entry) and act.day <= answer.day
   }
 
   withdrawals = acts.filter(act => act.what == :withdrew(objection.entry))
   if withdrawals.min_by(act => act.day) is some(first) {
-    prove lifts(acts, first) and takes_back(acts, first)
+    prove motions.is_granted_between(acts, objection.day, first.day)
+      or (lifts(acts, first) and takes_back(acts, first))
+  }
+
+  prove every day: Day {
+    if motions.is_first_granted_on(acts, day) {
+      any act in acts { takes_back(acts, act) and act.day == day }
+    }
   }
 }
 
@@ -417,6 +604,31 @@ proof fn final_disclaimer_follows_deliveries(acts: [Act], disclaimer: Act) {
   }
 }
 
+proof fn full_answer_matches_entries(acts: [Act], entries: [Entry], topic: TopicName, answer: Act) {
+  require match_entries(acts, entries, topic) and acts.has(answer) and finishes(answer)
+  require every objection in acts {
+    objection.what is not :objected
+      or motions.is_granted_between(acts, objection.day, answer.day)
+      or any act in acts {
+        act.what == :withdrew(objection.entry) and act.day <= answer.day
+      }
+  }
+
+  claim rules.is_answered_in_full(entries, topic)
+
+  prove any entry in entries {
+    rules.calls_finished(entry, topic) and meaning.day_of(entry) == answer.day
+  }
+
+  prove every objection in entries {
+    not rules.tells(objection, topic, :objected)
+      or rules.is_granted_between(entries, topic, meaning.day_of(objection), answer.day)
+      or any entry in entries {
+        rules.tells(entry, topic, :withdrew(objection.id)) and meaning.day_of(entry) <= answer.day
+      }
+  }
+}
+
 proof fn satisfaction_follows(
   acts: [Act],
   ledger: Ledger,
@@ -433,14 +645,21 @@ proof fn satisfaction_follows(
   claim rules.is_answered_in_full(entries, topic)
   claim if found.reason is :none_exist { rules.is_disclaimed_since_its_pages(entries, topic) }
 
+  prove not motions.is_denied(acts)
   prove every answer: Act, objection: Act {
     if is_final(acts, answer) and acts.has(objection) and objection.what is :objected {
-      any act in acts {
+      motions.is_granted_between(acts, objection.day, answer.day) or any act in acts {
         act.what == :withdrew(objection.entry) and act.day <= answer.day
       }
     }
   } by {
     final_answer_follows_withdrawal(acts, answer, objection)
+  }
+
+  prove every answer in acts {
+    if finishes(answer) and is_final(acts, answer) { rules.is_answered_in_full(entries, topic) }
+  } by {
+    full_answer_matches_entries(acts, entries, topic, answer)
   }
 
   prove every disclaimer in acts {
@@ -519,7 +738,9 @@ proof fn contested_page_withholds(facts: Facts, entries: [Entry], topic: TopicNa
         and rules.keeps_back(entries, recall, stamp)
         and not meaning.is_accepted(entries, recall) {
       any mark: Mark {
-        meaning.governs(entries, stamp, mark) and mark.state is :recalled
+        meaning.governs(entries, stamp, mark)
+          and mark.state is :recalled
+          and meaning.day_of(recall) <= mark.day
       }
     }
   } by {
@@ -528,7 +749,9 @@ proof fn contested_page_withholds(facts: Facts, entries: [Entry], topic: TopicNa
   }
 
   prove every stamp: Stamp, mark: Mark {
-    if rules.has_page(entries, topic, stamp, mark) and mark.state is :recalled {
+    if rules.has_page(entries, topic, stamp, mark)
+        and mark.state is :recalled
+        and not rules.allows_recall(entries, topic, mark.day) {
       rules.was_withheld_on(entries, topic, mark.day)
     }
   }
@@ -573,10 +796,24 @@ proof fn disclaimers_end_when_taken_back(
 
 // ## A withdrawal that lifts nothing
 
+proof fn rulings_stay(acts: [Act], act: Act, more: [Act]) {
+  require act.what is :withdrew(_) and more == acts + [act]
+
+  claim motions.first_grants(more) == motions.first_grants(acts)
+  claim motions.pending(more) == motions.pending(acts)
+  claim motions.last_sent_back(more) == motions.last_sent_back(acts)
+  claim motions.denied_on(more) == motions.denied_on(acts)
+  claim motions.comply_by(more) == motions.comply_by(acts)
+}
+
 proof fn reopenings_stay(acts: [Act], act: Act, more: [Act]) {
   require lifts_nothing(acts, act) and more == acts + [act]
 
-  claim reopening_days(more) == reopening_days(acts) by { liftings_stay(acts, act, more) }
+  claim reopening_days(more) == reopening_days(acts) by {
+    liftings_stay(acts, act, more)
+    rulings_stay(acts, act, more)
+  }
+
   claim finished_or_reopened_on(more) == finished_or_reopened_on(acts)
 }
 
@@ -585,7 +822,21 @@ proof fn liftings_stay(acts: [Act], act: Act, more: [Act]) {
 
   claim lifting_days(more) == lifting_days(acts)
 
-  prove every other in acts { lifted_on(more, other) == lifted_on(acts, other) }
+  rulings_stay(acts, act, more)
+  prove every first: Day, last: Day {
+    motions.is_granted_between(more, first, last) == motions.is_granted_between(acts, first, last)
+  }
+
+  prove every other in acts { lifted_on(more, other) == lifted_on(acts, other) } by {
+    prove every last: Day {
+      if motions.is_granted_between(acts, other.day, act.day) and act.day <= last {
+        motions.is_granted_between(acts, other.day, last)
+      }
+    }
+
+    cases other.what is :objected and act.what == :withdrew(other.entry)
+  }
+
   prove more.filter_map(other => lifted_on(more, other))
     == acts.filter_map(other => lifted_on(more, other))
 }
@@ -595,6 +846,7 @@ proof fn objections_stay(acts: [Act], act: Act, more: [Act]) {
 
   claim standing_objections(more) == standing_objections(acts)
 
+  rulings_stay(acts, act, more)
   prove every other in acts { stands(more, other) == stands(acts, other) }
   prove more.filter(other => stands(more, other)) == acts.filter(other => stands(more, other))
 }
@@ -619,6 +871,7 @@ proof fn reason_stays(
   claim reason_from(more, objections, has_pages, has_open_recall)
     == reason_from(acts, objections, has_pages, has_open_recall)
 
+  rulings_stay(acts, act, more)
   reopenings_stay(acts, act, more)
 }
 
@@ -626,8 +879,7 @@ proof fn dates_stay(acts: [Act], act: Act, more: [Act], due: Day, from: Day, tod
   require act.what is :withdrew(_) and more == acts + [act]
 
   claim promised_by(more) == promised_by(acts)
-  claim more.filter(other => other.what is :narrowed)
-    == acts.filter(other => other.what is :narrowed)
+  claim more.filter(other => gives_scope(other)) == acts.filter(other => gives_scope(other))
   claim deadline_from(more, due) == deadline_from(acts, due)
   claim last_discussion(more, from, today) == last_discussion(acts, from, today)
 }
@@ -643,25 +895,26 @@ proof fn parts_of_a_finding(
   require found == weigh(acts, ledger, recalls, due, today)
 
   spec own_pages = pages_delivered(acts, ledger)
-  spec is_dropped = found.reason is :agreement
-  claim found.objections == if is_dropped { [] } else { standing_objections(acts) }
+  spec is_settled = found.reason is :agreement | :motion_denied
+  claim found.objections == if is_settled { [] } else { standing_objections(acts) }
   claim found.produced == own_pages.in_hand() and found.recalled == own_pages.taken_back()
   claim found.reason == reason_from(
     acts,
     standing_objections(acts),
     not found.produced.is_empty(),
-    own_pages.last_open_recall() is not none,
+    withholding_recall(acts, own_pages) is not none,
   )
   claim found.deadline == deadline_from(acts, due)
-  claim if is_dropped {
+  spec since = withheld_since(standing_objections(acts), withholding_recall(acts, own_pages))
+    else late_since(acts, recalls, found.deadline)
+  claim if is_settled {
     found.discuss_from == found.deadline + 1 and found.discussed_on is none
   } else {
-    found.discuss_from
-        == (withheld_since(found.objections, withholding_recall(acts, own_pages))
-          else late_since(acts, recalls, found.deadline))
+    found.discuss_from == max(since, motions.last_sent_back(acts) else since)
       and found.discussed_on == last_discussion(acts, found.discuss_from, today)
   }
 
+  claim found.motion == motions.pending(acts) and found.comply_by == motions.comply_by(acts)
   claim found.promised_by == promised_by(acts)
   claim found.stage == stage_of(
     found.reason.status,
@@ -671,4 +924,21 @@ proof fn parts_of_a_finding(
     found.discussed_on is not none,
     today,
   )
+}
+
+// ## A ruling whose motion doesn't cover the topic
+
+proof fn stray_ruling_is_left_out(acts: [Act], act: Act, more: [Act]) {
+  require motions.is_stray(acts, act) and more == acts + [act]
+
+  claim more.filter(other => not motions.is_stray(more, other))
+    == acts.filter(other => not motions.is_stray(acts, other))
+
+  prove motions.is_stray(more, act)
+  prove every other in acts {
+    motions.is_stray(more, other) == motions.is_stray(acts, other)
+  }
+
+  prove more.filter(other => not motions.is_stray(more, other))
+    == acts.filter(other => not motions.is_stray(more, other))
 }
