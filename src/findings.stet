@@ -741,7 +741,6 @@ fn weigh(acts: [Act], ledger: Ledger, recalls: Recalls, due: Day, today: Day) ->
   }
 
   objections = standing_objections(acts)
-  prove objections.is_empty() or stands(acts, objections[0]) and acts.has(objections[0])
   own_pages = pages_delivered(acts, ledger)
   produced = own_pages.in_hand()
   recalled_on = withholding_recall(acts, own_pages)

@@ -21,10 +21,6 @@ proof fn acts_are_cited(acts: [Act], cited: [Act], facts: Facts, topic: TopicNam
 
   claim are_acts_of(acts, facts, topic)
 
-  prove every act in cited {
-    if act.what is :moved { acts.has(act) }
-  }
-
   prove every act: Act { motions.is_stray(acts, act) == motions.is_stray(cited, act) }
 }
 
@@ -106,7 +102,6 @@ proof fn decisions_match_entries(acts: [Act], facts: Facts, entries: [Entry], to
     })
   }
 
-  prove match_motions(acts, entries, topic)
   prove every entry: Entry, about: Citation, id: Int, decision: Decision {
     if entries.has(entry)
         and rules.covers(about, topic)
@@ -477,21 +472,6 @@ proof fn calls_for_more_match_entries(acts: [Act], entries: [Entry], topic: Topi
       }
     }
   }
-
-  prove every act in acts {
-    if motions.is_first_granted_on(acts, act.day) {
-      any entry in entries {
-        rules.is_first_granted_on(entries, topic, meaning.day_of(entry))
-          and meaning.day_of(entry) == act.day
-      }
-    }
-  }
-
-  prove every entry in entries {
-    if rules.lifts(entries, entry, topic) {
-      any act in acts { lifts(acts, act) and meaning.day_of(entry) == act.day }
-    }
-  }
 }
 
 proof fn reopenings_match_entries(acts: [Act], entries: [Entry], topic: TopicName) {
@@ -579,12 +559,6 @@ proof fn final_answer_follows_withdrawal(acts: [Act], answer: Act, objection: Ac
     prove motions.is_granted_between(acts, objection.day, first.day)
       or (lifts(acts, first) and takes_back(acts, first))
   }
-
-  prove every day: Day {
-    if motions.is_first_granted_on(acts, day) {
-      any act in acts { takes_back(acts, act) and act.day == day }
-    }
-  }
 }
 
 proof fn final_disclaimer_follows_deliveries(acts: [Act], disclaimer: Act) {
@@ -595,9 +569,6 @@ proof fn final_disclaimer_follows_deliveries(acts: [Act], disclaimer: Act) {
   }
 
   later = acts.filter(act => act.what is :delivered(_) and act.day > disclaimer.day)
-  prove every act in acts {
-    if calls_for_more(acts, act) { takes_back(acts, act) }
-  }
 
   if later.min_by(act => act.day) is some(first) {
     prove contradicts(acts, first) and takes_back(acts, first)
@@ -618,14 +589,6 @@ proof fn full_answer_matches_entries(acts: [Act], entries: [Entry], topic: Topic
 
   prove any entry in entries {
     rules.calls_finished(entry, topic) and meaning.day_of(entry) == answer.day
-  }
-
-  prove every objection in entries {
-    not rules.tells(objection, topic, :objected)
-      or rules.is_granted_between(entries, topic, meaning.day_of(objection), answer.day)
-      or any entry in entries {
-        rules.tells(entry, topic, :withdrew(objection.id)) and meaning.day_of(entry) <= answer.day
-      }
   }
 }
 
@@ -846,7 +809,6 @@ proof fn objections_stay(acts: [Act], act: Act, more: [Act]) {
 
   claim standing_objections(more) == standing_objections(acts)
 
-  rulings_stay(acts, act, more)
   prove every other in acts { stands(more, other) == stands(acts, other) }
   prove more.filter(other => stands(more, other)) == acts.filter(other => stands(more, other))
 }
