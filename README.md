@@ -1,7 +1,8 @@
 # Discovery Requests Still Open
 
 A law firm's HTTP service, on Postgres, that matches numbered document requests to responses,
-objections and rolling productions, and shows which are ready to raise with the court.
+objections and rolling productions, shows which are ready to raise with the court, and follows each
+through a motion and the court's ruling.
 
 ## Running it
 Postgres 14 or later has to be installed. This builds the service, and serves it on port 8080 with a
@@ -58,7 +59,7 @@ The lists of accounts, cases and entries are paged by `after` and `limit`.
 | `GET …/requests/:number/topics/:label/pages` | A topic's produced and recalled page ranges |
 | `GET`, `POST /cases/:id/entries` | The docket: `date`, `event`, and an optional `note` |
 | `POST /cases/:id/entries/:entry/void` | Voiding a mistake: `reason` |
-| `GET /cases/:id/deficiencies` | Each topic that's withheld, or open and late. Filters: `set`, `requested_by`, `stage` |
+| `GET /cases/:id/deficiencies` | Each topic that's withheld, or open and either late or with the court. Filters: `set`, `requested_by`, `stage` |
 
 A set is `served_by` `hand`, `electronic`, `overnight` or `mail`, and `added_days` may give days for
 the last three. `rollover` says when a period runs on past a weekend or a holiday: `off`,
@@ -79,6 +80,8 @@ In an event, `about` lists citations, and one with no `topics` is about the whol
 | `recall` | `pages`, a list of ranges |
 | `acceptance` | `recall` (its entry's id), when that isn't contested |
 | `discussion` | `about`, `participants` |
+| `motion` | `about`, whichever side filed it |
+| `ruling` | `motion` (its entry's id), `about`, which may only name topics that the motion covers, or their whole request, and an `outcome` of `granted` (with `comply_by`, and perhaps a `scope`), `denied` or `no_decision` |
 
 A topic has the first `status` here that fits, and a `reason`.
 
@@ -86,16 +89,26 @@ A topic has the first `status` here that fits, and a `reason`.
 |-|-|
 | `dropped` | `agreement` |
 | `withheld` | `objection`, `pages_recalled` |
+| `excused` | `motion_denied` |
 | `satisfied` | `none_exist`, `fully_produced` |
 | `promised` | `partly_produced`, `nothing_produced` (though called complete), `will_produce` |
 | `unanswered` | `no_response` |
 
 A topic that was called finished is reopened by what comes on a later day: a `will_produce`, the
-lifting of an objection that withheld it, or a delivery for it while `none_exist` stands.
+lifting of an objection that withheld it, a motion's earliest grant for it, or a delivery for it while
+`none_exist` stands. That grant also lifts the objections made by then. A denial excuses the topic,
+unless it's dropped or a later recall withholds it. Of its grants and denials, the latest is in force.
 
-Its `stage` is `closed` if it's dropped or satisfied, and otherwise `not_yet_due` until its
-`deadline` ends at the court. Then it's `needs_discussion`, or `ready` if there has been one on or
-after `discuss_from`. NOTES.md has the finer rules.
+Its `stage` is the first that fits:
+1. `closed`, if it's dropped, satisfied or excused.
+2. `before_court`, if a motion is pending, which it is until a ruling on it covers the topic.
+3. While a grant is in force, `ordered` until its `comply_by` ends at the court, and then `order_overdue`.
+4. `not_yet_due`, until its `deadline` ends at the court.
+5. `ready`, if there has been a discussion on or after `discuss_from`, and otherwise `needs_discussion`.
+
+A topic is *with the court* at the stages in 2 and 3, and then shows no `discuss_from` or `discussed_on`.
+At any stage, it shows the lowest id among its pending motions as `motion`, and the `comply_by` of any
+grant that's in force. NOTES.md has the finer rules.
 
 A case holds up to 200 sets, 5,000 topics (50 in a request), 20,000 page ranges and 8 MB of events.
 
@@ -103,20 +116,30 @@ A case holds up to 200 sets, 5,000 topics (50 in a request), 20,000 page ranges 
 ### Proved, from the docket's entries to the reports
 src/rules.stet states these rules. They hold of the list of deficiencies and of each request's report,
 for any entries, requests and date that those are given.
-- The list has every topic that's withheld, or is owed and late, and no other. Given a `stage`, it has
-  just those at that stage.
-- A topic is only ready if it's owed, its deadline has passed, and it has been discussed. That was on
-  or after each objection and contested recall that stands. If none does, it was after the deadline,
-  and on or after each recall of a page that had been delivered for the topic.
+- The list has every topic that's withheld, or is owed and either late or with the court, and no other.
+  Given a `stage`, it has just those at that stage.
+- Once a motion is first granted for a topic, it's on the list unless it was called finished that day
+  or later, was dropped, or was denied on a later day.
+- A topic is only ready if it's owed, isn't with the court, its deadline has passed, and it has been
+  discussed. That was on or after each `no_decision`, and each objection and contested recall that
+  withholds it. If none does, it was after the deadline, and on or after each recall of a page that had
+  been delivered for the topic.
 - Its deadline is the latest of its set's due date and the extensions that name its request.
+- Its `motion` is the lowest that's pending for it, and its `comply_by` is that of the grant in force.
+  Both go only by rulings that cover it and whose motions do. Making or voiding any other kind of entry
+  that no ruling refers to leaves `comply_by` where it was.
 - Unless it was dropped by agreement, it's withheld exactly when an objection that covers it hasn't
-  been withdrawn from it, or one of its pages was recalled, and that recall hasn't been accepted nor
-  the page delivered on a later day.
+  been lifted from it by a withdrawal or a motion's earliest grant, or one of its pages was recalled,
+  and that recall hasn't been accepted nor the page delivered on a later day. While a denial is in
+  force, only a recall from a later day counts.
+- Otherwise it's excused exactly when a denial is in force.
 - Otherwise it's owed, unless it was said that nothing exists, or it was called complete and has pages
-  in hand, and nothing reopened it on a later day. Only a promise, the first withdrawal of an objection
-  that withheld it, or a delivery for it while `none_exist` stood does that.
-- It's only satisfied if it was called finished on or after the day that each such objection was lifted.
-- What's owed is never shown as satisfied, dropped or closed, and is `not_yet_due` exactly until its
+  in hand, and nothing reopened it on a later day. Only a promise, a motion's earliest grant, the
+  withdrawal that lifted an objection, or a delivery for it while `none_exist` stood does that.
+- It's only satisfied if it was called finished on or after the day that each objection that withheld
+  it was lifted.
+- What's owed is never shown as satisfied, dropped, excused or closed. It's `before_court`, `ordered` or
+  `order_overdue` exactly as the stages above say, and otherwise `not_yet_due` exactly until its
   deadline has passed.
 
 ### Proved of one step
@@ -125,13 +148,17 @@ The code that hands these answers on to a reply is only tested.
   rollover, with weekends and holidays.
 - A topic's produced pages are exactly the Bates numbers that were delivered for it and are in hand. A
   recalled page is only in hand if it was delivered on a later day.
-- An open topic that's late is ready exactly when it has been discussed on or after `discuss_from`.
-  For a withheld topic, that's the day of the latest objection or contested recall that stands. For
-  any other, it's the day after the deadline, or the last on which the topic was narrowed or reopened,
-  had an objection lifted or pages recalled, or was first called finished, ever or since a reopening.
+- An open topic that's late, and isn't with the court, is ready exactly when it has been discussed on or
+  after `discuss_from`. For a withheld topic, that's the day of the latest objection or contested recall
+  that withholds it. For any other, it's the day after the deadline, or the last on which the topic was
+  narrowed or reopened, had an objection lifted by a withdrawal or pages recalled, or was first called
+  finished, ever or since a reopening. For either, a later `no_decision` moves it to that day.
 - A topic only has the reason `none_exist` if that was said on or after the day of each delivery for it.
 - Adding to a topic's facts a withdrawal of an objection that didn't cover it, was only on record or
-  had been lifted by then changes no part of its standing. Nor does any withdrawal, if it was dropped.
+  had been lifted by then changes no part of its standing. Nor does any withdrawal, if it was dropped
+  or a denial is in force.
+- Adding to a request's facts a motion or a ruling that doesn't cite a topic changes no part of that
+  topic's standing. Nor does a ruling whose motion doesn't.
 - Every route but `/healthz` asks for a token. Someone who isn't counted as a clerk is refused leave to
   add any entry but a discussion.
 
@@ -145,11 +172,13 @@ It refuses to delete an entry, or to change any of its columns, except to void i
 - The list's order, that it has no topic twice, its filters `set` and `requested_by`, and the JSON.
 - Page totals and the printed ranges, any other choice among a status's reasons, `grounds`, `narrowed_to`,
   `promised_by`, and which discussion `discussed_on` shows.
-- Which entries and corrections are refused, including those that would put an entry before service.
+- Which entries and corrections are refused, including those that would put an entry before service,
+  rulings that don't fit their motion, and voiding a motion that has a ruling.
 - Checking a token, that one which ends during a write stops it, and who has which role.
 
-Random dockets are compared with a plain model, src/model.tests, on every field of every topic. Some
-go through the server, and are also compared on refusals, corrections of service, voiding and the list.
+Random dockets, and every short run of steps around a ruling, are compared with a plain model,
+src/model.tests, on every field of every topic. Some go through the server, and are also compared on
+refusals, corrections of service, voiding and the list.
 Simulations have clerks race each other and a reader, admins revoke each other, and an entry made
 during faults.
 test/full_case.py fills cases to their limits.

@@ -1,4 +1,5 @@
 // Where one topic stands with the court. Each `acts` is all that has happened to that topic.
+// `without_stray_rulings` comes first, and the rest take every ruling that it leaves to count.
 import ./calendar { Day }
 import ./facts { Act }
 
