@@ -1,10 +1,11 @@
 # Notes
 
 ## Open questions
-1. Should withdrawing an objection while a denial is in force reopen the topic? It changes nothing
-   then, but it shows if a motion that was granted before the denial is granted again after it. For
-   now it does reopen it, so the topic stays on the list until it's called finished again. The
-   alternative is that an answer from before the withdrawal still satisfies it.
+1. Should a topic that was called finished before its objection was settled be satisfied at once? For
+   now it isn't, since rule 9 forbids that: the answer was given while something was held back. So
+   the settlement reopens it, as the withdrawals that it stands in for would, and it's owed until it's
+   called finished that day or later. The alternative is that a settlement reopens nothing, like any
+   other narrowing, which needs an exception to rule 9.
 
 ## Rules that must always hold
 1. Nothing is called ready for a motion until its deadline has passed and a discussion that counts
@@ -25,6 +26,9 @@
     that day or later, is dropped, or is denied by a later ruling.
 12. Only a ruling, or voiding one, moves `comply_by`.
 13. A motion or a ruling changes nothing about a topic that it doesn't cover.
+14. A narrowing settles nothing for a topic that it doesn't cover, and no objection from a later day.
+15. A narrowing that doesn't say `settles` lifts no objection, so a case with none that does keeps the
+    reports that it had before there were settlements.
 
 ## Other rules
 - A discussion doesn't count if it came before the deficiency. For a withheld topic, it has to be on
@@ -33,8 +37,8 @@
   objection lifted. A recall counts for that even if its pages came back, but not if they were only
   delivered for the topic afterward. Either way, it can't be from before a `no_decision` on the topic.
 - Calling a topic finished moves `discuss_from` too, but only the first time, or the first since it
-  was last reopened. A recall or a narrowing isn't a reopening. Nor is a `will_produce` for a topic
-  that's open already.
+  was last reopened. A recall isn't a reopening. Nor is a narrowing that lifts no objection, or a
+  `will_produce` for a topic that's open already.
 - A fresh promise that reopens a topic calls for a fresh discussion, however often that happens. An
   attorney who sees stalling can move anyway.
 - A promised date is shown, but doesn't move the deadline. If the other side agrees to it, the clerk
@@ -60,15 +64,23 @@
   `no_response`.
 - `complete` with no pages in hand leaves a topic promised. Having nothing is said by `none_exist`.
 - A standing objection withholds a topic even if pages were produced for it, or its scope was
-  narrowed. With `is_withholding: false`, it's only on record, and isn't an answer either.
+  narrowed without `settles`. With `is_withholding: false`, it's only on record, and isn't an answer
+  either.
+- A settlement, which is a narrowing with `settles: true`, lifts every objection dated that day or
+  earlier from the topics that it covers, whatever the grounds. A later objection or a contested recall
+  still withholds them, and it ends no motion and no order.
+- A settlement is accepted with nothing to settle. For a topic from which it lifts no objection, it's
+  an ordinary narrowing, and reopens nothing.
+- A settled objection can still be voided. Voiding the settlement brings back those that nothing else
+  has lifted.
 - A withdrawal affects only the topics that both it and its objection cover. It may cite a whole
   request, and then means those topics.
 - A withdrawal that names, by label, a topic that its objection doesn't cover is refused whole, with
   400 `not_objected_to`, as is one that cites a request that its objection doesn't. Any that's
   already on a docket stays, and counts for the topics that both cover.
-- An objection is lifted from a topic on the date of the earliest withdrawal or grant that lifts it and
-  isn't void. A later withdrawal of it is accepted, and neither reopens that topic nor moves its
-  `discuss_from`.
+- An objection is lifted from a topic on the date of the earliest withdrawal, settlement or grant that
+  lifts it and isn't void. A later withdrawal of it is accepted, and neither reopens that topic nor moves
+  its `discuss_from`.
 - Withdrawing an objection that's only on record is accepted, and moves nothing.
 - A motion is accepted whatever its topics' stage. It's pending for a topic until a ruling on it covers
   that topic, and more rulings on it are accepted after that.
@@ -86,6 +98,8 @@
 - While a denial is in force, no objection withholds the topic or shows in its `grounds`. Nor does a
   recall from that day or earlier withhold it, though those pages stay recalled. The topic is excused,
   whatever is answered or produced, unless it's dropped or a later recall withholds it.
+- A withdrawal or a settlement made while a denial is in force still lifts its objections, and so reopens
+  the topic. That shows if a motion that was granted before the denial is granted again after it.
 - A satisfied topic still shows `discussed_on` if a discussion counts, whatever motions it has had.
 - A topic is the smallest thing that can be objected to. For an objection to less, the clerk first
   splits the topic by correcting the request.
