@@ -879,7 +879,7 @@ pub proof fn finding_follows_the_docket(
   claim found.stage is :closed or rules.is_court_stage(entries, topic, today, found.stage)
 
   // Once a motion is granted, it stays on the list until it's called finished, dropped or denied.
-  claim found.is_deficiency() or rules.are_grants_settled(entries, topic)
+  claim found.is_deficiency() or rules.are_grants_discharged(entries, topic)
 
   // No topic is satisfied by an answer from before an objection that withheld it was lifted.
   claim if found.reason.status is :satisfied { rules.is_answered_in_full(entries, topic) }
@@ -900,7 +900,7 @@ pub proof fn finding_follows_the_docket(
   owing_follows(acts, facts.ledger, facts.recalls, entries, topic, due, today, found)
   proceedings_follow(acts, facts.ledger, facts.recalls, entries, topic, due, today, found)
   if not found.is_deficiency() {
-    settlement_follows(acts, facts.ledger, facts.recalls, entries, topic, due, today, found)
+    discharge_follows(acts, facts.ledger, facts.recalls, entries, topic, due, today, found)
   }
 
   if found.reason.status is :satisfied {

@@ -92,7 +92,7 @@ fn History.assess(self, request: Request, topic: Topic, due: Day) -> Finding {
   )
   claim rules.are_proceedings(@entries, name_of(request, topic), result.motion, result.comply_by)
   claim result.is_deficiency() == rules.is_deficient(@entries, name_of(request, topic), due, @today)
-  claim result.is_deficiency() or rules.are_grants_settled(@entries, name_of(request, topic))
+  claim result.is_deficiency() or rules.are_grants_discharged(@entries, name_of(request, topic))
 
   name = TopicName { set: request.set_code, request: request.number, label: topic.label }
   facts = @facts.about(request.set_code, request.number)
@@ -285,7 +285,7 @@ fn History.deficiencies(self, case: Case, served: [Served], stage: Stage?) -> De
   claim every one in served {
     every request in one.requests {
       every topic in request.topic_list() {
-        if stage is none and not rules.are_grants_settled(@entries, name_of(request, topic)) {
+        if stage is none and not rules.are_grants_discharged(@entries, name_of(request, topic)) {
           any item in result.items { item.names(one.set, request, topic) }
         }
       }

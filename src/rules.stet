@@ -349,7 +349,7 @@ pub spec fn is_disclaimed_since_its_pages(entries: [Entry], topic: TopicName) ->
 
 // Whether, after each motion's earliest grant, the topic was called finished that day or later, was
 // dropped, or was denied on a later day. Nothing else may take it off the list.
-pub spec fn are_grants_settled(entries: [Entry], topic: TopicName) -> Bool {
+pub spec fn are_grants_discharged(entries: [Entry], topic: TopicName) -> Bool {
   every day: Day {
     if is_first_granted_on(entries, topic, day) {
       (any answer in entries { calls_finished(answer, topic) and day_of(answer) >= day })

@@ -426,7 +426,7 @@ proof fn proceedings_follow(
   }
 }
 
-proof fn settlement_follows(
+proof fn discharge_follows(
   acts: [Act],
   ledger: Ledger,
   recalls: Recalls,
@@ -439,7 +439,7 @@ proof fn settlement_follows(
   require match_entries(acts, entries, topic)
   require found == weigh(acts, ledger, recalls, due, today) and not found.is_deficiency()
 
-  claim rules.are_grants_settled(entries, topic)
+  claim rules.are_grants_discharged(entries, topic)
 
   prove every day: Day {
     if motions.is_first_granted_on(acts, day) {
@@ -857,8 +857,8 @@ proof fn parts_of_a_finding(
   require found == weigh(acts, ledger, recalls, due, today)
 
   spec own_pages = pages_delivered(acts, ledger)
-  spec is_settled = found.reason is :agreement | :motion_denied
-  claim found.objections == if is_settled { [] } else { standing_objections(acts) }
+  spec is_undisputed = found.reason is :agreement | :motion_denied
+  claim found.objections == if is_undisputed { [] } else { standing_objections(acts) }
   claim found.produced == own_pages.in_hand() and found.recalled == own_pages.taken_back()
   claim found.reason == reason_from(
     acts,
@@ -869,7 +869,7 @@ proof fn parts_of_a_finding(
   claim found.deadline == deadline_from(acts, due)
   spec since = withheld_since(standing_objections(acts), withholding_recall(acts, own_pages))
     else late_since(acts, recalls, found.deadline)
-  claim if is_settled {
+  claim if is_undisputed {
     found.discuss_from == found.deadline + 1 and found.discussed_on is none
   } else {
     found.discuss_from == max(since, motions.last_sent_back(acts) else since)
