@@ -69,9 +69,16 @@ pub data RequestName { set: Code, request: Number }
 pub type RequestNames = List<RequestName> where not it.is_empty(), "must name a request"
 pub data Extension { requests: RequestNames, until: EnteredDate }
 
-// The sides agreed to drop these topics, or to limit them to `scope`, which is still owed.
-pub data Narrowing { about: Citations, drops: Bool = false, scope: Remark? = none }
-  where drops == (scope is none), "needs either drops or a scope"
+// The sides agreed to drop these topics, or to limit them to `scope`, which is still owed. If
+// that `settles` them, it also lifts the objections made by then.
+pub data Narrowing {
+  about: Citations,
+  drops: Bool = false,
+  scope: Remark? = none,
+  settles: Bool = false,
+}
+  where drops == (scope is none), "needs either drops or a scope",
+    not settles or scope is not none, "needs a scope to settle"
 
 // `about` is what these pages respond to, which may be nothing.
 pub data Delivery { pages: PageRange, about: List<Citation> }

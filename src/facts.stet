@@ -5,7 +5,7 @@ part proofs/facts
 import ./bates { Numbering, PageRange, Stamp }
 import ./calendar { Day }
 import ./docket { Entry }
-import ./events { Citation, Delivery, Event, Ruling }
+import ./events { Citation, Delivery, Event, Narrowing, Ruling }
 import ./meaning { happened, governs, is_accepted, is_numbered, lists_span, mark_of, states }
 import ./pages { Ledger, Mark, Run, Span, State }
 import ./recalls { Recalls }
@@ -19,6 +19,7 @@ pub type What =
   | withdrew(Int)  // It holds the objection's entry.
   | extended(Day)
   | narrowed
+  | settled  // It's a narrowing that also lifts the objections made by then.
   | dropped
   | delivered(Span)
   | discussed
@@ -172,11 +173,15 @@ fn Facts.add_entry(edit self, entry: Entry, accepted_recalls: Set<Int>, edit his
       @add_deliveries(entry, production.deliveries, edit history)
       @add(entry, production.completes, :completed)
     }
-    :narrowing(narrowing) =>
-      @add(entry, narrowing.about, if narrowing.drops { :dropped } else { :narrowed })
+    :narrowing(narrowing) => @add(entry, narrowing.about, agreement_in(narrowing))
     :extension(extension) =>
       @add(entry, entry.event.value.citations(), :extended(extension.until.day_number()))
   }
+}
+
+fn agreement_in(narrowing: Narrowing) -> What {
+  if narrowing.drops { return :dropped }
+  if narrowing.settles { :settled } else { :narrowed }
 }
 
 fn decision_in(ruling: Ruling) -> Decision {

@@ -91,7 +91,7 @@ fn last_day(acts: [Act], is_wanted: fn(Act) -> Bool) -> Day? { days_of(acts, is_
 
 // A grant's scope counts as a narrowing's does.
 fn gives_scope(act: Act) -> Bool {
-  act.what is :narrowed or (act.what is :ruled(_, :granted(order)) and order.has_scope)
+  act.what is :narrowed | :settled or (act.what is :ruled(_, :granted(order)) and order.has_scope)
 }
 
 // What's said on the day that a topic is reopened still counts.
@@ -195,6 +195,7 @@ fn standing_objections(acts: [Act]) -> List<Act> {
   if motions.denied_on(acts) is not none { return [] }
   withdrawn = Set.of(acts.filter_map(act => if act.what is :withdrew(id) { id } else { none }))
   granted_on = motions.first_grants(acts).max()
+  settled_on = last_day(acts, act => act.what is :settled)
   prove every act in acts {
     (granted_on is some(last) and act.day <= last)
       == any day: Day { motions.is_first_granted_on(acts, day) and act.day <= day }
@@ -204,6 +205,7 @@ fn standing_objections(acts: [Act]) -> List<Act> {
     act => act.what is :objected
       and not withdrawn.has(act.entry)
       and not (granted_on is some(day) and act.day <= day)
+      and not (settled_on is some(day) and act.day <= day)
   )
 }
 
@@ -231,7 +233,8 @@ spec fn lifted_on(acts: [Act], objection: Act) -> Day? {
   if motions.is_granted_between(acts, objection.day, day) { none } else { day }
 }
 
-// The days on which a withdrawal lifted an objection. One that a grant had lifted doesn't count.
+// The days on which a withdrawal or a settlement lifted an objection. One that a grant had lifted
+// doesn't count.
 fn lifting_days(acts: [Act]) -> List<Day> {
   claim result == acts.filter_map(act => lifted_on(acts, act))
   claim every day: Day {
@@ -239,6 +242,7 @@ fn lifting_days(acts: [Act]) -> List<Day> {
   }
 
   withdrawn = first_withdrawals(acts)
+  settlements = days_of(acts, act => act.what is :settled).sorted()
   grants = motions.first_grants(acts)
   prove every act in acts {
     if act.what is :objected {
@@ -259,9 +263,19 @@ fn lifting_days(acts: [Act]) -> List<Day> {
 
   acts.filter_map(act => {
     if act.what is not :objected { return none }
-    day = try withdrawn.get(act.entry)
+    day = try earlier_of(withdrawn.get(act.entry), first_from(settlements, act.day))
     if has_between(grants, act.day, day) { none } else { day }
   })
+}
+
+fn earlier_of(one: Day?, other: Day?) -> Day? {
+  day = one else return other
+  min(day, other else day)
+}
+
+// The first of the days that isn't before `first`.
+fn first_from(sorted: [Day], first: Day) -> Day? {
+  sorted.get(sorted.partition_point(day => day < first))
 }
 
 fn has_between(sorted: [Day], first: Day, last: Day) -> Bool {
@@ -269,7 +283,7 @@ fn has_between(sorted: [Day], first: Day, last: Day) -> Bool {
     result == any day in sorted { first <= day <= last }
   }
 
-  sorted.get(sorted.partition_point(day => day < first)) is some(next) and next <= last
+  first_from(sorted, first) is some(next) and next <= last
 }
 
 spec fn is_next(starts: [Day], days: [Day], day: Day) -> Bool {

@@ -156,6 +156,8 @@ pub fn narrowing(about: Str, terms: Str) -> Text {
   event("narrowing", "\"about\": {cite(about)}, {terms}")
 }
 
+pub fn settlement(about: Str) -> Text { narrowing(about, `"scope": "2024 only", "settles": true`) }
+
 pub fn page_range(first: Int, last: Int, prefix: Str = "ACME") -> Text {
   json.object().text("prefix", prefix).int("first", first).int("last", last).finish()
 }

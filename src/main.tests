@@ -11,7 +11,7 @@ import server/test_db
 import ./firm {
   Matter, discussion, acceptance, recall, page_range, production, narrowing, extension, objection,
   withdrawal, promise, response, add_requests, add_set, admin, admin_token, hire, open_case,
-  request_details, set_details, smith_v_acme, motion, ruling, grant,
+  request_details, set_details, smith_v_acme, motion, ruling, grant, settlement,
 }
 import ./model { Docket, FewDays, FewIds, Installment, Stamps, Standing, Step, Subject }
 
@@ -491,6 +491,7 @@ test "no kind of entry but a delivery gets before its set's service, by its date
       extension("1", until: "04-01"),
       narrowing("1", `"drops": true`),
       narrowing("1", `"scope": "Since 2025"`),
+      settlement("1"),
       discussion("1"),
       motion("1"),
       production(page_range(1, 9), "", completes: "1a"),
@@ -1428,6 +1429,194 @@ test "a grant beats that day's denial, until it's voided" {
   })
 }
 
+// ## Settlements
+
+// Request 1 was due on 07-01. All of it was objected to on 06-20, and discussed on 07-10. This
+// returns the objection's id.
+fn overbroad_request() -> (Matter, Int) {
+  matter = Matter.open(admin(), served_on: "2026-06-01")
+  expect admin().delete("{matter.path}/sets/P1/requests/2").status() == 204
+  id = matter.enter("06-20", objection("1", "overbreadth"))
+  _ = matter.enter("07-10", discussion("1"))
+  (matter, id)
+}
+
+test "a settlement lifts an objection from the topics that it cites, until it's voided" {
+  with_server(() => {
+    (matter, _) = overbroad_request()
+    id = matter.enter("07-15", settlement("1a"))
+    expect matter.fields("a", "status reason stage discuss_from narrowed_to grounds")
+      == "unanswered no_response needs_discussion 07-15 2024 only []"
+    expect matter.fields("b", "status stage") == "withheld ready"
+
+    _ = matter.enter("07-20", production(page_range(1, 9), "1a", completes: "1a"))
+    expect matter.fields("a", "status reason stage") == "satisfied fully_produced closed"
+    expect matter.deficiencies() == "P1/1b:ready"
+
+    expect matter.void(id).status() == 204
+    expect matter.fields("a", "status stage pages_produced narrowed_to") == "withheld ready 9 -"
+  })
+}
+
+test "a narrowing only settles if it says so, and a later withdrawal then changes nothing" {
+  with_server(() => {
+    (matter, id) = overbroad_request()
+    _ = matter.enter("06-25", production(page_range(1, 9), "1a"))
+    _ = matter.enter("07-15", narrowing("1a", `"scope": "Since 2020", "settles": false`))
+    expect matter.fields("a", "status stage") == "withheld ready"
+
+    _ = matter.enter("07-16", settlement("1a"))
+    expect matter.fields("a", "status reason stage discuss_from")
+      == "promised partly_produced needs_discussion 07-16"
+    _ = matter.enter("07-16", discussion("1a"))
+    expect matter.standing("a") == "promised ready from 07-16 on 07-16"
+    expect matter.send("07-25", withdrawal(id, "1a")).status() == 201
+    expect matter.standing("a") == "promised ready from 07-16 on 07-16"
+  })
+}
+
+test "a settlement lifts an objection of its own day, but not of a later one" {
+  with_server(() => {
+    (matter, _) = overbroad_request()
+    _ = matter.enter("07-15", settlement("1a"))
+    _ = matter.enter("07-15", objection("1a", "burden"))
+    expect matter.fields("a", "status grounds") == "unanswered []"
+    _ = matter.enter("07-16", objection("1a", "privilege"))
+    expect matter.fields("a", "status stage discuss_from grounds")
+      == "withheld needs_discussion 07-16 [privilege]"
+  })
+}
+
+test "a settlement only narrows a topic that had no objection, and moves no deadline" {
+  with_server(() => {
+    matter = Matter.open(admin(), served_on: "2026-06-01")
+    expect admin().delete("{matter.path}/sets/P1/requests/2").status() == 204
+    _ = matter.enter("06-20", objection("1a", "overbreadth"))
+    _ = matter.enter("06-20", response("1b", "none_exist"))
+    _ = matter.enter("06-20", extension("1", until: "01-31").replace("2027", "2030"))
+    expect matter.deficiencies() == "P1/1a:not_yet_due"
+
+    _ = matter.enter("06-25", settlement("1"))
+    expect matter.fields("a", "status stage narrowed_to") == "unanswered not_yet_due 2024 only"
+    expect matter.fields("b", "status narrowed_to") == "satisfied 2024 only"
+    expect matter.deficiencies() == ""
+  })
+}
+
+test "a settlement doesn't lift a contested recall" {
+  with_server(() => {
+    (matter, _) = overbroad_request()
+    _ = matter.enter("06-25", production(page_range(1, 9), "1a"))
+    _ = matter.enter("07-05", recall(page_range(1, 3)))
+    _ = matter.enter("07-15", settlement("1a"))
+    expect matter.fields("a", "status reason stage discuss_from")
+      == "withheld pages_recalled ready 07-05"
+    expect matter.fields("a", "grounds pages_produced pages_recalled") == "[] 6 3"
+  })
+}
+
+test "a settlement ends no motion and no order" {
+  with_server(() => {
+    (matter, _) = overbroad_request()
+    id = matter.enter("07-20", motion("1a"))
+    _ = matter.enter("07-25", settlement("1a"))
+    expect matter.fields("a", "status stage motion") == "unanswered before_court {id}"
+    _ = matter.enter("07-30", production(page_range(1, 9), "1a", completes: "1a"))
+    expect matter.fields("a", "status stage motion") == "satisfied closed {id}"
+
+    _ = matter.enter("08-10", grant(id, "1a", by: "2026-08-31"))
+    _ = matter.enter("08-15", settlement("1a"))
+    expect matter.fields("a", "status stage comply_by") == "promised order_overdue 08-31"
+  })
+}
+
+test "a settlement needs a scope and a clerk" {
+  with_server(() => {
+    (matter, _) = overbroad_request()
+    for terms in [
+      `"settles": true, "drops": true`,
+      `"settles": true, "drops": true, "scope": "2024 only"`,
+      `"settles": true`,
+      `"settles": "yes", "scope": "2024 only"`,
+      `"settles": null, "scope": "2024 only"`,
+    ] {
+      expect (terms, matter.send("07-15", narrowing("1a", terms)).status()) == (terms, 400)
+    }
+
+    as_attorney = Matter { ..copy matter, clerk: hire("ada", "attorney") }
+    expect as_attorney.send("07-15", settlement("1a")).status() == 403
+    expect admin().get("{matter.path}/entries").int_at("items.size") == 2
+    expect matter.fields("a", "status stage") == "withheld ready"
+  })
+}
+
+test "a settlement reopens a topic that was called complete while its objection stood" {
+  with_server(() => {
+    (matter, id) = overbroad_request()
+    _ = matter.enter("06-25", production(page_range(1, 9), "1a", completes: "1a"))
+    _ = matter.enter("07-15", settlement("1a"))
+    expect matter.fields("a", "status reason stage discuss_from")
+      == "promised partly_produced needs_discussion 07-15"
+    _ = matter.enter("07-15", response("1a", "complete"))
+    expect matter.fields("a", "reason") == "fully_produced"
+
+    // These find nothing left to lift.
+    for happened in [settlement("1a"), withdrawal(id, "1a")] {
+      _ = matter.enter("07-25", happened)
+      expect matter.fields("a", "reason") == "fully_produced"
+    }
+  })
+}
+
+test "voiding a settlement brings back the objections that it alone had settled" {
+  with_server(() => {
+    (matter, id) = overbroad_request()
+    _ = matter.enter("06-25", settlement("1a"))
+    withdrawn = matter.enter("06-30", objection("1", "burden"))
+    _ = matter.enter("06-30", objection("1a", "privilege"))
+    settled = matter.enter("07-15", settlement("1"))
+    _ = matter.enter("07-20", withdrawal(withdrawn, "1"))
+    expect matter.fields("a", "grounds") == "[]" and matter.fields("b", "grounds") == "[]"
+
+    expect matter.void(settled).status() == 204
+    expect matter.fields("a", "grounds") == "[privilege]"
+    expect matter.fields("b", "grounds") == "[overbreadth]"
+
+    // The first settlement doesn't keep its objection from being voided.
+    expect matter.void(id).status() == 204
+    expect matter.fields("b", "status") == "unanswered"
+  })
+}
+
+test "the docket shows `settles`, which is false for a narrowing that was saved without it" {
+  with_server(() => {
+    (matter, _) = overbroad_request()
+    save_unchecked("2026-07-15", narrowing("1a", `"drops": false, "scope": "Since 2020"`))
+    _ = matter.enter("07-15", narrowing("1a", `"scope": "Since 2022"`))
+    _ = matter.enter("07-15", settlement("1b"))
+    docket = admin().get("{matter.path}/entries")
+    expect [2, 3, 4].map(at => docket.json_at("items.{at}.event.settles"))
+      == ["false", "false", "true"]
+    expect matter.standing("a") == "withheld ready from 06-20 on 07-10"
+  })
+}
+
+test "when one clerk settles an objection as another voids it, both succeed" {
+  with_server(() => {
+    (matter, id) = overbroad_request()
+    other = Matter { ..copy matter, clerk: hire("cy", "clerk") }
+    statuses = simulate(only: [], () => tasks.map_index(2, i => if i == 0 {
+      matter.send("07-15", settlement("1a")).status()
+    } else {
+      other.void(id).status()
+    }))
+
+    expect statuses == [201, 204]
+    expect matter.standing("a") == "unanswered needs_discussion from 07-15"
+    expect matter.standing("b") == "unanswered ready from 07-02 on 07-10"
+  })
+}
+
 // ## Deficiencies
 
 test "the list has what's late or withheld, for both sides, and can be filtered" {
@@ -1612,6 +1801,7 @@ fn set_up_firm(name: Str) -> Customer {
   _ = matter.enter("02-02", acceptance(matter.enter("02-02", recall(page_range(1, 2)))))
   _ = matter.enter("02-02", withdrawal(matter.enter("02-01", objection("1b", "burden")), "1b"))
   _ = matter.enter("02-02", narrowing("2a", `"drops": true`))
+  _ = matter.enter("02-02", settlement("2b"))
   _ = matter.enter("02-02", extension("2", until: "02-20"))
   _ = matter.enter("02-05", discussion("1"))
   moved = matter.enter("02-06", motion("1"))

@@ -39,8 +39,11 @@ pub spec fn says(event: Event, about: Citation, what: What) -> Bool {
       and extension.until.day_number() == until
       and about.topics is none
       and any name in extension.requests { name.set == about.set and name.request == about.request }
-    :narrowed =>
-      event is :narrowing(narrowing) and narrowing.about.has(about) and not narrowing.drops
+    :narrowed => event is :narrowing(narrowing)
+      and narrowing.about.has(about)
+      and not narrowing.drops
+      and not narrowing.settles
+    :settled => event is :narrowing(narrowing) and narrowing.about.has(about) and narrowing.settles
     :dropped => event is :narrowing(narrowing) and narrowing.about.has(about) and narrowing.drops
     :delivered(_) => false  // A span needs a numbering, so `delivers` has this case.
     :discussed => event is :discussion(discussion) and discussion.about.has(about)

@@ -48,6 +48,7 @@ pub type Kind =
   | withdraw(FewIds)
   | extend(FewDays)
   | narrow
+  | settle
   | drop
   | deliver(Installment)
   | recall(Ranges)
@@ -103,6 +104,7 @@ pub fn Step.event(self, id: Int) -> Event {
       until: date_of(until),
     })
     :narrow => :narrowing(Narrowing { about, scope: scope_of(id) })
+    :settle => :narrowing(Narrowing { about, scope: scope_of(id), settles: true })
     :drop => :narrowing(Narrowing { about, drops: true })
     :deliver(installment) => :production(Production {
       deliveries: @deliveries()
@@ -279,9 +281,13 @@ pub fn standing(steps: [Step], topic: Subject, due: Int, today: Int) -> Standing
     }
 
     if topic.is_in(step.about) and step.kind is :object(true) {
-      withdrawals = ours.filter(other => other.kind is :withdraw(objection) and objection == id)
+      given_up = ours.filter(
+        other => (other.kind is :withdraw(objection) and objection == id)
+          or (other.kind is :settle and other.day >= step.day)
+      )
+
       overruled = court.first_grants.values().filter(day => day >= step.day)
-      if (overruled + withdrawals.map(other => Int(other.day))).min() is some(earliest) {
+      if (overruled + given_up.map(other => Int(other.day))).min() is some(earliest) {
         lifted_days.push(earliest)
       } else {
         withheld_days.push(step.day)
@@ -337,7 +343,7 @@ pub fn standing(steps: [Step], topic: Subject, due: Int, today: Int) -> Standing
     for id, step in steps {
       if topic.is_in(step.about)
           and step.day == day
-          and (step.kind is :narrow or court.scoped.has(id)) {
+          and (step.kind is :narrow | :settle or court.scoped.has(id)) {
         changed_on = day
         narrowed_to = scope_of(id)
       }
