@@ -58,6 +58,7 @@ test "findings agree with the model, whenever the discussion was" {
     :withdraw(1),
     :extend(2),
     :narrow,
+    :settle,
     :deliver(Installment { pages: page }),
     :deliver(Installment { pages: page, completes: [:first_b, :first_a] }),
     :deliver(Installment { pages: page, completes: [:first_b] }),
@@ -240,6 +241,25 @@ test "findings agree with the model, whatever comes before and after a ruling" {
   expect_agreement_on_runs(opening.map(kind => Step { day: 0, about: [:first_a], kind }), kinds, 4)
 }
 
+// This does the same for settlements, among all else that lifts an objection.
+test "findings agree with the model, whatever comes before and after a settlement" {
+  set_time_limit(120s)
+  page = Stamps { is_acme: true, from: 0, to: 0 }
+  opening: List<Kind> = [:move, :object(true), :deliver(Installment { pages: page })]
+  kinds: List<Kind> = [
+    :settle,
+    :object(true),
+    :object(false),
+    :withdraw(1),
+    :rule(0, :grant(0, false)),
+    :rule(0, :deny),
+    :answer(:complete),
+    :discuss,
+  ]
+
+  expect_agreement_on_runs(opening.map(kind => Step { day: 0, about: [:first_a], kind }), kinds, 4)
+}
+
 fn expect_agreement_on_runs(steps: [Step], kinds: [Kind], more: Int) {
   expect_agreement(steps, due: 0, today: 5)
   if more == 0 { return }
@@ -288,8 +308,56 @@ test "a withdrawal changes nothing about a topic that its objection wasn't withh
       and not steps.any(
         step => Subject.first_a.is_in(step.about) and step.kind == :withdraw(id) and step.day <= day
       )
+      and not steps.any(
+        step => Subject.first_a.is_in(step.about)
+          and step.kind is :settle
+          and steps[id].day <= step.day <= day
+      )
     if was_withholding { continue }
     withdrawal = Step { day, about, kind: :withdraw(id) }
     expect history_of(steps[..] + [withdrawal], today).finding_for(:first_a, due) == before
   }
+}
+
+test "a settlement is a narrowing, and a withdrawal of each objection made by then" (
+  objected: [(FewDays, Targets); 2],
+  others: [Step; 4],
+  day: FewDays,
+  about: Targets,
+  due: FewDays,
+  today: FewDays,
+) {
+  steps = objected[..].map(((on, cited)) => Step { day: on, about: cited, kind: :object(true) })
+    + others[..]
+  var by_hand = steps + [Step { day, about, kind: :narrow }]
+  for id in 0..6 {
+    if steps[id].kind is :object(_) and steps[id].day <= day {
+      by_hand.push(Step { day, about, kind: :withdraw(id) })
+    }
+  }
+
+  settled = history_of(steps + [Step { day, about, kind: :settle }], today)
+  withdrawn = history_of(by_hand, today)
+  for subject in Subject.all {
+    topic = topic_of(subject)
+    expect settled.topic_view(topic, settled.finding_for(subject, due))
+      == withdrawn.topic_view(topic, withdrawn.finding_for(subject, due))
+  }
+}
+
+// A second grant lifts nothing, but it ends the denial that hid what had been lifted meanwhile.
+test "an objection that's withdrawn or settled under a denial still reopens its topic" {
+  kinds: List<(FewDays, Kind)> = [
+    (0, :move),
+    (0, :rule(0, :grant(0, false))),
+    (1, :object(true)),
+    (2, :answer(:none_exist)),
+    (3, :rule(0, :deny)),
+    (4, each(Kind.withdraw(2), Kind.settle)),
+    (5, :rule(0, :grant(0, false))),
+  ]
+
+  steps = kinds.map(((day, kind)) => Step { day, about: [:first_a], kind })
+  expect history_of(steps[..6], 5).finding_for(:first_a, 0).reason is :motion_denied
+  expect history_of(steps, 5).finding_for(:first_a, 0).reason is :no_response
 }
