@@ -181,4 +181,4 @@ src/model.tests, on every field of every topic. Some go through the server, and 
 refusals, corrections of service, voiding and the list.
 Simulations have clerks race each other and a reader, admins revoke each other, and an entry made
 during faults.
-test/full_case.py fills cases to their limits.
+test/full_case.py and test/full_dispute.py fill cases to their limits.

@@ -1,73 +1,8 @@
 #!/usr/bin/env python3
 """Fills cases to their limits on the built program, and checks the refusals and the reports."""
-import json
-import os
-import subprocess
-import time
-import urllib.error
-import urllib.request
 from concurrent.futures import ThreadPoolExecutor
 
-TOKEN = "a token for this script alone"
-SERVED, LATER, LAST = "2020-01-06", "2020-06-01", "2020-07-01"
-slowest = {}
-
-
-def call(method, path, body=None, status=None):
-    data = None if body is None else json.dumps(body, separators=(",", ":")).encode()
-    headers = {"authorization": f"Bearer {TOKEN}", "content-type": "application/json"}
-    request = urllib.request.Request(os.environ["URL"] + path, data, headers, method=method)
-    start = time.monotonic()
-    try:
-        reply = urllib.request.urlopen(request, timeout=60)
-    except urllib.error.HTTPError as refusal:
-        reply = refusal
-    text = reply.read()
-    name = f"{method} {path} {(body or {}).get('event', {}).get('kind', '')}"
-    slowest[name] = max(slowest.get(name, 0), time.monotonic() - start)
-    assert reply.status == status if status else reply.status < 300, (name, reply.status, text[:300])
-    return json.loads(text) if text else None
-
-
-def new_case(requests, topics, long_wording=False):
-    rules = {"response_days": 30, "rollover": "off"}
-    details = {"name": "Large", "time_zone": "UTC", "rules": rules}
-    case = f"/cases/{call('POST', '/cases', details)['id']}"
-    add_set(case, "P1")
-    wording, remark = ("w" * 10_000, "t" * 2_000) if long_wording else ("w", "t")
-    details = {"wording": wording, "topics": [{"label": f"t{i}", "wording": remark} for i in range(topics)]}
-    for first in range(1, requests + 1, 50):
-        batch = [{"number": number, **details} for number in range(first, first + 50)]
-        call("POST", f"{case}/sets/P1/requests", {"requests": batch})
-    extra = {"requests": [{"number": requests + 1, **details}]}
-    assert call("POST", f"{case}/sets/P1/requests", extra, 409)["code"] == "case_full"
-    return case
-
-
-def add_set(case, code, status=None):
-    details = {"title": "First", "requested_by": "us", "served_on": SERVED, "served_by": "hand"}
-    return call("POST", f"{case}/sets", {"code": code, **details}, status)
-
-
-def enter(case, date, kind, status=None, **fields):
-    return call("POST", f"{case}/entries", {"date": date, "event": {"kind": kind, **fields}}, status)
-
-
-def whole(numbers):
-    return [{"set": "P1", "request": number} for number in numbers]
-
-
-def pages(first, last):
-    return {"prefix": "ACME", "first": first, "last": last}
-
-
-def read_everything(case):
-    call("GET", f"{case}/sets")
-    call("GET", f"{case}/entries")
-    call("GET", f"{case}/sets/P1/requests")
-    call("GET", f"{case}/sets/P1/requests/1")
-    call("GET", f"{case}/sets/P1/requests/1/topics/t0/pages")
-    return [item["topic"] for item in call("GET", f"{case}/deficiencies")["items"]]
+from large_cases import LAST, LATER, SERVED, add_set, call, enter, new_case, pages, read_everything, run, whole
 
 
 def most_text():
@@ -140,86 +75,4 @@ def most_labels():
     assert [topic["discuss_from"] for topic in read_everything(case)] == [LATER] * 4_999 + ["2020-02-06"]
 
 
-def most_reopenings():
-    """The docket is full of answers and what takes them back, each citing every topic many times."""
-    case = new_case(requests=100, topics=50)
-    about = whole(range(1, 101)) * 28
-    for month in range(1, 21):
-        date = f"{2021 + month * 7 % 20 // 4}-{1 + month * 7 % 4:02}"
-        objection = enter(case, f"{date}-01", "objection", about=about, grounds=["burden"])["id"]
-        enter(case, f"{date}-02", "response", about=about, answer="will_produce")
-        enter(case, f"{date}-03", "withdrawal", about=about, objection=objection)
-        enter(case, f"{date}-04", "response", about=about, answer="none_exist")
-        enter(case, f"{date}-05", "production", deliveries=[{"pages": pages(month, month), "about": about}])
-    found = [(topic["reason"], topic["discuss_from"]) for topic in read_everything(case)]
-    assert found == [("partly_produced", "2025-04-05")] * 5_000
-
-    details = {"title": "First", "requested_by": "us", "served_by": "hand"}
-    call("PUT", f"{case}/sets/P1", {**details, "served_on": "2021-01-01"})
-    assert call("PUT", f"{case}/sets/P1", {**details, "served_on": "2021-01-02"}, 409)["code"] == "before_service"
-    finish = {"deliveries": [{"pages": pages(1, 1), "about": []}], "completes": whole(range(1, 101)) * 360}
-    assert enter(case, LAST, "production", 400, **finish)["code"] == "before_service"
-
-
-def most_rulings():
-    """The docket is full of motions, their rulings and what those lift, each citing every topic many times."""
-    case = new_case(requests=100, topics=50)
-    about = whole(range(1, 101)) * 28
-    for month in range(1, 21):
-        date = f"{2021 + month * 7 % 20 // 4}-{1 + month * 7 % 4:02}"
-        objection = enter(case, f"{date}-01", "objection", about=about, grounds=["burden"])["id"]
-        motion = enter(case, f"{date}-02", "motion", about=about)["id"]
-        enter(case, f"{date}-03", "ruling", motion=motion, about=about, outcome="denied")
-        terms = {"comply_by": f"{date}-20", "scope": date}
-        enter(case, f"{date}-04", "ruling", motion=motion, about=about, outcome="granted", **terms)
-        enter(case, f"{date}-05", "withdrawal", about=about, objection=objection)
-    found = [(topic["stage"], topic["comply_by"], topic["narrowed_to"]) for topic in read_everything(case)]
-    assert found == [("order_overdue", "2025-04-20", "2025-04")] * 5_000
-    assert call("POST", f"{case}/entries/{motion}/void", {"reason": "A mistake"}, 409)["code"] == "cited"
-
-
-def most_motions():
-    """There are a thousand motions on every topic, and each but the last is granted."""
-    case = new_case(requests=100, topics=50)
-    about = whole(range(1, 101))
-    enter(case, SERVED, "response", about=about, answer="none_exist")
-
-    def litigate(number):
-        date = f"{2021 + number % 5}-{1 + number % 12:02}-{1 + number % 23:02}"
-        motion = enter(case, date, "motion", about=about)["id"]
-        enter(case, date, "ruling", motion=motion, about=about, outcome="granted", comply_by="2199-01-01")
-
-    with ThreadPoolExecutor(4) as clerks:
-        list(clerks.map(litigate, range(999)))
-    last = enter(case, LAST, "motion", about=about * 360)["id"]
-    first_topic = [{"set": "P1", "request": 1, "topics": ["t0"]}] * 22_000
-    enter(case, LAST, "ruling", motion=last, about=first_topic, outcome="no_decision")
-    found = [(topic["stage"], topic.get("motion")) for topic in read_everything(case)]
-    assert found == [("ordered", None)] + [("before_court", last)] * 4_999
-
-
-def wait_for_server():
-    for _ in range(300):
-        try:
-            return urllib.request.urlopen(os.environ["URL"] + "/healthz")
-        except OSError:
-            time.sleep(0.1)
-    raise SystemExit("the server didn't start")
-
-
-server = subprocess.Popen([os.environ["PROGRAM"]], env={**os.environ, "ADMIN_TOKEN": TOKEN})
-try:
-    wait_for_server()
-    most_text()
-    most_pages()
-    most_deliveries()
-    most_citations()
-    most_labels()
-    most_reopenings()
-    most_rulings()
-    most_motions()
-finally:
-    server.terminate()
-    server.wait()
-    for name in sorted(slowest, key=slowest.get, reverse=True)[:12]:
-        print(f"{slowest[name]:6.2f} s  {name}")
+run(most_text, most_pages, most_deliveries, most_citations, most_labels)
