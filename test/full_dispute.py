@@ -63,4 +63,27 @@ def most_motions():
     assert found == [("ordered", None)] + [("before_court", last)] * 4_999
 
 
-run(most_reopenings, most_rulings, most_motions)
+def most_settlements():
+    """There are a thousand objections to every topic, and as many settlements, which leave only the last."""
+    case = new_case(requests=100, topics=50)
+    about = whole(range(1, 101))
+    enter(case, SERVED, "response", about=about, answer="none_exist")
+
+    def settle(number):
+        date = f"{2021 + number % 5}-{1 + number % 12:02}-{1 + number % 23:02}"
+        enter(case, date, "objection", about=about, grounds=["burden"])
+        enter(case, date, "narrowing", about=about, scope=date, settles=True)
+        return date
+
+    with ThreadPoolExecutor(4) as clerks:
+        latest = max(clerks.map(settle, range(999)))
+    enter(case, "2026-01-01", "objection", about=about[:1], grounds=["privilege"])
+    largest = {"about": about * 360, "scope": "s" * 2_000, "settles": True}
+    for _ in range(2):
+        enter(case, LAST, "narrowing", **largest)
+    assert enter(case, LAST, "narrowing", 409, **largest)["code"] == "case_full"
+    found = [(topic["grounds"], topic["discuss_from"], topic["narrowed_to"]) for topic in read_everything(case)]
+    assert found == [(["privilege"], "2026-01-01", latest)] * 50 + [([], latest, latest)] * 4_950
+
+
+run(most_reopenings, most_rulings, most_motions, most_settlements)
