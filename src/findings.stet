@@ -103,10 +103,15 @@ fn is_last_word(said_on: Day?, reopened_on: Day?) -> Bool {
 
 spec fn narrows(act: Act) -> Bool {
   match act.what {
-    :narrowed => true
+    :narrowed | :settled => true
     :ruled(_, :granted(order)) => order.has_scope
     else => false
   }
+}
+
+// Whether `act` withdraws the objection, or is a settlement of its day or a later one.
+spec fn gives_up(act: Act, objection: Act) -> Bool {
+  act.what == :withdrew(objection.entry) or (act.what is :settled and objection.day <= act.day)
 }
 
 // Whether the objection is withholding the topic.
@@ -116,21 +121,20 @@ spec fn stands(acts: [Act], objection: Act) -> Bool {
     and not (any day: Day {
       motions.is_first_granted_on(acts, day) and objection.day <= day
     })
-    and not any act in acts { act.what == :withdrew(objection.entry) }
+    and not any act in acts { gives_up(act, objection) }
 }
 
-// Whether `act` is the earliest withdrawal of an objection that withheld the topic, and that no
-// grant had lifted.
+// Whether `act` is the earliest to give up an objection that withheld the topic, and that no grant
+// had lifted.
 spec fn lifts(acts: [Act], act: Act) -> Bool {
-  act.what is :withdrew(id)
-    and (any objection in acts {
-      objection.what is :objected
-        and objection.entry == id
-        and not motions.is_granted_between(acts, objection.day, act.day)
-    })
-    and every other in acts {
-      if other.what == act.what { act.day <= other.day }
-    }
+  any objection in acts {
+    objection.what is :objected
+      and gives_up(act, objection)
+      and not motions.is_granted_between(acts, objection.day, act.day)
+      and every other in acts {
+        if gives_up(other, objection) { act.day <= other.day }
+      }
+  }
 }
 
 spec fn finishes(act: Act) -> Bool { act.what is :completed | :none_exist }
@@ -201,6 +205,11 @@ fn standing_objections(acts: [Act]) -> List<Act> {
       == any day: Day { motions.is_first_granted_on(acts, day) and act.day <= day }
   }
 
+  prove every act in acts {
+    (withdrawn.has(act.entry) or (settled_on is some(last) and act.day <= last))
+      == any other in acts { gives_up(other, act) }
+  }
+
   acts.filter(
     act => act.what is :objected
       and not withdrawn.has(act.entry)
@@ -227,9 +236,37 @@ fn first_withdrawals(acts: [Act]) -> Map<Int, Day> {
   days
 }
 
+// The day of each settlement, in order.
+fn settlement_days(acts: [Act]) -> List<Day> {
+  claim result.is_sorted()
+  claim every day in result {
+    any act in acts { act.what is :settled and act.day == day }
+  }
+
+  claim every act in acts {
+    if act.what is :settled { result.has(act.day) }
+  }
+
+  days_of(acts, act => act.what is :settled).sorted()
+}
+
+spec fn given_up_on(acts: [Act], objection: Act) -> Day? {
+  opaque
+
+  claim if result is some(day) {
+    any act in acts { gives_up(act, objection) and act.day == day }
+  }
+
+  claim every act in acts {
+    if gives_up(act, objection) { result is some(day) and day <= act.day }
+  }
+
+  acts.filter(act => gives_up(act, objection)).map(act => act.day).min()
+}
+
 spec fn lifted_on(acts: [Act], objection: Act) -> Day? {
   if objection.what is not :objected { return none }
-  day = try acts.filter(act => act.what == :withdrew(objection.entry)).map(act => act.day).min()
+  day = try given_up_on(acts, objection)
   if motions.is_granted_between(acts, objection.day, day) { none } else { day }
 }
 
@@ -242,13 +279,12 @@ fn lifting_days(acts: [Act]) -> List<Day> {
   }
 
   withdrawn = first_withdrawals(acts)
-  settlements = days_of(acts, act => act.what is :settled).sorted()
+  settlements = settlement_days(acts)
   grants = motions.first_grants(acts)
   prove every act in acts {
-    if act.what is :objected {
-      withdrawn.get(act.entry)
-        == acts.filter(other => other.what == :withdrew(act.entry)).map(other => other.day).min()
-    }
+    earlier_of(withdrawn.get(act.entry), first_from(settlements, act.day)) == given_up_on(acts, act)
+  } by {
+    earliest_gives_up(acts, act, withdrawn.get(act.entry), first_from(settlements, act.day))
   }
 
   prove every first: Day, last: Day {
@@ -275,6 +311,12 @@ fn earlier_of(one: Day?, other: Day?) -> Day? {
 
 // The first of the days that isn't before `first`.
 fn first_from(sorted: [Day], first: Day) -> Day? {
+  claim if result is some(day) { sorted.has(day) }
+  claim if sorted.is_sorted() and result is some(day) { first <= day }
+  claim every day in sorted {
+    if sorted.is_sorted() and first <= day { result is some(next) and next <= day }
+  }
+
   sorted.get(sorted.partition_point(day => day < first))
 }
 
@@ -851,6 +893,12 @@ pub proof fn finding_follows_the_docket(
   // An objection withholds just the topics that it cites, and a recall those that had its pages.
   claim (found.reason.status is :withheld) == rules.is_withheld(entries, topic)
 
+  // No narrowing ends that unless it says `settles`, cites the topic, and isn't from an earlier
+  // day.
+  claim if rules.has_unyielded_objection(entries, topic) { found.reason.status is :withheld } by {
+    unyielded_objection_withholds(entries, topic)
+  }
+
   // Only its own acceptance, or its pages coming back, ends a recall's withholding.
   claim if rules.has_contested_page(entries, topic) and not rules.is_dropped(entries, topic) {
     found.reason.status is :withheld
@@ -937,12 +985,12 @@ pub proof fn finding_follows_the_docket(
 
 // Whether `act` withdraws an objection that wasn't withholding the topic, or was already lifted.
 spec fn lifts_nothing(acts: [Act], act: Act) -> Bool {
-  act.what is :withdrew(id)
-    and ((not any objection in acts {
-      objection.what is :objected
-        and objection.entry == id
-        and not motions.is_granted_between(acts, objection.day, act.day)
-    }) or any earlier in acts { earlier.what == act.what and earlier.day <= act.day })
+  act.what is :withdrew(id) and every objection in acts {
+    if objection.what is :objected and objection.entry == id {
+      motions.is_granted_between(acts, objection.day, act.day)
+        or any earlier in acts { gives_up(earlier, objection) and earlier.day <= act.day }
+    }
+  }
 }
 
 // Such a withdrawal changes no part of the topic's finding. Nor does any, if the topic was dropped

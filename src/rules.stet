@@ -1,4 +1,4 @@
-// Rules 1 to 5, 9 and 11 to 13 of NOTES.md, stated of a docket's entries, for claims. None of this
+// Rules 1 to 5, 9 and 11 to 15 of NOTES.md, stated of a docket's entries, for claims. None of this
 // runs. `finding_follows_the_docket`, and the claims in reports.stet, say that the reports keep
 // them.
 import ./bates { Stamp }
@@ -215,13 +215,36 @@ pub spec fn is_dropped(entries: [Entry], topic: TopicName) -> Bool {
   any entry in entries { tells(entry, topic, :dropped) }
 }
 
+// Whether the entry withdraws the objection from the topic, or settles the topic on the objection's
+// day or a later one.
+pub spec fn gives_up(entry: Entry, objection: Entry, topic: TopicName) -> Bool {
+  tells(entry, topic, :withdrew(objection.id))
+    or (tells(entry, topic, :settled) and day_of(objection) <= day_of(entry))
+}
+
 pub spec fn still_objects(entries: [Entry], objection: Entry, topic: TopicName) -> Bool {
   tells(objection, topic, :objected)
     and not is_denied(entries, topic)
     and not (any day: Day {
       is_first_granted_on(entries, topic, day) and day_of(objection) <= day
     })
-    and not any entry in entries { tells(entry, topic, :withdrew(objection.id)) }
+    and not any entry in entries { gives_up(entry, objection, topic) }
+}
+
+// Whether there's an objection to the topic that nobody can have given up or overruled. This goes
+// by the entries' own fields.
+pub spec fn has_unyielded_objection(entries: [Entry], topic: TopicName) -> Bool {
+  any objection in entries {
+    tells(objection, topic, :objected) and every entry in entries {
+      match entry.event.value {
+        :withdrawal(withdrawal) => withdrawal.objection != objection.id
+        :ruling(ruling) => not any about in ruling.about { covers(about, topic) }
+        :narrowing(narrowing) => not (any about in narrowing.about { covers(about, topic) })
+          or not (narrowing.drops or (narrowing.settles and day_of(entry) >= day_of(objection)))
+        else => true
+      }
+    }
+  }
 }
 
 // Whether the denial in force allows a recall of that day.
@@ -258,15 +281,15 @@ pub spec fn delivers_any_for(entry: Entry, topic: TopicName) -> Bool {
   }
 }
 
-// Whether the entry is the earliest withdrawal of an objection that withheld the topic, and that no
+// Whether the entry is the earliest to give up an objection that withheld the topic, and that no
 // grant had lifted.
 pub spec fn lifts(entries: [Entry], entry: Entry, topic: TopicName) -> Bool {
   any objection in entries {
     tells(objection, topic, :objected)
-      and tells(entry, topic, :withdrew(objection.id))
+      and gives_up(entry, objection, topic)
       and not is_granted_between(entries, topic, day_of(objection), day_of(entry))
       and every other in entries {
-        if tells(other, topic, :withdrew(objection.id)) { day_of(entry) <= day_of(other) }
+        if gives_up(other, objection, topic) { day_of(entry) <= day_of(other) }
       }
   }
 }
@@ -324,15 +347,15 @@ pub spec fn calls_finished(entry: Entry, topic: TopicName) -> Bool {
   tells(entry, topic, :completed) or tells(entry, topic, :none_exist)
 }
 
-// Whether it was called finished on a day by which all its objections had been withdrawn or
-// overruled.
+// Whether it was called finished on a day by which all its objections had been withdrawn, settled
+// or overruled.
 pub spec fn is_answered_in_full(entries: [Entry], topic: TopicName) -> Bool {
   any answer in entries {
     calls_finished(answer, topic) and every objection in entries {
       not tells(objection, topic, :objected)
         or is_granted_between(entries, topic, day_of(objection), day_of(answer))
         or any entry in entries {
-          tells(entry, topic, :withdrew(objection.id)) and day_of(entry) <= day_of(answer)
+          gives_up(entry, objection, topic) and day_of(entry) <= day_of(answer)
         }
     }
   }

@@ -546,16 +546,15 @@ proof fn owing_follows(
   last_word_matches_entries(acts, entries, topic, not found.produced.is_empty())
 }
 
-proof fn final_answer_follows_withdrawal(acts: [Act], answer: Act, objection: Act) {
+proof fn final_answer_follows_lifting(acts: [Act], answer: Act, objection: Act) {
   require is_final(acts, answer) and acts.has(objection) and objection.what is :objected
   require not stands(acts, objection) and not motions.is_denied(acts)
 
-  claim motions.is_granted_between(acts, objection.day, answer.day) or any act in acts {
-    act.what == :withdrew(objection.entry) and act.day <= answer.day
-  }
+  claim motions.is_granted_between(acts, objection.day, answer.day)
+    or any act in acts { gives_up(act, objection) and act.day <= answer.day }
 
-  withdrawals = acts.filter(act => act.what == :withdrew(objection.entry))
-  if withdrawals.min_by(act => act.day) is some(first) {
+  giving_up = acts.filter(act => gives_up(act, objection))
+  if giving_up.min_by(act => act.day) is some(first) {
     prove motions.is_granted_between(acts, objection.day, first.day)
       or (lifts(acts, first) and takes_back(acts, first))
   }
@@ -580,9 +579,7 @@ proof fn full_answer_matches_entries(acts: [Act], entries: [Entry], topic: Topic
   require every objection in acts {
     objection.what is not :objected
       or motions.is_granted_between(acts, objection.day, answer.day)
-      or any act in acts {
-        act.what == :withdrew(objection.entry) and act.day <= answer.day
-      }
+      or any act in acts { gives_up(act, objection) and act.day <= answer.day }
   }
 
   claim rules.is_answered_in_full(entries, topic)
@@ -611,12 +608,11 @@ proof fn satisfaction_follows(
   prove not motions.is_denied(acts)
   prove every answer: Act, objection: Act {
     if is_final(acts, answer) and acts.has(objection) and objection.what is :objected {
-      motions.is_granted_between(acts, objection.day, answer.day) or any act in acts {
-        act.what == :withdrew(objection.entry) and act.day <= answer.day
-      }
+      motions.is_granted_between(acts, objection.day, answer.day)
+        or any act in acts { gives_up(act, objection) and act.day <= answer.day }
     }
   } by {
-    final_answer_follows_withdrawal(acts, answer, objection)
+    final_answer_follows_lifting(acts, answer, objection)
   }
 
   prove every answer in acts {
@@ -720,7 +716,47 @@ proof fn contested_page_withholds(facts: Facts, entries: [Entry], topic: TopicNa
   }
 }
 
+proof fn unyielded_objection_withholds(entries: [Entry], topic: TopicName) {
+  require rules.has_unyielded_objection(entries, topic)
+
+  claim rules.is_withheld(entries, topic)
+
+  prove every day: Day, id: Int, decision: Decision {
+    not rules.was_ruled(entries, topic, day, id, decision)
+  }
+
+  prove every day: Day {
+    not rules.is_first_granted_on(entries, topic, day)
+      and not rules.is_denied_on(entries, topic, day)
+  }
+
+  prove any objection in entries {
+    rules.still_objects(entries, objection, topic)
+      and rules.was_withheld_on(entries, topic, meaning.day_of(objection))
+  }
+}
+
 // ## Finishing and reopening
+
+proof fn earliest_gives_up(acts: [Act], objection: Act, withdrawn: Day?, settled: Day?) {
+  require if withdrawn is some(day) {
+    any act in acts { act.what == :withdrew(objection.entry) and act.day == day }
+  }
+
+  require if settled is some(day) {
+    objection.day <= day and any act in acts { act.what is :settled and act.day == day }
+  }
+
+  require every act in acts {
+    if act.what == :withdrew(objection.entry) { withdrawn is some(day) and day <= act.day }
+  }
+
+  require every act in acts {
+    if act.what is :settled and objection.day <= act.day { settled is some(day) and day <= act.day }
+  }
+
+  claim earlier_of(withdrawn, settled) == given_up_on(acts, objection)
+}
 
 proof fn disclaimers_end_when_taken_back(
   acts: [Act],
