@@ -283,8 +283,6 @@ fn lifting_days(acts: [Act]) -> List<Day> {
   grants = motions.first_grants(acts)
   prove every act in acts {
     earlier_of(withdrawn.get(act.entry), first_from(settlements, act.day)) == given_up_on(acts, act)
-  } by {
-    earliest_gives_up(acts, act, withdrawn.get(act.entry), first_from(settlements, act.day))
   }
 
   prove every first: Day, last: Day {

@@ -605,7 +605,6 @@ proof fn satisfaction_follows(
   claim rules.is_answered_in_full(entries, topic)
   claim if found.reason is :none_exist { rules.is_disclaimed_since_its_pages(entries, topic) }
 
-  prove not motions.is_denied(acts)
   prove every answer: Act, objection: Act {
     if is_final(acts, answer) and acts.has(objection) and objection.what is :objected {
       motions.is_granted_between(acts, objection.day, answer.day)
@@ -721,15 +720,6 @@ proof fn unyielded_objection_withholds(entries: [Entry], topic: TopicName) {
 
   claim rules.is_withheld(entries, topic)
 
-  prove every day: Day, id: Int, decision: Decision {
-    not rules.was_ruled(entries, topic, day, id, decision)
-  }
-
-  prove every day: Day {
-    not rules.is_first_granted_on(entries, topic, day)
-      and not rules.is_denied_on(entries, topic, day)
-  }
-
   prove any objection in entries {
     rules.still_objects(entries, objection, topic)
       and rules.was_withheld_on(entries, topic, meaning.day_of(objection))
@@ -737,26 +727,6 @@ proof fn unyielded_objection_withholds(entries: [Entry], topic: TopicName) {
 }
 
 // ## Finishing and reopening
-
-proof fn earliest_gives_up(acts: [Act], objection: Act, withdrawn: Day?, settled: Day?) {
-  require if withdrawn is some(day) {
-    any act in acts { act.what == :withdrew(objection.entry) and act.day == day }
-  }
-
-  require if settled is some(day) {
-    objection.day <= day and any act in acts { act.what is :settled and act.day == day }
-  }
-
-  require every act in acts {
-    if act.what == :withdrew(objection.entry) { withdrawn is some(day) and day <= act.day }
-  }
-
-  require every act in acts {
-    if act.what is :settled and objection.day <= act.day { settled is some(day) and day <= act.day }
-  }
-
-  claim earlier_of(withdrawn, settled) == given_up_on(acts, objection)
-}
 
 proof fn disclaimers_end_when_taken_back(
   acts: [Act],
@@ -821,20 +791,7 @@ proof fn liftings_stay(acts: [Act], act: Act, more: [Act]) {
 
   claim lifting_days(more) == lifting_days(acts)
 
-  rulings_stay(acts, act, more)
-  prove every first: Day, last: Day {
-    motions.is_granted_between(more, first, last) == motions.is_granted_between(acts, first, last)
-  }
-
-  prove every other in acts { lifted_on(more, other) == lifted_on(acts, other) } by {
-    prove every last: Day {
-      if motions.is_granted_between(acts, other.day, act.day) and act.day <= last {
-        motions.is_granted_between(acts, other.day, last)
-      }
-    }
-
-    cases other.what is :objected and act.what == :withdrew(other.entry)
-  }
+  prove every other in acts { lifted_on(more, other) == lifted_on(acts, other) }
 
   prove more.filter_map(other => lifted_on(more, other))
     == acts.filter_map(other => lifted_on(more, other))
