@@ -74,7 +74,7 @@ In an event, `about` lists citations, and one with no `topics` is about the whol
 | `response` | `about`, and an `answer` of `will_produce` (perhaps with `promised_by`), `complete` or `none_exist` |
 | `objection` | `about`, `grounds`, and perhaps `is_withholding: false`. The grounds are `privilege`, `work_product`, `relevance`, `overbreadth`, `burden`, `vagueness`, `privacy` and `other` |
 | `withdrawal` | `objection` (its entry's id), `about`, which may only name topics that the objection covers, or their whole request. It's also for one that's overruled |
-| `narrowing` | `about`, and either `drops: true` or the new `scope` |
+| `narrowing` | `about`, and either `drops: true` or the new `scope`. With a `scope`, it may have `settles: true` |
 | `extension` | `requests` (each a `set` and a `request`), `until` |
 | `production` | `deliveries` (each `pages` and `about`), and perhaps `completes`, which cites what's now finished |
 | `recall` | `pages`, a list of ranges |
@@ -82,6 +82,10 @@ In an event, `about` lists citations, and one with no `topics` is about the whol
 | `discussion` | `about`, `participants` |
 | `motion` | `about`, whichever side filed it |
 | `ruling` | `motion` (its entry's id), `about`, which may only name topics that the motion covers, or their whole request, and an `outcome` of `granted` (with `comply_by`, and perhaps a `scope`), `denied` or `no_decision` |
+
+A narrowing that `settles` is a *settlement*. It lifts from its topics every objection dated that day or
+earlier, so the clerk needn't enter a withdrawal for each. As with a withdrawal, a topic that was called
+finished while one of those stood is owed until it's called finished again, that day or later.
 
 A topic has the first `status` here that fits, and a `reason`.
 
@@ -129,13 +133,16 @@ for any entries, requests and date that those are given.
   Both go only by rulings that cover it and whose motions do. Making or voiding any other kind of entry
   that no ruling refers to leaves `comply_by` where it was.
 - Unless it was dropped by agreement, it's withheld exactly when an objection that covers it hasn't
-  been lifted from it by a withdrawal or a motion's earliest grant, or one of its pages was recalled,
-  and that recall hasn't been accepted nor the page delivered on a later day. While a denial is in
-  force, only a recall from a later day counts.
+  been lifted from it by a withdrawal, a settlement or a motion's earliest grant, or one of its pages was
+  recalled, and that recall hasn't been accepted nor the page delivered on a later day. While a denial is
+  in force, only a recall from a later day counts.
+- A narrowing only lifts an objection from a topic if it says `settles`, covers that topic, and is from
+  the objection's day or later.
 - Otherwise it's excused exactly when a denial is in force.
 - Otherwise it's owed, unless it was said that nothing exists, or it was called complete and has pages
   in hand, and nothing reopened it on a later day. Only a promise, a motion's earliest grant, the
-  withdrawal that lifted an objection, or a delivery for it while `none_exist` stood does that.
+  withdrawal or settlement that lifted an objection, or a delivery for it while `none_exist` stood does
+  that.
 - It's only satisfied if it was called finished on or after the day that each objection that withheld
   it was lifted.
 - What's owed is never shown as satisfied, dropped, excused or closed. It's `before_court`, `ordered` or
@@ -157,8 +164,8 @@ The code that hands these answers on to a reply is only tested.
 - Adding to a topic's facts a withdrawal of an objection that didn't cover it, was only on record or
   had been lifted by then changes no part of its standing. Nor does any withdrawal, if it was dropped
   or a denial is in force.
-- Adding to a request's facts a motion or a ruling that doesn't cite a topic changes no part of that
-  topic's standing. Nor does a ruling whose motion doesn't.
+- Adding to a request's facts a narrowing, a motion or a ruling that doesn't cite a topic changes no part
+  of that topic's standing. Nor does a ruling whose motion doesn't.
 - Every route but `/healthz` asks for a token. Someone who isn't counted as a clerk is refused leave to
   add any entry but a discussion.
 
@@ -173,12 +180,14 @@ It refuses to delete an entry, or to change any of its columns, except to void i
 - Page totals and the printed ranges, any other choice among a status's reasons, `grounds`, `narrowed_to`,
   `promised_by`, and which discussion `discussed_on` shows.
 - Which entries and corrections are refused, including those that would put an entry before service,
-  rulings that don't fit their motion, and voiding a motion that has a ruling.
+  settlements with no scope, rulings that don't fit their motion, and voiding a motion that has a ruling.
+- That a narrowing which was saved without `settles` is read, and shown, as not settling.
 - Checking a token, that one which ends during a write stops it, and who has which role.
 
-Random dockets, and every short run of steps around a ruling, are compared with a plain model,
-src/model.tests, on every field of every topic. Some go through the server, and are also compared on
-refusals, corrections of service, voiding and the list.
+Random dockets, and every short run of steps around a ruling or a settlement, are compared with a plain
+model, src/model.tests, on every field of every topic. Some go through the server, and are also compared
+on refusals, corrections of service, voiding and the list. A settlement is also compared with the
+narrowing and withdrawals that it stands in for.
 Simulations have clerks race each other and a reader, admins revoke each other, and an entry made
 during faults.
 test/full_case.py and test/full_dispute.py fill cases to their limits.

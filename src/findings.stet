@@ -891,8 +891,8 @@ pub proof fn finding_follows_the_docket(
   // An objection withholds just the topics that it cites, and a recall those that had its pages.
   claim (found.reason.status is :withheld) == rules.is_withheld(entries, topic)
 
-  // No narrowing ends that unless it says `settles`, cites the topic, and isn't from an earlier
-  // day.
+  // A narrowing to a scope only ends an objection's withholding if it says `settles`, cites the
+  // topic, and isn't from an earlier day.
   claim if rules.has_unyielded_objection(entries, topic) { found.reason.status is :withheld } by {
     unyielded_objection_withholds(entries, topic)
   }
