@@ -117,57 +117,74 @@ grant that's in force. NOTES.md has the finer rules.
 A case holds up to 200 sets, 5,000 topics (50 in a request), 20,000 page ranges and 8 MB of events.
 
 ## What's proved, and what's tested
+These words are used below:
+- A topic is *owed* if it's withheld, promised or unanswered, and *late* once its deadline has passed.
+- It's *called finished* by `complete`, `completes` or `none_exist`.
+- A page is *in hand* once it's delivered. A recall keeps it back until it's delivered on a later day.
+- A recall is *contested* until it's accepted.
+- An *objection* is one that withholds. One with `is_withholding: false` counts for nothing here.
+
 ### Proved, from the docket's entries to the reports
-src/rules.stet states these rules. They hold of the list of deficiencies and of each request's report,
-for any entries, requests and date that those are given.
-- The list has every topic that's withheld, or is owed and either late or with the court, and no other.
-  Given a `stage`, it has just those at that stage.
-- Once a motion is first granted for a topic, it's on the list unless it was called finished that day
-  or later, was dropped, or was denied on a later day.
-- A topic is only ready if it's owed, isn't with the court, its deadline has passed, and it has been
-  discussed. That was on or after each `no_decision`, and each objection and contested recall that
-  withholds it. If none does, it was after the deadline, and on or after each recall of a page that had
-  been delivered for the topic.
-- Its deadline is the latest of its set's due date and the extensions that name its request.
+These hold of the list of deficiencies and of each request's report, for any entries, requests and date.
+Loading those is only tested. src/rules.stet states the rules.
+
+A topic's status is the first of these that fits:
+1. It's dropped if a narrowing drops it.
+2. It's withheld if an objection to it hasn't been lifted, or a contested recall keeps back one of its
+   pages. While a denial is in force, only a recall from a later day withholds it.
+3. It's excused if a denial is in force.
+4. It's satisfied if it was called finished, and nothing reopened it on a later day. Unless the answer was
+   `none_exist`, it also needs pages in hand.
+5. Otherwise it's promised or unanswered.
+
+Lifting and reopening:
+- An objection is only lifted from a topic by a withdrawal of it, a settlement, or a motion's earliest
+  grant, which has to cover that topic. A settlement or a grant lifts no objection from a later day, and a
+  narrowing without `settles` lifts none.
+- A topic is only reopened by a promise, the lifting of an objection, a motion's earliest grant, or a
+  delivery for it while `none_exist` stands.
+- A topic is only satisfied if it was called finished on or after the day that each objection to it was
+  lifted.
+
+Deadlines and stages:
+- A topic's deadline is the latest of its set's due date and the extensions that name its request.
+- It's `closed` exactly when it isn't owed. It's `before_court`, `ordered`, `order_overdue` or `not_yet_due`
+  exactly as the stages above say.
+- It's only `ready` if it's owed and late, isn't with the court, and has been discussed. That discussion
+  was on or after each `no_decision`, and each objection and recall that withholds the topic. If nothing
+  withholds it, the discussion was after the deadline, and on or after each recall of a page that had been
+  delivered for it.
 - Its `motion` is the lowest that's pending for it, and its `comply_by` is that of the grant in force.
-  Both go only by rulings that cover it and whose motions do. Making or voiding any other kind of entry
-  that no ruling refers to leaves `comply_by` where it was.
-- Unless it was dropped by agreement, it's withheld exactly when an objection that covers it hasn't
-  been lifted from it by a withdrawal, a settlement or a motion's earliest grant, or one of its pages was
-  recalled, and that recall hasn't been accepted nor the page delivered on a later day. While a denial is
-  in force, only a recall from a later day counts.
-- A narrowing only lifts an objection from a topic if it says `settles`, covers that topic, and is from
-  the objection's day or later.
-- Otherwise it's excused exactly when a denial is in force.
-- Otherwise it's owed, unless it was said that nothing exists, or it was called complete and has pages
-  in hand, and nothing reopened it on a later day. Only a promise, a motion's earliest grant, the
-  withdrawal or settlement that lifted an objection, or a delivery for it while `none_exist` stood does
-  that.
-- It's only satisfied if it was called finished on or after the day that each objection that withheld
-  it was lifted.
-- What's owed is never shown as satisfied, dropped, excused or closed. It's `before_court`, `ordered` or
-  `order_overdue` exactly as the stages above say, and otherwise `not_yet_due` exactly until its
-  deadline has passed.
+  A ruling only counts if both it and its motion cover the topic.
+- Making or voiding an entry leaves `comply_by` where it was, unless that entry is a ruling or has one.
+
+The list:
+- It has every topic that's withheld, or is owed and either late or with the court, and no other. Given a
+  `stage`, it has just those at that stage.
+- Once a motion is first granted for a topic, the topic is on the list unless it was called finished that
+  day or later, was denied on a later day, or was dropped, even before the grant.
 
 ### Proved of one step
-The code that hands these answers on to a reply is only tested.
+Each of these is proved of one function. The code that calls it and makes the reply is only tested.
 - A set's due date is exactly the day that the rules give, for each manner of service and kind of
   rollover, with weekends and holidays.
-- A topic's produced pages are exactly the Bates numbers that were delivered for it and are in hand. A
-  recalled page is only in hand if it was delivered on a later day.
-- An open topic that's late, and isn't with the court, is ready exactly when it has been discussed on or
-  after `discuss_from`. For a withheld topic, that's the day of the latest objection or contested recall
-  that withholds it. For any other, it's the day after the deadline, or the last on which the topic was
-  narrowed or reopened, had an objection lifted by a withdrawal or pages recalled, or was first called
-  finished, ever or since a reopening. For either, a later `no_decision` moves it to that day.
+- A topic's produced pages are exactly those that were delivered for it and are in hand.
+- A topic that's owed and not withheld is `unanswered` exactly when it has no pages in hand, was never
+  promised, and hasn't been called finished since it was last reopened. Otherwise it's `promised`.
 - A topic only has the reason `none_exist` if that was said on or after the day of each delivery for it.
-- Adding to a topic's facts a withdrawal of an objection that didn't cover it, was only on record or
-  had been lifted by then changes no part of its standing. Nor does any withdrawal, if it was dropped
-  or a denial is in force.
-- Adding to a request's facts a narrowing, a motion or a ruling that doesn't cite a topic changes no part
-  of that topic's standing. Nor does a ruling whose motion doesn't.
-- Every route but `/healthz` asks for a token. Someone who isn't counted as a clerk is refused leave to
-  add any entry but a discussion.
+- A topic that's owed and late, and isn't with the court, is `ready` exactly when it has been discussed on
+  or after `discuss_from`.
+- For a withheld topic, `discuss_from` is the day of the latest `no_decision`, or objection or recall that
+  withholds it. For a promised or unanswered one, it's the latest of:
+  - the day after its deadline
+  - the day of a `no_decision`, a narrowing, a grant with a `scope`, or a recall of pages that it had
+  - the day that a withdrawal lifted an objection from it
+  - the day that it went from open to called finished, or back.
+- A new withdrawal changes nothing about a topic that its objection didn't withhold, or had been lifted
+  from by then. Nor does it change one that was dropped, or has a denial in force.
+- A new narrowing, motion or ruling changes nothing about a topic that it doesn't cover.
+- Every route but `/healthz` asks for a token.
+- Only a clerk or an admin may add an entry that isn't a discussion. Who has which role is only tested.
 
 ### Checked by the database
 It refuses to delete an entry, or to change any of its columns, except to void it once.
@@ -175,14 +192,14 @@ It refuses to delete an entry, or to change any of its columns, except to void i
 ### Only tested
 - Saving entries and requests and loading them, which includes leaving out void entries, and reading a
   whole case as of one moment.
-- Today's date at the court, and giving each set its own case's rules and date of service.
+- Today's date at the court, and giving each set its own case's rules, and date and manner of service.
 - The list's order, that it has no topic twice, its filters `set` and `requested_by`, and the JSON.
-- Page totals and the printed ranges, any other choice among a status's reasons, `grounds`, `narrowed_to`,
-  `promised_by`, and which discussion `discussed_on` shows.
+- Page totals and the printed ranges, `reason` (but for the rule above), `grounds`, `narrowed_to`,
+  `promised_by`, which discussion `discussed_on` shows, and a request's list of `entries`.
 - Which entries and corrections are refused, including those that would put an entry before service,
   settlements with no scope, rulings that don't fit their motion, and voiding a motion that has a ruling.
 - That a narrowing which was saved without `settles` is read, and shown, as not settling.
-- Checking a token, that one which ends during a write stops it, and who has which role.
+- Checking a token, and that one which ends during a write stops it.
 
 Random dockets, and every short run of steps around a ruling or a settlement, are compared with a plain
 model, src/model.tests, on every field of every topic. Some go through the server, and are also compared
