@@ -95,6 +95,16 @@ pub fn Matter.serve_on(self, date: Str) -> Reply {
   @clerk.put("{@path}/sets/P1", "\{{set_details("{@year}-{date}")}}")
 }
 
+// Corrects request 1, giving it these labels and wordings.
+pub fn Matter.correct(self, topics: [(Str, Str)]) -> Reply {
+  items = topics.map(
+    ((label, wording)) => json.object().text("label", label).text("wording", wording).finish()
+  )
+
+  body = "\{\"wording\": \"All documents\", \"topics\": [{items.join(", ")}]}"
+  @clerk.put("{@path}/sets/P1/requests/1", body)
+}
+
 pub fn promise(about: Str, by: Str) -> Text {
   event(
     "response",

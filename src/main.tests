@@ -547,6 +547,56 @@ test "entries that were saved from before service still count, and only stop a l
   })
 }
 
+// ## Corrections of a request
+
+// The only request was due on 07-01. Its topic a is "Test reports", and b is "Board minutes".
+fn reports_and_minutes() -> Matter {
+  matter = Matter.open(admin(), served_on: "2026-06-01")
+  expect admin().delete("{matter.path}/sets/P1/requests/2").status() == 204
+  expect matter.correct([("a", "Test reports"), ("b", "Board minutes")]).status() == 204
+  matter
+}
+
+// Expects the correction to be refused whole, because of the entry `id`.
+fn expect_cited(matter: Matter, topics: [(Str, Str)], id: Int) {
+  request = "{matter.path}/sets/P1/requests/1"
+  before = admin().get(request).body
+  reply = matter.correct(topics)
+  expect reply.status() == 409
+  expect reply.text_at("code") == "cited" and reply.contains("entry {id} ")
+  expect admin().get(request).body == before
+}
+
+test "a correction can't leave out a topic whose whole request is cited, even one added since" {
+  with_server(() => {
+    matter = reports_and_minutes()
+    objected = matter.enter("06-20", objection("1", "burden"))
+    _ = matter.enter("08-01", grant(matter.enter("07-20", motion("1")), "1", by: "2026-08-15"))
+    _ = matter.enter("08-10", production(page_range(1, 9), "1a", completes: "1a"))
+    expect_cited(matter, [("a", "Test reports")], objected)
+    expect matter.deficiencies() == "P1/1b:order_overdue"
+
+    expect matter.correct([("a", "Test reports"), ("b", "Board minutes"), ("c", "Emails")]).status()
+      == 204
+    expect_cited(matter, [("a", "Test reports"), ("b", "Board minutes")], objected)
+  })
+}
+
+test "an extension keeps no topic, and a withdrawal or ruling only those of what it refers to" {
+  with_server(() => {
+    matter = reports_and_minutes()
+    _ = matter.enter("06-10", extension("1", until: "07-15").replace("2027", "2026"))
+    _ = matter.enter("06-25", withdrawal(matter.enter("06-20", objection("1a", "burden")), "1"))
+    _ = matter.enter("07-18", ruling(matter.enter("07-16", motion("1a")), "1", "no_decision"))
+    discussed = matter.enter("07-20", discussion("1"))
+    expect_cited(matter, [("a", "Test reports")], discussed)
+
+    _ = matter.void(discussed)
+    expect matter.correct([("a", "Test reports")]).status() == 204
+    expect matter.deficiencies() == "P1/1a:needs_discussion"
+  })
+}
+
 // ## Responses
 
 test "a response answers only the topics that it cites, until it's voided" {
