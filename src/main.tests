@@ -13,7 +13,9 @@ import ./firm {
   withdrawal, promise, response, add_requests, add_set, admin, admin_token, hire, open_case,
   request_details, set_details, smith_v_acme, motion, ruling, grant, settlement,
 }
-import ./model { Docket, FewDays, FewIds, Installment, Stamps, Standing, Step, Subject }
+import ./model {
+  Docket, FewDays, FewIds, Installment, Kind, Stamps, Standing, Step, Subject, Target,
+}
 
 with scenarios
 
@@ -594,6 +596,45 @@ test "an extension keeps no topic, and a withdrawal or ruling only those of what
     _ = matter.void(discussed)
     expect matter.correct([("a", "Test reports")]).status() == 204
     expect matter.deficiencies() == "P1/1a:needs_discussion"
+  })
+}
+
+test "when one clerk cites a topic as another removes it, no topic is lost that was cited" {
+  about = each("1", "1b")
+  with_server(() => {
+    matter = reports_and_minutes()
+    other = Matter { ..copy matter, clerk: hire("cy", "clerk") }
+    request = "{matter.path}/sets/P1/requests/1"
+
+    // Each clerk then counts the topics.
+    outcomes = simulate(only: [], () => tasks.map_index(2, i => {
+      reply = if i == 0 {
+        matter.send("06-20", objection(about, "burden"))
+      } else {
+        other.correct([("a", "Test reports")])
+      }
+
+      (reply.status(), admin().get(request).int_at("topics.size"))
+    }))
+
+    too_late = if about == "1" { 201 } else { 400 }
+    expect outcomes == [(201, 2), (409, 2)] or outcomes == [(too_late, 1), (204, 1)]
+  })
+}
+
+test "when one clerk adds a topic to a cited request, another's correction doesn't remove it" {
+  with_server(() => {
+    matter = reports_and_minutes()
+    other = Matter { ..copy matter, clerk: hire("cy", "clerk") }
+    _ = matter.enter("06-20", objection("1", "burden"))
+    statuses = simulate(only: [], () => tasks.map_index(2, i => if i == 0 {
+      matter.correct([("a", "Test reports"), ("b", "Board minutes"), ("c", "Emails")]).status()
+    } else {
+      other.correct([("a", "Lab reports"), ("b", "Board minutes")]).status()
+    }))
+
+    expect statuses == [204, 409] or statuses == [204, 204]
+    expect matter.fields("c", "wording status") == "Emails withheld"
   })
 }
 
@@ -1788,21 +1829,132 @@ fn expect_correcting(matter: Matter, edit docket: Docket, set: Str, day: Int) {
   }
 }
 
+// P1 and D1 were both served on the model's first day.
+fn open_both_sets() -> Matter {
+  matter = Matter.open(admin(), served_on: "{model.date_of(0)}")
+  _ = add_set(admin(), matter.path, "D1", set_details("{model.date_of(0)}"))
+  _ = add_requests(admin(), "{matter.path}/sets/D1", [1])
+  matter
+}
+
+fn empty_docket() -> Docket { Docket { served: Map.of_pairs([("P1", 0), ("D1", 0)]) } }
+
 // A clerk enters a step, corrects the service of both sets, and may void an entry.
 data Round { step: Step, ours: FewDays, theirs: FewDays, voided: FewIds? }
 
 test "the server keeps entries and service in order as the plain model does" (rounds: [Round; 6]) {
   set_time_limit(120s)
   with_server(() => {
-    matter = Matter.open(admin(), served_on: "{model.date_of(0)}")
-    _ = add_set(admin(), matter.path, "D1", set_details("{model.date_of(0)}"))
-    _ = add_requests(admin(), "{matter.path}/sets/D1", [1])
-    var docket = Docket { served: Map.of_pairs([("P1", 0), ("D1", 0)]) }
+    matter = open_both_sets()
+    var docket = empty_docket()
     for round in rounds {
       expect_entering(matter, edit docket, round.step)
       expect_correcting(matter, edit docket, "P1", round.ours)
       expect_correcting(matter, edit docket, "D1", round.theirs)
       if round.voided is some(at) { expect_voiding(matter, edit docket, at) }
+    }
+  })
+}
+
+// A correction of a request. It has the labels a, b and c, but for any with no wording.
+type FewWordings = Int where 0 <= it <= 3
+data Draft { wordings: [FewWordings?; 3], is_reversed: Bool = false }
+
+fn expect_redrafting(matter: Matter, edit docket: Docket, draft: Draft) {
+  wordings = ["On a", "On b", "On c", "on a"]
+  var topics = List<(Str, Str)>()
+  for at, label in ["a", "b", "c"] {
+    if draft.wordings[at] is some(which) { topics.push((label, wordings[which])) }
+  }
+
+  if draft.is_reversed { topics.reverse() }
+  wanted: Map<Text, Text> = Map.of(topics, ((label, wording)) => (copy label, copy wording))
+  (reply, keepers) = (matter.correct(topics), docket.keepers(wanted))
+  if topics.is_empty() {
+    expect reply.status() == 400
+  } else if keepers.is_empty() {
+    expect reply.status() == 204
+    docket.topics = wanted
+  } else {
+    expect reply.status() == 409 and reply.text_at("code") == "cited"
+    expect keepers.any(id => reply.contains("entry {id} "))
+  }
+
+  request = json.parse(admin().get("{matter.path}/sets/P1/requests/1").body)
+  shown = request.at("topics").decode<List<Standing>>()
+  expect Map.of(shown, topic => (copy topic.label, copy topic.wording)) == docket.topics
+}
+
+// Random entries soon cite every topic, so this tries each way of citing one by itself.
+test "each kind of entry stops just the corrections that the plain model says" {
+  set_time_limit(120s)
+  pages = Stamps { is_acme: true, from: 0, to: 0 }
+  drafts: List<Draft> = [Draft { wordings: [0, none, none] }, Draft { wordings: [none, 1, none] }]
+  with_server(() => {
+    matter = open_both_sets()
+    for target in Target.all {
+      kinds: List<Kind> = [
+        :answer(:complete),
+        :object(true),
+        :object(false),
+        :extend(5),
+        :narrow,
+        :drop,
+        :deliver(Installment { pages }),
+        :discuss,
+        :move,
+      ]
+
+      var runs: List<List<(Target, Kind)>> = [
+        [(:second_a, :deliver(Installment { pages, more: (pages, [target]) }))],
+        [(:second_a, :deliver(Installment { pages, completes: [target] }))],
+      ]
+
+      for kind in kinds { runs.push([(target, kind)]) }
+      for disputed in [Target.first_a, :first_whole] {
+        runs.push([(disputed, :object(true)), (target, :withdraw(0))])
+        runs.push([(disputed, :move), (target, :rule(0, :deny))])
+      }
+
+      for run in runs {
+        for draft in drafts {
+          var docket = empty_docket()
+          for (about, kind) in run {
+            expect_entering(matter, edit docket, Step { day: 0, about: [about], kind })
+          }
+
+          expect_redrafting(matter, edit docket, draft)
+          for at in reverse 0..run.size { expect_voiding(matter, edit docket, at) }
+          expect_redrafting(matter, edit docket, Draft { wordings: [0, 1, none] })
+        }
+      }
+    }
+  })
+}
+
+// A clerk enters a step, corrects the request twice, and may void the step.
+data Revision { step: Step, drafts: [Draft; 2], is_voided: Bool }
+
+test "the server refuses a correction of a request just as the plain model does" (
+  disputed: Target?,
+  revisions: [Revision; 4],
+) {
+  set_time_limit(120s)
+  with_server(() => {
+    matter = open_both_sets()
+    var docket = empty_docket()
+
+    // These give the random steps something to withdraw and rule on.
+    if disputed is some(target) {
+      expect_entering(matter, edit docket, Step { day: 0, about: [target], kind: :object(true) })
+      expect_entering(matter, edit docket, Step { day: 0, about: [target], kind: :move })
+    }
+
+    for Revision { step, drafts, is_voided } in revisions {
+      at = docket.steps.size
+      expect_entering(matter, edit docket, step)
+      for draft in drafts { expect_redrafting(matter, edit docket, draft) }
+      if is_voided { expect_voiding(matter, edit docket, at) }
     }
   })
 }

@@ -420,8 +420,14 @@ pub fn standing(steps: [Step], topic: Subject, due: Int, today: Int) -> Standing
 
 // ## A docket that refuses what the server should
 
-// `ids` has the server's id for each step, or none if that's void. `served` has each set's day.
-pub data Docket { served: Map<Text, Int>, steps: List<Step> = [], ids: List<Int?> = [] }
+// `ids` has the server's id for each step, or none if that's void. `served` has each set's day, and
+// `topics` has the wording of each label in P1's request 1.
+pub data Docket {
+  served: Map<Text, Int>,
+  topics: Map<Text, Text> = Map.of_pairs([("a", "On a"), ("b", "On b")]),
+  steps: List<Step> = [],
+  ids: List<Int?> = [],
+}
 
 // Whether the step couldn't have happened, had the set been served on `day`.
 fn Step.precedes(self, set: Str, day: Int) -> Bool {
@@ -437,6 +443,39 @@ pub fn Docket.obstacles(self, set: Str, day: Int) -> List<Int> {
   }
 
   if day > @served[set] { ids } else { [] }
+}
+
+// The step's citations of P1's request 1. An extension cites no topics.
+fn Step.targets_in_first(self) -> List<Target> {
+  cited: List<Target> = match @kind {
+    :extend(_) | :recall(_) | :accept(_) => []
+    :deliver(installment) =>
+      @deliveries().flat_map(((_, about)) => copy about) + installment.completes[..]
+    else => @about[..]
+  }
+
+  cited.filter(target => Subject.first_a.is_in_request(target))
+}
+
+fn Step.names(self, label: Str) -> Bool {
+  @targets_in_first().any(target => target.labels.contains(label))
+}
+
+fn Docket.covers(self, step: Step, label: Str) -> Bool {
+  if step.names(label) { return true }
+  if not step.targets_in_first().has(:first_whole) { return false }
+  if step.kind is :withdraw(at) | :rule(at, _) { @covers(@steps[at], label) } else { true }
+}
+
+// Returns the ids of the entries that keep P1's request 1 from being corrected to these topics.
+pub fn Docket.keepers(self, topics: Map<Text, Text>) -> List<Int> {
+  removed = @topics.keys().filter(label => not topics.has(label))
+  var ids = List<Int>()
+  for at, step in @steps {
+    if @ids[at] is some(id) and removed.any(label => @covers(step, label)) { ids.push(id) }
+  }
+
+  ids
 }
 
 fn Docket.earlier(self, at: Int, day: Int) -> Step? {
@@ -463,6 +502,10 @@ fn Target.is_within(self, cited: [Target]) -> Bool {
 
 // Returns the code with which the step has to be refused, if it does.
 pub fn Docket.refusal(self, step: Step) -> Text? {
+  if ["a", "b"].any(label => step.names(label) and not @topics.has(label)) {
+    return "unknown_topic"
+  }
+
   if @served.any((set, day) => step.precedes(set, day)) { return "before_service" }
 
   match step.kind {
