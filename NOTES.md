@@ -29,6 +29,8 @@
 14. A narrowing settles nothing for a topic that it doesn't cover, and no objection from a later day.
 15. A narrowing that doesn't say `settles` lifts no objection, so a case with none that does keeps the
     reports that it had before there were settlements.
+16. No correction removes a topic that a standing entry, other than an extension, covers, even when two
+    clerks act at once.
 
 ## Other rules
 - A discussion doesn't count if it came before the deficiency. For a withheld topic, it has to be on
@@ -115,8 +117,8 @@
   A production counts only if its `completes` cites the set. Keeping the date, or moving it earlier,
   is accepted.
 - Each recalled range has to have at least one page that had been delivered by then.
-- A request or topic that an entry cites can't be removed, nor an objection, recall or motion voided
-  while an entry refers to it. Void that entry first.
+- A request that any entry cites, even an extension, can't be deleted, nor an objection, recall or motion
+  voided while an entry refers to it. Void that entry first.
 - Correcting a case, a set or a request replaces it, with no history, and applies at once. That an
   entry isn't in the future, and that its recalled ranges were delivered, is only checked when it's made.
 - A production may be voided though a recall names its pages. The recall stays, and applies again if the

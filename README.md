@@ -87,6 +87,11 @@ A narrowing that `settles` is a *settlement*. It lifts from its topics every obj
 earlier, so the clerk needn't enter a withdrawal for each. As with a withdrawal, a topic that was called
 finished while one of those stood is owed until it's called finished again, that day or later.
 
+A correction of a request is refused whole, with 409 `cited` and an entry's id in the message, if it leaves
+out a topic that an entry which isn't void names, or whose whole request such an entry cites. That includes
+a topic that was added after the entry. An extension doesn't count, and a withdrawal or a ruling that cites
+the whole request means only the topics of its objection or motion.
+
 A topic has the first `status` here that fits, and a `reason`.
 
 | `status` | `reason` |

@@ -153,6 +153,12 @@ pub fn Event.citations(self) -> List<Citation> {
   }
 }
 
+// Whether citing a whole request makes it about all of that request's topics. An extension is about
+// none, and a withdrawal or a ruling only about those of the entry that it refers to.
+pub fn Event.can_cover_whole_request(self) -> Bool {
+  self is not :extension(_) | :withdrawal(_) | :ruling(_)
+}
+
 // Cites the requests that had to be served before this could happen. Pages that were produced
 // earlier may respond to a later request, but can't finish it.
 pub fn Event.must_follow(self) -> List<Citation> {

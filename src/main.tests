@@ -209,6 +209,7 @@ test "a request keeps at least one topic, and no label twice" {
     expect admin().put(request, "\{{request_details(["a", "b", "c"])}}").status() == 204
     expect admin().put(request, "\{{request_details(["a", "a"])}}").status() == 400
     expect admin().put(request, "\{{request_details([])}}").status() == 400
+    expect admin().put("{request}0", "\{{request_details(["a"])}}").status() == 404
   })
 }
 

@@ -7,8 +7,8 @@ import server/http { Created }
 import server/row
 import server/verbs { Verbs }
 import ./access { ClerkOnCase, Person, Reader }
-import ./docket
-import ./events { Citation }
+import ./docket { Entry }
+import ./events { Citation, Event }
 import ./sets { Code }
 
 pub fn add_routes(edit router: http.Router<Person>) {
@@ -69,17 +69,12 @@ pub fn labels_of(edit tx: Tx, reader: Reader, cited: [Citation]) -> Map<(Text, I
   Map.of(found, request => ((copy request.set_code, request.number), copy request.labels))
 }
 
-// Fails if the docket has a citation of this request for which `is_lost` is true.
-fn check_uncited(
-  edit tx: Tx,
-  reader: Reader,
-  set: Str,
-  number: Int,
-  is_lost: fn(Citation) -> Bool,
-) {
-  for entry in docket.load(edit tx, reader) {
-    for citation in entry.event.value.citations() {
-      if citation.set == set and citation.request == number and is_lost(citation) {
+// Fails if an entry has a citation of this request for which `is_lost` is true.
+fn check_uncited(entries: [Entry], set: Str, number: Int, is_lost: fn(Event, Citation) -> Bool) {
+  for entry in entries {
+    event = entry.event.value
+    for citation in event.citations() {
+      if citation.set == set and citation.request == number and is_lost(event, citation) {
         fail error.conflict("entry {entry.id} cites it, so void that first", code: "cited")
       }
     }
@@ -125,9 +120,18 @@ fn add_requests(clerk: ClerkOnCase, edit tx: Tx, set: Code, new: NewRequests) ->
 
 data Correction is Json { wording: Wording, topics: Topics }
 
+// Fails if giving the request these topics would part one from its entries.
+fn Request.check_correction(self, topics: [Topic], entries: [Entry]) {
+  removed = @topic_list().filter(topic => not topics.any(other => other.label == topic.label))
+  check_uncited(entries, @set_code, @number, (event, citation) => {
+    labels = citation.topics else return event.can_cover_whole_request() and not removed.is_empty()
+    removed.any(topic => labels.has(topic.label))
+  })
+}
+
 fn correct_request(clerk: ClerkOnCase, edit tx: Tx, set: Code, number: Number, new: Correction) {
-  labels: List<Text> = new.topics.map(topic => copy topic.label)
-  check_uncited(edit tx, clerk.reader, set, number, citation => not citation.fits(labels))
+  request = find(edit tx, clerk.reader, set, number)
+  request.check_correction(new.topics, docket.load(edit tx, clerk.reader))
   tx.must_change("""
     update {clerk.requests()} set wording = {new.wording}, topics = {json.AsText(new.topics)}
     where set_code = {set} and number = {number}
@@ -136,6 +140,6 @@ fn correct_request(clerk: ClerkOnCase, edit tx: Tx, set: Code, number: Number, n
 }
 
 fn delete_request(clerk: ClerkOnCase, edit tx: Tx, set: Code, number: Number) {
-  check_uncited(edit tx, clerk.reader, set, number, _ => true)
+  check_uncited(docket.load(edit tx, clerk.reader), set, number, (_, _) => true)
   tx.must_change("delete from {clerk.requests()} where set_code = {set} and number = {number}")
 }
