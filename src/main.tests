@@ -600,6 +600,28 @@ test "an extension keeps no topic, and a withdrawal or ruling only those of what
   })
 }
 
+test "a correction can't move a wording from or to a label that an entry names" {
+  with_server(() => {
+    matter = reports_and_minutes()
+    id = matter.enter("06-20", response("1a", "none_exist"))
+    expect_cited(matter, [("a", "Emails"), ("b", "Test reports"), ("c", "Board minutes")], id)
+    expect_cited(matter, [("a", "Board minutes")], id)
+
+    expect matter.correct([("a", "Lab reports"), ("b", "Emails"), ("c", "Board minutes")]).status()
+      == 204
+    expect matter.fields("a", "status") == "satisfied"
+    expect matter.deficiencies() == "P1/1b:needs_discussion P1/1c:needs_discussion"
+  })
+}
+
+test "wordings may be swapped if entries only cite the whole request" {
+  with_server(() => {
+    matter = reports_and_minutes()
+    _ = matter.enter("06-20", response("1", "will_produce"))
+    expect matter.correct([("a", "Board minutes"), ("b", "Test reports")]).status() == 204
+  })
+}
+
 test "when one clerk cites a topic as another removes it, no topic is lost that was cited" {
   about = each("1", "1b")
   with_server(() => {
