@@ -645,6 +645,27 @@ test "when one clerk cites a topic as another removes it, no topic is lost that 
   })
 }
 
+test "when one clerk answers a topic as another reletters it, the answer stays with its wording" {
+  with_server(() => {
+    matter = reports_and_minutes()
+    other = Matter { ..copy matter, clerk: hire("cy", "clerk") }
+
+    // Each clerk then reads topic a.
+    outcomes = simulate(only: [], () => tasks.map_index(2, i => {
+      reply = if i == 0 {
+        matter.send("06-20", response("1a", "none_exist"))
+      } else {
+        other.correct([("a", "Board minutes"), ("b", "Test reports")])
+      }
+
+      "{reply.status()} {matter.fields("a", "wording")}"
+    }))
+
+    expect outcomes == ["201 Test reports", "409 Test reports"]
+      or outcomes == ["201 Board minutes", "204 Board minutes"]
+  })
+}
+
 test "when one clerk adds a topic to a cited request, another's correction doesn't remove it" {
   with_server(() => {
     matter = reports_and_minutes()
@@ -1912,7 +1933,13 @@ fn expect_redrafting(matter: Matter, edit docket: Docket, draft: Draft) {
 test "each kind of entry stops just the corrections that the plain model says" {
   set_time_limit(120s)
   pages = Stamps { is_acme: true, from: 0, to: 0 }
-  drafts: List<Draft> = [Draft { wordings: [0, none, none] }, Draft { wordings: [none, 1, none] }]
+  drafts: List<Draft> = [
+    Draft { wordings: [0, none, none] },
+    Draft { wordings: [none, 1, none] },
+    Draft { wordings: [2, 0, none] },
+    Draft { wordings: [0, 2, 1] },
+  ]
+
   with_server(() => {
     matter = open_both_sets()
     for target in Target.all {
@@ -1950,6 +1977,26 @@ test "each kind of entry stops just the corrections that the plain model says" {
           for at in reverse 0..run.size { expect_voiding(matter, edit docket, at) }
           expect_redrafting(matter, edit docket, Draft { wordings: [0, 1, none] })
         }
+      }
+    }
+  })
+}
+
+// This tries every draft on topics whose wordings differ, and on topics that share one.
+test "a named topic stops just the corrections that the plain model says" {
+  set_time_limit(120s)
+  choices: List<FewWordings?> = [none, 0, 1, 3]
+  with_server(() => {
+    matter = open_both_sets()
+    var docket = empty_docket()
+    for first in [Draft { wordings: [0, 1, none] }, Draft { wordings: [0, 0, 1] }] {
+      for which in 0..64 {
+        expect_redrafting(matter, edit docket, first)
+        at = docket.steps.size
+        expect_entering(matter, edit docket, Step { day: 0, about: [:first_a], kind: :discuss })
+        wordings = [choices[which % 4], choices[which / 4 % 4], choices[which / 16]]
+        expect_redrafting(matter, edit docket, Draft { wordings, is_reversed: which % 3 == 0 })
+        expect_voiding(matter, edit docket, at)
       }
     }
   })

@@ -470,9 +470,21 @@ fn Docket.covers(self, step: Step, label: Str) -> Bool {
 // Returns the ids of the entries that keep P1's request 1 from being corrected to these topics.
 pub fn Docket.keepers(self, topics: Map<Text, Text>) -> List<Int> {
   removed = @topics.keys().filter(label => not topics.has(label))
+  var relettered = List<Text>()
+  for wording in @topics.values() {
+    had = @topics.keys().filter(label => @topics[label] == wording)
+    has = topics.keys().filter(label => topics[label] == wording)
+    (losers, gainers) =
+      (had.filter(label => not has.has(label)), has.filter(label => not had.has(label)))
+    if not losers.is_empty() and not gainers.is_empty() { relettered.append(losers + gainers) }
+  }
+
   var ids = List<Int>()
   for at, step in @steps {
-    if @ids[at] is some(id) and removed.any(label => @covers(step, label)) { ids.push(id) }
+    id = @ids[at] else continue
+    if removed.any(label => @covers(step, label)) or relettered.any(label => step.names(label)) {
+      ids.push(id)
+    }
   }
 
   ids
