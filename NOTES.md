@@ -119,6 +119,8 @@
 - Each recalled range has to have at least one page that had been delivered by then.
 - A request that any entry cites, even an extension, can't be deleted, nor an objection, recall or motion
   voided while an entry refers to it. Void that entry first.
+- Whether a wording has moved goes by one correction alone, so a move that's made in two isn't caught. Nor
+  is it a move to copy a wording to another label, if no label loses it.
 - Correcting a case, a set or a request replaces it, with no history, and applies at once. That an
   entry isn't in the future, and that its recalled ranges were delivered, is only checked when it's made.
 - A production may be voided though a recall names its pages. The recall stays, and applies again if the

@@ -92,6 +92,11 @@ out a topic that an entry which isn't void names, or whose whole request such an
 a topic that was added after the entry. An extension doesn't count, and a withdrawal or a ruling that cites
 the whole request means only the topics of its objection or motion.
 
+A correction *moves* a wording if one label loses it, by rewording or removal, and another gains exactly
+that text. That's refused in the same way, if an entry that isn't void names either label. Topics may
+always be added, reordered or otherwise reworded. **History follows the label,** so a topic that's relettered
+and reworded at once isn't caught, and a new topic needs a new label.
+
 A topic has the first `status` here that fits, and a `reason`.
 
 | `status` | `reason` |

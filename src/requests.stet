@@ -120,12 +120,21 @@ fn add_requests(clerk: ClerkOnCase, edit tx: Tx, set: Code, new: NewRequests) ->
 
 data Correction is Json { wording: Wording, topics: Topics }
 
+// The topics, from both before and after, whose wording one label loses and another gains.
+fn relettered(before: [Topic], after: [Topic]) -> List<Topic> {
+  lost = before.filter(topic => not after.has(topic))
+  gained = after.filter(topic => not before.has(topic))
+  lost.filter(topic => gained.any(other => other.wording == topic.wording))
+    + gained.filter(topic => lost.any(other => other.wording == topic.wording))
+}
+
 // Fails if giving the request these topics would part one from its entries.
 fn Request.check_correction(self, topics: [Topic], entries: [Entry]) {
   removed = @topic_list().filter(topic => not topics.any(other => other.label == topic.label))
+  displaced = Set.of((removed + relettered(@topic_list(), topics)).map(topic => copy topic.label))
   check_uncited(entries, @set_code, @number, (event, citation) => {
     labels = citation.topics else return event.can_cover_whole_request() and not removed.is_empty()
-    removed.any(topic => labels.has(topic.label))
+    labels.any(label => displaced.has(label))
   })
 }
 
