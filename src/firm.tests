@@ -105,11 +105,11 @@ pub fn Matter.correct(self, topics: [(Str, Str)]) -> Reply {
   @clerk.put("{@path}/sets/P1/requests/1", body)
 }
 
-pub fn promise(about: Str, by: Str) -> Text {
+pub fn promise(about: Str, by: Str, year: Str = "2027") -> Text {
   event(
     "response",
     """
-      "about": {cite(about)}, "answer": "will_produce", "promised_by": "2027-{by}"
+      "about": {cite(about)}, "answer": "will_produce", "promised_by": "{year}-{by}"
       """,
   )
 }
@@ -158,8 +158,8 @@ pub fn withdrawal(id: Int, about: Str) -> Text {
   event("withdrawal", "\"objection\": {id}, \"about\": {cite(about)}")
 }
 
-pub fn extension(about: Str, until: Str) -> Text {
-  event("extension", "\"requests\": {cite(about)}, \"until\": \"2027-{until}\"")
+pub fn extension(about: Str, until: Str, year: Str = "2027") -> Text {
+  event("extension", "\"requests\": {cite(about)}, \"until\": \"{year}-{until}\"")
 }
 
 pub fn narrowing(about: Str, terms: Str) -> Text {

@@ -588,7 +588,7 @@ test "a correction can't leave out a topic whose whole request is cited, even on
 test "an extension keeps no topic, and a withdrawal or ruling only those of what it refers to" {
   with_server(() => {
     matter = reports_and_minutes()
-    _ = matter.enter("06-10", extension("1", until: "07-15").replace("2027", "2026"))
+    _ = matter.enter("06-10", extension("1", until: "07-15", year: "2026"))
     _ = matter.enter("06-25", withdrawal(matter.enter("06-20", objection("1a", "burden")), "1"))
     _ = matter.enter("07-18", ruling(matter.enter("07-16", motion("1a")), "1", "no_decision"))
     discussed = matter.enter("07-20", discussion("1"))
@@ -908,6 +908,38 @@ test "an extension moves only the request that it names, and only later" {
     _ = matter.void(id)
     expect matter.column("deadline") == "2027-02-20 2027-02-20 2027-02-03 2027-02-03"
     expect matter.send("02-01", extension("1a", until: "03-15")).status() == 400
+  })
+}
+
+test "an extension or a promise may run to its own day, but not to an earlier one" {
+  with_server(() => {
+    matter = reports_and_minutes()
+    for reply in [
+      matter.send("12-20", extension("1", until: "01-15", year: "2026")),
+      matter.send("06-20", promise("1a", by: "06-19", year: "2026")),
+    ] {
+      expect reply.status() == 400 and reply.text_at("code") == "before_entry"
+    }
+
+    expect admin().get("{matter.path}/entries").int_at("items.size") == 0
+    expect matter.fields("a", "reason") == "no_response"
+
+    expect matter.send("06-20", extension("1", until: "06-20", year: "2026")).status() == 201
+    expect matter.send("06-20", promise("1a", by: "06-20", year: "2026")).status() == 201
+    expect matter.fields("a", "deadline promised_by") == "07-01 06-20"
+  })
+}
+
+test "an extension or a promise that was saved with an earlier day stays, and counts" {
+  with_server(() => {
+    matter = reports_and_minutes()
+    save_unchecked("2026-12-20", extension("1", until: "08-15", year: "2026"))
+    save_unchecked("2026-06-20", promise("1a", by: "06-19", year: "2026"))
+    expect matter.fields("a", "deadline promised_by") == "08-15 06-19"
+    docket = admin().get("{matter.path}/entries")
+    expect docket.text_at("items.0.event.until") == "2026-08-15"
+    expect docket.text_at("items.1.event.promised_by") == "2026-06-19"
+    expect matter.void(1).status() == 204
   })
 }
 
