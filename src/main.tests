@@ -1932,6 +1932,31 @@ test "the server keeps entries and service in order as the plain model does" (ro
   })
 }
 
+// This looks at every field of the saved events, so it covers any date that's added to one later.
+fn expect_no_day_before_its_entry() {
+  expect test_db.rows("""
+    select id from entry, jsonb_path_query(event, 'strict $.**') field
+    where case when field::text ~ '^"[0-9]+-[0-9]+-[0-9]+"$' then (field #>> '\{}')::date < date end
+    """)
+    .is_empty()
+}
+
+test "no entry is saved that gives a day before its own" {
+  with_server(() => {
+    matter = open_both_sets()
+    var docket = empty_docket()
+    for day in 0..6 {
+      for last_day in 0..6 {
+        for kind in [Kind.extend(last_day), :promise_by(last_day)] {
+          expect_entering(matter, edit docket, Step { day, about: [:first_a], kind })
+        }
+      }
+    }
+
+    expect_no_day_before_its_entry()
+  })
+}
+
 // A correction of a request. It has the labels a, b and c, but for any with no wording.
 type FewWordings = Int where 0 <= it <= 3
 data Draft { wordings: [FewWordings?; 3], is_reversed: Bool = false }
@@ -2087,6 +2112,7 @@ test "the server refuses, voids and reports as the plain model does" (
 
     var docket = Docket { served: Map.of_pairs([("P1", our_due - 30), ("D1", their_due - 33)]) }
     for step in opening[..] + steps[..] { expect_entering(matter, edit docket, step) }
+    expect_no_day_before_its_entry()
     expect_reports(case, docket, our_due, their_due)
     for at in voided { expect_voiding(matter, edit docket, at) }
     expect_reports(case, docket, our_due, their_due)

@@ -521,6 +521,7 @@ pub fn Docket.refusal(self, step: Step) -> Text? {
   if @served.any((set, day) => step.precedes(set, day)) { return "before_service" }
 
   match step.kind {
+    :extend(last_day) | :promise_by(last_day) => if last_day < step.day { return "before_entry" }
     :withdraw(at) => {
       objection = @earlier(at, step.day) else return "unknown_entry"
       if objection.kind is not :object(_) { return "unknown_entry" }
