@@ -107,6 +107,8 @@
   splits the topic by correcting the request.
 - A citation of a whole request also covers topics that are added to it later.
 - An extension's date is taken as it is, even on a weekend. With several, the latest date counts.
+- An `until` or a `promised_by` may be the entry's own date. An entry with an earlier one that's already on
+  a docket stays, and counts.
 - A Bates prefix names the same pages throughout a case, so a recall reaches every set.
 - Nothing may be dated after today at the court.
 - An entry that's dated before the service of a request that it cites is refused whole, with 400

@@ -65,7 +65,8 @@ A set is `served_by` `hand`, `electronic`, `overnight` or `mail`, and `added_day
 the last three. `rollover` says when a period runs on past a weekend or a holiday: `off`,
 `after_added_days` or `before_and_after_added_days`. No entry may be dated before the service of a set
 that it cites, except to deliver pages. Such an entry gets 400 `before_service`, and a correction that
-moves `served_on` past one gets 409.
+moves `served_on` past one gets 409. An entry whose `until` or `promised_by` is before its own date gets
+400 `before_entry`.
 
 In an event, `about` lists citations, and one with no `topics` is about the whole request.
 

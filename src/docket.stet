@@ -64,6 +64,10 @@ fn add_entry(recorder: Recorder, edit tx: Tx, new: NewEntry) -> Created<Added> {
   check_served_by(edit tx, reader, new.event.must_follow(), new.date)
 
   match new.event {
+    :response(response) => if response.promised_by is some(last_day) {
+      check_not_past(last_day, new.date)
+    }
+    :extension(extension) => check_not_past(extension.until, new.date)
     :withdrawal(withdrawal) => check_withdrawal(edit tx, reader, withdrawal, new.date)
     :recall(recall) => check_recall(edit tx, reader, recall, new.date)
     :acceptance(acceptance) => check_acceptance(edit tx, reader, acceptance.recall, new.date)
@@ -100,6 +104,13 @@ fn check_served_by(edit tx: Tx, reader: Reader, citations: [Citation], date: Dat
     if set.served_on > date and citations.any(citation => citation.set == set.code) {
       fail error.bad_request("it's dated before its request was served", code: "before_service")
     }
+  }
+}
+
+// This isn't a rule of `Event`, since some that were saved earlier break it, and have to be read.
+fn check_not_past(last_day: Date, date: Date) {
+  if last_day < date {
+    fail error.bad_request("it gives a day that's before its own date", code: "before_entry")
   }
 }
 
