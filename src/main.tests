@@ -1320,6 +1320,22 @@ test "saying `complete` again leaves a topic ready, unless it was reopened in be
   })
 }
 
+test "a promise that was kept gives no date once its topic is reopened" {
+  with_server(() => {
+    matter = reports_and_minutes()
+    _ = matter.enter("06-20", promise("1", by: "07-15", year: "2026"))
+    _ = matter.enter("07-15", production(page_range(1, 9), "1a", completes: "1a"))
+    expect matter.fields("a", "status promised_by") == "satisfied 07-15"
+
+    _ = matter.enter("10-01", response("1", "will_produce"))
+    expect matter.fields("a", "reason promised_by") == "partly_produced -"
+    expect matter.fields("b", "promised_by") == "07-15"
+
+    _ = matter.enter("10-01", promise("1", by: "10-31", year: "2026"))
+    expect matter.fields("a", "promised_by") == "10-31"
+  })
+}
+
 // ## Motions
 
 // Request 1 was due on 07-01, and all of it was objected to, discussed and then moved on, on 07-20.
