@@ -185,6 +185,11 @@ spec fn finishes_anew(acts: [Act], act: Act) -> Bool {
   }
 }
 
+// Whether the work was called finished on that day or later, and then reopened.
+spec fn is_spent(acts: [Act], day: Day) -> Bool {
+  any answer in acts { finishes(answer) and day <= answer.day and not is_final(acts, answer) }
+}
+
 spec fn changes_topic(acts: [Act], act: Act) -> Bool {
   lifts(acts, act) or reopens(acts, act) or finishes_anew(acts, act) or narrows(act)
 }
@@ -760,6 +765,11 @@ fn weigh(acts: [Act], ledger: Ledger, recalls: Recalls, due: Day, today: Day) ->
 
   claim if result.reason is :none_exist {
     any act in acts { act.what is :none_exist and is_final(acts, act) }
+  }
+
+  // Its promised day is from a promise that was made since it last went from finished to open.
+  claim if result.promised_by is some(by) and not is_dropped and not motions.is_denied(acts) {
+    any promise in acts { promise.what == :promised(by) and not is_spent(acts, promise.day) }
   }
 
   // An open topic is with the court just if a motion is pending or a grant is in force.

@@ -210,6 +210,7 @@ data Proceedings {
   scoped: List<Int> = [],               // The grants that have a scope
   comply_by: Int? = none,
   denied_on: Int? = none,
+  denied_since: Int? = none,  // The first of the denials that no grant has followed
 }
 
 fn proceedings(steps: [Step], topic: Subject) -> Proceedings {
@@ -233,6 +234,7 @@ fn proceedings(steps: [Step], topic: Subject) -> Proceedings {
         }
         :deny => {
           court.denied_on = day
+          court.denied_since = court.denied_since else day
           court.comply_by = none
         }
         :send_back => court.sent_back_on = day
@@ -242,11 +244,54 @@ fn proceedings(steps: [Step], topic: Subject) -> Proceedings {
     // Each day's grants come after its denials.
     if not comply_days.is_empty() {
       court.denied_on = none
+      court.denied_since = none
       court.comply_by = comply_days.max()
     }
   }
 
   court
+}
+
+// What one day brought for a topic.
+data News { said: List<Kind>, is_promised: Bool, has_delivery: Bool }
+
+fn news(steps: [Step], topic: Subject, day: Int) -> News {
+  days_steps = steps.filter(step => step.day == day)
+  var said = days_steps.filter(step => topic.is_in(step.about)).map(step => copy step.kind)
+  if days_steps.any(step => step.kind is :deliver(sent) and topic.is_in(sent.completes)) {
+    said.push(:answer(:complete))
+  }
+
+  is_promised = said.any(kind => kind is :answer(:will_produce) | :promise_by(_))
+  has_delivery = days_steps.any(step => step.deliveries().any(((_, about)) => topic.is_in(about)))
+  News { said, is_promised, has_delivery }
+}
+
+// Goes through the days, and forgets the date whenever the topic goes from finished to open. Once
+// it's dropped or denied no objection withholds it, so lifting one leaves the date alone.
+fn promised_by(steps: [Step], topic: Subject, court: Proceedings, lifted_days: [Int]) -> Int? {
+  var shown: Int? = none, has_none = false, is_finished = false, is_disputed = true
+  for day in 0..6 {
+    News { said, is_promised, has_delivery } = news(steps, topic, day)
+    if said.has(:drop) or court.denied_since == day { is_disputed = false }
+    if is_promised
+        or court.first_grants.values().has(day)
+        or (is_disputed and lifted_days.has(day))
+        or (has_none and has_delivery) {
+      if is_finished { shown = none }
+      has_none = false
+      is_finished = false
+    }
+
+    for date in 0..6 {
+      if said.has(:promise_by(date)) { shown = date }
+    }
+
+    if said.has(:answer(:none_exist)) { has_none = true }
+    if has_none or said.has(:answer(:complete)) { is_finished = true }
+  }
+
+  shown
 }
 
 // All that a report says of a topic.
@@ -305,21 +350,10 @@ pub fn standing(steps: [Step], topic: Subject, due: Int, today: Int) -> Standing
 
   // Go through the days. What reopens a topic comes before that day's word that it's finished.
   var has_none = false, is_complete = false, changed_on = 0
-  var was_promised = false, promised_by: Int? = none, narrowed_to: Text? = none
+  var was_promised = false, narrowed_to: Text? = none
   for day in 0..6 {
-    var said = ours.filter(step => step.day == day).map(step => copy step.kind)
-    if steps.any(
-      step => step.day == day and step.kind is :deliver(sent) and topic.is_in(sent.completes)
-    ) {
-      said.push(:answer(:complete))
-    }
-
-    is_promised = said.any(kind => kind is :answer(:will_produce) | :promise_by(_))
+    News { said, is_promised, has_delivery } = news(steps, topic, day)
     if is_promised { was_promised = true }
-    has_delivery = steps.any(
-      step => step.day == day and step.deliveries().any(((_, about)) => topic.is_in(about))
-    )
-
     is_granted = court.first_grants.values().has(day)
     if is_promised or is_granted or lifted_days.has(day) or (has_none and has_delivery) {
       if has_none or is_complete { changed_on = day }
@@ -334,10 +368,6 @@ pub fn standing(steps: [Step], topic: Subject, due: Int, today: Int) -> Standing
         or held.recall_days.has(day)
         or lifted_days.has(day) {
       changed_on = day
-    }
-
-    for date in 0..6 {
-      if said.has(:promise_by(date)) { promised_by = date }
     }
 
     for id, step in steps {
@@ -409,7 +439,7 @@ pub fn standing(steps: [Step], topic: Subject, due: Int, today: Int) -> Standing
     deadline: date_of(deadline),
     discuss_from: if stage is :closed or is_with_court { none } else { date_of(discuss_from) },
     discussed_on: talks.map(talk => talk.day).max().map(day => date_of(day)),
-    promised_by: promised_by.map(day => date_of(day)),
+    promised_by: promised_by(steps, topic, court, lifted_days).map(day => date_of(day)),
     motion: court.pending.first(),
     comply_by: court.comply_by.map(day => date_of(day)),
     grounds,

@@ -260,6 +260,25 @@ test "findings agree with the model, whatever comes before and after a settlemen
   expect_agreement_on_runs(opening.map(kind => Step { day: 0, about: [:first_a], kind }), kinds, 4)
 }
 
+// And this for a dated promise, among all that finishes, reopens or closes a topic.
+test "findings agree with the model, whatever comes after a promise" {
+  set_time_limit(120s)
+  opening: List<Kind> = [:move, :object(true), :promise_by(5), :answer(:none_exist)]
+  kinds: List<Kind> = [
+    :promise_by(4),
+    :answer(:will_produce),
+    :answer(:complete),
+    :deliver(Installment { pages: Stamps { is_acme: true, from: 0, to: 0 } }),
+    :withdraw(1),
+    :settle,
+    :rule(0, :grant(0, false)),
+    :rule(0, :deny),
+    :drop,
+  ]
+
+  expect_agreement_on_runs(opening.map(kind => Step { day: 0, about: [:first_a], kind }), kinds, 4)
+}
+
 fn expect_agreement_on_runs(steps: [Step], kinds: [Kind], more: Int) {
   expect_agreement(steps, due: 0, today: 5)
   if more == 0 { return }
