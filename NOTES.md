@@ -1,11 +1,9 @@
 # Notes
 
 ## Open questions
-1. Should a topic that was called finished before its objection was settled be satisfied at once? For
-   now it isn't, since rule 9 forbids that: the answer was given while something was held back. So
-   the settlement reopens it, as the withdrawals that it stands in for would, and it's owed until it's
-   called finished that day or later. The alternative is that a settlement reopens nothing, like any
-   other narrowing, which needs an exception to rule 9.
+1. Should lifting an objection end the `promised_by` of a topic that had been dropped or denied by then?
+   For now it doesn't, though it counts as a reopening, since rule 8 forbids that: the objection wasn't
+   withholding the topic. The alternative is an exception to rule 8.
 
 ## Rules that must always hold
 1. Nothing is called ready for a motion until its deadline has passed and a discussion that counts
@@ -28,9 +26,11 @@
 13. A motion or a ruling changes nothing about a topic that it doesn't cover.
 14. A narrowing settles nothing for a topic that it doesn't cover, and no objection from a later day.
 15. A narrowing that doesn't say `settles` lifts no objection, so a case with none that does keeps the
-    reports that it had before there were settlements.
+    reports that it had before there were settlements, but for `promised_by`.
 16. No correction removes a topic that a standing entry, other than an extension, covers, even when two
     clerks act at once.
+17. A topic never shows a promised date that was given before it last went from finished to open. Where
+    this and rule 8 clash, rule 8 wins (see the open question).
 
 ## Other rules
 - A discussion doesn't count if it came before the deficiency. For a withheld topic, it has to be on
@@ -45,6 +45,11 @@
   attorney who sees stalling can move anyway.
 - A promised date is shown, but doesn't move the deadline. If the other side agrees to it, the clerk
   enters an extension.
+- `promised_by` is from the latest promise that gave a date, or within a day, is the latest date. Once a
+  topic that was called finished is reopened, only promises from the day of its latest such reopening on
+  count, even if it's called finished again. A recall or a new objection isn't a reopening.
+- A withdrawal or a settlement doesn't end `promised_by` if it's dated on or after the topic's drop, or a
+  denial that no grant has followed. Any other reopening does, as does an earlier withdrawal or settlement.
 - Pages alone leave a topic promised, until the responding side says that it has finished.
 - A topic whose pages were recalled is withheld, until those pages are delivered again or the
   requesting side accepts the recall.

@@ -113,6 +113,7 @@ A topic that was called finished is reopened by what comes on a later day: a `wi
 lifting of an objection that withheld it, a motion's earliest grant for it, or a delivery for it while
 `none_exist` stands. That grant also lifts the objections made by then. A denial excuses the topic,
 unless it's dropped or a later recall withholds it. Of its grants and denials, the latest is in force.
+A reopened topic only takes its `promised_by` from promises that are dated on or after its latest reopening.
 
 Its `stage` is the first that fits:
 1. `closed`, if it's dropped, satisfied or excused.

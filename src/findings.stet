@@ -187,7 +187,9 @@ spec fn finishes_anew(acts: [Act], act: Act) -> Bool {
 
 // Whether the work was called finished on that day or later, and then reopened.
 spec fn is_spent(acts: [Act], day: Day) -> Bool {
-  any answer in acts { finishes(answer) and day <= answer.day and not is_final(acts, answer) }
+  any answer in acts {
+    finishes(answer) and day <= answer.day and not is_final(acts, answer)
+  }
 }
 
 spec fn changes_topic(acts: [Act], act: Act) -> Bool {
@@ -447,10 +449,23 @@ fn reason_from(acts: [Act], objections: [Act], has_pages: Bool, has_open_recall:
   if acts.any(act => act.what is :promised(_)) { :will_produce } else { :no_response }
 }
 
-// The date in the latest promise that gave one.
+// No objection withholds a topic from the day that it's dropped or denied, so lifting one then
+// mustn't change what it shows (rule 8).
+fn without_moot_liftings(acts: [Act]) -> List<Act> {
+  dropped_on = days_of(acts, act => act.what is :dropped).min()
+  moot_from = earlier_of(dropped_on, motions.denied_since(acts)) else return copy acts
+  acts.filter(act => act.what is not :withdrew(_) | :settled or act.day < moot_from)
+}
+
+// The date in the latest promise that gave one, unless the topic has since been called finished and
+// then reopened.
 fn promised_by(acts: [Act]) -> Day? {
   dated = acts.filter_map(act => if act.what is :promised(some(by)) { (act.day, by) } else { none })
-  dated.max().map(latest => latest.1)
+  (made_on, by) = try dated.max()
+  finished_on = days_of(acts, act => act.what is :completed | :none_exist and act.day >= made_on)
+      .min()
+    else return by
+  if is_last_word(finished_on, last_reopening(without_moot_liftings(acts))) { by } else { none }
 }
 
 fn deadline_from(acts: [Act], due: Day) -> Day {
@@ -769,7 +784,9 @@ fn weigh(acts: [Act], ledger: Ledger, recalls: Recalls, due: Day, today: Day) ->
 
   // Its promised day is from a promise that was made since it last went from finished to open.
   claim if result.promised_by is some(by) and not is_dropped and not motions.is_denied(acts) {
-    any promise in acts { promise.what == :promised(by) and not is_spent(acts, promise.day) }
+    any promise in acts {
+      promise.what == :promised(by) and not is_spent(acts, promise.day)
+    }
   }
 
   // An open topic is with the court just if a motion is pending or a grant is in force.
@@ -1001,8 +1018,19 @@ spec fn lifts_nothing(acts: [Act], act: Act) -> Bool {
   }
 }
 
+// Whether the topic was dropped by that day, or denied by then with no grant since.
+spec fn is_moot_by(acts: [Act], day: Day) -> Bool {
+  any act in acts {
+    act.day <= day
+      and (act.what is :dropped
+        or (act.what is :ruled(_, :denied) and every other in acts {
+          if other.what is :ruled(_, :granted(_)) { other.day < act.day }
+        }))
+  }
+}
+
 // Such a withdrawal changes no part of the topic's finding. Nor does any, if the topic was dropped
-// or a denial is in force.
+// or a denial is in force, except that one from before then may have ended its promised day.
 pub proof fn idle_withdrawal_changes_nothing(
   acts: [Act],
   act: Act,
@@ -1018,7 +1046,12 @@ pub proof fn idle_withdrawal_changes_nothing(
     or any other in acts { other.what is :dropped }
 
   claim if weigh(acts, ledger, recalls, due, today) returns found {
-    weigh(more, ledger, recalls, due, today) == found
+    Finding { ..weigh(more, ledger, recalls, due, today), promised_by: found.promised_by } == found
+  }
+
+  claim if lifts_nothing(acts, act) or is_moot_by(acts, act.day) {
+    weigh(more, ledger, recalls, due, today).promised_by
+      == weigh(acts, ledger, recalls, due, today).promised_by
   }
 
   (after, before) =

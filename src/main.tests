@@ -1336,6 +1336,22 @@ test "a promise that was kept gives no date once its topic is reopened" {
   })
 }
 
+test "a withdrawal only ends a promised date if its topic hadn't been dropped or denied by then" {
+  with_server(() => {
+    matter = reports_and_minutes()
+    objected = matter.enter("06-20", objection("1", "burden"))
+    _ = matter.enter("06-20", promise("1", by: "07-15", year: "2026"))
+    _ = matter.enter("07-15", production(page_range(1, 9), "1", completes: "1"))
+    _ = matter.enter("08-10", narrowing("1a", `"drops": true`))
+    _ = matter.enter("08-10", ruling(matter.enter("07-20", motion("1b")), "1b", "denied"))
+    for (date, shown) in [("08-20", "07-15"), ("08-10", "07-15"), ("08-09", "-")] {
+      _ = matter.enter(date, withdrawal(objected, "1"))
+      expect matter.fields("a", "status promised_by") == "dropped {shown}"
+      expect matter.fields("b", "status promised_by") == "excused {shown}"
+    }
+  })
+}
+
 // ## Motions
 
 // Request 1 was due on 07-01, and all of it was objected to, discussed and then moved on, on 07-20.

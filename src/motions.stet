@@ -130,6 +130,17 @@ pub fn denied_on(acts: [Act]) -> Day? {
   day
 }
 
+// The day of the first denial that no grant has followed. One has been in force ever since.
+pub fn denied_since(acts: [Act]) -> Day? {
+  granted_on = acts.filter(act => act.what is :ruled(_, :granted(_))).map(act => act.day).max()
+  acts
+    .filter(
+      act => act.what is :ruled(_, :denied) and not (granted_on is some(day) and act.day <= day)
+    )
+    .map(act => act.day)
+    .min()
+}
+
 // Whether the grant that's in force has this `comply_by`. Of one day's grants, the later one wins.
 pub spec fn is_ordered_by(acts: [Act], by: Day) -> Bool {
   opaque

@@ -320,10 +320,11 @@ test "a withdrawal changes nothing about a topic that its objection wasn't withh
   today: FewDays,
 ) {
   before = history_of(steps, today).finding_for(:first_a, due)
+  drops = steps.filter(step => Subject.first_a.is_in(step.about) and step.kind is :drop)
   for id in 0..6 {
     was_withholding = steps[id].kind is :object(true)
       and Subject.first_a.is_in(steps[id].about)
-      and not steps.any(step => Subject.first_a.is_in(step.about) and step.kind is :drop)
+      and not drops.any(step => step.day <= day)
       and not steps.any(
         step => Subject.first_a.is_in(step.about) and step.kind == :withdraw(id) and step.day <= day
       )
@@ -332,9 +333,13 @@ test "a withdrawal changes nothing about a topic that its objection wasn't withh
           and step.kind is :settle
           and steps[id].day <= step.day <= day
       )
-    if was_withholding { continue }
+    if was_withholding and drops.is_empty() { continue }
     withdrawal = Step { day, about, kind: :withdraw(id) }
-    expect history_of(steps[..] + [withdrawal], today).finding_for(:first_a, due) == before
+    var after = history_of(steps[..] + [withdrawal], today).finding_for(:first_a, due)
+
+    // One from before the topic was dropped may have ended its promised date, but nothing else.
+    if was_withholding { after.promised_by = before.promised_by }
+    expect after == before
   }
 }
 
