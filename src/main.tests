@@ -1473,6 +1473,29 @@ test "a grant lifts an objection and may narrow its topics, and a denial excuses
   })
 }
 
+test "a day's scope is from the grant with the later `comply_by`, and else from the last entered" {
+  is_reversed = each(false, true)
+  with_server(() => {
+    matter = reports_and_minutes()
+    id = matter.enter("07-20", motion("1a"))
+    var grants = [
+      grant(id, "1a", by: "2026-09-15", `, "scope": "2020 to 2024"`),
+      grant(id, "1a", by: "2026-08-15", `, "scope": "2024 only"`),
+    ]
+
+    if is_reversed { grants.reverse() }
+    for happened in grants { _ = matter.enter("08-01", happened) }
+    expect matter.fields("a", "comply_by narrowed_to") == "09-15 2020 to 2024"
+
+    _ = matter.enter("08-01", narrowing("1a", `"scope": "Emails only"`))
+    expect matter.fields("a", "comply_by narrowed_to") == "09-15 2020 to 2024"
+
+    _ = matter.enter("08-02", narrowing("1a", `"scope": "Letters only"`))
+    _ = matter.enter("08-02", narrowing("1a", `"scope": "Memos only"`))
+    expect matter.fields("a", "narrowed_to") == "Memos only"
+  })
+}
+
 test "a second grant on a motion moves `comply_by`, but lifts and reopens nothing" {
   with_server(() => {
     (matter, id) = usual_start()
