@@ -370,13 +370,21 @@ pub fn standing(steps: [Step], topic: Subject, due: Int, today: Int) -> Standing
       changed_on = day
     }
 
+    // A day's narrowings come first, and then its grants, by the time that they allow.
+    var scoped = List<Int>()
     for id, step in steps {
-      if topic.is_in(step.about)
-          and step.day == day
-          and (step.kind is :narrow | :settle or court.scoped.has(id)) {
-        changed_on = day
-        narrowed_to = scope_of(id)
-      }
+      if topic.is_in(step.about) and step.kind is :narrow | :settle { scoped.push(id) }
+    }
+
+    for allowed in 0..6 {
+      scoped.append(
+        court.scoped.filter(id => steps[id].kind is :rule(_, :grant(days, _)) and days == allowed)
+      )
+    }
+
+    if scoped.last_where(id => steps[id].day == day) is some(id) {
+      changed_on = day
+      narrowed_to = scope_of(id)
     }
   }
 

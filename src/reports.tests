@@ -279,6 +279,22 @@ test "findings agree with the model, whatever comes after a promise" {
   expect_agreement_on_runs(opening.map(kind => Step { day: 0, about: [:first_a], kind }), kinds, 4)
 }
 
+// And this for all that gives a scope.
+test "findings agree with the model, however a topic is given several scopes" {
+  expect_agreement_on_runs([Step { day: 0, about: [:first_a], kind: :move }], scopings(), 3)
+}
+
+fn scopings() -> List<Kind> {
+  [
+    :narrow,
+    :settle,
+    :rule(0, :grant(0, true)),
+    :rule(0, :grant(1, true)),
+    :rule(0, :grant(2, false)),
+    :rule(0, :deny),
+  ]
+}
+
 fn expect_agreement_on_runs(steps: [Step], kinds: [Kind], more: Int) {
   expect_agreement(steps, due: 0, today: 5)
   if more == 0 { return }
@@ -291,6 +307,56 @@ fn expect_agreement_on_runs(steps: [Step], kinds: [Kind], more: Int) {
 }
 
 // The rest compare whole findings, or look at the steps alone, and need no model.
+test "the order of entry changes nothing about a topic" (
+  moved: [Targets; 2],
+  hearings: [Hearing; 6],
+  due: FewDays,
+  today: FewDays,
+) {
+  steps = litigated(moved, hearings)
+  for size in 3..=steps.size { expect_same_in_reverse(steps[..size], due, today) }
+}
+
+test "the order of one day's scopes changes nothing, unless they tie" {
+  kinds: List<Kind> = [:move, each(scopings()), each(scopings()), each(scopings())]
+  expect_same_in_reverse(kinds.map(kind => Step { day: 1, about: [:first_a], kind }), 0, 5)
+}
+
+// Only three things may go by the order of entry, so this hides them: the order of `grounds`, which
+// motion is shown, and which of two scopes that tie.
+fn expect_same_in_reverse(steps: [Step], due: Int, today: Int) {
+  views = [1, -1].map(sign => {
+    entries = List.filled_by(steps.size, at => {
+      var event = steps[at].event(at)
+      match edit event {
+        :withdrawal(withdrawal) => withdrawal.objection *= sign
+        :acceptance(acceptance) => acceptance.recall *= sign
+        :narrowing(narrowing) => if not narrowing.drops {
+          narrowing.scope = "Agreed on {steps[at].day}"
+        }
+        :ruling(ruling) => {
+          ruling.motion *= sign
+          if ruling.scope is not none and ruling.comply_by is some(by) {
+            ruling.scope = "Ordered on {steps[at].day}, by {by}"
+          }
+        }
+        else => {}
+      }
+
+      Entry { id: at * sign, date: model.date_of(steps[at].day), event: json.AsText(event) }
+    })
+
+    history = History.of(entries.sorted_by(entry => entry.id), model.date_of(today))
+    Subject.all.map(subject => {
+      var view = history.topic_view(topic_of(subject), history.finding_for(subject, due))
+      view.grounds.sort_by(ground => Int(ground))
+      TopicView { ..view, motion: view.motion.map(_ => 0) }
+    })
+  })
+
+  expect views[0] == views[1]
+}
+
 test "a motion or a ruling changes nothing about a topic that it doesn't cover" (
   moved: [Targets; 2],
   hearings: [Hearing; 4],
