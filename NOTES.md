@@ -26,7 +26,7 @@
 13. A motion or a ruling changes nothing about a topic that it doesn't cover.
 14. A narrowing settles nothing for a topic that it doesn't cover, and no objection from a later day.
 15. A narrowing that doesn't say `settles` lifts no objection, so a case with none that does keeps the
-    reports that it had before there were settlements, but for `promised_by`.
+    reports that it had before there were settlements, but for `promised_by` and `narrowed_to`.
 16. No correction removes a topic that a standing entry, other than an extension, covers, even when two
     clerks act at once.
 17. A topic never shows a promised date that was given before it last went from finished to open. Where
@@ -60,6 +60,9 @@
 - Everyone in the firm sees every case. There are no ethical walls between cases.
 - Results go by each entry's `date`, and not by the order of entry. Within one day, a recall comes
   after a delivery, and `complete` or `none_exist` comes after whatever reopens a topic.
+- `narrowed_to` is from the latest day that has a scope. Within that day, a grant's scope beats a
+  narrowing's, and among grants with a scope the later `comply_by` wins. A tie that's left goes to the last
+  entered, as an exception to the rule above.
 - A later `will_produce` reopens a topic that was called finished. It's then owed until it's called
   finished again, that day or later.
 - While `none_exist` stands, a delivery for the topic on a later day reopens it in the same way. It

@@ -94,6 +94,13 @@ fn gives_scope(act: Act) -> Bool {
   act.what is :narrowed | :settled or (act.what is :ruled(_, :granted(order)) and order.has_scope)
 }
 
+// The latest day's scope is shown. Within a day, a grant's beats a narrowing's, then the later
+// `comply_by` wins, and then the last entered.
+fn scope_rank(act: Act) -> (Day, Bool, Day, Int) {
+  :ruled(_, :granted(order)) = act.what else return (act.day, false, 0, act.entry)
+  (act.day, true, order.comply_by, act.entry)
+}
+
 // What's said on the day that a topic is reopened still counts.
 fn is_last_word(said_on: Day?, reopened_on: Day?) -> Bool {
   said = said_on else return false
@@ -860,7 +867,7 @@ fn weigh(acts: [Act], ledger: Ledger, recalls: Recalls, due: Day, today: Day) ->
     motion,
     comply_by,
     objections,
-    narrowing: acts.filter(act => gives_scope(act)).max_by(act => (act.day, act.entry)),
+    narrowing: acts.filter(act => gives_scope(act)).max_by(act => scope_rank(act)),
     produced,
     recalled: own_pages.taken_back(),
   }
