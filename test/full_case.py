@@ -2,7 +2,7 @@
 """Fills cases to their limits on the built program, and checks the refusals and the reports."""
 from concurrent.futures import ThreadPoolExecutor
 
-from large_cases import LAST, LATER, SERVED, add_set, call, enter, new_case, pages, read_everything, run, whole
+from large_cases import LAST, LATER, SERVED, add_set, call, correct, enter, new_case, pages, read_everything, run, whole
 
 
 def most_text():
@@ -56,6 +56,8 @@ def most_citations():
     assert enter(case, LATER, "objection", 409, **objection)["code"] == "case_full"
     assert [topic["grounds"] for topic in read_everything(case)] == [["burden"]] * 5_000
     assert call("DELETE", f"{case}/sets/P1/requests/1", status=409)["code"] == "cited"
+    assert correct(case, 100, ["t"] * 49, 409)["code"] == "cited"
+    correct(case, 100, ["reworded"] * 50)
     call("POST", f"{case}/entries/{last}/void", {"reason": "To make room"})
     enter(case, LAST, "withdrawal", objection=last - 1, about=objection["about"])
 
@@ -73,6 +75,11 @@ def most_labels():
         enter(case, date, "withdrawal", objection=objection, about=all_but_one)
     assert enter(case, LAST, "withdrawal", 409, objection=objection, about=all_but_one)["code"] == "case_full"
     assert [topic["discuss_from"] for topic in read_everything(case)] == [LATER] * 4_999 + ["2020-02-06"]
+
+    wordings = [f"{i:t>2000}" for i in range(50)]
+    correct(case, 100, wordings)
+    assert correct(case, 100, wordings[::-1], 409)["code"] == "cited"
+    correct(case, 100, wordings[:-1])
 
 
 run(most_text, most_pages, most_deliveries, most_citations, most_labels)

@@ -12,12 +12,13 @@ def most_reopenings():
     for month in range(1, 21):
         date = f"{2021 + month * 7 % 20 // 4}-{1 + month * 7 % 4:02}"
         objection = enter(case, f"{date}-01", "objection", about=about, grounds=["burden"])["id"]
-        enter(case, f"{date}-02", "response", about=about, answer="will_produce")
+        enter(case, f"{date}-02", "response", about=about, answer="will_produce", promised_by=f"{date}-20")
         enter(case, f"{date}-03", "withdrawal", about=about, objection=objection)
         enter(case, f"{date}-04", "response", about=about, answer="none_exist")
         enter(case, f"{date}-05", "production", deliveries=[{"pages": pages(month, month), "about": about}])
-    found = [(topic["reason"], topic["discuss_from"]) for topic in read_everything(case)]
-    assert found == [("partly_produced", "2025-04-05")] * 5_000
+    found = [(topic["reason"], topic["discuss_from"], topic.get("promised_by")) for topic in read_everything(case)]
+    assert found == [("partly_produced", "2025-04-05", None)] * 5_000
+    assert enter(case, LAST, "extension", 400, requests=about[:100] * 360, until=LATER)["code"] == "before_entry"
 
     details = {"title": "First", "requested_by": "us", "served_by": "hand"}
     call("PUT", f"{case}/sets/P1", {**details, "served_on": "2021-01-01"})

@@ -51,6 +51,11 @@ def enter(case, date, kind, status=None, **fields):
     return call("POST", f"{case}/entries", {"date": date, "event": {"kind": kind, **fields}}, status)
 
 
+def correct(case, number, wordings, status=None):
+    topics = [{"label": f"t{i}", "wording": wording} for i, wording in enumerate(wordings)]
+    return call("PUT", f"{case}/sets/P1/requests/{number}", {"wording": "w" * 10_000, "topics": topics}, status)
+
+
 def whole(numbers):
     return [{"set": "P1", "request": number} for number in numbers]
 
