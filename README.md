@@ -158,6 +158,10 @@ Lifting and reopening:
 - A topic is only satisfied if it was called finished on or after the day that each objection to it was
   lifted.
 
+Promised dates, for a topic that isn't dropped and has no denial in force:
+- A promise is *spent* if the topic was called finished that day or later, and was then reopened.
+  `promised_by` is from the latest promise that gave a date and isn't spent, and is left out if there's none.
+
 Deadlines and stages:
 - A topic's deadline is the latest of its set's due date and the extensions that name its request.
 - It's `closed` exactly when it isn't owed. It's `before_court`, `ordered`, `order_overdue` or `not_yet_due`
@@ -193,7 +197,8 @@ Each of these is proved of one function. The code that calls it and makes the re
   - the day that a withdrawal lifted an objection from it
   - the day that it went from open to called finished, or back.
 - A new withdrawal changes nothing about a topic that its objection didn't withhold, or had been lifted
-  from by then. Nor does it change one that was dropped, or has a denial in force.
+  from by then. Nor does it change one that was dropped, or has a denial in force, except that a withdrawal
+  which is dated before that may end its `promised_by`.
 - A new narrowing, motion or ruling changes nothing about a topic that it doesn't cover.
 - Every route but `/healthz` asks for a token.
 - Only a clerk or an admin may add an entry that isn't a discussion. Who has which role is only tested.
@@ -207,7 +212,8 @@ It refuses to delete an entry, or to change any of its columns, except to void i
 - Today's date at the court, and giving each set its own case's rules, and date and manner of service.
 - The list's order, that it has no topic twice, its filters `set` and `requested_by`, and the JSON.
 - Page totals and the printed ranges, `reason` (but for the rule above), `grounds`, `narrowed_to`,
-  `promised_by`, which discussion `discussed_on` shows, and a request's list of `entries`.
+  the `promised_by` of a topic that's dropped or denied, which discussion `discussed_on` shows, and a
+  request's list of `entries`.
 - Which entries and corrections are refused, including those that would put an entry before service,
   settlements with no scope, rulings that don't fit their motion, and voiding a motion that has a ruling.
 - That a narrowing which was saved without `settles` is read, and shown, as not settling.

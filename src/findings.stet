@@ -199,6 +199,36 @@ spec fn is_spent(acts: [Act], day: Day) -> Bool {
   }
 }
 
+// Whether `shown` is from the latest dated promise that isn't spent, or none if they all are.
+spec fn is_promised_by(acts: [Act], shown: Day?) -> Bool {
+  opaque
+  if shown is some(by) {
+    any promise in acts {
+      promise.what == :promised(by) and not is_spent(acts, promise.day) and every other in acts {
+        if other.what is :promised(some(rival)) {
+          other.day < promise.day or (other.day == promise.day and rival <= by)
+        }
+      }
+    }
+  } else {
+    every promise in acts {
+      if promise.what is :promised(some(_)) { is_spent(acts, promise.day) }
+    }
+  }
+}
+
+// Whether `act` is a withdrawal or a settlement from when the topic was already dropped or denied.
+spec fn is_moot(acts: [Act], act: Act) -> Bool {
+  opaque
+  act.what is :withdrew(_) | :settled
+    and (motions.is_denied_since(acts, act.day)
+      or any other in acts { other.what is :dropped and other.day <= act.day })
+}
+
+spec fn is_disputable(acts: [Act]) -> Bool {
+  not motions.is_denied(acts) and not any act in acts { act.what is :dropped }
+}
+
 spec fn changes_topic(acts: [Act], act: Act) -> Bool {
   lifts(acts, act) or reopens(acts, act) or finishes_anew(acts, act) or narrows(act)
 }
@@ -459,14 +489,23 @@ fn reason_from(acts: [Act], objections: [Act], has_pages: Bool, has_open_recall:
 // No objection withholds a topic from the day that it's dropped or denied, so lifting one then
 // mustn't change what it shows (rule 8).
 fn without_moot_liftings(acts: [Act]) -> List<Act> {
+  claim result == acts.filter(act => not is_moot(acts, act))
+  claim if is_disputable(acts) { result == acts }
+
   dropped_on = days_of(acts, act => act.what is :dropped).min()
   moot_from = earlier_of(dropped_on, motions.denied_since(acts)) else return copy acts
+  prove every act in acts {
+    is_moot(acts, act) == (act.what is :withdrew(_) | :settled and moot_from <= act.day)
+  }
+
   acts.filter(act => act.what is not :withdrew(_) | :settled or act.day < moot_from)
 }
 
 // The date in the latest promise that gave one, unless the topic has since been called finished and
 // then reopened.
 fn promised_by(acts: [Act]) -> Day? {
+  claim if is_disputable(acts) { is_promised_by(acts, result) }
+
   dated = acts.filter_map(act => if act.what is :promised(some(by)) { (act.day, by) } else { none })
   (made_on, by) = try dated.max()
   finished_on = days_of(acts, act => act.what is :completed | :none_exist and act.day >= made_on)
@@ -790,11 +829,7 @@ fn weigh(acts: [Act], ledger: Ledger, recalls: Recalls, due: Day, today: Day) ->
   }
 
   // Its promised day is from a promise that was made since it last went from finished to open.
-  claim if result.promised_by is some(by) and not is_dropped and not motions.is_denied(acts) {
-    any promise in acts {
-      promise.what == :promised(by) and not is_spent(acts, promise.day)
-    }
-  }
+  claim if is_disputable(acts) { is_promised_by(acts, result.promised_by) }
 
   // An open topic is with the court just if a motion is pending or a grant is in force.
   claim result.motion == motions.pending(acts) and result.comply_by == motions.comply_by(acts)
@@ -975,6 +1010,9 @@ pub proof fn finding_follows_the_docket(
   // Once a motion is granted, it stays on the list until it's called finished, dropped or denied.
   claim found.is_deficiency() or rules.are_grants_discharged(entries, topic)
 
+  // It shows no promised day from before it last went from finished to open.
+  claim rules.is_promised_by(entries, topic, found.promised_by)
+
   // No topic is satisfied by an answer from before an objection that withheld it was lifted.
   claim if found.reason.status is :satisfied { rules.is_answered_in_full(entries, topic) }
 
@@ -993,6 +1031,7 @@ pub proof fn finding_follows_the_docket(
   withholding_follows(acts, facts.ledger, facts.recalls, entries, topic, due, today, found)
   owing_follows(acts, facts.ledger, facts.recalls, entries, topic, due, today, found)
   proceedings_follow(acts, facts.ledger, facts.recalls, entries, topic, due, today, found)
+  promises_match_entries(acts, entries, topic, found.promised_by)
   if not found.is_deficiency() {
     discharge_follows(acts, facts.ledger, facts.recalls, entries, topic, due, today, found)
   }
@@ -1025,17 +1064,6 @@ spec fn lifts_nothing(acts: [Act], act: Act) -> Bool {
   }
 }
 
-// Whether the topic was dropped by that day, or denied by then with no grant since.
-spec fn is_moot_by(acts: [Act], day: Day) -> Bool {
-  any act in acts {
-    act.day <= day
-      and (act.what is :dropped
-        or (act.what is :ruled(_, :denied) and every other in acts {
-          if other.what is :ruled(_, :granted(_)) { other.day < act.day }
-        }))
-  }
-}
-
 // Such a withdrawal changes no part of the topic's finding. Nor does any, if the topic was dropped
 // or a denial is in force, except that one from before then may have ended its promised day.
 pub proof fn idle_withdrawal_changes_nothing(
@@ -1053,12 +1081,9 @@ pub proof fn idle_withdrawal_changes_nothing(
     or any other in acts { other.what is :dropped }
 
   claim if weigh(acts, ledger, recalls, due, today) returns found {
-    Finding { ..weigh(more, ledger, recalls, due, today), promised_by: found.promised_by } == found
-  }
-
-  claim if lifts_nothing(acts, act) or is_moot_by(acts, act.day) {
-    weigh(more, ledger, recalls, due, today).promised_by
-      == weigh(acts, ledger, recalls, due, today).promised_by
+    next = weigh(more, ledger, recalls, due, today)
+    Finding { ..next, promised_by: found.promised_by } == found
+      and (next == found or not (lifts_nothing(acts, act) or is_moot(acts, act)))
   }
 
   (after, before) =
@@ -1068,6 +1093,7 @@ pub proof fn idle_withdrawal_changes_nothing(
   rulings_stay(acts, act, more)
   pages_stay(acts, act, more, ledger, recalls)
   dates_stay(acts, act, more, due, before.discuss_from, today)
+  if lifts_nothing(acts, act) or is_moot(acts, act) { promise_stays(acts, act, more) }
   if lifts_nothing(acts, act) {
     objections_stay(acts, act, more)
     liftings_stay(acts, act, more)

@@ -130,8 +130,24 @@ pub fn denied_on(acts: [Act]) -> Day? {
   day
 }
 
-// The day of the first denial that no grant has followed. One has been in force ever since.
+// Whether a denial has been in force ever since that day.
+pub spec fn is_denied_since(acts: [Act], day: Day) -> Bool {
+  opaque
+  any act in acts {
+    act.what is :ruled(_, :denied) and act.day <= day and every other in acts {
+      if other.what is :ruled(_, :granted(_)) { other.day < act.day }
+    }
+  }
+}
+
+// The day of the first denial that no grant has followed.
 pub fn denied_since(acts: [Act]) -> Day? {
+  claim every day: Day {
+    (result is some(first) and first <= day) == is_denied_since(acts, day)
+  }
+
+  claim (result is none) == (denied_on(acts) is none)
+
   granted_on = acts.filter(act => act.what is :ruled(_, :granted(_))).map(act => act.day).max()
   acts
     .filter(

@@ -93,6 +93,7 @@ fn History.assess(self, request: Request, topic: Topic, due: Day) -> Finding {
   claim rules.are_proceedings(@entries, name_of(request, topic), result.motion, result.comply_by)
   claim result.is_deficiency() == rules.is_deficient(@entries, name_of(request, topic), due, @today)
   claim result.is_deficiency() or rules.are_grants_discharged(@entries, name_of(request, topic))
+  claim rules.is_promised_by(@entries, name_of(request, topic), result.promised_by)
 
   name = TopicName { set: request.set_code, request: request.number, label: topic.label }
   facts = @facts.about(request.set_code, request.number)
@@ -126,6 +127,7 @@ spec fn TopicView.shows(self, topic: Topic, finding: Finding) -> Bool {
     and @stage == finding.stage
     and @deadline.day_number() == finding.deadline
     and @motion == finding.motion
+    and @promised_by.map(date => Int(date.day_number())) == finding.promised_by
     and @comply_by.map(date => Int(date.day_number())) == finding.comply_by
     and match @stage {
       :closed => true
@@ -161,6 +163,7 @@ fn History.topic_view(self, topic: Topic, finding: Finding) -> TopicView {
 spec fn History.is_shown_by(self, view: TopicView, topic: TopicName, due: Day) -> Bool {
   deadline = view.deadline.day_number()
   rules.is_standing(@entries, topic, due, @today, view.status, view.stage, deadline)
+    and rules.is_promised_by(@entries, topic, view.promised_by.map(date => Int(date.day_number())))
     and rules.are_proceedings(
       @entries,
       topic,

@@ -1,6 +1,6 @@
-// Rules 1 to 5, 9 and 11 to 15 of NOTES.md, stated of a docket's entries, for claims. None of this
-// runs. `finding_follows_the_docket`, and the claims in reports.stet, say that the reports keep
-// them.
+// Rules 1 to 5, 9, 11 to 15 and 17 of NOTES.md, stated of a docket's entries, for claims. None of
+// this runs. `finding_follows_the_docket`, and the claims in reports.stet, say that the reports
+// keep them.
 import ./bates { Stamp }
 import ./calendar { Day }
 import ./docket { Entry }
@@ -381,6 +381,41 @@ pub spec fn are_grants_discharged(entries: [Entry], topic: TopicName) -> Bool {
           day < later and was_ruled(entries, topic, later, id, :denied)
         }
     }
+  }
+}
+
+// ## Promises
+
+// Whether the topic was called finished on that day or later, and then reopened.
+pub spec fn is_spent(entries: [Entry], topic: TopicName, day: Day) -> Bool {
+  any answer in entries {
+    calls_finished(answer, topic)
+      and day <= day_of(answer)
+      and is_reopened_after(entries, topic, day_of(answer))
+  }
+}
+
+// Whether `shown` is from the latest dated promise that isn't spent, or none if they all are. This
+// says nothing of a topic that's dropped or denied.
+pub spec fn is_promised_by(entries: [Entry], topic: TopicName, shown: Day?) -> Bool {
+  opaque
+  if is_dropped(entries, topic) or is_denied(entries, topic) { return true }
+  by = shown else return every promise in entries {
+    every day: Day {
+      if tells(promise, topic, :promised(day)) { is_spent(entries, topic, day_of(promise)) }
+    }
+  }
+
+  any promise in entries {
+    tells(promise, topic, :promised(by))
+      and not is_spent(entries, topic, day_of(promise))
+      and every other in entries {
+        every rival: Day {
+          if tells(other, topic, :promised(rival)) {
+            day_of(other) < day_of(promise) or (day_of(other) == day_of(promise) and rival <= by)
+          }
+        }
+      }
   }
 }
 

@@ -506,6 +506,17 @@ proof fn last_word_matches_entries(
   reopenings_match_entries(acts, entries, topic)
 }
 
+proof fn promises_match_entries(acts: [Act], entries: [Entry], topic: TopicName, shown: Day?) {
+  require match_entries(acts, entries, topic) and match_delivery_days(acts, entries, topic)
+  require not is_disputable(acts) or is_promised_by(acts, shown)
+
+  claim rules.is_promised_by(entries, topic, shown)
+
+  prove every day: Day { is_spent(acts, day) == rules.is_spent(entries, topic, day) } by {
+    reopenings_match_entries(acts, entries, topic)
+  }
+}
+
 proof fn has_pages_follows(
   acts: [Act],
   ledger: Ledger,
@@ -833,10 +844,49 @@ proof fn reason_stays(
 proof fn dates_stay(acts: [Act], act: Act, more: [Act], due: Day, from: Day, today: Day) {
   require act.what is :withdrew(_) and more == acts + [act]
 
-  claim promised_by(more) == promised_by(acts)
   claim more.filter(other => gives_scope(other)) == acts.filter(other => gives_scope(other))
   claim deadline_from(more, due) == deadline_from(acts, due)
   claim last_discussion(more, from, today) == last_discussion(acts, from, today)
+}
+
+proof fn idle_without_moot_liftings(acts: [Act], act: Act, kept: [Act]) {
+  require lifts_nothing(acts, act) and not is_moot(acts, act)
+  require every other: Act {
+    kept.has(other) == (acts.has(other) and not is_moot(acts, other))
+  }
+
+  claim lifts_nothing(kept, act)
+
+  prove every other in acts {
+    if other.day <= act.day or other.what is :ruled(_, _) { kept.has(other) }
+  }
+
+  prove every other in acts {
+    motions.is_first_grant(kept, other) == motions.is_first_grant(acts, other)
+  }
+
+  prove every day: Day {
+    if motions.is_first_granted_on(acts, day) { motions.is_first_granted_on(kept, day) }
+  }
+}
+
+proof fn promise_stays(acts: [Act], act: Act, more: [Act]) {
+  require act.what is :withdrew(_) and more == acts + [act]
+  require lifts_nothing(acts, act) or is_moot(acts, act)
+
+  claim promised_by(more) == promised_by(acts)
+
+  (after, before) = (without_moot_liftings(more), without_moot_liftings(acts))
+  prove every other: Act { is_moot(more, other) == is_moot(acts, other) }
+  prove after == more.filter(other => not is_moot(acts, other))
+  if is_moot(acts, act) {
+    prove after == before
+  } else {
+    prove after == before + [act]
+    idle_without_moot_liftings(acts, act, before)
+    reopenings_stay(before, act, after)
+    prove last_reopening(after) == last_reopening(before)
+  }
 }
 
 proof fn parts_of_a_finding(
