@@ -200,6 +200,9 @@ Each of these is proved of one function. The code that calls it and makes the re
   from by then. Nor does it change one that was dropped, or has a denial in force, except that a withdrawal
   which is dated before that may end its `promised_by`.
 - A new narrowing, motion or ruling changes nothing about a topic that it doesn't cover.
+- A correction of a request is refused if it leaves out a topic that a response, objection, narrowing,
+  production, discussion or motion covers, or moves a wording from or to a label that an entry names. One
+  that leaves nothing out and moves no wording isn't refused for its entries.
 - Every route but `/healthz` asks for a token.
 - Only a clerk or an admin may add an entry that isn't a discussion. Who has which role is only tested.
 
@@ -214,15 +217,19 @@ It refuses to delete an entry, or to change any of its columns, except to void i
 - Page totals and the printed ranges, `reason` (but for the rule above), `grounds`, `narrowed_to`,
   the `promised_by` of a topic that's dropped or denied, which discussion `discussed_on` shows, and a
   request's list of `entries`.
-- Which entries and corrections are refused, including those that would put an entry before service,
-  settlements with no scope, rulings that don't fit their motion, and voiding a motion that has a ruling.
+- Which other entries and corrections are refused, including those that would put an entry before service,
+  an `until` or a `promised_by` that's before its entry, settlements with no scope, rulings that don't fit
+  their motion, and voiding a motion that has a ruling.
+- That a topic which no entry covers can be removed, and that a correction is checked against the request
+  and the docket as they are when it's saved.
 - That a narrowing which was saved without `settles` is read, and shown, as not settling.
 - Checking a token, and that one which ends during a write stops it.
 
-Random dockets, and every short run of steps around a ruling or a settlement, are compared with a plain
-model, src/model.tests, on every field of every topic. Some go through the server, and are also compared
-on refusals, corrections of service, voiding and the list. A settlement is also compared with the
-narrowing and withdrawals that it stands in for.
+Random dockets, and every short run of steps around a ruling, a settlement or a promise, are compared with
+a plain model, src/model.tests, on every field of every topic. Some go through the server, and are also
+compared on refusals, corrections of service and of requests, voiding and the list. A settlement is also
+compared with the narrowing and withdrawals that it stands in for, and a docket with the same one entered
+in reverse.
 Simulations have clerks race each other and a reader, admins revoke each other, and an entry made
 during faults.
 test/full_case.py and test/full_dispute.py fill cases to their limits.

@@ -137,6 +137,10 @@ pub fn Event.refers_to(self) -> Int? {
 }
 
 pub fn Event.citations(self) -> List<Citation> {
+  claim every about: Citation {
+    if meaning.cites(self, about) { result.has(about) }
+  }
+
   match self {
     :response(response) => response.about
     :objection(objection) => objection.about

@@ -55,6 +55,13 @@ pub spec fn says(event: Event, about: Citation, what: What) -> Bool {
   }
 }
 
+// Whether the event says anything about the citation, or delivers pages for it.
+pub spec fn cites(event: Event, about: Citation) -> Bool {
+  (any what: What { says(event, about, what) })
+    or (event is :production(production)
+      and any delivery in production.deliveries { delivery.about.has(about) })
+}
+
 spec fn decides(ruling: Ruling, decision: Decision) -> Bool {
   match decision {
     :granted(order) => ruling.outcome is :granted

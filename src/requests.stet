@@ -9,6 +9,9 @@ import server/verbs { Verbs }
 import ./access { ClerkOnCase, Person, Reader }
 import ./docket { Entry }
 import ./events { Citation, Event }
+import ./findings { TopicName }
+import ./meaning
+import ./rules
 import ./sets { Code }
 
 pub fn add_routes(edit router: http.Router<Person>) {
@@ -70,7 +73,20 @@ pub fn labels_of(edit tx: Tx, reader: Reader, cited: [Citation]) -> Map<(Text, I
 }
 
 // Fails if an entry has a citation of this request for which `is_lost` is true.
-fn check_uncited(entries: [Entry], set: Str, number: Int, is_lost: fn(Event, Citation) -> Bool) {
+fn check_uncited(
+  entries: [Entry],
+  set: Str,
+  number: Int,
+  is_lost: pure fn(Event, Citation) -> Bool,
+) {
+  claim every entry: Entry, about: Citation {
+    if succeeds and entries.has(entry) and meaning.cites(entry.event.value, about) {
+      not (about.set == set and about.request == number and is_lost(entry.event.value, about))
+    }
+  }
+
+  claim succeeds or any event: Event, about: Citation { is_lost(event, about) }
+
   for entry in entries {
     event = entry.event.value
     for citation in event.citations() {
@@ -120,22 +136,103 @@ fn add_requests(clerk: ClerkOnCase, edit tx: Tx, set: Code, new: NewRequests) ->
 
 data Correction is Json { wording: Wording, topics: Topics }
 
+// Whether `from`'s label loses its wording, and `to`'s gains it.
+spec fn moves(before: [Topic], after: [Topic], from: Topic, to: Topic) -> Bool {
+  from.wording == to.wording and not after.has(from) and not before.has(to)
+}
+
 // The topics, from both before and after, whose wording one label loses and another gains.
 fn relettered(before: [Topic], after: [Topic]) -> List<Topic> {
+  claim every from in before {
+    every to in after {
+      if moves(before, after, from, to) { result.has(from) and result.has(to) }
+    }
+  }
+
+  claim result.is_empty() or any from in before {
+    any to in after { moves(before, after, from, to) }
+  }
+
   lost = before.filter(topic => not after.has(topic))
   gained = after.filter(topic => not before.has(topic))
   lost.filter(topic => gained.any(other => other.wording == topic.wording))
     + gained.filter(topic => lost.any(other => other.wording == topic.wording))
 }
 
+spec fn Request.name_of(self, topic: Topic) -> TopicName {
+  TopicName { set: @set_code, request: @number, label: topic.label }
+}
+
 // Fails if giving the request these topics would part one from its entries.
 fn Request.check_correction(self, topics: [Topic], entries: [Entry]) {
+  // No topic is removed if an entry bears on it.
+  claim every topic in @topic_list() {
+    if succeeds and not any kept in topics { kept.label == topic.label } {
+      every entry in entries { not rules.bears_on(entry, @name_of(topic)) }
+    }
+  }
+
+  // No wording goes from one label to another if an entry names either.
+  claim every from in @topic_list() {
+    every to in topics {
+      if succeeds and moves(@topic_list(), topics, from, to) {
+        every entry in entries {
+          not rules.names(entry, @name_of(from)) and not rules.names(entry, @name_of(to))
+        }
+      }
+    }
+  }
+
+  // Topics can always be added, reordered and otherwise reworded.
+  claim succeeds or any from in @topic_list() {
+    (not any kept in topics { kept.label == from.label })
+      or any to in topics { moves(@topic_list(), topics, from, to) }
+  }
+
   removed = @topic_list().filter(topic => not topics.any(other => other.label == topic.label))
   displaced = Set.of((removed + relettered(@topic_list(), topics)).map(topic => copy topic.label))
+  prove every topic in @topic_list() {
+    if not any kept in topics { kept.label == topic.label } {
+      removed.has(topic) and displaced.has(topic.label)
+    }
+  }
+
+  prove every from in @topic_list() {
+    every to in topics {
+      if moves(@topic_list(), topics, from, to) {
+        displaced.has(from.label) and displaced.has(to.label)
+      }
+    }
+  }
+
   check_uncited(entries, @set_code, @number, (event, citation) => {
-    labels = citation.topics else return event.can_cover_whole_request() and not removed.is_empty()
-    labels.any(label => displaced.has(label))
+    if citation.topics is some(labels) {
+      labels.any(label => displaced.has(label))
+    } else {
+      event.can_cover_whole_request() and not removed.is_empty()
+    }
   })
+
+  prove every entry: Entry, about: Citation {
+    if entries.has(entry)
+        and meaning.cites(entry.event.value, about)
+        and about.set == @set_code
+        and about.request == @number {
+      if about.topics is some(labels) {
+        every label in labels { not displaced.has(label) }
+      } else {
+        removed.is_empty() or not entry.event.value.can_cover_whole_request()
+      }
+    }
+  }
+
+  prove every entry: Entry, topic: TopicName {
+    if rules.bears_on(entry, topic) {
+      entry.event.value.can_cover_whole_request() and any about: Citation {
+        rules.covers(about, topic) and meaning.cites(entry.event.value, about)
+      }
+    }
+  }
 }
 
 fn correct_request(clerk: ClerkOnCase, edit tx: Tx, set: Code, number: Number, new: Correction) {

@@ -1,6 +1,6 @@
-// Rules 1 to 5, 9, 11 to 15 and 17 of NOTES.md, stated of a docket's entries, for claims. None of
-// this runs. `finding_follows_the_docket`, and the claims in reports.stet, say that the reports
-// keep them.
+// Rules 1 to 5, 9 and 11 to 17 of NOTES.md, stated of a docket's entries, for claims. None of this
+// runs. `finding_follows_the_docket`, and the claims in reports.stet and requests.stet, say that
+// the reports and corrections keep them.
 import ./bates { Stamp }
 import ./calendar { Day }
 import ./docket { Entry }
@@ -416,6 +416,23 @@ pub spec fn is_promised_by(entries: [Entry], topic: TopicName, shown: Day?) -> B
           }
         }
       }
+  }
+}
+
+// ## Corrections
+
+// Whether the entry answers, objects to, narrows, delivers for, discusses or moves on the topic. A
+// withdrawal or a ruling only covers a topic that such an entry does.
+pub spec fn bears_on(entry: Entry, topic: TopicName) -> Bool {
+  delivers_any_for(entry, topic) or any what: What {
+    what is not :extended(_) | :withdrew(_) | :ruled(_, _) and tells(entry, topic, what)
+  }
+}
+
+// Whether the entry says anything about the topic, or delivers for it, by its label.
+pub spec fn names(entry: Entry, topic: TopicName) -> Bool {
+  any about: Citation {
+    about.topics is not none and covers(about, topic) and meaning.cites(entry.event.value, about)
   }
 }
 
