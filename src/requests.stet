@@ -191,11 +191,6 @@ fn Request.check_correction(self, topics: [Topic], entries: [Entry]) {
 
   removed = @topic_list().filter(topic => not topics.any(other => other.label == topic.label))
   displaced = Set.of((removed + relettered(@topic_list(), topics)).map(topic => copy topic.label))
-  prove every topic in @topic_list() {
-    if not any kept in topics { kept.label == topic.label } {
-      removed.has(topic) and displaced.has(topic.label)
-    }
-  }
 
   prove every from in @topic_list() {
     every to in topics {

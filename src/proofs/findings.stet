@@ -856,18 +856,6 @@ proof fn idle_without_moot_liftings(acts: [Act], act: Act, kept: [Act]) {
   }
 
   claim lifts_nothing(kept, act)
-
-  prove every other in acts {
-    if other.day <= act.day or other.what is :ruled(_, _) { kept.has(other) }
-  }
-
-  prove every other in acts {
-    motions.is_first_grant(kept, other) == motions.is_first_grant(acts, other)
-  }
-
-  prove every day: Day {
-    if motions.is_first_granted_on(acts, day) { motions.is_first_granted_on(kept, day) }
-  }
 }
 
 proof fn promise_stays(acts: [Act], act: Act, more: [Act]) {
