@@ -511,7 +511,11 @@ fn promised_by(acts: [Act]) -> Day? {
   finished_on = days_of(acts, act => act.what is :completed | :none_exist and act.day >= made_on)
       .min()
     else return by
-  if is_last_word(finished_on, last_reopening(without_moot_liftings(acts))) { by } else { none }
+  is_current = is_last_word(finished_on, last_reopening(without_moot_liftings(acts)))
+
+  // If the latest promise is spent, so are all the earlier ones.
+  prove if is_disputable(acts) { is_current != is_spent(acts, made_on) }
+  if is_current { by } else { none }
 }
 
 fn deadline_from(acts: [Act], due: Day) -> Day {
