@@ -78,7 +78,8 @@
   either.
 - A settlement, which is a narrowing with `settles: true`, lifts every objection dated that day or
   earlier from the topics that it covers, whatever the grounds. A later objection or a contested recall
-  still withholds them, and it ends no motion and no order.
+  still withholds them, and it ends no motion and no order. One that lifts an objection reopens the topic,
+  so rule 9 has no exception.
 - A settlement is accepted with nothing to settle. For a topic from which it lifts no objection, it's
   an ordinary narrowing, and reopens nothing.
 - A settled objection can still be voided. Voiding the settlement brings back those that nothing else
@@ -112,7 +113,7 @@
   the topic. That shows if a motion that was granted before the denial is granted again after it.
 - A satisfied topic still shows `discussed_on` if a discussion counts, whatever motions it has had.
 - A topic is the smallest thing that can be objected to. For an objection to less, the clerk first
-  splits the topic by correcting the request.
+  splits the topic by correcting the request. If an entry covers it, one part has to keep its label.
 - A citation of a whole request also covers topics that are added to it later.
 - An extension's date is taken as it is, even on a weekend. With several, the latest date counts.
 - An `until` or a `promised_by` may be the entry's own date. An entry with an earlier one that's already on

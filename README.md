@@ -46,7 +46,8 @@ b as `withheld` and `ready`. Both were due on 2026-07-06.
 Each call has a bearer token. An `attorney` reads everything and records discussions, a `clerk` also
 enters everything else, and an `admin` also manages accounts. A write that's retried with the same
 `Idempotency-Key` header isn't done twice, except that issuing a token always makes a new one.
-The lists of accounts, cases and entries are paged by `after` and `limit`.
+The lists of accounts, cases and entries are paged by `after` and `limit`. An unknown filter is ignored, so
+a misspelled one gets the whole list.
 
 | Route | What it's for |
 |-|-|
@@ -114,6 +115,12 @@ lifting of an objection that withheld it, a motion's earliest grant for it, or a
 `none_exist` stands. That grant also lifts the objections made by then. A denial excuses the topic,
 unless it's dropped or a later recall withholds it. Of its grants and denials, the latest is in force.
 A reopened topic only takes its `promised_by` from promises that are dated on or after its latest reopening.
+NOTES.md has one exception, for an objection that's lifted from a topic which was already dropped or denied.
+
+Clerks should know two things:
+- **`denied` ends an earlier order,** even one on another motion. So enter a lost motion for sanctions as
+  `no_decision`.
+- A wider scope reopens nothing. A topic that was satisfied stays so, and shows the new scope.
 
 Its `stage` is the first that fits:
 1. `closed`, if it's dropped, satisfied or excused.
