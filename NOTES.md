@@ -1,10 +1,5 @@
 # Notes
 
-## Open questions
-1. Should lifting an objection end the `promised_by` of a topic that had been dropped or denied by then?
-   For now it doesn't, though it counts as a reopening, since rule 8 forbids that: the objection wasn't
-   withholding the topic. The alternative is an exception to rule 8.
-
 ## Rules that must always hold
 1. Nothing is called ready for a motion until its deadline has passed and a discussion that counts
    is on record.
@@ -30,7 +25,8 @@
 16. No correction removes a topic that a standing entry, other than an extension, covers, even when two
     clerks act at once.
 17. A topic never shows a promised date that was given before it last went from finished to open. Where
-    this and rule 8 clash, rule 8 wins (see the open question).
+    this and rule 8 clash, rule 8 wins: a withdrawal or a settlement that's dated on or after the topic's
+    drop, or a denial that no grant has followed, leaves its `promised_by` alone. An earlier one may end it.
 
 ## Other rules
 - A discussion doesn't count if it came before the deficiency. For a withheld topic, it has to be on
@@ -48,8 +44,6 @@
 - `promised_by` is from the latest promise that gave a date, or within a day, is the latest date. Once a
   topic that was called finished is reopened, only promises from the day of its latest such reopening on
   count, even if it's called finished again. A recall or a new objection isn't a reopening.
-- A withdrawal or a settlement doesn't end `promised_by` if it's dated on or after the topic's drop, or a
-  denial that no grant has followed. Any other reopening does, as does an earlier withdrawal or settlement.
 - Pages alone leave a topic promised, until the responding side says that it has finished.
 - A topic whose pages were recalled is withheld, until those pages are delivered again or the
   requesting side accepts the recall.
