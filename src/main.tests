@@ -273,6 +273,34 @@ test "an entry may be dated on the day that the last of its sets was served, and
   })
 }
 
+test "the docket is paged in the order of entry, and shows a note only where there's one" {
+  with_server(() => {
+    matter = reports_and_minutes()
+    docket = "{matter.path}/entries"
+    noted = "\{\"date\": \"2026-07-12\", \"event\": {discussion("1a")}, \"note\": \"By phone\"}"
+    expect admin().post(docket, noted).status() == 201
+    _ = matter.enter("07-11", discussion("1a"))
+    _ = matter.enter("07-10", discussion("1a"))
+
+    first = admin().get("{docket}?limit=2")
+    expect dates_and_notes(first) == ["2026-07-12 By phone", "2026-07-11 -"]
+    rest = admin().get("{docket}?limit=2&after={first.text_at("next")}")
+    expect dates_and_notes(rest) == ["2026-07-10 -"]
+    expect json.parse(rest.body).root().get("next") is none
+  })
+}
+
+fn dates_and_notes(page: scenarios.Reply) -> List<Text> {
+  docket = json.parse(page.body)
+  var shown = List<Text>()
+  for entry in docket.at("items").items() {
+    note = if entry.get("note") is some(given) { given.text() } else { "-" }
+    shown.push("{entry.at("date").text()} {note}")
+  }
+
+  shown
+}
+
 test "a voided entry stays on record, even after a crash" {
   with_server(() => {
     (matter, other) = (Matter.open(hire("cleo", "clerk")), Matter.open(admin()))
@@ -597,6 +625,20 @@ test "an extension keeps no topic, and a withdrawal or ruling only those of what
     _ = matter.void(discussed)
     expect matter.correct([("a", "Test reports")]).status() == 204
     expect matter.deficiencies() == "P1/1a:needs_discussion"
+  })
+}
+
+test "an extension keeps its request from being deleted, until it's void" {
+  with_server(() => {
+    matter = reports_and_minutes()
+    id = matter.enter("06-10", extension("1", until: "07-15", year: "2026"))
+    expect matter.correct([("a", "Test reports")]).status() == 204
+
+    request = "{matter.path}/sets/P1/requests/1"
+    refused = admin().delete(request)
+    expect refused.status() == 409 and refused.text_at("code") == "cited"
+    expect matter.void(id).status() == 204
+    expect admin().delete(request).status() == 204
   })
 }
 
@@ -973,6 +1015,18 @@ test "a later narrowing to a scope doesn't bring back a dropped topic" {
   })
 }
 
+test "a wider scope doesn't reopen a topic that was satisfied" {
+  with_server(() => {
+    matter = reports_and_minutes()
+    _ = matter.enter("06-20", narrowing("1a", `"scope": "2024 only"`))
+    _ = matter.enter("06-25", production(page_range(1, 9), "1a", completes: "1a"))
+    _ = matter.enter("07-15", narrowing("1a", `"scope": "2020 to 2024"`))
+    expect matter.fields("a", "status reason narrowed_to")
+      == "satisfied fully_produced 2020 to 2024"
+    expect matter.deficiencies() == "P1/1b:needs_discussion"
+  })
+}
+
 // ## Productions
 
 test "a rolling production satisfies a topic once it's called complete" {
@@ -1097,6 +1151,21 @@ test "each of a recall's ranges is checked, against all of a production's delive
     mistyped = recall("{page_range(5, 5)}, {page_range(15, 15)}")
     expect matter.send("02-10", mistyped).text_at("code") == "not_delivered"
     expect matter.send("02-10", mistyped.replace("15", "25")).status() == 201
+  })
+}
+
+test "a recall outlasts its production's voiding, and applies when that's entered again" {
+  with_server(() => {
+    matter = reports_and_minutes()
+    delivery = production(page_range(1, 9), "1a", completes: "1a")
+    id = matter.enter("06-25", delivery)
+    _ = matter.enter("07-05", recall(page_range(1, 3)))
+    expect matter.void(id).status() == 204
+    expect matter.fields("a", "reason pages_produced pages_recalled") == "no_response 0 0"
+
+    _ = matter.enter("06-25", delivery)
+    expect matter.fields("a", "status reason pages_produced pages_recalled discuss_from")
+      == "withheld pages_recalled 6 3 07-05"
   })
 }
 
@@ -1349,6 +1418,19 @@ test "a withdrawal only ends a promised date if its topic hadn't been dropped or
       expect matter.fields("a", "status promised_by") == "dropped {shown}"
       expect matter.fields("b", "status promised_by") == "excused {shown}"
     }
+  })
+}
+
+test "a settlement ends a promised date, unless its topic had been dropped by then" {
+  with_server(() => {
+    matter = reports_and_minutes()
+    _ = matter.enter("06-20", objection("1", "burden"))
+    _ = matter.enter("06-20", promise("1", by: "07-15", year: "2026"))
+    _ = matter.enter("07-15", production(page_range(1, 9), "1", completes: "1"))
+    _ = matter.enter("08-10", narrowing("1a", `"drops": true`))
+    _ = matter.enter("08-20", settlement("1"))
+    expect matter.fields("a", "status promised_by") == "dropped 07-15"
+    expect matter.fields("b", "reason discuss_from promised_by") == "partly_produced 08-20 -"
   })
 }
 
@@ -1651,6 +1733,22 @@ test "a grant beats that day's denial, until it's voided" {
   })
 }
 
+test "a denial ends the order on an earlier motion, and `no_decision` doesn't" {
+  with_server(() => {
+    matter = reports_and_minutes()
+    _ = matter.enter("08-01", grant(matter.enter("07-20", motion("1a")), "1a", by: "2026-08-15"))
+    second = matter.enter("09-01", motion("1a"))
+    denied = matter.enter("09-10", ruling(second, "1a", "denied"))
+    expect matter.fields("a", "status comply_by") == "excused -"
+    expect matter.deficiencies() == "P1/1b:needs_discussion"
+
+    expect matter.void(denied).status() == 204
+    expect matter.fields("a", "stage comply_by") == "before_court 08-15"
+    _ = matter.enter("09-10", ruling(second, "1a", "no_decision"))
+    expect matter.fields("a", "stage") == "order_overdue"
+  })
+}
+
 // ## Settlements
 
 // Request 1 was due on 07-01. All of it was objected to on 06-20, and discussed on 07-10. This
@@ -1859,6 +1957,16 @@ test "the list has what's late or withheld, for both sides, and can be filtered"
     expect matter.deficiencies("?stage=ready") == "P1/1b:ready"
     expect admin().get("{matter.path}/deficiencies?set=D2").status() == 404
     expect admin().get("{matter.path}/deficiencies").text_at("as_of") == "2027-03-01"
+  })
+}
+
+test "an unknown filter is ignored, but an unknown stage or topic is refused" {
+  with_server(() => {
+    matter = reports_and_minutes()
+    expect matter.deficiencies("?stage=ready") == ""
+    expect matter.deficiencies("?stag=ready") == "P1/1a:needs_discussion P1/1b:needs_discussion"
+    expect admin().get("{matter.path}/deficiencies?stage=readyy").status() == 400
+    expect admin().get("{matter.path}/sets/P1/requests/1/topics/z/pages").status() == 404
   })
 }
 
