@@ -159,7 +159,7 @@ pub fn Event.citations(self) -> List<Citation> {
 
 // Whether citing a whole request makes it about all of that request's topics. An extension is about
 // none, and a withdrawal or a ruling only about those of the entry that it refers to.
-pub fn Event.can_cover_whole_request(self) -> Bool {
+pub fn Event.whole_request_means_every_topic(self) -> Bool {
   self is not :extension(_) | :withdrawal(_) | :ruling(_)
 }
 

@@ -88,7 +88,7 @@ pub fn Facts.of(entries: [Entry]) -> Facts {
     none
   }))
 
-  var facts = Facts {}, history = List<Run>()
+  var facts = Facts {}, transfers = List<Run>()
   for at, entry in entries {
     invariant every done in entries[..at] { is_numbered(done, facts.numbering) }
     invariant every fact: Fact {
@@ -96,34 +96,34 @@ pub fn Facts.of(entries: [Entry]) -> Facts {
     }
 
     invariant every run: Run {
-      history.has(run) == any done in entries[..at] {
+      transfers.has(run) == any done in entries[..at] {
         lists_span(done, run.span, facts.numbering)
           and run.mark == mark_of(done, is_accepted(entries, done))
       }
     }
 
-    facts.add_entry(entry, accepted, edit history)
+    facts.add_entry(entry, accepted, edit transfers)
   }
 
   prove every stamp: Stamp, page: Int, mark: Mark {
     if facts.numbering.places_page(stamp, page) {
-      pages.is_marked(history, page, mark) == happened(entries, stamp, mark)
+      pages.is_marked(transfers, page, mark) == happened(entries, stamp, mark)
     }
   } by {
-    history_has_what_happened(entries, history, facts.numbering, stamp, page, mark)
+    transfers_have_what_happened(entries, transfers, facts.numbering, stamp, page, mark)
   }
 
   prove every stamp: Stamp, page: Int, mark: Mark {
     if facts.numbering.places_page(stamp, page) {
-      pages.decides(history, page, mark) == governs(entries, stamp, mark)
+      pages.decides(transfers, page, mark) == governs(entries, stamp, mark)
     }
   } by {
-    history_has_what_governs(entries, history, stamp, page, mark)
+    transfers_have_what_governs(entries, transfers, stamp, page, mark)
   }
 
-  facts.ledger = Ledger.of(history)
-  facts.recalls = Recalls.of(history)
-  proof recalls_are_complete(entries, history, facts)
+  facts.ledger = Ledger.of(transfers)
+  facts.recalls = Recalls.of(transfers)
+  proof recalls_are_complete(entries, transfers, facts)
   facts
 }
 
@@ -136,15 +136,15 @@ pub fn Facts.about(self, set: Str, request: Int) -> [Fact] {
   found
 }
 
-fn Facts.add_entry(edit self, entry: Entry, accepted_recalls: Set<Int>, edit history: List<Run>) {
+fn Facts.add_entry(edit self, entry: Entry, accepted_recalls: Set<Int>, edit transfers: List<Run>) {
   claim @numbering.extends(old @numbering) and is_numbered(entry, @numbering)
   claim every fact: Fact {
     @has(fact) == ((old self).has(fact) or states(entry, fact, @numbering))
   }
 
   claim every run: Run {
-    history.has(run)
-      == ((old history).has(run)
+    transfers.has(run)
+      == ((old transfers).has(run)
         or (lists_span(entry, run.span, @numbering)
           and run.mark == mark_of(entry, accepted_recalls.has(entry.id))))
   }
@@ -163,14 +163,14 @@ fn Facts.add_entry(edit self, entry: Entry, accepted_recalls: Set<Int>, edit his
     :withdrawal(withdrawal) => @add(entry, withdrawal.about, :withdrew(withdrawal.objection))
     :recall(recall) => {
       state: State = if accepted_recalls.has(entry.id) { :recall_accepted } else { :recalled }
-      @add_recall(recall.pages, Mark { day: entry.date.day_number(), state }, edit history)
+      @add_recall(recall.pages, Mark { day: entry.date.day_number(), state }, edit transfers)
     }
     :acceptance(_) => {}
     :discussion(discussion) => @add(entry, discussion.about, :discussed)
     :motion(motion) => @add(entry, motion.about, :moved)
     :ruling(ruling) => @add(entry, ruling.about, :ruled(ruling.motion, decision_in(ruling)))
     :production(production) => {
-      @add_deliveries(entry, production.deliveries, edit history)
+      @add_deliveries(entry, production.deliveries, edit transfers)
       @add(entry, production.completes, :completed)
     }
     :narrowing(narrowing) => @add(entry, narrowing.about, agreement_in(narrowing))
@@ -195,23 +195,30 @@ fn decision_in(ruling: Ruling) -> Decision {
   }
 }
 
-fn Facts.add_recall(edit self, ranges: [PageRange], mark: Mark, edit history: List<Run>) {
+fn Facts.add_recall(edit self, ranges: [PageRange], mark: Mark, edit transfers: List<Run>) {
   claim every range in ranges { @numbering.knows(range) }
   claim every run: Run {
-    history.has(run)
-      == ((old history).has(run)
+    transfers.has(run)
+      == ((old transfers).has(run)
         or (run.mark == mark and any range in ranges { @numbering.places(range, run.span) }))
   }
 
-  for range in ranges { history.push(Run { span: @numbering.span_of(range), mark }) }
+  for range in ranges {
+    transfers.push(Run { span: @numbering.span_of(range), mark })
+  }
 }
 
-fn Facts.add_deliveries(edit self, entry: Entry, deliveries: [Delivery], edit history: List<Run>) {
+fn Facts.add_deliveries(
+  edit self,
+  entry: Entry,
+  deliveries: [Delivery],
+  edit transfers: List<Run>,
+) {
   spec day = entry.date.day_number()
   claim every delivery in deliveries { @numbering.knows(delivery.pages) }
   claim every run: Run {
-    history.has(run)
-      == ((old history).has(run)
+    transfers.has(run)
+      == ((old transfers).has(run)
         or (run.mark == Mark { day, state: :delivered }
           and any delivery in deliveries { @numbering.places(delivery.pages, run.span) }))
   }
@@ -230,7 +237,7 @@ fn Facts.add_deliveries(edit self, entry: Entry, deliveries: [Delivery], edit hi
   mark = Mark { day: entry.date.day_number(), state: :delivered }
   for delivery in deliveries {
     span = @numbering.span_of(delivery.pages)
-    history.push(Run { span, mark })
+    transfers.push(Run { span, mark })
     @add(entry, delivery.about, :delivered(span))
   }
 }

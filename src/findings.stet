@@ -18,7 +18,7 @@ import ./sets { Code }
 pub type Status = satisfied | promised | withheld | unanswered | dropped | excused
 pub Status is Json
 
-fn Status.is_open(self) -> Bool { self is :promised | :withheld | :unanswered }
+fn Status.is_owed(self) -> Bool { self is :promised | :withheld | :unanswered }
 
 pub table Reason   | status: Status {
   agreement        | :dropped
@@ -146,48 +146,49 @@ spec fn lifts(acts: [Act], act: Act) -> Bool {
 
 spec fn finishes(act: Act) -> Bool { act.what is :completed | :none_exist }
 
-// Whether `act` is a promise or a lifting, or is from the day of a motion's earliest grant.
-spec fn calls_for_more(acts: [Act], act: Act) -> Bool {
+// Whether `act` is a promise or a lifting, or is from the day of a motion's earliest grant. Those
+// reopen a topic however it was called finished.
+spec fn can_reopen_any_answer(acts: [Act], act: Act) -> Bool {
   act.what is :promised(_) or lifts(acts, act) or motions.is_first_granted_on(acts, act.day)
 }
 
 // Whether `act` is a delivery, on a day that began with `none_exist` standing.
-spec fn contradicts(acts: [Act], act: Act) -> Bool {
+spec fn contradicts_none_exist(acts: [Act], act: Act) -> Bool {
   act.what is :delivered(_) and any disclaimer in acts {
     disclaimer.what is :none_exist and disclaimer.day < act.day and not any other in acts {
       disclaimer.day < other.day < act.day
-        and (calls_for_more(acts, other) or other.what is :delivered(_))
+        and (can_reopen_any_answer(acts, other) or other.what is :delivered(_))
     }
   }
 }
 
-// Whether `act` takes back any word from an earlier day that the work was finished.
-spec fn takes_back(acts: [Act], act: Act) -> Bool {
+// Whether `act` reopens the topic, if that had been called finished on an earlier day.
+spec fn can_reopen(acts: [Act], act: Act) -> Bool {
   opaque
-  calls_for_more(acts, act) or contradicts(acts, act)
+  can_reopen_any_answer(acts, act) or contradicts_none_exist(acts, act)
 }
 
 spec fn is_final(acts: [Act], act: Act) -> Bool {
-  not any other in acts { takes_back(acts, other) and other.day > act.day }
+  not any other in acts { can_reopen(acts, other) and other.day > act.day }
 }
 
-// Whether `act` takes that word back, and the work hasn't been called finished since.
-spec fn is_outstanding(acts: [Act], act: Act) -> Bool {
-  takes_back(acts, act) and not any other in acts { finishes(other) and other.day >= act.day }
+// Whether `act` can reopen the topic, and that hasn't been called finished since.
+spec fn keeps_open(acts: [Act], act: Act) -> Bool {
+  can_reopen(acts, act) and not any other in acts { finishes(other) and other.day >= act.day }
 }
 
-// Whether `act` is the first to take it back since the work was last called finished.
-spec fn reopens(acts: [Act], act: Act) -> Bool {
-  is_outstanding(acts, act)
+// Whether `act` did reopen the topic, as the first that could since it was last called finished.
+spec fn is_current_reopening(acts: [Act], act: Act) -> Bool {
+  keeps_open(acts, act)
     and (any other in acts { finishes(other) })
-    and not any other in acts { is_outstanding(acts, other) and other.day < act.day }
+    and not any other in acts { keeps_open(acts, other) and other.day < act.day }
 }
 
 // Whether `act` calls the work finished for the first time, or the first since it was reopened.
 spec fn finishes_anew(acts: [Act], act: Act) -> Bool {
   finishes(act) and every earlier in acts {
     not (finishes(earlier) and earlier.day < act.day) or any other in acts {
-      takes_back(acts, other) and earlier.day < other.day <= act.day
+      can_reopen(acts, other) and earlier.day < other.day <= act.day
     }
   }
 }
@@ -230,7 +231,7 @@ spec fn is_disputable(acts: [Act]) -> Bool {
 }
 
 spec fn changes_topic(acts: [Act], act: Act) -> Bool {
-  lifts(acts, act) or reopens(acts, act) or finishes_anew(acts, act) or narrows(act)
+  lifts(acts, act) or is_current_reopening(acts, act) or finishes_anew(acts, act) or narrows(act)
 }
 
 fn standing_objections(acts: [Act]) -> List<Act> {
@@ -397,52 +398,57 @@ fn first_after(sorted: [Day], start: Day) -> Day? {
 }
 
 // The days that reopen the topic, if it had been called finished before them.
-fn reopening_days(acts: [Act]) -> List<Day> {
+fn days_that_can_reopen(acts: [Act]) -> List<Day> {
   claim every day in result {
-    any act in acts { takes_back(acts, act) and act.day == day }
+    any act in acts { can_reopen(acts, act) and act.day == day }
   }
 
   claim every act in acts {
-    if takes_back(acts, act) { result.has(act.day) }
+    if can_reopen(acts, act) { result.has(act.day) }
   }
 
   grants = motions.first_grants(acts)
   prove every day in grants {
     motions.is_first_granted_on(acts, day)
-      and any act in acts { calls_for_more(acts, act) and act.day == day }
+      and any act in acts { can_reopen_any_answer(acts, act) and act.day == day }
   }
 
   days = lifting_days(acts) + grants + days_of(acts, act => act.what is :promised(_))
 
   prove every day in days {
-    any act in acts { calls_for_more(acts, act) and act.day == day }
+    any act in acts { can_reopen_any_answer(acts, act) and act.day == day }
   }
 
   prove every act in acts {
-    if calls_for_more(acts, act) { days.has(act.day) }
+    if can_reopen_any_answer(acts, act) { days.has(act.day) }
   }
 
   // Each `none_exist` stands until the next of those days, or the next delivery.
   disclaimers = days_of(acts, act => act.what is :none_exist)
   ends = days + days_of(acts, act => act.what is :delivered(_))
   ended = next_days(disclaimers, ends)
-  proof disclaimers_end_when_taken_back(acts, disclaimers, ends, ended)
+  proof disclaimers_end_when_reopened(acts, disclaimers, ends, ended)
   days + ended
 }
 
-fn last_reopening(acts: [Act]) -> Day? {
+fn last_day_that_can_reopen(acts: [Act]) -> Day? {
   claim if result is some(day) {
-    any act in acts { takes_back(acts, act) and act.day == day }
+    any act in acts { can_reopen(acts, act) and act.day == day }
   }
 
   claim every act in acts {
-    if takes_back(acts, act) { result is some(day) and act.day <= day }
+    if can_reopen(acts, act) { result is some(day) and act.day <= day }
   }
 
-  reopening_days(acts).max()
+  days_that_can_reopen(acts).max()
 }
 
-fn reason_from(acts: [Act], objections: [Act], has_pages: Bool, has_open_recall: Bool) -> Reason {
+fn reason_from(
+  acts: [Act],
+  objections: [Act],
+  has_pages: Bool,
+  has_contested_recall: Bool,
+) -> Reason {
   spec is_dropped = any act in acts { act.what is :dropped }
   claim (result.status is :dropped) == is_dropped
   claim (result is :objection) == (not is_dropped and not objections.is_empty())
@@ -451,7 +457,7 @@ fn reason_from(acts: [Act], objections: [Act], has_pages: Bool, has_open_recall:
   }
 
   claim (result.status is :withheld)
-    == (not is_dropped and (not objections.is_empty() or has_open_recall))
+    == (not is_dropped and (not objections.is_empty() or has_contested_recall))
   claim (result.status is :excused)
     == (result.status is not :dropped | :withheld and motions.is_denied(acts))
   claim if result.status is not :dropped | :withheld | :excused {
@@ -469,10 +475,10 @@ fn reason_from(acts: [Act], objections: [Act], has_pages: Bool, has_open_recall:
 
   if acts.any(act => act.what is :dropped) { return :agreement }
   if not objections.is_empty() { return :objection }
-  if has_open_recall { return :pages_recalled }
+  if has_contested_recall { return :pages_recalled }
   if motions.denied_on(acts) is not none { return :motion_denied }
 
-  reopened_on = last_reopening(acts)
+  reopened_on = last_day_that_can_reopen(acts)
   prove every act in acts { is_final(acts, act) == is_last_word(act.day, reopened_on) }
   if is_last_word(last_day(acts, act => act.what is :none_exist), reopened_on) {
     return :none_exist
@@ -511,7 +517,7 @@ fn promised_by(acts: [Act]) -> Day? {
   finished_on = days_of(acts, act => act.what is :completed | :none_exist and act.day >= made_on)
       .min()
     else return by
-  is_current = is_last_word(finished_on, last_reopening(without_moot_liftings(acts)))
+  is_current = is_last_word(finished_on, last_day_that_can_reopen(without_moot_liftings(acts)))
 
   // If the latest promise is spent, so are all the earlier ones.
   prove if is_disputable(acts) { is_current != is_spent(acts, made_on) }
@@ -536,7 +542,7 @@ fn deadline_from(acts: [Act], due: Day) -> Day {
 
 // The day of the latest recall that withholds the topic. A denial allows those made by then.
 fn withholding_recall(acts: [Act], own_pages: Ledger) -> Day? {
-  day = try own_pages.last_open_recall()
+  day = try own_pages.last_contested_recall()
   if motions.denied_on(acts) is some(denied) and day <= denied { none } else { day }
 }
 
@@ -558,18 +564,20 @@ fn withheld_since(objections: [Act], recalled_on: Day?) -> Day? {
 // doesn't move that, or a side could keep a motion off by doing so after each discussion.
 fn finished_or_reopened_on(acts: [Act]) -> Day? {
   claim every act in acts {
-    if finishes_anew(acts, act) or reopens(acts, act) { result is some(day) and act.day <= day }
+    if finishes_anew(acts, act) or is_current_reopening(acts, act) {
+      result is some(day) and act.day <= day
+    }
   }
 
   claim if result is some(day) {
     any act in acts {
-      act.day == day and (finishes_anew(acts, act) or reopens(acts, act))
+      act.day == day and (finishes_anew(acts, act) or is_current_reopening(acts, act))
     }
   }
 
   finishings = days_of(acts, act => act.what is :completed | :none_exist)
   last_finished = try finishings.max()
-  reopenings = reopening_days(acts)
+  reopenings = days_that_can_reopen(acts)
   reopened_on = reopenings.max()
   prove every act in acts { is_final(acts, act) == is_last_word(act.day, reopened_on) }
 
@@ -585,14 +593,14 @@ fn finished_or_reopened_on(acts: [Act]) -> Day? {
 
   if standing.min() is some(first) { return first }
 
-  // Otherwise, it has been open since the last one was first taken back.
+  // Otherwise, it has been open since the first day that could reopen it after the last one.
   since = reopenings.filter(day => day > last_finished)
   prove every day in since {
-    any act in acts { is_outstanding(acts, act) and act.day == day }
+    any act in acts { keeps_open(acts, act) and act.day == day }
   }
 
   prove every act in acts {
-    if is_outstanding(acts, act) { since.has(act.day) }
+    if keeps_open(acts, act) { since.has(act.day) }
   }
 
   since.min()
@@ -605,7 +613,7 @@ spec fn lost_pages_on(acts: [Act], recalls: Recalls, day: Day) -> Bool {
   }
 }
 
-fn last_recall(acts: [Act], recalls: Recalls) -> Day? {
+fn last_lost_pages_on(acts: [Act], recalls: Recalls) -> Day? {
   claim if result is some(day) { lost_pages_on(acts, recalls, day) }
   claim every day: Day {
     if lost_pages_on(acts, recalls, day) { result is some(last) and day <= last }
@@ -623,19 +631,19 @@ fn last_recall(acts: [Act], recalls: Recalls) -> Day? {
 // The first day on which a topic that isn't withheld was late as it is now.
 fn late_since(acts: [Act], recalls: Recalls, deadline: Day) -> Day {
   claim result > deadline
-  claim if last_recall(acts, recalls) is some(day) { day <= result }
+  claim if last_lost_pages_on(acts, recalls) is some(day) { day <= result }
   claim every act in acts {
     if changes_topic(acts, act) { act.day <= result }
   }
 
   claim result == deadline + 1
-    or last_recall(acts, recalls) == result
+    or last_lost_pages_on(acts, recalls) == result
     or any act in acts { act.day == result and changes_topic(acts, act) }
 
   var days: List<Day> = [deadline + 1]
   if lifting_days(acts).max() is some(day) { days.push(day) }
   if last_day(acts, act => gives_scope(act)) is some(day) { days.push(day) }
-  if last_recall(acts, recalls) is some(day) { days.push(day) }
+  if last_lost_pages_on(acts, recalls) is some(day) { days.push(day) }
   if finished_or_reopened_on(acts) is some(day) { days.push(day) }
   days.max() else panic("it has the deadline")
 }
@@ -649,7 +657,7 @@ fn stage_of(
   is_discussed: Bool,
   today: Day,
 ) -> Stage {
-  if not status.is_open() { return :closed }
+  if not status.is_owed() { return :closed }
   if motion is not none { return :before_court }
   if comply_by is some(day) {
     return if today <= day { :ordered } else { :order_overdue }
@@ -673,13 +681,13 @@ spec fn was_delivered(acts: [Act], page: Int) -> Bool {
 }
 
 // Whether the page is one of the topic's, and `recall` is keeping it back.
-spec fn is_kept_back(acts: [Act], ledger: Ledger, page: Int, recall: Mark) -> Bool {
+spec fn is_kept_back_by(acts: [Act], ledger: Ledger, page: Int, recall: Mark) -> Bool {
   was_delivered(acts, page) and ledger.has_mark(page, recall) and recall.state is not :delivered
 }
 
 // Whether that withholds the topic, since nobody accepted it and no denial allows it.
 spec fn is_contested(acts: [Act], ledger: Ledger, page: Int, recall: Mark) -> Bool {
-  is_kept_back(acts, ledger, page, recall)
+  is_kept_back_by(acts, ledger, page, recall)
     and recall.state is :recalled
     and not any day: Day { motions.is_denied_on(acts, day) and recall.day <= day }
 }
@@ -864,7 +872,7 @@ fn weigh(acts: [Act], ledger: Ledger, recalls: Recalls, due: Day, today: Day) ->
 
   claim every page: Int {
     pages.covers(result.recalled, page)
-      == any recall: Mark { is_kept_back(acts, ledger, page, recall) }
+      == any recall: Mark { is_kept_back_by(acts, ledger, page, recall) }
   }
 
   objections = standing_objections(acts)
@@ -881,7 +889,7 @@ fn weigh(acts: [Act], ledger: Ledger, recalls: Recalls, due: Day, today: Day) ->
     acts,
     objections,
     has_pages: not produced.is_empty(),
-    has_open_recall: recalled_on is not none,
+    has_contested_recall: recalled_on is not none,
   )
 
   deadline = deadline_from(acts, due)
@@ -908,17 +916,10 @@ fn weigh(acts: [Act], ledger: Ledger, recalls: Recalls, due: Day, today: Day) ->
     objections,
     narrowing: acts.filter(act => gives_scope(act)).max_by(act => scope_rank(act)),
     produced,
-    recalled: own_pages.taken_back(),
+    recalled: own_pages.kept_back(),
   }
 
   if reason is :agreement | :motion_denied { finding.without_dispute() } else { finding }
-}
-
-spec fn cites(fact: Fact, topic: TopicName) -> Bool {
-  fact.about.set == topic.set
-    and fact.about.request == topic.request
-    and (fact.about.topics is none
-      or (fact.about.topics is some(labels) and labels.has(topic.label)))
 }
 
 // `due` is the day that the case's rules give the topic's set.
@@ -933,7 +934,7 @@ pub fn assess(
   // Every fact that cites the topic is weighed, but for a ruling whose motion doesn't, and no
   // other. So an extension of another request, or an objection or a motion on another topic,
   // changes nothing.
-  spec cited = facts.filter(fact => cites(fact, topic)).map(fact => fact.act)
+  spec cited = facts.filter(fact => rules.covers(fact.about, topic)).map(fact => fact.act)
   claim result
     == weigh(cited.filter(act => not motions.is_stray(cited, act)), ledger, recalls, due, today)
 
@@ -986,7 +987,7 @@ pub proof fn finding_follows_the_docket(
 
   // So a recalled page doesn't, unless it was delivered again.
   claim every stamp: Stamp, page: Int {
-    if facts.numbering.places_page(stamp, page) and rules.is_taken_back(entries, stamp) {
+    if facts.numbering.places_page(stamp, page) and rules.is_kept_back(entries, stamp) {
       not pages.covers(found.produced, page)
     }
   } by {
@@ -1023,8 +1024,9 @@ pub proof fn finding_follows_the_docket(
   // Nor does one say that nothing exists, if pages have come for it since that was last said.
   claim if found.reason is :none_exist { rules.is_disclaimed_since_its_pages(entries, topic) }
 
-  cited =
-    facts.about(topic.set, topic.request).filter(fact => cites(fact, topic)).map(fact => fact.act)
+  cited = facts.about(topic.set, topic.request)
+    .filter(fact => rules.covers(fact.about, topic))
+    .map(fact => fact.act)
   acts = cited.filter(act => not motions.is_stray(cited, act))
   prove found == weigh(acts, facts.ledger, facts.recalls, due, today)
   acts_are_cited(acts, cited, facts, topic)
@@ -1103,14 +1105,14 @@ pub proof fn idle_withdrawal_changes_nothing(
     liftings_stay(acts, act, more)
     reopenings_stay(acts, act, more)
     prove late_since(more, recalls, before.deadline) == late_since(acts, recalls, before.deadline)
-    has_open_recall = withholding_recall(acts, pages_delivered(acts, ledger)) is not none
+    has_contested_recall = withholding_recall(acts, pages_delivered(acts, ledger)) is not none
     reason_stays(
       acts,
       act,
       more,
       before.objections,
       not before.produced.is_empty(),
-      has_open_recall,
+      has_contested_recall,
     )
   }
 
@@ -1138,18 +1140,18 @@ pub proof fn stray_fact_changes_nothing(
   today: Day,
 ) {
   require more == facts + [fact]
-  require not cites(fact, topic)
+  require not rules.covers(fact.about, topic)
     or (fact.act.what is :ruled(id, _) and not any motion in facts {
-      motion.act.what is :moved and motion.act.entry == id and cites(motion, topic)
+      motion.act.what is :moved and motion.act.entry == id and rules.covers(motion.about, topic)
     })
 
   claim if assess(topic, facts, ledger, recalls, due, today) returns found {
     assess(topic, more, ledger, recalls, due, today) == found
   }
 
-  before = facts.filter(other => cites(other, topic)).map(other => other.act)
-  after = more.filter(other => cites(other, topic)).map(other => other.act)
-  if cites(fact, topic) {
+  before = facts.filter(other => rules.covers(other.about, topic)).map(other => other.act)
+  after = more.filter(other => rules.covers(other.about, topic)).map(other => other.act)
+  if rules.covers(fact.about, topic) {
     stray_ruling_is_left_out(before, fact.act, after)
   } else {
     prove after == before

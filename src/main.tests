@@ -1325,7 +1325,7 @@ test "an answer finishes a topic from the day that its objection was first lifte
   })
 }
 
-test "lifting an objection takes back `none_exist`, unless it was only on record" {
+test "lifting an objection reopens a topic after `none_exist`, unless it was only on record" {
   with_server(() => {
     for is_withholding in [true, false] {
       matter = Matter.open(admin(), served_on: "2026-06-01")

@@ -73,29 +73,29 @@ fn Ledger.overwrite(edit self, new: Run) {
   @runs.replace_range(start, end, pieces)
 }
 
-// Whether `mark` is the last that `history` gives the page.
-spec fn is_last(history: [Run], page: Int, mark: Mark) -> Bool {
-  is_marked(history, page, mark) and every run in history {
+// Whether `mark` is the last that `transfers` give the page.
+spec fn is_last(transfers: [Run], page: Int, mark: Mark) -> Bool {
+  is_marked(transfers, page, mark) and every run in transfers {
     if has_page(run.span, page) { run.mark.rank() <= mark.rank() }
   }
 }
 
-pub spec fn Ledger.has_all_pages_of(self, history: [Run]) -> Bool {
+pub spec fn Ledger.has_all_pages_of(self, transfers: [Run]) -> Bool {
   every page: Int, mark: Mark {
-    if is_marked(history, page, mark) {
+    if is_marked(transfers, page, mark) {
       any last: Mark { is_marked(@runs, page, last) }
     }
   }
 }
 
-fn Ledger.of_last_marks(history: [Run]) -> Ledger {
+fn Ledger.of_last_marks(transfers: [Run]) -> Ledger {
   claim every page: Int, mark: Mark {
-    is_marked(result.runs, page, mark) == is_last(history, page, mark)
+    is_marked(result.runs, page, mark) == is_last(transfers, page, mark)
   }
 
-  claim result.has_all_pages_of(history)
+  claim result.has_all_pages_of(transfers)
 
-  sorted = history.sorted_by(run => run.mark.rank())
+  sorted = transfers.sorted_by(run => run.mark.rank())
   var ledger = Ledger {}
   for at, run in sorted {
     invariant every page: Int, mark: Mark {
@@ -110,43 +110,43 @@ fn Ledger.of_last_marks(history: [Run]) -> Ledger {
   ledger
 }
 
-// Whether `history` gives the page this mark, and doesn't deliver it on a later day.
-pub spec fn stands(history: [Run], page: Int, mark: Mark) -> Bool {
-  is_marked(history, page, mark) and every run in history {
+// Whether `transfers` give the page this mark, and don't deliver it on a later day.
+pub spec fn still_holds(transfers: [Run], page: Int, mark: Mark) -> Bool {
+  is_marked(transfers, page, mark) and every run in transfers {
     if has_page(run.span, page) and run.mark.state is :delivered { run.mark.day <= mark.day }
   }
 }
 
-// Of the marks that stand, a contested recall decides before an accepted one, and that before a
-// delivery. After that, the latest does.
-pub spec fn decides(history: [Run], page: Int, mark: Mark) -> Bool {
-  stands(history, page, mark) and every other: Mark {
-    if stands(history, page, other) {
+// Of the marks that still hold, a contested recall decides before an accepted one, and that before
+// a delivery. After that, the latest does.
+pub spec fn decides(transfers: [Run], page: Int, mark: Mark) -> Bool {
+  still_holds(transfers, page, mark) and every other: Mark {
+    if still_holds(transfers, page, other) {
       Int(other.state) < Int(mark.state) or (other.state == mark.state and other.day <= mark.day)
     }
   }
 }
 
-// `history` has every delivery and recall, in any order.
-pub fn Ledger.of(history: [Run]) -> Ledger {
+// `transfers` are all the deliveries and recalls, in any order.
+pub fn Ledger.of(transfers: [Run]) -> Ledger {
   claim every page: Int, mark: Mark {
-    is_marked(result.runs, page, mark) == decides(history, page, mark)
+    is_marked(result.runs, page, mark) == decides(transfers, page, mark)
   }
 
-  claim result.has_all_pages_of(history)
+  claim result.has_all_pages_of(transfers)
 
   // A page that was recalled is only in hand if it was delivered on a later day.
   claim every page: Int, day: Day {
     if is_marked(result.runs, page, Mark { day, state: :delivered }) {
-      every run in history {
+      every run in transfers {
         if has_page(run.span, page) and run.mark.state is not :delivered { run.mark.day < day }
       }
     }
   }
 
   // An accepted recall doesn't settle an earlier one, so the contested ones are found without it.
-  unaccepted = Ledger.of_last_marks(history.filter(run => run.mark.state is not :recall_accepted))
-  var ledger = Ledger.of_last_marks(history)
+  unaccepted = Ledger.of_last_marks(transfers.filter(run => run.mark.state is not :recall_accepted))
+  var ledger = Ledger.of_last_marks(transfers)
   spec last = ledger
   for at, run in unaccepted.runs {
     invariant every page: Int, mark: Mark {
@@ -157,9 +157,9 @@ pub fn Ledger.of(history: [Run]) -> Ledger {
   }
 
   prove every page: Int, mark: Mark {
-    overrides(unaccepted.runs, last.runs, page, mark) == decides(history, page, mark)
+    overrides(unaccepted.runs, last.runs, page, mark) == decides(transfers, page, mark)
   } by {
-    contested_recall_decides(history, unaccepted, last, page, mark)
+    contested_recall_decides(transfers, unaccepted, last, page, mark)
   }
 
   ledger
@@ -214,7 +214,7 @@ pub fn Ledger.in_hand(self) -> List<Span> {
   union(@runs.filter_map(run => if run.mark.state is :delivered { run.span } else { none }))
 }
 
-pub fn Ledger.taken_back(self) -> List<Span> {
+pub fn Ledger.kept_back(self) -> List<Span> {
   claim every page: Int {
     covers(result, page)
       == any mark: Mark { @has_mark(page, mark) and mark.state is not :delivered }
@@ -224,7 +224,7 @@ pub fn Ledger.taken_back(self) -> List<Span> {
 }
 
 // The day of the latest recall that's keeping a page back, and hasn't been accepted.
-pub fn Ledger.last_open_recall(self) -> Day? {
+pub fn Ledger.last_contested_recall(self) -> Day? {
   claim every page: Int, mark: Mark {
     if @has_mark(page, mark) and mark.state is :recalled { result is some(day) and mark.day <= day }
   }

@@ -23,7 +23,7 @@ test "the ledger agrees with asking about one page at a time" (
   asked: List<(FewPages, FewPages)>,
 ) {
   spans = asked.map(((from, to)) => span(from, to))
-  var in_hand = List<Int>(), taken_back = List<Int>()
+  var in_hand = List<Int>(), kept_back = List<Int>()
   for page in 0..12 {
     here = steps.filter(step => min(step.from, step.to) <= page <= max(step.from, step.to))
     if here.is_empty() or not pages_in(spans).has(page) { continue }
@@ -31,12 +31,12 @@ test "the ledger agrees with asking about one page at a time" (
       delivery => delivery.state is :delivered
         and not here.any(recall => recall.state is not :delivered and recall.day >= delivery.day)
     )
-    if is_in_hand { in_hand.push(page) } else { taken_back.push(page) }
+    if is_in_hand { in_hand.push(page) } else { kept_back.push(page) }
   }
 
   ledger = Ledger.of(steps.map(step => step.run())).within(spans)
   expect pages_in(ledger.in_hand()) == in_hand
-  expect pages_in(ledger.taken_back()) == taken_back
+  expect pages_in(ledger.kept_back()) == kept_back
 }
 
 test "a recall splits a delivery, and delivering the pages again joins it" {
@@ -44,7 +44,7 @@ test "a recall splits a delivery, and delivering the pages again joins it" {
   recall = Step { from: 4, to: 5, day: 1, state: :recalled }.run()
   again = Step { from: 4, to: 5, day: 2, state: :delivered }.run()
   expect Ledger.of([delivery, recall]).in_hand() == [span(1, 3), span(6, 10)]
-  expect Ledger.of([delivery, recall]).last_open_recall() == 1
+  expect Ledger.of([delivery, recall]).last_contested_recall() == 1
   expect Ledger.of([again, delivery, recall]).in_hand() == [span(1, 10)]
-  expect Ledger.of([again, delivery, recall]).last_open_recall() is none
+  expect Ledger.of([again, delivery, recall]).last_contested_recall() is none
 }

@@ -8,25 +8,26 @@ pub type Recalls { last_days: Map<Span, Day> = Map() }
 // `span` is all of one delivery's pages.
 pub fn Recalls.last_of(self, span: Span) -> Day? { @last_days.get(span) }
 
-pub spec fn is_recalled_on(history: [Run], span: Span, day: Day) -> Bool {
-  any run in history {
+pub spec fn is_recalled_on(transfers: [Run], span: Span, day: Day) -> Bool {
+  any run in transfers {
     run.mark.state is not :delivered and run.mark.day == day and run.span.meets(span)
   }
 }
 
-spec fn is_last_recall(history: [Run], span: Span, last: Day?) -> Bool {
-  (last is none or (last is some(day) and is_recalled_on(history, span, day))) and every day: Day {
-    if is_recalled_on(history, span, day) { last is some(latest) and day <= latest }
+spec fn is_last_recall(transfers: [Run], span: Span, last: Day?) -> Bool {
+  (last is none or (last is some(day) and is_recalled_on(transfers, span, day)))
+    and every day: Day {
+      if is_recalled_on(transfers, span, day) { last is some(latest) and day <= latest }
+    }
+}
+
+pub spec fn Recalls.are_from(self, transfers: [Run]) -> Bool {
+  every run in transfers {
+    if run.mark.state is :delivered { is_last_recall(transfers, run.span, @last_of(run.span)) }
   }
 }
 
-pub spec fn Recalls.are_from(self, history: [Run]) -> Bool {
-  every run in history {
-    if run.mark.state is :delivered { is_last_recall(history, run.span, @last_of(run.span)) }
-  }
-}
-
-fn last_recall(recalls: [Run], span: Span) -> Day? {
+fn last_recall_of(recalls: [Run], span: Span) -> Day? {
   claim if recalls.all(run => run.mark.state is not :delivered) {
     is_last_recall(recalls, span, result)
   }
@@ -41,14 +42,14 @@ fn last_recall(recalls: [Run], span: Span) -> Day? {
   last
 }
 
-// `history` has every delivery and recall, in any order.
-pub fn Recalls.of(history: [Run]) -> Recalls {
-  claim result.are_from(history)
+// `transfers` are all the deliveries and recalls, in any order.
+pub fn Recalls.of(transfers: [Run]) -> Recalls {
+  claim result.are_from(transfers)
 
-  recalls = history.filter(run => run.mark.state is not :delivered)
+  recalls = transfers.filter(run => run.mark.state is not :delivered)
   var last_days = Map<Span, Day>()
-  for run in history {
-    if run.mark.state is :delivered and last_recall(recalls, run.span) is some(day) {
+  for run in transfers {
+    if run.mark.state is :delivered and last_recall_of(recalls, run.span) is some(day) {
       last_days[run.span] = day
     }
   }

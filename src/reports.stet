@@ -139,7 +139,7 @@ spec fn TopicView.shows(self, topic: Topic, finding: Finding) -> Bool {
 fn History.topic_view(self, topic: Topic, finding: Finding) -> TopicView {
   claim result.shows(topic, finding)
 
-  is_open = finding.stage is not :closed
+  is_owed = finding.stage is not :closed
   is_with_court = finding.stage.is_with_court()
   TopicView {
     label: topic.label,
@@ -149,7 +149,7 @@ fn History.topic_view(self, topic: Topic, finding: Finding) -> TopicView {
     reason: finding.reason,
     stage: finding.stage,
     deadline: date_of(finding.deadline),
-    discuss_from: if is_open and not is_with_court { date_of(finding.discuss_from) } else { none },
+    discuss_from: if is_owed and not is_with_court { date_of(finding.discuss_from) } else { none },
     discussed_on: if is_with_court { none } else { finding.discussed_on.map(day => date_of(day)) },
     promised_by: finding.promised_by.map(day => date_of(day)),
     motion: finding.motion,

@@ -204,7 +204,7 @@ fn Request.check_correction(self, topics: [Topic], entries: [Entry]) {
     if citation.topics is some(labels) {
       labels.any(label => displaced.has(label))
     } else {
-      event.can_cover_whole_request() and not removed.is_empty()
+      event.whole_request_means_every_topic() and not removed.is_empty()
     }
   })
 
@@ -216,14 +216,14 @@ fn Request.check_correction(self, topics: [Topic], entries: [Entry]) {
       if about.topics is some(labels) {
         every label in labels { not displaced.has(label) }
       } else {
-        removed.is_empty() or not entry.event.value.can_cover_whole_request()
+        removed.is_empty() or not entry.event.value.whole_request_means_every_topic()
       }
     }
   }
 
   prove every entry: Entry, topic: TopicName {
     if rules.bears_on(entry, topic) {
-      entry.event.value.can_cover_whole_request() and any about: Citation {
+      entry.event.value.whole_request_means_every_topic() and any about: Citation {
         rules.covers(about, topic) and meaning.cites(entry.event.value, about)
       }
     }

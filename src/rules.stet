@@ -182,7 +182,7 @@ pub spec fn keeps_back(entries: [Entry], recall: Entry, stamp: Stamp) -> Bool {
   }
 }
 
-pub spec fn is_taken_back(entries: [Entry], stamp: Stamp) -> Bool {
+pub spec fn is_kept_back(entries: [Entry], stamp: Stamp) -> Bool {
   any recall in entries { keeps_back(entries, recall, stamp) }
 }
 
@@ -295,20 +295,20 @@ pub spec fn lifts(entries: [Entry], entry: Entry, topic: TopicName) -> Bool {
 }
 
 // Whether the entry is a promise or a lifting, or is from the day of a motion's earliest grant.
-pub spec fn calls_for_more(entries: [Entry], entry: Entry, topic: TopicName) -> Bool {
+pub spec fn can_reopen_any_answer(entries: [Entry], entry: Entry, topic: TopicName) -> Bool {
   (any by: Day? { tells(entry, topic, :promised(by)) })
     or lifts(entries, entry, topic)
     or is_first_granted_on(entries, topic, day_of(entry))
 }
 
-// Whether, as `day` began, it had been said that nothing exists, and nothing had taken that back.
+// Whether, as `day` began, it had been said that nothing exists, and nothing had reopened it since.
 pub spec fn is_disclaimed_before(entries: [Entry], topic: TopicName, day: Day) -> Bool {
   any disclaimer in entries {
     tells(disclaimer, topic, :none_exist)
       and day_of(disclaimer) < day
       and not any entry in entries {
         day_of(disclaimer) < day_of(entry) < day
-          and (calls_for_more(entries, entry, topic) or delivers_any_for(entry, topic))
+          and (can_reopen_any_answer(entries, entry, topic) or delivers_any_for(entry, topic))
       }
   }
 }
@@ -316,7 +316,7 @@ pub spec fn is_disclaimed_before(entries: [Entry], topic: TopicName, day: Day) -
 pub spec fn is_reopened_after(entries: [Entry], topic: TopicName, day: Day) -> Bool {
   any entry in entries {
     day_of(entry) > day
-      and (calls_for_more(entries, entry, topic)
+      and (can_reopen_any_answer(entries, entry, topic)
         or (delivers_any_for(entry, topic) and is_disclaimed_before(entries, topic, day_of(entry))))
   }
 }
@@ -476,16 +476,16 @@ pub spec fn is_standing(
   stage: Stage,
   deadline: Day,
 ) -> Bool {
-  is_open = is_owed(entries, topic)
+  owed = is_owed(entries, topic)
   (status is :withheld) == is_withheld(entries, topic)
     and (status is :dropped) == is_dropped(entries, topic)
     and (status is :excused) == is_excused(entries, topic)
-    and (status is :satisfied | :dropped | :excused) != is_open
+    and (status is :satisfied | :dropped | :excused) != owed
     and (status is not :satisfied or is_answered_in_full(entries, topic))
-    and (stage is :closed) != is_open
-    and (not is_open or is_court_stage(entries, topic, today, stage))
+    and (stage is :closed) != owed
+    and (not owed or is_court_stage(entries, topic, today, stage))
     and (stage is :not_yet_due)
-      == (is_open and not is_late(entries, topic, due, today) and not is_with_court(entries, topic))
+      == (owed and not is_late(entries, topic, due, today) and not is_with_court(entries, topic))
     and (stage is not :ready or is_ripe(entries, topic, due, today))
     and is_deadline(entries, topic, due, deadline)
 }

@@ -6,7 +6,7 @@ from large_cases import LAST, LATER, SERVED, call, enter, new_case, pages, read_
 
 
 def most_reopenings():
-    """The docket is full of answers and what takes them back, each citing every topic many times."""
+    """The docket is full of answers and what reopens their topics, each citing every topic many times."""
     case = new_case(requests=100, topics=50)
     about = whole(range(1, 101)) * 28
     for month in range(1, 21):

@@ -1,8 +1,8 @@
 part of facts
 
-proof fn history_has_what_happened(
+proof fn transfers_have_what_happened(
   entries: [Entry],
-  history: [Run],
+  transfers: [Run],
   numbering: Numbering,
   stamp: Stamp,
   page: Int,
@@ -11,30 +11,30 @@ proof fn history_has_what_happened(
   require numbering.places_page(stamp, page)
   require every entry in entries { is_numbered(entry, numbering) }
   require every run: Run {
-    history.has(run) == any entry in entries {
+    transfers.has(run) == any entry in entries {
       lists_span(entry, run.span, numbering)
         and run.mark == mark_of(entry, is_accepted(entries, entry))
     }
   }
 
-  claim pages.is_marked(history, page, mark) == happened(entries, stamp, mark)
+  claim pages.is_marked(transfers, page, mark) == happened(entries, stamp, mark)
 
   prove every entry: Entry, span: Span {
     if entries.has(entry)
         and lists_span(entry, span, numbering)
         and span.first <= page <= span.last
         and mark == mark_of(entry, is_accepted(entries, entry)) {
-      pages.is_marked(history, page, mark)
+      pages.is_marked(transfers, page, mark)
     }
   } by {
-    prove history.has(Run { span, mark })
+    prove transfers.has(Run { span, mark })
   }
 }
 
-proof fn recalls_are_complete(entries: [Entry], history: [Run], facts: Facts) {
-  require facts.recalls.are_from(history)
+proof fn recalls_are_complete(entries: [Entry], transfers: [Run], facts: Facts) {
+  require facts.recalls.are_from(transfers)
   require every run: Run {
-    history.has(run) == any entry in entries {
+    transfers.has(run) == any entry in entries {
       lists_span(entry, run.span, facts.numbering)
         and run.mark == mark_of(entry, is_accepted(entries, entry))
     }
@@ -53,22 +53,22 @@ proof fn recalls_are_complete(entries: [Entry], history: [Run], facts: Facts) {
       facts.recalls.last_of(span) is some(day) and meaning.day_of(recall) <= day
     }
   } by {
-    prove history.has(Run { span, mark: mark_of(entry, is_accepted(entries, entry)) })
-    prove history.has(Run { span: taken, mark: mark_of(recall, is_accepted(entries, recall)) })
-    prove recalls.is_recalled_on(history, span, meaning.day_of(recall))
+    prove transfers.has(Run { span, mark: mark_of(entry, is_accepted(entries, entry)) })
+    prove transfers.has(Run { span: taken, mark: mark_of(recall, is_accepted(entries, recall)) })
+    prove recalls.is_recalled_on(transfers, span, meaning.day_of(recall))
   }
 }
 
-proof fn history_has_what_governs(
+proof fn transfers_have_what_governs(
   entries: [Entry],
-  history: [Run],
+  transfers: [Run],
   stamp: Stamp,
   page: Int,
   mark: Mark,
 ) {
   require every other: Mark {
-    pages.is_marked(history, page, other) == happened(entries, stamp, other)
+    pages.is_marked(transfers, page, other) == happened(entries, stamp, other)
   }
 
-  claim pages.decides(history, page, mark) == governs(entries, stamp, mark)
+  claim pages.decides(transfers, page, mark) == governs(entries, stamp, mark)
 }

@@ -3,20 +3,24 @@ part of findings
 
 spec fn are_acts_of(acts: [Act], facts: Facts, topic: TopicName) -> Bool {
   (every fact: Fact {
-    if facts.has(fact) and cites(fact, topic) and not motions.is_stray(acts, fact.act) {
+    if facts.has(fact)
+        and rules.covers(fact.about, topic)
+        and not motions.is_stray(acts, fact.act) {
       acts.has(fact.act)
     }
   })
     and every act in acts {
-      not motions.is_stray(acts, act)
-        and any fact: Fact { facts.has(fact) and cites(fact, topic) and fact.act == act }
+      not motions.is_stray(acts, act) and any fact: Fact {
+        facts.has(fact) and rules.covers(fact.about, topic) and fact.act == act
+      }
     }
 }
 
 proof fn acts_are_cited(acts: [Act], cited: [Act], facts: Facts, topic: TopicName) {
-  require cited == facts.about(topic.set, topic.request)
-    .filter(fact => cites(fact, topic))
-    .map(fact => fact.act)
+  require cited
+    == facts.about(topic.set, topic.request)
+      .filter(fact => rules.covers(fact.about, topic))
+      .map(fact => fact.act)
   require acts == cited.filter(act => not motions.is_stray(cited, act))
 
   claim are_acts_of(acts, facts, topic)
@@ -443,18 +447,23 @@ proof fn discharge_follows(
 
   prove every day: Day {
     if motions.is_first_granted_on(acts, day) {
-      any act in acts { takes_back(acts, act) and act.day == day }
+      any act in acts { can_reopen(acts, act) and act.day == day }
     }
   }
 }
 
-proof fn calls_for_more_match_entries(acts: [Act], entries: [Entry], topic: TopicName) {
+proof fn promises_liftings_and_grants_match_entries(
+  acts: [Act],
+  entries: [Entry],
+  topic: TopicName,
+) {
   require match_entries(acts, entries, topic)
 
   claim every day: Day {
-    (any act in acts { calls_for_more(acts, act) and act.day == day }) == any entry in entries {
-      rules.calls_for_more(entries, entry, topic) and meaning.day_of(entry) == day
-    }
+    (any act in acts { can_reopen_any_answer(acts, act) and act.day == day })
+      == any entry in entries {
+        rules.can_reopen_any_answer(entries, entry, topic) and meaning.day_of(entry) == day
+      }
   }
 
   prove every act in acts {
@@ -481,11 +490,11 @@ proof fn reopenings_match_entries(acts: [Act], entries: [Entry], topic: TopicNam
     is_final(acts, act) != rules.is_reopened_after(entries, topic, act.day)
   }
 
-  calls_for_more_match_entries(acts, entries, topic)
+  promises_liftings_and_grants_match_entries(acts, entries, topic)
 
   prove every act in acts {
     if act.what is :delivered(_) {
-      contradicts(acts, act) == rules.is_disclaimed_before(entries, topic, act.day)
+      contradicts_none_exist(acts, act) == rules.is_disclaimed_before(entries, topic, act.day)
     }
   }
 }
@@ -567,7 +576,7 @@ proof fn final_answer_follows_lifting(acts: [Act], answer: Act, objection: Act) 
   giving_up = acts.filter(act => gives_up(act, objection))
   if giving_up.min_by(act => act.day) is some(first) {
     prove motions.is_granted_between(acts, objection.day, first.day)
-      or (lifts(acts, first) and takes_back(acts, first))
+      or (lifts(acts, first) and can_reopen(acts, first))
   }
 }
 
@@ -581,7 +590,7 @@ proof fn final_disclaimer_follows_deliveries(acts: [Act], disclaimer: Act) {
   later = acts.filter(act => act.what is :delivered(_) and act.day > disclaimer.day)
 
   if later.min_by(act => act.day) is some(first) {
-    prove contradicts(acts, first) and takes_back(acts, first)
+    prove contradicts_none_exist(acts, first) and can_reopen(acts, first)
   }
 }
 
@@ -686,7 +695,7 @@ proof fn page_follows(
 }
 
 proof fn recalled_is_not_produced(entries: [Entry], topic: TopicName, stamp: Stamp) {
-  claim if rules.is_taken_back(entries, stamp) { not rules.is_produced(entries, topic, stamp) }
+  claim if rules.is_kept_back(entries, stamp) { not rules.is_produced(entries, topic, stamp) }
 
   prove every entry in entries {
     if meaning.lists_page(entry, stamp) {
@@ -739,12 +748,7 @@ proof fn unyielded_objection_withholds(entries: [Entry], topic: TopicName) {
 
 // ## Finishing and reopening
 
-proof fn disclaimers_end_when_taken_back(
-  acts: [Act],
-  disclaimers: [Day],
-  ends: [Day],
-  ended: [Day],
-) {
+proof fn disclaimers_end_when_reopened(acts: [Act], disclaimers: [Day], ends: [Day], ended: [Day]) {
   require every day in disclaimers {
     any act in acts { act.what is :none_exist and act.day == day }
   }
@@ -755,22 +759,22 @@ proof fn disclaimers_end_when_taken_back(
 
   require every day in ends {
     any act in acts {
-      (calls_for_more(acts, act) or act.what is :delivered(_)) and act.day == day
+      (can_reopen_any_answer(acts, act) or act.what is :delivered(_)) and act.day == day
     }
   }
 
   require every act in acts {
-    if calls_for_more(acts, act) or act.what is :delivered(_) { ends.has(act.day) }
+    if can_reopen_any_answer(acts, act) or act.what is :delivered(_) { ends.has(act.day) }
   }
 
   require every day: Day { ended.has(day) == is_next(disclaimers, ends, day) }
 
   claim every day in ended {
-    any act in acts { takes_back(acts, act) and act.day == day }
+    any act in acts { can_reopen(acts, act) and act.day == day }
   }
 
   claim every act in acts {
-    if contradicts(acts, act) { ended.has(act.day) }
+    if contradicts_none_exist(acts, act) { ended.has(act.day) }
   }
 }
 
@@ -789,7 +793,7 @@ proof fn rulings_stay(acts: [Act], act: Act, more: [Act]) {
 proof fn reopenings_stay(acts: [Act], act: Act, more: [Act]) {
   require lifts_nothing(acts, act) and more == acts + [act]
 
-  claim reopening_days(more) == reopening_days(acts) by {
+  claim days_that_can_reopen(more) == days_that_can_reopen(acts) by {
     liftings_stay(acts, act, more)
     rulings_stay(acts, act, more)
   }
@@ -821,7 +825,7 @@ proof fn pages_stay(acts: [Act], act: Act, more: [Act], ledger: Ledger, recalls:
   require act.what is :withdrew(_) and more == acts + [act]
 
   claim pages_delivered(more, ledger) == pages_delivered(acts, ledger)
-  claim last_recall(more, recalls) == last_recall(acts, recalls)
+  claim last_lost_pages_on(more, recalls) == last_lost_pages_on(acts, recalls)
 }
 
 proof fn reason_stays(
@@ -830,12 +834,12 @@ proof fn reason_stays(
   more: [Act],
   objections: [Act],
   has_pages: Bool,
-  has_open_recall: Bool,
+  has_contested_recall: Bool,
 ) {
   require lifts_nothing(acts, act) and more == acts + [act]
 
-  claim reason_from(more, objections, has_pages, has_open_recall)
-    == reason_from(acts, objections, has_pages, has_open_recall)
+  claim reason_from(more, objections, has_pages, has_contested_recall)
+    == reason_from(acts, objections, has_pages, has_contested_recall)
 
   rulings_stay(acts, act, more)
   reopenings_stay(acts, act, more)
@@ -873,7 +877,7 @@ proof fn promise_stays(acts: [Act], act: Act, more: [Act]) {
     prove after == before + [act]
     idle_without_moot_liftings(acts, act, before)
     reopenings_stay(before, act, after)
-    prove last_reopening(after) == last_reopening(before)
+    prove last_day_that_can_reopen(after) == last_day_that_can_reopen(before)
   }
 }
 
@@ -890,7 +894,7 @@ proof fn parts_of_a_finding(
   spec own_pages = pages_delivered(acts, ledger)
   spec is_undisputed = found.reason is :agreement | :motion_denied
   claim found.objections == if is_undisputed { [] } else { standing_objections(acts) }
-  claim found.produced == own_pages.in_hand() and found.recalled == own_pages.taken_back()
+  claim found.produced == own_pages.in_hand() and found.recalled == own_pages.kept_back()
   claim found.reason == reason_from(
     acts,
     standing_objections(acts),

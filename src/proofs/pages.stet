@@ -10,31 +10,32 @@ spec fn overrides(top: [Run], below: [Run], page: Int, mark: Mark) -> Bool {
 }
 
 proof fn contested_recall_decides(
-  history: [Run],
+  transfers: [Run],
   unaccepted: Ledger,
   last: Ledger,
   page: Int,
   mark: Mark,
 ) {
-  spec rest = history.filter(run => run.mark.state is not :recall_accepted)
+  spec rest = transfers.filter(run => run.mark.state is not :recall_accepted)
 
   require every other: Mark {
     is_marked(unaccepted.runs, page, other) == is_last(rest, page, other)
   }
 
   require every other: Mark {
-    is_marked(last.runs, page, other) == is_last(history, page, other)
+    is_marked(last.runs, page, other) == is_last(transfers, page, other)
   }
 
-  require unaccepted.has_all_pages_of(rest) and last.has_all_pages_of(history)
+  require unaccepted.has_all_pages_of(rest) and last.has_all_pages_of(transfers)
 
-  claim overrides(unaccepted.runs, last.runs, page, mark) == decides(history, page, mark)
+  claim overrides(unaccepted.runs, last.runs, page, mark) == decides(transfers, page, mark)
 
   prove every other: Mark {
     is_marked(rest, page, other)
-      == (is_marked(history, page, other) and other.state is not :recall_accepted)
+      == (is_marked(transfers, page, other) and other.state is not :recall_accepted)
   }
 
-  prove is_contested(unaccepted.runs, page)
-    == any other: Mark { stands(history, page, other) and other.state is :recalled }
+  prove is_contested(unaccepted.runs, page) == any other: Mark {
+    still_holds(transfers, page, other) and other.state is :recalled
+  }
 }
