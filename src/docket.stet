@@ -12,9 +12,9 @@ import server/verbs { Verbs }
 import ./access { ClerkOnCase, Person, Reader, Recorder }
 import ./bates { Numbering }
 import ./calendar { EnteredDate }
-import ./events { Citation, Event, Recall, Ruling, Withdrawal }
+import ./events { Citation, Event, Recall, Remark, Ruling, Withdrawal }
 import ./pages { Span }
-import ./requests { Remark }
+import ./requests
 import ./sets { Code }
 
 pub fn add_routes(edit router: http.Router<Person>) {

@@ -4,7 +4,7 @@ import ./bates { PageRange }
 import ./calendar { EnteredDate }
 import ./facts { What }
 import ./meaning
-import ./requests { Number, Remark }
+import ./requests { Number }
 import ./sets { Code }
 
 pub type Event =
@@ -24,6 +24,9 @@ pub Event is Json {
   tag = :member("kind")
   is_saved = true
 }
+
+// What a clerk writes in an entry, such as a scope or a note.
+pub type Remark = Text where not it.is_blank() and it.size <= 2_000, "must be 1 to 2,000 bytes"
 
 pub type Labels = List<Code> where 1 <= it.size <= 50
 

@@ -25,9 +25,11 @@ const max_topics_in_case = 5_000
 pub type Number = Int where 1 <= it <= 99_999
 
 type Wording = Text where not it.is_blank() and it.size <= 10_000, "must be 1 to 10,000 bytes"
-pub type Remark = Text where not it.is_blank() and it.size <= 2_000, "must be 1 to 2,000 bytes"
 
-pub data Topic { label: Code, wording: Remark }
+pub type TopicWording = Text
+  where not it.is_blank() and it.size <= 2_000, "must be 1 to 2,000 bytes"
+
+pub data Topic { label: Code, wording: TopicWording }
 pub Topic is Json { is_saved = true }
 
 pub type Topics = List<Topic>
