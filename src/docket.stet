@@ -64,10 +64,6 @@ fn add_entry(recorder: Recorder, edit tx: Tx, new: NewEntry) -> Created<Added> {
   check_served_by(edit tx, reader, new.event.must_follow(), new.date)
 
   match new.event {
-    :response(response) => if response.promised_by is some(last_day) {
-      check_not_past(last_day, new.date)
-    }
-    :extension(extension) => check_not_past(extension.until, new.date)
     :withdrawal(withdrawal) => check_withdrawal(edit tx, reader, withdrawal, new.date)
     :recall(recall) => check_recall(edit tx, reader, recall, new.date)
     :acceptance(acceptance) => check_acceptance(edit tx, reader, acceptance.recall, new.date)
@@ -75,6 +71,7 @@ fn add_entry(recorder: Recorder, edit tx: Tx, new: NewEntry) -> Created<Added> {
     else => {}
   }
 
+  check_last_day(new.event, new.date)
   added = row.required(tx.execute_one<Added>("""
     insert into {entries}
       (lawsuit_id, date, event, note, entered_by, refers_to, bytes, page_ranges)
@@ -108,10 +105,14 @@ fn check_served_by(edit tx: Tx, reader: Reader, citations: [Citation], date: Dat
 }
 
 // This isn't a rule of `Event`, since some that were saved earlier break it, and have to be read.
-fn check_not_past(last_day: Date, date: Date) {
-  if last_day < date {
-    fail error.bad_request("it gives a day that's before its own date", code: "before_entry")
+fn check_last_day(event: Event, date: Date) {
+  last_day = event.last_day() else return
+  if last_day >= date { return }
+  if event is :ruling(_) {
+    fail error.bad_request("its comply_by is before its own date", code: "before_ruling")
   }
+
+  fail error.bad_request("it gives a day that's before its own date", code: "before_entry")
 }
 
 // Returns what the entry `id` says, if it's in this case, isn't void, and isn't after `date`.
@@ -160,9 +161,6 @@ fn check_ruling(edit tx: Tx, reader: Reader, ruling: Ruling, date: Date) {
   some(:motion(motion)) = earlier_event(edit tx, reader, id, date)
     else fail error.bad_request("entry {id} isn't a motion made by then", code: "unknown_entry")
   check_within(ruling.about, id, motion.about, code: "not_moved_on")
-  if ruling.comply_by is some(last_day) and last_day < date {
-    fail error.bad_request("its comply_by is before its own date", code: "before_ruling")
-  }
 }
 
 // A mistyped range would leave the real pages counted, so each has to have a delivered page.

@@ -139,6 +139,16 @@ pub fn Event.refers_to(self) -> Int? {
   }
 }
 
+// The day by which it says that something has to be done.
+pub fn Event.last_day(self) -> EnteredDate? {
+  match self {
+    :response(response) => response.promised_by
+    :extension(extension) => extension.until
+    :ruling(ruling) => ruling.comply_by
+    else => none
+  }
+}
+
 pub fn Event.citations(self) -> List<Citation> {
   claim every about: Citation {
     if meaning.cites(self, about) { result.has(about) }

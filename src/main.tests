@@ -961,6 +961,7 @@ test "an extension or a promise may run to its own day, but not to an earlier on
       matter.send("06-20", promise("1a", by: "06-19", year: "2026")),
     ] {
       expect reply.status() == 400 and reply.text_at("code") == "before_entry"
+      expect reply.contains("it gives a day that's before its own date")
     }
 
     expect admin().get("{matter.path}/entries").int_at("items.size") == 0
@@ -1671,6 +1672,7 @@ test "a grant needs a `comply_by` that isn't before it, and no other ruling has 
     expect matter.send("08-10", ruling(id, "1a", "granted")).status() == 400
     early = matter.send("08-10", grant(id, "1a", by: "2026-08-09"))
     expect early.status() == 400 and early.text_at("code") == "before_ruling"
+    expect early.contains("its comply_by is before its own date")
     for terms in [`, "comply_by": "2026-08-31"`, `, "scope": "2024 only"`] {
       expect matter.send("08-10", ruling(id, "1a", "denied", terms)).status() == 400
       expect matter.send("08-10", ruling(id, "1a", "no_decision", terms)).status() == 400
