@@ -14,6 +14,9 @@ import ./pages { Ledger, Mark, Span }
 import ./recalls { Recalls }
 import ./rules
 import ./sets { Code }
+import ./timeline {
+  days_of, earlier_of, earliest_by_entry, first_from, has_between, is_next, last_day, next_days,
+}
 
 pub type Status = satisfied | promised | withheld | unanswered | dropped | excused
 pub Status is Json
@@ -82,12 +85,6 @@ fn is_about(fact: Fact, topic: TopicName) -> Bool {
   labels = fact.about.topics else return true
   labels.has(topic.label)
 }
-
-fn days_of(acts: [Act], is_wanted: fn(Act) -> Bool) -> List<Day> {
-  acts.filter(is_wanted).map(act => act.day)
-}
-
-fn last_day(acts: [Act], is_wanted: fn(Act) -> Bool) -> Day? { days_of(acts, is_wanted).max() }
 
 // A grant's scope counts as a narrowing's does.
 fn gives_scope(act: Act) -> Bool {
@@ -263,24 +260,6 @@ fn standing_objections(acts: [Act]) -> List<Act> {
   )
 }
 
-// The day on which each objection was first withdrawn, by its entry.
-fn first_withdrawals(acts: [Act]) -> Map<Int, Day> {
-  claim every id, day in result {
-    any act in acts { act.what == :withdrew(id) and act.day == day }
-  }
-
-  claim every act in acts {
-    if act.what is :withdrew(id) { result.get(id) is some(day) and day <= act.day }
-  }
-
-  var days = Map<Int, Day>()
-  for act in acts {
-    if act.what is :withdrew(id) { days[id] = min(days.get(id) else act.day, act.day) }
-  }
-
-  days
-}
-
 // The day of each settlement, in order.
 fn settlement_days(acts: [Act]) -> List<Day> {
   claim result.is_sorted()
@@ -323,7 +302,12 @@ fn lifting_days(acts: [Act]) -> List<Day> {
     result.has(day) == any act in acts { lifts(acts, act) and act.day == day }
   }
 
-  withdrawn = first_withdrawals(acts)
+  withdrawn = earliest_by_entry(acts.filter_map(act => if act.what is :withdrew(id) {
+    (id, act.day)
+  } else {
+    none
+  }))
+
   settlements = settlement_days(acts)
   grants = motions.first_grants(acts)
   prove every act in acts {
@@ -345,56 +329,6 @@ fn lifting_days(acts: [Act]) -> List<Day> {
     day = try earlier_of(withdrawn.get(act.entry), first_from(settlements, act.day))
     if has_between(grants, act.day, day) { none } else { day }
   })
-}
-
-fn earlier_of(one: Day?, other: Day?) -> Day? {
-  day = one else return other
-  min(day, other else day)
-}
-
-// The first of the days that isn't before `first`.
-fn first_from(sorted: [Day], first: Day) -> Day? {
-  claim if result is some(day) { sorted.has(day) }
-  claim if sorted.is_sorted() and result is some(day) { first <= day }
-  claim every day in sorted {
-    if sorted.is_sorted() and first <= day { result is some(next) and next <= day }
-  }
-
-  sorted.get(sorted.partition_point(day => day < first))
-}
-
-fn has_between(sorted: [Day], first: Day, last: Day) -> Bool {
-  claim if sorted.is_sorted() {
-    result == any day in sorted { first <= day <= last }
-  }
-
-  first_from(sorted, first) is some(next) and next <= last
-}
-
-spec fn is_next(starts: [Day], days: [Day], day: Day) -> Bool {
-  days.has(day) and any start in starts {
-    start < day and not any other in days { start < other < day }
-  }
-}
-
-// Returns the first of `days` after each of `starts`, where there is one.
-fn next_days(starts: [Day], days: [Day]) -> List<Day> {
-  claim every day: Day { result.has(day) == is_next(starts, days, day) }
-
-  if starts.is_empty() { return [] }
-  sorted = days.sorted()
-  starts.filter_map(start => first_after(sorted, start))
-}
-
-fn first_after(sorted: [Day], start: Day) -> Day? {
-  claim if sorted.is_sorted() {
-    every day: Day {
-      (result == day)
-        == (sorted.has(day) and start < day and not any other in sorted { start < other < day })
-    }
-  }
-
-  sorted.get(sorted.partition_point(day => day <= start))
 }
 
 // The days that reopen the topic, if it had been called finished before them.

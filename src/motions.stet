@@ -2,6 +2,7 @@
 // `without_stray_rulings` comes first, and the rest take every ruling that it leaves to count.
 import ./calendar { Day }
 import ./facts { Act }
+import ./timeline { earliest_by_entry }
 
 // A ruling may cite a whole request, but only covers the topics that its motion does.
 pub spec fn is_stray(acts: [Act], act: Act) -> Bool {
@@ -76,31 +77,13 @@ pub fn first_grants(acts: [Act]) -> List<Day> {
   claim result.is_sorted()
   claim every day: Day { result.has(day) == is_first_granted_on(acts, day) }
 
-  earliest_grants(acts.filter(act => act.what is :ruled(_, :granted(_)))).values().sorted()
-}
+  grants = acts.filter_map(act => if act.what is :ruled(motion, :granted(_)) {
+    (motion, act.day)
+  } else {
+    none
+  })
 
-// The day on which each motion was first granted, by its entry.
-fn earliest_grants(acts: [Act]) -> Map<Int, Day> {
-  claim every id, day in result {
-    any act in acts {
-      act.what is :ruled(motion, :granted(_)) and motion == id and act.day == day
-    }
-  }
-
-  claim every act in acts {
-    if act.what is :ruled(motion, :granted(_)) {
-      result.get(motion) is some(day) and day <= act.day
-    }
-  }
-
-  var days = Map<Int, Day>()
-  for act in acts {
-    if act.what is :ruled(motion, :granted(_)) {
-      days[motion] = min(days.get(motion) else act.day, act.day)
-    }
-  }
-
-  days
+  earliest_by_entry(grants).values().sorted()
 }
 
 // Whether a denial of that day is in force. Within a day, a grant beats it.
