@@ -9,12 +9,13 @@ import ./docket { Entry }
 import ./events { Citation, Delivery }
 import ./facts { Act, Decision, Fact, Facts, What }
 import ./meaning
-import ./motions
 import ./pages { Ledger, Mark, Span }
 import ./recalls { Recalls }
 import ./rules
 import ./sets { Code }
-import ./timeline {
+import ./topic/liftings
+import ./topic/motions
+import ./topic/timeline {
   days_of, earlier_of, earliest_by_entry, first_from, has_between, is_next, last_day, next_days,
 }
 
@@ -113,40 +114,14 @@ spec fn narrows(act: Act) -> Bool {
   }
 }
 
-// Whether `act` withdraws the objection, or is a settlement of its day or a later one.
-spec fn gives_up(act: Act, objection: Act) -> Bool {
-  act.what == :withdrew(objection.entry) or (act.what is :settled and objection.day <= act.day)
-}
-
-// Whether the objection is withholding the topic.
-spec fn stands(acts: [Act], objection: Act) -> Bool {
-  objection.what is :objected
-    and not motions.is_denied(acts)
-    and not (any day: Day {
-      motions.is_first_granted_on(acts, day) and objection.day <= day
-    })
-    and not any act in acts { gives_up(act, objection) }
-}
-
-// Whether `act` is the earliest to give up an objection that withheld the topic, and that no grant
-// had lifted.
-spec fn lifts(acts: [Act], act: Act) -> Bool {
-  any objection in acts {
-    objection.what is :objected
-      and gives_up(act, objection)
-      and not motions.is_granted_between(acts, objection.day, act.day)
-      and every other in acts {
-        if gives_up(other, objection) { act.day <= other.day }
-      }
-  }
-}
-
 spec fn finishes(act: Act) -> Bool { act.what is :completed | :none_exist }
 
 // Whether `act` is a promise or a lifting, or is from the day of a motion's earliest grant. Those
 // reopen a topic however it was called finished.
 spec fn can_reopen_any_answer(acts: [Act], act: Act) -> Bool {
-  act.what is :promised(_) or lifts(acts, act) or motions.is_first_granted_on(acts, act.day)
+  act.what is :promised(_)
+    or liftings.lifts(acts, act)
+    or motions.is_first_granted_on(acts, act.day)
 }
 
 // Whether `act` is a delivery, on a day that began with `none_exist` standing.
@@ -228,107 +203,10 @@ spec fn is_disputable(acts: [Act]) -> Bool {
 }
 
 spec fn changes_topic(acts: [Act], act: Act) -> Bool {
-  lifts(acts, act) or is_current_reopening(acts, act) or finishes_anew(acts, act) or narrows(act)
-}
-
-fn standing_objections(acts: [Act]) -> List<Act> {
-  claim result == acts.filter(act => stands(acts, act))
-  claim every act in result { acts.has(act) and stands(acts, act) }
-  claim every act in acts {
-    if stands(acts, act) { result.has(act) }
-  }
-
-  if motions.denied_on(acts) is not none { return [] }
-  withdrawn = Set.of(acts.filter_map(act => if act.what is :withdrew(id) { id } else { none }))
-  granted_on = motions.first_grants(acts).max()
-  settled_on = last_day(acts, act => act.what is :settled)
-  prove every act in acts {
-    (granted_on is some(last) and act.day <= last)
-      == any day: Day { motions.is_first_granted_on(acts, day) and act.day <= day }
-  }
-
-  prove every act in acts {
-    (withdrawn.has(act.entry) or (settled_on is some(last) and act.day <= last))
-      == any other in acts { gives_up(other, act) }
-  }
-
-  acts.filter(
-    act => act.what is :objected
-      and not withdrawn.has(act.entry)
-      and not (granted_on is some(day) and act.day <= day)
-      and not (settled_on is some(day) and act.day <= day)
-  )
-}
-
-// The day of each settlement, in order.
-fn settlement_days(acts: [Act]) -> List<Day> {
-  claim result.is_sorted()
-  claim every day in result {
-    any act in acts { act.what is :settled and act.day == day }
-  }
-
-  claim every act in acts {
-    if act.what is :settled { result.has(act.day) }
-  }
-
-  days_of(acts, act => act.what is :settled).sorted()
-}
-
-spec fn given_up_on(acts: [Act], objection: Act) -> Day? {
-  opaque
-
-  claim if result is some(day) {
-    any act in acts { gives_up(act, objection) and act.day == day }
-  }
-
-  claim every act in acts {
-    if gives_up(act, objection) { result is some(day) and day <= act.day }
-  }
-
-  acts.filter(act => gives_up(act, objection)).map(act => act.day).min()
-}
-
-spec fn lifted_on(acts: [Act], objection: Act) -> Day? {
-  if objection.what is not :objected { return none }
-  day = try given_up_on(acts, objection)
-  if motions.is_granted_between(acts, objection.day, day) { none } else { day }
-}
-
-// The days on which a withdrawal or a settlement lifted an objection. One that a grant had lifted
-// doesn't count.
-fn lifting_days(acts: [Act]) -> List<Day> {
-  claim result == acts.filter_map(act => lifted_on(acts, act))
-  claim every day: Day {
-    result.has(day) == any act in acts { lifts(acts, act) and act.day == day }
-  }
-
-  withdrawn = earliest_by_entry(acts.filter_map(act => if act.what is :withdrew(id) {
-    (id, act.day)
-  } else {
-    none
-  }))
-
-  settlements = settlement_days(acts)
-  grants = motions.first_grants(acts)
-  prove every act in acts {
-    earlier_of(withdrawn.get(act.entry), first_from(settlements, act.day)) == given_up_on(acts, act)
-  }
-
-  prove every first: Day, last: Day {
-    has_between(grants, first, last) == motions.is_granted_between(acts, first, last)
-  }
-
-  prove every objection in acts {
-    if lifted_on(acts, objection) is some(day) {
-      any act in acts { lifts(acts, act) and act.day == day }
-    }
-  }
-
-  acts.filter_map(act => {
-    if act.what is not :objected { return none }
-    day = try earlier_of(withdrawn.get(act.entry), first_from(settlements, act.day))
-    if has_between(grants, act.day, day) { none } else { day }
-  })
+  liftings.lifts(acts, act)
+    or is_current_reopening(acts, act)
+    or finishes_anew(acts, act)
+    or narrows(act)
 }
 
 // The days that reopen the topic, if it had been called finished before them.
@@ -347,7 +225,7 @@ fn days_that_can_reopen(acts: [Act]) -> List<Day> {
       and any act in acts { can_reopen_any_answer(acts, act) and act.day == day }
   }
 
-  days = lifting_days(acts) + grants + days_of(acts, act => act.what is :promised(_))
+  days = liftings.lifting_days(acts) + grants + days_of(acts, act => act.what is :promised(_))
 
   prove every day in days {
     any act in acts { can_reopen_any_answer(acts, act) and act.day == day }
@@ -575,7 +453,7 @@ fn late_since(acts: [Act], recalls: Recalls, deadline: Day) -> Day {
     or any act in acts { act.day == result and changes_topic(acts, act) }
 
   var days: List<Day> = [deadline + 1]
-  if lifting_days(acts).max() is some(day) { days.push(day) }
+  if liftings.lifting_days(acts).max() is some(day) { days.push(day) }
   if last_day(acts, act => gives_scope(act)) is some(day) { days.push(day) }
   if last_lost_pages_on(acts, recalls) is some(day) { days.push(day) }
   if finished_or_reopened_on(acts) is some(day) { days.push(day) }
@@ -660,7 +538,7 @@ fn weigh(acts: [Act], ledger: Ledger, recalls: Recalls, due: Day, today: Day) ->
         and talk.day <= today
         and (result.reason.status is :withheld or talk.day > result.deadline)
         and every act in acts {
-          if stands(acts, act) { act.day <= talk.day }
+          if liftings.stands(acts, act) { act.day <= talk.day }
         }
     }
   }
@@ -721,7 +599,9 @@ fn weigh(acts: [Act], ledger: Ledger, recalls: Recalls, due: Day, today: Day) ->
   // For one that's withheld, that day is only set by a motion that was sent back, and by
   // what still withholds it.
   claim if result.reason.status is :withheld {
-    (any act in acts { stands(acts, act) and act.day == result.discuss_from })
+    (any act in acts {
+      liftings.stands(acts, act) and act.day == result.discuss_from
+    })
       or motions.is_sent_back_on(acts, result.discuss_from)
       or any page: Int, recall: Mark {
         is_contested(acts, ledger, page, recall) and recall.day == result.discuss_from
@@ -730,7 +610,9 @@ fn weigh(acts: [Act], ledger: Ledger, recalls: Recalls, due: Day, today: Day) ->
 
   // No discussion counts that's earlier than a standing objection or a contested recall.
   claim every act in acts {
-    if result.reason.status is :withheld and stands(acts, act) { act.day <= result.discuss_from }
+    if result.reason.status is :withheld and liftings.stands(acts, act) {
+      act.day <= result.discuss_from
+    }
   }
 
   claim every page: Int, recall: Mark {
@@ -743,12 +625,13 @@ fn weigh(acts: [Act], ledger: Ledger, recalls: Recalls, due: Day, today: Day) ->
   // stands.
   spec is_dropped = any act in acts { act.what is :dropped }
   claim (result.reason.status is :dropped) == is_dropped
-  claim (result.reason is :objection) == (not is_dropped and any act in acts { stands(acts, act) })
+  claim (result.reason is :objection)
+    == (not is_dropped and any act in acts { liftings.stands(acts, act) })
 
   // So does a contested recall, and nothing else.
   claim (result.reason.status is :withheld)
     == (not is_dropped
-      and ((any act in acts { stands(acts, act) })
+      and ((any act in acts { liftings.stands(acts, act) })
         or any page: Int, recall: Mark { is_contested(acts, ledger, page, recall) }))
 
   // Otherwise a denial excuses it, whatever else has happened.
@@ -809,7 +692,7 @@ fn weigh(acts: [Act], ledger: Ledger, recalls: Recalls, due: Day, today: Day) ->
       == any recall: Mark { is_kept_back_by(acts, ledger, page, recall) }
   }
 
-  objections = standing_objections(acts)
+  objections = liftings.standing_objections(acts)
   own_pages = pages_delivered(acts, ledger)
   produced = own_pages.in_hand()
   recalled_on = withholding_recall(acts, own_pages)
@@ -998,8 +881,9 @@ pub proof fn finding_follows_the_docket(
 spec fn lifts_nothing(acts: [Act], act: Act) -> Bool {
   act.what is :withdrew(id) and every objection in acts {
     if objection.what is :objected and objection.entry == id {
-      motions.is_granted_between(acts, objection.day, act.day)
-        or any earlier in acts { gives_up(earlier, objection) and earlier.day <= act.day }
+      motions.is_granted_between(acts, objection.day, act.day) or any earlier in acts {
+        liftings.gives_up(earlier, objection) and earlier.day <= act.day
+      }
     }
   }
 }

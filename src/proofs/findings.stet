@@ -357,9 +357,10 @@ proof fn deadline_follows(
 }
 
 spec fn withholds_on(acts: [Act], ledger: Ledger, day: Day) -> Bool {
-  (any act in acts { stands(acts, act) and act.day == day }) or any page: Int, recall: Mark {
-    is_contested(acts, ledger, page, recall) and recall.day == day
-  }
+  (any act in acts { liftings.stands(acts, act) and act.day == day })
+    or any page: Int, recall: Mark {
+      is_contested(acts, ledger, page, recall) and recall.day == day
+    }
 }
 
 proof fn withholdings_match_entries(
@@ -396,7 +397,7 @@ proof fn withholding_follows(
 
   withholdings_match_entries(acts, ledger, entries, topic)
   prove every act in acts {
-    if stands(acts, act) { withholds_on(acts, ledger, act.day) }
+    if liftings.stands(acts, act) { withholds_on(acts, ledger, act.day) }
   }
 
   prove every page: Int, recall: Mark {
@@ -467,7 +468,7 @@ proof fn promises_liftings_and_grants_match_entries(
   }
 
   prove every act in acts {
-    if lifts(acts, act) {
+    if liftings.lifts(acts, act) {
       any entry in entries {
         rules.lifts(entries, entry, topic) and meaning.day_of(entry) == act.day
       }
@@ -568,15 +569,15 @@ proof fn owing_follows(
 
 proof fn final_answer_follows_lifting(acts: [Act], answer: Act, objection: Act) {
   require is_final(acts, answer) and acts.has(objection) and objection.what is :objected
-  require not stands(acts, objection) and not motions.is_denied(acts)
+  require not liftings.stands(acts, objection) and not motions.is_denied(acts)
 
   claim motions.is_granted_between(acts, objection.day, answer.day)
-    or any act in acts { gives_up(act, objection) and act.day <= answer.day }
+    or any act in acts { liftings.gives_up(act, objection) and act.day <= answer.day }
 
-  giving_up = acts.filter(act => gives_up(act, objection))
+  giving_up = acts.filter(act => liftings.gives_up(act, objection))
   if giving_up.min_by(act => act.day) is some(first) {
     prove motions.is_granted_between(acts, objection.day, first.day)
-      or (lifts(acts, first) and can_reopen(acts, first))
+      or (liftings.lifts(acts, first) and can_reopen(acts, first))
   }
 }
 
@@ -599,7 +600,7 @@ proof fn full_answer_matches_entries(acts: [Act], entries: [Entry], topic: Topic
   require every objection in acts {
     objection.what is not :objected
       or motions.is_granted_between(acts, objection.day, answer.day)
-      or any act in acts { gives_up(act, objection) and act.day <= answer.day }
+      or any act in acts { liftings.gives_up(act, objection) and act.day <= answer.day }
   }
 
   claim rules.is_answered_in_full(entries, topic)
@@ -628,7 +629,7 @@ proof fn satisfaction_follows(
   prove every answer: Act, objection: Act {
     if is_final(acts, answer) and acts.has(objection) and objection.what is :objected {
       motions.is_granted_between(acts, objection.day, answer.day)
-        or any act in acts { gives_up(act, objection) and act.day <= answer.day }
+        or any act in acts { liftings.gives_up(act, objection) and act.day <= answer.day }
     }
   } by {
     final_answer_follows_lifting(acts, answer, objection)
@@ -804,21 +805,24 @@ proof fn reopenings_stay(acts: [Act], act: Act, more: [Act]) {
 proof fn liftings_stay(acts: [Act], act: Act, more: [Act]) {
   require lifts_nothing(acts, act) and more == acts + [act]
 
-  claim lifting_days(more) == lifting_days(acts)
+  claim liftings.lifting_days(more) == liftings.lifting_days(acts)
 
-  prove every other in acts { lifted_on(more, other) == lifted_on(acts, other) }
+  prove every other in acts {
+    liftings.lifted_on(more, other) == liftings.lifted_on(acts, other)
+  }
 
-  prove more.filter_map(other => lifted_on(more, other))
-    == acts.filter_map(other => lifted_on(more, other))
+  prove more.filter_map(other => liftings.lifted_on(more, other))
+    == acts.filter_map(other => liftings.lifted_on(more, other))
 }
 
 proof fn objections_stay(acts: [Act], act: Act, more: [Act]) {
   require lifts_nothing(acts, act) and more == acts + [act]
 
-  claim standing_objections(more) == standing_objections(acts)
+  claim liftings.standing_objections(more) == liftings.standing_objections(acts)
 
-  prove every other in acts { stands(more, other) == stands(acts, other) }
-  prove more.filter(other => stands(more, other)) == acts.filter(other => stands(more, other))
+  prove every other in acts { liftings.stands(more, other) == liftings.stands(acts, other) }
+  prove more.filter(other => liftings.stands(more, other))
+    == acts.filter(other => liftings.stands(more, other))
 }
 
 proof fn pages_stay(acts: [Act], act: Act, more: [Act], ledger: Ledger, recalls: Recalls) {
@@ -893,17 +897,19 @@ proof fn parts_of_a_finding(
 
   spec own_pages = pages_delivered(acts, ledger)
   spec is_undisputed = found.reason is :agreement | :motion_denied
-  claim found.objections == if is_undisputed { [] } else { standing_objections(acts) }
+  claim found.objections == if is_undisputed { [] } else { liftings.standing_objections(acts) }
   claim found.produced == own_pages.in_hand() and found.recalled == own_pages.kept_back()
   claim found.reason == reason_from(
     acts,
-    standing_objections(acts),
+    liftings.standing_objections(acts),
     not found.produced.is_empty(),
     withholding_recall(acts, own_pages) is not none,
   )
   claim found.deadline == deadline_from(acts, due)
-  spec since = withheld_since(standing_objections(acts), withholding_recall(acts, own_pages))
-    else late_since(acts, recalls, found.deadline)
+  spec since = withheld_since(
+    liftings.standing_objections(acts),
+    withholding_recall(acts, own_pages),
+  ) else late_since(acts, recalls, found.deadline)
   claim if is_undisputed {
     found.discuss_from == found.deadline + 1 and found.discussed_on is none
   } else {

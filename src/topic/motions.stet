@@ -1,7 +1,7 @@
 // Where one topic stands with the court. Each `acts` is all that has happened to that topic.
 // `without_stray_rulings` comes first, and the rest take every ruling that it leaves to count.
-import ./calendar { Day }
-import ./facts { Act }
+import ../calendar { Day }
+import ../facts { Act }
 import ./timeline { earliest_by_entry }
 
 // A ruling may cite a whole request, but only covers the topics that its motion does.

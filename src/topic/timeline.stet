@@ -1,7 +1,7 @@
 // Picks out and searches the days on which things happened to a topic. A docket may have thousands
 // of each kind, so none of this compares every day with every other.
-import ./calendar { Day }
-import ./facts { Act }
+import ../calendar { Day }
+import ../facts { Act }
 
 pub fn days_of(acts: [Act], is_wanted: fn(Act) -> Bool) -> List<Day> {
   acts.filter(is_wanted).map(act => act.day)
