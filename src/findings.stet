@@ -15,6 +15,8 @@ import ./rules
 import ./sets { Code }
 import ./topic/liftings
 import ./topic/motions
+import ./topic/promises
+import ./topic/reopenings
 import ./topic/timeline {
   days_of, earlier_of, earliest_by_entry, first_from, has_between, is_next, last_day, next_days,
 }
@@ -99,13 +101,6 @@ fn scope_rank(act: Act) -> (Day, Bool, Day, Int) {
   (act.day, true, order.comply_by, act.entry)
 }
 
-// What's said on the day that a topic is reopened still counts.
-fn is_last_word(said_on: Day?, reopened_on: Day?) -> Bool {
-  said = said_on else return false
-  reopened = reopened_on else return true
-  said >= reopened
-}
-
 spec fn narrows(act: Act) -> Bool {
   match act.what {
     :narrowed | :settled => true
@@ -114,145 +109,11 @@ spec fn narrows(act: Act) -> Bool {
   }
 }
 
-spec fn finishes(act: Act) -> Bool { act.what is :completed | :none_exist }
-
-// Whether `act` is a promise or a lifting, or is from the day of a motion's earliest grant. Those
-// reopen a topic however it was called finished.
-spec fn can_reopen_any_answer(acts: [Act], act: Act) -> Bool {
-  act.what is :promised(_)
-    or liftings.lifts(acts, act)
-    or motions.is_first_granted_on(acts, act.day)
-}
-
-// Whether `act` is a delivery, on a day that began with `none_exist` standing.
-spec fn contradicts_none_exist(acts: [Act], act: Act) -> Bool {
-  act.what is :delivered(_) and any disclaimer in acts {
-    disclaimer.what is :none_exist and disclaimer.day < act.day and not any other in acts {
-      disclaimer.day < other.day < act.day
-        and (can_reopen_any_answer(acts, other) or other.what is :delivered(_))
-    }
-  }
-}
-
-// Whether `act` reopens the topic, if that had been called finished on an earlier day.
-spec fn can_reopen(acts: [Act], act: Act) -> Bool {
-  opaque
-  can_reopen_any_answer(acts, act) or contradicts_none_exist(acts, act)
-}
-
-spec fn is_final(acts: [Act], act: Act) -> Bool {
-  not any other in acts { can_reopen(acts, other) and other.day > act.day }
-}
-
-// Whether `act` can reopen the topic, and that hasn't been called finished since.
-spec fn keeps_open(acts: [Act], act: Act) -> Bool {
-  can_reopen(acts, act) and not any other in acts { finishes(other) and other.day >= act.day }
-}
-
-// Whether `act` did reopen the topic, as the first that could since it was last called finished.
-spec fn is_current_reopening(acts: [Act], act: Act) -> Bool {
-  keeps_open(acts, act)
-    and (any other in acts { finishes(other) })
-    and not any other in acts { keeps_open(acts, other) and other.day < act.day }
-}
-
-// Whether `act` calls the work finished for the first time, or the first since it was reopened.
-spec fn finishes_anew(acts: [Act], act: Act) -> Bool {
-  finishes(act) and every earlier in acts {
-    not (finishes(earlier) and earlier.day < act.day) or any other in acts {
-      can_reopen(acts, other) and earlier.day < other.day <= act.day
-    }
-  }
-}
-
-// Whether the work was called finished on that day or later, and then reopened.
-spec fn is_spent(acts: [Act], day: Day) -> Bool {
-  any answer in acts {
-    finishes(answer) and day <= answer.day and not is_final(acts, answer)
-  }
-}
-
-// Whether `shown` is from the latest dated promise that isn't spent, or none if they all are.
-spec fn is_promised_by(acts: [Act], shown: Day?) -> Bool {
-  opaque
-  if shown is some(by) {
-    any promise in acts {
-      promise.what == :promised(by) and not is_spent(acts, promise.day) and every other in acts {
-        if other.what is :promised(some(rival)) {
-          other.day < promise.day or (other.day == promise.day and rival <= by)
-        }
-      }
-    }
-  } else {
-    every promise in acts {
-      if promise.what is :promised(some(_)) { is_spent(acts, promise.day) }
-    }
-  }
-}
-
-// Whether `act` is a withdrawal or a settlement from when the topic was already dropped or denied.
-spec fn is_moot(acts: [Act], act: Act) -> Bool {
-  opaque
-  act.what is :withdrew(_) | :settled
-    and (motions.is_denied_since(acts, act.day)
-      or any other in acts { other.what is :dropped and other.day <= act.day })
-}
-
-spec fn is_disputable(acts: [Act]) -> Bool {
-  not motions.is_denied(acts) and not any act in acts { act.what is :dropped }
-}
-
 spec fn changes_topic(acts: [Act], act: Act) -> Bool {
   liftings.lifts(acts, act)
-    or is_current_reopening(acts, act)
-    or finishes_anew(acts, act)
+    or reopenings.is_current_reopening(acts, act)
+    or reopenings.finishes_anew(acts, act)
     or narrows(act)
-}
-
-// The days that reopen the topic, if it had been called finished before them.
-fn days_that_can_reopen(acts: [Act]) -> List<Day> {
-  claim every day in result {
-    any act in acts { can_reopen(acts, act) and act.day == day }
-  }
-
-  claim every act in acts {
-    if can_reopen(acts, act) { result.has(act.day) }
-  }
-
-  grants = motions.first_grants(acts)
-  prove every day in grants {
-    motions.is_first_granted_on(acts, day)
-      and any act in acts { can_reopen_any_answer(acts, act) and act.day == day }
-  }
-
-  days = liftings.lifting_days(acts) + grants + days_of(acts, act => act.what is :promised(_))
-
-  prove every day in days {
-    any act in acts { can_reopen_any_answer(acts, act) and act.day == day }
-  }
-
-  prove every act in acts {
-    if can_reopen_any_answer(acts, act) { days.has(act.day) }
-  }
-
-  // Each `none_exist` stands until the next of those days, or the next delivery.
-  disclaimers = days_of(acts, act => act.what is :none_exist)
-  ends = days + days_of(acts, act => act.what is :delivered(_))
-  ended = next_days(disclaimers, ends)
-  proof disclaimers_end_when_reopened(acts, disclaimers, ends, ended)
-  days + ended
-}
-
-fn last_day_that_can_reopen(acts: [Act]) -> Day? {
-  claim if result is some(day) {
-    any act in acts { can_reopen(acts, act) and act.day == day }
-  }
-
-  claim every act in acts {
-    if can_reopen(acts, act) { result is some(day) and act.day <= day }
-  }
-
-  days_that_can_reopen(acts).max()
 }
 
 fn reason_from(
@@ -265,7 +126,7 @@ fn reason_from(
   claim (result.status is :dropped) == is_dropped
   claim (result is :objection) == (not is_dropped and not objections.is_empty())
   claim if result is :none_exist {
-    any act in acts { act.what is :none_exist and is_final(acts, act) }
+    any act in acts { act.what is :none_exist and reopenings.is_final(acts, act) }
   }
 
   claim (result.status is :withheld)
@@ -274,14 +135,15 @@ fn reason_from(
     == (result.status is not :dropped | :withheld and motions.is_denied(acts))
   claim if result.status is not :dropped | :withheld | :excused {
     (result.status is :satisfied) == any act in acts {
-      is_final(acts, act) and (act.what is :none_exist or (act.what is :completed and has_pages))
+      reopenings.is_final(acts, act)
+        and (act.what is :none_exist or (act.what is :completed and has_pages))
     }
   }
 
   claim if result.status is not :dropped | :withheld | :excused {
     (result.status is :unanswered)
       == (not has_pages and not any act in acts {
-        (finishes(act) and is_final(acts, act)) or act.what is :promised(_)
+        (reopenings.finishes(act) and reopenings.is_final(acts, act)) or act.what is :promised(_)
       })
   }
 
@@ -290,50 +152,21 @@ fn reason_from(
   if has_contested_recall { return :pages_recalled }
   if motions.denied_on(acts) is not none { return :motion_denied }
 
-  reopened_on = last_day_that_can_reopen(acts)
-  prove every act in acts { is_final(acts, act) == is_last_word(act.day, reopened_on) }
-  if is_last_word(last_day(acts, act => act.what is :none_exist), reopened_on) {
+  reopened_on = reopenings.last_day_that_can_reopen(acts)
+  prove every act in acts {
+    reopenings.is_final(acts, act) == reopenings.is_last_word(act.day, reopened_on)
+  }
+
+  if reopenings.is_last_word(last_day(acts, act => act.what is :none_exist), reopened_on) {
     return :none_exist
   }
 
-  if is_last_word(last_day(acts, act => act.what is :completed), reopened_on) {
+  if reopenings.is_last_word(last_day(acts, act => act.what is :completed), reopened_on) {
     return if has_pages { :fully_produced } else { :nothing_produced }
   }
 
   if has_pages { return :partly_produced }
   if acts.any(act => act.what is :promised(_)) { :will_produce } else { :no_response }
-}
-
-// No objection withholds a topic from the day that it's dropped or denied, so lifting one then
-// mustn't change what it shows (rule 8).
-fn without_moot_liftings(acts: [Act]) -> List<Act> {
-  claim result == acts.filter(act => not is_moot(acts, act))
-  claim if is_disputable(acts) { result == acts }
-
-  dropped_on = days_of(acts, act => act.what is :dropped).min()
-  moot_from = earlier_of(dropped_on, motions.denied_since(acts)) else return copy acts
-  prove every act in acts {
-    is_moot(acts, act) == (act.what is :withdrew(_) | :settled and moot_from <= act.day)
-  }
-
-  acts.filter(act => act.what is not :withdrew(_) | :settled or act.day < moot_from)
-}
-
-// The date in the latest promise that gave one, unless the topic has since been called finished and
-// then reopened.
-fn promised_by(acts: [Act]) -> Day? {
-  claim if is_disputable(acts) { is_promised_by(acts, result) }
-
-  dated = acts.filter_map(act => if act.what is :promised(some(by)) { (act.day, by) } else { none })
-  (made_on, by) = try dated.max()
-  finished_on = days_of(acts, act => act.what is :completed | :none_exist and act.day >= made_on)
-      .min()
-    else return by
-  is_current = is_last_word(finished_on, last_day_that_can_reopen(without_moot_liftings(acts)))
-
-  // If the latest promise is spent, so are all the earlier ones.
-  prove if is_disputable(acts) { is_current != is_spent(acts, made_on) }
-  if is_current { by } else { none }
 }
 
 fn deadline_from(acts: [Act], due: Day) -> Day {
@@ -370,52 +203,6 @@ fn withheld_since(objections: [Act], recalled_on: Day?) -> Day? {
   var days = objections.map(act => act.day)
   if recalled_on is some(day) { days.push(day) }
   days.max()
-}
-
-// The day on which the topic last went from open to finished, or back. Saying the same again
-// doesn't move that, or a side could keep a motion off by doing so after each discussion.
-fn finished_or_reopened_on(acts: [Act]) -> Day? {
-  claim every act in acts {
-    if finishes_anew(acts, act) or is_current_reopening(acts, act) {
-      result is some(day) and act.day <= day
-    }
-  }
-
-  claim if result is some(day) {
-    any act in acts {
-      act.day == day and (finishes_anew(acts, act) or is_current_reopening(acts, act))
-    }
-  }
-
-  finishings = days_of(acts, act => act.what is :completed | :none_exist)
-  last_finished = try finishings.max()
-  reopenings = days_that_can_reopen(acts)
-  reopened_on = reopenings.max()
-  prove every act in acts { is_final(acts, act) == is_last_word(act.day, reopened_on) }
-
-  // If any answers stand, the first of them finished it.
-  standing = finishings.filter(day => is_last_word(day, reopened_on))
-  prove every day in standing {
-    any act in acts { finishes(act) and is_final(acts, act) and act.day == day }
-  }
-
-  prove every act in acts {
-    if finishes(act) and is_final(acts, act) { standing.has(act.day) }
-  }
-
-  if standing.min() is some(first) { return first }
-
-  // Otherwise, it has been open since the first day that could reopen it after the last one.
-  since = reopenings.filter(day => day > last_finished)
-  prove every day in since {
-    any act in acts { keeps_open(acts, act) and act.day == day }
-  }
-
-  prove every act in acts {
-    if keeps_open(acts, act) { since.has(act.day) }
-  }
-
-  since.min()
 }
 
 // Whether `day` is when one of the topic's deliveries last had pages recalled, since it was made.
@@ -456,7 +243,7 @@ fn late_since(acts: [Act], recalls: Recalls, deadline: Day) -> Day {
   if liftings.lifting_days(acts).max() is some(day) { days.push(day) }
   if last_day(acts, act => gives_scope(act)) is some(day) { days.push(day) }
   if last_lost_pages_on(acts, recalls) is some(day) { days.push(day) }
-  if finished_or_reopened_on(acts) is some(day) { days.push(day) }
+  if reopenings.finished_or_reopened_on(acts) is some(day) { days.push(day) }
   days.max() else panic("it has the deadline")
 }
 
@@ -587,8 +374,8 @@ fn weigh(acts: [Act], ledger: Ledger, recalls: Recalls, due: Day, today: Day) ->
   // So once it has been called finished, and that stands, no later answer can put a motion off.
   claim every answer in acts {
     if result.reason.status is :promised | :unanswered
-        and finishes(answer)
-        and is_final(acts, answer) {
+        and reopenings.finishes(answer)
+        and reopenings.is_final(acts, answer) {
       result.discuss_from <= max(answer.day, result.deadline + 1)
         or lost_pages_on(acts, recalls, result.discuss_from)
         or motions.is_sent_back_on(acts, result.discuss_from)
@@ -642,23 +429,24 @@ fn weigh(acts: [Act], ledger: Ledger, recalls: Recalls, due: Day, today: Day) ->
   spec has_pages = not result.produced.is_empty()
   claim if result.reason.status is not :dropped | :withheld | :excused {
     (result.reason.status is :satisfied) == any act in acts {
-      is_final(acts, act) and (act.what is :none_exist or (act.what is :completed and has_pages))
+      reopenings.is_final(acts, act)
+        and (act.what is :none_exist or (act.what is :completed and has_pages))
     }
   }
 
   claim if result.reason.status is not :dropped | :withheld | :excused {
     (result.reason.status is :unanswered)
       == (not has_pages and not any act in acts {
-        (finishes(act) and is_final(acts, act)) or act.what is :promised(_)
+        (reopenings.finishes(act) and reopenings.is_final(acts, act)) or act.what is :promised(_)
       })
   }
 
   claim if result.reason is :none_exist {
-    any act in acts { act.what is :none_exist and is_final(acts, act) }
+    any act in acts { act.what is :none_exist and reopenings.is_final(acts, act) }
   }
 
   // Its promised day is from a promise that was made since it last went from finished to open.
-  claim if is_disputable(acts) { is_promised_by(acts, result.promised_by) }
+  claim if promises.is_disputable(acts) { promises.is_promised_by(acts, result.promised_by) }
 
   // An open topic is with the court just if a motion is pending or a grant is in force.
   claim result.motion == motions.pending(acts) and result.comply_by == motions.comply_by(acts)
@@ -727,7 +515,7 @@ fn weigh(acts: [Act], ledger: Ledger, recalls: Recalls, due: Day, today: Day) ->
     deadline,
     discuss_from,
     discussed_on,
-    promised_by: promised_by(acts),
+    promised_by: promises.promised_by(acts),
     motion,
     comply_by,
     objections,
@@ -907,7 +695,7 @@ pub proof fn idle_withdrawal_changes_nothing(
   claim if weigh(acts, ledger, recalls, due, today) returns found {
     next = weigh(more, ledger, recalls, due, today)
     Finding { ..next, promised_by: found.promised_by } == found
-      and (next == found or not (lifts_nothing(acts, act) or is_moot(acts, act)))
+      and (next == found or not (lifts_nothing(acts, act) or promises.is_moot(acts, act)))
   }
 
   (after, before) =
@@ -917,7 +705,7 @@ pub proof fn idle_withdrawal_changes_nothing(
   rulings_stay(acts, act, more)
   pages_stay(acts, act, more, ledger, recalls)
   dates_stay(acts, act, more, due, before.discuss_from, today)
-  if lifts_nothing(acts, act) or is_moot(acts, act) { promise_stays(acts, act, more) }
+  if lifts_nothing(acts, act) or promises.is_moot(acts, act) { promise_stays(acts, act, more) }
   if lifts_nothing(acts, act) {
     objections_stay(acts, act, more)
     liftings_stay(acts, act, more)

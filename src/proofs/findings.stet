@@ -448,7 +448,7 @@ proof fn discharge_follows(
 
   prove every day: Day {
     if motions.is_first_granted_on(acts, day) {
-      any act in acts { can_reopen(acts, act) and act.day == day }
+      any act in acts { reopenings.can_reopen(acts, act) and act.day == day }
     }
   }
 }
@@ -461,7 +461,9 @@ proof fn promises_liftings_and_grants_match_entries(
   require match_entries(acts, entries, topic)
 
   claim every day: Day {
-    (any act in acts { can_reopen_any_answer(acts, act) and act.day == day })
+    (any act in acts {
+      reopenings.can_reopen_any_answer(acts, act) and act.day == day
+    })
       == any entry in entries {
         rules.can_reopen_any_answer(entries, entry, topic) and meaning.day_of(entry) == day
       }
@@ -488,14 +490,15 @@ proof fn reopenings_match_entries(acts: [Act], entries: [Entry], topic: TopicNam
   require match_entries(acts, entries, topic) and match_delivery_days(acts, entries, topic)
 
   claim every act in acts {
-    is_final(acts, act) != rules.is_reopened_after(entries, topic, act.day)
+    reopenings.is_final(acts, act) != rules.is_reopened_after(entries, topic, act.day)
   }
 
   promises_liftings_and_grants_match_entries(acts, entries, topic)
 
   prove every act in acts {
     if act.what is :delivered(_) {
-      contradicts_none_exist(acts, act) == rules.is_disclaimed_before(entries, topic, act.day)
+      reopenings.contradicts_none_exist(acts, act)
+        == rules.is_disclaimed_before(entries, topic, act.day)
     }
   }
 }
@@ -510,7 +513,8 @@ proof fn last_word_matches_entries(
   require has_pages == any stamp: Stamp { rules.is_produced(entries, topic, stamp) }
 
   claim rules.is_finished(entries, topic) == any act in acts {
-    is_final(acts, act) and (act.what is :none_exist or (act.what is :completed and has_pages))
+    reopenings.is_final(acts, act)
+      and (act.what is :none_exist or (act.what is :completed and has_pages))
   }
 
   reopenings_match_entries(acts, entries, topic)
@@ -518,11 +522,13 @@ proof fn last_word_matches_entries(
 
 proof fn promises_match_entries(acts: [Act], entries: [Entry], topic: TopicName, shown: Day?) {
   require match_entries(acts, entries, topic) and match_delivery_days(acts, entries, topic)
-  require not is_disputable(acts) or is_promised_by(acts, shown)
+  require not promises.is_disputable(acts) or promises.is_promised_by(acts, shown)
 
   claim rules.is_promised_by(entries, topic, shown)
 
-  prove every day: Day { is_spent(acts, day) == rules.is_spent(entries, topic, day) } by {
+  prove every day: Day {
+    promises.is_spent(acts, day) == rules.is_spent(entries, topic, day)
+  } by {
     reopenings_match_entries(acts, entries, topic)
   }
 }
@@ -568,7 +574,7 @@ proof fn owing_follows(
 }
 
 proof fn final_answer_follows_lifting(acts: [Act], answer: Act, objection: Act) {
-  require is_final(acts, answer) and acts.has(objection) and objection.what is :objected
+  require reopenings.is_final(acts, answer) and acts.has(objection) and objection.what is :objected
   require not liftings.stands(acts, objection) and not motions.is_denied(acts)
 
   claim motions.is_granted_between(acts, objection.day, answer.day)
@@ -577,12 +583,14 @@ proof fn final_answer_follows_lifting(acts: [Act], answer: Act, objection: Act) 
   giving_up = acts.filter(act => liftings.gives_up(act, objection))
   if giving_up.min_by(act => act.day) is some(first) {
     prove motions.is_granted_between(acts, objection.day, first.day)
-      or (liftings.lifts(acts, first) and can_reopen(acts, first))
+      or (liftings.lifts(acts, first) and reopenings.can_reopen(acts, first))
   }
 }
 
 proof fn final_disclaimer_follows_deliveries(acts: [Act], disclaimer: Act) {
-  require is_final(acts, disclaimer) and acts.has(disclaimer) and disclaimer.what is :none_exist
+  require reopenings.is_final(acts, disclaimer)
+    and acts.has(disclaimer)
+    and disclaimer.what is :none_exist
 
   claim every act in acts {
     if act.what is :delivered(_) { act.day <= disclaimer.day }
@@ -591,12 +599,12 @@ proof fn final_disclaimer_follows_deliveries(acts: [Act], disclaimer: Act) {
   later = acts.filter(act => act.what is :delivered(_) and act.day > disclaimer.day)
 
   if later.min_by(act => act.day) is some(first) {
-    prove contradicts_none_exist(acts, first) and can_reopen(acts, first)
+    prove reopenings.contradicts_none_exist(acts, first) and reopenings.can_reopen(acts, first)
   }
 }
 
 proof fn full_answer_matches_entries(acts: [Act], entries: [Entry], topic: TopicName, answer: Act) {
-  require match_entries(acts, entries, topic) and acts.has(answer) and finishes(answer)
+  require match_entries(acts, entries, topic) and acts.has(answer) and reopenings.finishes(answer)
   require every objection in acts {
     objection.what is not :objected
       or motions.is_granted_between(acts, objection.day, answer.day)
@@ -627,7 +635,7 @@ proof fn satisfaction_follows(
   claim if found.reason is :none_exist { rules.is_disclaimed_since_its_pages(entries, topic) }
 
   prove every answer: Act, objection: Act {
-    if is_final(acts, answer) and acts.has(objection) and objection.what is :objected {
+    if reopenings.is_final(acts, answer) and acts.has(objection) and objection.what is :objected {
       motions.is_granted_between(acts, objection.day, answer.day)
         or any act in acts { liftings.gives_up(act, objection) and act.day <= answer.day }
     }
@@ -636,13 +644,15 @@ proof fn satisfaction_follows(
   }
 
   prove every answer in acts {
-    if finishes(answer) and is_final(acts, answer) { rules.is_answered_in_full(entries, topic) }
+    if reopenings.finishes(answer) and reopenings.is_final(acts, answer) {
+      rules.is_answered_in_full(entries, topic)
+    }
   } by {
     full_answer_matches_entries(acts, entries, topic, answer)
   }
 
   prove every disclaimer in acts {
-    if is_final(acts, disclaimer) and disclaimer.what is :none_exist {
+    if reopenings.is_final(acts, disclaimer) and disclaimer.what is :none_exist {
       every act in acts {
         if act.what is :delivered(_) { act.day <= disclaimer.day }
       }
@@ -747,38 +757,6 @@ proof fn unyielded_objection_withholds(entries: [Entry], topic: TopicName) {
   }
 }
 
-// ## Finishing and reopening
-
-proof fn disclaimers_end_when_reopened(acts: [Act], disclaimers: [Day], ends: [Day], ended: [Day]) {
-  require every day in disclaimers {
-    any act in acts { act.what is :none_exist and act.day == day }
-  }
-
-  require every act in acts {
-    if act.what is :none_exist { disclaimers.has(act.day) }
-  }
-
-  require every day in ends {
-    any act in acts {
-      (can_reopen_any_answer(acts, act) or act.what is :delivered(_)) and act.day == day
-    }
-  }
-
-  require every act in acts {
-    if can_reopen_any_answer(acts, act) or act.what is :delivered(_) { ends.has(act.day) }
-  }
-
-  require every day: Day { ended.has(day) == is_next(disclaimers, ends, day) }
-
-  claim every day in ended {
-    any act in acts { can_reopen(acts, act) and act.day == day }
-  }
-
-  claim every act in acts {
-    if contradicts_none_exist(acts, act) { ended.has(act.day) }
-  }
-}
-
 // ## A withdrawal that lifts nothing
 
 proof fn rulings_stay(acts: [Act], act: Act, more: [Act]) {
@@ -794,12 +772,12 @@ proof fn rulings_stay(acts: [Act], act: Act, more: [Act]) {
 proof fn reopenings_stay(acts: [Act], act: Act, more: [Act]) {
   require lifts_nothing(acts, act) and more == acts + [act]
 
-  claim days_that_can_reopen(more) == days_that_can_reopen(acts) by {
+  claim reopenings.days_that_can_reopen(more) == reopenings.days_that_can_reopen(acts) by {
     liftings_stay(acts, act, more)
     rulings_stay(acts, act, more)
   }
 
-  claim finished_or_reopened_on(more) == finished_or_reopened_on(acts)
+  claim reopenings.finished_or_reopened_on(more) == reopenings.finished_or_reopened_on(acts)
 }
 
 proof fn liftings_stay(acts: [Act], act: Act, more: [Act]) {
@@ -858,9 +836,9 @@ proof fn dates_stay(acts: [Act], act: Act, more: [Act], due: Day, from: Day, tod
 }
 
 proof fn idle_without_moot_liftings(acts: [Act], act: Act, kept: [Act]) {
-  require lifts_nothing(acts, act) and not is_moot(acts, act)
+  require lifts_nothing(acts, act) and not promises.is_moot(acts, act)
   require every other: Act {
-    kept.has(other) == (acts.has(other) and not is_moot(acts, other))
+    kept.has(other) == (acts.has(other) and not promises.is_moot(acts, other))
   }
 
   claim lifts_nothing(kept, act)
@@ -868,20 +846,23 @@ proof fn idle_without_moot_liftings(acts: [Act], act: Act, kept: [Act]) {
 
 proof fn promise_stays(acts: [Act], act: Act, more: [Act]) {
   require act.what is :withdrew(_) and more == acts + [act]
-  require lifts_nothing(acts, act) or is_moot(acts, act)
+  require lifts_nothing(acts, act) or promises.is_moot(acts, act)
 
-  claim promised_by(more) == promised_by(acts)
+  claim promises.promised_by(more) == promises.promised_by(acts)
 
-  (after, before) = (without_moot_liftings(more), without_moot_liftings(acts))
-  prove every other: Act { is_moot(more, other) == is_moot(acts, other) }
-  prove after == more.filter(other => not is_moot(acts, other))
-  if is_moot(acts, act) {
+  (after, before) = (promises.without_moot_liftings(more), promises.without_moot_liftings(acts))
+  prove every other: Act {
+    promises.is_moot(more, other) == promises.is_moot(acts, other)
+  }
+
+  prove after == more.filter(other => not promises.is_moot(acts, other))
+  if promises.is_moot(acts, act) {
     prove after == before
   } else {
     prove after == before + [act]
     idle_without_moot_liftings(acts, act, before)
     reopenings_stay(before, act, after)
-    prove last_day_that_can_reopen(after) == last_day_that_can_reopen(before)
+    prove reopenings.last_day_that_can_reopen(after) == reopenings.last_day_that_can_reopen(before)
   }
 }
 
@@ -918,7 +899,7 @@ proof fn parts_of_a_finding(
   }
 
   claim found.motion == motions.pending(acts) and found.comply_by == motions.comply_by(acts)
-  claim found.promised_by == promised_by(acts)
+  claim found.promised_by == promises.promised_by(acts)
   claim found.stage == stage_of(
     found.reason.status,
     found.motion,

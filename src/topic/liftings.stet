@@ -1,4 +1,4 @@
-// When an objection stops withholding a topic. The spec functions say when, and the code follows.
+// When an objection stops withholding a topic.
 import ../calendar { Day }
 import ../facts { Act }
 import ./motions
