@@ -13,10 +13,12 @@ import ./pages { Ledger, Mark, Span }
 import ./recalls { Recalls }
 import ./rules
 import ./sets { Code }
+import ./topic/holdings
 import ./topic/liftings
 import ./topic/motions
 import ./topic/promises
 import ./topic/reopenings
+import ./topic/scopes
 import ./topic/timeline {
   days_of, earlier_of, earliest_by_entry, first_from, has_between, is_next, last_day, next_days,
 }
@@ -89,31 +91,11 @@ fn is_about(fact: Fact, topic: TopicName) -> Bool {
   labels.has(topic.label)
 }
 
-// A grant's scope counts as a narrowing's does.
-fn gives_scope(act: Act) -> Bool {
-  act.what is :narrowed | :settled or (act.what is :ruled(_, :granted(order)) and order.has_scope)
-}
-
-// The latest day's scope is shown. Within a day, a grant's beats a narrowing's, then the later
-// `comply_by` wins, and then the last entered.
-fn scope_rank(act: Act) -> (Day, Bool, Day, Int) {
-  :ruled(_, :granted(order)) = act.what else return (act.day, false, 0, act.entry)
-  (act.day, true, order.comply_by, act.entry)
-}
-
-spec fn narrows(act: Act) -> Bool {
-  match act.what {
-    :narrowed | :settled => true
-    :ruled(_, :granted(order)) => order.has_scope
-    else => false
-  }
-}
-
 spec fn changes_topic(acts: [Act], act: Act) -> Bool {
   liftings.lifts(acts, act)
     or reopenings.is_current_reopening(acts, act)
     or reopenings.finishes_anew(acts, act)
-    or narrows(act)
+    or scopes.narrows(act)
 }
 
 fn reason_from(
@@ -185,12 +167,6 @@ fn deadline_from(acts: [Act], due: Day) -> Day {
   deadline
 }
 
-// The day of the latest recall that withholds the topic. A denial allows those made by then.
-fn withholding_recall(acts: [Act], own_pages: Ledger) -> Day? {
-  day = try own_pages.last_contested_recall()
-  if motions.denied_on(acts) is some(denied) and day <= denied { none } else { day }
-}
-
 // The day on which the topic came to be withheld as it is now, or none if it isn't.
 fn withheld_since(objections: [Act], recalled_on: Day?) -> Day? {
   claim (result is none) == (objections.is_empty() and recalled_on is none)
@@ -205,44 +181,22 @@ fn withheld_since(objections: [Act], recalled_on: Day?) -> Day? {
   days.max()
 }
 
-// Whether `day` is when one of the topic's deliveries last had pages recalled, since it was made.
-spec fn lost_pages_on(acts: [Act], recalls: Recalls, day: Day) -> Bool {
-  any act in acts {
-    act.what is :delivered(span) and recalls.last_of(span) == day and act.day <= day
-  }
-}
-
-fn last_lost_pages_on(acts: [Act], recalls: Recalls) -> Day? {
-  claim if result is some(day) { lost_pages_on(acts, recalls, day) }
-  claim every day: Day {
-    if lost_pages_on(acts, recalls, day) { result is some(last) and day <= last }
-  }
-
-  days = acts.filter_map(act => {
-    :delivered(span) = act.what else return none
-    day = try recalls.last_of(span)
-    if act.day <= day { day } else { none }
-  })
-
-  days.max()
-}
-
 // The first day on which a topic that isn't withheld was late as it is now.
 fn late_since(acts: [Act], recalls: Recalls, deadline: Day) -> Day {
   claim result > deadline
-  claim if last_lost_pages_on(acts, recalls) is some(day) { day <= result }
+  claim if holdings.last_lost_pages_on(acts, recalls) is some(day) { day <= result }
   claim every act in acts {
     if changes_topic(acts, act) { act.day <= result }
   }
 
   claim result == deadline + 1
-    or last_lost_pages_on(acts, recalls) == result
+    or holdings.last_lost_pages_on(acts, recalls) == result
     or any act in acts { act.day == result and changes_topic(acts, act) }
 
   var days: List<Day> = [deadline + 1]
   if liftings.lifting_days(acts).max() is some(day) { days.push(day) }
-  if last_day(acts, act => gives_scope(act)) is some(day) { days.push(day) }
-  if last_lost_pages_on(acts, recalls) is some(day) { days.push(day) }
+  if last_day(acts, act => scopes.gives_scope(act)) is some(day) { days.push(day) }
+  if holdings.last_lost_pages_on(acts, recalls) is some(day) { days.push(day) }
   if reopenings.finished_or_reopened_on(acts) is some(day) { days.push(day) }
   days.max() else panic("it has the deadline")
 }
@@ -271,37 +225,6 @@ fn last_discussion(acts: [Act], from: Day, today: Day) -> Day? {
     == any act in acts { act.what is :discussed and from <= act.day <= today }
 
   last_day(acts, act => act.what is :discussed and from <= act.day <= today)
-}
-
-spec fn was_delivered(acts: [Act], page: Int) -> Bool {
-  any act in acts {
-    act.what is :delivered(span) and span.first <= page <= span.last
-  }
-}
-
-// Whether the page is one of the topic's, and `recall` is keeping it back.
-spec fn is_kept_back_by(acts: [Act], ledger: Ledger, page: Int, recall: Mark) -> Bool {
-  was_delivered(acts, page) and ledger.has_mark(page, recall) and recall.state is not :delivered
-}
-
-// Whether that withholds the topic, since nobody accepted it and no denial allows it.
-spec fn is_contested(acts: [Act], ledger: Ledger, page: Int, recall: Mark) -> Bool {
-  is_kept_back_by(acts, ledger, page, recall)
-    and recall.state is :recalled
-    and not any day: Day { motions.is_denied_on(acts, day) and recall.day <= day }
-}
-
-fn pages_delivered(acts: [Act], ledger: Ledger) -> Ledger {
-  claim every page: Int, mark: Mark {
-    result.has_mark(page, mark) == (ledger.has_mark(page, mark) and was_delivered(acts, page))
-  }
-
-  claim every page: Int {
-    result.has_in_hand(page) == (ledger.has_in_hand(page) and was_delivered(acts, page))
-  }
-
-  spans = acts.filter_map(act => if act.what is :delivered(span) { span } else { none })
-  ledger.within(spans)
 }
 
 // `acts` is all that has happened to one topic.
@@ -359,7 +282,8 @@ fn weigh(acts: [Act], ledger: Ledger, recalls: Recalls, due: Day, today: Day) ->
   }
 
   claim every day: Day {
-    if result.reason.status is :promised | :unanswered and lost_pages_on(acts, recalls, day) {
+    if result.reason.status is :promised | :unanswered
+        and holdings.lost_pages_on(acts, recalls, day) {
       day <= result.discuss_from
     }
   }
@@ -367,7 +291,7 @@ fn weigh(acts: [Act], ledger: Ledger, recalls: Recalls, due: Day, today: Day) ->
   claim if result.reason.status is :promised | :unanswered {
     result.discuss_from == result.deadline + 1
       or motions.is_sent_back_on(acts, result.discuss_from)
-      or lost_pages_on(acts, recalls, result.discuss_from)
+      or holdings.lost_pages_on(acts, recalls, result.discuss_from)
       or any act in acts { act.day == result.discuss_from and changes_topic(acts, act) }
   }
 
@@ -377,9 +301,9 @@ fn weigh(acts: [Act], ledger: Ledger, recalls: Recalls, due: Day, today: Day) ->
         and reopenings.finishes(answer)
         and reopenings.is_final(acts, answer) {
       result.discuss_from <= max(answer.day, result.deadline + 1)
-        or lost_pages_on(acts, recalls, result.discuss_from)
+        or holdings.lost_pages_on(acts, recalls, result.discuss_from)
         or motions.is_sent_back_on(acts, result.discuss_from)
-        or any act in acts { narrows(act) and act.day == result.discuss_from }
+        or any act in acts { scopes.narrows(act) and act.day == result.discuss_from }
     }
   }
 
@@ -391,7 +315,7 @@ fn weigh(acts: [Act], ledger: Ledger, recalls: Recalls, due: Day, today: Day) ->
     })
       or motions.is_sent_back_on(acts, result.discuss_from)
       or any page: Int, recall: Mark {
-        is_contested(acts, ledger, page, recall) and recall.day == result.discuss_from
+        holdings.is_contested(acts, ledger, page, recall) and recall.day == result.discuss_from
       }
   }
 
@@ -403,7 +327,7 @@ fn weigh(acts: [Act], ledger: Ledger, recalls: Recalls, due: Day, today: Day) ->
   }
 
   claim every page: Int, recall: Mark {
-    if result.reason.status is :withheld and is_contested(acts, ledger, page, recall) {
+    if result.reason.status is :withheld and holdings.is_contested(acts, ledger, page, recall) {
       recall.day <= result.discuss_from
     }
   }
@@ -419,7 +343,7 @@ fn weigh(acts: [Act], ledger: Ledger, recalls: Recalls, due: Day, today: Day) ->
   claim (result.reason.status is :withheld)
     == (not is_dropped
       and ((any act in acts { liftings.stands(acts, act) })
-        or any page: Int, recall: Mark { is_contested(acts, ledger, page, recall) }))
+        or any page: Int, recall: Mark { holdings.is_contested(acts, ledger, page, recall) }))
 
   // Otherwise a denial excuses it, whatever else has happened.
   claim (result.reason.status is :excused)
@@ -472,21 +396,22 @@ fn weigh(acts: [Act], ledger: Ledger, recalls: Recalls, due: Day, today: Day) ->
 
   // Its pages are those that were delivered for it, and that the ledger has in hand.
   claim every page: Int {
-    pages.covers(result.produced, page) == (ledger.has_in_hand(page) and was_delivered(acts, page))
+    pages.covers(result.produced, page)
+      == (ledger.has_in_hand(page) and holdings.was_delivered(acts, page))
   }
 
   claim every page: Int {
     pages.covers(result.recalled, page)
-      == any recall: Mark { is_kept_back_by(acts, ledger, page, recall) }
+      == any recall: Mark { holdings.is_kept_back_by(acts, ledger, page, recall) }
   }
 
   objections = liftings.standing_objections(acts)
-  own_pages = pages_delivered(acts, ledger)
+  own_pages = holdings.pages_delivered(acts, ledger)
   produced = own_pages.in_hand()
-  recalled_on = withholding_recall(acts, own_pages)
+  recalled_on = holdings.withholding_recall(acts, own_pages)
   prove if recalled_on is some(day) {
     any page: Int, recall: Mark {
-      is_contested(acts, ledger, page, recall) and recall.day == day
+      holdings.is_contested(acts, ledger, page, recall) and recall.day == day
     }
   }
 
@@ -519,7 +444,7 @@ fn weigh(acts: [Act], ledger: Ledger, recalls: Recalls, due: Day, today: Day) ->
     motion,
     comply_by,
     objections,
-    narrowing: acts.filter(act => gives_scope(act)).max_by(act => scope_rank(act)),
+    narrowing: acts.filter(act => scopes.gives_scope(act)).max_by(act => scopes.scope_rank(act)),
     produced,
     recalled: own_pages.kept_back(),
   }
@@ -711,7 +636,8 @@ pub proof fn idle_withdrawal_changes_nothing(
     liftings_stay(acts, act, more)
     reopenings_stay(acts, act, more)
     prove late_since(more, recalls, before.deadline) == late_since(acts, recalls, before.deadline)
-    has_contested_recall = withholding_recall(acts, pages_delivered(acts, ledger)) is not none
+    has_contested_recall =
+      holdings.withholding_recall(acts, holdings.pages_delivered(acts, ledger)) is not none
     reason_stays(
       acts,
       act,
@@ -722,8 +648,8 @@ pub proof fn idle_withdrawal_changes_nothing(
     )
   }
 
-  prove withholding_recall(more, pages_delivered(more, ledger))
-    == withholding_recall(acts, pages_delivered(acts, ledger))
+  prove holdings.withholding_recall(more, holdings.pages_delivered(more, ledger))
+    == holdings.withholding_recall(acts, holdings.pages_delivered(acts, ledger))
   prove after.objections == before.objections and after.produced == before.produced
   prove after.reason == before.reason
   prove after.deadline == before.deadline

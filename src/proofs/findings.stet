@@ -165,14 +165,14 @@ proof fn deliveries_match_entries(
   require every entry in entries { meaning.is_numbered(entry, facts.numbering) }
   require facts.numbering.places_page(stamp, page)
 
-  claim was_delivered(acts, page) == rules.responds_to(entries, topic, stamp)
+  claim holdings.was_delivered(acts, page) == rules.responds_to(entries, topic, stamp)
 
   prove every entry: Entry, about: Citation, span: Span {
     if entries.has(entry)
         and rules.covers(about, topic)
         and meaning.delivers(entry.event.value, about, span, facts.numbering)
         and span.first <= page <= span.last {
-      was_delivered(acts, page)
+      holdings.was_delivered(acts, page)
     }
   } by {
     prove facts.has(Fact {
@@ -232,8 +232,9 @@ proof fn delivery_days_match_entries(
 
 spec fn match_pages(acts: [Act], ledger: Ledger, entries: [Entry], topic: TopicName) -> Bool {
   every mark: Mark {
-    (any page: Int { was_delivered(acts, page) and ledger.has_mark(page, mark) })
-      == any stamp: Stamp { rules.has_page(entries, topic, stamp, mark) }
+    (any page: Int {
+      holdings.was_delivered(acts, page) and ledger.has_mark(page, mark)
+    }) == any stamp: Stamp { rules.has_page(entries, topic, stamp, mark) }
   }
 }
 
@@ -244,14 +245,14 @@ proof fn pages_match_entries(acts: [Act], facts: Facts, entries: [Entry], topic:
 
   prove every stamp: Stamp, page: Int {
     if facts.numbering.places_page(stamp, page) {
-      was_delivered(acts, page) == rules.responds_to(entries, topic, stamp)
+      holdings.was_delivered(acts, page) == rules.responds_to(entries, topic, stamp)
     }
   } by {
     deliveries_match_entries(acts, facts, entries, topic, stamp, page)
   }
 
   prove every page: Int {
-    if was_delivered(acts, page) {
+    if holdings.was_delivered(acts, page) {
       any stamp: Stamp { facts.numbering.places_page(stamp, page) }
     }
   } by {
@@ -270,7 +271,7 @@ proof fn pages_match_entries(acts: [Act], facts: Facts, entries: [Entry], topic:
 spec fn match_recalls(acts: [Act], recalls: Recalls, entries: [Entry], topic: TopicName) -> Bool {
   every day: Day {
     if rules.lost_pages_on(entries, topic, day) {
-      any last: Day { day <= last and lost_pages_on(acts, recalls, last) }
+      any last: Day { day <= last and holdings.lost_pages_on(acts, recalls, last) }
     }
   }
 }
@@ -293,7 +294,7 @@ proof fn recall_reaches_delivery(
     and meaning.day_of(entry) <= meaning.day_of(recall)
 
   claim any last: Day {
-    meaning.day_of(recall) <= last and lost_pages_on(acts, facts.recalls, last)
+    meaning.day_of(recall) <= last and holdings.lost_pages_on(acts, facts.recalls, last)
   }
 
   prove every about: Citation, span: Span, taken: Span {
@@ -303,7 +304,7 @@ proof fn recall_reaches_delivery(
         and taken.meets(span) {
       facts.recalls.last_of(span) is some(last)
         and meaning.day_of(recall) <= last
-        and lost_pages_on(acts, facts.recalls, last)
+        and holdings.lost_pages_on(acts, facts.recalls, last)
     }
   } by {
     prove facts.has(Fact {
@@ -328,7 +329,7 @@ proof fn recalls_match_entries(acts: [Act], facts: Facts, entries: [Entry], topi
         and rules.delivers_for(entry, topic, stamp)
         and meaning.day_of(entry) <= meaning.day_of(recall) {
       any last: Day {
-        meaning.day_of(recall) <= last and lost_pages_on(acts, facts.recalls, last)
+        meaning.day_of(recall) <= last and holdings.lost_pages_on(acts, facts.recalls, last)
       }
     }
   } by {
@@ -359,7 +360,7 @@ proof fn deadline_follows(
 spec fn withholds_on(acts: [Act], ledger: Ledger, day: Day) -> Bool {
   (any act in acts { liftings.stands(acts, act) and act.day == day })
     or any page: Int, recall: Mark {
-      is_contested(acts, ledger, page, recall) and recall.day == day
+      holdings.is_contested(acts, ledger, page, recall) and recall.day == day
     }
 }
 
@@ -401,7 +402,7 @@ proof fn withholding_follows(
   }
 
   prove every page: Int, recall: Mark {
-    if is_contested(acts, ledger, page, recall) { withholds_on(acts, ledger, recall.day) }
+    if holdings.is_contested(acts, ledger, page, recall) { withholds_on(acts, ledger, recall.day) }
   }
 
   prove if found.reason.status is :withheld {
@@ -542,7 +543,8 @@ proof fn has_pages_follows(
 ) {
   require match_pages(acts, ledger, entries, topic)
   require every page: Int {
-    pages.covers(produced, page) == (ledger.has_in_hand(page) and was_delivered(acts, page))
+    pages.covers(produced, page)
+      == (ledger.has_in_hand(page) and holdings.was_delivered(acts, page))
   }
 
   claim produced.is_empty() != any stamp: Stamp { rules.is_produced(entries, topic, stamp) }
@@ -700,7 +702,7 @@ proof fn page_follows(
   require facts.numbering.places_page(stamp, page)
 
   claim rules.is_produced(entries, topic, stamp)
-    == (facts.ledger.has_in_hand(page) and was_delivered(acts, page))
+    == (facts.ledger.has_in_hand(page) and holdings.was_delivered(acts, page))
 
   deliveries_match_entries(acts, facts, entries, topic, stamp, page)
 }
@@ -806,8 +808,8 @@ proof fn objections_stay(acts: [Act], act: Act, more: [Act]) {
 proof fn pages_stay(acts: [Act], act: Act, more: [Act], ledger: Ledger, recalls: Recalls) {
   require act.what is :withdrew(_) and more == acts + [act]
 
-  claim pages_delivered(more, ledger) == pages_delivered(acts, ledger)
-  claim last_lost_pages_on(more, recalls) == last_lost_pages_on(acts, recalls)
+  claim holdings.pages_delivered(more, ledger) == holdings.pages_delivered(acts, ledger)
+  claim holdings.last_lost_pages_on(more, recalls) == holdings.last_lost_pages_on(acts, recalls)
 }
 
 proof fn reason_stays(
@@ -830,7 +832,8 @@ proof fn reason_stays(
 proof fn dates_stay(acts: [Act], act: Act, more: [Act], due: Day, from: Day, today: Day) {
   require act.what is :withdrew(_) and more == acts + [act]
 
-  claim more.filter(other => gives_scope(other)) == acts.filter(other => gives_scope(other))
+  claim more.filter(other => scopes.gives_scope(other))
+    == acts.filter(other => scopes.gives_scope(other))
   claim deadline_from(more, due) == deadline_from(acts, due)
   claim last_discussion(more, from, today) == last_discussion(acts, from, today)
 }
@@ -876,7 +879,7 @@ proof fn parts_of_a_finding(
 ) {
   require found == weigh(acts, ledger, recalls, due, today)
 
-  spec own_pages = pages_delivered(acts, ledger)
+  spec own_pages = holdings.pages_delivered(acts, ledger)
   spec is_undisputed = found.reason is :agreement | :motion_denied
   claim found.objections == if is_undisputed { [] } else { liftings.standing_objections(acts) }
   claim found.produced == own_pages.in_hand() and found.recalled == own_pages.kept_back()
@@ -884,12 +887,12 @@ proof fn parts_of_a_finding(
     acts,
     liftings.standing_objections(acts),
     not found.produced.is_empty(),
-    withholding_recall(acts, own_pages) is not none,
+    holdings.withholding_recall(acts, own_pages) is not none,
   )
   claim found.deadline == deadline_from(acts, due)
   spec since = withheld_since(
     liftings.standing_objections(acts),
-    withholding_recall(acts, own_pages),
+    holdings.withholding_recall(acts, own_pages),
   ) else late_since(acts, recalls, found.deadline)
   claim if is_undisputed {
     found.discuss_from == found.deadline + 1 and found.discussed_on is none
