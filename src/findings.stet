@@ -2,7 +2,6 @@
 // not by the order in which it was entered.
 part proofs/findings
 
-import json { Json }
 import ./bates { Stamp }
 import ./calendar { Day }
 import ./docket { Entry }
@@ -13,49 +12,15 @@ import ./pages { Ledger, Mark, Span }
 import ./recalls { Recalls }
 import ./rules
 import ./sets { Code }
+import ./topic/discussions
 import ./topic/holdings
 import ./topic/liftings
 import ./topic/motions
 import ./topic/promises
 import ./topic/reopenings
 import ./topic/scopes
-import ./topic/timeline {
-  days_of, earlier_of, earliest_by_entry, first_from, has_between, is_next, last_day, next_days,
-}
-
-pub type Status = satisfied | promised | withheld | unanswered | dropped | excused
-pub Status is Json
-
-fn Status.is_owed(self) -> Bool { self is :promised | :withheld | :unanswered }
-
-pub table Reason   | status: Status {
-  agreement        | :dropped
-  objection        | :withheld
-  pages_recalled   | :withheld
-  motion_denied    | :excused
-  none_exist       | :satisfied
-  fully_produced   | :satisfied
-  partly_produced  | :promised
-  nothing_produced | :promised
-  will_produce     | :promised
-  no_response      | :unanswered
-}
-
-pub Reason is Json
-
-// How far a topic has come toward a motion, or through one. One that isn't open is closed.
-pub type Stage =
-  | closed
-  | not_yet_due
-  | needs_discussion
-  | ready
-  | before_court
-  | ordered
-  | order_overdue
-
-pub Stage is Json
-
-pub fn Stage.is_with_court(self) -> Bool { self is :before_court | :ordered | :order_overdue }
+import ./topic/stages { Stage }
+import ./topic/statuses { Reason }
 
 pub data TopicName { set: Text, request: Int, label: Code }
 
@@ -74,7 +39,7 @@ pub data Finding {
   recalled: List<Span>,
 }
 
-// A topic that's still open is a deficiency once it's late, or as soon as it's withheld or with
+// A topic that's owed is a deficiency once it's late, or as soon as it's withheld or with
 // the court.
 pub fn Finding.is_deficiency(self) -> Bool {
   @stage is :needs_discussion | :ready or @stage.is_with_court() or @reason.status is :withheld
@@ -89,142 +54,6 @@ fn is_about(fact: Fact, topic: TopicName) -> Bool {
   if fact.about.set != topic.set or fact.about.request != topic.request { return false }
   labels = fact.about.topics else return true
   labels.has(topic.label)
-}
-
-spec fn changes_topic(acts: [Act], act: Act) -> Bool {
-  liftings.lifts(acts, act)
-    or reopenings.is_current_reopening(acts, act)
-    or reopenings.finishes_anew(acts, act)
-    or scopes.narrows(act)
-}
-
-fn reason_from(
-  acts: [Act],
-  objections: [Act],
-  has_pages: Bool,
-  has_contested_recall: Bool,
-) -> Reason {
-  spec is_dropped = any act in acts { act.what is :dropped }
-  claim (result.status is :dropped) == is_dropped
-  claim (result is :objection) == (not is_dropped and not objections.is_empty())
-  claim if result is :none_exist {
-    any act in acts { act.what is :none_exist and reopenings.is_final(acts, act) }
-  }
-
-  claim (result.status is :withheld)
-    == (not is_dropped and (not objections.is_empty() or has_contested_recall))
-  claim (result.status is :excused)
-    == (result.status is not :dropped | :withheld and motions.is_denied(acts))
-  claim if result.status is not :dropped | :withheld | :excused {
-    (result.status is :satisfied) == any act in acts {
-      reopenings.is_final(acts, act)
-        and (act.what is :none_exist or (act.what is :completed and has_pages))
-    }
-  }
-
-  claim if result.status is not :dropped | :withheld | :excused {
-    (result.status is :unanswered)
-      == (not has_pages and not any act in acts {
-        (reopenings.finishes(act) and reopenings.is_final(acts, act)) or act.what is :promised(_)
-      })
-  }
-
-  if acts.any(act => act.what is :dropped) { return :agreement }
-  if not objections.is_empty() { return :objection }
-  if has_contested_recall { return :pages_recalled }
-  if motions.denied_on(acts) is not none { return :motion_denied }
-
-  reopened_on = reopenings.last_day_that_can_reopen(acts)
-  prove every act in acts {
-    reopenings.is_final(acts, act) == reopenings.is_last_word(act.day, reopened_on)
-  }
-
-  if reopenings.is_last_word(last_day(acts, act => act.what is :none_exist), reopened_on) {
-    return :none_exist
-  }
-
-  if reopenings.is_last_word(last_day(acts, act => act.what is :completed), reopened_on) {
-    return if has_pages { :fully_produced } else { :nothing_produced }
-  }
-
-  if has_pages { return :partly_produced }
-  if acts.any(act => act.what is :promised(_)) { :will_produce } else { :no_response }
-}
-
-fn deadline_from(acts: [Act], due: Day) -> Day {
-  claim result >= due
-  claim every act in acts {
-    if act.what is :extended(until) { result >= until }
-  }
-
-  claim result == due or any act in acts { act.what == :extended(result) }
-
-  var deadline = due
-  for act in acts {
-    if act.what is :extended(until) { deadline = max(deadline, until) }
-  }
-
-  deadline
-}
-
-// The day on which the topic came to be withheld as it is now, or none if it isn't.
-fn withheld_since(objections: [Act], recalled_on: Day?) -> Day? {
-  claim (result is none) == (objections.is_empty() and recalled_on is none)
-  claim if result is some(since) {
-    every act in objections { act.day <= since }
-  }
-
-  claim if recalled_on is some(day) { result is some(since) and day <= since }
-
-  var days = objections.map(act => act.day)
-  if recalled_on is some(day) { days.push(day) }
-  days.max()
-}
-
-// The first day on which a topic that isn't withheld was late as it is now.
-fn late_since(acts: [Act], recalls: Recalls, deadline: Day) -> Day {
-  claim result > deadline
-  claim if holdings.last_lost_pages_on(acts, recalls) is some(day) { day <= result }
-  claim every act in acts {
-    if changes_topic(acts, act) { act.day <= result }
-  }
-
-  claim result == deadline + 1
-    or holdings.last_lost_pages_on(acts, recalls) == result
-    or any act in acts { act.day == result and changes_topic(acts, act) }
-
-  var days: List<Day> = [deadline + 1]
-  if liftings.lifting_days(acts).max() is some(day) { days.push(day) }
-  if last_day(acts, act => scopes.gives_scope(act)) is some(day) { days.push(day) }
-  if holdings.last_lost_pages_on(acts, recalls) is some(day) { days.push(day) }
-  if reopenings.finished_or_reopened_on(acts) is some(day) { days.push(day) }
-  days.max() else panic("it has the deadline")
-}
-
-// The deadline's own day is still in time, and so is the day to comply by.
-fn stage_of(
-  status: Status,
-  motion: Int?,
-  comply_by: Day?,
-  deadline: Day,
-  is_discussed: Bool,
-  today: Day,
-) -> Stage {
-  if not status.is_owed() { return :closed }
-  if motion is not none { return :before_court }
-  if comply_by is some(day) {
-    return if today <= day { :ordered } else { :order_overdue }
-  }
-
-  if today <= deadline { return :not_yet_due }
-  if is_discussed { :ready } else { :needs_discussion }
-}
-
-fn last_discussion(acts: [Act], from: Day, today: Day) -> Day? {
-  claim (result is not none)
-    == any act in acts { act.what is :discussed and from <= act.day <= today }
-
-  last_day(acts, act => act.what is :discussed and from <= act.day <= today)
 }
 
 // `acts` is all that has happened to one topic.
@@ -277,7 +106,7 @@ fn weigh(acts: [Act], ledger: Ledger, recalls: Recalls, due: Day, today: Day) ->
   // it. Nothing else puts that day off.
   claim if result.reason.status is :promised | :unanswered {
     result.discuss_from > result.deadline and every act in acts {
-      if changes_topic(acts, act) { act.day <= result.discuss_from }
+      if discussions.changes_topic(acts, act) { act.day <= result.discuss_from }
     }
   }
 
@@ -292,7 +121,9 @@ fn weigh(acts: [Act], ledger: Ledger, recalls: Recalls, due: Day, today: Day) ->
     result.discuss_from == result.deadline + 1
       or motions.is_sent_back_on(acts, result.discuss_from)
       or holdings.lost_pages_on(acts, recalls, result.discuss_from)
-      or any act in acts { act.day == result.discuss_from and changes_topic(acts, act) }
+      or any act in acts {
+        act.day == result.discuss_from and discussions.changes_topic(acts, act)
+      }
   }
 
   // So once it has been called finished, and that stands, no later answer can put a motion off.
@@ -415,21 +246,22 @@ fn weigh(acts: [Act], ledger: Ledger, recalls: Recalls, due: Day, today: Day) ->
     }
   }
 
-  reason = reason_from(
+  reason = statuses.reason_from(
     acts,
     objections,
     has_pages: not produced.is_empty(),
     has_contested_recall: recalled_on is not none,
   )
 
-  deadline = deadline_from(acts, due)
-  since = withheld_since(objections, recalled_on) else late_since(acts, recalls, deadline)
+  deadline = stages.deadline_from(acts, due)
+  since = discussions.withheld_since(objections, recalled_on)
+    else discussions.late_since(acts, recalls, deadline)
   discuss_from = max(since, motions.last_sent_back(acts) else since)
-  discussed_on = last_discussion(acts, discuss_from, today)
+  discussed_on = discussions.last_discussion(acts, discuss_from, today)
   (motion, comply_by) = (motions.pending(acts), motions.comply_by(acts))
   finding = Finding {
     reason,
-    stage: stage_of(
+    stage: stages.stage_of(
       reason.status,
       motion,
       comply_by,
@@ -635,7 +467,8 @@ pub proof fn idle_withdrawal_changes_nothing(
     objections_stay(acts, act, more)
     liftings_stay(acts, act, more)
     reopenings_stay(acts, act, more)
-    prove late_since(more, recalls, before.deadline) == late_since(acts, recalls, before.deadline)
+    prove discussions.late_since(more, recalls, before.deadline)
+      == discussions.late_since(acts, recalls, before.deadline)
     has_contested_recall =
       holdings.withholding_recall(acts, holdings.pages_delivered(acts, ledger)) is not none
     reason_stays(

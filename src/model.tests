@@ -7,8 +7,9 @@ import ./events {
   Acceptance, Answer, Citation, Delivery, Discussion, Event, Extension, Ground, Motion, Narrowing,
   Objection, Production, Recall, RequestName, Response, Ruling, Withdrawal,
 }
-import ./findings { Reason, Stage, Status }
 import ./sets
+import ./topic/stages { Stage }
+import ./topic/statuses { Reason, Status }
 
 // With so few of each, entries often meet.
 pub type FewDays = Int where 0 <= it <= 5

@@ -12,10 +12,12 @@ import ./cases { Case }
 import ./docket { Entry }
 import ./events { Event, Ground }
 import ./facts { Facts }
-import ./findings { Finding, Reason, Stage, Status, TopicName }
+import ./findings { Finding, TopicName }
 import ./requests { Number, Request, Topic }
 import ./rules
 import ./sets { Code, RequestSet, Side }
+import ./topic/stages { Stage }
+import ./topic/statuses { Reason, Status }
 
 pub fn add_routes(edit router: http.Router<Person>) {
   // A case that's at all of its limits takes some seconds, and a few hundred MB.

@@ -6,9 +6,11 @@ import ./calendar { Day }
 import ./docket { Entry }
 import ./events { Citation }
 import ./facts { Decision, Order, What }
-import ./findings { Stage, Status, TopicName }
+import ./findings { TopicName }
 import ./meaning { day_of, governs, lists_page, says }
 import ./pages { Mark }
+import ./topic/stages { Stage }
+import ./topic/statuses { Status }
 
 pub spec fn covers(about: Citation, topic: TopicName) -> Bool {
   about.set == topic.set

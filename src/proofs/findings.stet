@@ -822,8 +822,8 @@ proof fn reason_stays(
 ) {
   require lifts_nothing(acts, act) and more == acts + [act]
 
-  claim reason_from(more, objections, has_pages, has_contested_recall)
-    == reason_from(acts, objections, has_pages, has_contested_recall)
+  claim statuses.reason_from(more, objections, has_pages, has_contested_recall)
+    == statuses.reason_from(acts, objections, has_pages, has_contested_recall)
 
   rulings_stay(acts, act, more)
   reopenings_stay(acts, act, more)
@@ -834,8 +834,9 @@ proof fn dates_stay(acts: [Act], act: Act, more: [Act], due: Day, from: Day, tod
 
   claim more.filter(other => scopes.gives_scope(other))
     == acts.filter(other => scopes.gives_scope(other))
-  claim deadline_from(more, due) == deadline_from(acts, due)
-  claim last_discussion(more, from, today) == last_discussion(acts, from, today)
+  claim stages.deadline_from(more, due) == stages.deadline_from(acts, due)
+  claim discussions.last_discussion(more, from, today)
+    == discussions.last_discussion(acts, from, today)
 }
 
 proof fn idle_without_moot_liftings(acts: [Act], act: Act, kept: [Act]) {
@@ -883,27 +884,27 @@ proof fn parts_of_a_finding(
   spec is_undisputed = found.reason is :agreement | :motion_denied
   claim found.objections == if is_undisputed { [] } else { liftings.standing_objections(acts) }
   claim found.produced == own_pages.in_hand() and found.recalled == own_pages.kept_back()
-  claim found.reason == reason_from(
+  claim found.reason == statuses.reason_from(
     acts,
     liftings.standing_objections(acts),
     not found.produced.is_empty(),
     holdings.withholding_recall(acts, own_pages) is not none,
   )
-  claim found.deadline == deadline_from(acts, due)
-  spec since = withheld_since(
+  claim found.deadline == stages.deadline_from(acts, due)
+  spec since = discussions.withheld_since(
     liftings.standing_objections(acts),
     holdings.withholding_recall(acts, own_pages),
-  ) else late_since(acts, recalls, found.deadline)
+  ) else discussions.late_since(acts, recalls, found.deadline)
   claim if is_undisputed {
     found.discuss_from == found.deadline + 1 and found.discussed_on is none
   } else {
     found.discuss_from == max(since, motions.last_sent_back(acts) else since)
-      and found.discussed_on == last_discussion(acts, found.discuss_from, today)
+      and found.discussed_on == discussions.last_discussion(acts, found.discuss_from, today)
   }
 
   claim found.motion == motions.pending(acts) and found.comply_by == motions.comply_by(acts)
   claim found.promised_by == promises.promised_by(acts)
-  claim found.stage == stage_of(
+  claim found.stage == stages.stage_of(
     found.reason.status,
     found.motion,
     found.comply_by,

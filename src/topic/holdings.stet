@@ -5,34 +5,6 @@ import ../pages { Ledger, Mark }
 import ../recalls { Recalls }
 import ./motions
 
-// The day of the latest recall that withholds the topic. A denial allows those made by then.
-pub fn withholding_recall(acts: [Act], own_pages: Ledger) -> Day? {
-  day = try own_pages.last_contested_recall()
-  if motions.denied_on(acts) is some(denied) and day <= denied { none } else { day }
-}
-
-// Whether `day` is when one of the topic's deliveries last had pages recalled, since it was made.
-pub spec fn lost_pages_on(acts: [Act], recalls: Recalls, day: Day) -> Bool {
-  any act in acts {
-    act.what is :delivered(span) and recalls.last_of(span) == day and act.day <= day
-  }
-}
-
-pub fn last_lost_pages_on(acts: [Act], recalls: Recalls) -> Day? {
-  claim if result is some(day) { lost_pages_on(acts, recalls, day) }
-  claim every day: Day {
-    if lost_pages_on(acts, recalls, day) { result is some(last) and day <= last }
-  }
-
-  days = acts.filter_map(act => {
-    :delivered(span) = act.what else return none
-    day = try recalls.last_of(span)
-    if act.day <= day { day } else { none }
-  })
-
-  days.max()
-}
-
 pub spec fn was_delivered(acts: [Act], page: Int) -> Bool {
   any act in acts {
     act.what is :delivered(span) and span.first <= page <= span.last
@@ -62,4 +34,32 @@ pub fn pages_delivered(acts: [Act], ledger: Ledger) -> Ledger {
 
   spans = acts.filter_map(act => if act.what is :delivered(span) { span } else { none })
   ledger.within(spans)
+}
+
+// The day of the latest recall that withholds the topic. A denial allows those made by then.
+pub fn withholding_recall(acts: [Act], own_pages: Ledger) -> Day? {
+  day = try own_pages.last_contested_recall()
+  if motions.denied_on(acts) is some(denied) and day <= denied { none } else { day }
+}
+
+// Whether `day` is when one of the topic's deliveries last had pages recalled, since it was made.
+pub spec fn lost_pages_on(acts: [Act], recalls: Recalls, day: Day) -> Bool {
+  any act in acts {
+    act.what is :delivered(span) and recalls.last_of(span) == day and act.day <= day
+  }
+}
+
+pub fn last_lost_pages_on(acts: [Act], recalls: Recalls) -> Day? {
+  claim if result is some(day) { lost_pages_on(acts, recalls, day) }
+  claim every day: Day {
+    if lost_pages_on(acts, recalls, day) { result is some(last) and day <= last }
+  }
+
+  days = acts.filter_map(act => {
+    :delivered(span) = act.what else return none
+    day = try recalls.last_of(span)
+    if act.day <= day { day } else { none }
+  })
+
+  days.max()
 }

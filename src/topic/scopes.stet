@@ -2,6 +2,14 @@
 import ../calendar { Day }
 import ../facts { Act }
 
+pub spec fn narrows(act: Act) -> Bool {
+  match act.what {
+    :narrowed | :settled => true
+    :ruled(_, :granted(order)) => order.has_scope
+    else => false
+  }
+}
+
 // A grant's scope counts as a narrowing's does.
 pub fn gives_scope(act: Act) -> Bool {
   act.what is :narrowed | :settled or (act.what is :ruled(_, :granted(order)) and order.has_scope)
@@ -12,12 +20,4 @@ pub fn gives_scope(act: Act) -> Bool {
 pub fn scope_rank(act: Act) -> (Day, Bool, Day, Int) {
   :ruled(_, :granted(order)) = act.what else return (act.day, false, 0, act.entry)
   (act.day, true, order.comply_by, act.entry)
-}
-
-pub spec fn narrows(act: Act) -> Bool {
-  match act.what {
-    :narrowed | :settled => true
-    :ruled(_, :granted(order)) => order.has_scope
-    else => false
-  }
 }
