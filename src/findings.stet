@@ -1,6 +1,6 @@
 // The rules that say where one topic stands. They go by the day on which each thing happened, and
 // not by the order in which it was entered.
-part proofs/findings
+part proofs/acts, proofs/findings, proofs/idle_withdrawals, proofs/stray_facts
 
 import ./bates { Stamp }
 import ./calendar { Day }
@@ -303,222 +303,4 @@ pub fn assess(
   acts = facts.filter(fact => is_about(fact, topic)).map(fact => fact.act)
   prove acts == cited
   weigh(motions.without_stray_rulings(acts), ledger, recalls, due, today)
-}
-
-// What a topic's finding says about the entries that its facts came from.
-pub proof fn finding_follows_the_docket(
-  entries: [Entry],
-  facts: Facts,
-  topic: TopicName,
-  due: Day,
-  today: Day,
-  found: Finding,
-) {
-  require facts.are_from(entries)
-  require found
-    == assess(topic, facts.about(topic.set, topic.request), facts.ledger, facts.recalls, due, today)
-
-  // Nothing is ready before its deadline and a discussion that counts.
-  claim if found.stage is :ready { rules.is_ripe(entries, topic, due, today) }
-
-  // An extension moves only the requests that it names, and only later.
-  claim rules.is_deadline(entries, topic, due, found.deadline)
-
-  // An objection withholds just the topics that it cites, and a recall those that had its pages.
-  claim (found.reason.status is :withheld) == rules.is_withheld(entries, topic)
-
-  // A narrowing to a scope only ends an objection's withholding if it says `settles`, cites the
-  // topic, and isn't from an earlier day.
-  claim if rules.has_unyielded_objection(entries, topic) { found.reason.status is :withheld } by {
-    unyielded_objection_withholds(entries, topic)
-  }
-
-  // Only its own acceptance, or its pages coming back, ends a recall's withholding.
-  claim if rules.has_contested_page(entries, topic) and not rules.is_dropped(entries, topic) {
-    found.reason.status is :withheld
-  } by {
-    contested_page_withholds(facts, entries, topic)
-  }
-
-  // A page counts just if it was delivered for the topic, and no recall is keeping it back.
-  claim every stamp: Stamp, page: Int {
-    if facts.numbering.places_page(stamp, page) {
-      pages.covers(found.produced, page) == rules.is_produced(entries, topic, stamp)
-    }
-  }
-
-  // So a recalled page doesn't, unless it was delivered again.
-  claim every stamp: Stamp, page: Int {
-    if facts.numbering.places_page(stamp, page) and rules.is_kept_back(entries, stamp) {
-      not pages.covers(found.produced, page)
-    }
-  } by {
-    recalled_is_not_produced(entries, topic, stamp)
-  }
-
-  // All that's owed stays open, and is a deficiency once it's late.
-  claim (found.stage is not :closed) == rules.is_owed(entries, topic)
-  claim found.is_deficiency() == rules.is_deficient(entries, topic, due, today)
-
-  // Nothing that's owed is called satisfied, dropped or excused, and nothing that's late not yet
-  // due.
-  claim (found.reason.status is :dropped) == rules.is_dropped(entries, topic)
-  claim (found.reason.status is :excused) == rules.is_excused(entries, topic)
-  claim (found.reason.status is :satisfied | :dropped | :excused) != rules.is_owed(entries, topic)
-  claim (found.stage is :not_yet_due)
-    == (rules.is_owed(entries, topic)
-      and not rules.is_late(entries, topic, due, today)
-      and not rules.is_with_court(entries, topic))
-
-  // Its motion, its day to comply by and its stage with the court go by the rulings that cover it.
-  claim rules.are_proceedings(entries, topic, found.motion, found.comply_by)
-  claim found.stage is :closed or rules.is_court_stage(entries, topic, today, found.stage)
-
-  // Once a motion is granted, it stays on the list until it's called finished, dropped or denied.
-  claim found.is_deficiency() or rules.are_grants_discharged(entries, topic)
-
-  // It shows no promised day from before it last went from finished to open.
-  claim rules.is_promised_by(entries, topic, found.promised_by)
-
-  // No topic is satisfied by an answer from before an objection that withheld it was lifted.
-  claim if found.reason.status is :satisfied { rules.is_answered_in_full(entries, topic) }
-
-  // Nor does one say that nothing exists, if pages have come for it since that was last said.
-  claim if found.reason is :none_exist { rules.is_disclaimed_since_its_pages(entries, topic) }
-
-  cited = facts.about(topic.set, topic.request)
-    .filter(fact => rules.covers(fact.about, topic))
-    .map(fact => fact.act)
-  acts = cited.filter(act => not motions.is_stray(cited, act))
-  prove found == weigh(acts, facts.ledger, facts.recalls, due, today)
-  acts_are_cited(acts, cited, facts, topic)
-  acts_match_entries(acts, facts, entries, topic)
-  delivery_days_match_entries(acts, facts, entries, topic)
-  pages_match_entries(acts, facts, entries, topic)
-  deadline_follows(acts, facts.ledger, facts.recalls, entries, topic, due, today, found)
-  withholding_follows(acts, facts.ledger, facts.recalls, entries, topic, due, today, found)
-  owing_follows(acts, facts.ledger, facts.recalls, entries, topic, due, today, found)
-  proceedings_follow(acts, facts.ledger, facts.recalls, entries, topic, due, today, found)
-  promises_match_entries(acts, entries, topic, found.promised_by)
-  if not found.is_deficiency() {
-    discharge_follows(acts, facts.ledger, facts.recalls, entries, topic, due, today, found)
-  }
-
-  if found.reason.status is :satisfied {
-    satisfaction_follows(acts, facts.ledger, facts.recalls, entries, topic, due, today, found)
-  }
-
-  if found.stage is :ready {
-    recalls_match_entries(acts, facts, entries, topic)
-    readiness_follows(acts, facts.ledger, facts.recalls, entries, topic, due, today, found)
-  }
-
-  prove every stamp: Stamp, page: Int {
-    if facts.numbering.places_page(stamp, page) {
-      pages.covers(found.produced, page) == rules.is_produced(entries, topic, stamp)
-    }
-  } by {
-    page_follows(acts, facts, entries, topic, stamp, page)
-  }
-}
-
-// Whether `act` withdraws an objection that wasn't withholding the topic, or was already lifted.
-spec fn lifts_nothing(acts: [Act], act: Act) -> Bool {
-  act.what is :withdrew(id) and every objection in acts {
-    if objection.what is :objected and objection.entry == id {
-      motions.is_granted_between(acts, objection.day, act.day) or any earlier in acts {
-        liftings.gives_up(earlier, objection) and earlier.day <= act.day
-      }
-    }
-  }
-}
-
-// Such a withdrawal changes no part of the topic's finding. Nor does any, if the topic was dropped
-// or a denial is in force, except that one from before then may have ended its promised day.
-pub proof fn idle_withdrawal_changes_nothing(
-  acts: [Act],
-  act: Act,
-  more: [Act],
-  ledger: Ledger,
-  recalls: Recalls,
-  due: Day,
-  today: Day,
-) {
-  require act.what is :withdrew(_) and more == acts + [act]
-  require lifts_nothing(acts, act)
-    or motions.is_denied(acts)
-    or any other in acts { other.what is :dropped }
-
-  claim if weigh(acts, ledger, recalls, due, today) returns found {
-    next = weigh(more, ledger, recalls, due, today)
-    Finding { ..next, promised_by: found.promised_by } == found
-      and (next == found or not (lifts_nothing(acts, act) or promises.is_moot(acts, act)))
-  }
-
-  (after, before) =
-    (weigh(more, ledger, recalls, due, today), weigh(acts, ledger, recalls, due, today))
-  parts_of_a_finding(more, ledger, recalls, due, today, after)
-  parts_of_a_finding(acts, ledger, recalls, due, today, before)
-  rulings_stay(acts, act, more)
-  pages_stay(acts, act, more, ledger, recalls)
-  dates_stay(acts, act, more, due, before.discuss_from, today)
-  if lifts_nothing(acts, act) or promises.is_moot(acts, act) { promise_stays(acts, act, more) }
-  if lifts_nothing(acts, act) {
-    objections_stay(acts, act, more)
-    liftings_stay(acts, act, more)
-    reopenings_stay(acts, act, more)
-    prove discussions.late_since(more, recalls, before.deadline)
-      == discussions.late_since(acts, recalls, before.deadline)
-    has_contested_recall =
-      holdings.withholding_recall(acts, holdings.pages_delivered(acts, ledger)) is not none
-    reason_stays(
-      acts,
-      act,
-      more,
-      before.objections,
-      not before.produced.is_empty(),
-      has_contested_recall,
-    )
-  }
-
-  prove holdings.withholding_recall(more, holdings.pages_delivered(more, ledger))
-    == holdings.withholding_recall(acts, holdings.pages_delivered(acts, ledger))
-  prove after.objections == before.objections and after.produced == before.produced
-  prove after.reason == before.reason
-  prove after.deadline == before.deadline
-  prove after.discuss_from == before.discuss_from by { cases lifts_nothing(acts, act) }
-
-  prove after.discussed_on == before.discussed_on
-  prove after.narrowing == before.narrowing
-}
-
-// A fact that doesn't cite the topic changes no part of its finding. Nor does a ruling that does,
-// unless its motion does too.
-pub proof fn stray_fact_changes_nothing(
-  topic: TopicName,
-  facts: [Fact],
-  fact: Fact,
-  more: [Fact],
-  ledger: Ledger,
-  recalls: Recalls,
-  due: Day,
-  today: Day,
-) {
-  require more == facts + [fact]
-  require not rules.covers(fact.about, topic)
-    or (fact.act.what is :ruled(id, _) and not any motion in facts {
-      motion.act.what is :moved and motion.act.entry == id and rules.covers(motion.about, topic)
-    })
-
-  claim if assess(topic, facts, ledger, recalls, due, today) returns found {
-    assess(topic, more, ledger, recalls, due, today) == found
-  }
-
-  before = facts.filter(other => rules.covers(other.about, topic)).map(other => other.act)
-  after = more.filter(other => rules.covers(other.about, topic)).map(other => other.act)
-  if rules.covers(fact.about, topic) {
-    stray_ruling_is_left_out(before, fact.act, after)
-  } else {
-    prove after == before
-  }
 }
