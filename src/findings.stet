@@ -300,7 +300,7 @@ pub fn assess(
   claim result
     == weigh(cited.filter(act => not motions.is_stray(cited, act)), ledger, recalls, due, today)
 
-  acts = facts.filter(fact => is_about(fact, topic)).map(fact => fact.act)
+  acts = facts.filter_map(fact => if is_about(fact, topic) { fact.act } else { none })
   prove acts == cited
   weigh(motions.without_stray_rulings(acts), ledger, recalls, due, today)
 }

@@ -35,14 +35,6 @@ pub fn first_from(sorted: [Day], first: Day) -> Day? {
   sorted.get(sorted.partition_point(day => day < first))
 }
 
-pub fn has_between(sorted: [Day], first: Day, last: Day) -> Bool {
-  claim if sorted.is_sorted() {
-    result == any day in sorted { first <= day <= last }
-  }
-
-  first_from(sorted, first) is some(next) and next <= last
-}
-
 pub spec fn is_next(starts: [Day], days: [Day], day: Day) -> Bool {
   days.has(day) and any start in starts {
     start < day and not any other in days { start < other < day }
