@@ -28,12 +28,12 @@ pub data Finding {
   reason: Reason,
   stage: Stage,
   deadline: Day,
-  discuss_from: Day,   // An earlier discussion doesn't count.
+  discuss_from: Day?,  // An earlier discussion doesn't count. It's none unless the topic is owed.
   discussed_on: Day?,  // The latest that does
   promised_by: Day?,
-  motion: Int?,     // The first that's pending
-  comply_by: Day?,  // From the grant that's in force
-  objections: List<Act>,
+  motion: Int?,           // The first that's pending
+  comply_by: Day?,        // From the grant that's in force
+  objections: List<Act>,  // Those that withhold it
   narrowing: Act?,
   produced: List<Span>,
   recalled: List<Span>,
@@ -43,11 +43,6 @@ pub data Finding {
 // the court.
 pub fn Finding.is_deficiency(self) -> Bool {
   @stage is :needs_discussion | :ready or @stage.is_with_court() or @reason.status is :withheld
-}
-
-// No objection withholds a topic that was dropped or excused, and there's nothing to discuss.
-fn Finding.without_dispute(take self) -> Finding {
-  Finding { ..self, objections: [], discuss_from: @deadline + 1, discussed_on: none }
 }
 
 fn is_about(fact: Fact, topic: TopicName) -> Bool {
@@ -82,48 +77,43 @@ fn weigh(acts: [Act], ledger: Ledger, recalls: Recalls, due: Day, today: Day) ->
     }
   }
 
+  // Only a topic that's owed shows a day to discuss from.
+  claim (result.discuss_from is not none) == (result.stage is not :closed)
+  spec from = result.discuss_from else result.deadline
   claim if result.stage is :ready {
-    any talk in acts {
-      talk.what is :discussed and result.discuss_from <= talk.day <= today
-    }
+    any talk in acts { talk.what is :discussed and from <= talk.day <= today }
   }
 
   // Nor is one kept waiting, once there has been a discussion from the day that's shown.
   claim if result.stage is :needs_discussion {
-    not any talk in acts {
-      talk.what is :discussed and result.discuss_from <= talk.day <= today
-    }
+    not any talk in acts { talk.what is :discussed and from <= talk.day <= today }
   }
 
   // No discussion counts that's from before a motion was sent back.
   claim every day: Day {
-    if result.stage is not :closed and motions.is_sent_back_on(acts, day) {
-      day <= result.discuss_from
-    }
+    if result.stage is not :closed and motions.is_sent_back_on(acts, day) { day <= from }
   }
 
   // A topic that's owed and not withheld needs a discussion after its deadline and each change to
   // it. Nothing else puts that day off.
   claim if result.reason.status is :promised | :unanswered {
-    result.discuss_from > result.deadline and every act in acts {
-      if discussions.changes_topic(acts, act) { act.day <= result.discuss_from }
+    from > result.deadline and every act in acts {
+      if discussions.changes_topic(acts, act) { act.day <= from }
     }
   }
 
   claim every day: Day {
     if result.reason.status is :promised | :unanswered
         and holdings.lost_pages_on(acts, recalls, day) {
-      day <= result.discuss_from
+      day <= from
     }
   }
 
   claim if result.reason.status is :promised | :unanswered {
-    result.discuss_from == result.deadline + 1
-      or motions.is_sent_back_on(acts, result.discuss_from)
-      or holdings.lost_pages_on(acts, recalls, result.discuss_from)
-      or any act in acts {
-        act.day == result.discuss_from and discussions.changes_topic(acts, act)
-      }
+    from == result.deadline + 1
+      or motions.is_sent_back_on(acts, from)
+      or holdings.lost_pages_on(acts, recalls, from)
+      or any act in acts { act.day == from and discussions.changes_topic(acts, act) }
   }
 
   // So once it has been called finished, and that stands, no later answer can put a motion off.
@@ -131,35 +121,31 @@ fn weigh(acts: [Act], ledger: Ledger, recalls: Recalls, due: Day, today: Day) ->
     if result.reason.status is :promised | :unanswered
         and reopenings.finishes(answer)
         and reopenings.is_final(acts, answer) {
-      result.discuss_from <= max(answer.day, result.deadline + 1)
-        or holdings.lost_pages_on(acts, recalls, result.discuss_from)
-        or motions.is_sent_back_on(acts, result.discuss_from)
-        or any act in acts { scopes.narrows(act) and act.day == result.discuss_from }
+      from <= max(answer.day, result.deadline + 1)
+        or holdings.lost_pages_on(acts, recalls, from)
+        or motions.is_sent_back_on(acts, from)
+        or any act in acts { scopes.narrows(act) and act.day == from }
     }
   }
 
   // For one that's withheld, that day is only set by a motion that was sent back, and by
   // what still withholds it.
   claim if result.reason.status is :withheld {
-    (any act in acts {
-      liftings.stands(acts, act) and act.day == result.discuss_from
-    })
-      or motions.is_sent_back_on(acts, result.discuss_from)
+    (any act in acts { liftings.stands(acts, act) and act.day == from })
+      or motions.is_sent_back_on(acts, from)
       or any page: Int, recall: Mark {
-        holdings.is_contested(acts, ledger, page, recall) and recall.day == result.discuss_from
+        holdings.is_contested(acts, ledger, page, recall) and recall.day == from
       }
   }
 
   // No discussion counts that's earlier than a standing objection or a contested recall.
   claim every act in acts {
-    if result.reason.status is :withheld and liftings.stands(acts, act) {
-      act.day <= result.discuss_from
-    }
+    if result.reason.status is :withheld and liftings.stands(acts, act) { act.day <= from }
   }
 
   claim every page: Int, recall: Mark {
     if result.reason.status is :withheld and holdings.is_contested(acts, ledger, page, recall) {
-      recall.day <= result.discuss_from
+      recall.day <= from
     }
   }
 
@@ -254,12 +240,15 @@ fn weigh(acts: [Act], ledger: Ledger, recalls: Recalls, due: Day, today: Day) ->
   )
 
   deadline = stages.deadline_from(acts, due)
-  since = discussions.withheld_since(objections, recalled_on)
-    else discussions.late_since(acts, recalls, deadline)
-  discuss_from = max(since, motions.last_sent_back(acts) else since)
-  discussed_on = discussions.last_discussion(acts, discuss_from, today)
+  discuss_from = discussions.discuss_from(acts, objections, recalled_on, recalls, deadline)
+  discussed_on = if reason.status is :dropped | :excused {
+    none
+  } else {
+    discussions.last_discussion(acts, discuss_from, today)
+  }
+
   (motion, comply_by) = (motions.pending(acts), motions.comply_by(acts))
-  finding = Finding {
+  Finding {
     reason,
     stage: stages.stage_of(
       reason.status,
@@ -270,18 +259,16 @@ fn weigh(acts: [Act], ledger: Ledger, recalls: Recalls, due: Day, today: Day) ->
       today,
     ),
     deadline,
-    discuss_from,
+    discuss_from: if reason.status.is_owed() { discuss_from } else { none },
     discussed_on,
     promised_by: promises.promised_by(acts),
     motion,
     comply_by,
-    objections,
-    narrowing: acts.filter(act => scopes.gives_scope(act)).max_by(act => scopes.scope_rank(act)),
+    objections: if reason is :objection { objections } else { [] },
+    narrowing: scopes.shown(acts),
     produced,
     recalled: own_pages.kept_back(),
   }
-
-  if reason is :agreement | :motion_denied { finding.without_dispute() } else { finding }
 }
 
 // `due` is the day that the case's rules give the topic's set.

@@ -131,17 +131,16 @@ spec fn TopicView.shows(self, topic: Topic, finding: Finding) -> Bool {
     and @motion == finding.motion
     and @promised_by.map(date => Int(date.day_number())) == finding.promised_by
     and @comply_by.map(date => Int(date.day_number())) == finding.comply_by
-    and match @stage {
-      :closed => true
-      :before_court | :ordered | :order_overdue => @discuss_from is none and @discussed_on is none
-      else => @discuss_from is some(from) and from.day_number() == finding.discuss_from
+    and if @stage is :before_court | :ordered | :order_overdue {
+      @discuss_from is none and @discussed_on is none
+    } else {
+      @discuss_from.map(date => Int(date.day_number())) == finding.discuss_from
     }
 }
 
 fn History.topic_view(self, topic: Topic, finding: Finding) -> TopicView {
   claim result.shows(topic, finding)
 
-  is_owed = finding.stage is not :closed
   is_with_court = finding.stage.is_with_court()
   TopicView {
     label: topic.label,
@@ -151,7 +150,7 @@ fn History.topic_view(self, topic: Topic, finding: Finding) -> TopicView {
     reason: finding.reason,
     stage: finding.stage,
     deadline: date_of(finding.deadline),
-    discuss_from: if is_owed and not is_with_court { date_of(finding.discuss_from) } else { none },
+    discuss_from: if is_with_court { none } else { finding.discuss_from.map(day => date_of(day)) },
     discussed_on: if is_with_court { none } else { finding.discussed_on.map(day => date_of(day)) },
     promised_by: finding.promised_by.map(day => date_of(day)),
     motion: finding.motion,

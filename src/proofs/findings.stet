@@ -462,7 +462,7 @@ proof fn readiness_follows(
   claim rules.is_ripe(entries, topic, due, today)
 
   prove every day: Day {
-    if withholds_on(acts, ledger, day) { day <= found.discuss_from }
+    if withholds_on(acts, ledger, day) { found.discuss_from is some(from) and day <= from }
   }
 
   deadline_follows(acts, ledger, recalls, entries, topic, due, today, found)

@@ -41,7 +41,8 @@ pub proof fn idle_withdrawal_changes_nothing(
   parts_of_a_finding(acts, ledger, recalls, due, today, before)
   rulings_stay(acts, act, more)
   pages_stay(acts, act, more, ledger, recalls)
-  dates_stay(acts, act, more, due, before.discuss_from, today)
+  from = first_day_that_counts(acts, ledger, recalls, due)
+  dates_stay(acts, act, more, due, from, today)
   if lifts_nothing(acts, act) or promises.is_moot(acts, act) { promise_stays(acts, act, more) }
   if lifts_nothing(acts, act) {
     objections_stay(acts, act, more)
@@ -59,6 +60,7 @@ pub proof fn idle_withdrawal_changes_nothing(
       not before.produced.is_empty(),
       has_contested_recall,
     )
+    prove first_day_that_counts(more, ledger, recalls, due) == from
   }
 
   prove holdings.withholding_recall(more, holdings.pages_delivered(more, ledger))
@@ -183,6 +185,17 @@ proof fn promise_stays(acts: [Act], act: Act, more: [Act]) {
   }
 }
 
+// The first day on which a discussion counts, whether or not the finding has it.
+spec fn first_day_that_counts(acts: [Act], ledger: Ledger, recalls: Recalls, due: Day) -> Day {
+  discussions.discuss_from(
+    acts,
+    liftings.standing_objections(acts),
+    holdings.withholding_recall(acts, holdings.pages_delivered(acts, ledger)),
+    recalls,
+    stages.deadline_from(acts, due),
+  )
+}
+
 proof fn parts_of_a_finding(
   acts: [Act],
   ledger: Ledger,
@@ -204,16 +217,10 @@ proof fn parts_of_a_finding(
     holdings.withholding_recall(acts, own_pages) is not none,
   )
   claim found.deadline == stages.deadline_from(acts, due)
-  spec since = discussions.withheld_since(
-    liftings.standing_objections(acts),
-    holdings.withholding_recall(acts, own_pages),
-  ) else discussions.late_since(acts, recalls, found.deadline)
-  claim if is_undisputed {
-    found.discuss_from == found.deadline + 1 and found.discussed_on is none
-  } else {
-    found.discuss_from == max(since, motions.last_sent_back(acts) else since)
-      and found.discussed_on == discussions.last_discussion(acts, found.discuss_from, today)
-  }
+  spec from = first_day_that_counts(acts, ledger, recalls, due)
+  claim found.discuss_from == if found.reason.status.is_owed() { some(from) } else { none }
+  claim found.discussed_on
+    == if is_undisputed { none } else { discussions.last_discussion(acts, from, today) }
 
   claim found.motion == motions.pending(acts) and found.comply_by == motions.comply_by(acts)
   claim found.promised_by == promises.promised_by(acts)

@@ -4,6 +4,7 @@ import ../facts { Act }
 import ../recalls { Recalls }
 import ./holdings
 import ./liftings
+import ./motions
 import ./reopenings
 import ./scopes
 import ./timeline { last_day }
@@ -16,7 +17,7 @@ pub spec fn changes_topic(acts: [Act], act: Act) -> Bool {
 }
 
 // The day on which the topic came to be withheld as it is now, or none if it isn't.
-pub fn withheld_since(objections: [Act], recalled_on: Day?) -> Day? {
+fn withheld_since(objections: [Act], recalled_on: Day?) -> Day? {
   claim (result is none) == (objections.is_empty() and recalled_on is none)
   claim if result is some(since) {
     every act in objections { act.day <= since }
@@ -47,6 +48,19 @@ pub fn late_since(acts: [Act], recalls: Recalls, deadline: Day) -> Day {
   if holdings.last_lost_pages_on(acts, recalls) is some(day) { days.push(day) }
   if reopenings.finished_or_reopened_on(acts) is some(day) { days.push(day) }
   days.max() else panic("it has the deadline")
+}
+
+// The first day on which a discussion counts. `objections` and `recalled_on` are what withholds the
+// topic.
+pub fn discuss_from(
+  acts: [Act],
+  objections: [Act],
+  recalled_on: Day?,
+  recalls: Recalls,
+  deadline: Day,
+) -> Day {
+  since = withheld_since(objections, recalled_on) else late_since(acts, recalls, deadline)
+  max(since, motions.last_sent_back(acts) else since)
 }
 
 pub fn last_discussion(acts: [Act], from: Day, today: Day) -> Day? {

@@ -17,7 +17,12 @@ pub fn gives_scope(act: Act) -> Bool {
 
 // The latest day's scope is shown. Within a day, a grant's beats a narrowing's, then the later
 // `comply_by` wins, and then the last entered.
-pub fn scope_rank(act: Act) -> (Day, Bool, Day, Int) {
+fn scope_rank(act: Act) -> (Day, Bool, Day, Int) {
   :ruled(_, :granted(order)) = act.what else return (act.day, false, 0, act.entry)
   (act.day, true, order.comply_by, act.entry)
+}
+
+// The narrowing or the grant whose scope is shown.
+pub fn shown(acts: [Act]) -> Act? {
+  acts.filter(act => gives_scope(act)).max_by(act => scope_rank(act))
 }
