@@ -85,7 +85,7 @@ pub proof fn finding_follows_the_docket(
   cited = facts.about(topic.set, topic.request)
     .filter(fact => rules.covers(fact.about, topic))
     .map(fact => fact.act)
-  acts = cited.filter(act => not motions.is_stray(cited, act))
+  acts = acts_on(topic, facts.about(topic.set, topic.request))
   prove found == weigh(acts, facts.ledger, facts.recalls, due, today)
   acts_are_cited(acts, cited, facts, topic)
   acts_match_entries(acts, facts, entries, topic)
@@ -138,13 +138,6 @@ proof fn deadline_follows(
   }
 }
 
-spec fn withholds_on(acts: [Act], ledger: Ledger, day: Day) -> Bool {
-  (any act in acts { liftings.stands(acts, act) and act.day == day })
-    or any page: Int, recall: Mark {
-      holdings.is_contested(acts, ledger, page, recall) and recall.day == day
-    }
-}
-
 proof fn withholdings_match_entries(
   acts: [Act],
   ledger: Ledger,
@@ -154,7 +147,7 @@ proof fn withholdings_match_entries(
   require match_entries(acts, entries, topic) and match_pages(acts, ledger, entries, topic)
 
   claim every day: Day {
-    rules.was_withheld_on(entries, topic, day) == withholds_on(acts, ledger, day)
+    rules.was_withheld_on(entries, topic, day) == discussions.withholds_on(acts, ledger, day)
   }
 
   claim rules.is_dropped(entries, topic) == any act in acts { act.what is :dropped }
@@ -179,15 +172,17 @@ proof fn withholding_follows(
 
   withholdings_match_entries(acts, ledger, entries, topic)
   prove every act in acts {
-    if liftings.stands(acts, act) { withholds_on(acts, ledger, act.day) }
+    if liftings.stands(acts, act) { discussions.withholds_on(acts, ledger, act.day) }
   }
 
   prove every page: Int, recall: Mark {
-    if holdings.is_contested(acts, ledger, page, recall) { withholds_on(acts, ledger, recall.day) }
+    if holdings.is_contested(acts, ledger, page, recall) {
+      discussions.withholds_on(acts, ledger, recall.day)
+    }
   }
 
   prove if found.reason.status is :withheld {
-    any day: Day { withholds_on(acts, ledger, day) }
+    any day: Day { discussions.withholds_on(acts, ledger, day) }
   }
 }
 
@@ -462,7 +457,9 @@ proof fn readiness_follows(
   claim rules.is_ripe(entries, topic, due, today)
 
   prove every day: Day {
-    if withholds_on(acts, ledger, day) { found.discuss_from is some(from) and day <= from }
+    if discussions.withholds_on(acts, ledger, day) {
+      found.discuss_from is some(from) and day <= from
+    }
   }
 
   deadline_follows(acts, ledger, recalls, entries, topic, due, today, found)

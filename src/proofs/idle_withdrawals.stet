@@ -56,7 +56,7 @@ pub proof fn idle_withdrawal_changes_nothing(
       acts,
       act,
       more,
-      before.objections,
+      not liftings.standing_objections(acts).is_empty(),
       not before.produced.is_empty(),
       has_contested_recall,
     )
@@ -131,14 +131,14 @@ proof fn reason_stays(
   acts: [Act],
   act: Act,
   more: [Act],
-  objections: [Act],
+  has_objection: Bool,
   has_pages: Bool,
   has_contested_recall: Bool,
 ) {
   require lifts_nothing(acts, act) and more == acts + [act]
 
-  claim statuses.reason_from(more, objections, has_pages, has_contested_recall)
-    == statuses.reason_from(acts, objections, has_pages, has_contested_recall)
+  claim statuses.reason_from(more, has_objection, has_pages, has_contested_recall)
+    == statuses.reason_from(acts, has_objection, has_pages, has_contested_recall)
 
   rulings_stay(acts, act, more)
   reopenings_stay(acts, act, more)
@@ -212,7 +212,7 @@ proof fn parts_of_a_finding(
   claim found.produced == own_pages.in_hand() and found.recalled == own_pages.kept_back()
   claim found.reason == statuses.reason_from(
     acts,
-    liftings.standing_objections(acts),
+    not liftings.standing_objections(acts).is_empty(),
     not found.produced.is_empty(),
     holdings.withholding_recall(acts, own_pages) is not none,
   )

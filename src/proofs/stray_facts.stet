@@ -31,6 +31,8 @@ pub proof fn stray_fact_changes_nothing(
   } else {
     prove after == before
   }
+
+  prove acts_on(topic, more) == acts_on(topic, facts)
 }
 
 proof fn stray_ruling_is_left_out(acts: [Act], act: Act, more: [Act]) {

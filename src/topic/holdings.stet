@@ -1,7 +1,7 @@
 // Which pages are a topic's, and what recalls have done to them.
 import ../calendar { Day }
 import ../facts { Act }
-import ../pages { Ledger, Mark }
+import ../pages { Ledger, Mark, Span }
 import ../recalls { Recalls }
 import ./motions
 
@@ -21,6 +21,17 @@ pub spec fn is_contested(acts: [Act], ledger: Ledger, page: Int, recall: Mark) -
   is_kept_back_by(acts, ledger, page, recall)
     and recall.state is :recalled
     and not any day: Day { motions.is_denied_on(acts, day) and recall.day <= day }
+}
+
+// Whether the pages delivered for the topic are split into what's in hand and what's kept back.
+pub spec fn are_pages(acts: [Act], ledger: Ledger, produced: [Span], recalled: [Span]) -> Bool {
+  (every page: Int {
+    pages.covers(produced, page) == (ledger.has_in_hand(page) and was_delivered(acts, page))
+  })
+    and every page: Int {
+      pages.covers(recalled, page)
+        == any recall: Mark { is_kept_back_by(acts, ledger, page, recall) }
+    }
 }
 
 pub fn pages_delivered(acts: [Act], ledger: Ledger) -> Ledger {

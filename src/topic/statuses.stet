@@ -25,39 +25,47 @@ pub table Reason   | status: Status {
 
 pub Reason is Json
 
+// Whether the topic may have this reason. Each status is only for a topic that none above it fits.
+pub spec fn is_reason(
+  acts: [Act],
+  has_objection: Bool,
+  has_pages: Bool,
+  has_contested_recall: Bool,
+  reason: Reason,
+) -> Bool {
+  if any act in acts { act.what is :dropped } { return reason.status is :dropped }
+  if has_objection { return reason is :objection }
+  if has_contested_recall { return reason is :pages_recalled }
+  if motions.is_denied(acts) { return reason.status is :excused }
+
+  is_satisfied = any act in acts {
+    reopenings.is_final(acts, act)
+      and (act.what is :none_exist or (act.what is :completed and has_pages))
+  }
+
+  if is_satisfied {
+    return reason is :fully_produced
+      or (reason is :none_exist
+        and any act in acts { act.what is :none_exist and reopenings.is_final(acts, act) })
+  }
+
+  is_answered = has_pages or any act in acts {
+    (reopenings.finishes(act) and reopenings.is_final(acts, act)) or act.what is :promised(_)
+  }
+
+  if is_answered { reason.status is :promised } else { reason.status is :unanswered }
+}
+
 pub fn reason_from(
   acts: [Act],
-  objections: [Act],
+  has_objection: Bool,
   has_pages: Bool,
   has_contested_recall: Bool,
 ) -> Reason {
-  spec is_dropped = any act in acts { act.what is :dropped }
-  claim (result.status is :dropped) == is_dropped
-  claim (result is :objection) == (not is_dropped and not objections.is_empty())
-  claim if result is :none_exist {
-    any act in acts { act.what is :none_exist and reopenings.is_final(acts, act) }
-  }
-
-  claim (result.status is :withheld)
-    == (not is_dropped and (not objections.is_empty() or has_contested_recall))
-  claim (result.status is :excused)
-    == (result.status is not :dropped | :withheld and motions.is_denied(acts))
-  claim if result.status is not :dropped | :withheld | :excused {
-    (result.status is :satisfied) == any act in acts {
-      reopenings.is_final(acts, act)
-        and (act.what is :none_exist or (act.what is :completed and has_pages))
-    }
-  }
-
-  claim if result.status is not :dropped | :withheld | :excused {
-    (result.status is :unanswered)
-      == (not has_pages and not any act in acts {
-        (reopenings.finishes(act) and reopenings.is_final(acts, act)) or act.what is :promised(_)
-      })
-  }
+  claim is_reason(acts, has_objection, has_pages, has_contested_recall, result)
 
   if acts.any(act => act.what is :dropped) { return :agreement }
-  if not objections.is_empty() { return :objection }
+  if has_objection { return :objection }
   if has_contested_recall { return :pages_recalled }
   if motions.denied_on(acts) is not none { return :motion_denied }
 
