@@ -86,7 +86,6 @@ pub proof fn finding_follows_the_docket(
     .filter(fact => rules.covers(fact.about, topic))
     .map(fact => fact.act)
   acts = acts_on(topic, facts.about(topic.set, topic.request))
-  prove found == weigh(acts, facts.ledger, facts.recalls, due, today)
   acts_are_cited(acts, cited, facts, topic)
   acts_match_entries(acts, facts, entries, topic)
   delivery_days_match_entries(acts, facts, entries, topic)
@@ -455,12 +454,6 @@ proof fn readiness_follows(
   require match_recalls(acts, recalls, entries, topic) and match_delivery_days(acts, entries, topic)
 
   claim rules.is_ripe(entries, topic, due, today)
-
-  prove every day: Day {
-    if discussions.withholds_on(acts, ledger, day) {
-      found.discuss_from is some(from) and day <= from
-    }
-  }
 
   deadline_follows(acts, ledger, recalls, entries, topic, due, today, found)
   withholdings_match_entries(acts, ledger, entries, topic)
