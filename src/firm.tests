@@ -52,13 +52,13 @@ pub fn add_requests(clerk: TestClient, set: Str, numbers: [Int]) -> Reply {
 
 // A case in which we served the set P1 by hand, by default on 2027-01-04, which makes it due on
 // 2027-02-03. That has requests 1 and 2, each with the topics a and b.
-pub data Matter { clerk: TestClient, path: Text, year: Text }
+pub data Matter { clerk: TestClient, path: Text }
 
 pub fn Matter.open(take clerk: TestClient, served_on: Str = "2027-01-04") -> Matter {
   path = open_case(clerk)
   expect add_set(clerk, path, "P1", set_details(served_on)).status() == 201
   expect add_requests(clerk, "{path}/sets/P1", [1, 2]).status() == 201
-  Matter { clerk, path, year: served_on[..4] }
+  Matter { clerk, path }
 }
 
 // Turns "1ab 2" into the citations of request 1's topics a and b, and all of request 2.
@@ -78,9 +78,8 @@ pub fn response(about: Str, answer: Str) -> Text {
   event("response", "\"about\": {cite(about)}, \"answer\": \"{answer}\"")
 }
 
-// The date is a month and a day, in the year that the set was served.
 pub fn Matter.send(self, date: Str, happened: Str) -> Reply {
-  @clerk.post("{@path}/entries", "\{\"date\": \"{@year}-{date}\", \"event\": {happened}}")
+  @clerk.post("{@path}/entries", "\{\"date\": \"{date}\", \"event\": {happened}}")
 }
 
 // Returns the new entry's id.
@@ -90,9 +89,9 @@ pub fn Matter.void(self, id: Int) -> Reply {
   @clerk.post("{@path}/entries/{id}/void", `{"reason": "Entered by mistake"}`)
 }
 
-// Corrects the date on which P1 was served, which is written as for `send`.
+// Corrects the date on which P1 was served.
 pub fn Matter.serve_on(self, date: Str) -> Reply {
-  @clerk.put("{@path}/sets/P1", "\{{set_details("{@year}-{date}")}}")
+  @clerk.put("{@path}/sets/P1", "\{{set_details(date)}}")
 }
 
 // Corrects request 1, giving it these labels and wordings.
@@ -105,11 +104,11 @@ pub fn Matter.correct(self, topics: [(Str, Str)]) -> Reply {
   @clerk.put("{@path}/sets/P1/requests/1", body)
 }
 
-pub fn promise(about: Str, by: Str, year: Str = "2027") -> Text {
+pub fn promise(about: Str, by: Str) -> Text {
   event(
     "response",
     """
-      "about": {cite(about)}, "answer": "will_produce", "promised_by": "{year}-{by}"
+      "about": {cite(about)}, "answer": "will_produce", "promised_by": "{by}"
       """,
   )
 }
@@ -121,16 +120,15 @@ pub fn Matter.column(self, field: Str) -> Text {
   places.map(place => reply.json_at("items.{place}.{field}").replace("\"", "")).join(" ")
 }
 
-// Returns where a topic of request 1 stands, as in "unanswered ready from 07-02 on 07-10". The
-// dates are its `discuss_from` and any `discussed_on`.
+// Returns where a topic of request 1 stands, as in "unanswered ready from 2026-07-02 on
+// 2026-07-10". The dates are its `discuss_from` and any `discussed_on`.
 pub fn Matter.standing(self, label: Str) -> Text {
   request = json.parse(@clerk.get("{@path}/sets/P1/requests/1").body)
   for topic in request.at("topics").items() {
     if topic.at("label").text() != label { continue }
     from = topic.at("discuss_from").text()
     on = if topic.at("discussed_on").opt_text() is some(date) { " on {date}" } else { "" }
-    summary = "{topic.at("status").text()} {topic.at("stage").text()} from {from}{on}"
-    return summary.replace("{@year}-", "")
+    return "{topic.at("status").text()} {topic.at("stage").text()} from {from}{on}"
   }
 
   panic("it has no such topic")
@@ -142,7 +140,7 @@ pub fn Matter.fields(self, label: Str, names: Str) -> Text {
   request = json.parse(@clerk.get("{@path}/sets/P1/requests/1").body)
   topic = request.at("topics").item(Int(label[0] - 'a'))
   values = names.words().map(name => topic.get(name).map(value => value.json()) else "-")
-  values.join(" ").replace("\"", "").replace("{@year}-", "")
+  values.join(" ").replace("\"", "")
 }
 
 pub fn objection(about: Str, ground: Str, is_withholding: Bool = true) -> Text {
@@ -158,8 +156,8 @@ pub fn withdrawal(id: Int, about: Str) -> Text {
   event("withdrawal", "\"objection\": {id}, \"about\": {cite(about)}")
 }
 
-pub fn extension(about: Str, until: Str, year: Str = "2027") -> Text {
-  event("extension", "\"requests\": {cite(about)}, \"until\": \"{year}-{until}\"")
+pub fn extension(about: Str, until: Str) -> Text {
+  event("extension", "\"requests\": {cite(about)}, \"until\": \"{until}\"")
 }
 
 pub fn narrowing(about: Str, terms: Str) -> Text {
@@ -195,7 +193,6 @@ pub fn ruling(id: Int, about: Str, outcome: Str, terms: Str = "") -> Text {
   event("ruling", "\"motion\": {id}, \"about\": {cite(about)}, \"outcome\": \"{outcome}\"{terms}")
 }
 
-// `by` has its year.
 pub fn grant(id: Int, about: Str, by: Str, terms: Str = "") -> Text {
   ruling(id, about, "granted", ", \"comply_by\": \"{by}\"{terms}")
 }

@@ -86,7 +86,7 @@ test "no write is saved once its caller's token has been revoked or replaced" {
   ]
 
   with_server(() => {
-    _ = Matter.open(admin()).enter("02-01", response("1", "complete"))
+    _ = Matter.open(admin()).enter("2027-02-01", response("1", "complete"))
     for (method, path, body) in writes {
       for ending in ["DELETE", "POST"] {
         eve = hire("eve", "admin").with_slow_body(800ms)
@@ -218,11 +218,11 @@ test "a request keeps at least one topic, and no label twice" {
 test "an entry has to cite what exists, and fall between its service and today" {
   with_server(() => {
     matter = Matter.open(admin())
-    expect matter.send("02-01", response("3", "complete")).text_at("code") == "unknown_request"
-    expect matter.send("02-01", response("1c", "complete")).text_at("code") == "unknown_topic"
-    expect matter.send("01-03", response("1", "complete")).text_at("code") == "before_service"
-    expect matter.send("03-02", response("1", "complete")).text_at("code") == "future_date"
-    expect matter.send("02-01", response("", "complete")).status() == 400
+    expect matter.send("2027-02-01", response("3", "complete")).text_at("code") == "unknown_request"
+    expect matter.send("2027-02-01", response("1c", "complete")).text_at("code") == "unknown_topic"
+    expect matter.send("2027-01-03", response("1", "complete")).text_at("code") == "before_service"
+    expect matter.send("2027-03-02", response("1", "complete")).text_at("code") == "future_date"
+    expect matter.send("2027-02-01", response("", "complete")).status() == 400
     expect admin().get("{matter.path}/entries").int_at("items.size") == 0
   })
 }
@@ -245,18 +245,18 @@ fn events_about(about: Str, objected: Int, moved: Int) -> List<Text> {
 test "each citation is checked, in every kind of entry" {
   with_server(() => {
     matter = Matter.open(admin())
-    id = matter.enter("02-01", objection("1 2", "burden"))
-    moved = matter.enter("02-01", motion("1 2"))
-    for happened in events_about("1 2 3", id, moved) + [extension("1 2 3", until: "04-01")] {
-      expect matter.send("02-01", happened).text_at("code") == "unknown_request"
+    id = matter.enter("2027-02-01", objection("1 2", "burden"))
+    moved = matter.enter("2027-02-01", motion("1 2"))
+    for happened in events_about("1 2 3", id, moved) + [extension("1 2 3", until: "2027-04-01")] {
+      expect matter.send("2027-02-01", happened).text_at("code") == "unknown_request"
     }
 
     for happened in events_about("1 2 2ac", id, moved) {
-      expect matter.send("02-01", happened).text_at("code") == "unknown_topic"
+      expect matter.send("2027-02-01", happened).text_at("code") == "unknown_topic"
     }
 
     for happened in events_about("1 2 2ab", id, moved) {
-      expect matter.send("02-01", happened).status() == 201
+      expect matter.send("2027-02-01", happened).status() == 201
     }
   })
 }
@@ -267,9 +267,9 @@ test "an entry may be dated on the day that the last of its sets was served, and
     _ = add_set(admin(), matter.path, "P2", set_details("2027-02-01"))
     _ = add_requests(admin(), "{matter.path}/sets/P2", [2])
     both = discussion("1 2").replace(`"P1", "request": 2`, `"P2", "request": 2`)
-    expect matter.send("01-31", both).text_at("code") == "before_service"
-    expect matter.send("01-31", discussion("1 2")).status() == 201
-    expect matter.send("02-01", both).status() == 201
+    expect matter.send("2027-01-31", both).text_at("code") == "before_service"
+    expect matter.send("2027-01-31", discussion("1 2")).status() == 201
+    expect matter.send("2027-02-01", both).status() == 201
   })
 }
 
@@ -279,8 +279,8 @@ test "the docket is paged in the order of entry, and shows a note only where the
     docket = "{matter.path}/entries"
     noted = "\{\"date\": \"2026-07-12\", \"event\": {discussion("1a")}, \"note\": \"By phone\"}"
     expect admin().post(docket, noted).status() == 201
-    _ = matter.enter("07-11", discussion("1a"))
-    _ = matter.enter("07-10", discussion("1a"))
+    _ = matter.enter("2026-07-11", discussion("1a"))
+    _ = matter.enter("2026-07-10", discussion("1a"))
 
     first = admin().get("{docket}?limit=2")
     expect dates_and_notes(first) == ["2026-07-12 By phone", "2026-07-11 -"]
@@ -304,7 +304,7 @@ fn dates_and_notes(page: scenarios.Reply) -> List<Text> {
 test "a voided entry stays on record, even after a crash" {
   with_server(() => {
     (matter, other) = (Matter.open(hire("cleo", "clerk")), Matter.open(admin()))
-    id = matter.enter("02-01", response("1a", "complete"))
+    id = matter.enter("2027-02-01", response("1a", "complete"))
     expect other.void(id).status() == 404
     expect matter.void(id).status() == 204
     expect matter.void(id).text_at("code") == "already_void"
@@ -321,8 +321,8 @@ test "a voided entry stays on record, even after a crash" {
 test "the database refuses to rewrite, delete or revive an entry" {
   with_server(() => {
     matter = Matter.open(admin())
-    _ = matter.enter("02-01", response("1", "complete"))
-    _ = matter.void(matter.enter("02-01", response("2", "complete")))
+    _ = matter.enter("2027-02-01", response("1", "complete"))
+    _ = matter.void(matter.enter("2027-02-01", response("2", "complete")))
     before = admin().get("{matter.path}/entries").body
     with db.Pool = db.new_pool(), db.Db = test_db.of_scene() {
       expect db.transaction(tx => tx.execute("delete from entry")) fails _
@@ -363,7 +363,10 @@ fn is_taken(statement: sql.Statement) -> Bool {
 test "the database refuses a change to any column of an entry, even along with voiding it" {
   with_server(() => {
     (matter, _) = (Matter.open(hire("cleo", "clerk")), Matter.open(admin()))
-    _ = matter.enter("02-10", withdrawal(matter.enter("02-01", objection("1", "burden")), "1"))
+    _ = matter.enter(
+      "2027-02-10",
+      withdrawal(matter.enter("2027-02-01", objection("1", "burden")), "1"),
+    )
     voiding: sql.Fragment<Voiding> = "voided_by = 1, voided_at = now(), void_reason = 'x'"
     changes: List<sql.Fragment<Rewrite>> = [
       "id = 9",
@@ -395,7 +398,7 @@ test "the database refuses a change to any column of an entry, even along with v
 test "the database refuses to empty the docket" {
   with_server(() => {
     matter = Matter.open(admin())
-    _ = matter.enter("02-01", response("1", "complete"))
+    _ = matter.enter("2027-02-01", response("1", "complete"))
     expect not is_taken("truncate entry")
     expect not is_taken("truncate lawsuit cascade")
     expect admin().get("{matter.path}/entries").int_at("items.size") == 1
@@ -405,7 +408,7 @@ test "the database refuses to empty the docket" {
 test "a topic that an entry cites can't be removed until that's void" {
   with_server(() => {
     matter = Matter.open(admin())
-    id = matter.enter("02-01", response("1b", "complete"))
+    id = matter.enter("2027-02-01", response("1b", "complete"))
     request = "{matter.path}/sets/P1/requests/1"
     expect admin().put(request, "\{{request_details(["a"])}}").text_at("code") == "cited"
     expect admin().put(request, "\{{request_details(["b", "c"])}}").status() == 204
@@ -425,7 +428,7 @@ test "when one clerk cites a request as another deletes it, only one succeeds" {
   with_server(() => {
     (matter, cy) = (Matter.open(hire("cleo", "clerk")), hire("cy", "clerk"))
     statuses = simulate(only: [], () => tasks.map_index(2, i => if i == 0 {
-      matter.send("02-01", response("1", "complete")).status()
+      matter.send("2027-02-01", response("1", "complete")).status()
     } else {
       cy.delete("{matter.path}/sets/P1/requests/1").status()
     }))
@@ -438,9 +441,9 @@ test "when one clerk withdraws an objection as another voids it, only one succee
   with_server(() => {
     matter = Matter.open(admin())
     other = Matter { ..copy matter, clerk: hire("cy", "clerk") }
-    id = matter.enter("02-01", objection("1", "burden"))
+    id = matter.enter("2027-02-01", objection("1", "burden"))
     statuses = simulate(only: [], () => tasks.map_index(2, i => if i == 0 {
-      matter.send("02-10", withdrawal(id, "1")).status()
+      matter.send("2027-02-10", withdrawal(id, "1")).status()
     } else {
       other.void(id).status()
     }))
@@ -453,7 +456,7 @@ test "an entry that was confirmed is on the docket, whatever fails" {
   set_time_limit(120s)
   with_server(() => {
     matter = Matter.open(admin())
-    reply = simulate(() => matter.send("02-01", response("1", "none_exist")))
+    reply = simulate(() => matter.send("2027-02-01", response("1", "none_exist")))
     count = admin().get("{matter.path}/entries").int_at("items.size")
     expect if reply.end is :status(201) { count == 1 } else { count <= 1 }
   })
@@ -463,8 +466,8 @@ test "a retry doesn't enter an event twice, even if a reply is lost" {
   with_server(() => {
     opened = Matter.open(admin())
     matter = Matter { ..opened, clerk: admin().with_header("idempotency-key", "k") }
-    _ = simulate(only: [:lost_reply], () => matter.send("02-01", response("1", "complete")))
-    expect matter.send("02-01", response("1", "complete")).status() == 201
+    _ = simulate(only: [:lost_reply], () => matter.send("2027-02-01", response("1", "complete")))
+    expect matter.send("2027-02-01", response("1", "complete")).status() == 201
     expect admin().get("{matter.path}/entries").int_at("items.size") == 1
   })
 }
@@ -474,36 +477,36 @@ test "a retry doesn't enter an event twice, even if a reply is lost" {
 test "a set's service can't be moved past an entry that cites it, until that's void" {
   with_server(() => {
     matter = Matter.open(admin(), served_on: "2026-06-01")
-    objected = matter.enter("06-05", objection("1a", "burden"))
-    discussed = matter.enter("06-06", discussion("1a"))
+    objected = matter.enter("2026-06-05", objection("1a", "burden"))
+    discussed = matter.enter("2026-06-06", discussion("1a"))
     sets = "{matter.path}/sets"
     before = admin().get(sets).body
     reply = admin().put("{sets}/P1", "\{{set_details("2026-06-10", "mail", "them")}}")
     expect reply.status() == 409 and reply.text_at("code") == "before_service"
     expect reply.contains("entry {objected} ")
     expect admin().get(sets).body == before
-    expect matter.serve_on("06-05").status() == 204
+    expect matter.serve_on("2026-06-05").status() == 204
 
     _ = matter.void(objected)
-    expect matter.serve_on("06-10").contains("entry {discussed} ")
+    expect matter.serve_on("2026-06-10").contains("entry {discussed} ")
     _ = matter.void(discussed)
-    expect matter.serve_on("06-10").status() == 204
+    expect matter.serve_on("2026-06-10").status() == 204
   })
 }
 
 test "pages may be delivered before service, but can't complete a request until then" {
   with_server(() => {
     matter = Matter.open(admin(), served_on: "2026-06-01")
-    reply = matter.send("05-20", production(page_range(1, 9), "1a", completes: "1a"))
+    reply = matter.send("2026-05-20", production(page_range(1, 9), "1a", completes: "1a"))
     expect reply.status() == 400 and reply.text_at("code") == "before_service"
     expect admin().get("{matter.path}/entries").int_at("items.size") == 0
 
-    expect matter.send("05-20", production(page_range(1, 9), "1a")).status() == 201
+    expect matter.send("2026-05-20", production(page_range(1, 9), "1a")).status() == 201
     expect matter.column("reason") == "partly_produced no_response no_response no_response"
-    expect matter.serve_on("06-10").status() == 204
+    expect matter.serve_on("2026-06-10").status() == 204
 
-    _ = matter.enter("06-12", production(page_range(10, 12), "1a", completes: "1a"))
-    late = matter.serve_on("06-15")
+    _ = matter.enter("2026-06-12", production(page_range(10, 12), "1a", completes: "1a"))
+    late = matter.serve_on("2026-06-15")
     expect late.status() == 409 and late.text_at("code") == "before_service"
   })
 }
@@ -519,7 +522,7 @@ test "no kind of entry but a delivery gets before its set's service, by its date
       response("1", "none_exist"),
       objection("1", "burden"),
       objection("1", "burden", is_withholding: false),
-      extension("1", until: "04-01"),
+      extension("1", until: "2027-04-01"),
       narrowing("1", `"drops": true`),
       narrowing("1", `"scope": "Since 2025"`),
       settlement("1"),
@@ -528,14 +531,15 @@ test "no kind of entry but a delivery gets before its set's service, by its date
       production(page_range(1, 9), "", completes: "1a"),
     ] {
       // Neither of these is held to P1's service.
-      _ = matter.enter("05-31", happened.replace("P1", "P2"))
-      _ = matter.enter("05-31", production(page_range(1, 9), "1"))
+      _ = matter.enter("2026-05-31", happened.replace("P1", "P2"))
+      _ = matter.enter("2026-05-31", production(page_range(1, 9), "1"))
 
-      expect (happened, matter.send("05-31", happened).status()) == (happened, 400)
-      id = matter.enter("06-01", happened)
-      expect (happened, matter.serve_on("06-02").status()) == (happened, 409)
+      expect (happened, matter.send("2026-05-31", happened).status()) == (happened, 400)
+      id = matter.enter("2026-06-01", happened)
+      expect (happened, matter.serve_on("2026-06-02").status()) == (happened, 409)
       _ = matter.void(id)
-      expect matter.serve_on("06-02").status() == 204 and matter.serve_on("06-01").status() == 204
+      expect matter.serve_on("2026-06-02").status() == 204
+        and matter.serve_on("2026-06-01").status() == 204
     }
   })
 }
@@ -546,9 +550,9 @@ test "when one clerk makes an entry as another moves service past it, only one s
     matter = Matter.open(hire("cleo", "clerk"))
     other = Matter { ..copy matter, clerk: hire("cy", "clerk") }
     statuses = simulate(only: [], () => tasks.map_index(2, i => if i == 0 {
-      matter.send("02-01", happened).status()
+      matter.send("2027-02-01", happened).status()
     } else {
-      other.serve_on("02-02").status()
+      other.serve_on("2027-02-02").status()
     }))
 
     expect statuses == [201, 409] or statuses == [400, 204]
@@ -569,10 +573,15 @@ test "entries that were saved from before service still count, and only stop a l
     save_unchecked("2026-06-05", objection("1a", "burden"))
     save_unchecked("2026-06-06", discussion("1a"))
     save_unchecked("2026-05-20", production(page_range(1, 9), "1b", completes: "1b"))
-    expect matter.standing("a") == "withheld ready from 06-05 on 06-06"
+    expect matter.standing("a") == "withheld ready from 2026-06-05 on 2026-06-06"
     expect matter.column("reason") == "objection fully_produced no_response no_response"
 
-    for (date, status) in [("06-11", 409), ("06-10", 204), ("06-08", 204), ("06-09", 409)] {
+    for (date, status) in [
+      ("2026-06-11", 409),
+      ("2026-06-10", 204),
+      ("2026-06-08", 204),
+      ("2026-06-09", 409),
+    ] {
       expect (date, matter.serve_on(date).status()) == (date, status)
     }
   })
@@ -601,9 +610,12 @@ fn expect_cited(matter: Matter, topics: [(Str, Str)], id: Int) {
 test "a correction can't leave out a topic whose whole request is cited, even one added since" {
   with_server(() => {
     matter = reports_and_minutes()
-    objected = matter.enter("06-20", objection("1", "burden"))
-    _ = matter.enter("08-01", grant(matter.enter("07-20", motion("1")), "1", by: "2026-08-15"))
-    _ = matter.enter("08-10", production(page_range(1, 9), "1a", completes: "1a"))
+    objected = matter.enter("2026-06-20", objection("1", "burden"))
+    _ = matter.enter(
+      "2026-08-01",
+      grant(matter.enter("2026-07-20", motion("1")), "1", by: "2026-08-15"),
+    )
+    _ = matter.enter("2026-08-10", production(page_range(1, 9), "1a", completes: "1a"))
     expect_cited(matter, [("a", "Test reports")], objected)
     expect matter.deficiencies() == "P1/1b:order_overdue"
 
@@ -616,10 +628,16 @@ test "a correction can't leave out a topic whose whole request is cited, even on
 test "an extension keeps no topic, and a withdrawal or ruling only those of what it refers to" {
   with_server(() => {
     matter = reports_and_minutes()
-    _ = matter.enter("06-10", extension("1", until: "07-15", year: "2026"))
-    _ = matter.enter("06-25", withdrawal(matter.enter("06-20", objection("1a", "burden")), "1"))
-    _ = matter.enter("07-18", ruling(matter.enter("07-16", motion("1a")), "1", "no_decision"))
-    discussed = matter.enter("07-20", discussion("1"))
+    _ = matter.enter("2026-06-10", extension("1", until: "2026-07-15"))
+    _ = matter.enter(
+      "2026-06-25",
+      withdrawal(matter.enter("2026-06-20", objection("1a", "burden")), "1"),
+    )
+    _ = matter.enter(
+      "2026-07-18",
+      ruling(matter.enter("2026-07-16", motion("1a")), "1", "no_decision"),
+    )
+    discussed = matter.enter("2026-07-20", discussion("1"))
     expect_cited(matter, [("a", "Test reports")], discussed)
 
     _ = matter.void(discussed)
@@ -631,7 +649,7 @@ test "an extension keeps no topic, and a withdrawal or ruling only those of what
 test "an extension keeps its request from being deleted, until it's void" {
   with_server(() => {
     matter = reports_and_minutes()
-    id = matter.enter("06-10", extension("1", until: "07-15", year: "2026"))
+    id = matter.enter("2026-06-10", extension("1", until: "2026-07-15"))
     expect matter.correct([("a", "Test reports")]).status() == 204
 
     request = "{matter.path}/sets/P1/requests/1"
@@ -645,7 +663,7 @@ test "an extension keeps its request from being deleted, until it's void" {
 test "a correction can't move a wording from or to a label that an entry names" {
   with_server(() => {
     matter = reports_and_minutes()
-    id = matter.enter("06-20", response("1a", "none_exist"))
+    id = matter.enter("2026-06-20", response("1a", "none_exist"))
     expect_cited(matter, [("a", "Emails"), ("b", "Test reports"), ("c", "Board minutes")], id)
     expect_cited(matter, [("a", "Board minutes")], id)
 
@@ -659,7 +677,7 @@ test "a correction can't move a wording from or to a label that an entry names" 
 test "wordings may be swapped if entries only cite the whole request" {
   with_server(() => {
     matter = reports_and_minutes()
-    _ = matter.enter("06-20", response("1", "will_produce"))
+    _ = matter.enter("2026-06-20", response("1", "will_produce"))
     expect matter.correct([("a", "Board minutes"), ("b", "Test reports")]).status() == 204
   })
 }
@@ -674,7 +692,7 @@ test "when one clerk cites a topic as another removes it, no topic is lost that 
     // Each clerk then counts the topics.
     outcomes = simulate(only: [], () => tasks.map_index(2, i => {
       reply = if i == 0 {
-        matter.send("06-20", objection(about, "burden"))
+        matter.send("2026-06-20", objection(about, "burden"))
       } else {
         other.correct([("a", "Test reports")])
       }
@@ -695,7 +713,7 @@ test "when one clerk answers a topic as another reletters it, the answer stays w
     // Each clerk then reads topic a.
     outcomes = simulate(only: [], () => tasks.map_index(2, i => {
       reply = if i == 0 {
-        matter.send("06-20", response("1a", "none_exist"))
+        matter.send("2026-06-20", response("1a", "none_exist"))
       } else {
         other.correct([("a", "Board minutes"), ("b", "Test reports")])
       }
@@ -712,7 +730,7 @@ test "when one clerk adds a topic to a cited request, another's correction doesn
   with_server(() => {
     matter = reports_and_minutes()
     other = Matter { ..copy matter, clerk: hire("cy", "clerk") }
-    _ = matter.enter("06-20", objection("1", "burden"))
+    _ = matter.enter("2026-06-20", objection("1", "burden"))
     statuses = simulate(only: [], () => tasks.map_index(2, i => if i == 0 {
       matter.correct([("a", "Test reports"), ("b", "Board minutes"), ("c", "Emails")]).status()
     } else {
@@ -729,8 +747,8 @@ test "when one clerk adds a topic to a cited request, another's correction doesn
 test "a response answers only the topics that it cites, until it's voided" {
   with_server(() => {
     matter = Matter.open(admin())
-    _ = matter.enter("02-01", promise("1a", by: "04-01"))
-    id = matter.enter("02-01", response("2", "none_exist"))
+    _ = matter.enter("2027-02-01", promise("1a", by: "2027-04-01"))
+    id = matter.enter("2027-02-01", response("2", "none_exist"))
     expect matter.column("status") == "promised unanswered satisfied satisfied"
 
     request = admin().get("{matter.path}/sets/P1/requests/1")
@@ -746,10 +764,10 @@ test "a response answers only the topics that it cites, until it's voided" {
 test "the response with the latest date counts, whichever was entered last" {
   with_server(() => {
     matter = Matter.open(admin())
-    _ = matter.enter("02-10", response("1a 1b 2a", "will_produce"))
-    _ = matter.enter("02-09", response("1a", "none_exist"))
-    _ = matter.enter("02-10", response("1b", "none_exist"))
-    _ = matter.enter("02-11", response("2a", "complete"))
+    _ = matter.enter("2027-02-10", response("1a 1b 2a", "will_produce"))
+    _ = matter.enter("2027-02-09", response("1a", "none_exist"))
+    _ = matter.enter("2027-02-10", response("1b", "none_exist"))
+    _ = matter.enter("2027-02-11", response("2a", "complete"))
     expect matter.column("reason") == "will_produce none_exist nothing_produced no_response"
   })
 }
@@ -759,8 +777,8 @@ test "the response with the latest date counts, whichever was entered last" {
 test "an objection to part of a request leaves the rest due" {
   with_server(() => {
     matter = Matter.open(admin())
-    _ = matter.enter("02-01", objection("1a", "privilege"))
-    _ = matter.enter("02-01", objection("2", "vagueness", is_withholding: false))
+    _ = matter.enter("2027-02-01", objection("1a", "privilege"))
+    _ = matter.enter("2027-02-01", objection("2", "vagueness", is_withholding: false))
     expect matter.column("status") == "withheld unanswered unanswered unanswered"
     expect matter.column("deadline") == "2027-02-03 2027-02-03 2027-02-03 2027-02-03"
   })
@@ -769,10 +787,10 @@ test "an objection to part of a request leaves the rest due" {
 test "a withdrawal lifts one objection, from the topics that it cites" {
   with_server(() => {
     matter = Matter.open(admin())
-    burden = matter.enter("02-01", objection("1 2", "burden"))
-    _ = matter.enter("02-01", objection("1a", "privilege"))
-    _ = matter.enter("02-10", response("1", "none_exist"))
-    id = matter.enter("02-10", withdrawal(burden, "1 2a"))
+    burden = matter.enter("2027-02-01", objection("1 2", "burden"))
+    _ = matter.enter("2027-02-01", objection("1a", "privilege"))
+    _ = matter.enter("2027-02-10", response("1", "none_exist"))
+    id = matter.enter("2027-02-10", withdrawal(burden, "1 2a"))
     expect matter.column("status") == "withheld satisfied unanswered withheld"
     expect matter.column("grounds") == "[privilege] [] [] [burden]"
 
@@ -785,22 +803,22 @@ test "a withdrawal lifts one objection, from the topics that it cites" {
 test "a withdrawal needs an earlier objection to that request, in its own case" {
   with_server(() => {
     (matter, other) = (Matter.open(admin()), Matter.open(admin()))
-    id = matter.enter("02-01", objection("1", "burden"))
-    answer = matter.enter("02-01", response("1", "complete"))
-    expect other.send("02-10", withdrawal(id, "1")).text_at("code") == "unknown_entry"
-    expect matter.send("01-31", withdrawal(id, "1")).text_at("code") == "unknown_entry"
-    expect matter.send("02-10", withdrawal(answer, "1")).text_at("code") == "unknown_entry"
-    expect matter.send("02-10", withdrawal(id, "2")).text_at("code") == "not_objected_to"
+    id = matter.enter("2027-02-01", objection("1", "burden"))
+    answer = matter.enter("2027-02-01", response("1", "complete"))
+    expect other.send("2027-02-10", withdrawal(id, "1")).text_at("code") == "unknown_entry"
+    expect matter.send("2027-01-31", withdrawal(id, "1")).text_at("code") == "unknown_entry"
+    expect matter.send("2027-02-10", withdrawal(answer, "1")).text_at("code") == "unknown_entry"
+    expect matter.send("2027-02-10", withdrawal(id, "2")).text_at("code") == "not_objected_to"
 
     _ = add_set(admin(), matter.path, "P2", set_details("2027-01-04"))
     _ = add_requests(admin(), "{matter.path}/sets/P2", [1])
     for about in ["1", "1a"] {
       in_other_set = withdrawal(id, about).replace("P1", "P2")
-      expect matter.send("02-10", in_other_set).text_at("code") == "not_objected_to"
+      expect matter.send("2027-02-10", in_other_set).text_at("code") == "not_objected_to"
     }
 
     _ = matter.void(id)
-    expect matter.send("02-10", withdrawal(id, "1")).text_at("code") == "unknown_entry"
+    expect matter.send("2027-02-10", withdrawal(id, "1")).text_at("code") == "unknown_entry"
   })
 }
 
@@ -810,8 +828,8 @@ test "a withdrawal needs an earlier objection to that request, in its own case" 
 // request 1 was discussed on 07-10.
 fn discussed_objection(about: Str, is_withholding: Bool = true) -> (Matter, Int) {
   matter = Matter.open(admin(), served_on: "2026-06-01")
-  id = matter.enter("06-20", objection(about, "burden", is_withholding))
-  _ = matter.enter("07-10", discussion("1"))
+  id = matter.enter("2026-06-20", objection(about, "burden", is_withholding))
+  _ = matter.enter("2026-07-10", discussion("1"))
   (matter, id)
 }
 
@@ -819,9 +837,9 @@ test "withdrawing one topic's objection leaves another topic ready" {
   with_server(() => {
     for about in ["1", "1b"] {
       (matter, id) = discussed_objection("1b")
-      _ = matter.enter("07-15", withdrawal(id, about))
-      expect matter.standing("a") == "unanswered ready from 07-02 on 07-10"
-      expect matter.standing("b") == "unanswered needs_discussion from 07-15"
+      _ = matter.enter("2026-07-15", withdrawal(id, about))
+      expect matter.standing("a") == "unanswered ready from 2026-07-02 on 2026-07-10"
+      expect matter.standing("b") == "unanswered needs_discussion from 2026-07-15"
       expect matter.deficiencies("?stage=ready") == "P1/1a:ready"
     }
   })
@@ -831,15 +849,15 @@ test "an objection is lifted by its earliest withdrawal that isn't void, in any 
   with_server(() => {
     for is_in_order in [true, false] {
       (matter, id) = discussed_objection("1")
-      if not is_in_order { _ = matter.enter("07-15", withdrawal(id, "1")) }
-      earliest = matter.enter("07-05", withdrawal(id, "1a"))
-      if is_in_order { _ = matter.enter("07-15", withdrawal(id, "1")) }
-      expect matter.standing("a") == "unanswered ready from 07-05 on 07-10"
-      expect matter.standing("b") == "unanswered needs_discussion from 07-15"
+      if not is_in_order { _ = matter.enter("2026-07-15", withdrawal(id, "1")) }
+      earliest = matter.enter("2026-07-05", withdrawal(id, "1a"))
+      if is_in_order { _ = matter.enter("2026-07-15", withdrawal(id, "1")) }
+      expect matter.standing("a") == "unanswered ready from 2026-07-05 on 2026-07-10"
+      expect matter.standing("b") == "unanswered needs_discussion from 2026-07-15"
 
       expect matter.void(earliest).status() == 204
-      expect matter.standing("a") == "unanswered needs_discussion from 07-15"
-      expect matter.standing("b") == "unanswered needs_discussion from 07-15"
+      expect matter.standing("a") == "unanswered needs_discussion from 2026-07-15"
+      expect matter.standing("b") == "unanswered needs_discussion from 2026-07-15"
     }
   })
 }
@@ -847,19 +865,19 @@ test "an objection is lifted by its earliest withdrawal that isn't void, in any 
 test "withdrawing an objection that's only on record moves nothing" {
   with_server(() => {
     (matter, id) = discussed_objection("1", is_withholding: false)
-    expect matter.send("07-15", withdrawal(id, "1")).status() == 201
-    expect matter.standing("a") == "unanswered ready from 07-02 on 07-10"
-    expect matter.standing("b") == "unanswered ready from 07-02 on 07-10"
+    expect matter.send("2026-07-15", withdrawal(id, "1")).status() == 201
+    expect matter.standing("a") == "unanswered ready from 2026-07-02 on 2026-07-10"
+    expect matter.standing("b") == "unanswered ready from 2026-07-02 on 2026-07-10"
   })
 }
 
 test "withdrawing an objection changes nothing about a topic that was dropped" {
   with_server(() => {
     (matter, id) = discussed_objection("1")
-    _ = matter.enter("07-12", narrowing("1a", `"drops": true`))
+    _ = matter.enter("2026-07-12", narrowing("1a", `"drops": true`))
     request = "{matter.path}/sets/P1/requests/1"
     before = admin().get(request).json_at("topics.0")
-    _ = matter.enter("07-15", withdrawal(id, "1"))
+    _ = matter.enter("2026-07-15", withdrawal(id, "1"))
     expect admin().get(request).json_at("topics.0") == before
     expect matter.column("status") == "dropped unanswered unanswered unanswered"
   })
@@ -869,13 +887,13 @@ test "a withdrawal that names a topic outside its objection is refused whole" {
   with_server(() => {
     (matter, id) = discussed_objection("1b")
     for about in ["1a", "1ab"] {
-      reply = matter.send("07-15", withdrawal(id, about))
+      reply = matter.send("2026-07-15", withdrawal(id, about))
       expect reply.status() == 400 and reply.text_at("code") == "not_objected_to"
     }
 
     expect admin().get("{matter.path}/entries").int_at("items.size") == 2
-    expect matter.standing("a") == "unanswered ready from 07-02 on 07-10"
-    expect matter.standing("b") == "withheld ready from 06-20 on 07-10"
+    expect matter.standing("a") == "unanswered ready from 2026-07-02 on 2026-07-10"
+    expect matter.standing("b") == "withheld ready from 2026-06-20 on 2026-07-10"
   })
 }
 
@@ -890,10 +908,10 @@ test "a withdrawal is accepted just if all that it names was objected to, and th
   with_server(() => {
     for objected in ways {
       matter = Matter.open(admin())
-      id = matter.enter("02-01", objection(objected, "burden"))
+      id = matter.enter("2027-02-01", objection(objected, "burden"))
       withheld = topics.filter(topic => is_cited(topic, objected))
       for withdrawn in ways {
-        reply = matter.send("02-10", withdrawal(id, withdrawn))
+        reply = matter.send("2027-02-10", withdrawal(id, withdrawn))
         is_right = withdrawn.words().all(name => if name.size == 1 {
           withheld.any(topic => is_cited(topic, name))
         } else {
@@ -926,8 +944,8 @@ test "a withdrawal that was saved with a wrong label stays, and counts for what 
     }
 
     expect admin().get("{matter.path}/entries").int_at("items.size") == 4
-    expect matter.standing("a") == "unanswered ready from 07-02 on 07-10"
-    expect matter.standing("b") == "unanswered needs_discussion from 07-15"
+    expect matter.standing("a") == "unanswered ready from 2026-07-02 on 2026-07-10"
+    expect matter.standing("b") == "unanswered needs_discussion from 2026-07-15"
   })
 }
 
@@ -939,9 +957,9 @@ test "an extension moves only the request that it names, and only later" {
     _ = add_set(admin(), matter.path, "P2", set_details("2027-01-04"))
     _ = add_requests(admin(), "{matter.path}/sets/P2", [1])
 
-    id = matter.enter("02-01", extension("1", until: "03-15"))
-    _ = matter.enter("02-02", extension("1", until: "02-20"))
-    _ = matter.enter("01-20", extension("2", until: "01-25"))
+    id = matter.enter("2027-02-01", extension("1", until: "2027-03-15"))
+    _ = matter.enter("2027-02-02", extension("1", until: "2027-02-20"))
+    _ = matter.enter("2027-01-20", extension("2", until: "2027-01-25"))
     expect matter.column("deadline") == "2027-03-15 2027-03-15 2027-02-03 2027-02-03"
     expect other.column("deadline") == "2027-02-03 2027-02-03 2027-02-03 2027-02-03"
     same_number = admin().get("{matter.path}/sets/P2/requests/1")
@@ -949,7 +967,7 @@ test "an extension moves only the request that it names, and only later" {
 
     _ = matter.void(id)
     expect matter.column("deadline") == "2027-02-20 2027-02-20 2027-02-03 2027-02-03"
-    expect matter.send("02-01", extension("1a", until: "03-15")).status() == 400
+    expect matter.send("2027-02-01", extension("1a", until: "2027-03-15")).status() == 400
   })
 }
 
@@ -957,8 +975,8 @@ test "an extension or a promise may run to its own day, but not to an earlier on
   with_server(() => {
     matter = reports_and_minutes()
     for reply in [
-      matter.send("12-20", extension("1", until: "01-15", year: "2026")),
-      matter.send("06-20", promise("1a", by: "06-19", year: "2026")),
+      matter.send("2026-12-20", extension("1", until: "2026-01-15")),
+      matter.send("2026-06-20", promise("1a", by: "2026-06-19")),
     ] {
       expect reply.status() == 400 and reply.text_at("code") == "before_entry"
       expect reply.contains("it gives a day that's before its own date")
@@ -967,18 +985,18 @@ test "an extension or a promise may run to its own day, but not to an earlier on
     expect admin().get("{matter.path}/entries").int_at("items.size") == 0
     expect matter.fields("a", "reason") == "no_response"
 
-    expect matter.send("06-20", extension("1", until: "06-20", year: "2026")).status() == 201
-    expect matter.send("06-20", promise("1a", by: "06-20", year: "2026")).status() == 201
-    expect matter.fields("a", "deadline promised_by") == "07-01 06-20"
+    expect matter.send("2026-06-20", extension("1", until: "2026-06-20")).status() == 201
+    expect matter.send("2026-06-20", promise("1a", by: "2026-06-20")).status() == 201
+    expect matter.fields("a", "deadline promised_by") == "2026-07-01 2026-06-20"
   })
 }
 
 test "an extension or a promise that was saved with an earlier day stays, and counts" {
   with_server(() => {
     matter = reports_and_minutes()
-    save_unchecked("2026-12-20", extension("1", until: "08-15", year: "2026"))
-    save_unchecked("2026-06-20", promise("1a", by: "06-19", year: "2026"))
-    expect matter.fields("a", "deadline promised_by") == "08-15 06-19"
+    save_unchecked("2026-12-20", extension("1", until: "2026-08-15"))
+    save_unchecked("2026-06-20", promise("1a", by: "2026-06-19"))
+    expect matter.fields("a", "deadline promised_by") == "2026-08-15 2026-06-19"
     docket = admin().get("{matter.path}/entries")
     expect docket.text_at("items.0.event.until") == "2026-08-15"
     expect docket.text_at("items.1.event.promised_by") == "2026-06-19"
@@ -991,16 +1009,16 @@ test "an extension or a promise that was saved with an earlier day stays, and co
 test "a narrowing drops a topic, or leaves it owed in its latest scope" {
   with_server(() => {
     matter = Matter.open(admin())
-    _ = matter.enter("02-01", objection("1", "overbreadth"))
-    _ = matter.enter("02-05", narrowing("1a", `"drops": true`))
-    _ = matter.enter("02-09", narrowing("2a", `"scope": "Since 2025"`))
-    _ = matter.enter("02-05", narrowing("1b 2a", `"scope": "Since 2020"`))
+    _ = matter.enter("2027-02-01", objection("1", "overbreadth"))
+    _ = matter.enter("2027-02-05", narrowing("1a", `"drops": true`))
+    _ = matter.enter("2027-02-09", narrowing("2a", `"scope": "Since 2025"`))
+    _ = matter.enter("2027-02-05", narrowing("1b 2a", `"scope": "Since 2020"`))
     expect matter.column("status") == "dropped withheld unanswered unanswered"
     request = admin().get("{matter.path}/sets/P1/requests/2")
     expect request.text_at("topics.0.narrowed_to") == "Since 2025"
 
     for terms in [`"drops": false`, `"drops": true, "scope": "Less"`] {
-      expect matter.send("02-05", narrowing("2b", terms)).status() == 400
+      expect matter.send("2027-02-05", narrowing("2b", terms)).status() == 400
     }
   })
 }
@@ -1008,20 +1026,20 @@ test "a narrowing drops a topic, or leaves it owed in its latest scope" {
 test "a later narrowing to a scope doesn't bring back a dropped topic" {
   with_server(() => {
     matter = Matter.open(admin())
-    id = matter.enter("02-05", narrowing("1a", `"drops": true`))
-    _ = matter.enter("02-09", narrowing("1a", `"scope": "Since 2025"`))
+    id = matter.enter("2027-02-05", narrowing("1a", `"drops": true`))
+    _ = matter.enter("2027-02-09", narrowing("1a", `"scope": "Since 2025"`))
     expect matter.column("status") == "dropped unanswered unanswered unanswered"
     _ = matter.void(id)
-    expect matter.standing("a") == "unanswered needs_discussion from 02-09"
+    expect matter.standing("a") == "unanswered needs_discussion from 2027-02-09"
   })
 }
 
 test "a wider scope doesn't reopen a topic that was satisfied" {
   with_server(() => {
     matter = reports_and_minutes()
-    _ = matter.enter("06-20", narrowing("1a", `"scope": "2024 only"`))
-    _ = matter.enter("06-25", production(page_range(1, 9), "1a", completes: "1a"))
-    _ = matter.enter("07-15", narrowing("1a", `"scope": "2020 to 2024"`))
+    _ = matter.enter("2026-06-20", narrowing("1a", `"scope": "2024 only"`))
+    _ = matter.enter("2026-06-25", production(page_range(1, 9), "1a", completes: "1a"))
+    _ = matter.enter("2026-07-15", narrowing("1a", `"scope": "2020 to 2024"`))
     expect matter.fields("a", "status reason narrowed_to")
       == "satisfied fully_produced 2020 to 2024"
     expect matter.deficiencies() == "P1/1b:needs_discussion"
@@ -1033,18 +1051,18 @@ test "a wider scope doesn't reopen a topic that was satisfied" {
 test "a rolling production satisfies a topic once it's called complete" {
   with_server(() => {
     matter = Matter.open(admin())
-    _ = matter.enter("02-01", production(page_range(1, 100), "1"))
+    _ = matter.enter("2027-02-01", production(page_range(1, 100), "1"))
     expect matter.column("reason") == "partly_produced partly_produced no_response no_response"
 
-    _ = matter.enter("02-08", production(page_range(51, 120), "1a", completes: "1a 2a"))
-    _ = matter.enter("02-08", production(page_range(1, 10, "ACME-EMAIL"), "1a"))
+    _ = matter.enter("2027-02-08", production(page_range(51, 120), "1a", completes: "1a 2a"))
+    _ = matter.enter("2027-02-08", production(page_range(1, 10, "ACME-EMAIL"), "1a"))
     expect matter.column("status") == "satisfied promised promised unanswered"
     expect matter.column("pages_produced") == "130 100 0 0"
     expect admin().get("{matter.path}/sets/P1/requests/1/topics/a/pages").json_at("produced")
       == "[{page_range(1, 120)},{page_range(1, 10, "ACME-EMAIL")}]"
 
-    _ = matter.enter("02-15", response("1b", "complete"))
-    _ = matter.enter("02-15", response("1a", "will_produce"))
+    _ = matter.enter("2027-02-15", response("1b", "complete"))
+    _ = matter.enter("2027-02-15", response("1a", "will_produce"))
     expect matter.column("status") == "promised satisfied promised unanswered"
   })
 }
@@ -1052,13 +1070,13 @@ test "a rolling production satisfies a topic once it's called complete" {
 test "pages may predate their request, but a range has to make sense" {
   with_server(() => {
     matter = Matter.open(admin())
-    expect matter.send("01-01", production(page_range(1, 5), "1")).status() == 201
+    expect matter.send("2027-01-01", production(page_range(1, 5), "1")).status() == 201
     for range in [page_range(5, 4), page_range(-1, 4), page_range(1, 4, "acme")] {
-      expect matter.send("02-01", production(range, "1")).status() == 400
+      expect matter.send("2027-02-01", production(range, "1")).status() == 400
     }
 
     unknown = production(page_range(1, 5), "1", completes: "1c")
-    expect matter.send("02-01", unknown).text_at("code") == "unknown_topic"
+    expect matter.send("2027-02-01", unknown).text_at("code") == "unknown_topic"
   })
 }
 
@@ -1067,18 +1085,18 @@ test "pages may predate their request, but a range has to make sense" {
 test "recalled pages stop counting for every topic, until they're delivered on a later day" {
   with_server(() => {
     matter = Matter.open(admin())
-    _ = matter.enter("02-01", production(page_range(1, 100), "1a", completes: "1a"))
-    _ = matter.enter("02-01", production(page_range(1, 100, "SMITH"), "1b", completes: "1b"))
-    _ = matter.enter("02-10", recall(page_range(41, 60)))
+    _ = matter.enter("2027-02-01", production(page_range(1, 100), "1a", completes: "1a"))
+    _ = matter.enter("2027-02-01", production(page_range(1, 100, "SMITH"), "1b", completes: "1b"))
+    _ = matter.enter("2027-02-10", recall(page_range(41, 60)))
 
     // Entering the pages again, as to cite another topic, doesn't bring them back.
-    _ = matter.enter("02-01", production(page_range(41, 50), "2a", completes: "2a"))
-    _ = matter.enter("02-10", production(page_range(41, 60), ""))
+    _ = matter.enter("2027-02-01", production(page_range(41, 50), "2a", completes: "2a"))
+    _ = matter.enter("2027-02-10", production(page_range(41, 60), ""))
     expect matter.column("status") == "withheld satisfied withheld unanswered"
     expect matter.column("pages_produced") == "80 100 0 0"
     expect matter.column("pages_recalled") == "20 0 10 0"
 
-    _ = matter.enter("02-11", production(page_range(41, 50), ""))
+    _ = matter.enter("2027-02-11", production(page_range(41, 50), ""))
     expect matter.column("reason") == "pages_recalled fully_produced fully_produced no_response"
     stamped = admin().get("{matter.path}/sets/P1/requests/1/topics/a/pages")
     expect stamped.json_at("produced") == "[{page_range(1, 50)},{page_range(61, 100)}]"
@@ -1089,11 +1107,11 @@ test "recalled pages stop counting for every topic, until they're delivered on a
 test "an accepted recall isn't a withholding, but its pages still don't count" {
   with_server(() => {
     matter = Matter.open(admin())
-    delivery = matter.enter("02-01", production(page_range(1, 10), "1a", completes: "1a"))
-    _ = matter.enter("02-01", production(page_range(10, 10), "1b", completes: "1b"))
-    id = matter.enter("02-10", recall(page_range(10, 10)))
-    expect matter.send("02-12", acceptance(delivery)).text_at("code") == "unknown_entry"
-    _ = matter.enter("02-12", acceptance(id))
+    delivery = matter.enter("2027-02-01", production(page_range(1, 10), "1a", completes: "1a"))
+    _ = matter.enter("2027-02-01", production(page_range(10, 10), "1b", completes: "1b"))
+    id = matter.enter("2027-02-10", recall(page_range(10, 10)))
+    expect matter.send("2027-02-12", acceptance(delivery)).text_at("code") == "unknown_entry"
+    _ = matter.enter("2027-02-12", acceptance(id))
     expect matter.column("reason") == "fully_produced nothing_produced no_response no_response"
     expect matter.column("pages_produced") == "9 0 0 0"
     expect matter.void(id).text_at("code") == "cited"
@@ -1103,14 +1121,17 @@ test "an accepted recall isn't a withholding, but its pages still don't count" {
 test "accepting one recall of a page doesn't settle another" {
   with_server(() => {
     matter = Matter.open(admin(), served_on: "2026-06-01")
-    _ = matter.enter("06-20", production(page_range(1, 100), "1a", completes: "1a"))
-    contested = matter.enter("07-05", recall(page_range(41, 60)))
-    _ = matter.enter("07-06", discussion("1a"))
-    _ = matter.enter("07-11", acceptance(matter.enter("07-10", recall(page_range(41, 70)))))
+    _ = matter.enter("2026-06-20", production(page_range(1, 100), "1a", completes: "1a"))
+    contested = matter.enter("2026-07-05", recall(page_range(41, 60)))
+    _ = matter.enter("2026-07-06", discussion("1a"))
+    _ = matter.enter(
+      "2026-07-11",
+      acceptance(matter.enter("2026-07-10", recall(page_range(41, 70)))),
+    )
     expect matter.deficiencies("?stage=ready") == "P1/1a:ready"
-    expect matter.standing("a") == "withheld ready from 07-05 on 07-06"
+    expect matter.standing("a") == "withheld ready from 2026-07-05 on 2026-07-06"
 
-    _ = matter.enter("07-12", acceptance(contested))
+    _ = matter.enter("2026-07-12", acceptance(contested))
     expect matter.column("reason") == "fully_produced no_response no_response no_response"
     expect matter.column("pages_produced") == "70 0 0 0"
   })
@@ -1119,26 +1140,26 @@ test "accepting one recall of a page doesn't settle another" {
 test "recalling the same pages again calls for a new discussion" {
   with_server(() => {
     matter = Matter.open(admin(), served_on: "2026-06-01")
-    _ = matter.enter("06-20", production(page_range(1, 9), "1a"))
-    _ = matter.enter("07-05", recall(page_range(1, 2)))
-    _ = matter.enter("07-06", discussion("1a"))
-    expect matter.standing("a") == "withheld ready from 07-05 on 07-06"
-    _ = matter.enter("07-10", recall(page_range(1, 2)))
-    expect matter.standing("a") == "withheld needs_discussion from 07-10"
+    _ = matter.enter("2026-06-20", production(page_range(1, 9), "1a"))
+    _ = matter.enter("2026-07-05", recall(page_range(1, 2)))
+    _ = matter.enter("2026-07-06", discussion("1a"))
+    expect matter.standing("a") == "withheld ready from 2026-07-05 on 2026-07-06"
+    _ = matter.enter("2026-07-10", recall(page_range(1, 2)))
+    expect matter.standing("a") == "withheld needs_discussion from 2026-07-10"
   })
 }
 
 test "a recall has to name pages that had been delivered" {
   with_server(() => {
     matter = Matter.open(admin())
-    _ = matter.enter("02-01", production(page_range(10, 20), "1"))
+    _ = matter.enter("2027-02-01", production(page_range(10, 20), "1"))
     for range in [page_range(1, 9), page_range(21, 30), page_range(10, 20, "ACNE")] {
-      expect matter.send("02-10", recall(range)).text_at("code") == "not_delivered"
+      expect matter.send("2027-02-10", recall(range)).text_at("code") == "not_delivered"
     }
 
-    expect matter.send("01-31", recall(page_range(10, 20))).text_at("code") == "not_delivered"
-    expect matter.send("02-01", recall(page_range(1, 10))).status() == 201
-    expect matter.send("02-01", recall(page_range(20, 30))).status() == 201
+    expect matter.send("2027-01-31", recall(page_range(10, 20))).text_at("code") == "not_delivered"
+    expect matter.send("2027-02-01", recall(page_range(1, 10))).status() == 201
+    expect matter.send("2027-02-01", recall(page_range(20, 30))).status() == 201
     expect matter.column("pages_produced") == "9 9 0 0"
   })
 }
@@ -1148,10 +1169,13 @@ test "each of a recall's ranges is checked, against all of a production's delive
     matter = Matter.open(admin())
     deliveries =
       [page_range(1, 9), page_range(21, 29)].map(range => "\{\"pages\": {range}, \"about\": []}")
-    _ = matter.enter("02-01", firm.event("production", "\"deliveries\": [{deliveries.join(", ")}]"))
+    _ = matter.enter(
+      "2027-02-01",
+      firm.event("production", "\"deliveries\": [{deliveries.join(", ")}]"),
+    )
     mistyped = recall("{page_range(5, 5)}, {page_range(15, 15)}")
-    expect matter.send("02-10", mistyped).text_at("code") == "not_delivered"
-    expect matter.send("02-10", mistyped.replace("15", "25")).status() == 201
+    expect matter.send("2027-02-10", mistyped).text_at("code") == "not_delivered"
+    expect matter.send("2027-02-10", mistyped.replace("15", "25")).status() == 201
   })
 }
 
@@ -1159,14 +1183,14 @@ test "a recall outlasts its production's voiding, and applies when that's entere
   with_server(() => {
     matter = reports_and_minutes()
     delivery = production(page_range(1, 9), "1a", completes: "1a")
-    id = matter.enter("06-25", delivery)
-    _ = matter.enter("07-05", recall(page_range(1, 3)))
+    id = matter.enter("2026-06-25", delivery)
+    _ = matter.enter("2026-07-05", recall(page_range(1, 3)))
     expect matter.void(id).status() == 204
     expect matter.fields("a", "reason pages_produced pages_recalled") == "no_response 0 0"
 
-    _ = matter.enter("06-25", delivery)
+    _ = matter.enter("2026-06-25", delivery)
     expect matter.fields("a", "status reason pages_produced pages_recalled discuss_from")
-      == "withheld pages_recalled 6 3 07-05"
+      == "withheld pages_recalled 6 3 2026-07-05"
   })
 }
 
@@ -1175,14 +1199,14 @@ test "a recall outlasts its production's voiding, and applies when that's entere
 test "a late topic is ready once it has been discussed after its deadline" {
   with_server(() => {
     matter = Matter.open(admin())
-    _ = matter.enter("02-01", response("2b", "none_exist"))
-    _ = matter.enter("02-03", discussion("1b"))
-    id = matter.enter("02-04", discussion("1a 2"))
+    _ = matter.enter("2027-02-01", response("2b", "none_exist"))
+    _ = matter.enter("2027-02-03", discussion("1b"))
+    id = matter.enter("2027-02-04", discussion("1a 2"))
     expect matter.column("stage") == "ready needs_discussion ready closed"
 
     // A promise doesn't undo the discussion, but an agreed extension does.
-    _ = matter.enter("02-05", promise("1a", by: "12-31"))
-    _ = matter.enter("02-05", extension("2", until: "02-20"))
+    _ = matter.enter("2027-02-05", promise("1a", by: "2027-12-31"))
+    _ = matter.enter("2027-02-05", extension("2", until: "2027-02-20"))
     expect matter.column("stage") == "ready needs_discussion needs_discussion closed"
     expect admin().get("{matter.path}/sets/P1/requests/2").text_at("topics.0.discuss_from")
       == "2027-02-21"
@@ -1195,10 +1219,10 @@ test "a late topic is ready once it has been discussed after its deadline" {
 test "a discussed objection is ready when its deadline ends at the court, and no sooner" {
   with_server(() => {
     matter = Matter.open(admin())
-    _ = matter.enter("02-01", extension("1 2", until: "03-01"))
-    _ = matter.enter("02-10", objection("1", "burden"))
-    _ = matter.enter("02-09", discussion("1b"))
-    _ = matter.enter("02-10", discussion("1a 2"))
+    _ = matter.enter("2027-02-01", extension("1 2", until: "2027-03-01"))
+    _ = matter.enter("2027-02-10", objection("1", "burden"))
+    _ = matter.enter("2027-02-09", discussion("1b"))
+    _ = matter.enter("2027-02-10", discussion("1a 2"))
 
     // Midnight in Los Angeles is 23 hours after the scene began.
     kill()
@@ -1213,18 +1237,18 @@ test "a discussed objection is ready when its deadline ends at the court, and no
 test "a discussion doesn't cover a deficiency that came after it" {
   with_server(() => {
     matter = Matter.open(admin())
-    _ = matter.enter("02-01", production(page_range(1, 9), "1a", completes: "1a"))
-    _ = matter.enter("02-01", response("1b", "none_exist"))
-    id = matter.enter("02-01", objection("2a", "burden"))
-    _ = matter.enter("02-05", discussion("1 2"))
+    _ = matter.enter("2027-02-01", production(page_range(1, 9), "1a", completes: "1a"))
+    _ = matter.enter("2027-02-01", response("1b", "none_exist"))
+    id = matter.enter("2027-02-01", objection("2a", "burden"))
+    _ = matter.enter("2027-02-05", discussion("1 2"))
     expect matter.column("stage") == "closed closed ready ready"
 
-    _ = matter.enter("02-10", recall(page_range(1, 1)))
-    _ = matter.enter("02-10", response("1b", "will_produce"))
-    _ = matter.enter("02-10", withdrawal(id, "2a"))
-    _ = matter.enter("02-10", narrowing("2b", `"scope": "Since 2025"`))
+    _ = matter.enter("2027-02-10", recall(page_range(1, 1)))
+    _ = matter.enter("2027-02-10", response("1b", "will_produce"))
+    _ = matter.enter("2027-02-10", withdrawal(id, "2a"))
+    _ = matter.enter("2027-02-10", narrowing("2b", `"scope": "Since 2025"`))
     expect not matter.column("stage").contains("ready")
-    _ = matter.enter("02-10", discussion("1 2"))
+    _ = matter.enter("2027-02-10", discussion("1 2"))
     expect matter.column("stage") == "ready ready ready ready"
   })
 }
@@ -1232,24 +1256,24 @@ test "a discussion doesn't cover a deficiency that came after it" {
 test "a discussion from before a recall doesn't count again when the pages come back" {
   with_server(() => {
     matter = Matter.open(admin(), served_on: "2026-06-01")
-    _ = matter.enter("06-20", production(page_range(1, 100), "1a"))
-    _ = matter.enter("07-10", discussion("1"))
-    _ = matter.enter("07-15", recall(page_range(41, 60)))
-    _ = matter.enter("07-20", production(page_range(41, 60), "1"))
-    expect matter.standing("a") == "promised needs_discussion from 07-15"
+    _ = matter.enter("2026-06-20", production(page_range(1, 100), "1a"))
+    _ = matter.enter("2026-07-10", discussion("1"))
+    _ = matter.enter("2026-07-15", recall(page_range(41, 60)))
+    _ = matter.enter("2026-07-20", production(page_range(41, 60), "1"))
+    expect matter.standing("a") == "promised needs_discussion from 2026-07-15"
 
     // The pages weren't yet b's when they were recalled.
-    expect matter.standing("b") == "promised ready from 07-02 on 07-10"
+    expect matter.standing("b") == "promised ready from 2026-07-02 on 2026-07-10"
 
-    _ = matter.enter("07-16", discussion("1a"))
-    expect matter.standing("a") == "promised ready from 07-15 on 07-16"
+    _ = matter.enter("2026-07-16", discussion("1a"))
+    expect matter.standing("a") == "promised ready from 2026-07-15 on 2026-07-16"
   })
 }
 
 test "correcting a set's date takes back a readiness that rested on it" {
   with_server(() => {
     matter = Matter.open(admin())
-    _ = matter.enter("02-04", discussion("1"))
+    _ = matter.enter("2027-02-04", discussion("1"))
     expect matter.deficiencies("?stage=ready") == "P1/1a:ready P1/1b:ready"
     for (served_on, stage) in [("2027-01-05", "needs_discussion"), ("2027-02-04", "not_yet_due")] {
       expect admin().put("{matter.path}/sets/P1", "\{{set_details(served_on)}}").status() == 204
@@ -1261,12 +1285,12 @@ test "correcting a set's date takes back a readiness that rested on it" {
 test "an attorney may record a discussion, and nothing else" {
   with_server(() => {
     matter = Matter { ..Matter.open(admin()), clerk: hire("ada", "attorney") }
-    id = matter.enter("02-05", discussion("1"))
+    id = matter.enter("2027-02-05", discussion("1"))
     others = [
       response("1", "complete"),
       objection("1", "burden"),
       withdrawal(id, "1"),
-      extension("1", until: "04-01"),
+      extension("1", until: "2027-04-01"),
       narrowing("1", `"drops": true`),
       production(page_range(1, 9), "1"),
       recall(page_range(1, 9)),
@@ -1275,7 +1299,7 @@ test "an attorney may record a discussion, and nothing else" {
       ruling(id, "1", "no_decision"),
     ]
 
-    for other in others { expect matter.send("02-05", other).status() == 403 }
+    for other in others { expect matter.send("2027-02-05", other).status() == 403 }
     expect matter.void(id).status() == 403
     expect matter.column("stage") == "ready ready needs_discussion needs_discussion"
   })
@@ -1287,11 +1311,11 @@ test "an attorney may record a discussion, and nothing else" {
 // discussed. This returns the ids of the objection and of its withdrawal, on 07-15.
 fn overruled_objection() -> (Matter, Int, Int) {
   matter = Matter.open(admin(), served_on: "2026-06-01")
-  id = matter.enter("06-20", objection("1a", "burden"))
-  _ = matter.enter("06-25", production(page_range(1, 9), "1a", completes: "1a"))
-  _ = matter.enter("06-25", response("1b", "none_exist"))
-  _ = matter.enter("07-10", discussion("1a"))
-  lifted = matter.enter("07-15", withdrawal(id, "1"))
+  id = matter.enter("2026-06-20", objection("1a", "burden"))
+  _ = matter.enter("2026-06-25", production(page_range(1, 9), "1a", completes: "1a"))
+  _ = matter.enter("2026-06-25", response("1b", "none_exist"))
+  _ = matter.enter("2026-07-10", discussion("1a"))
+  lifted = matter.enter("2026-07-15", withdrawal(id, "1"))
   (matter, id, lifted)
 }
 
@@ -1299,30 +1323,30 @@ test "lifting an objection reopens a topic that was called complete while it sto
   with_server(() => {
     (matter, _, _) = overruled_objection()
     expect matter.column("reason") == "partly_produced none_exist no_response no_response"
-    expect matter.standing("a") == "promised needs_discussion from 07-15"
+    expect matter.standing("a") == "promised needs_discussion from 2026-07-15"
     expect matter.deficiencies()
       == "P1/1a:needs_discussion P1/2a:needs_discussion P1/2b:needs_discussion"
 
-    _ = matter.enter("07-20", discussion("1a"))
-    expect matter.standing("a") == "promised ready from 07-15 on 07-20"
+    _ = matter.enter("2026-07-20", discussion("1a"))
+    expect matter.standing("a") == "promised ready from 2026-07-15 on 2026-07-20"
 
     // It's open already, so a promise doesn't call for another discussion.
-    _ = matter.enter("07-25", response("1a", "will_produce"))
-    expect matter.standing("a") == "promised ready from 07-15 on 07-20"
+    _ = matter.enter("2026-07-25", response("1a", "will_produce"))
+    expect matter.standing("a") == "promised ready from 2026-07-15 on 2026-07-20"
   })
 }
 
 test "an answer finishes a topic from the day that its objection was first lifted" {
   with_server(() => {
     (matter, id, lifted) = overruled_objection()
-    _ = matter.enter("07-15", response("1a", "complete"))
+    _ = matter.enter("2026-07-15", response("1a", "complete"))
     expect matter.column("reason") == "fully_produced none_exist no_response no_response"
-    _ = matter.enter("07-25", withdrawal(id, "1a"))
+    _ = matter.enter("2026-07-25", withdrawal(id, "1a"))
     expect matter.column("reason") == "fully_produced none_exist no_response no_response"
 
     expect matter.void(lifted).status() == 204
     expect matter.column("reason") == "partly_produced none_exist no_response no_response"
-    expect matter.standing("a") == "promised needs_discussion from 07-25"
+    expect matter.standing("a") == "promised needs_discussion from 2026-07-25"
   })
 }
 
@@ -1330,13 +1354,13 @@ test "lifting an objection reopens a topic after `none_exist`, unless it was onl
   with_server(() => {
     for is_withholding in [true, false] {
       matter = Matter.open(admin(), served_on: "2026-06-01")
-      id = matter.enter("06-20", objection("1a", "burden", is_withholding))
-      _ = matter.enter("06-20", response("1a", "none_exist"))
-      _ = matter.enter("07-15", withdrawal(id, "1a"))
+      id = matter.enter("2026-06-20", objection("1a", "burden", is_withholding))
+      _ = matter.enter("2026-06-20", response("1a", "none_exist"))
+      _ = matter.enter("2026-07-15", withdrawal(id, "1a"))
       if is_withholding {
         expect matter.column("reason") == "no_response no_response no_response no_response"
-        expect matter.standing("a") == "unanswered needs_discussion from 07-15"
-        _ = matter.enter("06-10", response("1a", "will_produce"))
+        expect matter.standing("a") == "unanswered needs_discussion from 2026-07-15"
+        _ = matter.enter("2026-06-10", response("1a", "will_produce"))
         expect matter.column("reason") == "will_produce no_response no_response no_response"
       } else {
         expect matter.column("reason") == "none_exist no_response no_response no_response"
@@ -1348,18 +1372,18 @@ test "lifting an objection reopens a topic after `none_exist`, unless it was onl
 test "pages reopen a topic of which none were said to exist, until it's called finished again" {
   with_server(() => {
     matter = Matter.open(admin(), served_on: "2026-06-01")
-    _ = matter.enter("06-20", response("1", "none_exist"))
-    _ = matter.enter("07-20", production(page_range(1, 9), "1a"))
+    _ = matter.enter("2026-06-20", response("1", "none_exist"))
+    _ = matter.enter("2026-07-20", production(page_range(1, 9), "1a"))
     expect matter.column("reason") == "partly_produced none_exist no_response no_response"
-    expect matter.standing("a") == "promised needs_discussion from 07-20"
+    expect matter.standing("a") == "promised needs_discussion from 2026-07-20"
 
-    _ = matter.enter("07-22", discussion("1a"))
-    _ = matter.enter("07-25", production(page_range(10, 12), "1a"))
-    expect matter.standing("a") == "promised ready from 07-20 on 07-22"
+    _ = matter.enter("2026-07-22", discussion("1a"))
+    _ = matter.enter("2026-07-25", production(page_range(10, 12), "1a"))
+    expect matter.standing("a") == "promised ready from 2026-07-20 on 2026-07-22"
 
-    _ = matter.enter("07-30", response("1a", "complete"))
+    _ = matter.enter("2026-07-30", response("1a", "complete"))
     expect matter.column("reason") == "fully_produced none_exist no_response no_response"
-    _ = matter.enter("08-05", production(page_range(13, 20), "1a"))
+    _ = matter.enter("2026-08-05", production(page_range(13, 20), "1a"))
     expect matter.column("reason") == "fully_produced none_exist no_response no_response"
   })
 }
@@ -1367,10 +1391,10 @@ test "pages reopen a topic of which none were said to exist, until it's called f
 test "`none_exist` outlasts that day's pages and a `complete`, but not a later day's pages" {
   with_server(() => {
     matter = Matter.open(admin(), served_on: "2026-06-01")
-    _ = matter.enter("06-20", response("1 2", "none_exist"))
-    _ = matter.enter("06-20", production(page_range(1, 9), "1a"))
-    _ = matter.enter("06-25", response("2", "complete"))
-    _ = matter.enter("07-20", production(page_range(10, 12), "1b 2a", completes: "1b"))
+    _ = matter.enter("2026-06-20", response("1 2", "none_exist"))
+    _ = matter.enter("2026-06-20", production(page_range(1, 9), "1a"))
+    _ = matter.enter("2026-06-25", response("2", "complete"))
+    _ = matter.enter("2026-07-20", production(page_range(10, 12), "1b 2a", completes: "1b"))
     expect matter.column("reason") == "none_exist fully_produced partly_produced none_exist"
   })
 }
@@ -1378,43 +1402,47 @@ test "`none_exist` outlasts that day's pages and a `complete`, but not a later d
 test "saying `complete` again leaves a topic ready, unless it was reopened in between" {
   with_server(() => {
     matter = Matter.open(admin(), served_on: "2026-06-01")
-    _ = matter.enter("06-20", response("1a", "complete"))
-    _ = matter.enter("07-10", discussion("1a"))
-    _ = matter.enter("07-15", response("1a", "complete"))
+    _ = matter.enter("2026-06-20", response("1a", "complete"))
+    _ = matter.enter("2026-07-10", discussion("1a"))
+    _ = matter.enter("2026-07-15", response("1a", "complete"))
     expect matter.column("reason") == "nothing_produced no_response no_response no_response"
-    expect matter.standing("a") == "promised ready from 07-02 on 07-10"
+    expect matter.standing("a") == "promised ready from 2026-07-02 on 2026-07-10"
 
-    _ = matter.enter("07-12", response("1a", "will_produce"))
+    _ = matter.enter("2026-07-12", response("1a", "will_produce"))
     expect matter.column("reason") == "nothing_produced no_response no_response no_response"
-    expect matter.standing("a") == "promised needs_discussion from 07-15"
+    expect matter.standing("a") == "promised needs_discussion from 2026-07-15"
   })
 }
 
 test "a promise that was kept gives no date once its topic is reopened" {
   with_server(() => {
     matter = reports_and_minutes()
-    _ = matter.enter("06-20", promise("1", by: "07-15", year: "2026"))
-    _ = matter.enter("07-15", production(page_range(1, 9), "1a", completes: "1a"))
-    expect matter.fields("a", "status promised_by") == "satisfied 07-15"
+    _ = matter.enter("2026-06-20", promise("1", by: "2026-07-15"))
+    _ = matter.enter("2026-07-15", production(page_range(1, 9), "1a", completes: "1a"))
+    expect matter.fields("a", "status promised_by") == "satisfied 2026-07-15"
 
-    _ = matter.enter("10-01", response("1", "will_produce"))
+    _ = matter.enter("2026-10-01", response("1", "will_produce"))
     expect matter.fields("a", "reason promised_by") == "partly_produced -"
-    expect matter.fields("b", "promised_by") == "07-15"
+    expect matter.fields("b", "promised_by") == "2026-07-15"
 
-    _ = matter.enter("10-01", promise("1", by: "10-31", year: "2026"))
-    expect matter.fields("a", "promised_by") == "10-31"
+    _ = matter.enter("2026-10-01", promise("1", by: "2026-10-31"))
+    expect matter.fields("a", "promised_by") == "2026-10-31"
   })
 }
 
 test "a withdrawal only ends a promised date if its topic hadn't been dropped or denied by then" {
   with_server(() => {
     matter = reports_and_minutes()
-    objected = matter.enter("06-20", objection("1", "burden"))
-    _ = matter.enter("06-20", promise("1", by: "07-15", year: "2026"))
-    _ = matter.enter("07-15", production(page_range(1, 9), "1", completes: "1"))
-    _ = matter.enter("08-10", narrowing("1a", `"drops": true`))
-    _ = matter.enter("08-10", ruling(matter.enter("07-20", motion("1b")), "1b", "denied"))
-    for (date, shown) in [("08-20", "07-15"), ("08-10", "07-15"), ("08-09", "-")] {
+    objected = matter.enter("2026-06-20", objection("1", "burden"))
+    _ = matter.enter("2026-06-20", promise("1", by: "2026-07-15"))
+    _ = matter.enter("2026-07-15", production(page_range(1, 9), "1", completes: "1"))
+    _ = matter.enter("2026-08-10", narrowing("1a", `"drops": true`))
+    _ = matter.enter("2026-08-10", ruling(matter.enter("2026-07-20", motion("1b")), "1b", "denied"))
+    for (date, shown) in [
+      ("2026-08-20", "2026-07-15"),
+      ("2026-08-10", "2026-07-15"),
+      ("2026-08-09", "-"),
+    ] {
       _ = matter.enter(date, withdrawal(objected, "1"))
       expect matter.fields("a", "status promised_by") == "dropped {shown}"
       expect matter.fields("b", "status promised_by") == "excused {shown}"
@@ -1425,13 +1453,13 @@ test "a withdrawal only ends a promised date if its topic hadn't been dropped or
 test "a settlement ends a promised date, unless its topic had been dropped by then" {
   with_server(() => {
     matter = reports_and_minutes()
-    _ = matter.enter("06-20", objection("1", "burden"))
-    _ = matter.enter("06-20", promise("1", by: "07-15", year: "2026"))
-    _ = matter.enter("07-15", production(page_range(1, 9), "1", completes: "1"))
-    _ = matter.enter("08-10", narrowing("1a", `"drops": true`))
-    _ = matter.enter("08-20", settlement("1"))
-    expect matter.fields("a", "status promised_by") == "dropped 07-15"
-    expect matter.fields("b", "reason discuss_from promised_by") == "partly_produced 08-20 -"
+    _ = matter.enter("2026-06-20", objection("1", "burden"))
+    _ = matter.enter("2026-06-20", promise("1", by: "2026-07-15"))
+    _ = matter.enter("2026-07-15", production(page_range(1, 9), "1", completes: "1"))
+    _ = matter.enter("2026-08-10", narrowing("1a", `"drops": true`))
+    _ = matter.enter("2026-08-20", settlement("1"))
+    expect matter.fields("a", "status promised_by") == "dropped 2026-07-15"
+    expect matter.fields("b", "reason discuss_from promised_by") == "partly_produced 2026-08-20 -"
   })
 }
 
@@ -1441,14 +1469,14 @@ test "a settlement ends a promised date, unless its topic had been dropped by th
 // This returns the motion's id.
 fn usual_start() -> (Matter, Int) {
   (matter, _) = discussed_objection("1")
-  id = matter.enter("07-20", motion("1"))
+  id = matter.enter("2026-07-20", motion("1"))
   (matter, id)
 }
 
 test "a motion puts its topics before the court, until it's voided" {
   with_server(() => {
     (matter, first) = usual_start()
-    second = matter.enter("07-15", motion("1a"))
+    second = matter.enter("2026-07-15", motion("1a"))
     for label in ["a", "b"] {
       expect matter.fields(label, "status stage motion discuss_from discussed_on")
         == "withheld before_court {first} - -"
@@ -1457,16 +1485,17 @@ test "a motion puts its topics before the court, until it's voided" {
     expect matter.deficiencies("?stage=before_court") == "P1/1a:before_court P1/1b:before_court"
     expect matter.void(first).status() == 204
     expect matter.fields("a", "stage motion") == "before_court {second}"
-    expect matter.fields("b", "stage motion discuss_from discussed_on") == "ready - 06-20 07-10"
+    expect matter.fields("b", "stage motion discuss_from discussed_on")
+      == "ready - 2026-06-20 2026-07-10"
   })
 }
 
 test "a motion lists an open topic before its deadline, and leaves a closed one closed" {
   with_server(() => {
     matter = Matter.open(admin(), served_on: "2027-02-15")
-    _ = matter.enter("02-16", response("1a", "none_exist"))
-    _ = matter.enter("02-16", narrowing("1b", `"drops": true`))
-    id = matter.enter("02-20", motion("1 2a"))
+    _ = matter.enter("2027-02-16", response("1a", "none_exist"))
+    _ = matter.enter("2027-02-16", narrowing("1b", `"drops": true`))
+    id = matter.enter("2027-02-20", motion("1 2a"))
     expect matter.column("stage") == "closed closed before_court not_yet_due"
     expect matter.deficiencies() == "P1/2a:before_court"
     expect matter.fields("a", "status motion") == "satisfied {id}"
@@ -1479,30 +1508,30 @@ test "a motion lists an open topic before its deadline, and leaves a closed one 
 test "a motion that ends with no decision calls for a new discussion" {
   with_server(() => {
     (matter, id) = usual_start()
-    _ = matter.enter("08-10", ruling(id, "1a", "no_decision"))
-    expect matter.standing("a") == "withheld needs_discussion from 08-10"
+    _ = matter.enter("2026-08-10", ruling(id, "1a", "no_decision"))
+    expect matter.standing("a") == "withheld needs_discussion from 2026-08-10"
     expect matter.fields("b", "stage motion") == "before_court {id}"
-    _ = matter.enter("08-10", discussion("1a"))
-    expect matter.standing("a") == "withheld ready from 08-10 on 08-10"
+    _ = matter.enter("2026-08-10", discussion("1a"))
+    expect matter.standing("a") == "withheld ready from 2026-08-10 on 2026-08-10"
   })
 }
 
 test "a ruling needs a motion made by then, in its own case, that covers all that it names" {
   with_server(() => {
     (matter, other) = (Matter.open(admin(), "2026-06-01"), Matter.open(admin(), "2026-06-01"))
-    talk = matter.enter("07-10", discussion("1"))
-    id = matter.enter("07-20", motion("1a"))
-    voided = matter.enter("07-20", motion("1a"))
+    talk = matter.enter("2026-07-10", discussion("1"))
+    id = matter.enter("2026-07-20", motion("1a"))
+    voided = matter.enter("2026-07-20", motion("1a"))
     _ = matter.void(voided)
     for (reply, code) in [
-      (matter.send("08-10", ruling(id, "1b", "no_decision")), "not_moved_on"),
-      (matter.send("08-10", ruling(id, "1ab", "no_decision")), "not_moved_on"),
-      (matter.send("08-10", ruling(id, "1a 2", "no_decision")), "not_moved_on"),
-      (matter.send("07-19", ruling(id, "1a", "no_decision")), "unknown_entry"),
-      (matter.send("08-10", ruling(talk, "1a", "no_decision")), "unknown_entry"),
-      (matter.send("08-10", ruling(voided, "1a", "no_decision")), "unknown_entry"),
-      (other.send("08-10", ruling(id, "1a", "no_decision")), "unknown_entry"),
-      (matter.send("05-20", motion("1a")), "before_service"),
+      (matter.send("2026-08-10", ruling(id, "1b", "no_decision")), "not_moved_on"),
+      (matter.send("2026-08-10", ruling(id, "1ab", "no_decision")), "not_moved_on"),
+      (matter.send("2026-08-10", ruling(id, "1a 2", "no_decision")), "not_moved_on"),
+      (matter.send("2026-07-19", ruling(id, "1a", "no_decision")), "unknown_entry"),
+      (matter.send("2026-08-10", ruling(talk, "1a", "no_decision")), "unknown_entry"),
+      (matter.send("2026-08-10", ruling(voided, "1a", "no_decision")), "unknown_entry"),
+      (other.send("2026-08-10", ruling(id, "1a", "no_decision")), "unknown_entry"),
+      (matter.send("2026-05-20", motion("1a")), "before_service"),
     ] {
       expect reply.status() == 400 and reply.text_at("code") == code
     }
@@ -1510,9 +1539,9 @@ test "a ruling needs a motion made by then, in its own case, that covers all tha
     expect admin().get("{matter.path}/entries").int_at("items.size") == 3
 
     // A whole request means the motion's topics.
-    ruled = matter.enter("07-20", ruling(id, "1", "no_decision"))
-    expect matter.standing("a") == "unanswered needs_discussion from 07-20"
-    expect matter.standing("b") == "unanswered ready from 07-02 on 07-10"
+    ruled = matter.enter("2026-07-20", ruling(id, "1", "no_decision"))
+    expect matter.standing("a") == "unanswered needs_discussion from 2026-07-20"
+    expect matter.standing("b") == "unanswered ready from 2026-07-02 on 2026-07-10"
 
     expect matter.void(id).text_at("code") == "cited"
     expect matter.void(ruled).status() == 204 and matter.void(id).status() == 204
@@ -1524,7 +1553,7 @@ test "when one clerk enters a ruling as another voids its motion, only one succe
     (matter, id) = usual_start()
     other = Matter { ..copy matter, clerk: hire("cy", "clerk") }
     statuses = simulate(only: [], () => tasks.map_index(2, i => if i == 0 {
-      matter.send("08-10", ruling(id, "1", "no_decision")).status()
+      matter.send("2026-08-10", ruling(id, "1", "no_decision")).status()
     } else {
       other.void(id).status()
     }))
@@ -1538,21 +1567,21 @@ test "when one clerk enters a ruling as another voids its motion, only one succe
 test "a grant lifts an objection and may narrow its topics, and a denial excuses the rest" {
   with_server(() => {
     (matter, id) = usual_start()
-    _ = matter.enter("08-10", grant(id, "1a", by: "2026-08-31", `, "scope": "2024 only"`))
+    _ = matter.enter("2026-08-10", grant(id, "1a", by: "2026-08-31", `, "scope": "2024 only"`))
     expect matter.fields("a", "status reason stage comply_by narrowed_to grounds motion")
-      == "unanswered no_response order_overdue 08-31 2024 only [] -"
+      == "unanswered no_response order_overdue 2026-08-31 2024 only [] -"
     expect matter.fields("b", "status stage comply_by narrowed_to grounds motion discuss_from")
       == "withheld before_court - - [burden] {id} -"
 
-    _ = matter.enter("08-10", ruling(id, "1b", "denied"))
+    _ = matter.enter("2026-08-10", ruling(id, "1b", "denied"))
     expect matter.fields("b", "status reason stage grounds discuss_from discussed_on")
       == "excused motion_denied closed [] - -"
     expect matter.deficiencies()
       == "P1/1a:order_overdue P1/2a:needs_discussion P1/2b:needs_discussion"
 
-    _ = matter.enter("09-05", production(page_range(1, 9), "1a", completes: "1a"))
+    _ = matter.enter("2026-09-05", production(page_range(1, 9), "1a", completes: "1a"))
     expect matter.fields("a", "status reason stage comply_by")
-      == "satisfied fully_produced closed 08-31"
+      == "satisfied fully_produced closed 2026-08-31"
   })
 }
 
@@ -1560,21 +1589,21 @@ test "a day's scope is from the grant with the later `comply_by`, and else from 
   is_reversed = each(false, true)
   with_server(() => {
     matter = reports_and_minutes()
-    id = matter.enter("07-20", motion("1a"))
+    id = matter.enter("2026-07-20", motion("1a"))
     var grants = [
       grant(id, "1a", by: "2026-09-15", `, "scope": "2020 to 2024"`),
       grant(id, "1a", by: "2026-08-15", `, "scope": "2024 only"`),
     ]
 
     if is_reversed { grants.reverse() }
-    for happened in grants { _ = matter.enter("08-01", happened) }
-    expect matter.fields("a", "comply_by narrowed_to") == "09-15 2020 to 2024"
+    for happened in grants { _ = matter.enter("2026-08-01", happened) }
+    expect matter.fields("a", "comply_by narrowed_to") == "2026-09-15 2020 to 2024"
 
-    _ = matter.enter("08-01", narrowing("1a", `"scope": "Emails only"`))
-    expect matter.fields("a", "comply_by narrowed_to") == "09-15 2020 to 2024"
+    _ = matter.enter("2026-08-01", narrowing("1a", `"scope": "Emails only"`))
+    expect matter.fields("a", "comply_by narrowed_to") == "2026-09-15 2020 to 2024"
 
-    _ = matter.enter("08-02", narrowing("1a", `"scope": "Letters only"`))
-    _ = matter.enter("08-02", narrowing("1a", `"scope": "Memos only"`))
+    _ = matter.enter("2026-08-02", narrowing("1a", `"scope": "Letters only"`))
+    _ = matter.enter("2026-08-02", narrowing("1a", `"scope": "Memos only"`))
     expect matter.fields("a", "narrowed_to") == "Memos only"
   })
 }
@@ -1582,16 +1611,16 @@ test "a day's scope is from the grant with the later `comply_by`, and else from 
 test "a second grant on a motion moves `comply_by`, but lifts and reopens nothing" {
   with_server(() => {
     (matter, id) = usual_start()
-    _ = matter.enter("08-10", grant(id, "1", by: "2026-08-31"))
-    _ = matter.enter("08-20", production(page_range(1, 9), "1a", completes: "1a"))
-    _ = matter.enter("08-20", objection("1b", "privilege"))
-    _ = matter.enter("08-20", extension("1", until: "01-31").replace("2027", "2030"))
+    _ = matter.enter("2026-08-10", grant(id, "1", by: "2026-08-31"))
+    _ = matter.enter("2026-08-20", production(page_range(1, 9), "1a", completes: "1a"))
+    _ = matter.enter("2026-08-20", objection("1b", "privilege"))
+    _ = matter.enter("2026-08-20", extension("1", until: "2030-01-31"))
     expect matter.fields("a", "status") == "satisfied"
     expect matter.fields("b", "status reason grounds deadline comply_by")
-      == "withheld objection [privilege] 2030-01-31 08-31"
+      == "withheld objection [privilege] 2030-01-31 2026-08-31"
     expect matter.deficiencies("?stage=order_overdue") == "P1/1b:order_overdue"
 
-    _ = matter.enter("08-25", grant(id, "1", by: "2029-06-30"))
+    _ = matter.enter("2026-08-25", grant(id, "1", by: "2029-06-30"))
     expect matter.fields("a", "status") == "satisfied"
     expect matter.fields("b", "status comply_by discuss_from") == "withheld 2029-06-30 -"
     expect matter.deficiencies("?stage=ordered") == "P1/1b:ordered"
@@ -1601,14 +1630,14 @@ test "a second grant on a motion moves `comply_by`, but lifts and reopens nothin
 test "a grant reopens a topic that had no objection, but only if its motion covers it" {
   with_server(() => {
     matter = Matter.open(admin(), served_on: "2026-06-01")
-    _ = matter.enter("06-20", response("1a", "none_exist"))
-    id = matter.enter("07-20", motion("1a"))
+    _ = matter.enter("2026-06-20", response("1a", "none_exist"))
+    id = matter.enter("2026-07-20", motion("1a"))
     expect matter.fields("a", "status stage motion") == "satisfied closed {id}"
 
-    _ = matter.enter("08-10", grant(id, "1", by: "2026-08-31"))
+    _ = matter.enter("2026-08-10", grant(id, "1", by: "2026-08-31"))
     expect matter.fields("a", "status reason stage") == "unanswered no_response order_overdue"
-    expect matter.fields("b", "stage discuss_from comply_by") == "needs_discussion 07-02 -"
-    _ = matter.enter("08-10", response("1a", "none_exist"))
+    expect matter.fields("b", "stage discuss_from comply_by") == "needs_discussion 2026-07-02 -"
+    _ = matter.enter("2026-08-10", response("1a", "none_exist"))
     expect matter.fields("a", "status") == "satisfied"
   })
 }
@@ -1617,34 +1646,37 @@ test "a grant reopens a topic that had no objection, but only if its motion cove
 // motion that followed, on 07-20.
 fn contested_recall() -> (Matter, Int) {
   matter = Matter.open(admin(), served_on: "2026-06-01")
-  _ = matter.enter("06-25", production(page_range(1, 9), "1a", completes: "1a"))
-  _ = matter.enter("07-05", recall(page_range(1, 3)))
-  id = matter.enter("07-20", motion("1a"))
+  _ = matter.enter("2026-06-25", production(page_range(1, 9), "1a", completes: "1a"))
+  _ = matter.enter("2026-07-05", recall(page_range(1, 3)))
+  id = matter.enter("2026-07-20", motion("1a"))
   (matter, id)
 }
 
 test "a grant doesn't lift a recall, and outlasts a second motion that isn't decided" {
   with_server(() => {
     (matter, id) = contested_recall()
-    _ = matter.enter("08-10", grant(id, "1a", by: "2026-08-31"))
+    _ = matter.enter("2026-08-10", grant(id, "1a", by: "2026-08-31"))
     expect matter.fields("a", "status reason stage") == "withheld pages_recalled order_overdue"
-    _ = matter.enter("08-20", production(page_range(1, 3), "1a"))
+    _ = matter.enter("2026-08-20", production(page_range(1, 3), "1a"))
     expect matter.fields("a", "status reason stage pages_produced")
       == "promised partly_produced order_overdue 9"
 
-    second = matter.enter("09-10", motion("1a"))
-    expect matter.fields("a", "stage motion comply_by") == "before_court {second} 08-31"
-    _ = matter.enter("09-20", ruling(second, "1a", "no_decision"))
-    expect matter.fields("a", "stage motion comply_by") == "order_overdue - 08-31"
+    second = matter.enter("2026-09-10", motion("1a"))
+    expect matter.fields("a", "stage motion comply_by") == "before_court {second} 2026-08-31"
+    _ = matter.enter("2026-09-20", ruling(second, "1a", "no_decision"))
+    expect matter.fields("a", "stage motion comply_by") == "order_overdue - 2026-08-31"
   })
 }
 
 test "withdrawing an objection that a grant lifted doesn't reopen the topic" {
   with_server(() => {
     (matter, objected) = discussed_objection("1")
-    _ = matter.enter("08-10", grant(matter.enter("07-20", motion("1a")), "1a", by: "2026-08-31"))
-    _ = matter.enter("08-20", response("1", "none_exist"))
-    _ = matter.enter("08-25", withdrawal(objected, "1"))
+    _ = matter.enter(
+      "2026-08-10",
+      grant(matter.enter("2026-07-20", motion("1a")), "1a", by: "2026-08-31"),
+    )
+    _ = matter.enter("2026-08-20", response("1", "none_exist"))
+    _ = matter.enter("2026-08-25", withdrawal(objected, "1"))
     expect matter.column("status") == "satisfied unanswered unanswered unanswered"
   })
 }
@@ -1652,9 +1684,9 @@ test "withdrawing an objection that a grant lifted doesn't reopen the topic" {
 test "an order is overdue when its day ends at the court, even on a weekend" {
   with_server(() => {
     matter = Matter.open(admin())
-    id = matter.enter("02-10", motion("1"))
-    _ = matter.enter("02-20", grant(id, "1a", by: "2027-02-28"))
-    _ = matter.enter("02-20", grant(id, "1b", by: "2027-03-01"))
+    id = matter.enter("2027-02-10", motion("1"))
+    _ = matter.enter("2027-02-20", grant(id, "1a", by: "2027-02-28"))
+    _ = matter.enter("2027-02-20", grant(id, "1b", by: "2027-03-01"))
 
     // Midnight in Los Angeles is 23 hours after the scene began, on a Monday.
     kill()
@@ -1669,17 +1701,17 @@ test "an order is overdue when its day ends at the court, even on a weekend" {
 test "a grant needs a `comply_by` that isn't before it, and no other ruling has a grant's terms" {
   with_server(() => {
     (matter, id) = usual_start()
-    expect matter.send("08-10", ruling(id, "1a", "granted")).status() == 400
-    early = matter.send("08-10", grant(id, "1a", by: "2026-08-09"))
+    expect matter.send("2026-08-10", ruling(id, "1a", "granted")).status() == 400
+    early = matter.send("2026-08-10", grant(id, "1a", by: "2026-08-09"))
     expect early.status() == 400 and early.text_at("code") == "before_ruling"
     expect early.contains("its comply_by is before its own date")
     for terms in [`, "comply_by": "2026-08-31"`, `, "scope": "2024 only"`] {
-      expect matter.send("08-10", ruling(id, "1a", "denied", terms)).status() == 400
-      expect matter.send("08-10", ruling(id, "1a", "no_decision", terms)).status() == 400
+      expect matter.send("2026-08-10", ruling(id, "1a", "denied", terms)).status() == 400
+      expect matter.send("2026-08-10", ruling(id, "1a", "no_decision", terms)).status() == 400
     }
 
     expect admin().get("{matter.path}/entries").int_at("items.size") == 3
-    expect matter.send("08-10", grant(id, "1a", by: "2026-08-10")).status() == 201
+    expect matter.send("2026-08-10", grant(id, "1a", by: "2026-08-10")).status() == 201
   })
 }
 
@@ -1688,14 +1720,14 @@ test "a grant needs a `comply_by` that isn't before it, and no other ruling has 
 test "a denial allows the recalls made by then, but not a later one" {
   with_server(() => {
     (matter, id) = contested_recall()
-    _ = matter.enter("08-10", ruling(id, "1a", "denied"))
+    _ = matter.enter("2026-08-10", ruling(id, "1a", "denied"))
     expect matter.fields("a", "status pages_produced pages_recalled") == "excused 6 3"
     expect matter.void(id).status() == 409 and matter.void(id).text_at("code") == "cited"
 
-    later = matter.enter("08-20", recall(page_range(4, 5)))
+    later = matter.enter("2026-08-20", recall(page_range(4, 5)))
     expect matter.fields("a", "reason") == "pages_recalled"
-    expect matter.standing("a") == "withheld needs_discussion from 08-20"
-    _ = matter.enter("08-25", acceptance(later))
+    expect matter.standing("a") == "withheld needs_discussion from 2026-08-20"
+    _ = matter.enter("2026-08-25", acceptance(later))
     expect matter.fields("a", "status pages_produced pages_recalled") == "excused 4 5"
   })
 }
@@ -1703,7 +1735,7 @@ test "a denial allows the recalls made by then, but not a later one" {
 test "a topic stays excused whatever is answered, produced or objected, until it's dropped" {
   with_server(() => {
     (matter, id) = usual_start()
-    _ = matter.enter("08-10", ruling(id, "1", "denied"))
+    _ = matter.enter("2026-08-10", ruling(id, "1", "denied"))
     for happened in [
       response("1", "will_produce"),
       production(page_range(1, 9), "1", completes: "1"),
@@ -1712,11 +1744,11 @@ test "a topic stays excused whatever is answered, produced or objected, until it
       ruling(id, "1", "no_decision"),
       motion("1"),
     ] {
-      _ = matter.enter("08-20", happened)
+      _ = matter.enter("2026-08-20", happened)
       expect matter.fields("a", "status stage grounds discussed_on") == "excused closed [] -"
     }
 
-    _ = matter.enter("08-25", narrowing("1a", `"drops": true`))
+    _ = matter.enter("2026-08-25", narrowing("1a", `"drops": true`))
     expect matter.column("status") == "dropped excused unanswered unanswered"
   })
 }
@@ -1724,10 +1756,10 @@ test "a topic stays excused whatever is answered, produced or objected, until it
 test "a grant beats that day's denial, until it's voided" {
   with_server(() => {
     (matter, id) = usual_start()
-    _ = matter.enter("08-10", ruling(id, "1a", "no_decision"))
-    granted = matter.enter("08-15", grant(id, "1b", by: "2026-08-31"))
-    denied = matter.enter("08-15", ruling(id, "1b", "denied"))
-    expect matter.fields("b", "status stage comply_by") == "unanswered order_overdue 08-31"
+    _ = matter.enter("2026-08-10", ruling(id, "1a", "no_decision"))
+    granted = matter.enter("2026-08-15", grant(id, "1b", by: "2026-08-31"))
+    denied = matter.enter("2026-08-15", ruling(id, "1b", "denied"))
+    expect matter.fields("b", "status stage comply_by") == "unanswered order_overdue 2026-08-31"
     expect matter.void(granted).status() == 204
     expect matter.fields("b", "status stage comply_by") == "excused closed -"
     expect matter.void(denied).status() == 204
@@ -1738,15 +1770,18 @@ test "a grant beats that day's denial, until it's voided" {
 test "a denial ends the order on an earlier motion, and `no_decision` doesn't" {
   with_server(() => {
     matter = reports_and_minutes()
-    _ = matter.enter("08-01", grant(matter.enter("07-20", motion("1a")), "1a", by: "2026-08-15"))
-    second = matter.enter("09-01", motion("1a"))
-    denied = matter.enter("09-10", ruling(second, "1a", "denied"))
+    _ = matter.enter(
+      "2026-08-01",
+      grant(matter.enter("2026-07-20", motion("1a")), "1a", by: "2026-08-15"),
+    )
+    second = matter.enter("2026-09-01", motion("1a"))
+    denied = matter.enter("2026-09-10", ruling(second, "1a", "denied"))
     expect matter.fields("a", "status comply_by") == "excused -"
     expect matter.deficiencies() == "P1/1b:needs_discussion"
 
     expect matter.void(denied).status() == 204
-    expect matter.fields("a", "stage comply_by") == "before_court 08-15"
-    _ = matter.enter("09-10", ruling(second, "1a", "no_decision"))
+    expect matter.fields("a", "stage comply_by") == "before_court 2026-08-15"
+    _ = matter.enter("2026-09-10", ruling(second, "1a", "no_decision"))
     expect matter.fields("a", "stage") == "order_overdue"
   })
 }
@@ -1758,20 +1793,20 @@ test "a denial ends the order on an earlier motion, and `no_decision` doesn't" {
 fn overbroad_request() -> (Matter, Int) {
   matter = Matter.open(admin(), served_on: "2026-06-01")
   expect admin().delete("{matter.path}/sets/P1/requests/2").status() == 204
-  id = matter.enter("06-20", objection("1", "overbreadth"))
-  _ = matter.enter("07-10", discussion("1"))
+  id = matter.enter("2026-06-20", objection("1", "overbreadth"))
+  _ = matter.enter("2026-07-10", discussion("1"))
   (matter, id)
 }
 
 test "a settlement lifts an objection from the topics that it cites, until it's voided" {
   with_server(() => {
     (matter, _) = overbroad_request()
-    id = matter.enter("07-15", settlement("1a"))
+    id = matter.enter("2026-07-15", settlement("1a"))
     expect matter.fields("a", "status reason stage discuss_from narrowed_to grounds")
-      == "unanswered no_response needs_discussion 07-15 2024 only []"
+      == "unanswered no_response needs_discussion 2026-07-15 2024 only []"
     expect matter.fields("b", "status stage") == "withheld ready"
 
-    _ = matter.enter("07-20", production(page_range(1, 9), "1a", completes: "1a"))
+    _ = matter.enter("2026-07-20", production(page_range(1, 9), "1a", completes: "1a"))
     expect matter.fields("a", "status reason stage") == "satisfied fully_produced closed"
     expect matter.deficiencies() == "P1/1b:ready"
 
@@ -1783,29 +1818,29 @@ test "a settlement lifts an objection from the topics that it cites, until it's 
 test "a narrowing only settles if it says so, and a later withdrawal then changes nothing" {
   with_server(() => {
     (matter, id) = overbroad_request()
-    _ = matter.enter("06-25", production(page_range(1, 9), "1a"))
-    _ = matter.enter("07-15", narrowing("1a", `"scope": "Since 2020", "settles": false`))
+    _ = matter.enter("2026-06-25", production(page_range(1, 9), "1a"))
+    _ = matter.enter("2026-07-15", narrowing("1a", `"scope": "Since 2020", "settles": false`))
     expect matter.fields("a", "status stage") == "withheld ready"
 
-    _ = matter.enter("07-16", settlement("1a"))
+    _ = matter.enter("2026-07-16", settlement("1a"))
     expect matter.fields("a", "status reason stage discuss_from")
-      == "promised partly_produced needs_discussion 07-16"
-    _ = matter.enter("07-16", discussion("1a"))
-    expect matter.standing("a") == "promised ready from 07-16 on 07-16"
-    expect matter.send("07-25", withdrawal(id, "1a")).status() == 201
-    expect matter.standing("a") == "promised ready from 07-16 on 07-16"
+      == "promised partly_produced needs_discussion 2026-07-16"
+    _ = matter.enter("2026-07-16", discussion("1a"))
+    expect matter.standing("a") == "promised ready from 2026-07-16 on 2026-07-16"
+    expect matter.send("2026-07-25", withdrawal(id, "1a")).status() == 201
+    expect matter.standing("a") == "promised ready from 2026-07-16 on 2026-07-16"
   })
 }
 
 test "a settlement lifts an objection of its own day, but not of a later one" {
   with_server(() => {
     (matter, _) = overbroad_request()
-    _ = matter.enter("07-15", settlement("1a"))
-    _ = matter.enter("07-15", objection("1a", "burden"))
+    _ = matter.enter("2026-07-15", settlement("1a"))
+    _ = matter.enter("2026-07-15", objection("1a", "burden"))
     expect matter.fields("a", "status grounds") == "unanswered []"
-    _ = matter.enter("07-16", objection("1a", "privilege"))
+    _ = matter.enter("2026-07-16", objection("1a", "privilege"))
     expect matter.fields("a", "status stage discuss_from grounds")
-      == "withheld needs_discussion 07-16 [privilege]"
+      == "withheld needs_discussion 2026-07-16 [privilege]"
   })
 }
 
@@ -1813,12 +1848,12 @@ test "a settlement only narrows a topic that had no objection, and moves no dead
   with_server(() => {
     matter = Matter.open(admin(), served_on: "2026-06-01")
     expect admin().delete("{matter.path}/sets/P1/requests/2").status() == 204
-    _ = matter.enter("06-20", objection("1a", "overbreadth"))
-    _ = matter.enter("06-20", response("1b", "none_exist"))
-    _ = matter.enter("06-20", extension("1", until: "01-31").replace("2027", "2030"))
+    _ = matter.enter("2026-06-20", objection("1a", "overbreadth"))
+    _ = matter.enter("2026-06-20", response("1b", "none_exist"))
+    _ = matter.enter("2026-06-20", extension("1", until: "2030-01-31"))
     expect matter.deficiencies() == "P1/1a:not_yet_due"
 
-    _ = matter.enter("06-25", settlement("1"))
+    _ = matter.enter("2026-06-25", settlement("1"))
     expect matter.fields("a", "status stage narrowed_to") == "unanswered not_yet_due 2024 only"
     expect matter.fields("b", "status narrowed_to") == "satisfied 2024 only"
     expect matter.deficiencies() == ""
@@ -1828,11 +1863,11 @@ test "a settlement only narrows a topic that had no objection, and moves no dead
 test "a settlement doesn't lift a contested recall" {
   with_server(() => {
     (matter, _) = overbroad_request()
-    _ = matter.enter("06-25", production(page_range(1, 9), "1a"))
-    _ = matter.enter("07-05", recall(page_range(1, 3)))
-    _ = matter.enter("07-15", settlement("1a"))
+    _ = matter.enter("2026-06-25", production(page_range(1, 9), "1a"))
+    _ = matter.enter("2026-07-05", recall(page_range(1, 3)))
+    _ = matter.enter("2026-07-15", settlement("1a"))
     expect matter.fields("a", "status reason stage discuss_from")
-      == "withheld pages_recalled ready 07-05"
+      == "withheld pages_recalled ready 2026-07-05"
     expect matter.fields("a", "grounds pages_produced pages_recalled") == "[] 6 3"
   })
 }
@@ -1840,15 +1875,15 @@ test "a settlement doesn't lift a contested recall" {
 test "a settlement ends no motion and no order" {
   with_server(() => {
     (matter, _) = overbroad_request()
-    id = matter.enter("07-20", motion("1a"))
-    _ = matter.enter("07-25", settlement("1a"))
+    id = matter.enter("2026-07-20", motion("1a"))
+    _ = matter.enter("2026-07-25", settlement("1a"))
     expect matter.fields("a", "status stage motion") == "unanswered before_court {id}"
-    _ = matter.enter("07-30", production(page_range(1, 9), "1a", completes: "1a"))
+    _ = matter.enter("2026-07-30", production(page_range(1, 9), "1a", completes: "1a"))
     expect matter.fields("a", "status stage motion") == "satisfied closed {id}"
 
-    _ = matter.enter("08-10", grant(id, "1a", by: "2026-08-31"))
-    _ = matter.enter("08-15", settlement("1a"))
-    expect matter.fields("a", "status stage comply_by") == "promised order_overdue 08-31"
+    _ = matter.enter("2026-08-10", grant(id, "1a", by: "2026-08-31"))
+    _ = matter.enter("2026-08-15", settlement("1a"))
+    expect matter.fields("a", "status stage comply_by") == "promised order_overdue 2026-08-31"
   })
 }
 
@@ -1862,11 +1897,11 @@ test "a settlement needs a scope and a clerk" {
       `"settles": "yes", "scope": "2024 only"`,
       `"settles": null, "scope": "2024 only"`,
     ] {
-      expect (terms, matter.send("07-15", narrowing("1a", terms)).status()) == (terms, 400)
+      expect (terms, matter.send("2026-07-15", narrowing("1a", terms)).status()) == (terms, 400)
     }
 
     as_attorney = Matter { ..copy matter, clerk: hire("ada", "attorney") }
-    expect as_attorney.send("07-15", settlement("1a")).status() == 403
+    expect as_attorney.send("2026-07-15", settlement("1a")).status() == 403
     expect admin().get("{matter.path}/entries").int_at("items.size") == 2
     expect matter.fields("a", "status stage") == "withheld ready"
   })
@@ -1875,16 +1910,16 @@ test "a settlement needs a scope and a clerk" {
 test "a settlement reopens a topic that was called complete while its objection stood" {
   with_server(() => {
     (matter, id) = overbroad_request()
-    _ = matter.enter("06-25", production(page_range(1, 9), "1a", completes: "1a"))
-    _ = matter.enter("07-15", settlement("1a"))
+    _ = matter.enter("2026-06-25", production(page_range(1, 9), "1a", completes: "1a"))
+    _ = matter.enter("2026-07-15", settlement("1a"))
     expect matter.fields("a", "status reason stage discuss_from")
-      == "promised partly_produced needs_discussion 07-15"
-    _ = matter.enter("07-15", response("1a", "complete"))
+      == "promised partly_produced needs_discussion 2026-07-15"
+    _ = matter.enter("2026-07-15", response("1a", "complete"))
     expect matter.fields("a", "reason") == "fully_produced"
 
     // These find nothing left to lift.
     for happened in [settlement("1a"), withdrawal(id, "1a")] {
-      _ = matter.enter("07-25", happened)
+      _ = matter.enter("2026-07-25", happened)
       expect matter.fields("a", "reason") == "fully_produced"
     }
   })
@@ -1893,11 +1928,11 @@ test "a settlement reopens a topic that was called complete while its objection 
 test "voiding a settlement brings back the objections that it alone had settled" {
   with_server(() => {
     (matter, id) = overbroad_request()
-    _ = matter.enter("06-25", settlement("1a"))
-    withdrawn = matter.enter("06-30", objection("1", "burden"))
-    _ = matter.enter("06-30", objection("1a", "privilege"))
-    settled = matter.enter("07-15", settlement("1"))
-    _ = matter.enter("07-20", withdrawal(withdrawn, "1"))
+    _ = matter.enter("2026-06-25", settlement("1a"))
+    withdrawn = matter.enter("2026-06-30", objection("1", "burden"))
+    _ = matter.enter("2026-06-30", objection("1a", "privilege"))
+    settled = matter.enter("2026-07-15", settlement("1"))
+    _ = matter.enter("2026-07-20", withdrawal(withdrawn, "1"))
     expect matter.fields("a", "grounds") == "[]" and matter.fields("b", "grounds") == "[]"
 
     expect matter.void(settled).status() == 204
@@ -1914,12 +1949,12 @@ test "the docket shows `settles`, which is false for a narrowing that was saved 
   with_server(() => {
     (matter, _) = overbroad_request()
     save_unchecked("2026-07-15", narrowing("1a", `"drops": false, "scope": "Since 2020"`))
-    _ = matter.enter("07-15", narrowing("1a", `"scope": "Since 2022"`))
-    _ = matter.enter("07-15", settlement("1b"))
+    _ = matter.enter("2026-07-15", narrowing("1a", `"scope": "Since 2022"`))
+    _ = matter.enter("2026-07-15", settlement("1b"))
     docket = admin().get("{matter.path}/entries")
     expect [2, 3, 4].map(at => docket.json_at("items.{at}.event.settles"))
       == ["false", "false", "true"]
-    expect matter.standing("a") == "withheld ready from 06-20 on 07-10"
+    expect matter.standing("a") == "withheld ready from 2026-06-20 on 2026-07-10"
   })
 }
 
@@ -1928,14 +1963,14 @@ test "when one clerk settles an objection as another voids it, both succeed" {
     (matter, id) = overbroad_request()
     other = Matter { ..copy matter, clerk: hire("cy", "clerk") }
     statuses = simulate(only: [], () => tasks.map_index(2, i => if i == 0 {
-      matter.send("07-15", settlement("1a")).status()
+      matter.send("2026-07-15", settlement("1a")).status()
     } else {
       other.void(id).status()
     }))
 
     expect statuses == [201, 204]
-    expect matter.standing("a") == "unanswered needs_discussion from 07-15"
-    expect matter.standing("b") == "unanswered ready from 07-02 on 07-10"
+    expect matter.standing("a") == "unanswered needs_discussion from 2026-07-15"
+    expect matter.standing("b") == "unanswered ready from 2026-07-02 on 2026-07-10"
   })
 }
 
@@ -1946,10 +1981,10 @@ test "the list has what's late or withheld, for both sides, and can be filtered"
     matter = Matter.open(admin())
     _ = add_set(admin(), matter.path, "D1", set_details("2027-01-05", requested_by: "them"))
     _ = add_requests(admin(), "{matter.path}/sets/D1", [7])
-    _ = matter.enter("02-01", response("1a", "none_exist"))
-    _ = matter.enter("02-01", extension("2", until: "04-01"))
-    _ = matter.enter("02-01", objection("2b", "privacy"))
-    _ = matter.enter("02-05", discussion("1 2"))
+    _ = matter.enter("2027-02-01", response("1a", "none_exist"))
+    _ = matter.enter("2027-02-01", extension("2", until: "2027-04-01"))
+    _ = matter.enter("2027-02-01", objection("2b", "privacy"))
+    _ = matter.enter("2027-02-05", discussion("1 2"))
 
     ours = "P1/1b:ready P1/2b:not_yet_due"
     theirs = "D1/7a:needs_discussion D1/7b:needs_discussion"
@@ -2292,18 +2327,21 @@ fn set_up_firm(name: Str) -> Customer {
   _ = clerk.put(matter.path, smith_v_acme)
   _ = add_requests(clerk, "{matter.path}/sets/P1", [3, 4])
   _ = clerk.delete("{matter.path}/sets/P1/requests/4")
-  _ = matter.enter("02-01", production(page_range(1, 9), "1a"))
-  _ = matter.enter("02-02", acceptance(matter.enter("02-02", recall(page_range(1, 2)))))
-  _ = matter.enter("02-02", withdrawal(matter.enter("02-01", objection("1b", "burden")), "1b"))
-  _ = matter.enter("02-02", narrowing("2a", `"drops": true`))
-  _ = matter.enter("02-02", settlement("2b"))
-  _ = matter.enter("02-02", extension("2", until: "02-20"))
-  _ = matter.enter("02-05", discussion("1"))
-  moved = matter.enter("02-06", motion("1"))
-  _ = matter.enter("02-07", ruling(moved, "1", "no_decision"))
-  _ = matter.enter("02-07", ruling(moved, "1a", "denied"))
-  _ = matter.enter("02-07", grant(moved, "1b", by: "2027-02-20"))
-  _ = matter.void(matter.enter("02-01", response("2", "complete")))
+  _ = matter.enter("2027-02-01", production(page_range(1, 9), "1a"))
+  _ = matter.enter("2027-02-02", acceptance(matter.enter("2027-02-02", recall(page_range(1, 2)))))
+  _ = matter.enter(
+    "2027-02-02",
+    withdrawal(matter.enter("2027-02-01", objection("1b", "burden")), "1b"),
+  )
+  _ = matter.enter("2027-02-02", narrowing("2a", `"drops": true`))
+  _ = matter.enter("2027-02-02", settlement("2b"))
+  _ = matter.enter("2027-02-02", extension("2", until: "2027-02-20"))
+  _ = matter.enter("2027-02-05", discussion("1"))
+  moved = matter.enter("2027-02-06", motion("1"))
+  _ = matter.enter("2027-02-07", ruling(moved, "1", "no_decision"))
+  _ = matter.enter("2027-02-07", ruling(moved, "1a", "denied"))
+  _ = matter.enter("2027-02-07", grant(moved, "1b", by: "2027-02-20"))
+  _ = matter.void(matter.enter("2027-02-01", response("2", "complete")))
   _ = clerk.put("{matter.path}/sets/P1/requests/3", "\{{request_details(["a", "c"])}}")
   _ = clerk.get("{matter.path}/sets/P1/requests/1/topics/a/pages")
   Customer {
