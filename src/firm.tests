@@ -1,6 +1,9 @@
-// What the scenes share: the firm's people, and their usual calls.
+// What the scenes share: the firm's people, and their usual calls. A date is always written in
+// full.
 import json
 import server/scenarios { Reply, TestClient, as_user }
+
+// ## People
 
 pub const admin_token: Str = "the admin's token for tests"
 
@@ -15,6 +18,8 @@ pub fn hire(name: Str, role: Str) -> TestClient {
   id = admin().post("/accounts", body).int_at("id")
   with_token(name, admin().post("/accounts/{id}/token", "").text_at("token"))
 }
+
+// ## Cases, sets and requests
 
 pub const smith_v_acme: Str = """
   \{"name": "Smith v. Acme", "time_zone": "America/Los_Angeles",
@@ -37,29 +42,27 @@ pub fn add_set(clerk: TestClient, case: Str, code: Str, details: Str) -> Reply {
   clerk.post("{case}/sets", "\{\"code\": \"{code}\", {details}}")
 }
 
-// A request's wording, and a topic for each label.
-pub fn request_details(labels: [Str]) -> Text {
-  topics =
-    labels.map(label => json.object().text("label", label).text("wording", "On {label}").finish())
-  "\"wording\": \"All documents\", \"topics\": [{topics.join(", ")}]"
+// A request's wording, and its topics, each of which is a label and a wording.
+pub fn request_details(topics: [(Text, Text)]) -> Text {
+  items = topics.map(
+    ((label, wording)) => json.object().text("label", label).text("wording", wording).finish()
+  )
+
+  "\"wording\": \"All documents\", \"topics\": [{items.join(", ")}]"
+}
+
+// Turns "a b" into topics with those labels, worded "On a" and "On b".
+pub fn labeled(labels: Str) -> List<(Text, Text)> {
+  labels.words().map(label => (copy label, "On {label}"))
 }
 
 // Each has the topics a and b.
 pub fn add_requests(clerk: TestClient, set: Str, numbers: [Int]) -> Reply {
-  requests = numbers.map(number => "\{\"number\": {number}, {request_details(["a", "b"])}}")
+  requests = numbers.map(number => "\{\"number\": {number}, {request_details(labeled("a b"))}}")
   clerk.post("{set}/requests", "\{\"requests\": [{requests.join(", ")}]}")
 }
 
-// A case in which we served the set P1 by hand, by default on 2027-01-04, which makes it due on
-// 2027-02-03. That has requests 1 and 2, each with the topics a and b.
-pub data Matter { clerk: TestClient, path: Text }
-
-pub fn Matter.open(take clerk: TestClient, served_on: Str = "2027-01-04") -> Matter {
-  path = open_case(clerk)
-  expect add_set(clerk, path, "P1", set_details(served_on)).status() == 201
-  expect add_requests(clerk, "{path}/sets/P1", [1, 2]).status() == 201
-  Matter { clerk, path }
-}
+// ## Events
 
 // Turns "1ab 2" into the citations of request 1's topics a and b, and all of request 2.
 pub fn cite(names: Str) -> Text {
@@ -78,32 +81,6 @@ pub fn response(about: Str, answer: Str) -> Text {
   event("response", "\"about\": {cite(about)}, \"answer\": \"{answer}\"")
 }
 
-pub fn Matter.send(self, date: Str, happened: Str) -> Reply {
-  @clerk.post("{@path}/entries", "\{\"date\": \"{date}\", \"event\": {happened}}")
-}
-
-// Returns the new entry's id.
-pub fn Matter.enter(self, date: Str, happened: Str) -> Int { @send(date, happened).int_at("id") }
-
-pub fn Matter.void(self, id: Int) -> Reply {
-  @clerk.post("{@path}/entries/{id}/void", `{"reason": "Entered by mistake"}`)
-}
-
-// Corrects the date on which P1 was served.
-pub fn Matter.serve_on(self, date: Str) -> Reply {
-  @clerk.put("{@path}/sets/P1", "\{{set_details(date)}}")
-}
-
-// Corrects request 1, giving it these labels and wordings.
-pub fn Matter.correct(self, topics: [(Str, Str)]) -> Reply {
-  items = topics.map(
-    ((label, wording)) => json.object().text("label", label).text("wording", wording).finish()
-  )
-
-  body = "\{\"wording\": \"All documents\", \"topics\": [{items.join(", ")}]}"
-  @clerk.put("{@path}/sets/P1/requests/1", body)
-}
-
 pub fn promise(about: Str, by: Str) -> Text {
   event(
     "response",
@@ -111,36 +88,6 @@ pub fn promise(about: Str, by: Str) -> Text {
       "about": {cite(about)}, "answer": "will_produce", "promised_by": "{by}"
       """,
   )
-}
-
-// Returns one field of the topics 1a, 1b, 2a and 2b, with spaces between.
-pub fn Matter.column(self, field: Str) -> Text {
-  reply = @clerk.get("{@path}/sets/P1/requests")
-  places = ["0.topics.0", "0.topics.1", "1.topics.0", "1.topics.1"]
-  places.map(place => reply.json_at("items.{place}.{field}").replace("\"", "")).join(" ")
-}
-
-// Returns where a topic of request 1 stands, as in "unanswered ready from 2026-07-02 on
-// 2026-07-10". The dates are its `discuss_from` and any `discussed_on`.
-pub fn Matter.standing(self, label: Str) -> Text {
-  request = json.parse(@clerk.get("{@path}/sets/P1/requests/1").body)
-  for topic in request.at("topics").items() {
-    if topic.at("label").text() != label { continue }
-    from = topic.at("discuss_from").text()
-    on = if topic.at("discussed_on").opt_text() is some(date) { " on {date}" } else { "" }
-    return "{topic.at("status").text()} {topic.at("stage").text()} from {from}{on}"
-  }
-
-  panic("it has no such topic")
-}
-
-// Returns some fields of a topic of request 1, with spaces between, and "-" for one that's left
-// out.
-pub fn Matter.fields(self, label: Str, names: Str) -> Text {
-  request = json.parse(@clerk.get("{@path}/sets/P1/requests/1").body)
-  topic = request.at("topics").item(Int(label[0] - 'a'))
-  values = names.words().map(name => topic.get(name).map(value => value.json()) else "-")
-  values.join(" ").replace("\"", "")
 }
 
 pub fn objection(about: Str, ground: Str, is_withholding: Bool = true) -> Text {
@@ -195,6 +142,67 @@ pub fn ruling(id: Int, about: Str, outcome: Str, terms: Str = "") -> Text {
 
 pub fn grant(id: Int, about: Str, by: Str, terms: Str = "") -> Text {
   ruling(id, about, "granted", ", \"comply_by\": \"{by}\"{terms}")
+}
+
+// ## A clerk at work on one case
+
+// A case in which we served the set P1 by hand, by default on 2027-01-04, which makes it due on
+// 2027-02-03. That has requests 1 and 2, each with the topics a and b.
+pub data Matter { clerk: TestClient, path: Text }
+
+pub fn Matter.open(take clerk: TestClient, served_on: Str = "2027-01-04") -> Matter {
+  path = open_case(clerk)
+  expect add_set(clerk, path, "P1", set_details(served_on)).status() == 201
+  expect add_requests(clerk, "{path}/sets/P1", [1, 2]).status() == 201
+  Matter { clerk, path }
+}
+
+pub fn Matter.send(self, date: Str, happened: Str) -> Reply {
+  @clerk.post("{@path}/entries", "\{\"date\": \"{date}\", \"event\": {happened}}")
+}
+
+// Returns the new entry's id.
+pub fn Matter.enter(self, date: Str, happened: Str) -> Int { @send(date, happened).int_at("id") }
+
+pub fn Matter.void(self, id: Int) -> Reply {
+  @clerk.post("{@path}/entries/{id}/void", `{"reason": "Entered by mistake"}`)
+}
+
+// Corrects the date on which P1 was served.
+pub fn Matter.serve_on(self, date: Str) -> Reply {
+  @clerk.put("{@path}/sets/P1", "\{{set_details(date)}}")
+}
+
+// Corrects request 1, giving it these topics.
+pub fn Matter.correct(self, topics: [(Text, Text)]) -> Reply {
+  @clerk.put("{@path}/sets/P1/requests/1", "\{{request_details(topics)}}")
+}
+
+// ## Reading the reports
+
+// Returns one field of the topics 1a, 1b, 2a and 2b, with spaces between.
+pub fn Matter.column(self, field: Str) -> Text {
+  reply = @clerk.get("{@path}/sets/P1/requests")
+  places = ["0.topics.0", "0.topics.1", "1.topics.0", "1.topics.1"]
+  places.map(place => reply.json_at("items.{place}.{field}").replace("\"", "")).join(" ")
+}
+
+// Returns some fields of request 1's topic with this label, with spaces between, and "-" for one
+// that's left out.
+pub fn Matter.fields(self, label: Str, names: Str) -> Text {
+  request = json.parse(@clerk.get("{@path}/sets/P1/requests/1").body)
+  for topic in request.at("topics").items() {
+    if topic.at("label").text() != label { continue }
+    values = names.words().map(name => topic.get(name).map(value => value.json()) else "-")
+    return values.join(" ").replace("\"", "")
+  }
+
+  panic("it has no such topic")
+}
+
+// The fields that say whether it's ready, as in "unanswered ready 2026-07-02 2026-07-10".
+pub fn Matter.readiness(self, label: Str) -> Text {
+  @fields(label, "status stage discuss_from discussed_on")
 }
 
 // Returns the list in short, as in "P1/2a:ready P1/2b:needs_discussion".

@@ -11,7 +11,7 @@ import server/test_db
 import ./firm {
   Matter, discussion, acceptance, recall, page_range, production, narrowing, extension, objection,
   withdrawal, promise, response, add_requests, add_set, admin, admin_token, hire, open_case,
-  request_details, set_details, smith_v_acme, motion, ruling, grant, settlement,
+  labeled, request_details, set_details, smith_v_acme, motion, ruling, grant, settlement,
 }
 import ./model {
   Docket, FewDays, FewIds, Installment, Kind, Stamps, Standing, Step, Subject, Target,
@@ -77,9 +77,9 @@ test "no write is saved once its caller's token has been revoked or replaced" {
     (
       "POST",
       "/cases/1/sets/P1/requests",
-      "\{\"requests\": [\{\"number\": 3, {request_details(["a"])}}]}",
+      "\{\"requests\": [\{\"number\": 3, {request_details(labeled("a"))}}]}",
     ),
-    ("PUT", "/cases/1/sets/P1/requests/2", "\{{request_details(["a"])}}"),
+    ("PUT", "/cases/1/sets/P1/requests/2", "\{{request_details(labeled("a"))}}"),
     ("DELETE", "/cases/1/sets/P1/requests/2", "\{      }"),
     ("POST", "/cases/1/entries", entry),
     ("POST", "/cases/1/entries/1/void", `{"reason": "A mistake"}`),
@@ -206,10 +206,10 @@ test "a request keeps at least one topic, and no label twice" {
     _ = add_set(admin(), case, "P1", set_details("2027-01-04"))
     _ = add_requests(admin(), "{case}/sets/P1", [1])
     request = "{case}/sets/P1/requests/1"
-    expect admin().put(request, "\{{request_details(["a", "b", "c"])}}").status() == 204
-    expect admin().put(request, "\{{request_details(["a", "a"])}}").status() == 400
-    expect admin().put(request, "\{{request_details([])}}").status() == 400
-    expect admin().put("{request}0", "\{{request_details(["a"])}}").status() == 404
+    expect admin().put(request, "\{{request_details(labeled("a b c"))}}").status() == 204
+    expect admin().put(request, "\{{request_details(labeled("a a"))}}").status() == 400
+    expect admin().put(request, "\{{request_details(labeled(""))}}").status() == 400
+    expect admin().put("{request}0", "\{{request_details(labeled("a"))}}").status() == 404
   })
 }
 
@@ -410,8 +410,8 @@ test "a topic that an entry cites can't be removed until that's void" {
     matter = Matter.open(admin())
     id = matter.enter("2027-02-01", response("1b", "complete"))
     request = "{matter.path}/sets/P1/requests/1"
-    expect admin().put(request, "\{{request_details(["a"])}}").text_at("code") == "cited"
-    expect admin().put(request, "\{{request_details(["b", "c"])}}").status() == 204
+    expect matter.correct(labeled("a")).text_at("code") == "cited"
+    expect matter.correct(labeled("b c")).status() == 204
     expect admin().delete(request).text_at("code") == "cited"
 
     // That doesn't hold back another set's request of the same number.
@@ -573,7 +573,7 @@ test "entries that were saved from before service still count, and only stop a l
     save_unchecked("2026-06-05", objection("1a", "burden"))
     save_unchecked("2026-06-06", discussion("1a"))
     save_unchecked("2026-05-20", production(page_range(1, 9), "1b", completes: "1b"))
-    expect matter.standing("a") == "withheld ready from 2026-06-05 on 2026-06-06"
+    expect matter.readiness("a") == "withheld ready 2026-06-05 2026-06-06"
     expect matter.column("reason") == "objection fully_produced no_response no_response"
 
     for (date, status) in [
@@ -598,7 +598,7 @@ fn reports_and_minutes() -> Matter {
 }
 
 // Expects the correction to be refused whole, because of the entry `id`.
-fn expect_cited(matter: Matter, topics: [(Str, Str)], id: Int) {
+fn expect_cited(matter: Matter, topics: [(Text, Text)], id: Int) {
   request = "{matter.path}/sets/P1/requests/1"
   before = admin().get(request).body
   reply = matter.correct(topics)
@@ -671,6 +671,16 @@ test "a correction can't move a wording from or to a label that an entry names" 
       == 204
     expect matter.fields("a", "status") == "satisfied"
     expect matter.deficiencies() == "P1/1b:needs_discussion P1/1c:needs_discussion"
+  })
+}
+
+test "a topic's history follows its label when the topics are reordered" {
+  with_server(() => {
+    matter = reports_and_minutes()
+    _ = matter.enter("2026-06-20", response("1a", "none_exist"))
+    expect matter.correct([("b", "Board minutes"), ("a", "Test reports")]).status() == 204
+    expect matter.fields("a", "wording status") == "Test reports satisfied"
+    expect matter.fields("b", "wording status") == "Board minutes unanswered"
   })
 }
 
@@ -838,8 +848,8 @@ test "withdrawing one topic's objection leaves another topic ready" {
     for about in ["1", "1b"] {
       (matter, id) = discussed_objection("1b")
       _ = matter.enter("2026-07-15", withdrawal(id, about))
-      expect matter.standing("a") == "unanswered ready from 2026-07-02 on 2026-07-10"
-      expect matter.standing("b") == "unanswered needs_discussion from 2026-07-15"
+      expect matter.readiness("a") == "unanswered ready 2026-07-02 2026-07-10"
+      expect matter.readiness("b") == "unanswered needs_discussion 2026-07-15 -"
       expect matter.deficiencies("?stage=ready") == "P1/1a:ready"
     }
   })
@@ -852,12 +862,12 @@ test "an objection is lifted by its earliest withdrawal that isn't void, in any 
       if not is_in_order { _ = matter.enter("2026-07-15", withdrawal(id, "1")) }
       earliest = matter.enter("2026-07-05", withdrawal(id, "1a"))
       if is_in_order { _ = matter.enter("2026-07-15", withdrawal(id, "1")) }
-      expect matter.standing("a") == "unanswered ready from 2026-07-05 on 2026-07-10"
-      expect matter.standing("b") == "unanswered needs_discussion from 2026-07-15"
+      expect matter.readiness("a") == "unanswered ready 2026-07-05 2026-07-10"
+      expect matter.readiness("b") == "unanswered needs_discussion 2026-07-15 -"
 
       expect matter.void(earliest).status() == 204
-      expect matter.standing("a") == "unanswered needs_discussion from 2026-07-15"
-      expect matter.standing("b") == "unanswered needs_discussion from 2026-07-15"
+      expect matter.readiness("a") == "unanswered needs_discussion 2026-07-15 -"
+      expect matter.readiness("b") == "unanswered needs_discussion 2026-07-15 -"
     }
   })
 }
@@ -866,8 +876,8 @@ test "withdrawing an objection that's only on record moves nothing" {
   with_server(() => {
     (matter, id) = discussed_objection("1", is_withholding: false)
     expect matter.send("2026-07-15", withdrawal(id, "1")).status() == 201
-    expect matter.standing("a") == "unanswered ready from 2026-07-02 on 2026-07-10"
-    expect matter.standing("b") == "unanswered ready from 2026-07-02 on 2026-07-10"
+    expect matter.readiness("a") == "unanswered ready 2026-07-02 2026-07-10"
+    expect matter.readiness("b") == "unanswered ready 2026-07-02 2026-07-10"
   })
 }
 
@@ -892,8 +902,8 @@ test "a withdrawal that names a topic outside its objection is refused whole" {
     }
 
     expect admin().get("{matter.path}/entries").int_at("items.size") == 2
-    expect matter.standing("a") == "unanswered ready from 2026-07-02 on 2026-07-10"
-    expect matter.standing("b") == "withheld ready from 2026-06-20 on 2026-07-10"
+    expect matter.readiness("a") == "unanswered ready 2026-07-02 2026-07-10"
+    expect matter.readiness("b") == "withheld ready 2026-06-20 2026-07-10"
   })
 }
 
@@ -944,8 +954,8 @@ test "a withdrawal that was saved with a wrong label stays, and counts for what 
     }
 
     expect admin().get("{matter.path}/entries").int_at("items.size") == 4
-    expect matter.standing("a") == "unanswered ready from 2026-07-02 on 2026-07-10"
-    expect matter.standing("b") == "unanswered needs_discussion from 2026-07-15"
+    expect matter.readiness("a") == "unanswered ready 2026-07-02 2026-07-10"
+    expect matter.readiness("b") == "unanswered needs_discussion 2026-07-15 -"
   })
 }
 
@@ -1030,7 +1040,7 @@ test "a later narrowing to a scope doesn't bring back a dropped topic" {
     _ = matter.enter("2027-02-09", narrowing("1a", `"scope": "Since 2025"`))
     expect matter.column("status") == "dropped unanswered unanswered unanswered"
     _ = matter.void(id)
-    expect matter.standing("a") == "unanswered needs_discussion from 2027-02-09"
+    expect matter.readiness("a") == "unanswered needs_discussion 2027-02-09 -"
   })
 }
 
@@ -1129,7 +1139,7 @@ test "accepting one recall of a page doesn't settle another" {
       acceptance(matter.enter("2026-07-10", recall(page_range(41, 70)))),
     )
     expect matter.deficiencies("?stage=ready") == "P1/1a:ready"
-    expect matter.standing("a") == "withheld ready from 2026-07-05 on 2026-07-06"
+    expect matter.readiness("a") == "withheld ready 2026-07-05 2026-07-06"
 
     _ = matter.enter("2026-07-12", acceptance(contested))
     expect matter.column("reason") == "fully_produced no_response no_response no_response"
@@ -1143,9 +1153,9 @@ test "recalling the same pages again calls for a new discussion" {
     _ = matter.enter("2026-06-20", production(page_range(1, 9), "1a"))
     _ = matter.enter("2026-07-05", recall(page_range(1, 2)))
     _ = matter.enter("2026-07-06", discussion("1a"))
-    expect matter.standing("a") == "withheld ready from 2026-07-05 on 2026-07-06"
+    expect matter.readiness("a") == "withheld ready 2026-07-05 2026-07-06"
     _ = matter.enter("2026-07-10", recall(page_range(1, 2)))
-    expect matter.standing("a") == "withheld needs_discussion from 2026-07-10"
+    expect matter.readiness("a") == "withheld needs_discussion 2026-07-10 -"
   })
 }
 
@@ -1260,13 +1270,13 @@ test "a discussion from before a recall doesn't count again when the pages come 
     _ = matter.enter("2026-07-10", discussion("1"))
     _ = matter.enter("2026-07-15", recall(page_range(41, 60)))
     _ = matter.enter("2026-07-20", production(page_range(41, 60), "1"))
-    expect matter.standing("a") == "promised needs_discussion from 2026-07-15"
+    expect matter.readiness("a") == "promised needs_discussion 2026-07-15 -"
 
     // The pages weren't yet b's when they were recalled.
-    expect matter.standing("b") == "promised ready from 2026-07-02 on 2026-07-10"
+    expect matter.readiness("b") == "promised ready 2026-07-02 2026-07-10"
 
     _ = matter.enter("2026-07-16", discussion("1a"))
-    expect matter.standing("a") == "promised ready from 2026-07-15 on 2026-07-16"
+    expect matter.readiness("a") == "promised ready 2026-07-15 2026-07-16"
   })
 }
 
@@ -1323,16 +1333,16 @@ test "lifting an objection reopens a topic that was called complete while it sto
   with_server(() => {
     (matter, _, _) = overruled_objection()
     expect matter.column("reason") == "partly_produced none_exist no_response no_response"
-    expect matter.standing("a") == "promised needs_discussion from 2026-07-15"
+    expect matter.readiness("a") == "promised needs_discussion 2026-07-15 -"
     expect matter.deficiencies()
       == "P1/1a:needs_discussion P1/2a:needs_discussion P1/2b:needs_discussion"
 
     _ = matter.enter("2026-07-20", discussion("1a"))
-    expect matter.standing("a") == "promised ready from 2026-07-15 on 2026-07-20"
+    expect matter.readiness("a") == "promised ready 2026-07-15 2026-07-20"
 
     // It's open already, so a promise doesn't call for another discussion.
     _ = matter.enter("2026-07-25", response("1a", "will_produce"))
-    expect matter.standing("a") == "promised ready from 2026-07-15 on 2026-07-20"
+    expect matter.readiness("a") == "promised ready 2026-07-15 2026-07-20"
   })
 }
 
@@ -1346,7 +1356,7 @@ test "an answer finishes a topic from the day that its objection was first lifte
 
     expect matter.void(lifted).status() == 204
     expect matter.column("reason") == "partly_produced none_exist no_response no_response"
-    expect matter.standing("a") == "promised needs_discussion from 2026-07-25"
+    expect matter.readiness("a") == "promised needs_discussion 2026-07-25 -"
   })
 }
 
@@ -1359,7 +1369,7 @@ test "lifting an objection reopens a topic after `none_exist`, unless it was onl
       _ = matter.enter("2026-07-15", withdrawal(id, "1a"))
       if is_withholding {
         expect matter.column("reason") == "no_response no_response no_response no_response"
-        expect matter.standing("a") == "unanswered needs_discussion from 2026-07-15"
+        expect matter.readiness("a") == "unanswered needs_discussion 2026-07-15 -"
         _ = matter.enter("2026-06-10", response("1a", "will_produce"))
         expect matter.column("reason") == "will_produce no_response no_response no_response"
       } else {
@@ -1375,11 +1385,11 @@ test "pages reopen a topic of which none were said to exist, until it's called f
     _ = matter.enter("2026-06-20", response("1", "none_exist"))
     _ = matter.enter("2026-07-20", production(page_range(1, 9), "1a"))
     expect matter.column("reason") == "partly_produced none_exist no_response no_response"
-    expect matter.standing("a") == "promised needs_discussion from 2026-07-20"
+    expect matter.readiness("a") == "promised needs_discussion 2026-07-20 -"
 
     _ = matter.enter("2026-07-22", discussion("1a"))
     _ = matter.enter("2026-07-25", production(page_range(10, 12), "1a"))
-    expect matter.standing("a") == "promised ready from 2026-07-20 on 2026-07-22"
+    expect matter.readiness("a") == "promised ready 2026-07-20 2026-07-22"
 
     _ = matter.enter("2026-07-30", response("1a", "complete"))
     expect matter.column("reason") == "fully_produced none_exist no_response no_response"
@@ -1406,11 +1416,11 @@ test "saying `complete` again leaves a topic ready, unless it was reopened in be
     _ = matter.enter("2026-07-10", discussion("1a"))
     _ = matter.enter("2026-07-15", response("1a", "complete"))
     expect matter.column("reason") == "nothing_produced no_response no_response no_response"
-    expect matter.standing("a") == "promised ready from 2026-07-02 on 2026-07-10"
+    expect matter.readiness("a") == "promised ready 2026-07-02 2026-07-10"
 
     _ = matter.enter("2026-07-12", response("1a", "will_produce"))
     expect matter.column("reason") == "nothing_produced no_response no_response no_response"
-    expect matter.standing("a") == "promised needs_discussion from 2026-07-15"
+    expect matter.readiness("a") == "promised needs_discussion 2026-07-15 -"
   })
 }
 
@@ -1509,10 +1519,10 @@ test "a motion that ends with no decision calls for a new discussion" {
   with_server(() => {
     (matter, id) = usual_start()
     _ = matter.enter("2026-08-10", ruling(id, "1a", "no_decision"))
-    expect matter.standing("a") == "withheld needs_discussion from 2026-08-10"
+    expect matter.readiness("a") == "withheld needs_discussion 2026-08-10 -"
     expect matter.fields("b", "stage motion") == "before_court {id}"
     _ = matter.enter("2026-08-10", discussion("1a"))
-    expect matter.standing("a") == "withheld ready from 2026-08-10 on 2026-08-10"
+    expect matter.readiness("a") == "withheld ready 2026-08-10 2026-08-10"
   })
 }
 
@@ -1540,8 +1550,8 @@ test "a ruling needs a motion made by then, in its own case, that covers all tha
 
     // A whole request means the motion's topics.
     ruled = matter.enter("2026-07-20", ruling(id, "1", "no_decision"))
-    expect matter.standing("a") == "unanswered needs_discussion from 2026-07-20"
-    expect matter.standing("b") == "unanswered ready from 2026-07-02 on 2026-07-10"
+    expect matter.readiness("a") == "unanswered needs_discussion 2026-07-20 -"
+    expect matter.readiness("b") == "unanswered ready 2026-07-02 2026-07-10"
 
     expect matter.void(id).text_at("code") == "cited"
     expect matter.void(ruled).status() == 204 and matter.void(id).status() == 204
@@ -1726,7 +1736,7 @@ test "a denial allows the recalls made by then, but not a later one" {
 
     later = matter.enter("2026-08-20", recall(page_range(4, 5)))
     expect matter.fields("a", "reason") == "pages_recalled"
-    expect matter.standing("a") == "withheld needs_discussion from 2026-08-20"
+    expect matter.readiness("a") == "withheld needs_discussion 2026-08-20 -"
     _ = matter.enter("2026-08-25", acceptance(later))
     expect matter.fields("a", "status pages_produced pages_recalled") == "excused 4 5"
   })
@@ -1826,9 +1836,9 @@ test "a narrowing only settles if it says so, and a later withdrawal then change
     expect matter.fields("a", "status reason stage discuss_from")
       == "promised partly_produced needs_discussion 2026-07-16"
     _ = matter.enter("2026-07-16", discussion("1a"))
-    expect matter.standing("a") == "promised ready from 2026-07-16 on 2026-07-16"
+    expect matter.readiness("a") == "promised ready 2026-07-16 2026-07-16"
     expect matter.send("2026-07-25", withdrawal(id, "1a")).status() == 201
-    expect matter.standing("a") == "promised ready from 2026-07-16 on 2026-07-16"
+    expect matter.readiness("a") == "promised ready 2026-07-16 2026-07-16"
   })
 }
 
@@ -1954,7 +1964,7 @@ test "the docket shows `settles`, which is false for a narrowing that was saved 
     docket = admin().get("{matter.path}/entries")
     expect [2, 3, 4].map(at => docket.json_at("items.{at}.event.settles"))
       == ["false", "false", "true"]
-    expect matter.standing("a") == "withheld ready from 2026-06-20 on 2026-07-10"
+    expect matter.readiness("a") == "withheld ready 2026-06-20 2026-07-10"
   })
 }
 
@@ -1969,8 +1979,8 @@ test "when one clerk settles an objection as another voids it, both succeed" {
     }))
 
     expect statuses == [201, 204]
-    expect matter.standing("a") == "unanswered needs_discussion from 2026-07-15"
-    expect matter.standing("b") == "unanswered ready from 2026-07-02 on 2026-07-10"
+    expect matter.readiness("a") == "unanswered needs_discussion 2026-07-15 -"
+    expect matter.readiness("b") == "unanswered ready 2026-07-02 2026-07-10"
   })
 }
 
@@ -2163,7 +2173,7 @@ data Draft { wordings: [FewWordings?; 3], is_reversed: Bool = false }
 
 fn expect_redrafting(matter: Matter, edit docket: Docket, draft: Draft) {
   wordings = ["On a", "On b", "On c", "on a"]
-  var topics = List<(Str, Str)>()
+  var topics = List<(Text, Text)>()
   for at, label in ["a", "b", "c"] {
     if draft.wordings[at] is some(which) { topics.push((label, wordings[which])) }
   }
@@ -2342,7 +2352,7 @@ fn set_up_firm(name: Str) -> Customer {
   _ = matter.enter("2027-02-07", ruling(moved, "1a", "denied"))
   _ = matter.enter("2027-02-07", grant(moved, "1b", by: "2027-02-20"))
   _ = matter.void(matter.enter("2027-02-01", response("2", "complete")))
-  _ = clerk.put("{matter.path}/sets/P1/requests/3", "\{{request_details(["a", "c"])}}")
+  _ = clerk.put("{matter.path}/sets/P1/requests/3", "\{{request_details(labeled("a c"))}}")
   _ = clerk.get("{matter.path}/sets/P1/requests/1/topics/a/pages")
   Customer {
     people: [clerk, attorney],
