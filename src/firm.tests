@@ -1,6 +1,7 @@
 // What the scenes share: the firm's people, and their usual calls. A date is always written in
 // full.
 import json
+import tasks
 import server/scenarios { Reply, TestClient, as_user }
 
 // ## People
@@ -176,6 +177,22 @@ pub fn Matter.serve_on(self, date: Str) -> Reply {
 // Corrects request 1, giving it these topics.
 pub fn Matter.correct(self, topics: [(Text, Text)]) -> Reply {
   @clerk.put("{@path}/sets/P1/requests/1", "\{{request_details(topics)}}")
+}
+
+// The same case, as someone else works on it.
+pub fn Matter.worked_by(self, take person: TestClient) -> Matter {
+  Matter { clerk: person, path: @path }
+}
+
+// Has this clerk do `first` while a second clerk does `second`, in many orders, and returns what
+// each got.
+pub fn Matter.race<T: Owned>(self, first: fn(Matter) -> T, second: fn(Matter) -> T) -> List<T> {
+  other = @worked_by(hire("cy", "clerk"))
+  simulate(only: [], () => tasks.map_index(2, i => if i == 0 {
+    first(self)
+  } else {
+    second(other)
+  }))
 }
 
 // ## Reading the reports

@@ -426,12 +426,11 @@ test "a topic that an entry cites can't be removed until that's void" {
 
 test "when one clerk cites a request as another deletes it, only one succeeds" {
   with_server(() => {
-    (matter, cy) = (Matter.open(hire("cleo", "clerk")), hire("cy", "clerk"))
-    statuses = simulate(only: [], () => tasks.map_index(2, i => if i == 0 {
-      matter.send("2027-02-01", response("1", "complete")).status()
-    } else {
-      cy.delete("{matter.path}/sets/P1/requests/1").status()
-    }))
+    matter = Matter.open(hire("cleo", "clerk"))
+    statuses = matter.race(
+      one => one.send("2027-02-01", response("1", "complete")).status(),
+      other => other.clerk.delete("{matter.path}/sets/P1/requests/1").status(),
+    )
 
     expect statuses == [201, 409] or statuses == [400, 204]
   })
@@ -440,13 +439,11 @@ test "when one clerk cites a request as another deletes it, only one succeeds" {
 test "when one clerk withdraws an objection as another voids it, only one succeeds" {
   with_server(() => {
     matter = Matter.open(admin())
-    other = Matter { ..copy matter, clerk: hire("cy", "clerk") }
     id = matter.enter("2027-02-01", objection("1", "burden"))
-    statuses = simulate(only: [], () => tasks.map_index(2, i => if i == 0 {
-      matter.send("2027-02-10", withdrawal(id, "1")).status()
-    } else {
-      other.void(id).status()
-    }))
+    statuses = matter.race(
+      one => one.send("2027-02-10", withdrawal(id, "1")).status(),
+      other => other.void(id).status(),
+    )
 
     expect statuses == [201, 409] or statuses == [400, 204]
   })
@@ -464,8 +461,7 @@ test "an entry that was confirmed is on the docket, whatever fails" {
 
 test "a retry doesn't enter an event twice, even if a reply is lost" {
   with_server(() => {
-    opened = Matter.open(admin())
-    matter = Matter { ..opened, clerk: admin().with_header("idempotency-key", "k") }
+    matter = Matter.open(admin()).worked_by(admin().with_header("idempotency-key", "k"))
     _ = simulate(only: [:lost_reply], () => matter.send("2027-02-01", response("1", "complete")))
     expect matter.send("2027-02-01", response("1", "complete")).status() == 201
     expect admin().get("{matter.path}/entries").int_at("items.size") == 1
@@ -548,12 +544,10 @@ test "when one clerk makes an entry as another moves service past it, only one s
   happened = each(discussion("1"), production(page_range(1, 9), "1", completes: "1"))
   with_server(() => {
     matter = Matter.open(hire("cleo", "clerk"))
-    other = Matter { ..copy matter, clerk: hire("cy", "clerk") }
-    statuses = simulate(only: [], () => tasks.map_index(2, i => if i == 0 {
-      matter.send("2027-02-01", happened).status()
-    } else {
-      other.serve_on("2027-02-02").status()
-    }))
+    statuses = matter.race(
+      one => one.send("2027-02-01", happened).status(),
+      other => other.serve_on("2027-02-02").status(),
+    )
 
     expect statuses == [201, 409] or statuses == [400, 204]
   })
@@ -692,23 +686,20 @@ test "wordings may be swapped if entries only cite the whole request" {
   })
 }
 
+fn topic_count(matter: Matter) -> Int {
+  admin().get("{matter.path}/sets/P1/requests/1").int_at("topics.size")
+}
+
 test "when one clerk cites a topic as another removes it, no topic is lost that was cited" {
   about = each("1", "1b")
   with_server(() => {
     matter = reports_and_minutes()
-    other = Matter { ..copy matter, clerk: hire("cy", "clerk") }
-    request = "{matter.path}/sets/P1/requests/1"
 
     // Each clerk then counts the topics.
-    outcomes = simulate(only: [], () => tasks.map_index(2, i => {
-      reply = if i == 0 {
-        matter.send("2026-06-20", objection(about, "burden"))
-      } else {
-        other.correct([("a", "Test reports")])
-      }
-
-      (reply.status(), admin().get(request).int_at("topics.size"))
-    }))
+    outcomes = matter.race(
+      one => (one.send("2026-06-20", objection(about, "burden")).status(), topic_count(matter)),
+      other => (other.correct([("a", "Test reports")]).status(), topic_count(matter)),
+    )
 
     too_late = if about == "1" { 201 } else { 400 }
     expect outcomes == [(201, 2), (409, 2)] or outcomes == [(too_late, 1), (204, 1)]
@@ -718,34 +709,28 @@ test "when one clerk cites a topic as another removes it, no topic is lost that 
 test "when one clerk answers a topic as another reletters it, the answer stays with its wording" {
   with_server(() => {
     matter = reports_and_minutes()
-    other = Matter { ..copy matter, clerk: hire("cy", "clerk") }
+    answer = response("1a", "none_exist")
+    swapped: List<(Text, Text)> = [("a", "Board minutes"), ("b", "Test reports")]
 
     // Each clerk then reads topic a.
-    outcomes = simulate(only: [], () => tasks.map_index(2, i => {
-      reply = if i == 0 {
-        matter.send("2026-06-20", response("1a", "none_exist"))
-      } else {
-        other.correct([("a", "Board minutes"), ("b", "Test reports")])
-      }
+    outcomes = matter.race(
+      one => (one.send("2026-06-20", answer).status(), matter.fields("a", "wording")),
+      other => (other.correct(swapped).status(), matter.fields("a", "wording")),
+    )
 
-      "{reply.status()} {matter.fields("a", "wording")}"
-    }))
-
-    expect outcomes == ["201 Test reports", "409 Test reports"]
-      or outcomes == ["201 Board minutes", "204 Board minutes"]
+    expect outcomes == [(201, "Test reports"), (409, "Test reports")]
+      or outcomes == [(201, "Board minutes"), (204, "Board minutes")]
   })
 }
 
 test "when one clerk adds a topic to a cited request, another's correction doesn't remove it" {
   with_server(() => {
     matter = reports_and_minutes()
-    other = Matter { ..copy matter, clerk: hire("cy", "clerk") }
     _ = matter.enter("2026-06-20", objection("1", "burden"))
-    statuses = simulate(only: [], () => tasks.map_index(2, i => if i == 0 {
-      matter.correct([("a", "Test reports"), ("b", "Board minutes"), ("c", "Emails")]).status()
-    } else {
-      other.correct([("a", "Lab reports"), ("b", "Board minutes")]).status()
-    }))
+    statuses = matter.race(
+      one => one.correct([("a", "Test reports"), ("b", "Board minutes"), ("c", "Emails")]).status(),
+      other => other.correct([("a", "Lab reports"), ("b", "Board minutes")]).status(),
+    )
 
     expect statuses == [204, 409] or statuses == [204, 204]
     expect matter.fields("c", "wording status") == "Emails withheld"
@@ -1294,7 +1279,7 @@ test "correcting a set's date takes back a readiness that rested on it" {
 
 test "an attorney may record a discussion, and nothing else" {
   with_server(() => {
-    matter = Matter { ..Matter.open(admin()), clerk: hire("ada", "attorney") }
+    matter = Matter.open(admin()).worked_by(hire("ada", "attorney"))
     id = matter.enter("2027-02-05", discussion("1"))
     others = [
       response("1", "complete"),
@@ -1561,12 +1546,10 @@ test "a ruling needs a motion made by then, in its own case, that covers all tha
 test "when one clerk enters a ruling as another voids its motion, only one succeeds" {
   with_server(() => {
     (matter, id) = usual_start()
-    other = Matter { ..copy matter, clerk: hire("cy", "clerk") }
-    statuses = simulate(only: [], () => tasks.map_index(2, i => if i == 0 {
-      matter.send("2026-08-10", ruling(id, "1", "no_decision")).status()
-    } else {
-      other.void(id).status()
-    }))
+    statuses = matter.race(
+      one => one.send("2026-08-10", ruling(id, "1", "no_decision")).status(),
+      other => other.void(id).status(),
+    )
 
     expect statuses == [201, 409] or statuses == [400, 204]
   })
@@ -1910,7 +1893,7 @@ test "a settlement needs a scope and a clerk" {
       expect (terms, matter.send("2026-07-15", narrowing("1a", terms)).status()) == (terms, 400)
     }
 
-    as_attorney = Matter { ..copy matter, clerk: hire("ada", "attorney") }
+    as_attorney = matter.worked_by(hire("ada", "attorney"))
     expect as_attorney.send("2026-07-15", settlement("1a")).status() == 403
     expect admin().get("{matter.path}/entries").int_at("items.size") == 2
     expect matter.fields("a", "status stage") == "withheld ready"
@@ -1971,12 +1954,10 @@ test "the docket shows `settles`, which is false for a narrowing that was saved 
 test "when one clerk settles an objection as another voids it, both succeed" {
   with_server(() => {
     (matter, id) = overbroad_request()
-    other = Matter { ..copy matter, clerk: hire("cy", "clerk") }
-    statuses = simulate(only: [], () => tasks.map_index(2, i => if i == 0 {
-      matter.send("2026-07-15", settlement("1a")).status()
-    } else {
-      other.void(id).status()
-    }))
+    statuses = matter.race(
+      one => one.send("2026-07-15", settlement("1a")).status(),
+      other => other.void(id).status(),
+    )
 
     expect statuses == [201, 204]
     expect matter.readiness("a") == "unanswered needs_discussion 2026-07-15 -"
