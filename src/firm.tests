@@ -195,6 +195,26 @@ pub fn Matter.race<T: Owned>(self, first: fn(Matter) -> T, second: fn(Matter) ->
   }))
 }
 
+// ## Openings
+
+// P1 was served on 2026-06-01, so requests 1 and 2 were due on 2026-07-01.
+pub fn due_july_1() -> Matter { Matter.open(admin(), served_on: "2026-06-01") }
+
+pub fn one_request_due_july_1() -> Matter {
+  matter = due_july_1()
+  expect admin().delete("{matter.path}/sets/P1/requests/2").status() == 204
+  matter
+}
+
+// There's an objection of 06-20 for burden, whose id this returns. All of request 1 was discussed
+// on 07-10, after it was due.
+pub fn discussed_objection(about: Str, is_withholding: Bool = true) -> (Matter, Int) {
+  matter = due_july_1()
+  id = matter.enter("2026-06-20", objection(about, "burden", is_withholding))
+  _ = matter.enter("2026-07-10", discussion("1"))
+  (matter, id)
+}
+
 // ## Reading the reports
 
 // Returns one field of the topics 1a, 1b, 2a and 2b, with spaces between.

@@ -11,7 +11,8 @@ import server/test_db
 import ./firm {
   Matter, discussion, acceptance, recall, page_range, production, narrowing, extension, objection,
   withdrawal, promise, response, add_requests, add_set, admin, admin_token, hire, open_case,
-  labeled, request_details, set_details, smith_v_acme, motion, ruling, grant, settlement,
+  due_july_1, one_request_due_july_1, discussed_objection, labeled, request_details, set_details,
+  smith_v_acme, motion, ruling, grant, settlement,
 }
 import ./model {
   Docket, FewDays, FewIds, Installment, Kind, Stamps, Standing, Step, Subject, Target,
@@ -275,7 +276,7 @@ test "an entry may be dated on the day that the last of its sets was served, and
 
 test "the docket is paged in the order of entry, and shows a note only where there's one" {
   with_server(() => {
-    matter = reports_and_minutes()
+    matter = one_request_due_july_1()
     docket = "{matter.path}/entries"
     noted = "\{\"date\": \"2026-07-12\", \"event\": {discussion("1a")}, \"note\": \"By phone\"}"
     expect admin().post(docket, noted).status() == 201
@@ -583,10 +584,9 @@ test "entries that were saved from before service still count, and only stop a l
 
 // ## Corrections of a request
 
-// The only request was due on 07-01. Its topic a is "Test reports", and b is "Board minutes".
+// The only request's topic a is "Test reports", and b is "Board minutes".
 fn reports_and_minutes() -> Matter {
-  matter = Matter.open(admin(), served_on: "2026-06-01")
-  expect admin().delete("{matter.path}/sets/P1/requests/2").status() == 204
+  matter = one_request_due_july_1()
   expect matter.correct([("a", "Test reports"), ("b", "Board minutes")]).status() == 204
   matter
 }
@@ -819,15 +819,6 @@ test "a withdrawal needs an earlier objection to that request, in its own case" 
 
 // ## Withdrawals
 
-// The requests were due on 07-01. There's an objection of 06-20, whose id this returns, and all of
-// request 1 was discussed on 07-10.
-fn discussed_objection(about: Str, is_withholding: Bool = true) -> (Matter, Int) {
-  matter = Matter.open(admin(), served_on: "2026-06-01")
-  id = matter.enter("2026-06-20", objection(about, "burden", is_withholding))
-  _ = matter.enter("2026-07-10", discussion("1"))
-  (matter, id)
-}
-
 test "withdrawing one topic's objection leaves another topic ready" {
   with_server(() => {
     for about in ["1", "1b"] {
@@ -968,7 +959,7 @@ test "an extension moves only the request that it names, and only later" {
 
 test "an extension or a promise may run to its own day, but not to an earlier one" {
   with_server(() => {
-    matter = reports_and_minutes()
+    matter = one_request_due_july_1()
     for reply in [
       matter.send("2026-12-20", extension("1", until: "2026-01-15")),
       matter.send("2026-06-20", promise("1a", by: "2026-06-19")),
@@ -988,7 +979,7 @@ test "an extension or a promise may run to its own day, but not to an earlier on
 
 test "an extension or a promise that was saved with an earlier day stays, and counts" {
   with_server(() => {
-    matter = reports_and_minutes()
+    matter = one_request_due_july_1()
     save_unchecked("2026-12-20", extension("1", until: "2026-08-15"))
     save_unchecked("2026-06-20", promise("1a", by: "2026-06-19"))
     expect matter.fields("a", "deadline promised_by") == "2026-08-15 2026-06-19"
@@ -1031,7 +1022,7 @@ test "a later narrowing to a scope doesn't bring back a dropped topic" {
 
 test "a wider scope doesn't reopen a topic that was satisfied" {
   with_server(() => {
-    matter = reports_and_minutes()
+    matter = one_request_due_july_1()
     _ = matter.enter("2026-06-20", narrowing("1a", `"scope": "2024 only"`))
     _ = matter.enter("2026-06-25", production(page_range(1, 9), "1a", completes: "1a"))
     _ = matter.enter("2026-07-15", narrowing("1a", `"scope": "2020 to 2024"`))
@@ -1115,7 +1106,7 @@ test "an accepted recall isn't a withholding, but its pages still don't count" {
 
 test "accepting one recall of a page doesn't settle another" {
   with_server(() => {
-    matter = Matter.open(admin(), served_on: "2026-06-01")
+    matter = due_july_1()
     _ = matter.enter("2026-06-20", production(page_range(1, 100), "1a", completes: "1a"))
     contested = matter.enter("2026-07-05", recall(page_range(41, 60)))
     _ = matter.enter("2026-07-06", discussion("1a"))
@@ -1134,7 +1125,7 @@ test "accepting one recall of a page doesn't settle another" {
 
 test "recalling the same pages again calls for a new discussion" {
   with_server(() => {
-    matter = Matter.open(admin(), served_on: "2026-06-01")
+    matter = due_july_1()
     _ = matter.enter("2026-06-20", production(page_range(1, 9), "1a"))
     _ = matter.enter("2026-07-05", recall(page_range(1, 2)))
     _ = matter.enter("2026-07-06", discussion("1a"))
@@ -1176,7 +1167,7 @@ test "each of a recall's ranges is checked, against all of a production's delive
 
 test "a recall outlasts its production's voiding, and applies when that's entered again" {
   with_server(() => {
-    matter = reports_and_minutes()
+    matter = one_request_due_july_1()
     delivery = production(page_range(1, 9), "1a", completes: "1a")
     id = matter.enter("2026-06-25", delivery)
     _ = matter.enter("2026-07-05", recall(page_range(1, 3)))
@@ -1250,7 +1241,7 @@ test "a discussion doesn't cover a deficiency that came after it" {
 
 test "a discussion from before a recall doesn't count again when the pages come back" {
   with_server(() => {
-    matter = Matter.open(admin(), served_on: "2026-06-01")
+    matter = due_july_1()
     _ = matter.enter("2026-06-20", production(page_range(1, 100), "1a"))
     _ = matter.enter("2026-07-10", discussion("1"))
     _ = matter.enter("2026-07-15", recall(page_range(41, 60)))
@@ -1302,10 +1293,10 @@ test "an attorney may record a discussion, and nothing else" {
 
 // ## Finishing and reopening
 
-// Request 1 was due on 07-01. Topic a was objected to and called complete, b has nothing, and a was
-// discussed. This returns the ids of the objection and of its withdrawal, on 07-15.
-fn overruled_objection() -> (Matter, Int, Int) {
-  matter = Matter.open(admin(), served_on: "2026-06-01")
+// Topic a was objected to, called complete and discussed, and nothing exists for b. This returns
+// the ids of the objection and of its withdrawal, on 07-15.
+fn withdrawn_after_answers() -> (Matter, Int, Int) {
+  matter = due_july_1()
   id = matter.enter("2026-06-20", objection("1a", "burden"))
   _ = matter.enter("2026-06-25", production(page_range(1, 9), "1a", completes: "1a"))
   _ = matter.enter("2026-06-25", response("1b", "none_exist"))
@@ -1316,7 +1307,7 @@ fn overruled_objection() -> (Matter, Int, Int) {
 
 test "lifting an objection reopens a topic that was called complete while it stood" {
   with_server(() => {
-    (matter, _, _) = overruled_objection()
+    (matter, _, _) = withdrawn_after_answers()
     expect matter.column("reason") == "partly_produced none_exist no_response no_response"
     expect matter.readiness("a") == "promised needs_discussion 2026-07-15 -"
     expect matter.deficiencies()
@@ -1333,7 +1324,7 @@ test "lifting an objection reopens a topic that was called complete while it sto
 
 test "an answer finishes a topic from the day that its objection was first lifted" {
   with_server(() => {
-    (matter, id, lifted) = overruled_objection()
+    (matter, id, lifted) = withdrawn_after_answers()
     _ = matter.enter("2026-07-15", response("1a", "complete"))
     expect matter.column("reason") == "fully_produced none_exist no_response no_response"
     _ = matter.enter("2026-07-25", withdrawal(id, "1a"))
@@ -1348,7 +1339,7 @@ test "an answer finishes a topic from the day that its objection was first lifte
 test "lifting an objection reopens a topic after `none_exist`, unless it was only on record" {
   with_server(() => {
     for is_withholding in [true, false] {
-      matter = Matter.open(admin(), served_on: "2026-06-01")
+      matter = due_july_1()
       id = matter.enter("2026-06-20", objection("1a", "burden", is_withholding))
       _ = matter.enter("2026-06-20", response("1a", "none_exist"))
       _ = matter.enter("2026-07-15", withdrawal(id, "1a"))
@@ -1366,7 +1357,7 @@ test "lifting an objection reopens a topic after `none_exist`, unless it was onl
 
 test "pages reopen a topic of which none were said to exist, until it's called finished again" {
   with_server(() => {
-    matter = Matter.open(admin(), served_on: "2026-06-01")
+    matter = due_july_1()
     _ = matter.enter("2026-06-20", response("1", "none_exist"))
     _ = matter.enter("2026-07-20", production(page_range(1, 9), "1a"))
     expect matter.column("reason") == "partly_produced none_exist no_response no_response"
@@ -1385,7 +1376,7 @@ test "pages reopen a topic of which none were said to exist, until it's called f
 
 test "`none_exist` outlasts that day's pages and a `complete`, but not a later day's pages" {
   with_server(() => {
-    matter = Matter.open(admin(), served_on: "2026-06-01")
+    matter = due_july_1()
     _ = matter.enter("2026-06-20", response("1 2", "none_exist"))
     _ = matter.enter("2026-06-20", production(page_range(1, 9), "1a"))
     _ = matter.enter("2026-06-25", response("2", "complete"))
@@ -1396,7 +1387,7 @@ test "`none_exist` outlasts that day's pages and a `complete`, but not a later d
 
 test "saying `complete` again leaves a topic ready, unless it was reopened in between" {
   with_server(() => {
-    matter = Matter.open(admin(), served_on: "2026-06-01")
+    matter = due_july_1()
     _ = matter.enter("2026-06-20", response("1a", "complete"))
     _ = matter.enter("2026-07-10", discussion("1a"))
     _ = matter.enter("2026-07-15", response("1a", "complete"))
@@ -1411,7 +1402,7 @@ test "saying `complete` again leaves a topic ready, unless it was reopened in be
 
 test "a promise that was kept gives no date once its topic is reopened" {
   with_server(() => {
-    matter = reports_and_minutes()
+    matter = one_request_due_july_1()
     _ = matter.enter("2026-06-20", promise("1", by: "2026-07-15"))
     _ = matter.enter("2026-07-15", production(page_range(1, 9), "1a", completes: "1a"))
     expect matter.fields("a", "status promised_by") == "satisfied 2026-07-15"
@@ -1427,7 +1418,7 @@ test "a promise that was kept gives no date once its topic is reopened" {
 
 test "a withdrawal only ends a promised date if its topic hadn't been dropped or denied by then" {
   with_server(() => {
-    matter = reports_and_minutes()
+    matter = one_request_due_july_1()
     objected = matter.enter("2026-06-20", objection("1", "burden"))
     _ = matter.enter("2026-06-20", promise("1", by: "2026-07-15"))
     _ = matter.enter("2026-07-15", production(page_range(1, 9), "1", completes: "1"))
@@ -1447,7 +1438,7 @@ test "a withdrawal only ends a promised date if its topic hadn't been dropped or
 
 test "a settlement ends a promised date, unless its topic had been dropped by then" {
   with_server(() => {
-    matter = reports_and_minutes()
+    matter = one_request_due_july_1()
     _ = matter.enter("2026-06-20", objection("1", "burden"))
     _ = matter.enter("2026-06-20", promise("1", by: "2026-07-15"))
     _ = matter.enter("2026-07-15", production(page_range(1, 9), "1", completes: "1"))
@@ -1460,9 +1451,9 @@ test "a settlement ends a promised date, unless its topic had been dropped by th
 
 // ## Motions
 
-// Request 1 was due on 07-01, and all of it was objected to, discussed and then moved on, on 07-20.
-// This returns the motion's id.
-fn usual_start() -> (Matter, Int) {
+// All of request 1 was objected to, discussed and then moved on, on 07-20. This returns the
+// motion's id.
+fn motion_on_objection() -> (Matter, Int) {
   (matter, _) = discussed_objection("1")
   id = matter.enter("2026-07-20", motion("1"))
   (matter, id)
@@ -1470,7 +1461,7 @@ fn usual_start() -> (Matter, Int) {
 
 test "a motion puts its topics before the court, until it's voided" {
   with_server(() => {
-    (matter, first) = usual_start()
+    (matter, first) = motion_on_objection()
     second = matter.enter("2026-07-15", motion("1a"))
     for label in ["a", "b"] {
       expect matter.fields(label, "status stage motion discuss_from discussed_on")
@@ -1502,7 +1493,7 @@ test "a motion lists an open topic before its deadline, and leaves a closed one 
 
 test "a motion that ends with no decision calls for a new discussion" {
   with_server(() => {
-    (matter, id) = usual_start()
+    (matter, id) = motion_on_objection()
     _ = matter.enter("2026-08-10", ruling(id, "1a", "no_decision"))
     expect matter.readiness("a") == "withheld needs_discussion 2026-08-10 -"
     expect matter.fields("b", "stage motion") == "before_court {id}"
@@ -1513,7 +1504,7 @@ test "a motion that ends with no decision calls for a new discussion" {
 
 test "a ruling needs a motion made by then, in its own case, that covers all that it names" {
   with_server(() => {
-    (matter, other) = (Matter.open(admin(), "2026-06-01"), Matter.open(admin(), "2026-06-01"))
+    (matter, other) = (due_july_1(), due_july_1())
     talk = matter.enter("2026-07-10", discussion("1"))
     id = matter.enter("2026-07-20", motion("1a"))
     voided = matter.enter("2026-07-20", motion("1a"))
@@ -1545,7 +1536,7 @@ test "a ruling needs a motion made by then, in its own case, that covers all tha
 
 test "when one clerk enters a ruling as another voids its motion, only one succeeds" {
   with_server(() => {
-    (matter, id) = usual_start()
+    (matter, id) = motion_on_objection()
     statuses = matter.race(
       one => one.send("2026-08-10", ruling(id, "1", "no_decision")).status(),
       other => other.void(id).status(),
@@ -1559,7 +1550,7 @@ test "when one clerk enters a ruling as another voids its motion, only one succe
 
 test "a grant lifts an objection and may narrow its topics, and a denial excuses the rest" {
   with_server(() => {
-    (matter, id) = usual_start()
+    (matter, id) = motion_on_objection()
     _ = matter.enter("2026-08-10", grant(id, "1a", by: "2026-08-31", `, "scope": "2024 only"`))
     expect matter.fields("a", "status reason stage comply_by narrowed_to grounds motion")
       == "unanswered no_response order_overdue 2026-08-31 2024 only [] -"
@@ -1581,7 +1572,7 @@ test "a grant lifts an objection and may narrow its topics, and a denial excuses
 test "a day's scope is from the grant with the later `comply_by`, and else from the last entered" {
   is_reversed = each(false, true)
   with_server(() => {
-    matter = reports_and_minutes()
+    matter = one_request_due_july_1()
     id = matter.enter("2026-07-20", motion("1a"))
     var grants = [
       grant(id, "1a", by: "2026-09-15", `, "scope": "2020 to 2024"`),
@@ -1603,7 +1594,7 @@ test "a day's scope is from the grant with the later `comply_by`, and else from 
 
 test "a second grant on a motion moves `comply_by`, but lifts and reopens nothing" {
   with_server(() => {
-    (matter, id) = usual_start()
+    (matter, id) = motion_on_objection()
     _ = matter.enter("2026-08-10", grant(id, "1", by: "2026-08-31"))
     _ = matter.enter("2026-08-20", production(page_range(1, 9), "1a", completes: "1a"))
     _ = matter.enter("2026-08-20", objection("1b", "privilege"))
@@ -1622,7 +1613,7 @@ test "a second grant on a motion moves `comply_by`, but lifts and reopens nothin
 
 test "a grant reopens a topic that had no objection, but only if its motion covers it" {
   with_server(() => {
-    matter = Matter.open(admin(), served_on: "2026-06-01")
+    matter = due_july_1()
     _ = matter.enter("2026-06-20", response("1a", "none_exist"))
     id = matter.enter("2026-07-20", motion("1a"))
     expect matter.fields("a", "status stage motion") == "satisfied closed {id}"
@@ -1637,8 +1628,8 @@ test "a grant reopens a topic that had no objection, but only if its motion cove
 
 // Topic a was complete, until three of its nine pages were recalled. This returns the id of the
 // motion that followed, on 07-20.
-fn contested_recall() -> (Matter, Int) {
-  matter = Matter.open(admin(), served_on: "2026-06-01")
+fn motion_on_recall() -> (Matter, Int) {
+  matter = due_july_1()
   _ = matter.enter("2026-06-25", production(page_range(1, 9), "1a", completes: "1a"))
   _ = matter.enter("2026-07-05", recall(page_range(1, 3)))
   id = matter.enter("2026-07-20", motion("1a"))
@@ -1647,7 +1638,7 @@ fn contested_recall() -> (Matter, Int) {
 
 test "a grant doesn't lift a recall, and outlasts a second motion that isn't decided" {
   with_server(() => {
-    (matter, id) = contested_recall()
+    (matter, id) = motion_on_recall()
     _ = matter.enter("2026-08-10", grant(id, "1a", by: "2026-08-31"))
     expect matter.fields("a", "status reason stage") == "withheld pages_recalled order_overdue"
     _ = matter.enter("2026-08-20", production(page_range(1, 3), "1a"))
@@ -1693,7 +1684,7 @@ test "an order is overdue when its day ends at the court, even on a weekend" {
 
 test "a grant needs a `comply_by` that isn't before it, and no other ruling has a grant's terms" {
   with_server(() => {
-    (matter, id) = usual_start()
+    (matter, id) = motion_on_objection()
     expect matter.send("2026-08-10", ruling(id, "1a", "granted")).status() == 400
     early = matter.send("2026-08-10", grant(id, "1a", by: "2026-08-09"))
     expect early.status() == 400 and early.text_at("code") == "before_ruling"
@@ -1712,7 +1703,7 @@ test "a grant needs a `comply_by` that isn't before it, and no other ruling has 
 
 test "a denial allows the recalls made by then, but not a later one" {
   with_server(() => {
-    (matter, id) = contested_recall()
+    (matter, id) = motion_on_recall()
     _ = matter.enter("2026-08-10", ruling(id, "1a", "denied"))
     expect matter.fields("a", "status pages_produced pages_recalled") == "excused 6 3"
     expect matter.void(id).status() == 409 and matter.void(id).text_at("code") == "cited"
@@ -1727,7 +1718,7 @@ test "a denial allows the recalls made by then, but not a later one" {
 
 test "a topic stays excused whatever is answered, produced or objected, until it's dropped" {
   with_server(() => {
-    (matter, id) = usual_start()
+    (matter, id) = motion_on_objection()
     _ = matter.enter("2026-08-10", ruling(id, "1", "denied"))
     for happened in [
       response("1", "will_produce"),
@@ -1748,7 +1739,7 @@ test "a topic stays excused whatever is answered, produced or objected, until it
 
 test "a grant beats that day's denial, until it's voided" {
   with_server(() => {
-    (matter, id) = usual_start()
+    (matter, id) = motion_on_objection()
     _ = matter.enter("2026-08-10", ruling(id, "1a", "no_decision"))
     granted = matter.enter("2026-08-15", grant(id, "1b", by: "2026-08-31"))
     denied = matter.enter("2026-08-15", ruling(id, "1b", "denied"))
@@ -1762,7 +1753,7 @@ test "a grant beats that day's denial, until it's voided" {
 
 test "a denial ends the order on an earlier motion, and `no_decision` doesn't" {
   with_server(() => {
-    matter = reports_and_minutes()
+    matter = one_request_due_july_1()
     _ = matter.enter(
       "2026-08-01",
       grant(matter.enter("2026-07-20", motion("1a")), "1a", by: "2026-08-15"),
@@ -1781,19 +1772,9 @@ test "a denial ends the order on an earlier motion, and `no_decision` doesn't" {
 
 // ## Settlements
 
-// Request 1 was due on 07-01. All of it was objected to on 06-20, and discussed on 07-10. This
-// returns the objection's id.
-fn overbroad_request() -> (Matter, Int) {
-  matter = Matter.open(admin(), served_on: "2026-06-01")
-  expect admin().delete("{matter.path}/sets/P1/requests/2").status() == 204
-  id = matter.enter("2026-06-20", objection("1", "overbreadth"))
-  _ = matter.enter("2026-07-10", discussion("1"))
-  (matter, id)
-}
-
 test "a settlement lifts an objection from the topics that it cites, until it's voided" {
   with_server(() => {
-    (matter, _) = overbroad_request()
+    (matter, _) = discussed_objection("1")
     id = matter.enter("2026-07-15", settlement("1a"))
     expect matter.fields("a", "status reason stage discuss_from narrowed_to grounds")
       == "unanswered no_response needs_discussion 2026-07-15 2024 only []"
@@ -1801,7 +1782,7 @@ test "a settlement lifts an objection from the topics that it cites, until it's 
 
     _ = matter.enter("2026-07-20", production(page_range(1, 9), "1a", completes: "1a"))
     expect matter.fields("a", "status reason stage") == "satisfied fully_produced closed"
-    expect matter.deficiencies() == "P1/1b:ready"
+    expect matter.deficiencies() == "P1/1b:ready P1/2a:needs_discussion P1/2b:needs_discussion"
 
     expect matter.void(id).status() == 204
     expect matter.fields("a", "status stage pages_produced narrowed_to") == "withheld ready 9 -"
@@ -1810,7 +1791,7 @@ test "a settlement lifts an objection from the topics that it cites, until it's 
 
 test "a narrowing only settles if it says so, and a later withdrawal then changes nothing" {
   with_server(() => {
-    (matter, id) = overbroad_request()
+    (matter, id) = discussed_objection("1")
     _ = matter.enter("2026-06-25", production(page_range(1, 9), "1a"))
     _ = matter.enter("2026-07-15", narrowing("1a", `"scope": "Since 2020", "settles": false`))
     expect matter.fields("a", "status stage") == "withheld ready"
@@ -1827,7 +1808,7 @@ test "a narrowing only settles if it says so, and a later withdrawal then change
 
 test "a settlement lifts an objection of its own day, but not of a later one" {
   with_server(() => {
-    (matter, _) = overbroad_request()
+    (matter, _) = discussed_objection("1")
     _ = matter.enter("2026-07-15", settlement("1a"))
     _ = matter.enter("2026-07-15", objection("1a", "burden"))
     expect matter.fields("a", "status grounds") == "unanswered []"
@@ -1839,8 +1820,7 @@ test "a settlement lifts an objection of its own day, but not of a later one" {
 
 test "a settlement only narrows a topic that had no objection, and moves no deadline" {
   with_server(() => {
-    matter = Matter.open(admin(), served_on: "2026-06-01")
-    expect admin().delete("{matter.path}/sets/P1/requests/2").status() == 204
+    matter = one_request_due_july_1()
     _ = matter.enter("2026-06-20", objection("1a", "overbreadth"))
     _ = matter.enter("2026-06-20", response("1b", "none_exist"))
     _ = matter.enter("2026-06-20", extension("1", until: "2030-01-31"))
@@ -1855,7 +1835,7 @@ test "a settlement only narrows a topic that had no objection, and moves no dead
 
 test "a settlement doesn't lift a contested recall" {
   with_server(() => {
-    (matter, _) = overbroad_request()
+    (matter, _) = discussed_objection("1")
     _ = matter.enter("2026-06-25", production(page_range(1, 9), "1a"))
     _ = matter.enter("2026-07-05", recall(page_range(1, 3)))
     _ = matter.enter("2026-07-15", settlement("1a"))
@@ -1867,7 +1847,7 @@ test "a settlement doesn't lift a contested recall" {
 
 test "a settlement ends no motion and no order" {
   with_server(() => {
-    (matter, _) = overbroad_request()
+    (matter, _) = discussed_objection("1")
     id = matter.enter("2026-07-20", motion("1a"))
     _ = matter.enter("2026-07-25", settlement("1a"))
     expect matter.fields("a", "status stage motion") == "unanswered before_court {id}"
@@ -1882,7 +1862,7 @@ test "a settlement ends no motion and no order" {
 
 test "a settlement needs a scope and a clerk" {
   with_server(() => {
-    (matter, _) = overbroad_request()
+    (matter, _) = discussed_objection("1")
     for terms in [
       `"settles": true, "drops": true`,
       `"settles": true, "drops": true, "scope": "2024 only"`,
@@ -1902,7 +1882,7 @@ test "a settlement needs a scope and a clerk" {
 
 test "a settlement reopens a topic that was called complete while its objection stood" {
   with_server(() => {
-    (matter, id) = overbroad_request()
+    (matter, id) = discussed_objection("1")
     _ = matter.enter("2026-06-25", production(page_range(1, 9), "1a", completes: "1a"))
     _ = matter.enter("2026-07-15", settlement("1a"))
     expect matter.fields("a", "status reason stage discuss_from")
@@ -1920,9 +1900,9 @@ test "a settlement reopens a topic that was called complete while its objection 
 
 test "voiding a settlement brings back the objections that it alone had settled" {
   with_server(() => {
-    (matter, id) = overbroad_request()
+    (matter, id) = discussed_objection("1")
     _ = matter.enter("2026-06-25", settlement("1a"))
-    withdrawn = matter.enter("2026-06-30", objection("1", "burden"))
+    withdrawn = matter.enter("2026-06-30", objection("1", "overbreadth"))
     _ = matter.enter("2026-06-30", objection("1a", "privilege"))
     settled = matter.enter("2026-07-15", settlement("1"))
     _ = matter.enter("2026-07-20", withdrawal(withdrawn, "1"))
@@ -1930,7 +1910,7 @@ test "voiding a settlement brings back the objections that it alone had settled"
 
     expect matter.void(settled).status() == 204
     expect matter.fields("a", "grounds") == "[privilege]"
-    expect matter.fields("b", "grounds") == "[overbreadth]"
+    expect matter.fields("b", "grounds") == "[burden]"
 
     // The first settlement doesn't keep its objection from being voided.
     expect matter.void(id).status() == 204
@@ -1940,7 +1920,7 @@ test "voiding a settlement brings back the objections that it alone had settled"
 
 test "the docket shows `settles`, which is false for a narrowing that was saved without it" {
   with_server(() => {
-    (matter, _) = overbroad_request()
+    (matter, _) = discussed_objection("1")
     save_unchecked("2026-07-15", narrowing("1a", `"drops": false, "scope": "Since 2020"`))
     _ = matter.enter("2026-07-15", narrowing("1a", `"scope": "Since 2022"`))
     _ = matter.enter("2026-07-15", settlement("1b"))
@@ -1953,7 +1933,7 @@ test "the docket shows `settles`, which is false for a narrowing that was saved 
 
 test "when one clerk settles an objection as another voids it, both succeed" {
   with_server(() => {
-    (matter, id) = overbroad_request()
+    (matter, id) = discussed_objection("1")
     statuses = matter.race(
       one => one.send("2026-07-15", settlement("1a")).status(),
       other => other.void(id).status(),
@@ -1990,7 +1970,7 @@ test "the list has what's late or withheld, for both sides, and can be filtered"
 
 test "an unknown filter is ignored, but an unknown stage or topic is refused" {
   with_server(() => {
-    matter = reports_and_minutes()
+    matter = one_request_due_july_1()
     expect matter.deficiencies("?stage=ready") == ""
     expect matter.deficiencies("?stag=ready") == "P1/1a:needs_discussion P1/1b:needs_discussion"
     expect admin().get("{matter.path}/deficiencies?stage=readyy").status() == 400
