@@ -1,8 +1,11 @@
 // What the scenes share: the firm's people, and their usual calls. A date is always written in
 // full.
 import json
+import sql
 import tasks
+import server/db
 import server/scenarios { Reply, TestClient, as_user }
+import server/test_db
 
 // ## People
 
@@ -251,4 +254,23 @@ pub fn Matter.deficiencies(self, query: Str = "") -> Text {
   })
 
   items.join(" ")
+}
+
+// ## Going around the server
+
+// Whether the database takes a statement that doesn't come through the server.
+pub fn is_taken(statement: sql.Statement) -> Bool {
+  with db.Pool = db.new_pool(), db.Db = test_db.of_scene() {
+    _ = db.transaction(tx => tx.execute(statement)) catch _ { return false }
+  }
+
+  true
+}
+
+// Saves an entry in case 1 with none of the server's checks, as an earlier version may have.
+pub fn save_unchecked(date: Str, happened: Str, refers_to: Int? = none) {
+  expect is_taken("""
+    insert into entry (lawsuit_id, date, event, entered_by, refers_to, bytes)
+    values (1, {date}::text::date, {happened}::text::jsonb, 1, {refers_to}, {happened.size})
+    """)
 }

@@ -1,586 +1,25 @@
 // These tests run the real server beside an empty database, on a simulated network and clock.
 // The clock starts on Monday 2027-03-01, at 09:00 UTC.
 import json { Json }
-import keys { FakeKeys }
 import sql
 import tasks
 import server/access_test { Customer }
 import server/db { Schema }
-import server/scenarios { anonymous, kill, start, wait }
+import server/scenarios { kill, start, wait }
 import server/test_db
 import ./firm {
-  Matter, discussion, acceptance, recall, page_range, production, narrowing, extension, objection,
-  withdrawal, promise, response, add_requests, add_set, admin, admin_token, hire, open_case,
-  due_july_1, one_request_due_july_1, discussed_objection, labeled, request_details, set_details,
-  smith_v_acme, motion, ruling, grant, settlement,
+  Matter, acceptance, add_requests, add_set, admin, admin_token, discussed_objection, discussion,
+  due_july_1, extension, grant, hire, is_taken, labeled, motion, narrowing, objection,
+  one_request_due_july_1, page_range, production, promise, recall, request_details, response,
+  ruling, save_unchecked, set_details, settlement, smith_v_acme, withdrawal,
 }
 import ./model {
   Docket, FewDays, FewIds, Installment, Kind, Stamps, Standing, Step, Subject, Target,
 }
 
-with scenarios
+with main
 
-// The test database accepts any client, so its password is empty.
-with Keys, KeyChecks =
-  FakeKeys.with_keys([("DATABASE_URL", "".bytes), ("ADMIN_TOKEN", admin_token.bytes)])
-
-fn with_server(scene: fn()) { test_db.run(main, database.Migrations.steps, scene) }
-
-// ## Accounts
-
-test "only the admin manages accounts, and a replaced or revoked token stops working" {
-  with_server(() => {
-    (cleo, ada) = (hire("cleo", "clerk"), hire("ada", "attorney"))
-    expect anonymous().get("/accounts").status() == 401
-    expect cleo.get("/accounts").status() == 403 and ada.get("/accounts").status() == 403
-    expect cleo.post("/accounts/3/token", "").status() == 403
-    expect admin().get("/accounts").text_at("items.2.role") == "attorney"
-
-    expect admin().post("/accounts/2/token", "").status() == 201
-    expect admin().delete("/accounts/3/token").status() == 204
-    expect cleo.get("/accounts").status() == 401 and ada.get("/accounts").status() == 401
-  })
-}
-
-// Sends the call with a slow body, and runs `meanwhile` once its token has been looked up.
-fn send_around(call: fn() -> Int, meanwhile: fn() -> Int) -> List<Int> {
-  tasks.map_index(2, i => if i == 0 {
-    call()
-  } else {
-    wait(200ms)
-    meanwhile()
-  })
-}
-
-test "an admin can't give themselves a new token as theirs is revoked" {
-  with_server(() => {
-    eve = hire("eve", "admin").with_slow_body(800ms)
-    statuses = send_around(
-      () => eve.post("/accounts/2/token", "\{      }").status(),
-      () => admin().delete("/accounts/2/token").status(),
-    )
-
-    expect statuses == [401, 204]
-    expect test_db.rows("select 1 from account where token_hash is not null").is_empty()
-  })
-}
-
-test "no write is saved once its caller's token has been revoked or replaced" {
-  entry = "\{\"date\": \"2027-02-10\", \"event\": {discussion("1")}}"
-  writes = [
-    ("POST", "/accounts", `{"name": "Zed", "role": "admin"}`),
-    ("POST", "/accounts/1/token", "\{      }"),
-    ("DELETE", "/accounts/1/token", "\{      }"),
-    ("POST", "/cases", smith_v_acme),
-    ("PUT", "/cases/1", smith_v_acme),
-    ("POST", "/cases/1/sets", "\{\"code\": \"P2\", {set_details("2027-01-04")}}"),
-    ("PUT", "/cases/1/sets/P1", "\{{set_details("2027-01-05")}}"),
-    (
-      "POST",
-      "/cases/1/sets/P1/requests",
-      "\{\"requests\": [\{\"number\": 3, {request_details(labeled("a"))}}]}",
-    ),
-    ("PUT", "/cases/1/sets/P1/requests/2", "\{{request_details(labeled("a"))}}"),
-    ("DELETE", "/cases/1/sets/P1/requests/2", "\{      }"),
-    ("POST", "/cases/1/entries", entry),
-    ("POST", "/cases/1/entries/1/void", `{"reason": "A mistake"}`),
-  ]
-
-  with_server(() => {
-    _ = Matter.open(admin()).enter("2027-02-01", response("1", "complete"))
-    for (method, path, body) in writes {
-      for ending in ["DELETE", "POST"] {
-        eve = hire("eve", "admin").with_slow_body(800ms)
-        id = admin().get("/accounts").int_at("items.size")
-        statuses = send_around(
-          () => eve.call(method, path, body).status(),
-          () => admin().call(ending, "/accounts/{id}/token", "").status(),
-        )
-
-        expect (method, path, statuses[0]) == (method, path, 401)
-      }
-
-      // The same slow call works if the token is left alone.
-      status = hire("cy", "admin").with_slow_body(800ms).call(method, path, body).status()
-      expect (method, path, status / 100) == (method, path, 2)
-    }
-  })
-}
-
-test "when two admins revoke each other at once, only one succeeds" {
-  with_server(() => {
-    admins = [hire("eve", "admin"), hire("cy", "admin")]
-    statuses = simulate(only: [], () => tasks.map_index(2, i => {
-      admins[i].delete("/accounts/{3 - i}/token").status()
-    }))
-
-    expect statuses == [204, 401] or statuses == [401, 204]
-  })
-}
-
-test "a retry with a person's new token isn't done twice" {
-  with_server(() => {
-    cleo = hire("cleo", "clerk").with_header("idempotency-key", "k")
-    case = open_case(cleo)
-    token = admin().post("/accounts/2/token", "").text_at("token")
-    expect open_case(firm.with_token("cleo", token).with_header("idempotency-key", "k")) == case
-  })
-}
-
-// ## Cases
-
-test "a clerk opens and corrects a case, and an attorney can only read it" {
-  with_server(() => {
-    (cleo, ada) = (hire("cleo", "clerk"), hire("ada", "attorney"))
-    case = open_case(cleo)
-    expect cleo.put(case, smith_v_acme.replace("30", "45")).status() == 204
-    expect ada.get(case).int_at("rules.response_days") == 45
-    expect ada.get("/cases").text_at("items.0.name") == "Smith v. Acme"
-
-    expect ada.post("/cases", smith_v_acme).status() == 403
-    expect ada.put(case, smith_v_acme).status() == 403
-    expect anonymous().get(case).status() == 401
-    expect ada.get("/cases/99").status() == 404
-  })
-}
-
-test "a case's zone and rules are checked" {
-  with_server(() => {
-    for (good, bad) in [("America/", "Mars/"), ("30", "0"), ("mail", "fax"), ("after_", "")] {
-      expect admin().post("/cases", smith_v_acme.replace(good, bad)).status() == 400
-    }
-  })
-}
-
-// ## Sets
-
-test "a set's due date follows the case's rules, and any correction" {
-  with_server(() => {
-    cleo = hire("cleo", "clerk")
-    case = open_case(cleo)
-    expect add_set(cleo, case, "P1", set_details("2027-01-04")).text_at("due_on") == "2027-02-03"
-
-    by_mail = "\{{set_details("2027-01-04", "mail")}}"
-    expect cleo.put("{case}/sets/P1", by_mail).status() == 204
-    expect cleo.put("{case}/sets/P2", by_mail).status() == 404
-    expect cleo.get("{case}/sets").text_at("items.0.due_on") == "2027-02-08"
-
-    with_holiday = smith_v_acme.replace(`"rollover"`, `"holidays": ["2027-02-08"], "rollover"`)
-    expect cleo.put(case, with_holiday).status() == 204
-    expect cleo.get("{case}/sets").text_at("items.0.due_on") == "2027-02-09"
-  })
-}
-
-test "a set needs a code that's new to its case, and can't be served tomorrow" {
-  with_server(() => {
-    (case, other, today) = (open_case(admin()), open_case(admin()), set_details("2027-03-01"))
-    expect add_set(admin(), case, "P1", today).status() == 201
-    expect add_set(admin(), case, "P1", today).text_at("code") == "code_taken"
-    expect add_set(admin(), other, "P1", today).status() == 201
-    expect add_set(admin(), case, "P/2", today).status() == 400
-    expect add_set(admin(), case, "P2", set_details("2027-03-02")).text_at("code") == "future_date"
-    expect admin().get("{case}/sets").int_at("items.size") == 1
-  })
-}
-
-// ## Requests
-
-test "a batch of requests is refused whole if a number is taken" {
-  with_server(() => {
-    case = open_case(admin())
-    _ = add_set(admin(), case, "P1", set_details("2027-01-04"))
-    set = "{case}/sets/P1"
-    expect add_requests(admin(), set, [1, 2]).int_at("added") == 2
-    expect add_requests(admin(), set, [3, 2]).text_at("code") == "number_taken"
-    expect add_requests(admin(), set, [3, 3]).text_at("code") == "number_taken"
-    expect add_requests(admin(), set, [3]).status() == 201
-    expect add_requests(admin(), "{case}/sets/P2", [1]).status() == 404
-
-    expect admin().delete("{set}/requests/3").status() == 204
-    expect admin().delete("{set}/requests/3").status() == 404
-  })
-}
-
-test "a request keeps at least one topic, and no label twice" {
-  with_server(() => {
-    case = open_case(admin())
-    _ = add_set(admin(), case, "P1", set_details("2027-01-04"))
-    _ = add_requests(admin(), "{case}/sets/P1", [1])
-    request = "{case}/sets/P1/requests/1"
-    expect admin().put(request, "\{{request_details(labeled("a b c"))}}").status() == 204
-    expect admin().put(request, "\{{request_details(labeled("a a"))}}").status() == 400
-    expect admin().put(request, "\{{request_details(labeled(""))}}").status() == 400
-    expect admin().put("{request}0", "\{{request_details(labeled("a"))}}").status() == 404
-  })
-}
-
-// ## The docket
-
-test "an entry has to cite what exists, and fall between its service and today" {
-  with_server(() => {
-    matter = Matter.open(admin())
-    expect matter.send("2027-02-01", response("3", "complete")).text_at("code") == "unknown_request"
-    expect matter.send("2027-02-01", response("1c", "complete")).text_at("code") == "unknown_topic"
-    expect matter.send("2027-01-03", response("1", "complete")).text_at("code") == "before_service"
-    expect matter.send("2027-03-02", response("1", "complete")).text_at("code") == "future_date"
-    expect matter.send("2027-02-01", response("", "complete")).status() == 400
-    expect admin().get("{matter.path}/entries").int_at("items.size") == 0
-  })
-}
-
-// An event for each place in which topics can be cited. The ids are an objection's and a motion's.
-fn events_about(about: Str, objected: Int, moved: Int) -> List<Text> {
-  [
-    response(about, "complete"),
-    objection(about, "burden"),
-    withdrawal(objected, about),
-    narrowing(about, `"drops": true`),
-    discussion(about),
-    motion(about),
-    ruling(moved, about, "no_decision"),
-    production(page_range(1, 9), about),
-    production(page_range(1, 9), "", completes: about),
-  ]
-}
-
-test "each citation is checked, in every kind of entry" {
-  with_server(() => {
-    matter = Matter.open(admin())
-    id = matter.enter("2027-02-01", objection("1 2", "burden"))
-    moved = matter.enter("2027-02-01", motion("1 2"))
-    for happened in events_about("1 2 3", id, moved) + [extension("1 2 3", until: "2027-04-01")] {
-      expect matter.send("2027-02-01", happened).text_at("code") == "unknown_request"
-    }
-
-    for happened in events_about("1 2 2ac", id, moved) {
-      expect matter.send("2027-02-01", happened).text_at("code") == "unknown_topic"
-    }
-
-    for happened in events_about("1 2 2ab", id, moved) {
-      expect matter.send("2027-02-01", happened).status() == 201
-    }
-  })
-}
-
-test "an entry may be dated on the day that the last of its sets was served, and no earlier" {
-  with_server(() => {
-    matter = Matter.open(admin())
-    _ = add_set(admin(), matter.path, "P2", set_details("2027-02-01"))
-    _ = add_requests(admin(), "{matter.path}/sets/P2", [2])
-    both = discussion("1 2").replace(`"P1", "request": 2`, `"P2", "request": 2`)
-    expect matter.send("2027-01-31", both).text_at("code") == "before_service"
-    expect matter.send("2027-01-31", discussion("1 2")).status() == 201
-    expect matter.send("2027-02-01", both).status() == 201
-  })
-}
-
-test "the docket is paged in the order of entry, and shows a note only where there's one" {
-  with_server(() => {
-    matter = one_request_due_july_1()
-    docket = "{matter.path}/entries"
-    noted = "\{\"date\": \"2026-07-12\", \"event\": {discussion("1a")}, \"note\": \"By phone\"}"
-    expect admin().post(docket, noted).status() == 201
-    _ = matter.enter("2026-07-11", discussion("1a"))
-    _ = matter.enter("2026-07-10", discussion("1a"))
-
-    first = admin().get("{docket}?limit=2")
-    expect dates_and_notes(first) == ["2026-07-12 By phone", "2026-07-11 -"]
-    rest = admin().get("{docket}?limit=2&after={first.text_at("next")}")
-    expect dates_and_notes(rest) == ["2026-07-10 -"]
-    expect json.parse(rest.body).root().get("next") is none
-  })
-}
-
-fn dates_and_notes(page: scenarios.Reply) -> List<Text> {
-  docket = json.parse(page.body)
-  var shown = List<Text>()
-  for entry in docket.at("items").items() {
-    note = if entry.get("note") is some(given) { given.text() } else { "-" }
-    shown.push("{entry.at("date").text()} {note}")
-  }
-
-  shown
-}
-
-test "a voided entry stays on record, even after a crash" {
-  with_server(() => {
-    (matter, other) = (Matter.open(hire("cleo", "clerk")), Matter.open(admin()))
-    id = matter.enter("2027-02-01", response("1a", "complete"))
-    expect other.void(id).status() == 404
-    expect matter.void(id).status() == 204
-    expect matter.void(id).text_at("code") == "already_void"
-
-    kill()
-    start([])
-    docket = admin().get("{matter.path}/entries")
-    expect docket.text_at("items.0.event.answer") == "complete"
-    expect docket.text_at("items.0.void_reason") == "Entered by mistake"
-    expect docket.int_at("items.0.entered_by") == 2 and docket.int_at("items.0.voided_by") == 2
-  })
-}
-
-test "the database refuses to rewrite, delete or revive an entry" {
-  with_server(() => {
-    matter = Matter.open(admin())
-    _ = matter.enter("2027-02-01", response("1", "complete"))
-    _ = matter.void(matter.enter("2027-02-01", response("2", "complete")))
-    before = admin().get("{matter.path}/entries").body
-    with db.Pool = db.new_pool(), db.Db = test_db.of_scene() {
-      expect db.transaction(tx => tx.execute("delete from entry")) fails _
-      expect db.transaction(tx => tx.execute("update entry set note = 'x' where id = 1")) fails _
-      expect db.transaction(
-        tx => tx.execute(
-          "update entry set voided_by = null, voided_at = null, void_reason = null where id = 2"
-        )
-      ) fails _
-    }
-
-    expect admin().get("{matter.path}/entries").body == before
-
-    // The same connection may void one, so it was the rules that refused the others.
-    with db.Pool = db.new_pool(), db.Db = test_db.of_scene() {
-      db.transaction(
-        tx => tx.must_change(
-          "update entry set voided_by = 1, voided_at = now(), void_reason = 'x' where id = 1"
-        )
-      )
-    }
-  })
-}
-
-// These tell two kinds of SQL fragment apart.
-type Voiding {}
-type Rewrite {}
-
-// Whether the database takes a statement that doesn't come through the server.
-fn is_taken(statement: sql.Statement) -> Bool {
-  with db.Pool = db.new_pool(), db.Db = test_db.of_scene() {
-    _ = db.transaction(tx => tx.execute(statement)) catch _ { return false }
-  }
-
-  true
-}
-
-test "the database refuses a change to any column of an entry, even along with voiding it" {
-  with_server(() => {
-    (matter, _) = (Matter.open(hire("cleo", "clerk")), Matter.open(admin()))
-    _ = matter.enter(
-      "2027-02-10",
-      withdrawal(matter.enter("2027-02-01", objection("1", "burden")), "1"),
-    )
-    voiding: sql.Fragment<Voiding> = "voided_by = 1, voided_at = now(), void_reason = 'x'"
-    changes: List<sql.Fragment<Rewrite>> = [
-      "id = 9",
-      "lawsuit_id = 2",
-      "date = date + 1",
-      "event = event - 'about'",
-      "note = 'x'",
-      "entered_by = 1",
-      "entered_at = entered_at - interval '1 day'",
-      "refers_to = null",
-      "bytes = 0",
-      "page_ranges = 1",
-    ]
-
-    // There's a change for each column but the three of `voiding`, so a new one can't be missed.
-    columns = test_db.rows("select 1 from information_schema.columns where table_name = 'entry'")
-    expect columns.size == changes.size + 3
-
-    for at, change in changes {
-      expect (at, is_taken("update entry set {change} where id = 2")) == (at, false)
-      expect (at, is_taken("update entry set {change}, {voiding} where id = 2")) == (at, false)
-    }
-
-    expect is_taken("update entry set {voiding} where id = 2")
-    expect not is_taken("update entry set void_reason = 'y' where id = 2")
-  })
-}
-
-test "the database refuses to empty the docket" {
-  with_server(() => {
-    matter = Matter.open(admin())
-    _ = matter.enter("2027-02-01", response("1", "complete"))
-    expect not is_taken("truncate entry")
-    expect not is_taken("truncate lawsuit cascade")
-    expect admin().get("{matter.path}/entries").int_at("items.size") == 1
-  })
-}
-
-test "a topic that an entry cites can't be removed until that's void" {
-  with_server(() => {
-    matter = Matter.open(admin())
-    id = matter.enter("2027-02-01", response("1b", "complete"))
-    request = "{matter.path}/sets/P1/requests/1"
-    expect matter.correct(labeled("a")).text_at("code") == "cited"
-    expect matter.correct(labeled("b c")).status() == 204
-    expect admin().delete(request).text_at("code") == "cited"
-
-    // That doesn't hold back another set's request of the same number.
-    _ = add_set(admin(), matter.path, "P2", set_details("2027-01-04"))
-    _ = add_requests(admin(), "{matter.path}/sets/P2", [1])
-    expect admin().delete(request.replace("P1", "P2")).status() == 204
-
-    _ = matter.void(id)
-    expect admin().delete(request).status() == 204
-  })
-}
-
-test "when one clerk cites a request as another deletes it, only one succeeds" {
-  with_server(() => {
-    matter = Matter.open(hire("cleo", "clerk"))
-    statuses = matter.race(
-      one => one.send("2027-02-01", response("1", "complete")).status(),
-      other => other.clerk.delete("{matter.path}/sets/P1/requests/1").status(),
-    )
-
-    expect statuses == [201, 409] or statuses == [400, 204]
-  })
-}
-
-test "when one clerk withdraws an objection as another voids it, only one succeeds" {
-  with_server(() => {
-    matter = Matter.open(admin())
-    id = matter.enter("2027-02-01", objection("1", "burden"))
-    statuses = matter.race(
-      one => one.send("2027-02-10", withdrawal(id, "1")).status(),
-      other => other.void(id).status(),
-    )
-
-    expect statuses == [201, 409] or statuses == [400, 204]
-  })
-}
-
-test "an entry that was confirmed is on the docket, whatever fails" {
-  set_time_limit(120s)
-  with_server(() => {
-    matter = Matter.open(admin())
-    reply = simulate(() => matter.send("2027-02-01", response("1", "none_exist")))
-    count = admin().get("{matter.path}/entries").int_at("items.size")
-    expect if reply.end is :status(201) { count == 1 } else { count <= 1 }
-  })
-}
-
-test "a retry doesn't enter an event twice, even if a reply is lost" {
-  with_server(() => {
-    matter = Matter.open(admin()).worked_by(admin().with_header("idempotency-key", "k"))
-    _ = simulate(only: [:lost_reply], () => matter.send("2027-02-01", response("1", "complete")))
-    expect matter.send("2027-02-01", response("1", "complete")).status() == 201
-    expect admin().get("{matter.path}/entries").int_at("items.size") == 1
-  })
-}
-
-// ## Service
-
-test "a set's service can't be moved past an entry that cites it, until that's void" {
-  with_server(() => {
-    matter = Matter.open(admin(), served_on: "2026-06-01")
-    objected = matter.enter("2026-06-05", objection("1a", "burden"))
-    discussed = matter.enter("2026-06-06", discussion("1a"))
-    sets = "{matter.path}/sets"
-    before = admin().get(sets).body
-    reply = admin().put("{sets}/P1", "\{{set_details("2026-06-10", "mail", "them")}}")
-    expect reply.status() == 409 and reply.text_at("code") == "before_service"
-    expect reply.contains("entry {objected} ")
-    expect admin().get(sets).body == before
-    expect matter.serve_on("2026-06-05").status() == 204
-
-    _ = matter.void(objected)
-    expect matter.serve_on("2026-06-10").contains("entry {discussed} ")
-    _ = matter.void(discussed)
-    expect matter.serve_on("2026-06-10").status() == 204
-  })
-}
-
-test "pages may be delivered before service, but can't complete a request until then" {
-  with_server(() => {
-    matter = Matter.open(admin(), served_on: "2026-06-01")
-    reply = matter.send("2026-05-20", production(page_range(1, 9), "1a", completes: "1a"))
-    expect reply.status() == 400 and reply.text_at("code") == "before_service"
-    expect admin().get("{matter.path}/entries").int_at("items.size") == 0
-
-    expect matter.send("2026-05-20", production(page_range(1, 9), "1a")).status() == 201
-    expect matter.column("reason") == "partly_produced no_response no_response no_response"
-    expect matter.serve_on("2026-06-10").status() == 204
-
-    _ = matter.enter("2026-06-12", production(page_range(10, 12), "1a", completes: "1a"))
-    late = matter.serve_on("2026-06-15")
-    expect late.status() == 409 and late.text_at("code") == "before_service"
-  })
-}
-
-test "no kind of entry but a delivery gets before its set's service, by its date or a correction" {
-  with_server(() => {
-    matter = Matter.open(admin(), served_on: "2026-06-01")
-    _ = add_set(admin(), matter.path, "P2", set_details("2026-05-01"))
-    _ = add_requests(admin(), "{matter.path}/sets/P2", [1, 2])
-    for happened in [
-      response("1", "will_produce"),
-      response("1a", "complete"),
-      response("1", "none_exist"),
-      objection("1", "burden"),
-      objection("1", "burden", is_withholding: false),
-      extension("1", until: "2027-04-01"),
-      narrowing("1", `"drops": true`),
-      narrowing("1", `"scope": "Since 2025"`),
-      settlement("1"),
-      discussion("1"),
-      motion("1"),
-      production(page_range(1, 9), "", completes: "1a"),
-    ] {
-      // Neither of these is held to P1's service.
-      _ = matter.enter("2026-05-31", happened.replace("P1", "P2"))
-      _ = matter.enter("2026-05-31", production(page_range(1, 9), "1"))
-
-      expect (happened, matter.send("2026-05-31", happened).status()) == (happened, 400)
-      id = matter.enter("2026-06-01", happened)
-      expect (happened, matter.serve_on("2026-06-02").status()) == (happened, 409)
-      _ = matter.void(id)
-      expect matter.serve_on("2026-06-02").status() == 204
-        and matter.serve_on("2026-06-01").status() == 204
-    }
-  })
-}
-
-test "when one clerk makes an entry as another moves service past it, only one succeeds" {
-  happened = each(discussion("1"), production(page_range(1, 9), "1", completes: "1"))
-  with_server(() => {
-    matter = Matter.open(hire("cleo", "clerk"))
-    statuses = matter.race(
-      one => one.send("2027-02-01", happened).status(),
-      other => other.serve_on("2027-02-02").status(),
-    )
-
-    expect statuses == [201, 409] or statuses == [400, 204]
-  })
-}
-
-// Saves an entry in case 1 with none of the server's checks, as an earlier version may have.
-fn save_unchecked(date: Str, happened: Str, refers_to: Int? = none) {
-  expect is_taken("""
-    insert into entry (lawsuit_id, date, event, entered_by, refers_to, bytes)
-    values (1, {date}::text::date, {happened}::text::jsonb, 1, {refers_to}, {happened.size})
-    """)
-}
-
-test "entries that were saved from before service still count, and only stop a later date" {
-  with_server(() => {
-    matter = Matter.open(admin(), served_on: "2026-06-10")
-    save_unchecked("2026-06-05", objection("1a", "burden"))
-    save_unchecked("2026-06-06", discussion("1a"))
-    save_unchecked("2026-05-20", production(page_range(1, 9), "1b", completes: "1b"))
-    expect matter.readiness("a") == "withheld ready 2026-06-05 2026-06-06"
-    expect matter.column("reason") == "objection fully_produced no_response no_response"
-
-    for (date, status) in [
-      ("2026-06-11", 409),
-      ("2026-06-10", 204),
-      ("2026-06-08", 204),
-      ("2026-06-09", 409),
-    ] {
-      expect (date, matter.serve_on(date).status()) == (date, status)
-    }
-  })
-}
+pub fn with_server(scene: fn()) { test_db.run(main, database.Migrations.steps, scene) }
 
 // ## Corrections of a request
 
