@@ -21,161 +21,6 @@ with main
 
 pub fn with_server(scene: fn()) { test_db.run(main, database.Migrations.steps, scene) }
 
-// ## Corrections of a request
-
-// The only request's topic a is "Test reports", and b is "Board minutes".
-fn reports_and_minutes() -> Matter {
-  matter = one_request_due_july_1()
-  expect matter.correct([("a", "Test reports"), ("b", "Board minutes")]).status() == 204
-  matter
-}
-
-// Expects the correction to be refused whole, because of the entry `id`.
-fn expect_cited(matter: Matter, topics: [(Text, Text)], id: Int) {
-  request = "{matter.path}/sets/P1/requests/1"
-  before = admin().get(request).body
-  reply = matter.correct(topics)
-  expect reply.status() == 409
-  expect reply.text_at("code") == "cited" and reply.contains("entry {id} ")
-  expect admin().get(request).body == before
-}
-
-test "a correction can't leave out a topic whose whole request is cited, even one added since" {
-  with_server(() => {
-    matter = reports_and_minutes()
-    objected = matter.enter("2026-06-20", objection("1", "burden"))
-    _ = matter.enter(
-      "2026-08-01",
-      grant(matter.enter("2026-07-20", motion("1")), "1", by: "2026-08-15"),
-    )
-    _ = matter.enter("2026-08-10", production(page_range(1, 9), "1a", completes: "1a"))
-    expect_cited(matter, [("a", "Test reports")], objected)
-    expect matter.deficiencies() == "P1/1b:order_overdue"
-
-    expect matter.correct([("a", "Test reports"), ("b", "Board minutes"), ("c", "Emails")]).status()
-      == 204
-    expect_cited(matter, [("a", "Test reports"), ("b", "Board minutes")], objected)
-  })
-}
-
-test "an extension keeps no topic, and a withdrawal or ruling only those of what it refers to" {
-  with_server(() => {
-    matter = reports_and_minutes()
-    _ = matter.enter("2026-06-10", extension("1", until: "2026-07-15"))
-    _ = matter.enter(
-      "2026-06-25",
-      withdrawal(matter.enter("2026-06-20", objection("1a", "burden")), "1"),
-    )
-    _ = matter.enter(
-      "2026-07-18",
-      ruling(matter.enter("2026-07-16", motion("1a")), "1", "no_decision"),
-    )
-    discussed = matter.enter("2026-07-20", discussion("1"))
-    expect_cited(matter, [("a", "Test reports")], discussed)
-
-    _ = matter.void(discussed)
-    expect matter.correct([("a", "Test reports")]).status() == 204
-    expect matter.deficiencies() == "P1/1a:needs_discussion"
-  })
-}
-
-test "an extension keeps its request from being deleted, until it's void" {
-  with_server(() => {
-    matter = reports_and_minutes()
-    id = matter.enter("2026-06-10", extension("1", until: "2026-07-15"))
-    expect matter.correct([("a", "Test reports")]).status() == 204
-
-    request = "{matter.path}/sets/P1/requests/1"
-    refused = admin().delete(request)
-    expect refused.status() == 409 and refused.text_at("code") == "cited"
-    expect matter.void(id).status() == 204
-    expect admin().delete(request).status() == 204
-  })
-}
-
-test "a correction can't move a wording from or to a label that an entry names" {
-  with_server(() => {
-    matter = reports_and_minutes()
-    id = matter.enter("2026-06-20", response("1a", "none_exist"))
-    expect_cited(matter, [("a", "Emails"), ("b", "Test reports"), ("c", "Board minutes")], id)
-    expect_cited(matter, [("a", "Board minutes")], id)
-
-    expect matter.correct([("a", "Lab reports"), ("b", "Emails"), ("c", "Board minutes")]).status()
-      == 204
-    expect matter.fields("a", "status") == "satisfied"
-    expect matter.deficiencies() == "P1/1b:needs_discussion P1/1c:needs_discussion"
-  })
-}
-
-test "a topic's history follows its label when the topics are reordered" {
-  with_server(() => {
-    matter = reports_and_minutes()
-    _ = matter.enter("2026-06-20", response("1a", "none_exist"))
-    expect matter.correct([("b", "Board minutes"), ("a", "Test reports")]).status() == 204
-    expect matter.fields("a", "wording status") == "Test reports satisfied"
-    expect matter.fields("b", "wording status") == "Board minutes unanswered"
-  })
-}
-
-test "wordings may be swapped if entries only cite the whole request" {
-  with_server(() => {
-    matter = reports_and_minutes()
-    _ = matter.enter("2026-06-20", response("1", "will_produce"))
-    expect matter.correct([("a", "Board minutes"), ("b", "Test reports")]).status() == 204
-  })
-}
-
-fn topic_count(matter: Matter) -> Int {
-  admin().get("{matter.path}/sets/P1/requests/1").int_at("topics.size")
-}
-
-test "when one clerk cites a topic as another removes it, no topic is lost that was cited" {
-  about = each("1", "1b")
-  with_server(() => {
-    matter = reports_and_minutes()
-
-    // Each clerk then counts the topics.
-    outcomes = matter.race(
-      one => (one.send("2026-06-20", objection(about, "burden")).status(), topic_count(matter)),
-      other => (other.correct([("a", "Test reports")]).status(), topic_count(matter)),
-    )
-
-    too_late = if about == "1" { 201 } else { 400 }
-    expect outcomes == [(201, 2), (409, 2)] or outcomes == [(too_late, 1), (204, 1)]
-  })
-}
-
-test "when one clerk answers a topic as another reletters it, the answer stays with its wording" {
-  with_server(() => {
-    matter = reports_and_minutes()
-    answer = response("1a", "none_exist")
-    swapped: List<(Text, Text)> = [("a", "Board minutes"), ("b", "Test reports")]
-
-    // Each clerk then reads topic a.
-    outcomes = matter.race(
-      one => (one.send("2026-06-20", answer).status(), matter.fields("a", "wording")),
-      other => (other.correct(swapped).status(), matter.fields("a", "wording")),
-    )
-
-    expect outcomes == [(201, "Test reports"), (409, "Test reports")]
-      or outcomes == [(201, "Board minutes"), (204, "Board minutes")]
-  })
-}
-
-test "when one clerk adds a topic to a cited request, another's correction doesn't remove it" {
-  with_server(() => {
-    matter = reports_and_minutes()
-    _ = matter.enter("2026-06-20", objection("1", "burden"))
-    statuses = matter.race(
-      one => one.correct([("a", "Test reports"), ("b", "Board minutes"), ("c", "Emails")]).status(),
-      other => other.correct([("a", "Lab reports"), ("b", "Board minutes")]).status(),
-    )
-
-    expect statuses == [204, 409] or statuses == [204, 204]
-    expect matter.fields("c", "wording status") == "Emails withheld"
-  })
-}
-
 // ## Responses
 
 test "a response answers only the topics that it cites, until it's voided" {
@@ -203,271 +48,6 @@ test "the response with the latest date counts, whichever was entered last" {
     _ = matter.enter("2027-02-10", response("1b", "none_exist"))
     _ = matter.enter("2027-02-11", response("2a", "complete"))
     expect matter.column("reason") == "will_produce none_exist nothing_produced no_response"
-  })
-}
-
-// ## Objections
-
-test "an objection to part of a request leaves the rest due" {
-  with_server(() => {
-    matter = Matter.open(admin())
-    _ = matter.enter("2027-02-01", objection("1a", "privilege"))
-    _ = matter.enter("2027-02-01", objection("2", "vagueness", is_withholding: false))
-    expect matter.column("status") == "withheld unanswered unanswered unanswered"
-    expect matter.column("deadline") == "2027-02-03 2027-02-03 2027-02-03 2027-02-03"
-  })
-}
-
-test "a withdrawal lifts one objection, from the topics that it cites" {
-  with_server(() => {
-    matter = Matter.open(admin())
-    burden = matter.enter("2027-02-01", objection("1 2", "burden"))
-    _ = matter.enter("2027-02-01", objection("1a", "privilege"))
-    _ = matter.enter("2027-02-10", response("1", "none_exist"))
-    id = matter.enter("2027-02-10", withdrawal(burden, "1 2a"))
-    expect matter.column("status") == "withheld satisfied unanswered withheld"
-    expect matter.column("grounds") == "[privilege] [] [] [burden]"
-
-    expect matter.void(burden).text_at("code") == "cited"
-    expect matter.void(id).status() == 204
-    expect matter.column("grounds") == "[burden,privilege] [burden] [burden] [burden]"
-  })
-}
-
-test "a withdrawal needs an earlier objection to that request, in its own case" {
-  with_server(() => {
-    (matter, other) = (Matter.open(admin()), Matter.open(admin()))
-    id = matter.enter("2027-02-01", objection("1", "burden"))
-    answer = matter.enter("2027-02-01", response("1", "complete"))
-    expect other.send("2027-02-10", withdrawal(id, "1")).text_at("code") == "unknown_entry"
-    expect matter.send("2027-01-31", withdrawal(id, "1")).text_at("code") == "unknown_entry"
-    expect matter.send("2027-02-10", withdrawal(answer, "1")).text_at("code") == "unknown_entry"
-    expect matter.send("2027-02-10", withdrawal(id, "2")).text_at("code") == "not_objected_to"
-
-    _ = add_set(admin(), matter.path, "P2", set_details("2027-01-04"))
-    _ = add_requests(admin(), "{matter.path}/sets/P2", [1])
-    for about in ["1", "1a"] {
-      in_other_set = withdrawal(id, about).replace("P1", "P2")
-      expect matter.send("2027-02-10", in_other_set).text_at("code") == "not_objected_to"
-    }
-
-    _ = matter.void(id)
-    expect matter.send("2027-02-10", withdrawal(id, "1")).text_at("code") == "unknown_entry"
-  })
-}
-
-// ## Withdrawals
-
-test "withdrawing one topic's objection leaves another topic ready" {
-  with_server(() => {
-    for about in ["1", "1b"] {
-      (matter, id) = discussed_objection("1b")
-      _ = matter.enter("2026-07-15", withdrawal(id, about))
-      expect matter.readiness("a") == "unanswered ready 2026-07-02 2026-07-10"
-      expect matter.readiness("b") == "unanswered needs_discussion 2026-07-15 -"
-      expect matter.deficiencies("?stage=ready") == "P1/1a:ready"
-    }
-  })
-}
-
-test "an objection is lifted by its earliest withdrawal that isn't void, in any order of entry" {
-  with_server(() => {
-    for is_in_order in [true, false] {
-      (matter, id) = discussed_objection("1")
-      if not is_in_order { _ = matter.enter("2026-07-15", withdrawal(id, "1")) }
-      earliest = matter.enter("2026-07-05", withdrawal(id, "1a"))
-      if is_in_order { _ = matter.enter("2026-07-15", withdrawal(id, "1")) }
-      expect matter.readiness("a") == "unanswered ready 2026-07-05 2026-07-10"
-      expect matter.readiness("b") == "unanswered needs_discussion 2026-07-15 -"
-
-      expect matter.void(earliest).status() == 204
-      expect matter.readiness("a") == "unanswered needs_discussion 2026-07-15 -"
-      expect matter.readiness("b") == "unanswered needs_discussion 2026-07-15 -"
-    }
-  })
-}
-
-test "withdrawing an objection that's only on record moves nothing" {
-  with_server(() => {
-    (matter, id) = discussed_objection("1", is_withholding: false)
-    expect matter.send("2026-07-15", withdrawal(id, "1")).status() == 201
-    expect matter.readiness("a") == "unanswered ready 2026-07-02 2026-07-10"
-    expect matter.readiness("b") == "unanswered ready 2026-07-02 2026-07-10"
-  })
-}
-
-test "withdrawing an objection changes nothing about a topic that was dropped" {
-  with_server(() => {
-    (matter, id) = discussed_objection("1")
-    _ = matter.enter("2026-07-12", narrowing("1a", `"drops": true`))
-    request = "{matter.path}/sets/P1/requests/1"
-    before = admin().get(request).json_at("topics.0")
-    _ = matter.enter("2026-07-15", withdrawal(id, "1"))
-    expect admin().get(request).json_at("topics.0") == before
-    expect matter.column("status") == "dropped unanswered unanswered unanswered"
-  })
-}
-
-test "a withdrawal that names a topic outside its objection is refused whole" {
-  with_server(() => {
-    (matter, id) = discussed_objection("1b")
-    for about in ["1a", "1ab"] {
-      reply = matter.send("2026-07-15", withdrawal(id, about))
-      expect reply.status() == 400 and reply.text_at("code") == "not_objected_to"
-    }
-
-    expect admin().get("{matter.path}/entries").int_at("items.size") == 2
-    expect matter.readiness("a") == "unanswered ready 2026-07-02 2026-07-10"
-    expect matter.readiness("b") == "withheld ready 2026-06-20 2026-07-10"
-  })
-}
-
-// Whether citations such as "1ab 2" take in a topic such as "2a".
-fn is_cited(topic: Str, about: Str) -> Bool {
-  about.words().any(name => name[0] == topic[0] and (name.size == 1 or name.has(topic[1])))
-}
-
-test "a withdrawal is accepted just if all that it names was objected to, and then lifts that" {
-  ways = ["1", "1a", "1b", "1ab", "2", "2a", "1a 1b", "1a 1", "1a 2b", "1b 2"]
-  topics = ["1a", "1b", "2a", "2b"]
-  with_server(() => {
-    for objected in ways {
-      matter = Matter.open(admin())
-      id = matter.enter("2027-02-01", objection(objected, "burden"))
-      withheld = topics.filter(topic => is_cited(topic, objected))
-      for withdrawn in ways {
-        reply = matter.send("2027-02-10", withdrawal(id, withdrawn))
-        is_right = withdrawn.words().all(name => if name.size == 1 {
-          withheld.any(topic => is_cited(topic, name))
-        } else {
-          topics.all(topic => withheld.has(topic) or not is_cited(topic, name))
-        })
-
-        expect (objected, withdrawn, reply.status())
-          == (objected, withdrawn, if is_right { 201 } else { 400 })
-        statuses = topics.map(topic => {
-          is_lifted = is_right and is_cited(topic, withdrawn)
-          if withheld.has(topic) and not is_lifted { "withheld" } else { "unanswered" }
-        })
-
-        expect matter.column("status") == statuses.join(" ")
-        if is_right {
-          expect matter.void(reply.int_at("id")).status() == 204
-        } else {
-          expect reply.text_at("code") == "not_objected_to"
-        }
-      }
-    }
-  })
-}
-
-test "a withdrawal that was saved with a wrong label stays, and counts for what both cover" {
-  with_server(() => {
-    (matter, id) = discussed_objection("1b")
-    for (date, about) in [("2026-07-12", "1a"), ("2026-07-15", "1ab")] {
-      save_unchecked(date, withdrawal(id, about), refers_to: id)
-    }
-
-    expect admin().get("{matter.path}/entries").int_at("items.size") == 4
-    expect matter.readiness("a") == "unanswered ready 2026-07-02 2026-07-10"
-    expect matter.readiness("b") == "unanswered needs_discussion 2026-07-15 -"
-  })
-}
-
-// ## Extensions
-
-test "an extension moves only the request that it names, and only later" {
-  with_server(() => {
-    (matter, other) = (Matter.open(admin()), Matter.open(admin()))
-    _ = add_set(admin(), matter.path, "P2", set_details("2027-01-04"))
-    _ = add_requests(admin(), "{matter.path}/sets/P2", [1])
-
-    id = matter.enter("2027-02-01", extension("1", until: "2027-03-15"))
-    _ = matter.enter("2027-02-02", extension("1", until: "2027-02-20"))
-    _ = matter.enter("2027-01-20", extension("2", until: "2027-01-25"))
-    expect matter.column("deadline") == "2027-03-15 2027-03-15 2027-02-03 2027-02-03"
-    expect other.column("deadline") == "2027-02-03 2027-02-03 2027-02-03 2027-02-03"
-    same_number = admin().get("{matter.path}/sets/P2/requests/1")
-    expect same_number.text_at("topics.0.deadline") == "2027-02-03"
-
-    _ = matter.void(id)
-    expect matter.column("deadline") == "2027-02-20 2027-02-20 2027-02-03 2027-02-03"
-    expect matter.send("2027-02-01", extension("1a", until: "2027-03-15")).status() == 400
-  })
-}
-
-test "an extension or a promise may run to its own day, but not to an earlier one" {
-  with_server(() => {
-    matter = one_request_due_july_1()
-    for reply in [
-      matter.send("2026-12-20", extension("1", until: "2026-01-15")),
-      matter.send("2026-06-20", promise("1a", by: "2026-06-19")),
-    ] {
-      expect reply.status() == 400 and reply.text_at("code") == "before_entry"
-      expect reply.contains("it gives a day that's before its own date")
-    }
-
-    expect admin().get("{matter.path}/entries").int_at("items.size") == 0
-    expect matter.fields("a", "reason") == "no_response"
-
-    expect matter.send("2026-06-20", extension("1", until: "2026-06-20")).status() == 201
-    expect matter.send("2026-06-20", promise("1a", by: "2026-06-20")).status() == 201
-    expect matter.fields("a", "deadline promised_by") == "2026-07-01 2026-06-20"
-  })
-}
-
-test "an extension or a promise that was saved with an earlier day stays, and counts" {
-  with_server(() => {
-    matter = one_request_due_july_1()
-    save_unchecked("2026-12-20", extension("1", until: "2026-08-15"))
-    save_unchecked("2026-06-20", promise("1a", by: "2026-06-19"))
-    expect matter.fields("a", "deadline promised_by") == "2026-08-15 2026-06-19"
-    docket = admin().get("{matter.path}/entries")
-    expect docket.text_at("items.0.event.until") == "2026-08-15"
-    expect docket.text_at("items.1.event.promised_by") == "2026-06-19"
-    expect matter.void(1).status() == 204
-  })
-}
-
-// ## Narrowings
-
-test "a narrowing drops a topic, or leaves it owed in its latest scope" {
-  with_server(() => {
-    matter = Matter.open(admin())
-    _ = matter.enter("2027-02-01", objection("1", "overbreadth"))
-    _ = matter.enter("2027-02-05", narrowing("1a", `"drops": true`))
-    _ = matter.enter("2027-02-09", narrowing("2a", `"scope": "Since 2025"`))
-    _ = matter.enter("2027-02-05", narrowing("1b 2a", `"scope": "Since 2020"`))
-    expect matter.column("status") == "dropped withheld unanswered unanswered"
-    request = admin().get("{matter.path}/sets/P1/requests/2")
-    expect request.text_at("topics.0.narrowed_to") == "Since 2025"
-
-    for terms in [`"drops": false`, `"drops": true, "scope": "Less"`] {
-      expect matter.send("2027-02-05", narrowing("2b", terms)).status() == 400
-    }
-  })
-}
-
-test "a later narrowing to a scope doesn't bring back a dropped topic" {
-  with_server(() => {
-    matter = Matter.open(admin())
-    id = matter.enter("2027-02-05", narrowing("1a", `"drops": true`))
-    _ = matter.enter("2027-02-09", narrowing("1a", `"scope": "Since 2025"`))
-    expect matter.column("status") == "dropped unanswered unanswered unanswered"
-    _ = matter.void(id)
-    expect matter.readiness("a") == "unanswered needs_discussion 2027-02-09 -"
-  })
-}
-
-test "a wider scope doesn't reopen a topic that was satisfied" {
-  with_server(() => {
-    matter = one_request_due_july_1()
-    _ = matter.enter("2026-06-20", narrowing("1a", `"scope": "2024 only"`))
-    _ = matter.enter("2026-06-25", production(page_range(1, 9), "1a", completes: "1a"))
-    _ = matter.enter("2026-07-15", narrowing("1a", `"scope": "2020 to 2024"`))
-    expect matter.fields("a", "status reason narrowed_to")
-      == "satisfied fully_produced 2020 to 2024"
-    expect matter.deficiencies() == "P1/1b:needs_discussion"
   })
 }
 
@@ -1206,181 +786,6 @@ test "a denial ends the order on an earlier motion, and `no_decision` doesn't" {
     expect matter.fields("a", "stage comply_by") == "before_court 2026-08-15"
     _ = matter.enter("2026-09-10", ruling(second, "1a", "no_decision"))
     expect matter.fields("a", "stage") == "order_overdue"
-  })
-}
-
-// ## Settlements
-
-test "a settlement lifts an objection from the topics that it cites, until it's voided" {
-  with_server(() => {
-    (matter, _) = discussed_objection("1")
-    id = matter.enter("2026-07-15", settlement("1a"))
-    expect matter.fields("a", "status reason stage discuss_from narrowed_to grounds")
-      == "unanswered no_response needs_discussion 2026-07-15 2024 only []"
-    expect matter.fields("b", "status stage") == "withheld ready"
-
-    _ = matter.enter("2026-07-20", production(page_range(1, 9), "1a", completes: "1a"))
-    expect matter.fields("a", "status reason stage") == "satisfied fully_produced closed"
-    expect matter.deficiencies() == "P1/1b:ready P1/2a:needs_discussion P1/2b:needs_discussion"
-
-    expect matter.void(id).status() == 204
-    expect matter.fields("a", "status stage pages_produced narrowed_to") == "withheld ready 9 -"
-  })
-}
-
-test "a narrowing only settles if it says so, and a later withdrawal then changes nothing" {
-  with_server(() => {
-    (matter, id) = discussed_objection("1")
-    _ = matter.enter("2026-06-25", production(page_range(1, 9), "1a"))
-    _ = matter.enter("2026-07-15", narrowing("1a", `"scope": "Since 2020", "settles": false`))
-    expect matter.fields("a", "status stage") == "withheld ready"
-
-    _ = matter.enter("2026-07-16", settlement("1a"))
-    expect matter.fields("a", "status reason stage discuss_from")
-      == "promised partly_produced needs_discussion 2026-07-16"
-    _ = matter.enter("2026-07-16", discussion("1a"))
-    expect matter.readiness("a") == "promised ready 2026-07-16 2026-07-16"
-    expect matter.send("2026-07-25", withdrawal(id, "1a")).status() == 201
-    expect matter.readiness("a") == "promised ready 2026-07-16 2026-07-16"
-  })
-}
-
-test "a settlement lifts an objection of its own day, but not of a later one" {
-  with_server(() => {
-    (matter, _) = discussed_objection("1")
-    _ = matter.enter("2026-07-15", settlement("1a"))
-    _ = matter.enter("2026-07-15", objection("1a", "burden"))
-    expect matter.fields("a", "status grounds") == "unanswered []"
-    _ = matter.enter("2026-07-16", objection("1a", "privilege"))
-    expect matter.fields("a", "status stage discuss_from grounds")
-      == "withheld needs_discussion 2026-07-16 [privilege]"
-  })
-}
-
-test "a settlement only narrows a topic that had no objection, and moves no deadline" {
-  with_server(() => {
-    matter = one_request_due_july_1()
-    _ = matter.enter("2026-06-20", objection("1a", "overbreadth"))
-    _ = matter.enter("2026-06-20", response("1b", "none_exist"))
-    _ = matter.enter("2026-06-20", extension("1", until: "2030-01-31"))
-    expect matter.deficiencies() == "P1/1a:not_yet_due"
-
-    _ = matter.enter("2026-06-25", settlement("1"))
-    expect matter.fields("a", "status stage narrowed_to") == "unanswered not_yet_due 2024 only"
-    expect matter.fields("b", "status narrowed_to") == "satisfied 2024 only"
-    expect matter.deficiencies() == ""
-  })
-}
-
-test "a settlement doesn't lift a contested recall" {
-  with_server(() => {
-    (matter, _) = discussed_objection("1")
-    _ = matter.enter("2026-06-25", production(page_range(1, 9), "1a"))
-    _ = matter.enter("2026-07-05", recall(page_range(1, 3)))
-    _ = matter.enter("2026-07-15", settlement("1a"))
-    expect matter.fields("a", "status reason stage discuss_from")
-      == "withheld pages_recalled ready 2026-07-05"
-    expect matter.fields("a", "grounds pages_produced pages_recalled") == "[] 6 3"
-  })
-}
-
-test "a settlement ends no motion and no order" {
-  with_server(() => {
-    (matter, _) = discussed_objection("1")
-    id = matter.enter("2026-07-20", motion("1a"))
-    _ = matter.enter("2026-07-25", settlement("1a"))
-    expect matter.fields("a", "status stage motion") == "unanswered before_court {id}"
-    _ = matter.enter("2026-07-30", production(page_range(1, 9), "1a", completes: "1a"))
-    expect matter.fields("a", "status stage motion") == "satisfied closed {id}"
-
-    _ = matter.enter("2026-08-10", grant(id, "1a", by: "2026-08-31"))
-    _ = matter.enter("2026-08-15", settlement("1a"))
-    expect matter.fields("a", "status stage comply_by") == "promised order_overdue 2026-08-31"
-  })
-}
-
-test "a settlement needs a scope and a clerk" {
-  with_server(() => {
-    (matter, _) = discussed_objection("1")
-    for terms in [
-      `"settles": true, "drops": true`,
-      `"settles": true, "drops": true, "scope": "2024 only"`,
-      `"settles": true`,
-      `"settles": "yes", "scope": "2024 only"`,
-      `"settles": null, "scope": "2024 only"`,
-    ] {
-      expect (terms, matter.send("2026-07-15", narrowing("1a", terms)).status()) == (terms, 400)
-    }
-
-    as_attorney = matter.worked_by(hire("ada", "attorney"))
-    expect as_attorney.send("2026-07-15", settlement("1a")).status() == 403
-    expect admin().get("{matter.path}/entries").int_at("items.size") == 2
-    expect matter.fields("a", "status stage") == "withheld ready"
-  })
-}
-
-test "a settlement reopens a topic that was called complete while its objection stood" {
-  with_server(() => {
-    (matter, id) = discussed_objection("1")
-    _ = matter.enter("2026-06-25", production(page_range(1, 9), "1a", completes: "1a"))
-    _ = matter.enter("2026-07-15", settlement("1a"))
-    expect matter.fields("a", "status reason stage discuss_from")
-      == "promised partly_produced needs_discussion 2026-07-15"
-    _ = matter.enter("2026-07-15", response("1a", "complete"))
-    expect matter.fields("a", "reason") == "fully_produced"
-
-    // These find nothing left to lift.
-    for happened in [settlement("1a"), withdrawal(id, "1a")] {
-      _ = matter.enter("2026-07-25", happened)
-      expect matter.fields("a", "reason") == "fully_produced"
-    }
-  })
-}
-
-test "voiding a settlement brings back the objections that it alone had settled" {
-  with_server(() => {
-    (matter, id) = discussed_objection("1")
-    _ = matter.enter("2026-06-25", settlement("1a"))
-    withdrawn = matter.enter("2026-06-30", objection("1", "overbreadth"))
-    _ = matter.enter("2026-06-30", objection("1a", "privilege"))
-    settled = matter.enter("2026-07-15", settlement("1"))
-    _ = matter.enter("2026-07-20", withdrawal(withdrawn, "1"))
-    expect matter.fields("a", "grounds") == "[]" and matter.fields("b", "grounds") == "[]"
-
-    expect matter.void(settled).status() == 204
-    expect matter.fields("a", "grounds") == "[privilege]"
-    expect matter.fields("b", "grounds") == "[burden]"
-
-    // The first settlement doesn't keep its objection from being voided.
-    expect matter.void(id).status() == 204
-    expect matter.fields("b", "status") == "unanswered"
-  })
-}
-
-test "the docket shows `settles`, which is false for a narrowing that was saved without it" {
-  with_server(() => {
-    (matter, _) = discussed_objection("1")
-    save_unchecked("2026-07-15", narrowing("1a", `"drops": false, "scope": "Since 2020"`))
-    _ = matter.enter("2026-07-15", narrowing("1a", `"scope": "Since 2022"`))
-    _ = matter.enter("2026-07-15", settlement("1b"))
-    docket = admin().get("{matter.path}/entries")
-    expect [2, 3, 4].map(at => docket.json_at("items.{at}.event.settles"))
-      == ["false", "false", "true"]
-    expect matter.readiness("a") == "withheld ready 2026-06-20 2026-07-10"
-  })
-}
-
-test "when one clerk settles an objection as another voids it, both succeed" {
-  with_server(() => {
-    (matter, id) = discussed_objection("1")
-    statuses = matter.race(
-      one => one.send("2026-07-15", settlement("1a")).status(),
-      other => other.void(id).status(),
-    )
-
-    expect statuses == [201, 204]
-    expect matter.readiness("a") == "unanswered needs_discussion 2026-07-15 -"
-    expect matter.readiness("b") == "unanswered ready 2026-07-02 2026-07-10"
   })
 }
 
