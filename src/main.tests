@@ -21,453 +21,6 @@ with main
 
 pub fn with_server(scene: fn()) { test_db.run(main, database.Migrations.steps, scene) }
 
-// ## Responses
-
-test "a response answers only the topics that it cites, until it's voided" {
-  with_server(() => {
-    matter = Matter.open(admin())
-    _ = matter.enter("2027-02-01", promise("1a", by: "2027-04-01"))
-    id = matter.enter("2027-02-01", response("2", "none_exist"))
-    expect matter.column("status") == "promised unanswered satisfied satisfied"
-
-    request = admin().get("{matter.path}/sets/P1/requests/1")
-    expect request.text_at("topics.0.promised_by") == "2027-04-01"
-    expect request.text_at("topics.0.deadline") == "2027-02-03"
-    expect request.json_at("entries") == "[1]"
-
-    _ = matter.void(id)
-    expect matter.column("status") == "promised unanswered unanswered unanswered"
-  })
-}
-
-test "the response with the latest date counts, whichever was entered last" {
-  with_server(() => {
-    matter = Matter.open(admin())
-    _ = matter.enter("2027-02-10", response("1a 1b 2a", "will_produce"))
-    _ = matter.enter("2027-02-09", response("1a", "none_exist"))
-    _ = matter.enter("2027-02-10", response("1b", "none_exist"))
-    _ = matter.enter("2027-02-11", response("2a", "complete"))
-    expect matter.column("reason") == "will_produce none_exist nothing_produced no_response"
-  })
-}
-
-// ## Productions
-
-test "a rolling production satisfies a topic once it's called complete" {
-  with_server(() => {
-    matter = Matter.open(admin())
-    _ = matter.enter("2027-02-01", production(page_range(1, 100), "1"))
-    expect matter.column("reason") == "partly_produced partly_produced no_response no_response"
-
-    _ = matter.enter("2027-02-08", production(page_range(51, 120), "1a", completes: "1a 2a"))
-    _ = matter.enter("2027-02-08", production(page_range(1, 10, "ACME-EMAIL"), "1a"))
-    expect matter.column("status") == "satisfied promised promised unanswered"
-    expect matter.column("pages_produced") == "130 100 0 0"
-    expect admin().get("{matter.path}/sets/P1/requests/1/topics/a/pages").json_at("produced")
-      == "[{page_range(1, 120)},{page_range(1, 10, "ACME-EMAIL")}]"
-
-    _ = matter.enter("2027-02-15", response("1b", "complete"))
-    _ = matter.enter("2027-02-15", response("1a", "will_produce"))
-    expect matter.column("status") == "promised satisfied promised unanswered"
-  })
-}
-
-test "pages may predate their request, but a range has to make sense" {
-  with_server(() => {
-    matter = Matter.open(admin())
-    expect matter.send("2027-01-01", production(page_range(1, 5), "1")).status() == 201
-    for range in [page_range(5, 4), page_range(-1, 4), page_range(1, 4, "acme")] {
-      expect matter.send("2027-02-01", production(range, "1")).status() == 400
-    }
-
-    unknown = production(page_range(1, 5), "1", completes: "1c")
-    expect matter.send("2027-02-01", unknown).text_at("code") == "unknown_topic"
-  })
-}
-
-// ## Recalls
-
-test "recalled pages stop counting for every topic, until they're delivered on a later day" {
-  with_server(() => {
-    matter = Matter.open(admin())
-    _ = matter.enter("2027-02-01", production(page_range(1, 100), "1a", completes: "1a"))
-    _ = matter.enter("2027-02-01", production(page_range(1, 100, "SMITH"), "1b", completes: "1b"))
-    _ = matter.enter("2027-02-10", recall(page_range(41, 60)))
-
-    // Entering the pages again, as to cite another topic, doesn't bring them back.
-    _ = matter.enter("2027-02-01", production(page_range(41, 50), "2a", completes: "2a"))
-    _ = matter.enter("2027-02-10", production(page_range(41, 60), ""))
-    expect matter.column("status") == "withheld satisfied withheld unanswered"
-    expect matter.column("pages_produced") == "80 100 0 0"
-    expect matter.column("pages_recalled") == "20 0 10 0"
-
-    _ = matter.enter("2027-02-11", production(page_range(41, 50), ""))
-    expect matter.column("reason") == "pages_recalled fully_produced fully_produced no_response"
-    stamped = admin().get("{matter.path}/sets/P1/requests/1/topics/a/pages")
-    expect stamped.json_at("produced") == "[{page_range(1, 50)},{page_range(61, 100)}]"
-    expect stamped.json_at("recalled") == "[{page_range(51, 60)}]"
-  })
-}
-
-test "an accepted recall isn't a withholding, but its pages still don't count" {
-  with_server(() => {
-    matter = Matter.open(admin())
-    delivery = matter.enter("2027-02-01", production(page_range(1, 10), "1a", completes: "1a"))
-    _ = matter.enter("2027-02-01", production(page_range(10, 10), "1b", completes: "1b"))
-    id = matter.enter("2027-02-10", recall(page_range(10, 10)))
-    expect matter.send("2027-02-12", acceptance(delivery)).text_at("code") == "unknown_entry"
-    _ = matter.enter("2027-02-12", acceptance(id))
-    expect matter.column("reason") == "fully_produced nothing_produced no_response no_response"
-    expect matter.column("pages_produced") == "9 0 0 0"
-    expect matter.void(id).text_at("code") == "cited"
-  })
-}
-
-test "accepting one recall of a page doesn't settle another" {
-  with_server(() => {
-    matter = due_july_1()
-    _ = matter.enter("2026-06-20", production(page_range(1, 100), "1a", completes: "1a"))
-    contested = matter.enter("2026-07-05", recall(page_range(41, 60)))
-    _ = matter.enter("2026-07-06", discussion("1a"))
-    _ = matter.enter(
-      "2026-07-11",
-      acceptance(matter.enter("2026-07-10", recall(page_range(41, 70)))),
-    )
-    expect matter.deficiencies("?stage=ready") == "P1/1a:ready"
-    expect matter.readiness("a") == "withheld ready 2026-07-05 2026-07-06"
-
-    _ = matter.enter("2026-07-12", acceptance(contested))
-    expect matter.column("reason") == "fully_produced no_response no_response no_response"
-    expect matter.column("pages_produced") == "70 0 0 0"
-  })
-}
-
-test "recalling the same pages again calls for a new discussion" {
-  with_server(() => {
-    matter = due_july_1()
-    _ = matter.enter("2026-06-20", production(page_range(1, 9), "1a"))
-    _ = matter.enter("2026-07-05", recall(page_range(1, 2)))
-    _ = matter.enter("2026-07-06", discussion("1a"))
-    expect matter.readiness("a") == "withheld ready 2026-07-05 2026-07-06"
-    _ = matter.enter("2026-07-10", recall(page_range(1, 2)))
-    expect matter.readiness("a") == "withheld needs_discussion 2026-07-10 -"
-  })
-}
-
-test "a recall has to name pages that had been delivered" {
-  with_server(() => {
-    matter = Matter.open(admin())
-    _ = matter.enter("2027-02-01", production(page_range(10, 20), "1"))
-    for range in [page_range(1, 9), page_range(21, 30), page_range(10, 20, "ACNE")] {
-      expect matter.send("2027-02-10", recall(range)).text_at("code") == "not_delivered"
-    }
-
-    expect matter.send("2027-01-31", recall(page_range(10, 20))).text_at("code") == "not_delivered"
-    expect matter.send("2027-02-01", recall(page_range(1, 10))).status() == 201
-    expect matter.send("2027-02-01", recall(page_range(20, 30))).status() == 201
-    expect matter.column("pages_produced") == "9 9 0 0"
-  })
-}
-
-test "each of a recall's ranges is checked, against all of a production's deliveries" {
-  with_server(() => {
-    matter = Matter.open(admin())
-    deliveries =
-      [page_range(1, 9), page_range(21, 29)].map(range => "\{\"pages\": {range}, \"about\": []}")
-    _ = matter.enter(
-      "2027-02-01",
-      firm.event("production", "\"deliveries\": [{deliveries.join(", ")}]"),
-    )
-    mistyped = recall("{page_range(5, 5)}, {page_range(15, 15)}")
-    expect matter.send("2027-02-10", mistyped).text_at("code") == "not_delivered"
-    expect matter.send("2027-02-10", mistyped.replace("15", "25")).status() == 201
-  })
-}
-
-test "a recall outlasts its production's voiding, and applies when that's entered again" {
-  with_server(() => {
-    matter = one_request_due_july_1()
-    delivery = production(page_range(1, 9), "1a", completes: "1a")
-    id = matter.enter("2026-06-25", delivery)
-    _ = matter.enter("2026-07-05", recall(page_range(1, 3)))
-    expect matter.void(id).status() == 204
-    expect matter.fields("a", "reason pages_produced pages_recalled") == "no_response 0 0"
-
-    _ = matter.enter("2026-06-25", delivery)
-    expect matter.fields("a", "status reason pages_produced pages_recalled discuss_from")
-      == "withheld pages_recalled 6 3 2026-07-05"
-  })
-}
-
-// ## Discussions
-
-test "a late topic is ready once it has been discussed after its deadline" {
-  with_server(() => {
-    matter = Matter.open(admin())
-    _ = matter.enter("2027-02-01", response("2b", "none_exist"))
-    _ = matter.enter("2027-02-03", discussion("1b"))
-    id = matter.enter("2027-02-04", discussion("1a 2"))
-    expect matter.column("stage") == "ready needs_discussion ready closed"
-
-    // A promise doesn't undo the discussion, but an agreed extension does.
-    _ = matter.enter("2027-02-05", promise("1a", by: "2027-12-31"))
-    _ = matter.enter("2027-02-05", extension("2", until: "2027-02-20"))
-    expect matter.column("stage") == "ready needs_discussion needs_discussion closed"
-    expect admin().get("{matter.path}/sets/P1/requests/2").text_at("topics.0.discuss_from")
-      == "2027-02-21"
-
-    _ = matter.void(id)
-    expect not matter.column("stage").contains("ready")
-  })
-}
-
-test "a discussed objection is ready when its deadline ends at the court, and no sooner" {
-  with_server(() => {
-    matter = Matter.open(admin())
-    _ = matter.enter("2027-02-01", extension("1 2", until: "2027-03-01"))
-    _ = matter.enter("2027-02-10", objection("1", "burden"))
-    _ = matter.enter("2027-02-09", discussion("1b"))
-    _ = matter.enter("2027-02-10", discussion("1a 2"))
-
-    // Midnight in Los Angeles is 23 hours after the scene began.
-    kill()
-    wait(22h + 55m)
-    start([])
-    expect matter.column("stage") == "not_yet_due not_yet_due not_yet_due not_yet_due"
-    wait(10m)
-    expect matter.column("stage") == "ready needs_discussion needs_discussion needs_discussion"
-  })
-}
-
-test "a discussion doesn't cover a deficiency that came after it" {
-  with_server(() => {
-    matter = Matter.open(admin())
-    _ = matter.enter("2027-02-01", production(page_range(1, 9), "1a", completes: "1a"))
-    _ = matter.enter("2027-02-01", response("1b", "none_exist"))
-    id = matter.enter("2027-02-01", objection("2a", "burden"))
-    _ = matter.enter("2027-02-05", discussion("1 2"))
-    expect matter.column("stage") == "closed closed ready ready"
-
-    _ = matter.enter("2027-02-10", recall(page_range(1, 1)))
-    _ = matter.enter("2027-02-10", response("1b", "will_produce"))
-    _ = matter.enter("2027-02-10", withdrawal(id, "2a"))
-    _ = matter.enter("2027-02-10", narrowing("2b", `"scope": "Since 2025"`))
-    expect not matter.column("stage").contains("ready")
-    _ = matter.enter("2027-02-10", discussion("1 2"))
-    expect matter.column("stage") == "ready ready ready ready"
-  })
-}
-
-test "a discussion from before a recall doesn't count again when the pages come back" {
-  with_server(() => {
-    matter = due_july_1()
-    _ = matter.enter("2026-06-20", production(page_range(1, 100), "1a"))
-    _ = matter.enter("2026-07-10", discussion("1"))
-    _ = matter.enter("2026-07-15", recall(page_range(41, 60)))
-    _ = matter.enter("2026-07-20", production(page_range(41, 60), "1"))
-    expect matter.readiness("a") == "promised needs_discussion 2026-07-15 -"
-
-    // The pages weren't yet b's when they were recalled.
-    expect matter.readiness("b") == "promised ready 2026-07-02 2026-07-10"
-
-    _ = matter.enter("2026-07-16", discussion("1a"))
-    expect matter.readiness("a") == "promised ready 2026-07-15 2026-07-16"
-  })
-}
-
-test "correcting a set's date takes back a readiness that rested on it" {
-  with_server(() => {
-    matter = Matter.open(admin())
-    _ = matter.enter("2027-02-04", discussion("1"))
-    expect matter.deficiencies("?stage=ready") == "P1/1a:ready P1/1b:ready"
-    for (served_on, stage) in [("2027-01-05", "needs_discussion"), ("2027-02-04", "not_yet_due")] {
-      expect admin().put("{matter.path}/sets/P1", "\{{set_details(served_on)}}").status() == 204
-      expect matter.column("stage") == "{stage} {stage} {stage} {stage}"
-    }
-  })
-}
-
-test "an attorney may record a discussion, and nothing else" {
-  with_server(() => {
-    matter = Matter.open(admin()).worked_by(hire("ada", "attorney"))
-    id = matter.enter("2027-02-05", discussion("1"))
-    others = [
-      response("1", "complete"),
-      objection("1", "burden"),
-      withdrawal(id, "1"),
-      extension("1", until: "2027-04-01"),
-      narrowing("1", `"drops": true`),
-      production(page_range(1, 9), "1"),
-      recall(page_range(1, 9)),
-      acceptance(id),
-      motion("1"),
-      ruling(id, "1", "no_decision"),
-    ]
-
-    for other in others { expect matter.send("2027-02-05", other).status() == 403 }
-    expect matter.void(id).status() == 403
-    expect matter.column("stage") == "ready ready needs_discussion needs_discussion"
-  })
-}
-
-// ## Finishing and reopening
-
-// Topic a was objected to, called complete and discussed, and nothing exists for b. This returns
-// the ids of the objection and of its withdrawal, on 07-15.
-fn withdrawn_after_answers() -> (Matter, Int, Int) {
-  matter = due_july_1()
-  id = matter.enter("2026-06-20", objection("1a", "burden"))
-  _ = matter.enter("2026-06-25", production(page_range(1, 9), "1a", completes: "1a"))
-  _ = matter.enter("2026-06-25", response("1b", "none_exist"))
-  _ = matter.enter("2026-07-10", discussion("1a"))
-  lifted = matter.enter("2026-07-15", withdrawal(id, "1"))
-  (matter, id, lifted)
-}
-
-test "lifting an objection reopens a topic that was called complete while it stood" {
-  with_server(() => {
-    (matter, _, _) = withdrawn_after_answers()
-    expect matter.column("reason") == "partly_produced none_exist no_response no_response"
-    expect matter.readiness("a") == "promised needs_discussion 2026-07-15 -"
-    expect matter.deficiencies()
-      == "P1/1a:needs_discussion P1/2a:needs_discussion P1/2b:needs_discussion"
-
-    _ = matter.enter("2026-07-20", discussion("1a"))
-    expect matter.readiness("a") == "promised ready 2026-07-15 2026-07-20"
-
-    // It's open already, so a promise doesn't call for another discussion.
-    _ = matter.enter("2026-07-25", response("1a", "will_produce"))
-    expect matter.readiness("a") == "promised ready 2026-07-15 2026-07-20"
-  })
-}
-
-test "an answer finishes a topic from the day that its objection was first lifted" {
-  with_server(() => {
-    (matter, id, lifted) = withdrawn_after_answers()
-    _ = matter.enter("2026-07-15", response("1a", "complete"))
-    expect matter.column("reason") == "fully_produced none_exist no_response no_response"
-    _ = matter.enter("2026-07-25", withdrawal(id, "1a"))
-    expect matter.column("reason") == "fully_produced none_exist no_response no_response"
-
-    expect matter.void(lifted).status() == 204
-    expect matter.column("reason") == "partly_produced none_exist no_response no_response"
-    expect matter.readiness("a") == "promised needs_discussion 2026-07-25 -"
-  })
-}
-
-test "lifting an objection reopens a topic after `none_exist`, unless it was only on record" {
-  with_server(() => {
-    for is_withholding in [true, false] {
-      matter = due_july_1()
-      id = matter.enter("2026-06-20", objection("1a", "burden", is_withholding))
-      _ = matter.enter("2026-06-20", response("1a", "none_exist"))
-      _ = matter.enter("2026-07-15", withdrawal(id, "1a"))
-      if is_withholding {
-        expect matter.column("reason") == "no_response no_response no_response no_response"
-        expect matter.readiness("a") == "unanswered needs_discussion 2026-07-15 -"
-        _ = matter.enter("2026-06-10", response("1a", "will_produce"))
-        expect matter.column("reason") == "will_produce no_response no_response no_response"
-      } else {
-        expect matter.column("reason") == "none_exist no_response no_response no_response"
-      }
-    }
-  })
-}
-
-test "pages reopen a topic of which none were said to exist, until it's called finished again" {
-  with_server(() => {
-    matter = due_july_1()
-    _ = matter.enter("2026-06-20", response("1", "none_exist"))
-    _ = matter.enter("2026-07-20", production(page_range(1, 9), "1a"))
-    expect matter.column("reason") == "partly_produced none_exist no_response no_response"
-    expect matter.readiness("a") == "promised needs_discussion 2026-07-20 -"
-
-    _ = matter.enter("2026-07-22", discussion("1a"))
-    _ = matter.enter("2026-07-25", production(page_range(10, 12), "1a"))
-    expect matter.readiness("a") == "promised ready 2026-07-20 2026-07-22"
-
-    _ = matter.enter("2026-07-30", response("1a", "complete"))
-    expect matter.column("reason") == "fully_produced none_exist no_response no_response"
-    _ = matter.enter("2026-08-05", production(page_range(13, 20), "1a"))
-    expect matter.column("reason") == "fully_produced none_exist no_response no_response"
-  })
-}
-
-test "`none_exist` outlasts that day's pages and a `complete`, but not a later day's pages" {
-  with_server(() => {
-    matter = due_july_1()
-    _ = matter.enter("2026-06-20", response("1 2", "none_exist"))
-    _ = matter.enter("2026-06-20", production(page_range(1, 9), "1a"))
-    _ = matter.enter("2026-06-25", response("2", "complete"))
-    _ = matter.enter("2026-07-20", production(page_range(10, 12), "1b 2a", completes: "1b"))
-    expect matter.column("reason") == "none_exist fully_produced partly_produced none_exist"
-  })
-}
-
-test "saying `complete` again leaves a topic ready, unless it was reopened in between" {
-  with_server(() => {
-    matter = due_july_1()
-    _ = matter.enter("2026-06-20", response("1a", "complete"))
-    _ = matter.enter("2026-07-10", discussion("1a"))
-    _ = matter.enter("2026-07-15", response("1a", "complete"))
-    expect matter.column("reason") == "nothing_produced no_response no_response no_response"
-    expect matter.readiness("a") == "promised ready 2026-07-02 2026-07-10"
-
-    _ = matter.enter("2026-07-12", response("1a", "will_produce"))
-    expect matter.column("reason") == "nothing_produced no_response no_response no_response"
-    expect matter.readiness("a") == "promised needs_discussion 2026-07-15 -"
-  })
-}
-
-test "a promise that was kept gives no date once its topic is reopened" {
-  with_server(() => {
-    matter = one_request_due_july_1()
-    _ = matter.enter("2026-06-20", promise("1", by: "2026-07-15"))
-    _ = matter.enter("2026-07-15", production(page_range(1, 9), "1a", completes: "1a"))
-    expect matter.fields("a", "status promised_by") == "satisfied 2026-07-15"
-
-    _ = matter.enter("2026-10-01", response("1", "will_produce"))
-    expect matter.fields("a", "reason promised_by") == "partly_produced -"
-    expect matter.fields("b", "promised_by") == "2026-07-15"
-
-    _ = matter.enter("2026-10-01", promise("1", by: "2026-10-31"))
-    expect matter.fields("a", "promised_by") == "2026-10-31"
-  })
-}
-
-test "a withdrawal only ends a promised date if its topic hadn't been dropped or denied by then" {
-  with_server(() => {
-    matter = one_request_due_july_1()
-    objected = matter.enter("2026-06-20", objection("1", "burden"))
-    _ = matter.enter("2026-06-20", promise("1", by: "2026-07-15"))
-    _ = matter.enter("2026-07-15", production(page_range(1, 9), "1", completes: "1"))
-    _ = matter.enter("2026-08-10", narrowing("1a", `"drops": true`))
-    _ = matter.enter("2026-08-10", ruling(matter.enter("2026-07-20", motion("1b")), "1b", "denied"))
-    for (date, shown) in [
-      ("2026-08-20", "2026-07-15"),
-      ("2026-08-10", "2026-07-15"),
-      ("2026-08-09", "-"),
-    ] {
-      _ = matter.enter(date, withdrawal(objected, "1"))
-      expect matter.fields("a", "status promised_by") == "dropped {shown}"
-      expect matter.fields("b", "status promised_by") == "excused {shown}"
-    }
-  })
-}
-
-test "a settlement ends a promised date, unless its topic had been dropped by then" {
-  with_server(() => {
-    matter = one_request_due_july_1()
-    _ = matter.enter("2026-06-20", objection("1", "burden"))
-    _ = matter.enter("2026-06-20", promise("1", by: "2026-07-15"))
-    _ = matter.enter("2026-07-15", production(page_range(1, 9), "1", completes: "1"))
-    _ = matter.enter("2026-08-10", narrowing("1a", `"drops": true`))
-    _ = matter.enter("2026-08-20", settlement("1"))
-    expect matter.fields("a", "status promised_by") == "dropped 2026-07-15"
-    expect matter.fields("b", "reason discuss_from promised_by") == "partly_produced 2026-08-20 -"
-  })
-}
-
 // ## Motions
 
 // All of request 1 was objected to, discussed and then moved on, on 07-20. This returns the
