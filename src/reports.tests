@@ -1,16 +1,20 @@
-// Compares what the reports say of random dockets with the plain model in model.tests.
+// Tries the reports on small dockets, with no server. Most of these compare them with the plain
+// model in model.tests, and the rest compare two dockets that should give the same answer.
 import ./model {
   FewDays, Installment, Kind, Stamps, Standing, Step, Subject, Target, Targets, Verdict,
 }
 
-fn history_of(steps: [Step], today: Int) -> History {
-  entries = List.filled_by(steps.size, id => Entry {
+// Each entry's id is its step's position.
+fn entries_of(steps: [Step]) -> List<Entry> {
+  List.filled_by(steps.size, id => Entry {
     id,
     date: model.date_of(steps[id].day),
     event: json.AsText(steps[id].event(id)),
   })
+}
 
-  History.of(entries, model.date_of(today))
+fn history_of(steps: [Step], today: Int) -> History {
+  History.of(entries_of(steps), model.date_of(today))
 }
 
 fn topic_of(subject: Subject) -> Topic {
@@ -29,13 +33,17 @@ fn History.finding_for(self, subject: Subject, due: Int) -> Finding {
   @assess(request, topic_of(subject), model.date_of(due).day_number())
 }
 
+fn History.view_of(self, subject: Subject, due: Int) -> TopicView {
+  @topic_view(topic_of(subject), @finding_for(subject, due))
+}
+
+// ## Against the model
+
 fn expect_agreement(steps: [Step], due: Int, today: Int, subjects: [Subject] = [:first_a]) {
   history = history_of(steps, today)
   for subject in subjects {
-    view = history.topic_view(topic_of(subject), history.finding_for(subject, due))
-
     // It's read strictly, so a field that's added to the view has to be added to the model.
-    expect json.decode_strict<Standing>(json.encode(view))
+    expect json.decode_strict<Standing>(json.encode(history.view_of(subject, due)))
       == model.standing(steps, subject, due, today)
   }
 }
@@ -85,36 +93,6 @@ test "findings agree with the model, whenever the discussion was" {
   }
 }
 
-// They seldom finish and reopen a topic several times either. This tries each run of up to five
-// such steps, each on the day of the one before it or the next.
-test "findings agree with the model, however a topic is finished and reopened" {
-  set_time_limit(120s)
-  expect_agreement_after([], day: 1, more: 5)
-}
-
-fn expect_agreement_after(steps: [Step], day: FewDays, more: Int) {
-  // Each withdrawal lifts an objection of its own.
-  lifted = steps.count(step => step.kind is :withdraw(_))
-  objections = List.filled(lifted, Step { day: 0, about: [:first_a], kind: :object(true) })
-  expect_agreement(objections + steps, due: 0, today: 5)
-  if more == 0 { return }
-
-  kinds: List<Kind> = [
-    :answer(:will_produce),
-    :answer(:complete),
-    :answer(:none_exist),
-    :deliver(Installment { pages: Stamps { is_acme: true, from: 0, to: 0 } }),
-    :withdraw(lifted),
-  ]
-
-  last_day = if steps.is_empty() { day } else { day + 1 }
-  for kind in kinds {
-    for next in day..=last_day {
-      expect_agreement_after(steps + [Step { day: next, about: [:first_a], kind }], next, more - 1)
-    }
-  }
-}
-
 // Random dockets seldom withdraw one objection twice, or each of two, so this tries all such ways.
 test "findings agree with the model, however two objections are withdrawn" {
   targets: List<Target> = [:first_a, :first_b, :first_whole]
@@ -142,7 +120,7 @@ test "findings agree with the model, however two objections are withdrawn" {
   }
 }
 
-// Nor do they often accept one of two recalls of a page.
+// Random dockets seldom accept one of two recalls of a page.
 test "findings agree with the model, however two recalls are accepted" {
   both = Stamps { is_acme: true, from: 0, to: 1 }
   delivery = Kind.deliver(Installment { pages: both })
@@ -166,7 +144,8 @@ test "findings agree with the model, however two recalls are accepted" {
   }
 }
 
-// Or deliver a recalled page again, for the same topic or another, around a discussion.
+// Random dockets seldom deliver a recalled page again, for the same topic or another, around a
+// discussion.
 test "findings agree with the model, whenever recalled pages come back" {
   first = Stamps { is_acme: true, from: 0, to: 1 }
   second = Stamps { ..first, from: 1, to: 2 }
@@ -220,8 +199,39 @@ test "findings agree with the model, however two motions are ruled on" (
   for size in 3..=steps.size { expect_agreement(steps[..size], due, today, Subject.all) }
 }
 
-// Rulings seldom fall among one topic's objections, answers and recalls. This tries each run of up
-// to four such steps, each on the day of the one before it or the next.
+// ## Every short run of steps
+
+// Returns each run of up to `max_size` steps about topic a. The first step is on day 1, and each
+// other is on the day of the one before it or the next.
+fn runs_of(kinds: [Kind], max_size: Int) -> List<List<Step>> {
+  var runs: List<List<Step>> = [[]]
+  if max_size == 0 { return runs }
+  for run in runs_of(kinds, max_size - 1) {
+    last_day = run.last()?.day else 0
+    for kind in kinds {
+      for day in max(last_day, 1)..=last_day + 1 {
+        runs.push(run + [Step { day, about: [:first_a], kind }])
+      }
+    }
+  }
+
+  runs
+}
+
+test "runs_of leaves out no run" {
+  // The first step has two kinds, and each other has two kinds and two days.
+  runs = runs_of([:drop, :move], max_size: 3)
+  expect runs.size == 1 + 2 + 2 * 4 + 2 * 4 * 4
+  expect runs.all(run => runs.count(other => other == run) == 1)
+}
+
+// The steps of `opening` come before each run, on day 0.
+fn expect_agreement_on_runs(opening: [Kind], kinds: [Kind], max_size: Int) {
+  steps = opening.map(kind => Step { day: 0, about: [:first_a], kind })
+  for run in runs_of(kinds, max_size) { expect_agreement(steps + run, due: 0, today: 5) }
+}
+
+// Random dockets seldom put a ruling among one topic's objections, answers and recalls.
 test "findings agree with the model, whatever comes before and after a ruling" {
   set_time_limit(120s)
   page = Stamps { is_acme: true, from: 0, to: 0 }
@@ -238,10 +248,10 @@ test "findings agree with the model, whatever comes before and after a ruling" {
     :discuss,
   ]
 
-  expect_agreement_on_runs(opening.map(kind => Step { day: 0, about: [:first_a], kind }), kinds, 4)
+  expect_agreement_on_runs(opening, kinds, max_size: 4)
 }
 
-// This does the same for settlements, among all else that lifts an objection.
+// Random dockets seldom put a settlement among all else that lifts an objection.
 test "findings agree with the model, whatever comes before and after a settlement" {
   set_time_limit(120s)
   page = Stamps { is_acme: true, from: 0, to: 0 }
@@ -257,10 +267,10 @@ test "findings agree with the model, whatever comes before and after a settlemen
     :discuss,
   ]
 
-  expect_agreement_on_runs(opening.map(kind => Step { day: 0, about: [:first_a], kind }), kinds, 4)
+  expect_agreement_on_runs(opening, kinds, max_size: 4)
 }
 
-// And this for a dated promise, among all that finishes, reopens or closes a topic.
+// Random dockets seldom follow a dated promise with all that finishes, reopens or closes a topic.
 test "findings agree with the model, whatever comes after a promise" {
   set_time_limit(120s)
   opening: List<Kind> = [:move, :object(true), :promise_by(5), :answer(:none_exist)]
@@ -276,12 +286,12 @@ test "findings agree with the model, whatever comes after a promise" {
     :drop,
   ]
 
-  expect_agreement_on_runs(opening.map(kind => Step { day: 0, about: [:first_a], kind }), kinds, 4)
+  expect_agreement_on_runs(opening, kinds, max_size: 4)
 }
 
-// And this for all that gives a scope.
+// Random dockets seldom give one topic several scopes within a day or two.
 test "findings agree with the model, however a topic is given several scopes" {
-  expect_agreement_on_runs([Step { day: 0, about: [:first_a], kind: :move }], scopings(), 3)
+  expect_agreement_on_runs([:move], scopings(), max_size: 3)
 }
 
 fn scopings() -> List<Kind> {
@@ -295,18 +305,36 @@ fn scopings() -> List<Kind> {
   ]
 }
 
-fn expect_agreement_on_runs(steps: [Step], kinds: [Kind], more: Int) {
-  expect_agreement(steps, due: 0, today: 5)
-  if more == 0 { return }
-  last_day = steps[steps.size - 1].day
-  for kind in kinds {
-    for day in max(last_day, 1)..=last_day + 1 {
-      expect_agreement_on_runs(steps + [Step { day, about: [:first_a], kind }], kinds, more - 1)
-    }
+// Random dockets seldom finish and reopen a topic several times.
+test "findings agree with the model, however a topic is finished and reopened" {
+  set_time_limit(120s)
+  kinds: List<Kind> = [
+    :answer(:will_produce),
+    :answer(:complete),
+    :answer(:none_exist),
+    :deliver(Installment { pages: Stamps { is_acme: true, from: 0, to: 0 } }),
+    :withdraw(0),
+  ]
+
+  for run in runs_of(kinds, max_size: 5) {
+    expect_agreement(with_own_objections(run), due: 0, today: 5)
   }
 }
 
-// The rest compare whole findings, or look at the steps alone, and need no model.
+// Begins the run with an objection for each of its withdrawals to lift.
+fn with_own_objections(take run: List<Step>) -> List<Step> {
+  var objections = List<Step>()
+  for edit step in run {
+    if step.kind is not :withdraw(_) { continue }
+    step.kind = :withdraw(objections.size)
+    objections.push(Step { day: 0, about: [:first_a], kind: :object(true) })
+  }
+
+  objections + run
+}
+
+// ## Without the model
+
 test "the order of entry changes nothing about a topic" (
   moved: [Targets; 2],
   hearings: [Hearing; 6],
@@ -325,36 +353,45 @@ test "the order of one day's scopes changes nothing, unless they tie" {
 // Only three things may go by the order of entry, so this hides them: the order of `grounds`, which
 // motion is shown, and which of two scopes that tie.
 fn expect_same_in_reverse(steps: [Step], due: Int, today: Int) {
-  views = [1, -1].map(sign => {
-    entries = List.filled_by(steps.size, at => {
-      var event = steps[at].event(at)
-      match edit event {
-        :withdrawal(withdrawal) => withdrawal.objection *= sign
-        :acceptance(acceptance) => acceptance.recall *= sign
-        :narrowing(narrowing) => if not narrowing.drops {
-          narrowing.scope = "Agreed on {steps[at].day}"
-        }
-        :ruling(ruling) => {
-          ruling.motion *= sign
-          if ruling.scope is not none and ruling.comply_by is some(by) {
-            ruling.scope = "Ordered on {steps[at].day}, by {by}"
-          }
-        }
-        else => {}
-      }
-
-      Entry { id: at * sign, date: model.date_of(steps[at].day), event: json.AsText(event) }
-    })
-
-    history = History.of(entries.sorted_by(entry => entry.id), model.date_of(today))
+  entries = entries_of(steps).map(entry => with_tied_scopes_alike(entry))
+  views = [entries, entered_in_reverse(entries)].map(docket => {
+    history = History.of(docket, model.date_of(today))
     Subject.all.map(subject => {
-      var view = history.topic_view(topic_of(subject), history.finding_for(subject, due))
+      var view = history.view_of(subject, due)
       view.grounds.sort_by(ground => Int(ground))
       TopicView { ..view, motion: view.motion.map(_ => 0) }
     })
   })
 
   expect views[0] == views[1]
+}
+
+fn with_tied_scopes_alike(take entry: Entry) -> Entry {
+  match edit entry.event.value {
+    :narrowing(narrowing) => if not narrowing.drops { narrowing.scope = "Agreed on {entry.date}" }
+    :ruling(ruling) => if ruling.scope is not none and ruling.comply_by is some(by) {
+      ruling.scope = "Ordered on {entry.date}, by {by}"
+    }
+    else => {}
+  }
+
+  entry
+}
+
+// Negates each id, so that the ids still rise in the order of entry.
+fn entered_in_reverse(entries: [Entry]) -> List<Entry> {
+  var reversed = entries.reversed()
+  for edit entry in reversed {
+    entry.id *= -1
+    match edit entry.event.value {
+      :withdrawal(withdrawal) => withdrawal.objection *= -1
+      :acceptance(acceptance) => acceptance.recall *= -1
+      :ruling(ruling) => ruling.motion *= -1
+      else => {}
+    }
+  }
+
+  reversed
 }
 
 test "a motion or a ruling changes nothing about a topic that it doesn't cover" (
@@ -429,9 +466,7 @@ test "a settlement is a narrowing, and a withdrawal of each objection made by th
   settled = history_of(steps + [Step { day, about, kind: :settle }], today)
   withdrawn = history_of(by_hand, today)
   for subject in Subject.all {
-    topic = topic_of(subject)
-    expect settled.topic_view(topic, settled.finding_for(subject, due))
-      == withdrawn.topic_view(topic, withdrawn.finding_for(subject, due))
+    expect settled.view_of(subject, due) == withdrawn.view_of(subject, due)
   }
 }
 
