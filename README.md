@@ -118,9 +118,9 @@ These words are used below, and NOTES.md has the finer rules.
   so the clerk needn't enter a withdrawal for each. An objection with `is_withholding: false` is only on
   record, and counts for nothing here.
 - A topic is *called finished* by the answer `complete` or `none_exist`, or by a production's `completes`.
-- It's then *reopened* if one of four things comes on a later day: a `will_produce`, the lifting of an
-  objection, a motion's earliest grant, or a delivery for it while `none_exist` stands. After that, it has
-  to be called finished again, that day or later.
+- After that, it's *reopened* if one of four things comes on a later day: a `will_produce`, the lifting of an
+  objection, a motion's earliest grant, or a delivery for it while `none_exist` stands. It's then open until
+  it's called finished again, that day or later.
 - Of a topic's grants and denials, on all its motions, the latest is *in force*.
 - A topic's *deadline* is the latest of its set's due date and the extensions that name its request. It's
   *late* once that day has ended at the court.
