@@ -458,7 +458,7 @@ pub spec fn is_ripe(entries: [Entry], topic: TopicName, due: Day, today: Day) ->
   }
 }
 
-// Whether an open topic is at this stage, as far as the court's three go.
+// Whether an owed topic is at this stage, as far as the court's three go.
 pub spec fn is_court_stage(entries: [Entry], topic: TopicName, today: Day, stage: Stage) -> Bool {
   is_moved_on = any id: Int { is_pending(entries, topic, id) }
   (stage is :before_court) == is_moved_on

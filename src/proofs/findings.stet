@@ -52,7 +52,7 @@ pub proof fn finding_follows_the_docket(
     recalled_is_not_produced(entries, topic, stamp)
   }
 
-  // All that's owed stays open, and is a deficiency once it's late.
+  // Nothing that's owed is closed, and it's a deficiency once it's late.
   claim (found.stage is not :closed) == rules.is_owed(entries, topic)
   claim found.is_deficiency() == rules.is_deficient(entries, topic, due, today)
 

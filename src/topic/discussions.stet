@@ -8,7 +8,7 @@ import ./liftings
 import ./motions
 import ./reopenings
 import ./scopes
-import ./timeline { last_day }
+import ./timeline { latest_day }
 
 // ## The rules
 
@@ -99,7 +99,7 @@ pub fn late_since(acts: [Act], recalls: Recalls, deadline: Day) -> Day {
 
   var days: List<Day> = [deadline + 1]
   if liftings.lifting_days(acts).max() is some(day) { days.push(day) }
-  if last_day(acts, act => scopes.gives_scope(act)) is some(day) { days.push(day) }
+  if latest_day(acts, act => scopes.gives_scope(act)) is some(day) { days.push(day) }
   if holdings.last_lost_pages_on(acts, recalls) is some(day) { days.push(day) }
   if reopenings.finished_or_reopened_on(acts) is some(day) { days.push(day) }
   days.max() else panic("it has the deadline")
@@ -121,5 +121,5 @@ pub fn discuss_from(
 pub fn last_discussion(acts: [Act], from: Day, today: Day) -> Day? {
   claim (result is not none) == was_discussed(acts, from, today)
 
-  last_day(acts, act => act.what is :discussed and from <= act.day <= today)
+  latest_day(acts, act => act.what is :discussed and from <= act.day <= today)
 }

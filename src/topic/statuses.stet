@@ -3,7 +3,7 @@ import json { Json }
 import ../facts { Act }
 import ./motions
 import ./reopenings
-import ./timeline { last_day }
+import ./timeline { latest_day }
 
 pub type Status = satisfied | promised | withheld | unanswered | dropped | excused
 pub Status is Json
@@ -74,11 +74,11 @@ pub fn reason_from(
     reopenings.is_final(acts, act) == reopenings.is_last_word(act.day, reopened_on)
   }
 
-  if reopenings.is_last_word(last_day(acts, act => act.what is :none_exist), reopened_on) {
+  if reopenings.is_last_word(latest_day(acts, act => act.what is :none_exist), reopened_on) {
     return :none_exist
   }
 
-  if reopenings.is_last_word(last_day(acts, act => act.what is :completed), reopened_on) {
+  if reopenings.is_last_word(latest_day(acts, act => act.what is :completed), reopened_on) {
     return if has_pages { :fully_produced } else { :nothing_produced }
   }
 

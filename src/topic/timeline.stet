@@ -7,7 +7,9 @@ pub fn days_of(acts: [Act], is_wanted: fn(Act) -> Bool) -> List<Day> {
   acts.filter(is_wanted).map(act => act.day)
 }
 
-pub fn last_day(acts: [Act], is_wanted: fn(Act) -> Bool) -> Day? { days_of(acts, is_wanted).max() }
+pub fn latest_day(acts: [Act], is_wanted: fn(Act) -> Bool) -> Day? {
+  days_of(acts, is_wanted).max()
+}
 
 // Returns the earliest of the days that each entry's id is paired with.
 pub fn earliest_by_entry(pairs: [(Int, Day)]) -> Map<Int, Day> {
