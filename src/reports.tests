@@ -1,5 +1,7 @@
 // Tries the reports on small dockets, with no server. Most of these compare them with the plain
 // model in model.tests, and the rest compare two dockets that should give the same answer.
+import ./calendar { Rules }
+import ./large_dockets { Part }
 import ./model {
   FewDays, Installment, Kind, Stamps, Standing, Step, Subject, Target, Targets, Verdict,
 }
@@ -485,4 +487,36 @@ test "an objection that's withdrawn or settled under a denial still reopens its 
   steps = kinds.map(((day, kind)) => Step { day, about: [:first_a], kind })
   expect history_of(steps[..6], 5).finding_for(:first_a, 0).reason is :motion_denied
   expect history_of(steps, 5).finding_for(:first_a, 0).reason is :no_response
+}
+
+// ## Large dockets
+
+// The list on 2027-01-01, of a request with ten topics that was due on 2026-07-01.
+fn large_list(parts: [Part]) -> DeficiencyList {
+  court = Rules { response_days: 30, rollover: :off }
+  case = Case { id: 1, name: "Large", time_zone: "UTC", rules: json.AsText(court) }
+  served_on = large_dockets.date_of(-30)
+  set = RequestSet { code: "P1", title: "First", requested_by: :us, served_on, served_by: :hand }
+  topics: requests.Topics = List.filled_by(10, n => Topic { label: "t{n}", wording: "On {n}" })
+  request = Request { set_code: "P1", number: 1, wording: "All", topics: json.AsText(topics) }
+  history = History.of(large_dockets.entries_of(parts), large_dockets.date_of(184))
+  history.deficiencies(case, [Served { set, requests: [request] }], stage: none)
+}
+
+test "grants lift thousands of objections, and no later one" {
+  cases: List<(List<Part>, Status, Reason, List<Ground>)> = [
+    ([:objections, :grants], :unanswered, :no_response, []),
+    ([:objections, :grants, :answers], :promised, :will_produce, []),
+    ([:objections, :grants, :privilege], :withheld, :objection, [:privilege]),
+    ([:rulings], :unanswered, :no_response, []),
+  ]
+
+  for (parts, status, reason, grounds) in cases {
+    views = large_list(parts).items.map(item => item.topic)
+    expect views.size == 10
+    for view in views {
+      expect view.status == status and view.reason == reason and view.grounds == grounds
+      expect view.stage == :order_overdue and view.promised_by is none
+    }
+  }
 }

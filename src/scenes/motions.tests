@@ -1,9 +1,9 @@
 // Motions, and what the court's rulings do to a topic.
 import server/scenarios { kill, start, wait }
 import ../firm {
-  Matter, acceptance, admin, discussed_objection, discussion, due_july_1, extension, grant, motion,
-  narrowing, objection, one_request_due_july_1, page_range, production, recall, response, ruling,
-  withdrawal,
+  Matter, acceptance, admin, discussed_objection, discussion, due_july_1, extension, grant, labeled,
+  motion, narrowing, objection, one_request_due_july_1, page_range, production, recall, response,
+  ruling, withdrawal,
 }
 import ../main { with_server }
 
@@ -222,6 +222,22 @@ test "withdrawing an objection that a grant lifted doesn't reopen the topic" {
     _ = matter.enter("2026-08-20", response("1", "none_exist"))
     _ = matter.enter("2026-08-25", withdrawal(objected, "1"))
     expect matter.column("status") == "satisfied unanswered unanswered unanswered"
+  })
+}
+
+test "once a grant is void, it's the later withdrawal that lifts the objection and reopens" {
+  with_server(() => {
+    matter = one_request_due_july_1()
+    expect matter.correct(labeled("a")).status() == 204
+    objected = matter.enter("2026-07-01", objection("1", "burden"))
+    id = matter.enter("2026-07-05", motion("1"))
+    granted = matter.enter("2026-07-10", grant(id, "1", by: "2026-07-31"))
+    _ = matter.enter("2026-07-15", production(page_range(1, 9), "1", completes: "1"))
+    _ = matter.enter("2026-07-20", withdrawal(objected, "1"))
+    expect matter.fields("a", "status reason") == "satisfied fully_produced"
+
+    expect matter.void(granted).status() == 204
+    expect matter.fields("a", "reason stage comply_by") == "partly_produced before_court -"
   })
 }
 
