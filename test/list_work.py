@@ -8,13 +8,18 @@ with --record, on code that has been timed beside the last version, and say why 
 import json
 import subprocess
 import sys
+from itertools import product
 from pathlib import Path
 
 HERE = Path(__file__).resolve().parent
 LIMITS = HERE / "list_work.json"
 
-# Each names its parts, which are in src/large_dockets.tests.
-DOCKETS = ["objections grants", "objections grants answers", "objections grants privilege", "rulings"]
+# Each docket names its parts, which are in src/large_dockets.tests. A part that's cheap alone may be
+# costly beside another, so this has every mix of objections and what lifts them, with every ending.
+CHOICES = [["", part] for part in ["objections", "grants", "settlements", "withdrawals", "answers"]]
+ENDINGS = ["", "privilege", "denial", "drop"]
+MIXES = [*product(*CHOICES, ENDINGS), *product(["rulings", "recalls"], ENDINGS)]
+DOCKETS = [" ".join(filter(None, parts)) for parts in MIXES]
 
 
 def count_work():
