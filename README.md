@@ -198,3 +198,5 @@ All the rest is only tested. That includes:
   `narrowed_to`, and which discussion `discussed_on` shows.
 
 The tests also compare many small dockets with a plain model, and the scripts in test/ fill cases to their limits.
+test/list_work.py counts the work that the list takes on many large dockets, and fails if one goes over its
+recorded limit. That leaves out loading the docket and writing the reply.

@@ -2,7 +2,7 @@
 import ../calendar { Day }
 import ../facts { Act }
 import ./motions
-import ./timeline { days_of, earlier_of, earliest_by_entry, first_from }
+import ./timeline { days_of, earlier_of, earliest_by_entry, first_from, later_of }
 
 // ## The rules
 
@@ -65,7 +65,12 @@ pub spec fn lifted_on(acts: [Act], objection: Act) -> Day? {
 type Fate = unlifted | given_up(Day) | overruled
 
 // The days of all that can lift one of the topic's objections. Each list is in order.
-type Liftings { withdrawals: Map<Int, Day>, settlements: List<Day>, grants: List<Day> }
+type Liftings {
+  withdrawals: Map<Int, Day>,
+  settlements: List<Day>,
+  grants: List<Day>,
+  cleared_through: Day?,  // The last day in either list
+}
 
 fn Liftings.of(acts: [Act]) -> Liftings {
   claim every objection in acts {
@@ -96,7 +101,8 @@ fn Liftings.of(acts: [Act]) -> Liftings {
       == motions.is_granted_between(acts, first, last)
   }
 
-  Liftings { withdrawals, settlements, grants }
+  cleared_through = later_of(settlements.last(), grants.last())
+  Liftings { withdrawals, settlements, grants, cleared_through }
 }
 
 // The day of each settlement, in order.
@@ -113,11 +119,20 @@ fn settlement_days(acts: [Act]) -> List<Day> {
   days_of(acts, act => act.what is :settled).sorted()
 }
 
-fn Liftings.fate_of(self, objection: Act) -> Fate {
-  overruled_on = first_from(@grants, objection.day)
+// This alone says whether an objection is lifted, and `fate_of` goes on to say how. Whatever a
+// settlement or a grant lifts, the last of them would too, so it needs no search.
+inline fn Liftings.has_lifted(self, objection: Act) -> Bool {
+  (@cleared_through is some(day) and objection.day <= day) or @withdrawals.has(objection.entry)
+}
+
+// This is asked of every objection to every topic, so it only searches the grants for one that was
+// also given up.
+inline fn Liftings.fate_of(self, objection: Act) -> Fate {
+  if not @has_lifted(objection) { return :unlifted }
   day = earlier_of(@withdrawals.get(objection.entry), first_from(@settlements, objection.day))
-    else return if overruled_on is none { :unlifted } else { :overruled }
-  if overruled_on is some(granted) and granted <= day { :overruled } else { :given_up(day) }
+    else return :overruled
+  is_overruled = first_from(@grants, objection.day) is some(granted) and granted <= day
+  if is_overruled { :overruled } else { :given_up(day) }
 }
 
 pub fn standing_objections(acts: [Act]) -> List<Act> {
@@ -129,7 +144,7 @@ pub fn standing_objections(acts: [Act]) -> List<Act> {
 
   if motions.denied_on(acts) is not none { return [] }
   liftings = Liftings.of(acts)
-  acts.filter(act => act.what is :objected and liftings.fate_of(act) is :unlifted)
+  acts.filter(act => act.what is :objected and not liftings.has_lifted(act))
 }
 
 // The days on which a withdrawal or a settlement lifted an objection.
@@ -145,6 +160,7 @@ pub fn lifting_days(acts: [Act]) -> List<Day> {
     }
   }
 
+  if not acts.any(act => act.what is :withdrew(_) | :settled) { return [] }
   liftings = Liftings.of(acts)
   acts.filter_map(act => if act.what is :objected and liftings.fate_of(act) is :given_up(day) {
     day

@@ -16,7 +16,9 @@ pub fn earliest_by_entry(pairs: [(Int, Day)]) -> Map<Int, Day> {
   claim every id, day in result { pairs.has((id, day)) }
   claim every pair in pairs { result.get(pair.0) is some(day) and day <= pair.1 }
 
+  if pairs.is_empty() { return Map() }
   var days = Map<Int, Day>()
+  days.reserve(pairs.size)
   for (id, day) in pairs { days[id] = min(days.get(id) else day, day) }
   days
 }
@@ -24,6 +26,11 @@ pub fn earliest_by_entry(pairs: [(Int, Day)]) -> Map<Int, Day> {
 pub fn earlier_of(one: Day?, other: Day?) -> Day? {
   day = one else return other
   min(day, other else day)
+}
+
+pub fn later_of(one: Day?, other: Day?) -> Day? {
+  day = one else return other
+  max(day, other else day)
 }
 
 // The first of the days that isn't before `first`.
